@@ -1,0 +1,40 @@
+// All that decides whether a beat can be played, and the rule for a limb's travel time.
+import ./body { Limb, Skill }
+import ./kit { Kit, Piece }
+import ./pattern { Hit, Pattern, Step }
+
+pub const min_tempo = 40
+pub const max_tempo = 300
+pub type Tempo = Int where min_tempo <= it <= max_tempo
+
+const ms_per_minute = 60_000
+
+pub data Song { pattern: Pattern, kit: Kit, tempo: Tempo, skill: Skill = :gigging }
+
+pub fn Song.steps_per_minute(self) -> Int { @tempo * @pattern.meter.steps_per_beat }
+
+pub fn Song.step_ms(self) -> F64 { F64(ms_per_minute) / F64(@steps_per_minute()) }
+
+// The least time from a limb's stroke on one piece to its stroke on another, or on the same one.
+pub fn Song.travel_ms(self, limb: Limb, from: Piece, to: Piece) -> Int {
+  claim result >= 85
+
+  distance = @kit.target(limb, from).distance_to(@kit.target(limb, to))
+  body.recovery_ms(@skill, limb.pair) + distance * body.ms_per_meter(@skill, limb.pair) / 100
+}
+
+// Counts forward, through the loop's seam if need be.
+pub fn Song.steps_between(self, from: Step, to: Step) -> Int {
+  if from <= to { to - from } else { to + @pattern.length() - from }
+}
+
+// Whether a limb that plays `from` can be at `to` when that next comes round.
+pub fn Song.has_time(self, limb: Limb, from: Hit, to: Hit) -> Bool {
+  @travel_ms(limb, from.piece, to.piece) * @steps_per_minute()
+    <= @steps_between(from.step, to.step) * ms_per_minute
+}
+
+// Whether one limb can play both hits. In a loop, it has to get there and back again.
+pub fn Song.can_play_both(self, limb: Limb, a: Hit, b: Hit) -> Bool {
+  @has_time(limb, a, b) and @has_time(limb, b, a)
+}

@@ -1,0 +1,83 @@
+// Which limb plays which hit. The page's rules are claims on this type, and the sound, the grid and
+// the drawn drummer all go by a value of it.
+import ./body { Limb }
+import ./pattern { Hit, Step }
+import ./song { Song }
+
+// A hit is a key of `limbs`, so it can't have two. One that isn't there is left silent.
+pub type Sticking { pub readonly song: Song, pub readonly limbs: Map<Hit, Limb> }
+  // Only what's written is played, and by a limb that can reach it.
+  claim every hit, limb in @limbs {
+    @song.pattern.hits.has(hit) and @song.kit.can_reach(limb, hit.piece)
+  }
+  // A limb has time to get from each of its hits to each of the others.
+  claim every a, limb in @limbs {
+    every b, other in @limbs { a == b or limb != other or @song.has_time(limb, a, b) }
+  }
+
+pub data Stroke { hit: Hit, limb: Limb }
+
+pub fn Sticking.new(take song: Song) -> Sticking { Sticking { song, limbs: Map() } }
+
+// Whether a limb could play this hit as well as all that it already has.
+pub fn Sticking.has_room(self, hit: Hit, limb: Limb) -> Bool {
+  @song.kit.can_reach(limb, hit.piece)
+    and @limbs.all((other, player) => player != limb or @song.can_play_both(limb, hit, other))
+}
+
+// Gives a silent hit to a limb, if the rules allow that.
+pub fn Sticking.offer(edit self, hit: Hit, limb: Limb) {
+  if @song.pattern.hits.has(hit) and not @limbs.has(hit) and @has_room(hit, limb) {
+    @limbs[hit] = limb
+  }
+}
+
+// What sounds on a step.
+pub fn Sticking.strokes_at(self, step: Step) -> List<Stroke> {
+  claim every stroke in result {
+    stroke.hit.step == step and @limbs.get(stroke.hit) == stroke.limb
+  }
+
+  claim every hit, limb in @limbs { hit.step != step or result.has(Stroke { hit, limb }) }
+
+  var strokes = List<Stroke>()
+  for hit, limb in @limbs {
+    if hit.step == step { strokes.push(Stroke { hit, limb }) }
+  }
+
+  strokes
+}
+
+// A limb's hits, in the order that it plays them.
+pub fn Sticking.part_of(self, limb: Limb) -> List<Hit> {
+  @limbs.keys().filter(hit => @limbs.get(hit) == limb).sorted_by(hit => hit.step)
+}
+
+// The hits that are written but not played.
+pub fn Sticking.silent_hits(self) -> List<Hit> {
+  claim every hit: Hit {
+    result.has(hit) == (@song.pattern.hits.has(hit) and not @limbs.has(hit))
+  }
+
+  @song.pattern.hits.keys().filter(hit => not @limbs.has(hit))
+}
+
+// These two say what must never happen in a performance, without relying on `has_time`.
+
+pub proof fn no_limb_strikes_twice_at_once(sticking: Sticking, limb: Limb, a: Hit, b: Hit) {
+  require sticking.limbs.get(a) == limb and sticking.limbs.get(b) == limb and a != b
+  claim a.step != b.step
+}
+
+// Play the loop over and over, and take any stroke and any later one by the same limb, `laps` loops
+// on. There's time to travel between them, even if they're the same hit.
+pub proof fn no_limb_is_ever_late(sticking: Sticking, limb: Limb, from: Hit, to: Hit, laps: Size) {
+  require sticking.limbs.get(from) == limb and sticking.limbs.get(to) == limb
+
+  spec song = sticking.song
+  spec steps = laps * song.pattern.bars * song.pattern.meter.steps_per_bar + to.step - from.step
+  claim if steps > 0 {
+    song.travel_ms(limb, from.piece, to.piece) * song.tempo * song.pattern.meter.steps_per_beat
+      <= steps * 60_000
+  }
+}
