@@ -27,9 +27,32 @@ pub fn Sticking.has_room(self, hit: Hit, limb: Limb) -> Bool {
 
 // Gives a silent hit to a limb, if the rules allow that.
 pub fn Sticking.offer(edit self, hit: Hit, limb: Limb) {
+  claim identical(@song, old @song)
+  claim every other, player in old @limbs { @limbs.get(other) == player }
+
   if @song.pattern.hits.has(hit) and not @limbs.has(hit) and @has_room(hit, limb) {
     @limbs[hit] = limb
   }
+}
+
+// Offers every silent hit to every limb.
+pub fn Sticking.fill_gaps(edit self) {
+  claim identical(@song, old @song)
+  claim every hit, _ in @song.pattern.hits { @is_settled(hit) }
+
+  written = @song.pattern.hits.keys()
+  for index, hit in written {
+    invariant identical(@song, old @song)
+    invariant every earlier in written[..index] { @is_settled(earlier) }
+
+    limb = Limb.all.first_where(limb => @has_room(hit, limb)) else continue
+    @offer(hit, limb)
+  }
+}
+
+// The hit is played, or no limb has room for it.
+pub spec fn Sticking.is_settled(self, hit: Hit) -> Bool {
+  @limbs.has(hit) or every limb: Limb { not @has_room(hit, limb) }
 }
 
 // What sounds on a step.

@@ -1,0 +1,70 @@
+// What makes a playable stroke hard work. The search steers clear of these, and the page turns
+// amber where it couldn't.
+import ./body { Limb }
+import ./kit
+import ./pattern { Hit }
+import ./song { Song }
+
+// A stroke is rushed if it uses more than this much of the time that there is.
+pub const comfortable_percent = 85
+
+// The sticks can pass each other by this many centimeters before the arms cross.
+const crossing_margin = 10
+
+// After this long, a hand has had time to get out of the other's way.
+const lingering_ms = 320.0
+
+// How much of the time between two of its strokes a limb needs.
+pub fn percent_of_time(song: Song, limb: Limb, from: Hit, to: Hit) -> Int {
+  steps = if from.step == to.step {
+    song.pattern.length()
+  } else {
+    song.steps_between(from.step, to.step)
+  }
+
+  song.travel_ms(limb, from.piece, to.piece) * song.steps_per_minute() / (steps * 600)
+}
+
+// Whether the middle of the piece is beyond the limb, so that it only gets to the near edge.
+pub fn is_stretch(song: Song, limb: Limb, hit: Hit) -> Bool {
+  kit.root_of(limb).distance_to(song.kit.target(limb, hit.piece)) > kit.reach_of(limb.pair)
+}
+
+// Whether a hand has to go past the other one, whose latest stroke was `other`.
+pub fn is_crossing(song: Song, limb: Limb, hit: Hit, other: Hit) -> Bool {
+  overlap = (song.kit.spot(other.piece).x - song.kit.spot(hit.piece).x) * limb.side.sign
+  limb.pair == :hands
+    and overlap > crossing_margin
+    and F64(song.steps_between(other.step, hit.step)) * song.step_ms() <= lingering_ms
+}
+
+// Costs are in centimeters of travel, so a hand will go this much further to avoid each thing.
+pub const crossing_cost = 200
+const rush_cost = 150
+const stretch_cost = 150
+const wrong_lead_cost = 3
+
+// Hurrying costs by its square, which is what makes the hands take turns in a roll.
+pub fn cost_of_travel(song: Song, limb: Limb, from: Hit, to: Hit) -> Int {
+  percent = percent_of_time(song, limb, from, to)
+  hurry = percent * percent / 80 + (if percent > comfortable_percent { rush_cost } else { 0 })
+  song.kit.target(limb, from.piece).distance_to(song.kit.target(limb, to.piece)) + hurry
+}
+
+// A limb would rather not reach across the body. Other things being equal, the side that has the
+// kick leads, and plays the even steps.
+pub fn cost_of_stroke(song: Song, limb: Limb, hit: Hit) -> Int {
+  is_leader = (song.kit.spot(:kick).x >= 0) == (limb.side == :right)
+  lead = if is_leader == (hit.step % 2 == 0) { 0 } else { wrong_lead_cost }
+  across = max(0, -song.kit.target(limb, hit.piece).x * limb.side.sign) / 3
+  lead + across + (if is_stretch(song, limb, hit) { stretch_cost } else { 0 })
+}
+
+// No effort is worse than a silent hit. If one has to go, it's a minor one, and off the beat.
+pub const silence_cost = 1_000_000
+
+pub fn cost_of_silence(song: Song, hit: Hit) -> Int {
+  is_on_beat = hit.step % song.pattern.meter.steps_per_beat == 0
+  stress = if is_on_beat { 1000 } else if hit.step % 2 == 0 { 500 } else { 0 }
+  silence_cost + hit.piece.importance * 2000 + stress
+}

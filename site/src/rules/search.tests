@@ -1,0 +1,82 @@
+import ./helpers { Tangle, at, bar_of, scattered }
+import ./layouts { Layout }
+
+// A row as the drummer plays it, with a "!" for each silent hit.
+fn played(song: Song, piece: Piece) -> Text {
+  sticking = work_out(song)
+  var row = ""
+  for step in 0..song.pattern.length() {
+    unplayed = if song.pattern.hits.has(at(step, piece)) { "!" } else { "." }
+    row.add(sticking.limbs.get(at(step, piece))?.side.letter else unplayed)
+  }
+
+  row
+}
+
+expect work_out(bar_of(120, [])).limbs.size == 0
+
+test "the hands take turns in a roll, led by the kick's side" {
+  roll = bar_of(120, [(:snare, "xxxxxxxxxxxxxxxx")])
+  expect played(roll, :snare) == "RLRLRLRLRLRLRLRL"
+  expect played(Song { ..roll, kit: Layout.left_handed.kit() }, :snare) == "LRLRLRLRLRLRLRLR"
+}
+
+test "each hand keeps to its own side, so the arms don't cross" {
+  on_hat = bar_of(100, [(:hi_hat, "x.x.x.x.x.x.x.x."), (:snare, "....x.......x...")])
+  expect played(on_hat, :hi_hat) == "L.L.L.L.L.L.L.L."
+  expect played(on_hat, :snare) == "....R.......R..."
+
+  on_ride = bar_of(100, [(:ride, "x.x.x.x.x.x.x.x."), (:snare, "....x.......x...")])
+  expect played(on_ride, :ride) == "R.R.R.R.R.R.R.R."
+  expect played(on_ride, :snare) == "....L.......L..."
+}
+
+test "with time to spare, a hit goes to the hand that's nearer" {
+  slow = bar_of(60, [
+    (:hi_hat, "x"), (:floor_tom, "....x"), (:high_tom, "........x"), (:mid_tom, "............x"),
+  ])
+  expect played(slow, :hi_hat) == "L..............."
+  expect played(slow, :high_tom) == "........L......."
+  expect played(slow, :floor_tom) == "....R..........."
+}
+
+test "of three hits at once, the least important is left out" {
+  song = bar_of(60, [(:crash, "x"), (:hi_hat, "x"), (:snare, "x")])
+  expect work_out(song).silent_hits() == [at(0, :hi_hat)]
+}
+
+test "a foot that can't keep up drops the hits between the beats, unless the other can help" {
+  var song = bar_of(160, [(:kick, "xxxxxxxxxxxxxxxx")])
+  expect played(song, :kick) == "R!R!R!R!R!R!R!R!"
+  song.kit.has_double_pedal = true
+  expect played(song, :kick) == "RLRLRLRLRLRLRLRL"
+}
+
+test "a pickup that's too close to the next downbeat is silent" {
+  expect played(bar_of(111, [(:kick, "x..............x")]), :kick) == "R..............R"
+  expect played(bar_of(112, [(:kick, "x..............x")]), :kick) == "R..............!"
+}
+
+// Tries every limb, and silence, for every hit.
+fn most_playable(sticking: Sticking, hits: [Hit]) -> Int {
+  hit = hits.first() else return sticking.limbs.size
+  var most = most_playable(sticking, hits[1..])
+  for limb in Limb.all.filter(limb => sticking.has_room(hit, limb)) {
+    var more = copy sticking
+    more.offer(hit, limb)
+    most = max(most, most_playable(more, hits[1..]))
+  }
+
+  most
+}
+
+test "it plays as many of the attempted hits as trying every sticking does" (tangle: Tangle) {
+  song = tangle.song(8)
+  attempted = song.pattern.hits.keys()
+    .filter(hit => chords.attempted_at(song, hit.piece.pair(), hit.step).has(hit))
+  expect work_out(song).limbs.size >= most_playable(Sticking(song), attempted)
+}
+
+test "a full grid keeps all four limbs busy" {
+  expect work_out(scattered(0, 100, 60)).limbs.size == 4 * 32
+}
