@@ -1,0 +1,42 @@
+import ./helpers { Tangle, bar_of, scattered }
+import ./kit { Piece, Spot }
+import ./search
+
+// A foot recovers in 135 ms, and 15,000 / 135 is 111.1.
+expect find(bar_of(90, [(:kick, "xx")])) == TopTempo { tempo: 111, hopeless: 0 }
+expect find(bar_of(90, [(:kick, "x..............x")])).tempo == 111
+
+// Each hand has two steps to recover in, and 30,000 / 110 is 272.7.
+expect find(bar_of(90, [(:snare, "xxxx")])).tempo == 272
+expect find(bar_of(90, [(:snare, "x...x...")])).tempo == max_tempo
+
+test "a third hit at once is counted apart" {
+  song = bar_of(90, [(:crash, "x"), (:hi_hat, "x"), (:snare, "x"), (:kick, "xx")])
+  expect find(song) == TopTempo { tempo: 111, hopeless: 1 }
+}
+
+test "a loop can be too hard at the lowest tempo" {
+  var song = Song { ..bar_of(90, [(:kick, "x"), (:hat_pedal, ".x")]), skill: :beginner }
+  song.kit.spots[Int(Piece.hat_pedal)] = Spot { x: 60, y: -30 }
+  expect find(song) == TopTempo { tempo: none, hopeless: 0 }
+}
+
+fn check_against_search(song: Song) {
+  top = find(song)
+  limit = top.tempo else min_tempo - 1
+  for tempo in [song.tempo, limit, limit + 1].filter_map(number => Tempo.of(number)) {
+    silent = search.work_out(Song { ..song, tempo }).silent_hits().size
+    if tempo <= limit { expect silent == top.hopeless }
+    if tempo > limit { expect silent > 0 }
+  }
+}
+
+test "the search plays it all up to the top tempo, and not beyond" (tangle: Tangle) {
+  check_against_search(tangle.song(12))
+}
+
+test "that holds for whole loops too" {
+  for seed in 0..60 {
+    check_against_search(scattered(seed, 4 + seed % 12, 60 + seed * 3))
+  }
+}
