@@ -64,7 +64,7 @@ pub fn cost_of_stroke(song: Song, limb: Limb, hit: Hit) -> Int {
 pub const silence_cost = 1_000_000
 
 pub fn cost_of_silence(song: Song, hit: Hit) -> Int {
-  is_on_beat = hit.step % song.pattern.meter.steps_per_beat == 0
+  is_on_beat = song.pattern.meter.starts_beat(hit.step)
   stress = if is_on_beat { 1000 } else if hit.step % 2 == 0 { 500 } else { 0 }
   silence_cost + hit.piece.importance * 2000 + stress
 }

@@ -65,3 +65,22 @@ pub fn Pattern.row(self, piece: Piece) -> Text {
 
   tab
 }
+
+// A step as a drummer counts it, such as the "e" in "2 e & a".
+pub fn Meter.syllable(self, step: Step) -> Text {
+  in_bar = step % @steps_per_bar
+  match (in_bar % @steps_per_beat, @steps_per_beat) {
+    (0, _) => "{in_bar / @steps_per_beat + 1}"
+    (1, 4) => "e"
+    (1, 3) | (2, 4) => "&"
+    else => "a"
+  }
+}
+
+pub fn Meter.starts_beat(self, step: Step) -> Bool { step % @steps_per_bar % @steps_per_beat == 0 }
+
+// The bar, the beat and the syllable, as in "2.4&".
+pub fn Meter.step_name(self, step: Step) -> Text {
+  beat = "{step / @steps_per_bar + 1}.{step % @steps_per_bar / @steps_per_beat + 1}"
+  if @starts_beat(step) { beat } else { beat + @syllable(step) }
+}

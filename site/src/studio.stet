@@ -1,0 +1,18 @@
+// The song that's being worked on, and all that follows from it.
+import ./rules/grooves { Groove }
+import ./rules/layouts { Layout }
+import ./rules/pattern { Force, Hit }
+import ./rules/search
+import ./rules/song { Song }
+
+const first_song = Song {
+  pattern: Groove.demo.pattern(),
+  kit: Layout.standard.kit(),
+  tempo: Groove.demo.tempo,
+}
+
+pub var current = first_song
+
+pub live sticking = search.work_out(@current)
+
+pub fn write(hit: Hit, force: Force?) { @current.pattern.set(hit, force) }

@@ -1,0 +1,50 @@
+.scroller { overflow-x: auto; }
+.grid { display: flex; width: max-content; min-width: 100%; user-select: none; }
+
+.names, .step { display: grid; grid-template-rows: 20px; grid-auto-rows: var(--row-height); }
+
+.names {
+  position: sticky;
+  left: 0;
+  z-index: 1;
+  align-items: center;
+  padding-right: 10px;
+  background: var(--panel);
+  color: var(--muted-foreground);
+  font-size: 12.5px;
+  white-space: nowrap;
+}
+
+.step { flex: 1; width: var(--row-height); border-radius: 5px; }
+.step.on-beat { margin-left: 4px; }
+.step.new-bar { margin-left: 14px; }
+
+.count { color: #858a99; font-size: 11px; line-height: 20px; text-align: center; }
+.on-beat .count { color: var(--foreground); font-size: 12px; font-weight: 700; }
+
+/* The buttons touch, so that a drag never falls between two. The span is what shows. */
+.cell { display: grid; min-width: 0; min-height: 0; padding: 1.5px; border-radius: 5px; background: none; cursor: pointer; }
+.cell:focus-visible { outline: 2px solid white; outline-offset: -1px; }
+
+.cell span {
+  display: grid;
+  place-items: center;
+  border-radius: 4px;
+  background: #ffffff0b;
+  font-size: 11.5px;
+  font-weight: 750;
+  line-height: 1;
+}
+
+.on-beat .force-rest span { background: #ffffff16; }
+.cell.force-rest:hover span { background: #ffffff38; }
+.force-normal span, .force-accent span { background: var(--limb); color: var(--ink); }
+.force-normal span { margin: 1.5px; }
+.force-accent span { box-shadow: inset 0 3px 0 #fffd; font-size: 13px; font-weight: 900; padding-top: 2px; }
+.force-ghost span { margin: 3px; background: color-mix(in srgb, var(--limb) 25%, transparent); color: var(--limb); font-size: 10px; }
+
+.silent span {
+  background: repeating-linear-gradient(135deg, #ff5d6c38 0 3px, transparent 3px 6px);
+  box-shadow: inset 0 0 0 1.5px var(--silent);
+  color: #ffb3ba;
+}

@@ -1,0 +1,55 @@
+// The drum grid. Each hit shows the limb that plays it.
+import ../rules/kit { Piece }
+import ../rules/pattern { Force, Hit, Step }
+import ../studio
+
+live meter = studio.current.pattern.meter
+live length = studio.current.pattern.length()
+
+fn toggle(hit: Hit) {
+  studio.write(hit, if studio.current.pattern.hits.has(hit) { none } else { Force.normal })
+}
+
+pub view Grid() {
+  <div class="scroller">
+    <div class="grid" role="group" aria-label="Drum grid">
+      <div class="names" aria-hidden="true">
+        <span></span>
+        for piece in Piece.all { <span>{piece.label}</span> }
+      </div>
+      for step in 0..@length { <Column step={step}/> }
+    </div>
+  </div>
+}
+
+view Column(step: Step) {
+  <div
+    class="step"
+    class.on-beat={@meter.starts_beat(step)}
+    class.new-bar={step > 0 and step % @meter.steps_per_bar == 0}
+  >
+    <span class="count" aria-hidden="true">{@meter.syllable(step)}</span>
+    for piece in Piece.all { <Cell hit={Hit { step, piece }}/> }
+  </div>
+}
+
+view Cell(hit: Hit) {
+  live force = studio.current.pattern.hits.get(hit)
+  live limb = studio.sticking.limbs.get(hit)
+  live is_silent = @force is not none and @limb is none
+  live description = @force.map(force => "{force.label}, {@limb?.label else "can't be played"}")
+
+  <button
+    type="button"
+    class="plain cell force-{@force?.name else "rest"} limb-{@limb?.name else "none"}"
+    class.silent={@is_silent}
+    aria-label="{hit.piece.label} {@meter.step_name(hit.step)}"
+    aria-pressed={@force is not none}
+    title={@description}
+    on.click={toggle(hit)}
+  >
+    <span>
+      {if @is_silent { "✕" } else { @limb?.side.letter else "" }}
+    </span>
+  </button>
+}

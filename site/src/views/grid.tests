@@ -1,0 +1,21 @@
+import test_tabs { css, open_tab }
+import ./reading { row }
+
+with test_tabs
+
+test "the grid shows who plays each hit, and marks the one that nobody can" {
+  tab = open_tab("/")
+  expect row(tab, "Kick") == "R......RR.R.....R.R...R........."
+  expect row(tab, "Hi-hat") == "..L.L.L.L.L.✕.L.L.L.L.L.L......."
+  expect tab.attribute("Snare 1.2", "title") == "Accent, right hand"
+  expect tab.attribute("Hi-hat 1.4", "title") == "Hit, can't be played"
+  expect tab.count(css(".cell.silent")) == 1
+}
+
+test "taking a hit out frees its hand, and putting it back takes the hand again" {
+  tab = open_tab("/")
+  tab.click("Crash 1.4")
+  expect tab.texts("Hi-hat 1.4") == ["L"]
+  tab.click("Crash 1.4")
+  expect tab.texts("Hi-hat 1.4") == ["✕"]
+}
