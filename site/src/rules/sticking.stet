@@ -76,6 +76,12 @@ pub fn Sticking.part_of(self, limb: Limb) -> List<Hit> {
   @limbs.keys().filter(hit => @limbs.get(hit) == limb).sorted_by(hit => hit.step)
 }
 
+// A limb's last hit up to and including a step. That may be from the time before round the loop.
+pub fn Sticking.latest_hit(self, limb: Limb, step: Int) -> Hit? {
+  part = @part_of(limb)
+  part.last_where(hit => hit.step <= step) else part.last()
+}
+
 // The hits that are written but not played.
 pub fn Sticking.silent_hits(self) -> List<Hit> {
   claim every hit: Hit {

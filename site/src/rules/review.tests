@@ -1,0 +1,70 @@
+import ./grooves { Groove }
+import ./helpers { Tangle, at, bar_of }
+import ./kit { Piece, Spot }
+import ./search
+
+fn troubles(song: Song) -> List<Trouble> {
+  findings(search.work_out(song)).map(finding => finding.trouble)
+}
+
+test "a double on the kick is easy, then rushed, then impossible" {
+  trip = Trip {
+    limb: :right_foot,
+    from: at(0, :kick),
+    to: at(1, :kick),
+    needs_ms: 135,
+    has_ms: 150,
+  }
+
+  expect troubles(bar_of(85, [(:kick, "xx")])) == []
+  expect troubles(bar_of(100, [(:kick, "xx")])) == [:rushed(trip)]
+  expect troubles(bar_of(120, [(:kick, "xx")])) == [:no_time(Trip { ..trip, has_ms: 125 })]
+}
+
+test "a drum that's moved away is a stretch, and then out of reach" {
+  var song = bar_of(90, [(:snare, "x")])
+  song.kit.spots[Int(Piece.snare)] = Spot { x: 19, y: -110 }
+  expect troubles(song) == [:stretched(:right_hand)]
+  song.kit.spots[Int(Piece.snare)] = Spot { x: 19, y: -115 }
+  expect troubles(song) == [:out_of_reach]
+}
+
+test "a third hit finds both hands busy" {
+  song = bar_of(90, [(:ride, "x"), (:hi_hat, "x"), (:snare, "x")])
+  expect troubles(song) == [:outnumbered([:left_hand, :right_hand])]
+}
+
+test "the arms cross if the other hand has only just played, even over the seam" {
+  (snare_step, crossings) = each((15, 1), (8, 0))
+  var song = bar_of(90, [(:hi_hat, "x")])
+  song.pattern.set(at(snare_step, :snare), :normal)
+  var sticking = Sticking(song)
+  sticking.offer(at(0, :hi_hat), :right_hand)
+  sticking.offer(at(snare_step, :snare), :left_hand)
+  expect findings(sticking).count(finding => finding.trouble == :crossed(:right_hand)) == crossings
+}
+
+test "an awkward passage can run over the seam" {
+  song = bar_of(210, [(:kick, "x.............x.")])
+  expect awkward_steps(song, findings(search.work_out(song))) == Set<Step>.of([14, 15, 0])
+}
+
+test "just the silent hits are called silent, and a lack of time is a real one" (tangle: Tangle) {
+  sticking = search.work_out(tangle.song(12))
+  found = findings(sticking)
+  expect found.count(finding => finding.is_silent()) == sticking.silent_hits().size
+  for finding in found {
+    expect finding.is_silent() != sticking.limbs.has(finding.hit)
+    if finding.trouble is :no_time(trip) { expect trip.needs_ms > trip.has_ms > 0 }
+    if finding.trouble is :rushed(trip) { expect trip.needs_ms <= trip.has_ms }
+  }
+}
+
+test "only the grooves that are meant to be unplayable have silent hits" {
+  unplayable = Groove.all.filter(groove => {
+    song = Song { ..bar_of(groove.tempo, []), pattern: groove.pattern() }
+    not search.work_out(song).silent_hits().is_empty()
+  })
+
+  expect unplayable == [:demo, :metal, :octopus]
+}
