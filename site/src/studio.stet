@@ -2,8 +2,10 @@
 import ./rules/grooves { Groove }
 import ./rules/layouts { Layout }
 import ./rules/pattern { Force, Hit }
+import ./rules/review
 import ./rules/search
-import ./rules/song { Song }
+import ./rules/song { Song, Tempo }
+import ./rules/top_tempo
 
 const first_song = Song {
   pattern: Groove.demo.pattern(),
@@ -14,5 +16,9 @@ const first_song = Song {
 pub var current = first_song
 
 pub live sticking = search.work_out(@current)
+pub live findings = review.findings(@sticking)
+pub live top = top_tempo.find(@current)
 
 pub fn write(hit: Hit, force: Force?) { @current.pattern.set(hit, force) }
+
+pub fn set_tempo(tempo: Tempo) { @current.tempo = tempo }

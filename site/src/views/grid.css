@@ -1,4 +1,4 @@
-.scroller { overflow-x: auto; }
+.scroller { grid-area: grid; overflow-x: auto; }
 .grid { display: flex; width: max-content; min-width: 100%; user-select: none; }
 
 .names, .step { display: grid; grid-template-rows: 20px; grid-auto-rows: var(--row-height); }
@@ -23,7 +23,7 @@
 .on-beat .count { color: var(--foreground); font-size: 12px; font-weight: 700; }
 
 /* The buttons touch, so that a drag never falls between two. The span is what shows. */
-.cell { display: grid; min-width: 0; min-height: 0; padding: 1.5px; border-radius: 5px; background: none; cursor: pointer; }
+.cell { display: grid; grid-template: 1fr / 1fr; place-items: stretch; min-width: 0; min-height: 0; padding: 1.5px; border-radius: 5px; background: none; cursor: pointer; }
 .cell:focus-visible { outline: 2px solid white; outline-offset: -1px; }
 
 .cell span {
@@ -48,3 +48,7 @@
   box-shadow: inset 0 0 0 1.5px var(--silent);
   color: #ffb3ba;
 }
+
+.step.awkward { background: #ffb2242b; }
+.step.awkward .count { color: var(--awkward); }
+.cell.awkward span { background: var(--awkward); color: var(--ink); }

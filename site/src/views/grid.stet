@@ -1,10 +1,14 @@
 // The drum grid. Each hit shows the limb that plays it.
 import ../rules/kit { Piece }
 import ../rules/pattern { Force, Hit, Step }
+import ../rules/remarks
+import ../rules/review
 import ../studio
 
 live meter = studio.current.pattern.meter
 live length = studio.current.pattern.length()
+live awkward_steps = review.awkward_steps(studio.current, studio.findings)
+live findings = Map.of(studio.findings, finding => (finding.hit, finding))
 
 fn toggle(hit: Hit) {
   studio.write(hit, if studio.current.pattern.hits.has(hit) { none } else { Force.normal })
@@ -25,6 +29,7 @@ pub view Grid() {
 view Column(step: Step) {
   <div
     class="step"
+    class.awkward={@awkward_steps.has(step)}
     class.on-beat={@meter.starts_beat(step)}
     class.new-bar={step > 0 and step % @meter.steps_per_bar == 0}
   >
@@ -37,12 +42,14 @@ view Cell(hit: Hit) {
   live force = studio.current.pattern.hits.get(hit)
   live limb = studio.sticking.limbs.get(hit)
   live is_silent = @force is not none and @limb is none
-  live description = @force.map(force => "{force.label}, {@limb?.label else "can't be played"}")
+  live reason = @findings.get(hit).map(finding => " {remarks.explain(finding)}") else ""
+  live description = @force.map(force => "{force.label}, {@limb?.label else "silent"}.{@reason}")
 
   <button
     type="button"
     class="plain cell force-{@force?.name else "rest"} limb-{@limb?.name else "none"}"
     class.silent={@is_silent}
+    class.awkward={@limb is not none and @findings.has(hit)}
     aria-label="{hit.piece.label} {@meter.step_name(hit.step)}"
     aria-pressed={@force is not none}
     title={@description}

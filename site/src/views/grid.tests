@@ -7,8 +7,9 @@ test "the grid shows who plays each hit, and marks the one that nobody can" {
   tab = open_tab("/")
   expect row(tab, "Kick") == "R......RR.R.....R.R...R........."
   expect row(tab, "Hi-hat") == "..L.L.L.L.L.✕.L.L.L.L.L.L......."
-  expect tab.attribute("Snare 1.2", "title") == "Accent, right hand"
-  expect tab.attribute("Hi-hat 1.4", "title") == "Hit, can't be played"
+  expect tab.attribute("Snare 1.2", "title") == "Accent, right hand."
+  expect tab.attribute("Hi-hat 1.4", "title")
+    == "Hit, silent. I only have two hands, and both are busy."
   expect tab.count(css(".cell.silent")) == 1
 }
 

@@ -1,0 +1,52 @@
+// What the drummer makes of the loop.
+import icons { Icon }
+import ../rules/remarks { Remark }
+import ../studio
+
+live all_remarks = remarks.gather(studio.findings)
+live written = studio.current.pattern.hits.size
+live silent = studio.findings.count(finding => finding.is_silent())
+live awkward = studio.findings.size - @silent
+
+pub view Notes() {
+  <section class="panel notes" aria-labelledby="notes-title">
+    <h2 id="notes-title">"The drummer says"</h2>
+    <p class="tally" role="status">
+      <span>"{studio.sticking.limbs.size} of {@written} played"</span>
+      if @silent > 0 { <span class="is-silent">"{@silent} silent"</span> }
+      if @awkward > 0 { <span class="is-awkward">"{@awkward} awkward"</span> }
+    </p>
+    if @written == 0 {
+      <p class="verdict">
+        <Icon name={icons.drum}/>"Give me something to play. Click a few squares in the grid."
+      </p>
+    } else if @all_remarks.is_empty() {
+      <p class="verdict">
+        <Icon name={icons.thumbs_up}/>"That sits well. I could play it all night."
+      </p>
+    } else {
+      <ul>
+        for remark in @all_remarks key "{remark.piece.name} {remark.text}" {
+          <Note remark={remark}/>
+        }
+      </ul>
+    }
+  </section>
+}
+
+view Note(remark: Remark) {
+  <li class={if remark.is_silent { "is-silent" } else { "is-awkward" }}>
+    <h3>
+      "{remark.piece.label} "
+      <span>
+        {if remark.is_silent { "silent" } else { "awkward" }}
+      </span>
+    </h3>
+    <p>{remark.text}</p>
+    <div class="moments">
+      for finding in remark.findings key finding.hit.step {
+        <span>{studio.current.pattern.meter.step_name(finding.hit.step)}</span>
+      }
+    </div>
+  </li>
+}

@@ -1,0 +1,65 @@
+// The tempo's controls, and the top playable tempo.
+import ../rules/song { Tempo, max_tempo, min_tempo }
+import ../studio
+
+// The slider's track turns red from here on.
+live playable_percent =
+  ((studio.top.tempo else min_tempo) - min_tempo) * 100 / (max_tempo - min_tempo)
+
+pub view TempoSlider() {
+  <label class="tempo">
+    <span>"Tempo"</span>
+    <span class="track">
+      <span class="playable" style.width="{@playable_percent}%"></span>
+      <input
+        type="range"
+        aria-label="Tempo"
+        min={min_tempo}
+        max={max_tempo}
+        value={studio.current.tempo}
+        on.input={studio.set_tempo(value)}
+      />
+    </span>
+    <span class="reading"><b>{studio.current.tempo}</b>" bpm"</span>
+  </label>
+}
+
+pub view TopTempo() {
+  live hopeless = studio.top.hopeless
+
+  <section
+    class="top"
+    class.over={studio.current.tempo > (studio.top.tempo else 0)}
+    aria-labelledby="top-title"
+  >
+    <h2 id="top-title">"Top playable tempo"</h2>
+    if studio.current.pattern.hits.size == @hopeless {
+      <p class="figure"><b>"–"</b></p>
+      <p class="margin">"There's nothing to play."</p>
+    } else if studio.top.tempo is some(limit) {
+      <p class="figure"><b>"{limit}{if limit == max_tempo { "+" } else { "" }}"</b>" bpm"</p>
+      <p class="margin">{describe_margin(studio.current.tempo, limit)}</p>
+      <button type="button" class="small" on.click={studio.set_tempo(limit)}>
+        "Go to {limit}"
+      </button>
+    } else {
+      <p class="figure"><b>"<{min_tempo}"</b>" bpm"</p>
+      <p class="margin">"Even the lowest tempo is too fast."</p>
+    }
+    if @hopeless > 0 {
+      <p class="caveat">
+        "Not counting {@hopeless.with_noun("hit", "hits")} that no tempo can save."
+      </p>
+    }
+  </section>
+}
+
+fn describe_margin(tempo: Tempo, limit: Tempo) -> Text {
+  if tempo > limit { return "You're {tempo - limit} bpm over." }
+  if limit == max_tempo { return "Any tempo will do." }
+  if tempo == limit {
+    "You're right at the limit."
+  } else {
+    "You have {limit - tempo} bpm to spare."
+  }
+}

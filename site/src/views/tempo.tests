@@ -1,0 +1,16 @@
+import test_tabs { css, open_tab }
+
+with test_tabs
+
+// The demo's hardest move is a double on the kick, which takes 135 ms, and 15,000 / 135 is 111.1.
+test "the top tempo is the last at which no more hits fall silent" {
+  tab = open_tab("/")
+  expect tab.texts(css(".top p"))
+    == ["111 bpm", "You have 7 bpm to spare.", "Not counting 1 hit that no tempo can save."]
+  tab.click("Go to 111")
+  expect tab.texts(css(".reading")) == ["111 bpm"] and tab.is_visible("You're right at the limit.")
+  expect tab.count(css(".cell.silent")) == 1
+  tab.type("Tempo", "112")
+  expect tab.is_visible("You're 1 bpm over.")
+  expect tab.count(css(".cell.silent")) == 2
+}
