@@ -1,7 +1,10 @@
 // The song that's being worked on, and all that follows from it.
 import ./rules/grooves { Groove }
+import ./rules/kit { Piece }
 import ./rules/layouts { Layout }
 import ./rules/pattern { Force, Hit }
+import ./rules/placing
+import ./rules/point { Point }
 import ./rules/review
 import ./rules/search
 import ./rules/song { Song, Tempo }
@@ -22,3 +25,5 @@ pub live top = top_tempo.find(@current)
 pub fn write(hit: Hit, force: Force?) { @current.pattern.set(hit, force) }
 
 pub fn set_tempo(tempo: Tempo) { @current.tempo = tempo }
+
+pub fn move_piece(piece: Piece, to: Point) { placing.move(edit @current.kit, piece, to) }

@@ -1,0 +1,113 @@
+// The kit from above. Its pieces can be dragged, or moved with the arrow keys.
+import ../rules/body { Limb }
+import ../rules/kit { Piece }
+import ../rules/point { Point }
+import ../studio
+import ./arrows
+import ./drums
+
+const width = 300.0
+const height = 186.0
+const nudge_cm = 4.0
+
+// `start` is where the piece was when it was picked up, and `press` is where the pointer was.
+data Grip { piece: Piece, pointer: Int, start: Point, press: Point }
+
+var grip: Grip? = none
+
+live setup = studio.current.kit
+
+fn on_screen(event: PointerEvent) -> Point { Point { x: event.client_x, y: event.client_y } }
+
+fn pick_up(piece: Piece, event: PointerEvent) {
+  if event.button != 0 or @grip is not none { return }
+  @grip = Grip {
+    piece,
+    pointer: event.id,
+    start: point.at(@setup.spot(piece)),
+    press: on_screen(event),
+  }
+}
+
+fn drag(event: PointerEvent) {
+  held = @grip else return
+  if event.id != held.pointer { return }
+
+  // The drawing is scaled to fit inside its element, which may have another shape.
+  cm_per_pixel = max(width / event.width, height / event.height)
+  studio.move_piece(held.piece, held.start + (on_screen(event) - held.press) * cm_per_pixel)
+}
+
+fn put_down(event: PointerEvent) {
+  if @grip?.pointer == event.id { @grip = none }
+}
+
+fn nudge(piece: Piece, event: KeyEvent) {
+  (x, y) = arrows.direction(event.key) else return
+  event.prevent_default()
+  studio.move_piece(piece, point.at(@setup.spot(piece)) + Point { x: F64(x), y: F64(y) } * nudge_cm)
+}
+
+pub view Stage() {
+  <section class="panel stage" aria-label="Kit">
+    <svg
+      id="stage"
+      viewBox="-150 -144 {width} {height}"
+      on.pointermove={drag(event)}
+      on.pointerup={put_down(event)}
+      on.pointercancel={put_down(event)}
+    >
+      <drums.Paints/>
+      <Floor/>
+      if @grip is some(held) { <Reach piece={held.piece}/> }
+      for piece in Piece.all.reversed().sorted_by(piece => -Int(piece.build)) {
+        <Movable piece={piece}/>
+      }
+    </svg>
+    <p>"Drag any drum, cymbal or pedal"</p>
+  </section>
+}
+
+view Floor() {
+  live pedal = point.at(@setup.spot(:hat_pedal))
+
+  <rect class="rug" x="-122" y="-128" width="244" height="162" rx="7"/>
+  <rect class="rug-border" x="-116" y="-122" width="232" height="150" rx="4"/>
+  <rect class="rug-stitch" x="-116" y="-122" width="232" height="150" rx="4"/>
+  <path class="linkage" d="M {point.svg(@pedal)} L {point.svg(point.at(@setup.spot(:hi_hat)))}"/>
+}
+
+// How far the limbs that could play a piece can get.
+view Reach(piece: Piece) {
+  for limb in Limb.all.filter(limb => limb.pair == piece.pair()) {
+    root = kit.root_of(limb)
+    <circle class="reach limb-{limb.name}" cx={root.x} cy={root.y} r={kit.reach_of(limb.pair)}/>
+  }
+}
+
+view Movable(piece: Piece) {
+  live spot = @setup.spot(piece)
+  live is_too_far = not Limb.all.any(limb => @setup.can_reach(limb, piece))
+
+  <g
+    class="piece"
+    class.held={@grip?.piece == piece}
+    role="button"
+    tabindex="0"
+    aria-label="Move {piece.label}"
+    aria-keyshortcuts="ArrowUp ArrowDown ArrowLeft ArrowRight"
+    transform="translate({@spot.x} {@spot.y})"
+    on.pointerdown={pick_up(piece, event)}
+    on.pointermove={}
+    on.keydown={nudge(piece, event)}
+  >
+    if piece == :kick { <drums.BassDrum/> }
+    match piece.build {
+      :cymbal => <drums.Cymbal piece={piece}/>
+      :drum => <drums.Drum piece={piece}/>
+      :pedal => <drums.Pedal/>
+    }
+    <circle class="outline" class.too-far={@is_too_far} r={max(piece.radius, 13) + 2}/>
+    if @is_too_far { <text class="too-far-label" y="9">"Out of reach"</text> }
+  </g>
+}

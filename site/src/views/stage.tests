@@ -1,0 +1,39 @@
+import test_tabs { css, open_tab }
+import ./reading { drag_on_stage, place_of, row }
+
+with test_tabs
+
+test "a cymbal that's dragged out of reach falls silent, and frees its hand" {
+  tab = open_tab("/")
+  expect not tab.is_visible("Out of reach")
+  drag_on_stage(tab, (-60.0, -90.0), (-126.0, -116.0))
+  expect tab.count(css(".reach")) == 2
+  tab.pointer_up()
+  expect place_of(tab, "Crash") == "translate(-120 -110)"
+  expect tab.is_visible("Out of reach") and tab.count(css(".reach")) == 0
+  expect row(tab, "Crash") == "✕...........✕..................."
+  expect tab.texts("Hi-hat 1.4") == ["L"]
+  expect tab.is_visible("I can't reach it. Drag it closer.")
+
+  tab.point_at(css("#stage"), 0.0, -120.0)
+  expect place_of(tab, "Crash") == "translate(-120 -110)"
+}
+
+test "the arrow keys move a piece" {
+  tab = open_tab("/")
+  tab.press_in("Move Ride", "right")
+  tab.press("up")
+  expect place_of(tab, "Ride") == "translate(70 -80)"
+}
+
+test "a second finger doesn't disturb a drag" {
+  tab = open_tab("/")
+  tab.finger_down(css("#stage"), 58.0, -30.0)
+  tab.finger_down(css("#stage"), -62.0, -44.0, finger: 2)
+  tab.finger_move(css("#stage"), -100.0, -10.0, finger: 2)
+  tab.finger_move(css("#stage"), 90.0, -10.0)
+  tab.cancel_touch()
+  expect place_of(tab, "Floor tom") == "translate(90 -10)"
+  expect place_of(tab, "Hi-hat") == "translate(-62 -44)"
+  expect tab.count(css(".held")) == 0
+}
