@@ -20,3 +20,6 @@
 .piece .outline.too-far { fill: #14161e80; stroke: var(--silent); stroke-dasharray: 2.5 2; }
 .piece.held .outline, .piece:focus-visible .outline { stroke: white; }
 .too-far-label { fill: #ffb3ba; stroke: var(--ink); stroke-width: 1.6; paint-order: stroke; font-size: 5px; font-weight: 700; text-anchor: middle; }
+
+.drummer { pointer-events: none; }
+.stool { fill: #191b22; stroke: #4a5162; stroke-width: 0.8; }

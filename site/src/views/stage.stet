@@ -1,9 +1,11 @@
 // The kit from above. Its pieces can be dragged, or moved with the arrow keys.
 import ../rules/body { Limb }
-import ../rules/kit { Piece }
+import ../rules/kit { Build, Piece }
+import ../rules/motion { Pose }
 import ../rules/point { Point }
 import ../studio
 import ./arrows
+import ./drummer
 import ./drums
 
 const width = 300.0
@@ -48,6 +50,8 @@ fn nudge(piece: Piece, event: KeyEvent) {
   studio.move_piece(piece, point.at(@setup.spot(piece)) + Point { x: F64(x), y: F64(y) } * nudge_cm)
 }
 
+fn pose_of(limb: Limb) -> Pose { motion.resting_pose(@setup, limb) }
+
 pub view Stage() {
   <section class="panel stage" aria-label="Kit">
     <svg
@@ -60,9 +64,22 @@ pub view Stage() {
       <drums.Paints/>
       <Floor/>
       if @grip is some(held) { <Reach piece={held.piece}/> }
-      for piece in Piece.all.reversed().sorted_by(piece => -Int(piece.build)) {
-        <Movable piece={piece}/>
-      }
+      <Pieces build={:pedal}/>
+      <g class="drummer" aria-hidden="true">
+        <circle class="stool" cy="7" r="18"/>
+        <drummer.Leg limb={:left_foot} pose={pose_of(:left_foot)}/>
+        <drummer.Leg limb={:right_foot} pose={pose_of(:right_foot)}/>
+      </g>
+      <Pieces build={:drum}/>
+      <Pieces build={:cymbal}/>
+      <g class="drummer" role="img" aria-label="The drummer">
+        <drummer.UpperBody
+          left={pose_of(:left_hand)}
+          right={pose_of(:right_hand)}
+          nod={0.0}
+          is_sweating={false}
+        />
+      </g>
     </svg>
     <p>"Drag any drum, cymbal or pedal"</p>
   </section>
@@ -83,6 +100,10 @@ view Reach(piece: Piece) {
     root = kit.root_of(limb)
     <circle class="reach limb-{limb.name}" cx={root.x} cy={root.y} r={kit.reach_of(limb.pair)}/>
   }
+}
+
+view Pieces(build: Build) {
+  for piece in Piece.all.filter(piece => piece.build == build) { <Movable piece={piece}/> }
 }
 
 view Movable(piece: Piece) {

@@ -1,0 +1,31 @@
+import ./helpers { Tangle, bar_of }
+import ./search
+
+test "a limb is down on its piece at each of its strokes, and at no other step" (tangle: Tangle) {
+  song = tangle.song(12)
+  sticking = search.work_out(song)
+  for hit, limb in sticking.limbs {
+    pose = pose_at(sticking, limb, F64(hit.step))
+    expect (pose.tip - point.at(song.kit.target(limb, hit.piece))).length() <= F64(hit.piece.radius)
+    for step in 0..song.pattern.length() {
+      strikes = sticking.strokes_at(step).any(stroke => stroke.limb == limb)
+      expect (pose_at(sticking, limb, F64(step)).lift == 0.0) == strikes
+    }
+  }
+}
+
+test "no limb jumps, on a step or at the seam" (tangle: Tangle, limb: Limb) {
+  sticking = search.work_out(tangle.song(12))
+  length = sticking.song.pattern.length()
+  for step in 1..=length {
+    just_before = pose_at(sticking, limb, F64(step) - 0.001)
+    expect (pose_at(sticking, limb, F64(step % length)).tip - just_before.tip).length() < 1.0
+  }
+}
+
+test "an accent is wound up higher than a ghost note" {
+  lifts = ["X", "o"].map(
+    tab => pose_at(search.work_out(bar_of(100, [(:ride, tab)])), :right_hand, 15.5).lift
+  )
+  expect lifts[0] > 0.9 and lifts[1] < 0.3
+}
