@@ -49,6 +49,10 @@ h1 span { background: linear-gradient(90deg, #5ad1f5, #c9a2ff); background-clip:
 .loop { display: grid; grid-area: loop; grid-template: "tools top" "grid top" / minmax(0, 1fr) 170px; gap: 8px 14px; }
 .tools { display: flex; flex-wrap: wrap; grid-area: tools; align-items: center; gap: 8px 14px; }
 
+.cluster { display: flex; align-items: center; gap: 6px; }
+.play { width: 92px; font-weight: 700; }
+.play svg { fill: currentColor; }
+
 @media (max-width: 1080px) {
   .page { grid-template: "masthead masthead" "stage stage" "loop loop" "notes setup" / minmax(0, 3fr) minmax(0, 2fr); height: auto; max-height: none; }
 }

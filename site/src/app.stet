@@ -1,8 +1,13 @@
 // A step sequencer that's performed by a drummer with two hands and two feet.
+import widgets/tooltips
+import ./sound/speaker { Speaker, WebAudio }
 import ./views/grid { Grid }
 import ./views/notes { Notes }
 import ./views/stage { Stage }
-import ./views/tempo { TempoSlider, TopTempo }
+import ./views/tempo { TopTempo }
+import ./views/tools { Tools }
+
+with Speaker = WebAudio {}
 
 view Page() {
   <main class="dark page">
@@ -12,12 +17,11 @@ view Page() {
     </header>
     <Stage/>
     <section class="panel loop" aria-label="Loop">
-      <div class="tools">
-        <TempoSlider/>
-      </div>
+      <Tools/>
       <Grid/>
       <TopTempo/>
     </section>
     <Notes/>
+    <tooltips.Tooltips/>
   </main>
 }

@@ -52,3 +52,6 @@
 .step.awkward { background: #ffb2242b; }
 .step.awkward .count { color: var(--awkward); }
 .cell.awkward span { background: var(--awkward); color: var(--ink); }
+
+.step.now { background-image: linear-gradient(#ffffff30, #ffffff30); }
+.step.now .count { border-radius: 5px; background: white; color: var(--ink); }

@@ -1,4 +1,5 @@
 // The drum grid. Each hit shows the limb that plays it.
+import ../player
 import ../rules/kit { Piece }
 import ../rules/pattern { Force, Hit, Step }
 import ../rules/remarks
@@ -29,6 +30,7 @@ pub view Grid() {
 view Column(step: Step) {
   <div
     class="step"
+    class.now={player.step == step}
     class.awkward={@awkward_steps.has(step)}
     class.on-beat={@meter.starts_beat(step)}
     class.new-bar={step > 0 and step % @meter.steps_per_bar == 0}

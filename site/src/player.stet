@@ -1,0 +1,79 @@
+// Plays the loop, and keeps the playhead that the grid and the stage follow.
+import ./rules/pattern { Step }
+import ./rules/sticking { Stroke }
+import ./rules/transport { Tick, Transport }
+import ./sound/speaker { Speaker }
+import ./sound/tone
+import ./studio
+
+// Tones are sent this far ahead, so that a busy moment on the page doesn't disturb the beat.
+const lookahead = 150ms
+
+pub var is_playing = false
+pub var is_slow_motion = false
+var playhead: F64? = none
+var recent_ticks: List<Tick> = []
+
+// In steps from the start of the loop. It's none while the drummer rests.
+pub live position = if @playhead is some(at) and at < F64(studio.current.pattern.length()) {
+  some(at)
+} else {
+  none
+}
+
+pub live step: Step? = @position.map(at => at.floor().to_int_clamped(0, pattern.max_steps - 1))
+
+pub fn play_or_stop() {
+  if @is_playing { return stop() }
+  Speaker.wake()
+  @is_playing = true
+}
+
+fn stop() {
+  Speaker.hush()
+  @is_playing = false
+  @playhead = none
+  @recent_ticks = []
+}
+
+pub fn toggle_slow_motion() { @is_slow_motion = not @is_slow_motion }
+
+fn sound(stroke: Stroke, at: Int) {
+  force = studio.current.pattern.hits.get(stroke.hit) else panic("only written hits are played")
+  Speaker.play(tone.of(studio.current.kit, stroke.hit.piece, stroke.limb, force), at)
+}
+
+// This goes by a timer, since a hidden tab gets no frames.
+task perform {
+  run while @is_playing
+
+  // The first time, audio takes a moment to start, and the downbeat would be lost.
+  for _ in 0..40 {
+    if not Speaker.is_ready() { await sleep(25ms) }
+  }
+
+  var performance = Transport(Clock.monotonic_micros() + lookahead.micros())
+  loop {
+    await sleep(25ms)
+    now = Clock.monotonic_micros()
+    performance.wait_until(now)
+    while performance.next_at < now + lookahead.micros() {
+      tick = performance.advance(studio.sticking, is_slow_motion: @is_slow_motion)
+      for stroke in tick.strokes { sound(stroke, tick.starts_at) }
+      @recent_ticks.push(tick)
+    }
+
+    @recent_ticks.retain(tick => tick.starts_at + tick.lasts > now - 1s.micros())
+  }
+}
+
+task follow_sound {
+  run while @is_playing
+
+  loop {
+    _ = await Window.next_frame()
+    heard = Clock.monotonic_micros() - Speaker.delay()
+    tick = @recent_ticks.last_where(tick => tick.starts_at <= heard) else continue
+    @playhead = tick.position_at(heard)
+  }
+}

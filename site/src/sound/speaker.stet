@@ -1,0 +1,113 @@
+// Plays tones through Web Audio. It's a port so that page tests can hear what's played.
+import browser
+import ../rules/kit { Piece }
+import ./synth
+import ./tone { Tone }
+
+// Times are in microseconds, on the monotonic clock.
+pub port Speaker {
+  // A browser allows sound only after a click or a key press, so this is called from one.
+  wake()
+  is_ready() -> Bool
+  play(tone: Tone, at: Int)
+
+  // Cancels the tones that haven't begun, and lets the others ring.
+  hush()
+
+  // How long after its time a tone is heard.
+  delay() -> Int
+}
+
+// `buffers` has the sound of each piece.
+data Rig { context: AudioContext, mix: GainNode, buffers: List<AudioBuffer> }
+data Cue { source: AudioBufferSourceNode, starts_at: F64 }
+
+var rig: Rig? = none
+var cues: List<Cue> = []
+
+// The audio clock's lead over the monotonic one, in seconds.
+var clock_offset = 0.0
+
+pub data WebAudio {}
+
+pub WebAudio is Speaker {
+  fn wake(self) { start_audio() }
+  fn is_ready(self) -> Bool { is_running() }
+  fn play(self, tone: Tone, at: Int) { add_cue(tone, at) }
+  fn hush(self) { cancel_cues() }
+  fn delay(self) -> Int { (latency_seconds() * 1e6).to_int_clamped(0, 500_000) }
+}
+
+action start_audio() {
+  restart if running
+
+  if @rig is none and window.supports("AudioContext") { @rig = build_rig() }
+  context = @rig?.context else return
+  await context.resume()
+}
+
+fn is_running() -> Bool { @rig is some(ready) and ready.context.state == :running }
+
+fn add_cue(tone: Tone, at: Int) {
+  ready = @rig else return
+
+  // While the audio is starting or interrupted, tones would pile up and then all sound at once.
+  if not is_running() { return }
+  now = ready.context.current_time
+  @cues.retain(cue => cue.starts_at > now)
+  cue = Cue { source: connect(ready, tone), starts_at: max(now, audio_time(ready.context, at)) }
+  cue.source.start(cue.starts_at)
+  @cues.push(cue)
+}
+
+fn cancel_cues() {
+  now = @rig?.context.current_time else return
+  for cue in @cues {
+    if cue.starts_at > now { cue.source.stop() }
+  }
+}
+
+fn latency_seconds() -> F64 {
+  context = @rig?.context else return 0.0
+  if context.supports("outputLatency") { context.output_latency } else { 0.0 }
+}
+
+fn build_rig() -> Rig {
+  context = AudioContext()
+  mix = GainNode(context, gain: 0.55)
+  limiter = DynamicsCompressorNode(context, threshold: -9, knee: 6, ratio: 8, attack: 0.002)
+  mix.connect(limiter)
+  limiter.connect(context.destination)
+  Rig { context, mix, buffers: Piece.all.map(buffer_of) }
+}
+
+fn buffer_of(piece: Piece) -> AudioBuffer {
+  samples = synth.samples(piece)
+  buffer = AudioBuffer(length: samples.size, sample_rate: synth.sample_rate)
+  buffer.copy_to_channel(samples, 0)
+  buffer
+}
+
+fn connect(ready: Rig, tone: Tone) -> AudioBufferSourceNode {
+  source = AudioBufferSourceNode(
+    ready.context,
+    buffer: ready.buffers[Int(tone.piece)],
+    playback_rate: tone.pitch,
+  )
+  filter = BiquadFilterNode(ready.context, type: :lowpass, frequency: tone.brightest_hz)
+  volume = GainNode(ready.context, gain: tone.volume)
+  panner = StereoPannerNode(ready.context, pan: tone.pan)
+  source.connect(filter)
+  filter.connect(volume)
+  volume.connect(panner)
+  panner.connect(ready.mix)
+  source
+}
+
+// The audio clock ticks coarsely, so a fresh reading for each tone would make the rhythm wobble.
+// The offset is only changed once the two clocks have really drifted apart.
+fn audio_time(context: AudioContext, at: Int) -> F64 {
+  measured = context.current_time - F64(Clock.monotonic_micros()) / 1e6
+  if (measured - @clock_offset).abs() > 0.04 { @clock_offset = measured }
+  F64(at) / 1e6 + @clock_offset
+}
