@@ -36,6 +36,13 @@ fn stop() {
   @recent_ticks = []
 }
 
+// Freezes the drummer on a step, or lets go if that's the step that's showing.
+pub fn look_at(chosen: Step) {
+  was_showing = not @is_playing and @step == chosen
+  stop()
+  if not was_showing { @playhead = F64(chosen) }
+}
+
 pub fn toggle_slow_motion() { @is_slow_motion = not @is_slow_motion }
 
 fn sound(stroke: Stroke, at: Int) {

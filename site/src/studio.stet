@@ -20,6 +20,7 @@ pub var current = first_song
 
 pub live sticking = search.work_out(@current)
 pub live findings = review.findings(@sticking)
+pub live awkward_steps = review.awkward_steps(@current, @findings)
 pub live top = top_tempo.find(@current)
 
 pub fn write(hit: Hit, force: Force?) { @current.pattern.set(hit, force) }

@@ -1,7 +1,7 @@
 // Where each limb is at any moment of the loop, between its strokes as well as on them.
 import ./body { Limb }
 import ./kit { Kit, Piece }
-import ./pattern { Force }
+import ./pattern { Force, Meter }
 import ./point { Point }
 import ./sticking { Sticking }
 
@@ -39,6 +39,12 @@ pub fn resting_pose(setup: Kit, limb: Limb) -> Pose {
   pedal = Piece.all.first_where(piece => setup.can_reach(limb, piece))
   on_floor = Point { x: 28.0 * F64(limb.side.sign), y: -44.0 }
   Pose { tip: pedal.map(piece => strike_point(setup, limb, piece)) else on_floor, lift: 0.0 }
+}
+
+// The head is furthest forward, at 1, on each beat.
+pub fn nod_at(meter: Meter, position: F64) -> F64 {
+  beats = position.floor_mod(F64(meter.steps_per_bar)) / F64(meter.steps_per_beat)
+  ease((2.0 * beats.floor_mod(1.0) - 1.0).abs())
 }
 
 // Each stick lands a little to its own side of the middle, and toward the drummer.

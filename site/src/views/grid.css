@@ -19,7 +19,7 @@
 .step.on-beat { margin-left: 4px; }
 .step.new-bar { margin-left: 14px; }
 
-.count { color: #858a99; font-size: 11px; line-height: 20px; text-align: center; }
+.count { display: block; min-width: 0; min-height: 0; padding: 0; cursor: pointer; color: #858a99; font-size: 11px; line-height: 20px; text-align: center; }
 .on-beat .count { color: var(--foreground); font-size: 12px; font-weight: 700; }
 
 /* The buttons touch, so that a drag never falls between two. The span is what shows. */

@@ -3,12 +3,10 @@ import ../player
 import ../rules/kit { Piece }
 import ../rules/pattern { Force, Hit, Step }
 import ../rules/remarks
-import ../rules/review
 import ../studio
 
 live meter = studio.current.pattern.meter
 live length = studio.current.pattern.length()
-live awkward_steps = review.awkward_steps(studio.current, studio.findings)
 live findings = Map.of(studio.findings, finding => (finding.hit, finding))
 
 fn toggle(hit: Hit) {
@@ -31,11 +29,19 @@ view Column(step: Step) {
   <div
     class="step"
     class.now={player.step == step}
-    class.awkward={@awkward_steps.has(step)}
+    class.awkward={studio.awkward_steps.has(step)}
     class.on-beat={@meter.starts_beat(step)}
     class.new-bar={step > 0 and step % @meter.steps_per_bar == 0}
   >
-    <span class="count" aria-hidden="true">{@meter.syllable(step)}</span>
+    <button
+      type="button"
+      class="plain count"
+      tabindex="-1"
+      aria-label="Show step {@meter.step_name(step)}"
+      on.click={player.look_at(step)}
+    >
+      {@meter.syllable(step)}
+    </button>
     for piece in Piece.all { <Cell hit={Hit { step, piece }}/> }
   </div>
 }

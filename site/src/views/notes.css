@@ -16,3 +16,6 @@ h3 span { color: var(--tone); font-weight: 500; }
 li p { margin: 1px 0 5px; color: #c5c9d4; font-size: 12.5px; line-height: 1.35; }
 
 .moments { display: flex; flex-wrap: wrap; gap: 4px; }
+.moments button { display: flex; align-items: center; gap: 4px; min-height: 24px; padding: 0 7px; border-radius: 6px; background: #ffffff12; font-size: 12px; cursor: pointer; }
+.moments button:hover { background: #ffffff2a; }
+.moments button.showing { background: var(--tone); color: var(--ink); }

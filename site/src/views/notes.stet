@@ -1,5 +1,6 @@
 // What the drummer makes of the loop.
 import icons { Icon }
+import ../player
 import ../rules/remarks { Remark }
 import ../studio
 
@@ -45,7 +46,16 @@ view Note(remark: Remark) {
     <p>{remark.text}</p>
     <div class="moments">
       for finding in remark.findings key finding.hit.step {
-        <span>{studio.current.pattern.meter.step_name(finding.hit.step)}</span>
+        name = studio.current.pattern.meter.step_name(finding.hit.step)
+        <button
+          type="button"
+          class="plain"
+          class.showing={player.step == finding.hit.step}
+          aria-label="Show {remark.piece.label} at {name}"
+          on.click={player.look_at(finding.hit.step)}
+        >
+          <Icon name={icons.eye}/>{name}
+        </button>
       }
     </div>
   </li>

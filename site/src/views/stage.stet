@@ -1,4 +1,5 @@
 // The kit from above. Its pieces can be dragged, or moved with the arrow keys.
+import ../player
 import ../rules/body { Limb }
 import ../rules/kit { Build, Piece }
 import ../rules/motion { Pose }
@@ -7,6 +8,7 @@ import ../studio
 import ./arrows
 import ./drummer
 import ./drums
+import ./marks
 
 const width = 300.0
 const height = 186.0
@@ -18,6 +20,8 @@ data Grip { piece: Piece, pointer: Int, start: Point, press: Point }
 var grip: Grip? = none
 
 live setup = studio.current.kit
+live nod = player.position.map(at => motion.nod_at(studio.current.pattern.meter, at)) else 0.0
+live is_sweating = player.step is some(step) and studio.awkward_steps.has(step)
 
 fn on_screen(event: PointerEvent) -> Point { Point { x: event.client_x, y: event.client_y } }
 
@@ -50,7 +54,10 @@ fn nudge(piece: Piece, event: KeyEvent) {
   studio.move_piece(piece, point.at(@setup.spot(piece)) + Point { x: F64(x), y: F64(y) } * nudge_cm)
 }
 
-fn pose_of(limb: Limb) -> Pose { motion.resting_pose(@setup, limb) }
+fn pose_of(limb: Limb) -> Pose {
+  position = player.position else return motion.resting_pose(@setup, limb)
+  motion.pose_at(studio.sticking, limb, position)
+}
 
 pub view Stage() {
   <section class="panel stage" aria-label="Kit">
@@ -73,12 +80,14 @@ pub view Stage() {
       <Pieces build={:drum}/>
       <Pieces build={:cymbal}/>
       <g class="drummer" role="img" aria-label="The drummer">
+        <marks.Ripples/>
         <drummer.UpperBody
           left={pose_of(:left_hand)}
           right={pose_of(:right_hand)}
-          nod={0.0}
-          is_sweating={false}
+          nod={@nod}
+          is_sweating={@is_sweating}
         />
+        <marks.Troubles/>
       </g>
     </svg>
     <p>"Drag any drum, cymbal or pedal"</p>
