@@ -1,7 +1,11 @@
 // A step sequencer that's performed by a drummer with two hands and two feet.
+import widgets/shortcuts { Command }
 import widgets/tooltips
+import ./player
 import ./sound/speaker { Speaker, WebAudio }
+import ./studio
 import ./views/grid { Grid }
+import ./views/masthead { Masthead }
 import ./views/notes { Notes }
 import ./views/stage { Stage }
 import ./views/tempo { TopTempo }
@@ -9,12 +13,30 @@ import ./views/tools { Tools }
 
 with Speaker = WebAudio {}
 
+type Shortcut = play | undo | redo | cancel
+
+const commands: List<Command<Shortcut>> = [
+  Command { id: :play, label: "Play or stop", keys: "space" },
+  Command { id: :undo, label: "Undo", keys: "mod+z" },
+  Command { id: :redo, label: "Redo", keys: "mod+shift+z" },
+  Command { id: :cancel, label: "Call off a drag", keys: "escape" },
+]
+
+var listener = shortcuts.Listener()
+
+fn press(event: KeyEvent) {
+  shortcut = @listener.press(event, commands) else return
+  match shortcut {
+    :play => if not event.repeat { player.play_or_stop() }
+    :undo => studio.undo_change()
+    :redo => studio.redo_change()
+    :cancel => studio.revert()
+  }
+}
+
 view Page() {
-  <main class="dark page">
-    <header class="masthead">
-      <h1>"Drum Grid " <span>"With Limbs"</span></h1>
-      <p>"Write a beat, and see whether two hands and two feet can play it."</p>
-    </header>
+  <main class="dark page" on.keydown={press(event)}>
+    <Masthead/>
     <Stage/>
     <section class="panel loop" aria-label="Loop">
       <Tools/>

@@ -1,4 +1,5 @@
 // The song that's being worked on, and all that follows from it.
+import extra/undo
 import ./rules/grooves { Groove }
 import ./rules/kit { Piece }
 import ./rules/layouts { Layout }
@@ -18,13 +19,56 @@ const first_song = Song {
 
 pub var current = first_song
 
+// The song as it was before the gesture that's under way.
+var settled = first_song
+var history = undo.History<Song>.new(max_steps: 200)
+
+// A drag ends when this changes, since the song that it was changing has been put back.
+pub var interruptions = 0
+
 pub live sticking = search.work_out(@current)
 pub live findings = review.findings(@sticking)
 pub live awkward_steps = review.awkward_steps(@current, @findings)
 pub live top = top_tempo.find(@current)
 
+pub live can_undo = @history.can_undo() or @current != @settled
+pub live can_redo = @history.can_redo()
+
+// These three show at once, but aren't a step for Undo until `settle` is called. That makes a whole
+// drag one step.
+
 pub fn write(hit: Hit, force: Force?) { @current.pattern.set(hit, force) }
 
-pub fn set_tempo(tempo: Tempo) { @current.tempo = tempo }
+pub fn slide_tempo(tempo: Tempo) { @current.tempo = tempo }
 
 pub fn move_piece(piece: Piece, to: Point) { placing.move(edit @current.kit, piece, to) }
+
+pub fn settle() {
+  if @current == @settled { return }
+  @history.record(@settled)
+  @settled = @current
+}
+
+// Takes back whatever hasn't been settled.
+pub fn revert() {
+  @current = @settled
+  @interruptions += 1
+}
+
+pub fn change_to(next: Song) {
+  settle()
+  @current = next
+  settle()
+}
+
+pub fn set_tempo(tempo: Tempo) { change_to(Song { ..@current, tempo }) }
+
+pub fn undo_change() {
+  settle()
+  if @history.undo(edit @settled) { revert() }
+}
+
+pub fn redo_change() {
+  settle()
+  if @history.redo(edit @settled) { revert() }
+}

@@ -11,6 +11,7 @@ live findings = Map.of(studio.findings, finding => (finding.hit, finding))
 
 fn toggle(hit: Hit) {
   studio.write(hit, if studio.current.pattern.hits.has(hit) { none } else { Force.normal })
+  studio.settle()
 }
 
 pub view Grid() {

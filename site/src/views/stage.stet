@@ -45,13 +45,22 @@ fn drag(event: PointerEvent) {
 }
 
 fn put_down(event: PointerEvent) {
-  if @grip?.pointer == event.id { @grip = none }
+  if @grip?.pointer != event.id { return }
+  @grip = none
+  studio.settle()
+}
+
+task let_go {
+  restart on studio.interruptions
+
+  @grip = none
 }
 
 fn nudge(piece: Piece, event: KeyEvent) {
   (x, y) = arrows.direction(event.key) else return
   event.prevent_default()
   studio.move_piece(piece, point.at(@setup.spot(piece)) + Point { x: F64(x), y: F64(y) } * nudge_cm)
+  studio.settle()
 }
 
 fn pose_of(limb: Limb) -> Pose {

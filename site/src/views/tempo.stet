@@ -17,7 +17,8 @@ pub view TempoSlider() {
         min={min_tempo}
         max={max_tempo}
         value={studio.current.tempo}
-        on.input={studio.set_tempo(value)}
+        on.input={studio.slide_tempo(value)}
+        on.change={studio.settle()}
       />
     </span>
     <span class="reading"><b>{studio.current.tempo}</b>" bpm"</span>
