@@ -1,5 +1,5 @@
 // Plays the loop, and keeps the playhead that the grid and the stage follow.
-import ./rules/pattern { Step }
+import ./rules/pattern { Hit, Step }
 import ./rules/sticking { Stroke }
 import ./rules/transport { Tick, Transport }
 import ./sound/speaker { Speaker }
@@ -45,6 +45,25 @@ pub fn look_at(chosen: Step) {
 
 pub fn toggle_slow_motion() { @is_slow_motion = not @is_slow_motion }
 
+// Sounds a hit that's just been written, if a limb has taken it.
+pub action audition(hit: Hit) {
+  restart if running
+
+  if @is_playing { return }
+  Speaker.wake()
+  await speaker_ready()
+  limb = studio.sticking.limbs.get(hit) else return
+  sound(Stroke { hit, limb }, Clock.monotonic_micros())
+}
+
+// Audio takes a moment to start. If it hasn't within a second, the drummer goes on without it.
+fn speaker_ready() {
+  for _ in 0..40 {
+    if Speaker.is_ready() { return }
+    await sleep(25ms)
+  }
+}
+
 fn sound(stroke: Stroke, at: Int) {
   force = studio.current.pattern.hits.get(stroke.hit) else panic("only written hits are played")
   Speaker.play(tone.of(studio.current.kit, stroke.hit.piece, stroke.limb, force), at)
@@ -54,11 +73,7 @@ fn sound(stroke: Stroke, at: Int) {
 task perform {
   run while @is_playing
 
-  // The first time, audio takes a moment to start, and the downbeat would be lost.
-  for _ in 0..40 {
-    if not Speaker.is_ready() { await sleep(25ms) }
-  }
-
+  await speaker_ready()
   var performance = Transport(Clock.monotonic_micros() + lookahead.micros())
   loop {
     await sleep(25ms)

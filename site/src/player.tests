@@ -76,3 +76,12 @@ test "it plays through the browser's own audio" with test_tabs {
   expect tab.count(css(".now")) == 1
   tab.click("Stop")
 }
+
+test "a new hit is heard at once, unless it can't be played"
+    with test_tabs, Speaker = FakeSpeaker {} {
+  tab = open_tab("/")
+  tab.click("Hat pedal 1.2")
+  tab.click("Hat pedal 1.2")
+  tab.click("Ride 1.4")
+  expect Speaker.play.calls.map(call => call.args.tone.piece) == [:hat_pedal]
+}

@@ -1,18 +1,14 @@
 // The drum grid. Each hit shows the limb that plays it.
 import ../player
 import ../rules/kit { Piece }
-import ../rules/pattern { Force, Hit, Step }
+import ../rules/pattern { Hit, Step }
 import ../rules/remarks
 import ../studio
+import ./painting
 
 live meter = studio.current.pattern.meter
 live length = studio.current.pattern.length()
 live findings = Map.of(studio.findings, finding => (finding.hit, finding))
-
-fn toggle(hit: Hit) {
-  studio.write(hit, if studio.current.pattern.hits.has(hit) { none } else { Force.normal })
-  studio.settle()
-}
 
 pub view Grid() {
   <div class="scroller">
@@ -62,7 +58,13 @@ view Cell(hit: Hit) {
     aria-label="{hit.piece.label} {@meter.step_name(hit.step)}"
     aria-pressed={@force is not none}
     title={@description}
-    on.click={toggle(hit)}
+    id="cell-{hit.piece.name}-{hit.step}"
+    tabindex={if painting.cursor == hit { 0 } else { -1 }}
+    on.click={painting.click(hit, event)}
+    on.pointerdown={painting.press(hit, event)}
+    on.pointerenter={painting.enter(hit)}
+    on.focus={painting.note_focus(hit)}
+    on.keydown={painting.move_cursor(event)}
   >
     <span>
       {if @is_silent { "✕" } else { @limb?.side.letter else "" }}

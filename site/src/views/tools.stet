@@ -1,6 +1,8 @@
 // The controls above the grid.
 import icons { Icon }
 import ../player
+import ../rules/pattern { Force }
+import ./painting
 import ./tempo { TempoSlider }
 
 pub view Tools() {
@@ -21,5 +23,16 @@ pub view Tools() {
       </button>
     </div>
     <TempoSlider/>
+    <div class="segmented" role="group" aria-label="What a click writes">
+      for force in Force.all {
+        <button
+          type="button"
+          aria-pressed={painting.brush == force}
+          on.click={painting.choose_brush(force)}
+        >
+          {force.label}
+        </button>
+      }
+    </div>
   </div>
 }

@@ -1,0 +1,84 @@
+// Writing in the grid: by a click, by dragging the mouse along it, or from the keyboard.
+import ../player
+import ../rules/kit { Piece }
+import ../rules/pattern { Force, Hit }
+import ../studio
+import ./arrows
+
+pub var brush = Force.normal
+
+// A drag does to every square what a click would have done to its first.
+data Drag { start: Hit, force: Force? }
+
+var drag: Drag? = none
+var has_dragged = false
+
+// The one square that Tab stops at.
+var last_focused = Hit { step: 0, piece: :crash }
+
+pub live cursor = Hit {
+  ..@last_focused,
+  step: min(@last_focused.step, studio.current.pattern.length() - 1),
+}
+
+pub fn choose_brush(force: Force) { @brush = force }
+
+fn force_after_click(hit: Hit) -> Force? {
+  if studio.current.pattern.hits.get(hit) == @brush { none } else { @brush }
+}
+
+pub fn click(hit: Hit, event: PointerEvent) {
+  // A drag that comes back to its first square ends in a click there.
+  if @has_dragged and event.click_count > 0 { return }
+  studio.write(hit, force_after_click(hit))
+  studio.settle()
+  player.audition(hit)
+}
+
+// A finger scrolls the grid, so it doesn't paint.
+pub fn press(hit: Hit, event: PointerEvent) {
+  @has_dragged = false
+  if event.button == 0 and not event.touch {
+    @drag = Drag { start: hit, force: force_after_click(hit) }
+  }
+}
+
+pub fn enter(hit: Hit) {
+  Drag { start, force } = @drag else return
+  if hit == start { return }
+  @has_dragged = true
+
+  // A quick drag along a row skips some of its squares.
+  if hit.piece == start.piece {
+    for step in min(start.step, hit.step)..max(start.step, hit.step) {
+      studio.write(Hit { ..hit, step }, force)
+    }
+  }
+
+  studio.write(start, force)
+  studio.write(hit, force)
+}
+
+task finish_drag {
+  run while @drag is not none
+
+  await Window.wait_for(["pointerup", "pointercancel", "blur", "contextmenu"])
+  @drag = none
+  studio.settle()
+}
+
+task abandon_drag {
+  restart on studio.interruptions
+
+  @drag = none
+}
+
+pub fn note_focus(hit: Hit) { @last_focused = hit }
+
+pub fn move_cursor(event: KeyEvent) {
+  (across, down) = arrows.direction(event.key) else return
+  event.prevent_default()
+  step = (@cursor.step + across).floor_mod(studio.current.pattern.length())
+  piece = Piece.all.get(Int(@cursor.piece) + down) else return
+  Window.focus("cell-{piece.name}-{step}")
+}
