@@ -7,6 +7,7 @@ import ./studio
 import ./views/grid { Grid }
 import ./views/masthead { Masthead }
 import ./views/notes { Notes }
+import ./views/setup { Setup }
 import ./views/stage { Stage }
 import ./views/tempo { TopTempo }
 import ./views/tools { Tools }
@@ -37,6 +38,7 @@ fn press(event: KeyEvent) {
 view Page() {
   <main class="dark page" on.keydown={press(event)}>
     <Masthead/>
+    <Setup/>
     <Stage/>
     <section class="panel loop" aria-label="Loop">
       <Tools/>

@@ -80,6 +80,7 @@ pub view Stage() {
       <drums.Paints/>
       <Floor/>
       if @grip is some(held) { <Reach piece={held.piece}/> }
+      if @setup.has_double_pedal { <SecondPedal/> }
       <Pieces build={:pedal}/>
       <g class="drummer" aria-hidden="true">
         <circle class="stool" cy="7" r="18"/>
@@ -110,6 +111,16 @@ view Floor() {
   <rect class="rug-border" x="-116" y="-122" width="232" height="150" rx="4"/>
   <rect class="rug-stitch" x="-116" y="-122" width="232" height="150" rx="4"/>
   <path class="linkage" d="M {point.svg(@pedal)} L {point.svg(point.at(@setup.spot(:hi_hat)))}"/>
+}
+
+// It mirrors the kick's pedal, so it isn't dragged by itself.
+view SecondPedal() {
+  live first = @setup.spot(:kick)
+
+  <g class="second-pedal" transform="translate({-@first.x} {@first.y})">
+    <path class="linkage" d="M 0 -12 H {2 * @first.x}"/>
+    <drums.Pedal/>
+  </g>
 }
 
 // How far the limbs that could play a piece can get.

@@ -1,0 +1,13 @@
+.setup { display: grid; align-content: space-between; gap: 16px; grid-area: setup; }
+.part { display: grid; gap: 9px; }
+
+.segmented { display: flex; width: 100%; }
+.segmented button { flex: auto; padding-inline: 4px; font-size: 12.5px; white-space: nowrap; }
+label { font-size: 13px; }
+
+.workload { display: grid; gap: 7px; margin: 0; padding: 0; list-style: none; font-size: 13px; }
+.workload li { display: grid; grid-template-columns: 72px 1fr 18px; align-items: center; gap: 8px; margin: 0; }
+.name { color: var(--limb); font-weight: 600; white-space: nowrap; }
+.name::first-letter { text-transform: uppercase; }
+.bar { height: 8px; border-radius: 4px; background: #ffffff10; }
+.bar div { height: 100%; border-radius: 4px; background: var(--limb); transition: width 0.2s; }

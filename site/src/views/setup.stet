@@ -1,0 +1,82 @@
+// Who is playing, on what kit, and how the work is shared among the limbs.
+import ../rules/body { Limb, Skill }
+import ../rules/kit { Kit }
+import ../rules/layouts { Layout }
+import ../rules/song { Song }
+import ../studio
+
+fn use_kit(next: Kit) { studio.change_to(Song { ..studio.current, kit: next }) }
+
+pub view Setup() {
+  <section class="panel setup" aria-label="Drummer and kit">
+    <SkillChoice/>
+    <KitChoice/>
+    <Workload/>
+  </section>
+}
+
+view SkillChoice() {
+  <div class="part">
+    <h2 id="skill-title">"Your drummer"</h2>
+    <div class="segmented" role="group" aria-labelledby="skill-title">
+      for skill in Skill.all {
+        <button
+          type="button"
+          aria-pressed={studio.current.skill == skill}
+          on.click={studio.change_to(Song { ..studio.current, skill })}
+        >
+          {skill.label}
+        </button>
+      }
+    </div>
+  </div>
+}
+
+view KitChoice() {
+  live now = studio.current.kit
+
+  <div class="part">
+    <h2 id="layout-title">"Their kit"</h2>
+    <div class="segmented" role="group" aria-labelledby="layout-title">
+      for layout in Layout.all {
+        spots = layout.kit().spots
+        <button
+          type="button"
+          aria-pressed={@now.spots == spots}
+          on.click={use_kit(Kit { ..@now, spots })}
+        >
+          {layout.label}
+        </button>
+      }
+    </div>
+    <label>
+      // Space is this switch's only key, so here it doesn't start the loop.
+      <input
+        type="checkbox"
+        role="switch"
+        checked={@now.has_double_pedal}
+        on.change={use_kit(Kit { ..@now, has_double_pedal: checked })}
+        on.keydown.space={event.stop_propagation()}
+      />
+      "Double kick pedal"
+    </label>
+  </div>
+}
+
+view Workload() {
+  <div class="part">
+    <h2>"Strokes per loop"</h2>
+    <ul class="workload">
+      for limb in Limb.all {
+        strokes = studio.sticking.part_of(limb).size
+        <li class="limb-{limb.name}">
+          <div class="name">{limb.label}</div>
+          <div class="bar">
+            <div style.width="{strokes * 100 / studio.current.pattern.length()}%"></div>
+          </div>
+          <div class="number">{strokes}</div>
+        </li>
+      }
+    </ul>
+  </div>
+}
