@@ -3,7 +3,7 @@ import extra/undo
 import ./rules/grooves { Groove }
 import ./rules/kit { Piece }
 import ./rules/layouts { Layout }
-import ./rules/pattern { Force, Hit }
+import ./rules/pattern { Force, Hit, Pattern }
 import ./rules/placing
 import ./rules/point { Point }
 import ./rules/review
@@ -62,6 +62,12 @@ pub fn change_to(next: Song) {
 }
 
 pub fn set_tempo(tempo: Tempo) { change_to(Song { ..@current, tempo }) }
+
+pub fn set_pattern(next: Pattern) { change_to(Song { ..@current, pattern: next }) }
+
+pub fn load(groove: Groove) {
+  change_to(Song { ..@current, pattern: groove.pattern(), tempo: groove.tempo })
+}
 
 pub fn undo_change() {
   settle()

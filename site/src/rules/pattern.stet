@@ -49,6 +49,30 @@ pub fn Pattern.hits_at(self, step: Step) -> List<Hit> {
   Piece.all.map(piece => Hit { step, piece }).filter(hit => @hits.has(hit))
 }
 
+// A new bar starts as a copy of the first.
+pub fn Pattern.with_bars(self, bars: Bars) -> Pattern {
+  var resized = Pattern(@meter, bars)
+  for step in 0..resized.length() {
+    for hit in @hits_at(step % @length()) { resized.set(Hit { ..hit, step }, @hits.get(hit)) }
+  }
+
+  resized
+}
+
+// Each hit keeps its bar, and goes to the step that's nearest in time, if the new bar has one.
+pub fn Pattern.with_meter(self, meter: Meter) -> Pattern {
+  var recounted = Pattern(meter, @bars)
+  for step in 0..@length() {
+    scaled = step % @meter.steps_per_bar * meter.steps_per_beat
+    in_bar = (scaled + @meter.steps_per_beat / 2) / @meter.steps_per_beat
+    if in_bar >= meter.steps_per_bar { continue }
+    moved = step / @meter.steps_per_bar * meter.steps_per_bar + in_bar
+    for hit in @hits_at(step) { recounted.set(Hit { ..hit, step: moved }, @hits.get(hit)) }
+  }
+
+  recounted
+}
+
 // Writes a row from drum tab, such as "X.o.x...". Any other character is a rest.
 pub fn Pattern.write_row(edit self, piece: Piece, tab: Str) {
   for index, symbol in tab.bytes {

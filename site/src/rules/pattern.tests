@@ -8,3 +8,17 @@ test "a row reads back as it was written, up to the end of the loop" {
   expect written.row(:snare) == "X.o.x......x"
   expect written.hits.size == 4
 }
+
+test "a second bar copies the first, and removing it leaves the first" {
+  var written = Pattern(:three_four, 1)
+  written.write_row(:kick, "X..o")
+  expect written.with_bars(2).row(:kick) == "X..o........X..o........"
+  expect written.with_bars(2).with_bars(1) == written
+}
+
+test "eighths become a shuffle in triplets, and the fourth beat is lost in 3/4" {
+  var written = Pattern(:four_four, 2)
+  written.write_row(:ride, "X.x.........o.o.X.x.")
+  expect written.with_meter(:triplets).row(:ride) == "X.x......o.oX.x........."
+  expect written.with_meter(:three_four).row(:ride) == "X.x.........X.x........."
+}

@@ -1,5 +1,7 @@
 // The title, and the buttons that act on the whole song.
 import icons { Icon }
+import widgets/menus
+import ../rules/grooves { Groove }
 import ../studio
 
 pub view Masthead() {
@@ -27,6 +29,12 @@ pub view Masthead() {
       >
         <Icon name={icons.redo_2}/>
       </button>
+      <menus.Menu>
+        view label() { <Icon name={icons.list_music}/>"Grooves" }
+        for groove in Groove.all {
+          <menus.MenuItem on.click={studio.load(groove)}>{groove.label}</menus.MenuItem>
+        }
+      </menus.Menu>
     </div>
   </header>
 }
