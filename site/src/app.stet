@@ -1,5 +1,6 @@
 // A step sequencer that's performed by a drummer with two hands and two feet.
 import widgets/shortcuts { Command }
+import widgets/toasts
 import widgets/tooltips
 import ./player
 import ./sound/speaker { Speaker, WebAudio }
@@ -46,6 +47,7 @@ view Page() {
       <TopTempo/>
     </section>
     <Notes/>
+    <toasts.ToastList/>
     <tooltips.Tooltips/>
   </main>
 }

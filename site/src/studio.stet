@@ -1,5 +1,8 @@
 // The song that's being worked on, and all that follows from it.
+import router
+import storage
 import extra/undo
+import widgets/toasts
 import ./rules/grooves { Groove }
 import ./rules/kit { Piece }
 import ./rules/layouts { Layout }
@@ -9,6 +12,7 @@ import ./rules/point { Point }
 import ./rules/review
 import ./rules/search
 import ./rules/song { Song, Tempo }
+import ./rules/song_code
 import ./rules/top_tempo
 
 const first_song = Song {
@@ -17,10 +21,12 @@ const first_song = Song {
   tempo: Groove.demo.tempo,
 }
 
-pub var current = first_song
+live saved = storage.slot<Text>("song", "", on.outside_change: follow_other_tab())
+
+pub var current = saved_song()
 
 // The song as it was before the gesture that's under way.
-var settled = first_song
+var settled = saved_song()
 var history = undo.History<Song>.new(max_steps: 200)
 
 // A drag ends when this changes, since the song that it was changing has been put back.
@@ -47,6 +53,7 @@ pub fn settle() {
   if @current == @settled { return }
   @history.record(@settled)
   @settled = @current
+  save()
 }
 
 // Takes back whatever hasn't been settled.
@@ -71,10 +78,44 @@ pub fn load(groove: Groove) {
 
 pub fn undo_change() {
   settle()
-  if @history.undo(edit @settled) { revert() }
+  if not @history.undo(edit @settled) { return }
+  revert()
+  save()
 }
 
 pub fn redo_change() {
   settle()
-  if @history.redo(edit @settled) { revert() }
+  if not @history.redo(edit @settled) { return }
+  revert()
+  save()
+}
+
+fn saved_song() -> Song { song_code.parse(@saved.value) else first_song }
+
+fn save() {
+  @saved.set(song_code.write(@settled))
+
+  // Otherwise a reload would open the link's song again.
+  if router.query("song") is not none { router.replace("/") }
+}
+
+// The history goes, or Undo here would erase what was done there.
+fn follow_other_tab() {
+  @history.clear()
+  if router.query("song") is not none { return }
+  @settled = saved_song()
+  revert()
+}
+
+// Looking at someone's song doesn't save it over one's own. Changing it does.
+task open_link {
+  code = router.query("song") else return
+  shared = song_code.parse(code) else {
+    toasts.show("That link is damaged, so its song couldn't be opened.", kind: :error)
+    return
+  }
+
+  @history.record(@settled)
+  @settled = shared
+  revert()
 }

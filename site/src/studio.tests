@@ -1,4 +1,4 @@
-import test_tabs { css, open_tab }
+import test_tabs { css, open_blank_tab, open_tab }
 import ./views/reading { drag_on_stage, place_of }
 
 with test_tabs
@@ -38,4 +38,62 @@ test "Space plays and stops, and leaves the square that was just clicked alone" 
   expect tab.is_visible("Stop") and tab.texts("Hat pedal 1.1") == ["L"]
   tab.press_in("Stop", "space")
   expect tab.is_visible("Play")
+}
+
+test "the song is still there after a reload" {
+  tab = open_tab("/")
+  tab.click("Hat pedal 1.1")
+  tab.click("Stadium")
+  tab.type("Tempo", "77")
+  tab.reload()
+  expect tab.texts("Hat pedal 1.1") == ["L"] and tab.value("Tempo") == "77"
+  expect place_of(tab, "Ride") == "translate(96 -72)"
+}
+
+test "two tabs build on each other's changes, and neither can undo the other's" {
+  (first, second) = (open_tab("/"), open_tab("/"))
+  first.type("Tempo", "77")
+  second.click("Stadium")
+  expect second.value("Tempo") == "77" and place_of(first, "Ride") == "translate(96 -72)"
+  expect first.is_disabled("Undo")
+}
+
+fn link_to_a_song_at(tempo: Str) -> Text {
+  sender = open_tab("/", browser: "sender")
+  sender.type("Tempo", tempo)
+  sender.click("Copy link")
+  link = sender.copied() else panic("nothing was copied")
+  "/?" + (link.cut('?').1 else panic("the link has no song"))
+}
+
+test "a link opens its song, and only replaces one's own once it's changed" {
+  link = link_to_a_song_at("200")
+  tab = open_tab("/")
+  tab.type("Tempo", "77")
+  tab.visit(link)
+  expect tab.value("Tempo") == "200"
+  tab.visit("/")
+  expect tab.value("Tempo") == "77"
+  tab.visit(link)
+  tab.click("Stadium")
+  expect tab.address() == "/"
+  tab.reload()
+  expect tab.value("Tempo") == "200" and place_of(tab, "Ride") == "translate(96 -72)"
+}
+
+test "Undo goes from a link's song back to one's own" {
+  link = link_to_a_song_at("200")
+  tab = open_tab("/")
+  tab.type("Tempo", "77")
+  tab.visit(link)
+  tab.click("Undo")
+  expect tab.value("Tempo") == "77"
+}
+
+test "a damaged link or save opens the first song" {
+  tab = open_blank_tab()
+  tab.store(:local, "song", "nonsense")
+  tab.visit("/?song=104~four")
+  expect tab.is_visible("That link is damaged, so its song couldn't be opened.")
+  expect tab.is_visible("31 of 32 played")
 }

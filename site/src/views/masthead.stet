@@ -1,8 +1,22 @@
 // The title, and the buttons that act on the whole song.
+import browser
 import icons { Icon }
 import widgets/menus
+import widgets/toasts
 import ../rules/grooves { Groove }
+import ../rules/song_code
 import ../studio
+
+action copy_link() {
+  skip if running
+
+  page_address = window.location.origin + window.location.pathname
+  if await Clipboard.write("{page_address}?song={song_code.write(studio.current)}") {
+    toasts.show("Link copied. Send it to your drummer.", kind: :success)
+  } else {
+    toasts.show("This browser wouldn't copy the link.", kind: :error)
+  }
+}
 
 pub view Masthead() {
   <header class="masthead">
@@ -35,6 +49,7 @@ pub view Masthead() {
           <menus.MenuItem on.click={studio.load(groove)}>{groove.label}</menus.MenuItem>
         }
       </menus.Menu>
+      <button type="button" on.click={copy_link()}><Icon name={icons.link}/>"Copy link"</button>
     </div>
   </header>
 }

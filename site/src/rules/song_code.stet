@@ -1,0 +1,44 @@
+// A song as a line of text that's safe in a link. It's also how a song is saved, so codes that have
+// been written must always go on being read.
+import ./body { Skill }
+import ./kit { Across, Along, Kit, Piece, Spot, piece_count }
+import ./pattern { Bars, Meter, Pattern }
+import ./song { Song, Tempo }
+
+pub fn write(song: Song) -> Text {
+  rows = Piece.all.map(piece => song.pattern.row(piece)).join("_")
+  spots = song.kit.spots.map(spot => "{spot.x}.{spot.y}").join("_")
+  pedal = if song.kit.has_double_pedal { "double" } else { "single" }
+  counting = "{song.tempo}~{song.pattern.meter.name}~{song.pattern.bars}"
+  "{counting}~{rows}~{spots}~{pedal}~{song.skill.name}"
+}
+
+// Returns none for anything that `write` couldn't have written.
+pub fn parse(code: Str) -> Song? {
+  [tempo, meter, bars, rows, spots, pedal, skill] = code.split('~').list() else return none
+  song = Song {
+    pattern: try parse_pattern(meter, bars, rows),
+    kit: try parse_kit(spots, pedal),
+    tempo: try Tempo.of(try tempo.to_int()),
+    skill: try Skill.from_name(skill),
+  }
+
+  if write(song) == code { song } else { none }
+}
+
+fn parse_pattern(meter: Str, bars: Str, rows: Str) -> Pattern? {
+  var written = Pattern(try Meter.from_name(meter), try Bars.of(try bars.to_int()))
+  for index, row in rows.split('_').list() { written.write_row(try Piece.all.get(index), row) }
+  written
+}
+
+fn parse_kit(spots: Str, pedal: Str) -> Kit? {
+  var setup = Kit { spots: [Spot { x: 0, y: 0 }; piece_count], has_double_pedal: pedal == "double" }
+  for index, spot in spots.split('_').list() {
+    if index >= piece_count { return none }
+    (x, some(y)) = spot.cut('.') else return none
+    setup.spots[index] = Spot { x: try Across.of(try x.to_int()), y: try Along.of(try y.to_int()) }
+  }
+
+  setup
+}
