@@ -9,7 +9,7 @@ import ./song { Song }
 pub const comfortable_percent = 85
 
 // The sticks can pass each other by this many centimeters before the arms cross.
-const crossing_margin = 10
+const crossing_margin = 20
 
 // After this long, a hand has had time to get out of the other's way.
 const lingering_ms = 320.0
@@ -42,22 +42,24 @@ pub fn is_crossing(song: Song, limb: Limb, hit: Hit, other: Hit) -> Bool {
 pub const crossing_cost = 200
 const rush_cost = 150
 const stretch_cost = 150
+const second_pedal_cost = 250
 const wrong_lead_cost = 3
 
 // Hurrying costs by its square, which is what makes the hands take turns in a roll.
 pub fn cost_of_travel(song: Song, limb: Limb, from: Hit, to: Hit) -> Int {
   percent = percent_of_time(song, limb, from, to)
-  hurry = percent * percent / 80 + (if percent > comfortable_percent { rush_cost } else { 0 })
+  hurry = percent * percent / 40 + (if percent > comfortable_percent { rush_cost } else { 0 })
   song.kit.target(limb, from.piece).distance_to(song.kit.target(limb, to.piece)) + hurry
 }
 
 // A limb would rather not reach across the body. Other things being equal, the side that has the
-// kick leads, and plays the even steps.
+// kick leads, and plays the even steps. The other foot only helps on the kick when it's needed.
 pub fn cost_of_stroke(song: Song, limb: Limb, hit: Hit) -> Int {
   is_leader = (song.kit.spot(:kick).x >= 0) == (limb.side == :right)
   lead = if is_leader == (hit.step % 2 == 0) { 0 } else { wrong_lead_cost }
   across = max(0, -song.kit.target(limb, hit.piece).x * limb.side.sign) / 3
-  lead + across + (if is_stretch(song, limb, hit) { stretch_cost } else { 0 })
+  helping = if hit.piece == :kick and not is_leader { second_pedal_cost } else { 0 }
+  lead + across + helping + (if is_stretch(song, limb, hit) { stretch_cost } else { 0 })
 }
 
 // No effort is worse than a silent hit. If one has to go, it's a minor one, and off the beat.

@@ -52,6 +52,30 @@ test "a foot that can't keep up drops the hits between the beats, unless the oth
   expect played(song, :kick) == "RLRLRLRLRLRLRLRL"
 }
 
+test "the second pedal is left alone while one foot can manage" {
+  var song = bar_of(90, [(:kick, "x.x...xx..x..x..")])
+  song.kit.has_double_pedal = true
+  expect played(song, :kick) == "R.R...RR..R..R.."
+}
+
+// The hands that play a fill from the snare round to the floor tom, in order.
+fn hands_in_fill(floor_tom: Str) -> Text {
+  rows: List<(Piece, Str)> = [
+    (:snare, "xxxx"),
+    (:high_tom, "....xxxx"),
+    (:mid_tom, "........xxxx"),
+    (:floor_tom, floor_tom),
+  ]
+  rows.map(row => played(bar_of(104, rows), row.0).replace(".", "")).join(" ")
+}
+
+test "a fill is in single strokes, unless doubles save crossing the arms at the seam" {
+  expect hands_in_fill("............xxx") == "RLRL RLRL RLRL RLR"
+
+  // Here the right hand has to end on the floor tom, while the left goes back to the snare.
+  expect hands_in_fill("............xxxx") == "LRLR LLRL RLRL RRRR"
+}
+
 test "a pickup that's too close to the next downbeat is silent" {
   expect played(bar_of(111, [(:kick, "x..............x")]), :kick) == "R..............R"
   expect played(bar_of(112, [(:kick, "x..............x")]), :kick) == "R..............!"

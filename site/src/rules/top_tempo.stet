@@ -12,9 +12,9 @@ pub data TopTempo { tempo: Tempo?, hopeless: Int }
 
 pub fn find(song: Song) -> TopTempo {
   (for_hands, for_feet) = (attempted(song, :hands), attempted(song, :feet))
-  var playable = min_tempo - 1, too_fast = max_tempo + 1
+  var trial = copy song, playable = min_tempo - 1, too_fast = max_tempo + 1
   while too_fast - playable > 1 {
-    trial = Song { ..song, tempo: (playable + too_fast) / 2 }
+    trial.tempo = (playable + too_fast) / 2
     if can_share(trial, :hands, for_hands) and can_share(trial, :feet, for_feet) {
       playable = trial.tempo
     } else {
