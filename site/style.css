@@ -21,7 +21,7 @@
 .limb-left_foot { --limb: #e4e9f2; }
 .limb-right_foot { --limb: #6fe3a5; }
 
-body, .page { background: var(--ink); }
+html, body, .page { background: var(--ink); }
 
 .page {
   display: grid;

@@ -1,4 +1,4 @@
-.scroller { grid-area: grid; overflow-x: auto; }
+.scroller { grid-area: grid; overflow-x: auto; scroll-padding-inline: 110px 40px; }
 .grid { display: flex; width: max-content; min-width: 100%; user-select: none; }
 
 .names, .step { display: grid; grid-template-rows: 20px; grid-auto-rows: var(--row-height); }

@@ -1,6 +1,7 @@
 // What the drummer makes of the loop.
 import icons { Icon }
 import ../player
+import ../rules/pattern { Hit }
 import ../rules/remarks { Remark }
 import ../studio
 
@@ -8,6 +9,13 @@ live all_remarks = remarks.gather(studio.findings)
 live written = studio.current.pattern.hits.size
 live silent = studio.findings.count(finding => finding.is_silent())
 live awkward = studio.findings.size - @silent
+
+// On a small screen, the square and the stage may both be out of sight.
+fn show(hit: Hit) {
+  player.look_at(hit.step)
+  Window.scroll_into_view("cell-{hit.piece.name}-{hit.step}")
+  Window.scroll_into_view("stage")
+}
 
 pub view Notes() {
   <section class="panel notes" aria-labelledby="notes-title">
@@ -52,7 +60,7 @@ view Note(remark: Remark) {
           class="plain"
           class.showing={player.step == finding.hit.step}
           aria-label="Show {remark.piece.label} at {name}"
-          on.click={player.look_at(finding.hit.step)}
+          on.click={show(finding.hit)}
         >
           <Icon name={icons.eye}/>{name}
         </button>

@@ -1,4 +1,4 @@
-.setup { display: grid; align-content: space-between; gap: 16px; grid-area: setup; }
+.setup { display: grid; align-content: start; gap: clamp(16px, 7vh - 30px, 40px); grid-area: setup; }
 .part { display: grid; gap: 9px; }
 
 .segmented { display: flex; width: 100%; }
@@ -11,3 +11,4 @@ label { font-size: 13px; }
 .name::first-letter { text-transform: uppercase; }
 .bar { height: 8px; border-radius: 4px; background: #ffffff10; }
 .bar div { height: 100%; border-radius: 4px; background: var(--limb); transition: width 0.2s; }
+p { margin: 0; color: var(--muted-foreground); font-size: 12.5px; line-height: 1.35; }

@@ -1,5 +1,5 @@
 // Who is playing, on what kit, and how the work is shared among the limbs.
-import ../rules/body { Limb, Skill }
+import ../rules/body { Limb, Pair, Skill }
 import ../rules/kit { Kit }
 import ../rules/layouts { Layout }
 import ../rules/song { Song }
@@ -29,8 +29,13 @@ view SkillChoice() {
         </button>
       }
     </div>
+    <p>
+      "Plays sixteenths up to {sixteenths_bpm(:hands)} bpm with one hand, and {sixteenths_bpm(:feet)} with one foot."
+    </p>
   </div>
 }
+
+fn sixteenths_bpm(pair: Pair) -> Int { 15_000 / body.recovery_ms(studio.current.skill, pair) }
 
 view KitChoice() {
   live now = studio.current.kit

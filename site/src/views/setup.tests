@@ -8,6 +8,7 @@ test "a beginner's top tempo is lower" {
   tab = open_tab("/")
   tab.click("Beginner")
   expect tab.texts(css(".figure")) == ["71 bpm"]
+  expect tab.is_visible("Plays sixteenths up to 93 bpm with one hand, and 71 with one foot.")
 }
 
 test "on a left-handed kit, the limbs trade parts" {

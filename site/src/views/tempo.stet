@@ -7,7 +7,7 @@ live playable_percent =
   ((studio.top.tempo else min_tempo) - min_tempo) * 100 / (max_tempo - min_tempo)
 
 pub view TempoSlider() {
-  <label class="tempo">
+  <div class="tempo">
     <span>"Tempo"</span>
     <span class="track">
       <span class="playable" style.width="{@playable_percent}%"></span>
@@ -21,8 +21,15 @@ pub view TempoSlider() {
         on.change={studio.settle()}
       />
     </span>
-    <span class="reading"><b>{studio.current.tempo}</b>" bpm"</span>
-  </label>
+    <input
+      class="reading"
+      inputmode="numeric"
+      aria-label="Beats per minute"
+      value={studio.current.tempo}
+      on.change={studio.set_tempo(value)}
+    />
+    <span>"bpm"</span>
+  </div>
 }
 
 pub view TopTempo() {

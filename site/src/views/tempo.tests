@@ -8,9 +8,19 @@ test "the top tempo is the last at which no more hits fall silent" {
   expect tab.texts(css(".top p"))
     == ["111 bpm", "You have 7 bpm to spare.", "Not counting 1 hit that no tempo can save."]
   tab.click("Go to 111")
-  expect tab.texts(css(".reading")) == ["111 bpm"] and tab.is_visible("You're right at the limit.")
+  expect tab.value("Beats per minute") == "111" and tab.is_visible("You're right at the limit.")
   expect tab.count(css(".cell.silent")) == 1
   tab.type("Tempo", "112")
   expect tab.is_visible("You're 1 bpm over.")
   expect tab.count(css(".cell.silent")) == 2
+}
+
+test "a tempo can be typed, and one that's out of range changes nothing" {
+  tab = open_tab("/")
+  tab.type("Beats per minute", "88")
+  tab.press("enter")
+  expect tab.value("Tempo") == "88"
+  tab.type("Beats per minute", each("0", "301", "fast", ""))
+  tab.click("Ghost")
+  expect tab.value("Tempo") == "88" and tab.value("Beats per minute") == "88"
 }
