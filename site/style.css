@@ -38,15 +38,47 @@ html, body, .page { background: var(--ink); }
   padding: 10px 16px 14px;
 }
 
-.panel { min-width: 0; padding: 12px 14px; border: 1px solid #ffffff10; border-radius: 14px; background: var(--panel); }
+.panel {
+  min-width: 0;
+  padding: 12px 14px;
+  border: 1px solid #ffffff10;
+  border-radius: 14px;
+  background: var(--panel);
+}
 
-.masthead { display: flex; grid-area: masthead; flex-wrap: wrap; align-items: center; gap: 6px 14px; }
+.masthead {
+  display: flex;
+  grid-area: masthead;
+  flex-wrap: wrap;
+  align-items: center;
+  gap: 6px 14px;
+}
+
 h1 { margin: 0; font-size: 21px; font-weight: 800; letter-spacing: -0.02em; }
-h1 span { background: linear-gradient(90deg, #5ad1f5, #c9a2ff); background-clip: text; color: transparent; }
-.masthead > p { flex: 1; margin: 0; color: var(--muted-foreground); font-size: 13.5px; }
-.panel h2 { margin: 0; color: var(--muted-foreground); font-size: 12.5px; font-weight: 600; letter-spacing: 0; }
 
-.loop { display: grid; grid-area: loop; grid-template: "tools top" "grid top" / minmax(0, 1fr) 170px; gap: 8px 14px; }
+h1 span {
+  background: linear-gradient(90deg, #5ad1f5, #c9a2ff);
+  background-clip: text;
+  color: transparent;
+}
+
+.masthead > p { flex: 1; margin: 0; color: var(--muted-foreground); font-size: 13.5px; }
+
+.panel h2 {
+  margin: 0;
+  color: var(--muted-foreground);
+  font-size: 12.5px;
+  font-weight: 600;
+  letter-spacing: 0;
+}
+
+.loop {
+  display: grid;
+  grid-area: loop;
+  grid-template: "tools top" "grid top" / minmax(0, 1fr) 170px;
+  gap: 8px 14px;
+}
+
 .tools { display: flex; flex-wrap: wrap; grid-area: tools; align-items: center; gap: 8px 14px; }
 
 .cluster { display: flex; align-items: center; gap: 6px; }
@@ -54,11 +86,19 @@ h1 span { background: linear-gradient(90deg, #5ad1f5, #c9a2ff); background-clip:
 .play svg { fill: currentColor; }
 
 @media (max-width: 1080px) {
-  .page { grid-template: "masthead masthead" "stage stage" "loop loop" "notes setup" / minmax(0, 3fr) minmax(0, 2fr); height: auto; max-height: none; }
+  .page {
+    grid-template: "masthead masthead" "stage stage" "loop loop" "notes setup" / minmax(0, 3fr) minmax(0, 2fr);
+    height: auto;
+    max-height: none;
+  }
 }
 
 @media (max-width: 680px) {
-  .page { grid-template: "masthead" "stage" "loop" "notes" "setup" / minmax(0, 1fr); padding-inline: 8px; }
+  .page {
+    grid-template: "masthead" "stage" "loop" "notes" "setup" / minmax(0, 1fr);
+    padding-inline: 8px;
+  }
+
   .masthead > p { flex-basis: 100%; }
   .loop { grid-template: "tools" "grid" "top" / minmax(0, 1fr); }
 }

@@ -19,11 +19,33 @@
 .step.on-beat { margin-left: 4px; }
 .step.new-bar { margin-left: 14px; }
 
-.count { display: block; min-width: 0; min-height: 0; padding: 0; cursor: pointer; color: #858a99; font-size: 11px; line-height: 20px; text-align: center; }
+.count {
+  display: block;
+  min-width: 0;
+  min-height: 0;
+  padding: 0;
+  cursor: pointer;
+  color: #858a99;
+  font-size: 11px;
+  line-height: 20px;
+  text-align: center;
+}
+
 .on-beat .count { color: var(--foreground); font-size: 12px; font-weight: 700; }
 
 /* The buttons touch, so that a drag never falls between two. The span is what shows. */
-.cell { display: grid; grid-template: 1fr / 1fr; place-items: stretch; min-width: 0; min-height: 0; padding: 1.5px; border-radius: 5px; background: none; cursor: pointer; }
+.cell {
+  display: grid;
+  grid-template: 1fr / 1fr;
+  place-items: stretch;
+  min-width: 0;
+  min-height: 0;
+  padding: 1.5px;
+  border-radius: 5px;
+  background: none;
+  cursor: pointer;
+}
+
 .cell:focus-visible { outline: 2px solid white; outline-offset: -1px; }
 
 .cell span {
@@ -40,8 +62,20 @@
 .cell.force-rest:hover span { background: #ffffff38; }
 .force-normal span, .force-accent span { background: var(--limb); color: var(--ink); }
 .force-normal span { margin: 1.5px; }
-.force-accent span { box-shadow: inset 0 3px 0 #fffd; font-size: 13px; font-weight: 900; padding-top: 2px; }
-.force-ghost span { margin: 3px; background: color-mix(in srgb, var(--limb) 25%, transparent); color: var(--limb); font-size: 10px; }
+
+.force-accent span {
+  box-shadow: inset 0 3px 0 #fffd;
+  font-size: 13px;
+  font-weight: 900;
+  padding-top: 2px;
+}
+
+.force-ghost span {
+  margin: 3px;
+  background: color-mix(in srgb, var(--limb) 25%, transparent);
+  color: var(--limb);
+  font-size: 10px;
+}
 
 .silent span {
   background: repeating-linear-gradient(135deg, #ff5d6c38 0 3px, transparent 3px 6px);

@@ -7,5 +7,12 @@
 .disc { fill: var(--tone); }
 .cross { stroke: var(--ink); stroke-width: 1.6; stroke-linecap: round; }
 
-.arrow { fill: none; stroke: var(--tone); stroke-width: 1.6; stroke-linecap: round; stroke-linejoin: round; }
+.arrow {
+  fill: none;
+  stroke: var(--tone);
+  stroke-width: 1.6;
+  stroke-linecap: round;
+  stroke-linejoin: round;
+}
+
 .arrow-edge { stroke: var(--ink); stroke-width: 3; }

@@ -1,4 +1,10 @@
-.setup { display: grid; align-content: start; gap: clamp(16px, 7vh - 30px, 40px); grid-area: setup; }
+.setup {
+  display: grid;
+  align-content: start;
+  gap: clamp(16px, 7vh - 30px, 40px);
+  grid-area: setup;
+}
+
 .part { display: grid; gap: 9px; }
 
 .segmented { display: flex; width: 100%; }
@@ -6,7 +12,15 @@
 label { font-size: 13px; }
 
 .workload { display: grid; gap: 7px; margin: 0; padding: 0; list-style: none; font-size: 13px; }
-.workload li { display: grid; grid-template-columns: 72px 1fr 18px; align-items: center; gap: 8px; margin: 0; }
+
+.workload li {
+  display: grid;
+  grid-template-columns: 72px 1fr 18px;
+  align-items: center;
+  gap: 8px;
+  margin: 0;
+}
+
 .name { color: var(--limb); font-weight: 600; white-space: nowrap; }
 .name::first-letter { text-transform: uppercase; }
 .bar { height: 8px; border-radius: 4px; background: #ffffff10; }
