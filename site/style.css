@@ -8,11 +8,16 @@
   --awkward: #ffb224;
   --silent: #ff5d6c;
   --row-height: 26px;
+  --least-step-width: 21px;
   --spacing: 3.5px;
 }
 
 @media (pointer: coarse), (min-height: 960px) {
   :root { --row-height: 32px; }
+}
+
+@media (pointer: coarse) {
+  :root { --least-step-width: 30px; }
 }
 
 /* Amber and red are kept for trouble, so no limb has either. */
@@ -33,6 +38,7 @@ html, body, .page { background: var(--ink); }
   gap: 10px;
   max-width: 1700px;
   height: 100dvh;
+  min-height: 760px;
   max-height: 1200px;
   margin: 0 auto;
   padding: 10px 16px 14px;

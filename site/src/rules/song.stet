@@ -5,7 +5,7 @@ import ./pattern { Hit, Pattern, Step }
 
 pub const min_tempo = 40
 pub const max_tempo = 300
-pub type Tempo = Int where min_tempo <= it <= max_tempo, "Choose a tempo from 40 to 300."
+pub type Tempo = Int where min_tempo <= it <= max_tempo
 
 const ms_per_minute = 60_000
 

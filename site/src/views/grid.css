@@ -15,7 +15,7 @@
   white-space: nowrap;
 }
 
-.step { flex: 1; width: var(--row-height); border-radius: 5px; }
+.step { flex: 1; width: var(--least-step-width); border-radius: 5px; }
 .step.on-beat { margin-left: 4px; }
 .step.new-bar { margin-left: 14px; }
 

@@ -46,7 +46,12 @@ pub view Masthead() {
       <menus.Menu>
         view label() { <Icon name={icons.list_music}/>"Grooves" }
         for groove in Groove.all {
-          <menus.MenuItem on.click={studio.load(groove)}>{groove.label}</menus.MenuItem>
+          <menus.MenuItem
+            on.click={studio.load(groove)}
+            on.keydown.space={event.stop_propagation()}
+          >
+            {groove.label}
+          </menus.MenuItem>
         }
       </menus.Menu>
       <button type="button" on.click={copy_link()}><Icon name={icons.link}/>"Copy link"</button>

@@ -1,10 +1,19 @@
 // The tempo's controls, and the top playable tempo.
+import widgets/toasts
 import ../rules/song { Tempo, max_tempo, min_tempo }
 import ../studio
 
 // The slider's track turns red from here on.
 live playable_percent =
   ((studio.top.tempo else min_tempo) - min_tempo) * 100 / (max_tempo - min_tempo)
+
+fn use_typed(text: Str) {
+  if text.trim().to_int() is some(number) and Tempo.of(number) is some(typed) {
+    studio.set_tempo(typed)
+  } else {
+    toasts.show("Choose a tempo from {min_tempo} to {max_tempo}.")
+  }
+}
 
 pub view TempoSlider() {
   <div class="tempo">
@@ -25,8 +34,8 @@ pub view TempoSlider() {
       class="reading"
       inputmode="numeric"
       aria-label="Beats per minute"
-      value={studio.current.tempo}
-      on.change={studio.set_tempo(value)}
+      value="{studio.current.tempo}"
+      on.change={use_typed(value)}
     />
     <span>"bpm"</span>
   </div>

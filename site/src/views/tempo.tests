@@ -22,5 +22,6 @@ test "a tempo can be typed, and one that's out of range changes nothing" {
   expect tab.value("Tempo") == "88"
   tab.type("Beats per minute", each("0", "301", "fast", ""))
   tab.click("Ghost")
+  expect tab.is_visible("Choose a tempo from 40 to 300.")
   expect tab.value("Tempo") == "88" and tab.value("Beats per minute") == "88"
 }

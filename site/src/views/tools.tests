@@ -48,3 +48,15 @@ test "moving a drum further off lowers the top tempo" {
   for _ in 0..5 { tab.press_in("Move Floor tom", "right") }
   expect tab.texts(css(".figure")) == ["135 bpm"]
 }
+
+test "in the menu, Space picks a groove and doesn't start the loop" {
+  tab = open_tab("/")
+  tab.press_in("Grooves", "enter")
+  expect tab.is_visible("Plain backbeat")
+  tab.press("escape")
+  expect not tab.is_visible("Plain backbeat")
+  tab.press("enter")
+  tab.press("down")
+  tab.press("space")
+  expect tab.value("Tempo") == "112" and tab.is_visible("Play")
+}
