@@ -1,0 +1,28 @@
+# Notes
+
+## Open questions
+
+- Should the usual crossed grip be an exception? The spec prefers uncrossed arms, so the drummer plays open-handed, with the left hand on the hi-hat. Most real drummers cross their right hand over to it.
+- What's the top tempo of a beat that no tempo makes playable, as with three cymbals at once? The page gives the top tempo of the rest, and says how many hits it isn't counting.
+
+## Rules that must always hold
+
+- Each sounded hit belongs to exactly one limb, and no limb strikes twice at once.
+- A limb has its travel time between any two strokes, across the loop's seam too.
+- A hit that has no limb is marked and silent, even at the moment that it's written.
+- A song that has been saved or shared can still be opened.
+
+## Other rules
+
+- The tempo is from 40 to 300 quarter notes a minute, and the loop is one or two bars.
+- Of too many hits at once, the drummer keeps the snare, and then the crash, the toms, the ride and the hi-hat. The kick comes before the hat pedal.
+- When time is short, playing more hits comes before that order, so one snare may go to save two hi-hats. Among equals, a hit off the beat goes first.
+- A move is rushed if it takes over 85% of the time that there is. Arms are crossed if a hand plays over 20 cm beyond where the other played in the last 320 ms. A hit is a stretch if only the piece's edge is in reach.
+- A foot plays only the pedals on its own side. The double pedal mirrors the kick's, and is used only where it saves a rushed or silent hit, or much hurrying.
+- Accents and ghost notes change the sound and the stick's height, but not the time that a stroke needs.
+- A dragged piece slides round the stool and the other pieces. Cymbals may overhang, pedals may go under drums, and the second kick pedal takes up no room.
+- If an edit during play asks a limb to be somewhere too soon after its last stroke, that one stroke isn't sounded until the next time round. It isn't marked, since the loop itself is playable.
+- Space always plays or stops, except in a field, a menu or the switch. Enter presses a button. Play starts from the top.
+- A groove replaces the beat and the tempo, and keeps the kit and the drummer. A new bar copies the first. A new meter moves each hit to the nearest step, and drops those beyond the bar's end.
+- Opening a link doesn't replace the saved song until something is changed. Undo then goes back to one's own, until the page is reloaded.
+- A change in one tab shows in the others, and clears their Undo.
