@@ -85,3 +85,14 @@ test "a new hit is heard at once, unless it can't be played"
   tab.click("Ride 1.4")
   expect Speaker.play.calls.map(call => call.args.tone.piece) == [:hat_pedal]
 }
+
+test "a ghost note is softer than a hit, and an accent louder"
+    with test_tabs, Speaker = FakeSpeaker {} {
+  tab = open_tab("/")
+  for brush in ["Ghost", "Hit", "Accent"] {
+    tab.click(brush)
+    tab.click("Kick 2.4")
+  }
+
+  expect Speaker.play.calls.map(call => call.args.tone.volume) == [0.22, 0.62, 1.0]
+}

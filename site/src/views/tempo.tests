@@ -25,3 +25,10 @@ test "a tempo can be typed, and one that's out of range changes nothing" {
   expect tab.is_visible("Choose a tempo from 40 to 300.")
   expect tab.value("Tempo") == "88" and tab.value("Beats per minute") == "88"
 }
+
+// 111 is 27% of the way from 40 to 300.
+test "the slider's track turns red at the top tempo" {
+  tab = open_tab("/")
+  share = tab.bounding_box(css(".playable")).width / tab.bounding_box(css(".track")).width
+  expect share.is_near(0.27, 0.002)
+}
