@@ -72,7 +72,7 @@ test "slow motion plays the same hits, even in a hidden tab"
 test "it plays through the browser's own audio" with test_tabs {
   tab = open_tab("/")
   tab.click("Play")
-  wait(1s)
+  wait(2s)  // The page allows the audio up to a second to start.
   expect tab.count(css(".now")) == 1
   tab.click("Stop")
 }
