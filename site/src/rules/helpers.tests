@@ -1,8 +1,10 @@
 import random
-import ./body { Skill }
+import ./body { Pair, Skill }
 import ./kit { Kit, Piece, Spot }
 import ./layouts { Layout }
-import ./pattern { Hit, Meter, Pattern, Step }
+import ./pattern { Bars, Force, Hit, Meter, Pattern, Step }
+import ./placing
+import ./point
 import ./song { Song, Tempo }
 
 // One bar of 4/4 on the standard kit.
@@ -14,28 +16,74 @@ pub fn bar_of(tempo: Tempo, rows: [(Piece, Str)]) -> Song {
 
 pub fn at(step: Step, piece: Piece) -> Hit { Hit { step, piece } }
 
-// A song whose hits are bunched on either side of the seam, so that they compete for limbs.
+// A song whose hits are bunched, so that they compete for limbs. The bunch is on either side of the
+// seam unless it has a `center`, and up to two strays fall anywhere in the loop.
 pub data Tangle {
-  hits: List<(NearSeam, Piece)>,
+  hits: List<(Offset, Piece, Force)>,
+  center: Step?,
+  spacing: Spacing,
+  strays: List<Hit>,
+  layout: Layout,
   moves: List<(Piece, Spot)>,
   has_double_pedal: Bool,
   meter: Meter,
+  bars: Bars,
   tempo: Tempo,
   skill: Skill,
 }
 
-pub type NearSeam = Int where -3 <= it <= 3
+pub type Offset = Int where -3 <= it <= 3
+pub type Spacing = Int where 1 <= it <= 2
 
 pub fn Tangle.song(self, most_hits: Int) -> Song {
-  var written = Pattern(@meter, 1)
-  for (offset, piece) in @hits[..min(@hits.size, most_hits)] {
-    written.set(at(offset.floor_mod(written.length()), piece), :normal)
+  var written = Pattern(@meter, @bars)
+  for (offset, piece, force) in @hits[..min(@hits.size, most_hits)] {
+    step = (@center else 0) + offset * @spacing
+    written.set(at(step.floor_mod(written.length()), piece), force)
   }
 
-  var moved = Kit { ..Layout.standard.kit(), has_double_pedal: @has_double_pedal }
+  for stray in @strays[..min(@strays.size, 2)] {
+    if written.hits.size == most_hits { break }
+    written.set(at(stray.step % written.length(), stray.piece), :normal)
+  }
+
+  var moved = Kit { ..@layout.kit(), has_double_pedal: @has_double_pedal }
   for (piece, spot) in @moves[..min(@moves.size, 2)] { moved.spots[Int(piece)] = spot }
   Song { pattern: written, kit: moved, tempo: @tempo, skill: @skill }
 }
+
+// A few hits for one pair of limbs, on a kit that has been dragged about. Where a Tangle leans
+// toward extremes, this is spread evenly, and its hits take up from two steps to the whole loop.
+pub fn phrase(seed: Int, pair: Pair, most_hits: Int) -> Song {
+  var rng = random.new(seed)
+  var written = Pattern(pick(edit rng, Meter.all), 1 + rng.below(2))
+  pieces = Piece.all.filter(piece => piece.pair() == pair)
+  start = rng.below(written.length())
+  width = pick(edit rng, [2, 4, 6, 9, 12, written.length()])
+  for _ in 0..most_hits {
+    step = (start + rng.below(width)) % written.length()
+    written.set(at(step, pick(edit rng, pieces)), pick(edit rng, Force.all))
+  }
+
+  Song {
+    pattern: written,
+    kit: dragged_kit(edit rng),
+    tempo: 40 + rng.below(261),
+    skill: pick(edit rng, Skill.all),
+  }
+}
+
+pub fn dragged_kit(edit rng: random.Rng) -> Kit {
+  var setup = Kit { ..pick(edit rng, Layout.all).kit(), has_double_pedal: rng.chance(0.5) }
+  for _ in 0..rng.below(12) {
+    to = Spot { x: rng.below(201) - 100, y: -rng.below(111) }
+    placing.move(edit setup, pick(edit rng, Piece.all), point.at(to))
+  }
+
+  setup
+}
+
+pub fn pick<T: Copy>(edit rng: random.Rng, choices: [T]) -> T { choices[rng.below(choices.size)] }
 
 // Two bars in which each cell has this chance of a hit.
 pub fn scattered(seed: Int, percent: Int, tempo: Tempo) -> Song {

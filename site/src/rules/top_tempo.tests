@@ -1,4 +1,4 @@
-import ./helpers { Tangle, bar_of, scattered }
+import ./helpers { Tangle, bar_of, phrase, scattered }
 import ./kit { Piece, Spot }
 import ./search
 
@@ -39,4 +39,9 @@ test "that holds for whole loops too" {
   for seed in 0..60 {
     check_against_search(scattered(seed, 4 + seed % 12, 60 + seed * 3))
   }
+}
+
+test "that holds on kits that have been dragged about" {
+  for seed in 0..300 { check_against_search(phrase(seed, :hands, 10)) }
+  for seed in 0..100 { check_against_search(phrase(seed, :feet, 10)) }
 }
