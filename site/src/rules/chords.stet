@@ -25,7 +25,12 @@ pub fn ways_to_play(song: Song, pair: Pair, hits: [Hit]) -> List<List<Stroke>> {
 // least important of too many at once, so no tempo would help them.
 pub fn attempted_at(song: Song, pair: Pair, step: Step) -> List<Hit> {
   ways = ways_to_play(song, pair, song.pattern.hits_at(step))
-  best = ways.max_by(way => (way.size, way.sum(stroke => stroke.hit.piece.importance)))
-    else panic("resting is always a way")
+  best = ways.max_by(way => worth(way)) else panic("resting is always a way")
   best.map(stroke => stroke.hit)
+}
+
+// More hits come first, and then more important ones. The toms are equals, and the higher is kept.
+fn worth(way: [Stroke]) -> (Int, Int, Int) {
+  importance = way.sum(stroke => stroke.hit.piece.importance)
+  (way.size, importance, -way.sum(stroke => Int(stroke.hit.piece)))
 }

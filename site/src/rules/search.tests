@@ -1,5 +1,6 @@
-import ./helpers { Tangle, at, bar_of, scattered }
+import ./helpers { Tangle, at, bar_of, phrase, scattered }
 import ./layouts { Layout }
+import ./model
 
 // A row as the drummer plays it, with a "!" for each silent hit.
 fn played(song: Song, piece: Piece) -> Text {
@@ -81,24 +82,20 @@ test "a pickup that's too close to the next downbeat is silent" {
   expect played(bar_of(112, [(:kick, "x..............x")]), :kick) == "R..............!"
 }
 
-// Tries every limb, and silence, for every hit.
-fn most_playable(sticking: Sticking, hits: [Hit]) -> Int {
-  hit = hits.first() else return sticking.limbs.size
-  var most = most_playable(sticking, hits[1..])
-  for limb in Limb.all.filter(limb => sticking.has_room(hit, limb)) {
-    var more = copy sticking
-    more.offer(hit, limb)
-    most = max(most, most_playable(more, hits[1..]))
-  }
-
-  most
+fn check_number_played(song: Song) {
+  attempted = model.attempted(song)
+  most = model.stickings(song, attempted, may_skip: true).map(strokes => strokes.size).max()
+  sticking = work_out(song)
+  expect most == attempted.count(hit => sticking.limbs.has(hit))
 }
 
 test "it plays as many of the attempted hits as trying every sticking does" (tangle: Tangle) {
-  song = tangle.song(8)
-  attempted = song.pattern.hits.keys()
-    .filter(hit => chords.attempted_at(song, hit.piece.pair(), hit.step).has(hit))
-  expect work_out(song).limbs.size >= most_playable(Sticking(song), attempted)
+  check_number_played(tangle.song(8))
+}
+
+test "it plays as many on kits that have been dragged about" {
+  pair = each(Pair.hands, :feet)
+  for seed in 0..500 { check_number_played(phrase(seed, pair, 8)) }
 }
 
 test "a full grid keeps all four limbs busy" {

@@ -1,5 +1,6 @@
 import ./helpers { Tangle, bar_of, phrase, scattered }
 import ./kit { Piece, Spot }
+import ./model
 import ./search
 
 // A foot recovers in 135 ms, and 15,000 / 135 is 111.1.
@@ -21,13 +22,34 @@ test "a loop can be too hard at the lowest tempo" {
   expect find(song) == TopTempo { tempo: none, hopeless: 0 }
 }
 
+fn check_against_model(song: Song) {
+  top = find(song)
+  attempted = model.attempted(song)
+  expect top.hopeless == song.pattern.hits.size - attempted.size
+  limit = top.tempo else min_tempo - 1
+  for tempo in tempos_to_try(song, limit) {
+    expect model.can_play(Song { ..song, tempo }, attempted) == (tempo <= limit)
+  }
+}
+
+fn tempos_to_try(song: Song, limit: Int) -> List<Tempo> {
+  [song.tempo, limit, limit + 1].filter_map(number => Tempo.of(number))
+}
+
+test "some sticking plays it all at the top tempo, and none does beyond" (tangle: Tangle) {
+  check_against_model(tangle.song(10))
+}
+
+// Above the top tempo, a hit that was set aside may stand in for one that there's no time for. So
+// this looks at which hits are silent, and not just at how many.
 fn check_against_search(song: Song) {
   top = find(song)
+  attempted = model.attempted(song)
   limit = top.tempo else min_tempo - 1
-  for tempo in [song.tempo, limit, limit + 1].filter_map(number => Tempo.of(number)) {
-    silent = search.work_out(Song { ..song, tempo }).silent_hits().size
-    if tempo <= limit { expect silent == top.hopeless }
-    if tempo > limit { expect silent > 0 }
+  for tempo in tempos_to_try(song, limit) {
+    sticking = search.work_out(Song { ..song, tempo })
+    expect attempted.all(hit => sticking.limbs.has(hit)) == (tempo <= limit)
+    if tempo <= limit { expect sticking.silent_hits().size == top.hopeless }
   }
 }
 
@@ -42,6 +64,9 @@ test "that holds for whole loops too" {
 }
 
 test "that holds on kits that have been dragged about" {
-  for seed in 0..300 { check_against_search(phrase(seed, :hands, 10)) }
-  for seed in 0..100 { check_against_search(phrase(seed, :feet, 10)) }
+  pair = each(Pair.hands, :feet)
+  for seed in 0..500 {
+    check_against_model(phrase(seed, pair, 10))
+    check_against_search(phrase(seed, pair, 10))
+  }
 }

@@ -1,0 +1,121 @@
+// A slow, plain drummer for the tests to compare with. It has its own copy of each rule and figure,
+// and calls none of the code that it checks, so don't merge the two.
+import ./body { Limb, Skill }
+import ./kit { Piece, Spot }
+import ./pattern { Hit }
+import ./song { Song }
+import ./sticking { Stroke }
+
+pub fn is_hand(limb: Limb) -> Bool { limb is :left_hand | :right_hand }
+
+pub fn is_left(limb: Limb) -> Bool { limb is :left_hand | :left_foot }
+
+pub fn distance(a: Spot, b: Spot) -> Int {
+  F64((a.x - b.x).pow(2) + (a.y - b.y).pow(2)).sqrt().floor().to_int_clamped()
+}
+
+// Where a limb strikes a piece.
+pub fn place(song: Song, limb: Limb, piece: Piece) -> Spot {
+  spot = song.kit.spots[Int(piece)]
+  is_across = is_left(limb) != (spot.x < 0)
+  if piece == :kick and song.kit.has_double_pedal and is_across {
+    return Spot { x: -spot.x, y: spot.y }
+  }
+
+  spot
+}
+
+// How far the middle of a piece is beyond a limb at full stretch.
+pub fn beyond_reach(song: Song, limb: Limb, piece: Piece) -> Int {
+  (root, length) = if is_hand(limb) { (19, 94) } else { (10, 66) }
+  from = Spot { x: if is_left(limb) { -root } else { root }, y: 0 }
+  distance(from, place(song, limb, piece)) - length
+}
+
+pub fn reaches(song: Song, limb: Limb, piece: Piece) -> Bool {
+  if is_hand(limb) == (piece is :kick | :hat_pedal) { return false }
+  if not is_hand(limb) and is_left(limb) != (place(song, limb, piece).x < 0) { return false }
+  beyond_reach(song, limb, piece) <= piece.radius
+}
+
+// Milliseconds to recover, and for each meter.
+table pace(skill: Skill, is_a_hand: Bool) -> (Int, Int) {
+  :beginner | true  => (160, 210)
+  :beginner | false => (210, 900)
+  :gigging  | true  => (110, 140)
+  :gigging  | false => (135, 600)
+  :virtuoso | true  => (85, 95)
+  :virtuoso | false => (105, 400)
+}
+
+pub fn trip_ms(skill: Skill, limb: Limb, from: Spot, to: Spot) -> Int {
+  (recovery, per_meter) = pace(skill, is_hand(limb))
+  recovery + distance(from, to) * per_meter / 100
+}
+
+pub fn needs_ms(song: Song, limb: Limb, from: Hit, to: Hit) -> Int {
+  trip_ms(song.skill, limb, place(song, limb, from.piece), place(song, limb, to.piece))
+}
+
+pub fn length(song: Song) -> Int { song.pattern.bars * song.pattern.meter.steps_per_bar }
+
+pub fn steps_per_minute(song: Song) -> Int {
+  song.tempo * (if song.pattern.meter == :triplets { 3 } else { 4 })
+}
+
+pub fn steps_until(song: Song, from: Hit, to: Hit) -> Int {
+  (to.step - from.step).floor_mod(length(song))
+}
+
+// Whether a stroke can be played as well as these others.
+pub fn fits(song: Song, others: [Stroke], stroke: Stroke) -> Bool {
+  Stroke { hit, limb } = stroke
+  reaches(song, limb, hit.piece) and others.all(other => {
+    if other.limb != limb { return true }
+    steps = min(steps_until(song, hit, other.hit), steps_until(song, other.hit, hit))
+    needs_ms(song, limb, hit, other.hit) * steps_per_minute(song) <= steps * 60_000
+  })
+}
+
+// Every way to play all of these hits, or with `may_skip`, any of them.
+pub fn stickings(song: Song, hits: [Hit], may_skip: Bool = false) -> List<List<Stroke>> {
+  var found: List<List<Stroke>> = [[]]
+  for hit in hits {
+    var longer = List<List<Stroke>>()
+    for strokes in found {
+      if may_skip { longer.push(strokes) }
+      for limb in Limb.all {
+        stroke = Stroke { hit, limb }
+        if fits(song, strokes, stroke) { longer.push(strokes + [stroke]) }
+      }
+    }
+
+    found = longer
+  }
+
+  found
+}
+
+pub fn can_play(song: Song, hits: [Hit]) -> Bool { not stickings(song, hits).is_empty() }
+
+// The order that NOTES.md gives.
+const kept_first: List<Piece> = [
+  :snare, :crash, :high_tom, :mid_tom, :floor_tom, :ride, :hi_hat, :kick, :hat_pedal,
+]
+
+// The hits that aren't set aside. Each is kept if it can be played along with those that come
+// before it on its step.
+pub fn attempted(song: Song) -> List<Hit> {
+  var hits = List<Hit>()
+  for step in 0..length(song) {
+    var kept = List<Hit>()
+    for piece in kept_first {
+      hit = Hit { step, piece }
+      if song.pattern.hits.has(hit) and can_play(song, kept + [hit]) { kept.push(hit) }
+    }
+
+    hits.append(kept)
+  }
+
+  hits
+}
