@@ -17,6 +17,7 @@
 - The tempo is from 40 to 300 quarter notes a minute, and the loop is one or two bars.
 - Of too many hits at once, the drummer keeps the snare, and then the crash, the toms from high to low, the ride and the hi-hat. The kick comes before the hat pedal.
 - When time is short, playing more hits comes before that order, so one snare may go to save two hi-hats. Among equals, a hit off the beat goes first.
+- Above the top tempo, a hit that was one too many may stand in for one that there's no time for, so the number of silent hits needn't rise. The remark on the lost hit names the move that's too slow.
 - A move is rushed if it takes over 85% of the time that there is. Arms are crossed if a hand plays over 20 cm beyond where the other played in the last 320 ms. A hit is a stretch if only the piece's edge is in reach.
 - A foot plays only the pedals on its own side. The double pedal mirrors the kick's, and is used only where it saves a rushed or silent hit, or much hurrying.
 - Accents and ghost notes change the sound and the stick's height, but not the time that a stroke needs.

@@ -21,6 +21,13 @@ pub fn ways_to_play(song: Song, pair: Pair, hits: [Hit]) -> List<List<Stroke>> {
   ways
 }
 
+// All that the pair sets out to play, in the order of the loop.
+pub fn attempted(song: Song, pair: Pair) -> List<Hit> {
+  var hits = List<Hit>()
+  for step in 0..song.pattern.length() { hits.append(attempted_at(song, pair, step)) }
+  hits
+}
+
 // The hits on this step that the pair sets out to play. The others are out of reach, or are the
 // least important of too many at once, so no tempo would help them.
 pub fn attempted_at(song: Song, pair: Pair, step: Step) -> List<Hit> {

@@ -1,6 +1,7 @@
 // The findings in the drummer's own words.
 import ./body { Limb }
 import ./kit { Piece }
+import ./pattern { Hit }
 import ./review { Finding, Trip }
 
 // Findings that would read alike are gathered in one remark.
@@ -22,7 +23,7 @@ pub fn explain(finding: Finding) -> Text {
   match finding.trouble {
     :out_of_reach => "I can't reach it. Drag it closer."
     :outnumbered(busy) => explain_busy(busy)
-    :no_time(trip) => "{explain_trip(trip)}, and has only {trip.has_ms}."
+    :no_time(trip) => explain_no_time(finding.hit, trip)
     :rushed(trip) => "{explain_trip(trip)}, and has {trip.has_ms}. That's tight."
     :crossed(limb) => "My {limb.label} has to cross over the other."
     :stretched(limb) => "My {limb.label} only just reaches its edge."
@@ -34,6 +35,13 @@ fn explain_busy(busy: [Limb]) -> Text {
     [only] => "Only my {only.label} can reach it, and that's busy."
     else => "I only have two {busy[0].pair.name}, and both are busy."
   }
+}
+
+// If the move isn't to or from the silent hit, it's the one that would have freed the other limb.
+fn explain_no_time(hit: Hit, trip: Trip) -> Text {
+  late = "{explain_trip(trip)}, and has only {trip.has_ms}."
+  if hit == trip.from or hit == trip.to { return late }
+  "My {trip.limb.partner().label} is busy. {late}"
 }
 
 fn explain_trip(trip: Trip) -> Text {

@@ -1,5 +1,6 @@
 // Says why each silent hit is silent, and which of the played ones are awkward.
 import ./body { Limb }
+import ./chords
 import ./effort
 import ./pattern { Hit, Step }
 import ./song { Song }
@@ -31,7 +32,9 @@ pub fn Trip.crosses_seam(self) -> Bool { @to.step < @from.step }
 
 // These are in the order of the loop, and a hit has at most one.
 pub fn findings(sticking: Sticking) -> List<Finding> {
-  var found = sticking.silent_hits().map(hit => Finding { hit, trouble: why_silent(sticking, hit) })
+  attempted = Set.of(body.Pair.all.flat_map(pair => chords.attempted(sticking.song, pair)))
+  var found = sticking.silent_hits()
+    .map(hit => Finding { hit, trouble: why_silent(sticking, hit, attempted.has(hit)) })
   for hit, limb in sticking.limbs {
     if awkwardness(sticking, hit, limb) is some(trouble) { found.push(Finding { hit, trouble }) }
   }
@@ -54,21 +57,37 @@ pub fn awkward_steps(song: Song, found: [Finding]) -> Set<Step> {
 }
 
 // If some limb is free on this step, this blames the move that came closest to being possible.
-fn why_silent(sticking: Sticking, hit: Hit) -> Trouble {
+fn why_silent(sticking: Sticking, hit: Hit, was_attempted: Bool) -> Trouble {
   in_reach = Limb.all.filter(limb => sticking.song.kit.can_reach(limb, hit.piece))
   if in_reach.is_empty() { return :out_of_reach }
 
   strokes = sticking.strokes_at(hit.step)
   free = in_reach.filter(limb => strokes.all(stroke => stroke.limb != limb))
   closest = free.filter_map(limb => hardest_trip(sticking, hit, limb)).min_by(shortfall)
+    else (if was_attempted { missed_swap(sticking, hit) } else { none })
     else return :outnumbered(in_reach)
   :no_time(closest)
 }
 
-// The hardest move that a limb would have to make if it took this hit as well.
+// A hit that wasn't set aside has a limb to spare, so if that limb is busy, it's for lack of time.
+// This is the move that keeps the pair from sharing the step's hits in a way that plays them all.
+fn missed_swap(sticking: Sticking, hit: Hit) -> Trip? {
+  (song, pair) = (sticking.song, hit.piece.pair())
+  chord = chords.attempted_at(song, pair, hit.step)
+  var blocked = List<Trip>()
+  for way in chords.ways_to_play(song, pair, chord).filter(way => way.size == chord.size) {
+    trips = way.filter_map(stroke => hardest_trip(sticking, stroke.hit, stroke.limb))
+    if trips.max_by(shortfall) is some(hardest) and shortfall(hardest) > 0 { blocked.push(hardest) }
+  }
+
+  blocked.min_by(shortfall)
+}
+
+// The hardest move that a limb would have to make if this were its hit on that step.
 fn hardest_trip(sticking: Sticking, hit: Hit, limb: Limb) -> Trip? {
   var trips = List<Trip>()
   for other in sticking.part_of(limb) {
+    if other.step == hit.step { continue }
     trips.push(trip_between(sticking.song, limb, other, hit))
     trips.push(trip_between(sticking.song, limb, hit, other))
   }

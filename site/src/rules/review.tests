@@ -1,6 +1,8 @@
 import ./grooves { Groove }
 import ./helpers { Tangle, at, bar_of }
 import ./kit { Piece, Spot }
+import ./model
+import ./remarks
 import ./search
 
 fn troubles(song: Song) -> List<Trouble> {
@@ -34,6 +36,22 @@ test "a third hit finds both hands busy" {
   expect troubles(song) == [:outnumbered([:left_hand, :right_hand])]
 }
 
+fn remarks_on_silence(song: Song) -> List<Text> {
+  remarks.gather(findings(search.work_out(song)))
+    .filter(remark => remark.is_silent)
+    .map(remark => "{remark.piece.label}: {remark.text}")
+}
+
+// It's 65 cm from the crash to the snare, which takes 201 ms. That's a step at 74 bpm.
+test "a hit that's lost for lack of time says so, even if a lesser one stands in for it" {
+  song = bar_of(74, [(:ride, "x"), (:hi_hat, "x"), (:snare, "x"), (:crash, "...............x")])
+  expect remarks_on_silence(song) == ["Hi-hat: I only have two hands, and both are busy."]
+  expect remarks_on_silence(Song { ..song, tempo: 75 }) == [
+    "Ride: My right hand is busy. My left hand needs 201 ms from crash to snare"
+      + " as the loop comes round, and has only 200.",
+  ]
+}
+
 test "the arms cross if the other hand has only just played, even over the seam" {
   (snare_step, crossings) = each((15, 1), (8, 0))
   var song = bar_of(90, [(:hi_hat, "x")])
@@ -57,6 +75,10 @@ test "just the silent hits are called silent, and a lack of time is a real one" 
     expect finding.is_silent() != sticking.limbs.has(finding.hit)
     if finding.trouble is :no_time(trip) { expect trip.needs_ms > trip.has_ms > 0 }
     if finding.trouble is :rushed(trip) { expect trip.needs_ms <= trip.has_ms }
+    if finding.trip() is some(trip) {
+      expect trip.needs_ms == model.needs_ms(sticking.song, trip.limb, trip.from, trip.to)
+      expect [trip.from, trip.to].any(hit => sticking.limbs.get(hit) == trip.limb)
+    }
   }
 }
 

@@ -1,6 +1,7 @@
 import ./helpers { Tangle, bar_of, phrase, scattered }
 import ./kit { Piece, Spot }
 import ./model
+import ./review
 import ./search
 
 // A foot recovers in 135 ms, and 15,000 / 135 is 111.1.
@@ -14,6 +15,12 @@ expect find(bar_of(90, [(:snare, "x...x...")])).tempo == max_tempo
 test "a third hit at once is counted apart" {
   song = bar_of(90, [(:crash, "x"), (:hi_hat, "x"), (:snare, "x"), (:kick, "xx")])
   expect find(song) == TopTempo { tempo: 111, hopeless: 1 }
+}
+
+test "a lesser hit that could stand in doesn't raise the top tempo" {
+  song = bar_of(75, [(:ride, "x"), (:hi_hat, "x"), (:snare, "x"), (:crash, "...............x")])
+  expect find(song) == TopTempo { tempo: 74, hopeless: 1 }
+  check_against_search(song)
 }
 
 test "a loop can be too hard at the lowest tempo" {
@@ -50,6 +57,10 @@ fn check_against_search(song: Song) {
     sticking = search.work_out(Song { ..song, tempo })
     expect attempted.all(hit => sticking.limbs.has(hit)) == (tempo <= limit)
     if tempo <= limit { expect sticking.silent_hits().size == top.hopeless }
+
+    late = review.findings(sticking).filter(it => it.trouble is :no_time(_)).map(it => it.hit)
+    expect late.is_empty() == (tempo <= limit)
+    expect attempted.all(hit => sticking.limbs.has(hit) or late.has(hit))
   }
 }
 
