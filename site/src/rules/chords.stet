@@ -9,23 +9,15 @@ pub fn ways_to_play(song: Song, pair: Pair, hits: [Hit]) -> List<List<Stroke>> {
   var ways: List<List<Stroke>> = [[]]
   for side in body.Side.all {
     limb = body.limb_on(pair, side)
+    in_reach = hits.filter(hit => song.kit.can_reach(limb, hit.piece))
     for way in copy ways {
-      for hit in hits {
-        if song.kit.can_reach(limb, hit.piece) and way.all(stroke => stroke.hit != hit) {
-          ways.push(way + [Stroke { hit, limb }])
-        }
+      for hit in in_reach {
+        if way.all(stroke => stroke.hit != hit) { ways.push(way + [Stroke { hit, limb }]) }
       }
     }
   }
 
   ways
-}
-
-// All that the pair sets out to play, in the order of the loop.
-pub fn attempted(song: Song, pair: Pair) -> List<Hit> {
-  var hits = List<Hit>()
-  for step in 0..song.pattern.length() { hits.append(attempted_at(song, pair, step)) }
-  hits
 }
 
 // The hits on this step that the pair sets out to play. The others are out of reach, or are the

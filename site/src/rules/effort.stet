@@ -12,7 +12,7 @@ pub const comfortable_percent = 85
 const crossing_margin = 20
 
 // After this long, a hand has had time to get out of the other's way.
-const lingering_ms = 320.0
+const lingering_ms = 320
 
 // How much of the time between two of its strokes a limb needs.
 pub fn percent_of_time(song: Song, limb: Limb, from: Hit, to: Hit) -> Int {
@@ -22,7 +22,17 @@ pub fn percent_of_time(song: Song, limb: Limb, from: Hit, to: Hit) -> Int {
     song.steps_between(from.step, to.step)
   }
 
-  song.travel_ms(limb, from.piece, to.piece) * song.steps_per_minute() / (steps * 600)
+  percent_of_steps(song, song.travel_ms(limb, from.piece, to.piece), steps)
+}
+
+pub fn percent_of_steps(song: Song, trip_ms: Int, steps: Int) -> Int {
+  trip_ms * song.steps_per_minute() / (steps * 600)
+}
+
+// A number of steps after which a trip this long isn't rushed, and no hand is still in the way.
+pub fn steps_to_relax(song: Song, trip_ms: Int) -> Int {
+  calm_ms = max((trip_ms * 100).ceil_div(comfortable_percent), lingering_ms)
+  calm_ms * song.steps_per_minute() / 60_000 + 1
 }
 
 // Whether the middle of the piece is beyond the limb, so that it only gets to the near edge.
@@ -35,7 +45,7 @@ pub fn is_crossing(song: Song, limb: Limb, hit: Hit, other: Hit) -> Bool {
   overlap = (song.kit.spot(other.piece).x - song.kit.spot(hit.piece).x) * limb.side.sign
   limb.pair == :hands
     and overlap > crossing_margin
-    and F64(song.steps_between(other.step, hit.step)) * song.step_ms() <= lingering_ms
+    and song.steps_between(other.step, hit.step) * 60_000 <= lingering_ms * song.steps_per_minute()
 }
 
 // Costs are in centimeters of travel, so a hand will go this much further to avoid each thing.
@@ -46,9 +56,12 @@ const second_pedal_cost = 250
 const wrong_lead_cost = 3
 
 // Hurrying costs by its square, which is what makes the hands take turns in a roll.
+pub fn cost_of_hurry(percent: Int) -> Int {
+  percent * percent / 40 + (if percent > comfortable_percent { rush_cost } else { 0 })
+}
+
 pub fn cost_of_travel(song: Song, limb: Limb, from: Hit, to: Hit) -> Int {
-  percent = percent_of_time(song, limb, from, to)
-  hurry = percent * percent / 40 + (if percent > comfortable_percent { rush_cost } else { 0 })
+  hurry = cost_of_hurry(percent_of_time(song, limb, from, to))
   song.kit.target(limb, from.piece).distance_to(song.kit.target(limb, to.piece)) + hurry
 }
 

@@ -6,6 +6,7 @@ import ./pattern { Bars, Force, Hit, Meter, Pattern, Step }
 import ./placing
 import ./point
 import ./song { Song, Tempo }
+import ./sticking { Sticking, Stroke }
 
 // One bar of 4/4 on the standard kit.
 pub fn bar_of(tempo: Tempo, rows: [(Piece, Str)]) -> Song {
@@ -15,6 +16,10 @@ pub fn bar_of(tempo: Tempo, rows: [(Piece, Str)]) -> Song {
 }
 
 pub fn at(step: Step, piece: Piece) -> Hit { Hit { step, piece } }
+
+pub fn strokes_of(sticking: Sticking) -> List<Stroke> {
+  sticking.limbs.map((hit, limb) => Stroke { hit, limb })
+}
 
 // A song whose hits are bunched, so that they compete for limbs. The bunch is on either side of the
 // seam unless it has a `center`, and up to two strays fall anywhere in the loop.
@@ -57,7 +62,8 @@ pub fn Tangle.song(self, most_hits: Int) -> Song {
 pub fn phrase(seed: Int, pair: Pair, most_hits: Int) -> Song {
   var rng = random.new(seed)
   var written = Pattern(pick(edit rng, Meter.all), 1 + rng.below(2))
-  pieces = Piece.all.filter(piece => piece.pair() == pair)
+  playable = Piece.all.filter(piece => piece.pair() == pair)
+  pieces = rng.sample(playable, 1 + rng.below(playable.size))
   start = rng.below(written.length())
   width = pick(edit rng, [2, 4, 6, 9, 12, written.length()])
   for _ in 0..most_hits {

@@ -119,3 +119,56 @@ pub fn attempted(song: Song) -> List<Hit> {
 
   hits
 }
+
+// A limb's last hit apart from this one, up to and including its step.
+fn last_hit(song: Song, strokes: [Stroke], limb: Limb, hit: Hit) -> Hit? {
+  others = strokes.filter(it => it.limb == limb and it.hit != hit).map(it => it.hit)
+  others.min_by(other => steps_until(song, other, hit))
+}
+
+// The distance that a limb comes for a stroke, and the percentage of its time that this takes.
+fn approach(song: Song, strokes: [Stroke], stroke: Stroke) -> (Int, Int) {
+  Stroke { hit, limb } = stroke
+  from = last_hit(song, strokes, limb, hit) else hit
+  steps = if from == hit { length(song) } else { steps_until(song, from, hit) }
+  percent = 100 * needs_ms(song, limb, from, hit) * steps_per_minute(song) / (steps * 60_000)
+  (distance(place(song, limb, from.piece), place(song, limb, hit.piece)), percent)
+}
+
+pub fn is_rushed(song: Song, strokes: [Stroke], stroke: Stroke) -> Bool {
+  approach(song, strokes, stroke).1 > 85
+}
+
+pub fn is_crossed(song: Song, strokes: [Stroke], stroke: Stroke) -> Bool {
+  Stroke { hit, limb } = stroke
+  if not is_hand(limb) { return false }
+  other = last_hit(song, strokes, if is_left(limb) { :right_hand } else { :left_hand }, hit)
+    else return false
+  (left, right) = if is_left(limb) { (hit, other) } else { (other, hit) }
+  place(song, :left_hand, left.piece).x > place(song, :right_hand, right.piece).x + 20
+    and steps_until(song, other, hit) * 60_000 <= 320 * steps_per_minute(song)
+}
+
+pub fn is_stretched(song: Song, stroke: Stroke) -> Bool {
+  beyond_reach(song, stroke.limb, stroke.hit.piece) > 0
+}
+
+// All the work in one loop of a sticking, in centimeters of travel.
+pub fn effort(song: Song, strokes: [Stroke]) -> Int {
+  crossed_steps = Set.of(strokes.filter(it => is_crossed(song, strokes, it)).map(it => it.hit.step))
+  var total = 200 * crossed_steps.size
+  for stroke in strokes {
+    Stroke { hit, limb } = stroke
+    (travel, percent) = approach(song, strokes, stroke)
+    x = place(song, limb, hit.piece).x
+    total += travel + percent * percent / 40 + max(0, if is_left(limb) { x } else { -x }) / 3
+    if is_rushed(song, strokes, stroke) { total += 150 }
+    if is_stretched(song, stroke) { total += 150 }
+
+    leads = is_left(limb) == (song.kit.spots[Int(Piece.kick)].x < 0)
+    if leads != (hit.step % 2 == 0) { total += 3 }
+    if hit.piece == :kick and not leads { total += 250 }
+  }
+
+  total
+}

@@ -32,9 +32,14 @@ pub fn Trip.crosses_seam(self) -> Bool { @to.step < @from.step }
 
 // These are in the order of the loop, and a hit has at most one.
 pub fn findings(sticking: Sticking) -> List<Finding> {
-  attempted = Set.of(body.Pair.all.flat_map(pair => chords.attempted(sticking.song, pair)))
-  var found = sticking.silent_hits()
-    .map(hit => Finding { hit, trouble: why_silent(sticking, hit, attempted.has(hit)) })
+  silent = sticking.silent_hits()
+  var attempted = Set<Hit>()
+  for (pair, step) in Set.of(silent.map(hit => (hit.piece.pair(), hit.step))) {
+    for hit in chords.attempted_at(sticking.song, pair, step) { attempted.add(hit) }
+  }
+
+  var found =
+    silent.map(hit => Finding { hit, trouble: why_silent(sticking, hit, attempted.has(hit)) })
   for hit, limb in sticking.limbs {
     if awkwardness(sticking, hit, limb) is some(trouble) { found.push(Finding { hit, trouble }) }
   }

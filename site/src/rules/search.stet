@@ -42,20 +42,31 @@ data Route { spans: [Span?; 2] = [none, none], cost: Int = 0, parent: Int = 0, w
 data Layer { ways: List<List<Stroke>>, routes: List<Route> }
 
 fn cheapest_route(song: Song, pair: Pair, may_skip: Bool) -> List<Stroke>? {
-  horizon = longest_trip(song, pair)
+  longest_ms = longest_trip_ms(song, pair)
   var layers: List<Layer> = [Layer { ways: [[]], routes: [Route {}] }]
   for step in 0..song.pattern.length() {
     hits = chords.attempted_at(song, pair, step)
     if hits.is_empty() { continue }
     ways = chords.ways_to_play(song, pair, hits).filter(way => may_skip or way.size == hits.size)
-    var routes =
-      cheapest_of_each(follow(song, layers[layers.size - 1].routes, ways, hits), step, horizon)
-    if may_skip { keep_promising(edit routes) }
+    longer = follow(song, layers[layers.size - 1].routes, ways, hits)
+    routes = if may_skip {
+      most_promising(song, longer, step, longest_ms)
+    } else {
+      all_that_may_win(song, longer, step, longest_ms)
+    }
+
     layers.push(Layer { ways, routes })
   }
 
-  ends = layers[layers.size - 1].routes
-  trace_back(layers, try ends.min_by(route => route.cost + route.cost_of_seam(song, pair)))
+  var best: List<Stroke>? = none, least_cost = Int.max_value()
+  for route in layers[layers.size - 1].routes {
+    if route.cost >= least_cost { continue }
+    strokes = trace_back(layers, route)
+    cost = route.cost + route.cost_of_seam(song, pair, strokes)
+    if cost < least_cost { (best, least_cost) = (strokes, cost) }
+  }
+
+  best
 }
 
 // Continues each route in each way that it has time for.
@@ -63,9 +74,10 @@ fn follow(song: Song, routes: [Route], ways: [List<Stroke>], hits: [Hit]) -> Lis
   var longer = List<Route>()
   for way, strokes in ways {
     skipped = hits.filter(hit => strokes.all(stroke => stroke.hit != hit))
-    silence = skipped.sum(hit => effort.cost_of_silence(song, hit))
+    cost = skipped.sum(hit => effort.cost_of_silence(song, hit))
+      + strokes.sum(stroke => effort.cost_of_stroke(song, stroke.limb, stroke.hit))
     for parent, route in routes {
-      var next = Route { spans: route.spans, cost: route.cost + silence, parent, way }
+      var next = Route { spans: route.spans, cost: route.cost + cost, parent, way }
       if next.play(song, strokes) { longer.push(next) }
     }
   }
@@ -85,7 +97,6 @@ fn Route.play(edit self, song: Song, strokes: [Stroke]) -> Bool {
       @cost += effort.cost_of_travel(song, limb, span.latest, hit)
     }
 
-    @cost += effort.cost_of_stroke(song, limb, hit)
     @spans[Int(limb.side)] = Span { first, latest: hit }
   }
 
@@ -102,23 +113,25 @@ fn Route.is_crossing(self, song: Song, limb: Limb, hit: Hit) -> Bool {
 }
 
 // The cost of getting from the end of a finished route back to its start.
-fn Route.cost_of_seam(self, song: Song, pair: Pair) -> Int {
+fn Route.cost_of_seam(self, song: Song, pair: Pair, strokes: [Stroke]) -> Int {
   var cost = 0
   for side in body.Side.all {
     limb = body.limb_on(pair, side)
     span = @spans[Int(side)] else continue
     cost += effort.cost_of_travel(song, limb, span.latest, span.first)
     other = @spans[Int(limb.partner().side)] else continue
-    if span.first.step < other.first.step and @is_crossing(song, limb, span.first) {
-      cost += effort.crossing_cost
-    }
+
+    // Until the other limb comes in, it's still where it ended the loop.
+    crossings =
+      strokes.count(it => it.hit.step < other.first.step and @is_crossing(song, limb, it.hit))
+    cost += crossings * effort.crossing_cost
   }
 
   cost
 }
 
-// A number of steps that's enough for any trip between the pieces that the pair plays.
-fn longest_trip(song: Song, pair: Pair) -> Int {
+// A time that's enough for any trip between the pieces that the pair plays.
+fn longest_trip_ms(song: Song, pair: Pair) -> Int {
   used = Piece.all.filter(
     piece => piece.pair() == pair and song.pattern.hits.any((hit, _) => hit.piece == piece)
   )
@@ -131,15 +144,14 @@ fn longest_trip(song: Song, pair: Pair) -> Int {
     }
   }
 
-  (longest_ms * song.steps_per_minute()).ceil_div(60_000)
+  longest_ms
 }
 
 // Routes that are in the same position can go on in the same ways, so only the cheapest is needed.
 fn cheapest_of_each(take routes: List<Route>, step: Step, horizon: Int) -> List<Route> {
   var cheapest = Map<Int, Route>()
   for route in take routes {
-    key = position(route.spans[0], step, horizon) * 100_000
-      + position(route.spans[1], step, horizon)
+    key = route.position(step, horizon)
     if cheapest.get(key) is some(rival) and rival.cost <= route.cost { continue }
     cheapest[key] = route
   }
@@ -147,20 +159,51 @@ fn cheapest_of_each(take routes: List<Route>, step: Step, horizon: Int) -> List<
   cheapest.values()
 }
 
+fn Route.position(self, step: Step, horizon: Int) -> Int {
+  position_of(@spans[0], step, horizon) * 100_000 + position_of(@spans[1], step, horizon)
+}
+
 // Sums up a limb's span in a number below 100,000. Gaps of `horizon` steps or more are all alike.
-fn position(span: Span?, step: Step, horizon: Int) -> Int {
+fn position_of(span: Span?, step: Step, horizon: Int) -> Int {
   Span { first, latest } = span else return 0
   start = min(first.step + 1, horizon) * kit.piece_count + Int(first.piece)
   end = min(step + 1 - latest.step, horizon) * kit.piece_count + Int(latest.piece)
   start * 300 + end
 }
 
-// A route that's already three hits behind the best isn't likely to catch up.
-fn keep_promising(edit routes: List<Route>) {
+// Routes that differ only in long gaps have the same costs ahead of them, but for a little hurry.
+// So one can go if another is cheaper even after the most hurry that those gaps could cause.
+fn all_that_may_win(song: Song, take all: List<Route>, step: Step, longest_ms: Int) -> List<Route> {
+  horizon = effort.steps_to_relax(song, longest_ms)
+  var routes = cheapest_of_each(all, step, pattern.max_steps), to_beat = Map<Int, Int>()
+  for route in routes {
+    var at_worst = route.cost
+    for held in route.spans {
+      span = held else continue
+      for gap in [span.first.step + 1, step + 1 - span.latest.step] {
+        if gap < horizon { continue }
+        at_worst += effort.cost_of_hurry(effort.percent_of_steps(song, longest_ms, gap))
+      }
+    }
+
+    edit least = to_beat.get_or_insert(route.position(step, horizon), at_worst)
+    least = min(least, at_worst)
+  }
+
+  routes.retain(route => route.cost <= to_beat[route.position(step, horizon)])
+  routes
+}
+
+// Here all gaps that leave time for any trip count as alike, and a route that's already three hits
+// behind the best isn't likely to catch up.
+fn most_promising(song: Song, take all: List<Route>, step: Step, longest_ms: Int) -> List<Route> {
+  horizon = (longest_ms * song.steps_per_minute()).ceil_div(60_000)
+  var routes = cheapest_of_each(all, step, horizon)
   routes.sort_by(route => route.cost)
   routes.truncate(most_routes)
   fewest_silent = routes[0].cost / effort.silence_cost
   routes.retain(route => route.cost / effort.silence_cost < fewest_silent + 3)
+  routes
 }
 
 fn trace_back(layers: [Layer], end: Route) -> List<Stroke> {

@@ -1,4 +1,4 @@
-import ./helpers { Tangle, at, bar_of, phrase, scattered }
+import ./helpers { Tangle, at, bar_of, phrase, scattered, strokes_of }
 import ./layouts { Layout }
 import ./model
 
@@ -59,6 +59,13 @@ test "the second pedal is left alone while one foot can manage" {
   expect played(song, :kick) == "R.R...RR..R..R.."
 }
 
+test "of a rushed pair of kicks, the second pedal takes the one that saves more hurry" {
+  var song = bar_of(104, [(:kick, "x......xx.x.....")])
+  song.kit.has_double_pedal = true
+  expect played(song, :kick) == "R......RL.R....."
+  expect check_effort(song)
+}
+
 // The hands that play a fill from the snare round to the floor tom, in order.
 fn hands_in_fill(floor_tom: Str) -> Text {
   rows: List<(Piece, Str)> = [
@@ -67,6 +74,7 @@ fn hands_in_fill(floor_tom: Str) -> Text {
     (:mid_tom, "........xxxx"),
     (:floor_tom, floor_tom),
   ]
+  expect check_effort(bar_of(104, rows))
   rows.map(row => played(bar_of(104, rows), row.0).replace(".", "")).join(" ")
 }
 
@@ -74,7 +82,13 @@ test "a fill is in single strokes, unless doubles save crossing the arms at the 
   expect hands_in_fill("............xxx") == "RLRL RLRL RLRL RLR"
 
   // Here the right hand has to end on the floor tom, while the left goes back to the snare.
-  expect hands_in_fill("............xxxx") == "LRLR LLRL RLRL RRRR"
+  expect hands_in_fill("............xxxx") == "LLRL RLRL RLRL RRRR"
+}
+
+// A step is 115 ms at 130 bpm, so a double would be rushed.
+test "the hands take turns through the seam" {
+  row = played(bar_of(130, [(:floor_tom, "xx.............x")]), :floor_tom)
+  expect row == "LR.............R"
 }
 
 test "a pickup that's too close to the next downbeat is silent" {
@@ -82,11 +96,14 @@ test "a pickup that's too close to the next downbeat is silent" {
   expect played(bar_of(112, [(:kick, "x..............x")]), :kick) == "R..............!"
 }
 
+fn worth(hits: [Hit]) -> (Int, Int) { (hits.size, hits.sum(hit => hit.piece.importance)) }
+
 fn check_number_played(song: Song) {
   attempted = model.attempted(song)
-  most = model.stickings(song, attempted, may_skip: true).map(strokes => strokes.size).max()
+  ways = model.stickings(song, attempted, may_skip: true)
+  most = ways.map(strokes => worth(strokes.map(stroke => stroke.hit))).max()
   sticking = work_out(song)
-  expect most == attempted.count(hit => sticking.limbs.has(hit))
+  expect most == worth(attempted.filter(hit => sticking.limbs.has(hit)))
 }
 
 test "it plays as many of the attempted hits as trying every sticking does" (tangle: Tangle) {
@@ -96,6 +113,28 @@ test "it plays as many of the attempted hits as trying every sticking does" (tan
 test "it plays as many on kits that have been dragged about" {
   pair = each(Pair.hands, :feet)
   for seed in 0..500 { check_number_played(phrase(seed, pair, 8)) }
+}
+
+// Returns false if no sticking plays it all.
+fn check_effort(song: Song) -> Bool {
+  ways = model.stickings(song, model.attempted(song))
+  least = ways.map(strokes => model.effort(song, strokes)).min() else return false
+  expect model.effort(song, strokes_of(work_out(song))) == least
+  true
+}
+
+test "no sticking that plays it all is less work" (tangle: Tangle) {
+  _ = check_effort(tangle.song(8))
+}
+
+test "none is less work on a kit that has been dragged about" {
+  (pair, most_hits, songs) = each((Pair.hands, 5, 1500), (:hands, 10, 300), (:feet, 7, 1500))
+  var compared = 0
+  for seed in 0..songs {
+    if check_effort(phrase(seed, pair, most_hits)) { compared += 1 }
+  }
+
+  expect compared > songs / 3
 }
 
 test "a full grid keeps all four limbs busy" {

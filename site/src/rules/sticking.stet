@@ -45,6 +45,7 @@ pub fn Sticking.fill_gaps(edit self) {
     invariant identical(@song, old @song)
     invariant every earlier in written[..index] { @is_settled(earlier) }
 
+    if @limbs.has(hit) { continue }
     limb = Limb.all.first_where(limb => @has_room(hit, limb)) else continue
     @offer(hit, limb)
   }

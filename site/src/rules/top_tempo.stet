@@ -11,7 +11,7 @@ import ./song { Song, Tempo, max_tempo, min_tempo }
 pub data TopTempo { tempo: Tempo?, hopeless: Int }
 
 pub fn find(song: Song) -> TopTempo {
-  (for_hands, for_feet) = (chords.attempted(song, :hands), chords.attempted(song, :feet))
+  (for_hands, for_feet) = (attempted(song, :hands), attempted(song, :feet))
   var trial = copy song, playable = min_tempo - 1, too_fast = max_tempo + 1
   while too_fast - playable > 1 {
     trial.tempo = (playable + too_fast) / 2
@@ -24,6 +24,12 @@ pub fn find(song: Song) -> TopTempo {
 
   hopeless = song.pattern.hits.size - for_hands.size - for_feet.size
   TopTempo { tempo: Tempo.of(playable), hopeless }
+}
+
+fn attempted(song: Song, pair: Pair) -> List<Hit> {
+  var hits = List<Hit>()
+  for step in 0..song.pattern.length() { hits.append(chords.attempted_at(song, pair, step)) }
+  hits
 }
 
 // A choice that forces no contradiction leaves the remaining hits free, so it's never taken back.

@@ -26,7 +26,7 @@ test "with a double pedal, the left foot takes one of the rushed kicks" {
   expect tab.count(css(".second-pedal")) == 0
   tab.press_in("Double kick pedal", "space")
   expect tab.attribute(css(".second-pedal"), "transform") == "translate(-24 -55)"
-  expect tab.texts("Kick 1.2a") == ["L"] and tab.texts("Kick 1.3") == ["R"]
+  expect tab.texts("Kick 1.2a") == ["R"] and tab.texts("Kick 1.3") == ["L"]
   expect tab.count(css(".awkward")) == 0
   tab.click("Stadium")
   expect tab.is_checked("Double kick pedal") and tab.is_visible("Play")
