@@ -22,7 +22,7 @@
 - A foot plays only the pedals on its own side. The double pedal mirrors the kick's, and is used only where it saves a rushed or silent hit, or much hurrying.
 - Accents and ghost notes change the sound and the stick's height, but not the time that a stroke needs.
 - A dragged piece slides round the stool and the other pieces. Cymbals may overhang, pedals may go under drums, and the second kick pedal takes up no room.
-- If an edit during play asks a limb to be somewhere too soon after its last stroke, that one stroke isn't sounded until the next time round. It isn't marked, since the loop itself is playable.
+- If a change during play asks a limb to be somewhere too soon after its last stroke, the strokes that it can't get to aren't sounded until the next time round. They aren't marked, since the loop itself is playable. The limb sets out from where it struck, even if that piece has been moved since, and goes at the new drummer's pace.
 - Space always plays or stops, except in a field, a menu or the switch. Enter presses a button. Play starts from the top.
 - A groove replaces the beat and the tempo, and keeps the kit and the drummer. A new bar copies the first. A new meter moves each hit to the nearest step, and drops those beyond the bar's end.
 - Opening a link doesn't replace the saved song until something is changed. Undo then goes back to one's own, until the page is reloaded.

@@ -1,6 +1,6 @@
 // All that decides whether a beat can be played, and the rule for a limb's travel time.
 import ./body { Limb, Skill }
-import ./kit { Kit, Piece }
+import ./kit { Kit, Piece, Spot }
 import ./pattern { Hit, Pattern, Step }
 
 pub const min_tempo = 40
@@ -17,10 +17,15 @@ pub fn Song.step_ms(self) -> F64 { F64(ms_per_minute) / F64(@steps_per_minute())
 
 // The least time from a limb's stroke on one piece to its stroke on another, or on the same one.
 pub fn Song.travel_ms(self, limb: Limb, from: Piece, to: Piece) -> Int {
+  trip_ms(@skill, limb, @kit.target(limb, from), @kit.target(limb, to))
+}
+
+// The same, between two places on the floor.
+pub fn trip_ms(skill: Skill, limb: Limb, from: Spot, to: Spot) -> Int {
   claim result >= 85
 
-  distance = @kit.target(limb, from).distance_to(@kit.target(limb, to))
-  body.recovery_ms(@skill, limb.pair) + distance * body.ms_per_meter(@skill, limb.pair) / 100
+  distance = from.distance_to(to)
+  body.recovery_ms(skill, limb.pair) + distance * body.ms_per_meter(skill, limb.pair) / 100
 }
 
 // Counts forward, through the loop's seam if need be.

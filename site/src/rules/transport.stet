@@ -1,13 +1,14 @@
 // Turns a sticking into a performance, a step at a time. Times are in microseconds.
 import ./body { Limb }
-import ./kit { Piece }
+import ./kit { Spot }
 import ./pattern { Step }
-import ./song { Song }
+import ./song { Song, trip_ms }
 import ./sticking { Sticking, Stroke }
 
 pub data Tick { step: Step, starts_at: Int, lasts: Int, strokes: List<Stroke> }
 
-data Struck { piece: Piece, at: Int }
+// This holds a place and not a piece, since the piece may be moved afterward.
+data Struck { spot: Spot, at: Int }
 
 pub type Transport { next_step: Step, pub readonly next_at: Int, latest: Map<Limb, Struck> }
 
@@ -30,7 +31,8 @@ pub fn Transport.advance(edit self, sticking: Sticking, is_slow_motion: Bool = f
   lasts = 60_000_000.ceil_div(song.steps_per_minute()) * (if is_slow_motion { 3 } else { 1 })
   strokes = sticking.strokes_at(step).filter(stroke => @is_in_time(song, stroke))
   for stroke in strokes {
-    @latest[stroke.limb] = Struck { piece: stroke.hit.piece, at: starts_at }
+    spot = song.kit.target(stroke.limb, stroke.hit.piece)
+    @latest[stroke.limb] = Struck { spot, at: starts_at }
   }
 
   @next_step = (step + 1) % song.pattern.length()
@@ -42,7 +44,8 @@ pub fn Transport.advance(edit self, sticking: Sticking, is_slow_motion: Bool = f
 // sticking may want a limb that the old one has just left somewhere else.
 fn Transport.is_in_time(self, song: Song, stroke: Stroke) -> Bool {
   before = @latest.get(stroke.limb) else return true
-  @next_at - before.at >= song.travel_ms(stroke.limb, before.piece, stroke.hit.piece) * 1000
+  spot = song.kit.target(stroke.limb, stroke.hit.piece)
+  @next_at - before.at >= trip_ms(song.skill, stroke.limb, before.spot, spot) * 1000
 }
 
 // Where in the loop this tick has got to, in steps.

@@ -1,5 +1,9 @@
-import ./helpers { Tangle, at, bar_of, scattered }
-import ./pattern { Hit }
+import random
+import ./body { Skill }
+import ./helpers { Tangle, at, bar_of, dragged_kit, pick, scattered, strokes_of }
+import ./kit { Piece, Spot }
+import ./model
+import ./pattern { Hit, Meter }
 import ./search
 import ./top_tempo
 
@@ -30,6 +34,88 @@ test "an edit can't make a hand jump, so the new hit waits for the next time rou
   for _ in 0..16 { expect transport.advance(edited).strokes == [] }
   tick = transport.advance(edited)
   expect (tick.strokes.size, tick.starts_at) == (1, 17 * 125_000)
+}
+
+// The right hand plays the ride on the first two steps, and the song changes between them.
+fn is_second_stroke_sounded(before: Song, after: Song) -> Bool {
+  var transport = Transport(0), first = Sticking(before), second = Sticking(after)
+  first.offer(at(0, :ride), :right_hand)
+  second.offer(at(1, :ride), :right_hand)
+  expect transport.advance(first).strokes.size == 1 and second.limbs.size == 1
+  transport.advance(second).strokes.size == 1
+}
+
+// A step is 125 ms, which leaves 15 for travel. That's enough for 11 cm.
+test "a hand sets out from where a piece was when it struck it" {
+  song = bar_of(120, [(:ride, "xx")])
+  (moved_by, is_sounded) = each((0, true), (11, true), (12, false), (100, false))
+  var moved = copy song
+  moved.kit.spots[Int(Piece.ride)].x -= moved_by
+  expect is_second_stroke_sounded(song, moved) == is_sounded
+}
+
+// A hand recovers in 110 ms. A step is 110.3 ms at 136 bpm, and 109.5 ms at 137.
+test "slowing down doesn't lengthen the step that has just gone by" {
+  (tempo, is_sounded) = each((136, true), (137, false))
+  song = bar_of(tempo, [(:ride, "xx")])
+  expect is_second_stroke_sounded(song, Song { ..song, tempo: 60 }) == is_sounded
+}
+
+test "a move goes at the pace of the drummer who finishes it" {
+  gigging = bar_of(120, [(:ride, "xx")])
+  beginner = Song { ..gigging, skill: :beginner }
+  expect not is_second_stroke_sounded(gigging, beginner)
+  expect is_second_stroke_sounded(beginner, gigging)
+}
+
+fn change_something(edit song: Song, edit rng: random.Rng) {
+  match rng.below(6) {
+    0 => song.tempo = 40 + rng.below(261)
+    1 => song.skill = pick(edit rng, Skill.all)
+    2 => song.kit = dragged_kit(edit rng)
+    3 => song.pattern = song.pattern.with_meter(pick(edit rng, Meter.all))
+    4 => song.pattern = song.pattern.with_bars(1 + rng.below(2))
+    else => song.pattern = scattered(rng.below(1000), 15, song.tempo).pattern
+  }
+}
+
+test "through any changes, just the strokes that a limb has time for are sounded" {
+  var sounded = 0, skipped = 0
+  for seed in 0..60 {
+    var rng = random.new(seed), song = scattered(seed, 15, 120), sticking = search.work_out(song)
+    var transport = Transport(0), now = 0, struck = Map<Limb, (Spot, Int)>()
+    for _ in 0..60 {
+      if rng.chance(0.3) {
+        change_something(edit song, edit rng)
+        sticking = search.work_out(song)
+      }
+
+      if rng.chance(0.05) { now += rng.below(200_000) }
+      transport.wait_until(now)
+      is_slow_motion = rng.chance(0.1)
+      tick = transport.advance(sticking, is_slow_motion: is_slow_motion)
+
+      var expected = List<Stroke>()
+      for stroke in strokes_of(sticking).filter(stroke => stroke.hit.step == tick.step) {
+        to = model.place(song, stroke.limb, stroke.hit.piece)
+        if struck.get(stroke.limb) is some((from, then))
+            and now - then < 1000 * model.trip_ms(song.skill, stroke.limb, from, to) {
+          skipped += 1
+          continue
+        }
+
+        struck[stroke.limb] = (to, now)
+        expected.push(stroke)
+      }
+
+      expect (tick.starts_at, tick.strokes) == (now, expected)
+      sounded += expected.size
+      now += 60_000_000.ceil_div(model.steps_per_minute(song))
+        * (if is_slow_motion { 3 } else { 1 })
+    }
+  }
+
+  expect sounded > 1000 and skipped > 50
 }
 
 test "a loop that's shortened under the playhead starts again" {
