@@ -63,6 +63,7 @@ pub fn Sticking.strokes_at(self, step: Step) -> List<Stroke> {
   }
 
   claim every hit, limb in @limbs { hit.step != step or result.has(Stroke { hit, limb }) }
+  claim are_distinct(result)
 
   var strokes = List<Stroke>()
   for hit, limb in @limbs {
@@ -70,6 +71,15 @@ pub fn Sticking.strokes_at(self, step: Step) -> List<Stroke> {
   }
 
   strokes
+}
+
+// No two of these have the same hit, or the same limb.
+pub spec fn are_distinct(strokes: [Stroke]) -> Bool {
+  every b in 0..strokes.size {
+    every a in 0..b {
+      strokes[a].hit != strokes[b].hit and strokes[a].limb != strokes[b].limb
+    }
+  }
 }
 
 // A limb's hits, in the order that it plays them.

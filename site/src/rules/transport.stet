@@ -1,23 +1,73 @@
 // Turns a sticking into a performance, a step at a time. Times are in microseconds.
-import ./body { Limb }
+import ./body { Limb, Skill }
 import ./kit { Spot }
-import ./pattern { Step }
+import ./pattern { Hit, Step }
 import ./song { Song, trip_ms }
-import ./sticking { Sticking, Stroke }
+import ./sticking { Sticking, Stroke, are_distinct, no_limb_is_ever_late }
+
+part proofs/transport
 
 pub data Tick { step: Step, starts_at: Int, lasts: Int, strokes: List<Stroke> }
 
-// This holds a place and not a piece, since the piece may be moved afterward.
-data Struck { spot: Spot, at: Int }
+// A stroke as it's made. This holds a place and not a piece, since the piece may be moved later.
+pub data Struck { limb: Limb, spot: Spot, at: Int, skill: Skill }
 
-pub type Transport { next_step: Step, pub readonly next_at: Int, latest: Map<Limb, Struck> }
+pub fn Struck.new(song: Song, stroke: Stroke, at: Int) -> Struck {
+  Stroke { hit, limb } = stroke
+  Struck { limb, spot: song.kit.target(limb, hit.piece), at, skill: song.skill }
+}
+
+// `history` has every stroke that a tick has held, however the song has changed along the way.
+pub type Transport {
+  next_step: Step,
+  pub readonly next_at: Int,
+  latest: Map<Limb, Struck>,
+  history: ProofOnly<List<Struck>>,
+}
+  // A limb has had its travel time before each stroke.
+  claim every limb: Limb { has_travel_time(made_by(limb, @history)) }
+  claim every limb: Limb { @latest.get(limb) == made_by(limb, @history).last() }
+  // No stroke is ever forgotten.
+  claim every method {
+    old @history.size <= @history.size and @history[..old @history.size] == old @history
+  }
+
+spec fn made_by(limb: Limb, history: [Struck]) -> [Struck] { history.filter(it => it.limb == limb) }
+
+spec fn has_travel_time(part: [Struck]) -> Bool {
+  every index in 1..part.size { may_follow(part[index - 1], part[index]) }
+}
+
+spec fn may_follow(before: Struck, next: Struck) -> Bool {
+  next.at - before.at >= trip_ms(next.skill, next.limb, before.spot, next.spot) * 1000
+}
+
+spec fn Transport.can_make(self, next: Struck) -> Bool {
+  before = @latest.get(next.limb) else return true
+  may_follow(before, next)
+}
 
 pub fn Transport.new(starts_at: Int) -> Transport {
-  Transport { next_step: 0, next_at: starts_at, latest: Map() }
+  claim result.next_step == 0 and result.next_at == starts_at and result.history == []
+  claim every sticking: Sticking {
+    every limb: Limb { result.is_keeping_up(sticking, limb) }
+  }
+
+  Transport { next_step: 0, next_at: starts_at, latest: Map(), history: proof_only([]) }
 }
 
 // After a stall, the loop goes on from where it was, and doesn't play what it missed in a burst.
-pub fn Transport.wait_until(edit self, time: Int) { @next_at = max(@next_at, time) }
+pub fn Transport.wait_until(edit self, time: Int) {
+  claim @next_at == max(old @next_at, time)
+  claim @next_step == old @next_step and @history == old @history
+  claim every sticking: Sticking {
+    every limb: Limb {
+      if (old self).is_keeping_up(sticking, limb) { @is_keeping_up(sticking, limb) }
+    }
+  }
+
+  @next_at = max(@next_at, time)
+}
 
 pub fn Transport.advance(edit self, sticking: Sticking, is_slow_motion: Bool = false) -> Tick {
   // A hit sounds only on its own step, and by the limb that it was given to.
@@ -25,27 +75,134 @@ pub fn Transport.advance(edit self, sticking: Sticking, is_slow_motion: Bool = f
     stroke.hit.step == result.step and sticking.limbs.get(stroke.hit) == stroke.limb
   }
 
-  song = sticking.song
-  step = if @next_step < song.pattern.length() { @next_step } else { 0 }
-  starts_at = @next_at
-  lasts = 60_000_000.ceil_div(song.steps_per_minute()) * (if is_slow_motion { 3 } else { 1 })
-  strokes = sticking.strokes_at(step).filter(stroke => @is_in_time(song, stroke))
-  for stroke in strokes {
-    spot = song.kit.target(stroke.limb, stroke.hit.piece)
-    @latest[stroke.limb] = Struck { spot, at: starts_at }
+  // No hit sounds twice, and no limb strikes twice.
+  claim are_distinct(result.strokes)
+
+  // A stroke is left out only if its limb can't get there from its last one.
+  claim every hit, limb in sticking.limbs {
+    stroke = Stroke { hit, limb }
+    is_due = hit.step == result.step
+      and (old self).can_make(Struck(sticking.song, stroke, result.starts_at))
+    result.strokes.has(stroke) == is_due
   }
 
+  // So while the song is left alone, every stroke sounds. After a change, that's true again of each
+  // limb from its first stroke on.
+  claim every hit, limb in sticking.limbs {
+    if hit.step == result.step and (old self).is_keeping_up(sticking, limb) {
+      result.strokes.has(Stroke { hit, limb })
+    }
+  }
+
+  claim every limb: Limb {
+    if (old self).is_keeping_up(sticking, limb) or result.strokes.any(it => it.limb == limb) {
+      @is_keeping_up(sticking, limb)
+    }
+  } by {
+    keeps_up(old self, self, sticking, result.strokes, limb)
+  }
+
+  claim @history
+    == old @history + result.strokes.map(stroke => Struck(sticking.song, stroke, result.starts_at))
+
+  // The steps go round in order, and each starts as the one before it ends.
+  claim result.step == (old self).step_in(sticking.song)
+  claim @next_step == (result.step + 1) % sticking.song.pattern.length()
+  claim result.starts_at == old @next_at and @next_at == result.starts_at + result.lasts
+  claim result.lasts == step_micros(sticking.song) * (if is_slow_motion { 3 } else { 1 })
+
+  song = sticking.song
+  (step, starts_at) = (@step_in(song), @next_at)
+  lasts = step_micros(song) * (if is_slow_motion { 3 } else { 1 })
+  strokes = @strike_all(song, sticking.strokes_at(step))
   @next_step = (step + 1) % song.pattern.length()
   @next_at += lasts
   Tick { step, starts_at, lasts, strokes }
 }
 
+// A loop that's been shortened under the playhead starts again.
+fn Transport.step_in(self, song: Song) -> Step {
+  if @next_step < song.pattern.length() { @next_step } else { 0 }
+}
+
+// This rounds up, so that no limb gets less time than the sticking allowed for.
+fn step_micros(song: Song) -> Int {
+  claim (result - 1) * song.steps_per_minute() < 60_000_000 <= result * song.steps_per_minute()
+
+  60_000_000.ceil_div(song.steps_per_minute())
+}
+
+// Returns the strokes that were made.
+fn Transport.strike_all(edit self, song: Song, due: [Stroke]) -> List<Stroke> {
+  proved require are_distinct(due)
+
+  spec now = old @next_at
+  claim @next_at == now and @next_step == old @next_step
+  claim result == due.filter(it => (old self).can_make(Struck(song, it, now)))
+  claim are_distinct(result)
+  claim @history == old @history + result.map(it => Struck(song, it, now))
+  claim every limb: Limb { is_noted(old self, self, song, result, limb) }
+
+  var made = List<Stroke>()
+  for index, stroke in due {
+    invariant @next_at == now
+    invariant made == due[..index].filter(it => (old self).can_make(Struck(song, it, now)))
+    invariant are_distinct(made)
+    invariant @history == old @history + made.map(it => Struck(song, it, now))
+    invariant every limb: Limb { is_noted(old self, self, song, made, limb) }
+
+    prove every it in made { it.limb != stroke.limb }
+    prove @latest.get(stroke.limb) == (old @latest).get(stroke.limb)
+    if @strike(Struck(song, stroke, @next_at)) { made.push(stroke) }
+  }
+
+  made
+}
+
+// Makes a stroke, unless it's too soon.
+fn Transport.strike(edit self, next: Struck) -> Bool {
+  claim result == (old self).can_make(next)
+
+  if not @is_in_time(next) { return false }
+  @latest[next.limb] = next
+  @history = proof_only(@history + [next])
+  true
+}
+
 // Within one sticking this is always true. But the song can be edited as it plays, and the new
 // sticking may want a limb that the old one has just left somewhere else.
-fn Transport.is_in_time(self, song: Song, stroke: Stroke) -> Bool {
-  before = @latest.get(stroke.limb) else return true
-  spot = song.kit.target(stroke.limb, stroke.hit.piece)
-  @next_at - before.at >= trip_ms(song.skill, stroke.limb, before.spot, spot) * 1000
+fn Transport.is_in_time(self, next: Struck) -> Bool {
+  before = @latest.get(next.limb) else return true
+  next.at - before.at >= trip_ms(next.skill, next.limb, before.spot, next.spot) * 1000
+}
+
+// The limb could get to any of its hits by the time that one comes round.
+spec fn Transport.is_keeping_up(self, sticking: Sticking, limb: Limb) -> Bool {
+  song = sticking.song
+  before = @latest.get(limb) else return true
+  can_join(sticking, limb, before.spot, @next_at - before.at, @step_in(song))
+}
+
+// The same, for a limb that will have been on its way from `from` for `lead` when `step` starts.
+spec fn can_join(sticking: Sticking, limb: Limb, from: Spot, lead: Int, step: Step) -> Bool {
+  opaque
+  song = sticking.song
+  every hit, player in sticking.limbs {
+    time = lead + song.steps_between(step, hit.step) * step_micros(song)
+    player != limb
+      or time >= trip_ms(song.skill, limb, from, song.kit.target(limb, hit.piece)) * 1000
+  }
+}
+
+// This is about any two strokes of a limb in a whole performance, and doesn't rely on `trip_ms`.
+pub proof fn no_limb_sounds_twice_at_once(transport: Transport, limb: Limb, a: Size, b: Size) {
+  spec part = made_by(limb, transport.history)
+
+  require a < b < part.size
+
+  claim part[b].at - part[a].at >= 85_000
+
+  if a + 1 < b { no_limb_sounds_twice_at_once(transport, limb, a, b - 1) }
 }
 
 // Where in the loop this tick has got to, in steps.
