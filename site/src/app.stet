@@ -3,6 +3,8 @@ import widgets/shortcuts { Command }
 import widgets/toasts
 import widgets/tooltips
 import ./player
+import ./rules/transport { Transport }
+import ./sound/performer
 import ./sound/speaker { Speaker, WebAudio }
 import ./studio
 import ./views/grid { Grid }
@@ -14,6 +16,15 @@ import ./views/tempo { TopTempo }
 import ./views/tools { Tools }
 
 with Speaker = WebAudio {}
+
+// Every tone is a stroke of the performance, or the preview of a hit that's just been written.
+claim never uses Speaker.play except [performer.play_step, performer.preview]
+claim never uses performer.preview except [player.audition]
+
+// One task plays the loop, on one transport, and no tick goes unheard.
+claim never uses player.play_loop except [player.perform]
+claim never uses performer.play_step except [player.play_loop]
+claim never uses Transport.advance except [performer.play_step]
 
 type Shortcut = play | undo | redo | cancel
 

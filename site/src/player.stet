@@ -1,9 +1,8 @@
 // Plays the loop, and keeps the playhead that the grid and the stage follow.
 import ./rules/pattern { Hit, Step }
-import ./rules/sticking { Stroke }
 import ./rules/transport { Tick, Transport }
+import ./sound/performer
 import ./sound/speaker { Speaker }
-import ./sound/tone
 import ./studio
 
 // Tones are sent this far ahead, so that a busy moment on the page doesn't disturb the beat.
@@ -52,8 +51,7 @@ pub action audition(hit: Hit) {
   if @is_playing { return }
   Speaker.wake()
   await speaker_ready()
-  limb = studio.sticking.limbs.get(hit) else return
-  sound(Stroke { hit, limb }, Clock.monotonic_micros())
+  performer.preview(studio.sticking, hit, Clock.monotonic_micros())
 }
 
 // Audio takes a moment to start. If it hasn't within a second, the drummer goes on without it.
@@ -64,24 +62,25 @@ fn speaker_ready() {
   }
 }
 
-fn sound(stroke: Stroke, at: Int) {
-  force = studio.current.pattern.hits.get(stroke.hit) else panic("only written hits are played")
-  Speaker.play(tone.of(studio.current.kit, stroke.hit.piece, stroke.limb, force), at)
-}
-
-// This goes by a timer, since a hidden tab gets no frames.
 task perform {
   run while @is_playing
 
   await speaker_ready()
+  await play_loop()
+}
+
+// This goes by a timer, since a hidden tab gets no frames.
+fn play_loop() {
+  // A second transport wouldn't know where the limbs are.
+  claim before Transport.new(_) { not Transport.new called }
+
   var performance = Transport(Clock.monotonic_micros() + lookahead.micros())
   loop {
     await sleep(25ms)
     now = Clock.monotonic_micros()
     performance.wait_until(now)
     while performance.next_at < now + lookahead.micros() {
-      tick = performance.advance(studio.sticking, is_slow_motion: @is_slow_motion)
-      for stroke in tick.strokes { sound(stroke, tick.starts_at) }
+      tick = performer.play_step(edit performance, studio.sticking, @is_slow_motion)
       @recent_ticks.push(tick)
     }
 
