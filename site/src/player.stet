@@ -51,6 +51,9 @@ pub action audition(hit: Hit) {
   if @is_playing { return }
   Speaker.wake()
   await speaker_ready()
+
+  // Play may have been pressed meanwhile, and then the limbs are taken.
+  if @is_playing { return }
   performer.preview(studio.sticking, hit, Clock.monotonic_micros())
 }
 

@@ -1,6 +1,13 @@
-import test_tabs { css, open_tab, wait }
+import random
+import test_tabs { BrowserTab, css, open_tab, wait }
+import ./rules/helpers { bar_of, dragged_kit, scattered }
 import ./rules/kit { Piece }
+import ./rules/model
+import ./rules/pattern { Meter }
+import ./rules/song { Song }
+import ./rules/song_code
 import ./sound/tone { Tone }
+import ./views/reading { row }
 
 data FakeSpeaker {}
 
@@ -84,6 +91,88 @@ test "a new hit is heard at once, unless it can't be played"
   tab.click("Hat pedal 1.2")
   tab.click("Ride 1.4")
   expect Speaker.play.calls.map(call => call.args.tone.piece) == [:hat_pedal]
+}
+
+test "a new hit that's still waiting for the audio isn't heard over the loop"
+    with test_tabs, Speaker = FakeSpeaker {} {
+  tab = open_tab("/")
+  for _ in 0..4 { Speaker.is_ready.answer_next(false) }
+  tab.click("Hat pedal 2.2")
+  tab.click("Play")
+  wait(500ms)
+  expect times_of(:crash) == [0] and times_of(:hat_pedal) == []
+}
+
+test "a hit that's written during play waits for its step"
+    with test_tabs, Speaker = FakeSpeaker {} {
+  tab = open_tab("/")
+  tab.set_frame_rate(10)
+  tab.type("Tempo", "100")
+  tab.click("Play")
+  wait(300ms)
+  tab.click("Hat pedal 1.2")
+  tab.click("Ride 1.4")
+  wait(2s)
+  expect times_of(:hat_pedal) == [600]
+  expect times_of(:ride) == [] and tab.texts("Ride 1.4") == ["✕"]
+}
+
+fn open_song(song: Song) -> BrowserTab {
+  tab = open_tab("/?song={song_code.write(song)}")
+  tab.set_frame_rate(1)
+  tab
+}
+
+// A step is 150 ms. The hands trade pieces, so each has 72 cm to go, which takes 210 ms.
+test "the hands miss a stroke if the kit is mirrored as they play"
+    with test_tabs, Speaker = FakeSpeaker {} {
+  tab = open_song(bar_of(100, [(:ride, "xxxxxxxxxxxxxxxx"), (:snare, "xxxxxxxxxxxxxxxx")]))
+  tab.click("Play")
+  wait(275ms)
+  expect times_of(:ride) == [0, 150]
+  tab.click("Left-handed")
+  wait(450ms)
+  expect times_of(:ride) == [0, 150, 450, 600] and times_of(:snare) == times_of(:ride)
+}
+
+// The side that sounded a piece on each step, counting from the first tone, or else a dot.
+fn row_as_heard(song: Song, piece: Piece, laps: Int) -> Text {
+  calls = Speaker.play.calls
+  var heard = ""
+  for step in 0..laps * song.pattern.length() {
+    due = F64(calls[0].args.at) + F64(step) * 60e6 / F64(model.steps_per_minute(song))
+    tones = calls
+      .filter(call => call.args.tone.piece == piece and (F64(call.args.at) - due).abs() < 100.0)
+      .map(call => if call.args.tone.pitch < 1.0 { "L" } else { "R" })
+    heard.add(if tones.is_empty() { "." } else { tones.join("") })
+  }
+
+  heard
+}
+
+test "each written hit is either marked and silent, or sounded by the limb that the grid shows"
+    with test_tabs, Speaker = FakeSpeaker {} {
+  meter = Meter.all[each(0..4)]
+  var rng = random.new(Int(meter)), song = scattered(Int(meter), 18, 120 + 40 * Int(meter))
+  song.kit = dragged_kit(edit rng)
+  song.pattern = song.pattern.with_meter(meter)
+  for piece in Piece.all { song.pattern.set(Hit { step: 0, piece }, :normal) }
+
+  tab = open_song(song)
+  tab.click("Play")
+  lap = 1m * song.pattern.length() / model.steps_per_minute(song)
+  wait(lap * 2 + 50ms)
+  var played = 0
+  for piece in Piece.all {
+    shown = row(tab, piece.label)
+    expect shown.chars.map(it => it == '.') == song.pattern.row(piece).chars.map(it => it == '.')
+    expect row_as_heard(song, piece, 2) == shown.replace("✕", ".").repeat(2)
+    played += shown.bytes.count(it => it is 'L' | 'R')
+  }
+
+  end = Speaker.play.calls[0].args.at + (lap * 2 - 10ms).micros()
+  expect Speaker.play.calls.count(call => call.args.at < end) == 2 * played
+  expect tab.count(css(".cell.silent")) == song.pattern.hits.size - played
 }
 
 test "a ghost note is softer than a hit, and an accent louder"
