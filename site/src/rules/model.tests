@@ -6,11 +6,11 @@ import ./pattern { Hit }
 import ./song { Song }
 import ./sticking { Stroke }
 
-pub fn is_hand(limb: Limb) -> Bool { limb is :left_hand | :right_hand }
+fn is_hand(limb: Limb) -> Bool { limb is :left_hand | :right_hand }
 
-pub fn is_left(limb: Limb) -> Bool { limb is :left_hand | :left_foot }
+fn is_left(limb: Limb) -> Bool { limb is :left_hand | :left_foot }
 
-pub fn distance(a: Spot, b: Spot) -> Int {
+fn distance(a: Spot, b: Spot) -> Int {
   F64((a.x - b.x).pow(2) + (a.y - b.y).pow(2)).sqrt().floor().to_int_clamped()
 }
 
@@ -26,7 +26,7 @@ pub fn place(song: Song, limb: Limb, piece: Piece) -> Spot {
 }
 
 // How far the middle of a piece is beyond a limb at full stretch.
-pub fn beyond_reach(song: Song, limb: Limb, piece: Piece) -> Int {
+fn beyond_reach(song: Song, limb: Limb, piece: Piece) -> Int {
   (root, length) = if is_hand(limb) { (19, 94) } else { (10, 66) }
   from = Spot { x: if is_left(limb) { -root } else { root }, y: 0 }
   distance(from, place(song, limb, piece)) - length
@@ -57,18 +57,18 @@ pub fn needs_ms(song: Song, limb: Limb, from: Hit, to: Hit) -> Int {
   trip_ms(song.skill, limb, place(song, limb, from.piece), place(song, limb, to.piece))
 }
 
-pub fn length(song: Song) -> Int { song.pattern.bars * song.pattern.meter.steps_per_bar }
+fn length(song: Song) -> Int { song.pattern.bars * song.pattern.meter.steps_per_bar }
 
 pub fn steps_per_minute(song: Song) -> Int {
   song.tempo * (if song.pattern.meter == :triplets { 3 } else { 4 })
 }
 
-pub fn steps_until(song: Song, from: Hit, to: Hit) -> Int {
+fn steps_until(song: Song, from: Hit, to: Hit) -> Int {
   (to.step - from.step).floor_mod(length(song))
 }
 
 // Whether a stroke can be played as well as these others.
-pub fn fits(song: Song, others: [Stroke], stroke: Stroke) -> Bool {
+fn fits(song: Song, others: [Stroke], stroke: Stroke) -> Bool {
   Stroke { hit, limb } = stroke
   reaches(song, limb, hit.piece) and others.all(other => {
     if other.limb != limb { return true }
@@ -135,11 +135,11 @@ fn approach(song: Song, strokes: [Stroke], stroke: Stroke) -> (Int, Int) {
   (distance(place(song, limb, from.piece), place(song, limb, hit.piece)), percent)
 }
 
-pub fn is_rushed(song: Song, strokes: [Stroke], stroke: Stroke) -> Bool {
+fn is_rushed(song: Song, strokes: [Stroke], stroke: Stroke) -> Bool {
   approach(song, strokes, stroke).1 > 85
 }
 
-pub fn is_crossed(song: Song, strokes: [Stroke], stroke: Stroke) -> Bool {
+fn is_crossed(song: Song, strokes: [Stroke], stroke: Stroke) -> Bool {
   Stroke { hit, limb } = stroke
   if not is_hand(limb) { return false }
   other = last_hit(song, strokes, if is_left(limb) { :right_hand } else { :left_hand }, hit)
@@ -149,8 +149,14 @@ pub fn is_crossed(song: Song, strokes: [Stroke], stroke: Stroke) -> Bool {
     and steps_until(song, other, hit) * 60_000 <= 320 * steps_per_minute(song)
 }
 
-pub fn is_stretched(song: Song, stroke: Stroke) -> Bool {
+fn is_stretched(song: Song, stroke: Stroke) -> Bool {
   beyond_reach(song, stroke.limb, stroke.hit.piece) > 0
+}
+
+pub fn awkwardness(song: Song, strokes: [Stroke], stroke: Stroke) -> Text {
+  if is_rushed(song, strokes, stroke) { return "rushed" }
+  if is_crossed(song, strokes, stroke) { return "crossed" }
+  if is_stretched(song, stroke) { "stretched" } else { "easy" }
 }
 
 // All the work in one loop of a sticking, in centimeters of travel.

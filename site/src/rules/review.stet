@@ -32,6 +32,16 @@ pub fn Trip.crosses_seam(self) -> Bool { @to.step < @from.step }
 
 // These are in the order of the loop, and a hit has at most one.
 pub fn findings(sticking: Sticking) -> List<Finding> {
+  // Just the hits that have no limb are reported as silent.
+  claim every finding in result {
+    sticking.song.pattern.hits.has(finding.hit)
+      and finding.is_silent() != sticking.limbs.has(finding.hit)
+  }
+
+  claim every hit, _ in sticking.song.pattern.hits {
+    sticking.limbs.has(hit) or any finding in result { finding.hit == hit }
+  }
+
   silent = sticking.silent_hits()
   var attempted = Set<Hit>()
   for (pair, step) in Set.of(silent.map(hit => (hit.piece.pair(), hit.step))) {

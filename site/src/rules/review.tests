@@ -1,5 +1,5 @@
 import ./grooves { Groove }
-import ./helpers { Tangle, at, bar_of }
+import ./helpers { Tangle, at, bar_of, phrase, strokes_of }
 import ./kit { Piece, Spot }
 import ./model
 import ./remarks
@@ -79,6 +79,38 @@ test "just the silent hits are called silent, and a lack of time is a real one" 
       expect trip.needs_ms == model.needs_ms(sticking.song, trip.limb, trip.from, trip.to)
       expect [trip.from, trip.to].any(hit => sticking.limbs.get(hit) == trip.limb)
     }
+  }
+}
+
+// The search avoids most awkwardness, so this goes through the stickings that it passed over too.
+test "a stroke is awkward just when the model finds it rushed, crossed or a stretch" {
+  var seen = Set<Text>()
+  for seed in 0..600 {
+    song = phrase(seed, if seed % 4 == 0 { :feet } else { :hands }, 5)
+    for strokes in model.stickings(song, model.attempted(song)) {
+      var sticking = Sticking(song)
+      for stroke in strokes { sticking.offer(stroke.hit, stroke.limb) }
+      expect strokes_of(sticking) == strokes
+
+      found = findings(sticking)
+      for stroke in strokes {
+        kind = kind_of(found.first_where(finding => finding.hit == stroke.hit)?.trouble)
+        expect kind == model.awkwardness(song, strokes, stroke)
+        seen.add(kind)
+      }
+    }
+  }
+
+  expect seen.size == 4
+}
+
+fn kind_of(trouble: Trouble?) -> Text {
+  match trouble {
+    none => "easy"
+    some(:rushed(_)) => "rushed"
+    some(:crossed(_)) => "crossed"
+    some(:stretched(_)) => "stretched"
+    else => "silent"
   }
 }
 
