@@ -1,5 +1,5 @@
 import ./grooves { Groove }
-import ./helpers { Tangle }
+import ./helpers { Tangle, at }
 
 test "a song reads back from its code" (tangle: Tangle, groove: Groove) {
   for song in [tangle.song(20), Song { ..tangle.song(0), pattern: groove.pattern() }] {
@@ -15,7 +15,36 @@ test "a code that has been shared still means the same song" {
   song = parse(waltz) else panic("the code wasn't read")
   expect (song.tempo, song.skill, song.kit.has_double_pedal) == (90, :beginner, true)
   expect song.pattern.row(:crash) == "X...o...x..."
+  expect [0, 4].filter_map(step => song.pattern.hits.get(at(step, :crash))) == [:accent, :ghost]
   expect song.kit.spot(:ride) == Spot { x: 66, y: -76 }
+}
+
+// A code uses the names and the order of cases, so a round trip wouldn't notice a change to those.
+test "each meter, skill and pedal keeps its word" {
+  (counting, steps, meter) = each(
+    ("four_four~2", 32, Meter.four_four),
+    ("triplets~2", 24, :triplets),
+    ("three_four~1", 12, :three_four),
+    ("seven_eight~1", 14, :seven_eight),
+  )
+  (word, skill) = each(("beginner", Skill.beginner), ("gigging", :gigging), ("virtuoso", :virtuoso))
+  rows = List.filled(9, ".".repeat(steps)).join("_")
+  spots = "-125.-118" + "_125.18".repeat(8)
+  song = parse("{each(40, 300)}~{counting}~{rows}~{spots}~single~{word}")
+    else panic("the code wasn't read")
+  expect (song.pattern.meter, song.skill, song.kit.has_double_pedal) == (meter, skill, false)
+}
+
+test "each piece keeps its place in a code" {
+  rows = List.filled_by(9, index => ".".repeat(index) + "x" + ".".repeat(11 - index)).join("_")
+  spots = List.filled_by(9, index => "{index}.-50").join("_")
+  song = parse("90~triplets~1~{rows}~{spots}~single~gigging") else panic("the code wasn't read")
+  pieces: List<Piece> = [
+    :crash, :ride, :hi_hat, :high_tom, :mid_tom, :snare, :floor_tom, :kick, :hat_pedal,
+  ]
+  for index, piece in pieces {
+    expect song.pattern.hits.get(at(index, piece)) == :normal and song.kit.spot(piece).x == index
+  }
 }
 
 test "a damaged code is refused" {
