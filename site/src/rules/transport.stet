@@ -145,7 +145,6 @@ fn Transport.strike_all(edit self, song: Song, due: [Stroke]) -> List<Stroke> {
 
   var made = List<Stroke>()
   for index, stroke in due {
-    invariant @next_at == now
     invariant made == due[..index].filter(it => (old self).can_make(Struck(song, it, now)))
     invariant are_distinct(made)
     invariant @history == old @history + made.map(it => Struck(song, it, now))

@@ -40,9 +40,11 @@ proof fn keeps_up(
   }
 
   if made.first_where(it => it.limb == limb) is some(stroke) {
+    // The sticking leaves time to get from this hit to each of the limb's others.
     joins_after_striking(sticking, limb, stroke.hit, lasts, after.next_step)
   } else {
     if before.latest.get(limb) is some(last) {
+      // A limb that rests gains at least a step's time, as each of its hits comes a step nearer.
       joins_after_resting(sticking, limb, last.spot, before.next_at - last.at, step, lasts)
     }
   }
