@@ -29,10 +29,9 @@ pub fn percent_of_steps(song: Song, trip_ms: Int, steps: Int) -> Int {
   trip_ms * song.steps_per_minute() / (steps * 600)
 }
 
-// A number of steps after which a trip this long isn't rushed, and no hand is still in the way.
+// A number of steps that's enough for a trip this long, and for a hand to get out of the way.
 pub fn steps_to_relax(song: Song, trip_ms: Int) -> Int {
-  calm_ms = max((trip_ms * 100).ceil_div(comfortable_percent), lingering_ms)
-  calm_ms * song.steps_per_minute() / 60_000 + 1
+  max(trip_ms, lingering_ms) * song.steps_per_minute() / 60_000 + 1
 }
 
 // Whether the middle of the piece is beyond the limb, so that it only gets to the near edge.

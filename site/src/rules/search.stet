@@ -171,7 +171,7 @@ fn position_of(span: Span?, step: Step, horizon: Int) -> Int {
   start * 300 + end
 }
 
-// Routes that differ only in long gaps have the same costs ahead of them, but for a little hurry.
+// Routes that differ only in long gaps have the same costs ahead of them, except for hurrying.
 // So one can go if another is cheaper even after the most hurry that those gaps could cause.
 fn all_that_may_win(song: Song, take all: List<Route>, step: Step, longest_ms: Int) -> List<Route> {
   horizon = effort.steps_to_relax(song, longest_ms)

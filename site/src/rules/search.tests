@@ -137,6 +137,28 @@ test "none is less work on a kit that has been dragged about" {
   expect compared > songs / 3
 }
 
+// On drums this close, a hand can be back before the other has got out of its way.
+test "none is less work for any figure on two toms, in the seven steps round the seam" {
+  tempo = each(60, 140, 200, 280)
+  for figure in 0..3.pow(7) {
+    var song = Song { ..bar_of(tempo, []), skill: :virtuoso }
+    for index in 0..7 {
+      piece = [Piece.high_tom, :mid_tom].get(figure / 3.pow(index) % 3) else continue
+      song.pattern.set(at((13 + index) % 16, piece), :normal)
+    }
+
+    _ = check_effort(song)
+  }
+}
+
+test "each crossing after the seam counts, and not just the first" {
+  var song = bar_of(298, [(:hi_hat, "x.x..........x"), (:mid_tom, ".............x")])
+  song.skill = :virtuoso
+  song.kit.spots[Int(Piece.hi_hat)] = kit.Spot { x: 62, y: -44 }
+  song.kit.spots[Int(Piece.mid_tom)] = kit.Spot { x: 37, y: -104 }
+  expect check_effort(song)
+}
+
 test "a full grid keeps all four limbs busy" {
   expect work_out(scattered(0, 100, 60)).limbs.size == 4 * 32
 }

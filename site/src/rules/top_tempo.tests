@@ -1,5 +1,6 @@
 import ./helpers { Tangle, bar_of, phrase, scattered }
 import ./kit { Piece, Spot }
+import ./layouts { Layout }
 import ./model
 import ./review
 import ./search
@@ -21,6 +22,13 @@ test "a lesser hit that could stand in doesn't raise the top tempo" {
   song = bar_of(75, [(:ride, "x"), (:hi_hat, "x"), (:snare, "x"), (:crash, "...............x")])
   expect find(song) == TopTempo { tempo: 74, hopeless: 1 }
   check_against_search(song)
+}
+
+test "a hit's limb can be forced by the hit after it" {
+  rows: List<(Piece, Str)> = [
+    (:floor_tom, "...x...x"), (:ride, "......x..x"), (:hi_hat, "..........x"),
+  ]
+  check_against_model(Song { ..bar_of(90, rows), kit: Layout.stadium.kit() })
 }
 
 test "a loop can be too hard at the lowest tempo" {
