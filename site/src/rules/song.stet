@@ -41,5 +41,9 @@ pub fn Song.has_time(self, limb: Limb, from: Hit, to: Hit) -> Bool {
 
 // Whether one limb can play both hits. In a loop, it has to get there and back again.
 pub fn Song.can_play_both(self, limb: Limb, a: Hit, b: Hit) -> Bool {
-  @has_time(limb, a, b) and @has_time(limb, b, a)
+  claim result == (@has_time(limb, a, b) and @has_time(limb, b, a))
+
+  // The trip is as long either way, so only the shorter gap matters.
+  is_b_sooner = @steps_between(a.step, b.step) <= @steps_between(b.step, a.step)
+  if is_b_sooner { @has_time(limb, a, b) } else { @has_time(limb, b, a) }
 }
