@@ -4,11 +4,12 @@
 
 - Should the usual crossed grip be an exception? The spec prefers uncrossed arms, so the drummer plays open-handed, with the left hand on the hi-hat. Most real drummers cross their right hand over to it.
 - What's the top tempo of a beat that no tempo makes playable, as with three cymbals at once? The page gives the top tempo of the rest, and says how many hits it isn't counting.
+- Should a lesser hit that can stand in raise the top tempo? With the ride, the hi-hat and the snare on 1.1 and the crash on 1.4a, it's 74, since at 75 the ride is lost. But the hi-hat is then played in its place, so just as many hits sound.
 
 ## Rules that must always hold
 
 - Each sounded hit belongs to exactly one limb, and no limb strikes twice at once.
-- A limb has its travel time between any two strokes, across the loop's seam too.
+- A limb has its travel time between any two strokes, across the loop's seam too. It has it from one stroke to the next across a change during play as well.
 - A hit that has no limb is marked and silent, even at the moment that it's written.
 - A song that has been saved or shared can still be opened.
 
@@ -23,6 +24,8 @@
 - Accents and ghost notes change the sound and the stick's height, but not the time that a stroke needs.
 - A dragged piece slides round the stool and the other pieces. Cymbals may overhang, pedals may go under drums, and the second kick pedal takes up no room.
 - If a change during play asks a limb to be somewhere too soon after its last stroke, the strokes that it can't get to aren't sounded until the next time round. They aren't marked, since the loop itself is playable. The limb sets out from where it struck, even if that piece has been moved since, and goes at the new drummer's pace.
+- Tones are sent 150 ms ahead, so a change during play doesn't affect the steps that start within that time.
+- While the loop is stopped, a hit that's clicked in is previewed if it has a limb. A preview isn't part of the performance, and needs no travel time. Nor does a limb's first stroke after Play.
 - Space always plays or stops, except in a field, a menu or the switch. Enter presses a button. Play starts from the top.
 - A groove replaces the beat and the tempo, and keeps the kit and the drummer. A new bar copies the first. A new meter moves each hit to the nearest step, and drops those beyond the bar's end.
 - Opening a link doesn't replace the saved song until something is changed. Undo then goes back to one's own, until the page is reloaded.

@@ -17,21 +17,41 @@ The song is saved in the browser, and Copy link shares it. Ctrl+Z or ⌘Z undoes
 
 ## The rules
 
-Between two strokes, a limb needs a fixed time to recover and more for each centimeter that it travels. These are **proved** of the sticking, for every beat, kit, tempo and skill:
+Between two strokes, a limb needs a fixed time to recover and more for each centimeter that it travels.
+
+**Proved of the sticking,** for every beat, kit, tempo and skill (sticking.stet, search.stet and review.stet):
 
 - Each hit that's played was written, and belongs to exactly one limb, which can reach it. Feet play only the pedals, and hands only the rest.
 - No limb strikes twice at once.
 - A limb has its travel time between any two of its strokes, across the seam and over any number of loops.
 - A hit is left without a limb only if none could fit it in among the hits that it has been given.
-- Each step of the performance has only strokes that the sticking put on that step.
+- The drummer's findings call just those hits silent.
 
-The proofs take the reach and the travel time as they're defined. Those definitions are **only tested,** against figures worked out by hand, and so is all of this:
+**Proved of what's sounded,** from Play to Stop, however the beat, kit, tempo or skill changes meanwhile (transport.stet, performer.stet and app.stet):
 
-- The search prefers short travel and uncrossed arms. On small beats it plays as many hits as trying every sticking does, once those that no tempo can save are set aside. On a long beat that's above its top tempo, it may leave out more than it has to.
-- The top tempo is the highest at which all but those set-aside hits are played.
-- The speaker is sent every assigned hit, in time, and no other. Travel time also holds across an edit that's made while the loop plays.
-- Silent hits are marked, awkward passages are amber, and the drawn limbs land where the sticking says.
-- Dragging, Undo, saving and links.
+- Each tone is for one hit, on its own step, by the limb that the sticking gave it. No hit sounds twice on a step.
+- Any two strokes of a limb are at least 85 ms apart.
+- Before each stroke, a limb has its travel time from the place where it last struck.
+- The steps go round in order, and a hit that has a limb is skipped only if that limb can't get there. That never happens while the song is left alone. After a change, it stops happening to a limb once that limb has struck.
+- The only other tone is the preview of a hit that's just been written, which is silent if the hit has no limb. The compiler refuses any other call of `Speaker.play`, and any audio outside speaker.stet.
+
+**Where the proofs stop.** They take the reach and the travel time as they're defined. They end at the call of `Speaker.play`, and what Web Audio does with it is only tested to run without an error. Travel time doesn't cover previews, or the gap from a Stop to the next Play. No claim says what's drawn, or that the player keeps sending steps, with the sticking that the grid shows. None rules out a panic: indexes and ranges that the compiler can't prove are **checked at run time.**
+
+**Only tested,** against a slow model with its own copy of the rules (rules/model.tests), on generated songs and dragged kits:
+
+- Reach and travel time, which are also checked against figures worked out by hand.
+- Which hits are set aside because no tempo can save them.
+- The top tempo is the highest at which all the other hits are played. Above it, each of those that's silent has a remark about time.
+- Up to the top tempo, no sticking of a small beat is less work than the search's, counting travel, hurry, crossed arms and stretches.
+- Above it, the search plays as many of a small beat's other hits, and as important ones, as trying every sticking does. There it may not find the least work, and on a long beat it may leave out more than it has to.
+- Which strokes are rushed, crossed or a stretch.
+
+**Only tested,** mostly on the page:
+
+- Each written hit is either marked and silent, or sounded in time by the side that the grid shows.
+- A preview isn't heard while the loop plays.
+- Awkward passages are amber, and the drawn limbs land where the sticking says.
+- Dragging, Undo, saving and links, and that codes which have been shared keep their meaning.
 
 The speeds and distances are plausible guesses, and weren't measured on a real drummer.
 
@@ -40,7 +60,7 @@ The speeds and distances are plausible guesses, and weren't measured on a real d
 | In site/src | |
 |-|-|
 | rules/ | Plain types and functions. Start with song.stet, sticking.stet and search.stet |
-| sound/ | The synthesizer, each limb's tone, and Web Audio behind a port |
+| sound/ | The synthesizer, each limb's tone, the performer that sends the tones, and Web Audio behind a port |
 | studio.stet, player.stet | The song with its history, and the playhead |
 | views/ | The grid, the stage and the panels, with their styles and page tests |
 
