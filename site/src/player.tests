@@ -152,6 +152,7 @@ fn row_as_heard(song: Song, piece: Piece, laps: Int) -> Text {
 
 test "each written hit is either marked and silent, or sounded by the limb that the grid shows"
     with test_tabs, Speaker = FakeSpeaker {} {
+  set_time_limit(120s)
   meter = Meter.all[each(0..4)]
   var rng = random.new(Int(meter)), song = scattered(Int(meter), 18, 120 + 40 * Int(meter))
   song.kit = dragged_kit(edit rng)

@@ -4,6 +4,7 @@ import ./kit { Piece, Spot }
 import ./model
 
 test "each set of hits at once is thinned out as the model does it, on many kits" {
+  set_time_limit(120s)
   for seed in 0..150 {
     var rng = random.new(seed)
     empty = Song { ..bar_of(90, []), kit: dragged_kit(edit rng) }

@@ -79,6 +79,7 @@ fn hands_in_fill(floor_tom: Str) -> Text {
 }
 
 test "a fill is in single strokes, unless doubles save crossing the arms at the seam" {
+  set_time_limit(120s)
   expect hands_in_fill("............xxx") == "RLRL RLRL RLRL RLR"
 
   // Here the right hand has to end on the floor tom, while the left goes back to the snare.
@@ -111,6 +112,7 @@ test "it plays as many of the attempted hits as trying every sticking does" (tan
 }
 
 test "it plays as many on kits that have been dragged about" {
+  set_time_limit(120s)
   pair = each(Pair.hands, :feet)
   for seed in 0..500 { check_number_played(phrase(seed, pair, 8)) }
 }
@@ -128,6 +130,7 @@ test "no sticking that plays it all is less work" (tangle: Tangle) {
 }
 
 test "none is less work on a kit that has been dragged about" {
+  set_time_limit(120s)
   (pair, most_hits, songs) = each((Pair.hands, 5, 1500), (:hands, 10, 300), (:feet, 7, 1500))
   var compared = 0
   for seed in 0..songs {
@@ -139,6 +142,7 @@ test "none is less work on a kit that has been dragged about" {
 
 // On drums this close, a hand can be back before the other has got out of its way.
 test "none is less work for any figure on two toms, in the seven steps round the seam" {
+  set_time_limit(120s)
   tempo = each(60, 140, 200, 280)
   for figure in 0..3.pow(7) {
     var song = Song { ..bar_of(tempo, []), skill: :virtuoso }

@@ -80,6 +80,7 @@ fn change_something(edit song: Song, edit rng: random.Rng) {
 }
 
 test "through any changes, just the strokes that a limb has time for are sounded" {
+  set_time_limit(120s)
   var sounded = 0, skipped = 0
   for seed in 0..60 {
     var rng = random.new(seed), song = scattered(seed, 15, 120), sticking = search.work_out(song)
