@@ -1,5 +1,5 @@
 import test_tabs { css, open_blank_tab, open_tab }
-import ./views/reading { drag_on_stage, place_of }
+import ./views/reading { drag_on_stage, place_of, row }
 
 with test_tabs
 
@@ -48,6 +48,20 @@ test "the song is still there after a reload" {
   tab.reload()
   expect tab.texts("Hat pedal 1.1") == ["L"] and tab.value("Tempo") == "77"
   expect place_of(tab, "Ride") == "translate(96 -72)"
+}
+
+// There's no time for the high tom, and either the floor tom or the ride could stand in for it.
+test "the same hits are silent after a reload" {
+  tab = open_tab("/")
+  tab.click("Clear")
+  tab.type("Tempo", "80")
+  tab.click("Floor tom 1.1")
+  pieces = ["Snare", "High tom", "Floor tom", "Ride"]
+  for piece in pieces { tab.click("{piece} 1.1e") }
+  for _ in 0..2 {
+    expect pieces.map(piece => row(tab, piece).replace(".", "")) == ["L", "✕", "RR", "✕"]
+    tab.reload()
+  }
 }
 
 test "two tabs build on each other's changes, and neither can undo the other's" {
