@@ -1,3 +1,4 @@
+import random
 import ./helpers { Tangle, at, bar_of, phrase, scattered, strokes_of }
 import ./layouts { Layout }
 import ./model
@@ -161,6 +162,19 @@ test "each crossing after the seam counts, and not just the first" {
   song.kit.spots[Int(Piece.hi_hat)] = kit.Spot { x: 62, y: -44 }
   song.kit.spots[Int(Piece.mid_tom)] = kit.Spot { x: 37, y: -104 }
   expect check_effort(song)
+}
+
+test "the sticking doesn't depend on the order in which the hits were written" {
+  set_time_limit(120s)
+  for seed in 0..600 {
+    song = phrase(seed, :hands, 16)
+    var rng = random.new(seed), hits = song.pattern.hits.keys()
+    rng.shuffle(edit hits)
+    var rewritten = Song { ..song, pattern: pattern.Pattern(song.pattern.meter, song.pattern.bars) }
+    for hit in hits { rewritten.pattern.set(hit, song.pattern.hits.get(hit)) }
+    expect rewritten == song
+    expect work_out(rewritten).limbs == work_out(song).limbs
+  }
 }
 
 test "a full grid keeps all four limbs busy" {
