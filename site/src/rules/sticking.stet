@@ -35,12 +35,13 @@ pub fn Sticking.offer(edit self, hit: Hit, limb: Limb) {
   }
 }
 
-// Offers every silent hit to every limb.
+// Offers every silent hit to every limb, starting with the most important.
 pub fn Sticking.fill_gaps(edit self) {
   claim identical(@song, old @song)
   claim every hit, _ in @song.pattern.hits { @is_settled(hit) }
 
-  written = @song.pattern.hits.keys()
+  written =
+    @song.pattern.hits.keys().sorted_by(hit => (-hit.piece.importance, Int(hit.piece), hit.step))
   for index, hit in written {
     invariant identical(@song, old @song)
     invariant every earlier in written[..index] { @is_settled(earlier) }
