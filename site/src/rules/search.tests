@@ -98,6 +98,18 @@ test "a pickup that's too close to the next downbeat is silent" {
   expect played(bar_of(112, [(:kick, "x..............x")]), :kick) == "R..............!"
 }
 
+test "when time is short a tom goes before a crash, even if it's on the beat and less work" {
+  song = bar_of(140, [(:crash, "..xx"), (:high_tom, "....x"), (:snare, ".x..x")])
+  expect work_out(song).silent_hits() == [at(4, :high_tom)]
+}
+
+test "among equals a hit off the beat goes, even if that leaves more work" {
+  var song = bar_of(240, [(:snare, ".x........x"), (:floor_tom, "x.x......xx")])
+  song.pattern = song.pattern.with_meter(:three_four)
+  song.skill = :beginner
+  expect work_out(song).silent_hits().count(hit => hit.step % 4 == 0) == 0
+}
+
 fn worth(hits: [Hit]) -> (Int, Int) { (hits.size, hits.sum(hit => hit.piece.importance)) }
 
 fn check_number_played(song: Song) {
