@@ -110,14 +110,19 @@ test "among equals a hit off the beat goes, even if that leaves more work" {
   expect work_out(song).silent_hits().count(hit => hit.step % 4 == 0) == 0
 }
 
-fn worth(hits: [Hit]) -> (Int, Int) { (hits.size, hits.sum(hit => hit.piece.importance)) }
+// More hits come first, then more important ones, and then those on the beat.
+fn worth(song: Song, hits: [Hit]) -> (Int, Int, Int) {
+  meter = song.pattern.meter
+  on_beat = hits.count(hit => hit.step % meter.steps_per_bar % meter.steps_per_beat == 0)
+  (hits.size, hits.sum(hit => hit.piece.importance), on_beat)
+}
 
 fn check_number_played(song: Song) {
   attempted = model.attempted(song)
   ways = model.stickings(song, attempted, may_skip: true)
-  most = ways.map(strokes => worth(strokes.map(stroke => stroke.hit))).max()
+  most = ways.map(strokes => worth(song, strokes.map(stroke => stroke.hit))).max()
   sticking = work_out(song)
-  expect most == worth(attempted.filter(hit => sticking.limbs.has(hit)))
+  expect most == worth(song, attempted.filter(hit => sticking.limbs.has(hit)))
 }
 
 test "it plays as many of the attempted hits as trying every sticking does" (tangle: Tangle) {
@@ -127,7 +132,7 @@ test "it plays as many of the attempted hits as trying every sticking does" (tan
 test "it plays as many on kits that have been dragged about" {
   set_time_limit(120s)
   pair = each(Pair.hands, :feet)
-  for seed in 0..500 { check_number_played(phrase(seed, pair, 8)) }
+  for seed in 0..1000 { check_number_played(phrase(seed, pair, 8)) }
 }
 
 // Returns false if no sticking plays it all.
