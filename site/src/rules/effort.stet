@@ -53,6 +53,7 @@ const rush_cost = 150
 const stretch_cost = 150
 const second_pedal_cost = 250
 const wrong_lead_cost = 3
+const lost_eighth_cost = 500
 
 // Hurrying costs by its square, which is what makes the hands take turns in a roll.
 pub fn cost_of_hurry(percent: Int) -> Int {
@@ -74,11 +75,12 @@ pub fn cost_of_stroke(song: Song, limb: Limb, hit: Hit) -> Int {
   lead + across + helping + (if is_stretch(song, limb, hit) { stretch_cost } else { 0 })
 }
 
-// No effort is worse than a silent hit. If one has to go, it's a minor one, and off the beat.
-pub const silence_cost = 1_000_000
-
+// A silent hit is a `Loss`, which is worse than any effort. This only favors an "&" over an "e" or
+// an "a".
 pub fn cost_of_silence(song: Song, hit: Hit) -> Int {
-  is_on_beat = song.pattern.meter.starts_beat(hit.step)
-  stress = if is_on_beat { 1000 } else if hit.step % 2 == 0 { 500 } else { 0 }
-  silence_cost + hit.piece.importance * 2000 + stress
+  if hit.step % 2 == 0 and not song.pattern.meter.starts_beat(hit.step) {
+    lost_eighth_cost
+  } else {
+    0
+  }
 }

@@ -5,6 +5,7 @@ import ./body { Limb, Pair }
 import ./chords
 import ./effort
 import ./kit { Piece }
+import ./loss { Loss }
 import ./pattern { Hit, Step }
 import ./song { Song }
 import ./sticking { Sticking, Stroke }
@@ -37,7 +38,16 @@ data Span { first: Hit, latest: Hit }
 
 // `spans` has the left limb's and then the right's. A route is the one at `parent` in the step
 // before, followed by the way at `way` of playing this step.
-data Route { spans: [Span?; 2] = [none, none], cost: Int = 0, parent: Int = 0, way: Int = 0 }
+data Route {
+  spans: [Span?; 2] = [none, none],
+  loss: Loss = Loss {},
+  cost: Int = 0,
+  parent: Int = 0,
+  way: Int = 0,
+}
+
+// No effort is worse than a greater loss.
+fn Route.price(self) -> (Loss, Int) { (@loss, @cost) }
 
 data Layer { ways: List<List<Stroke>>, routes: List<Route> }
 
@@ -58,12 +68,12 @@ fn cheapest_route(song: Song, pair: Pair, may_skip: Bool) -> List<Stroke>? {
     layers.push(Layer { ways, routes })
   }
 
-  var best: List<Stroke>? = none, least_cost = Int.max_value()
+  var best: List<Stroke>? = none, least = (Loss { hits: Int.max_value() }, 0)
   for route in layers[layers.size - 1].routes {
-    if route.cost >= least_cost { continue }
+    if route.price() >= least { continue }
     strokes = trace_back(layers, route)
-    cost = route.cost + route.cost_of_seam(song, pair, strokes)
-    if cost < least_cost { (best, least_cost) = (strokes, cost) }
+    price = (route.loss, route.cost + route.cost_of_seam(song, pair, strokes))
+    if price < least { (best, least) = (strokes, price) }
   }
 
   best
@@ -74,10 +84,18 @@ fn follow(song: Song, routes: [Route], ways: [List<Stroke>], hits: [Hit]) -> Lis
   var longer = List<Route>()
   for way, strokes in ways {
     skipped = hits.filter(hit => strokes.all(stroke => stroke.hit != hit))
+    lost = Loss.of(song.pattern.meter, skipped)
     cost = skipped.sum(hit => effort.cost_of_silence(song, hit))
       + strokes.sum(stroke => effort.cost_of_stroke(song, stroke.limb, stroke.hit))
     for parent, route in routes {
-      var next = Route { spans: route.spans, cost: route.cost + cost, parent, way }
+      var next = Route {
+        spans: route.spans,
+        loss: route.loss.plus(lost),
+        cost: route.cost + cost,
+        parent,
+        way,
+      }
+
       if next.play(song, strokes) { longer.push(next) }
     }
   }
@@ -152,7 +170,7 @@ fn cheapest_of_each(take routes: List<Route>, step: Step, horizon: Int) -> List<
   var cheapest = Map<Int, Route>()
   for route in take routes {
     key = route.position(step, horizon)
-    if cheapest.get(key) is some(rival) and rival.cost <= route.cost { continue }
+    if cheapest.get(key) is some(rival) and rival.price() <= route.price() { continue }
     cheapest[key] = route
   }
 
@@ -199,10 +217,10 @@ fn all_that_may_win(song: Song, take all: List<Route>, step: Step, longest_ms: I
 fn most_promising(song: Song, take all: List<Route>, step: Step, longest_ms: Int) -> List<Route> {
   horizon = (longest_ms * song.steps_per_minute()).ceil_div(60_000)
   var routes = cheapest_of_each(all, step, horizon)
-  routes.sort_by(route => route.cost)
+  routes.sort_by(route => route.price())
   routes.truncate(most_routes)
-  fewest_silent = routes[0].cost / effort.silence_cost
-  routes.retain(route => route.cost / effort.silence_cost < fewest_silent + 3)
+  fewest_silent = routes[0].loss.hits
+  routes.retain(route => route.loss.hits < fewest_silent + 3)
   routes
 }
 
