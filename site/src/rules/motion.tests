@@ -1,5 +1,7 @@
-import ./helpers { Tangle, bar_of }
+import ./helpers { Tangle, at, bar_of }
+import ./pattern { Pattern, Step }
 import ./search
+import ./song { Song, Tempo }
 
 test "a limb is down on its piece at each of its strokes, and at no other step" (tangle: Tangle) {
   song = tangle.song(12)
@@ -20,6 +22,25 @@ test "no limb jumps, on a step or at the seam" (tangle: Tangle, limb: Limb) {
   for step in 1..=length {
     just_before = pose_at(sticking, limb, F64(step) - 0.001)
     expect (pose_at(sticking, limb, F64(step % length)).tip - just_before.tip).length() < 1.0
+  }
+}
+
+// Four steps take 640 ms here, which is just where a limb starts to wait on its own side.
+test "a hand doesn't flicker between two paths in triplets at 125 bpm" {
+  check_smooth(:triplets, 125, 4)
+}
+
+// The left hand goes from the crash across to the floor tom, `gap` steps later.
+fn check_smooth(meter: Meter, tempo: Tempo, gap: Step) {
+  var song = Song { ..bar_of(tempo, []), pattern: Pattern(meter, 1) }
+  hits = [at(0, :crash), at(gap, :floor_tom)]
+  for hit in hits { song.pattern.set(hit, :normal) }
+  var sticking = Sticking(song)
+  for hit in hits { sticking.offer(hit, :left_hand) }
+  for moment in 0..12 {
+    position = F64(gap * moment) / 11.0
+    here = pose_at(sticking, :left_hand, position).tip
+    expect (pose_at(sticking, :left_hand, position + 0.001).tip - here).length() < 1.0
   }
 }
 
