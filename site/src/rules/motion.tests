@@ -1,7 +1,7 @@
 import ./helpers { Tangle, at, bar_of }
 import ./pattern { Pattern, Step }
 import ./search
-import ./song { Song, Tempo }
+import ./song { Song, Tempo, max_tempo, min_tempo }
 
 test "a limb is down on its piece at each of its strokes, and at no other step" (tangle: Tangle) {
   song = tangle.song(12)
@@ -28,6 +28,14 @@ test "no limb jumps, on a step or at the seam" (tangle: Tangle, limb: Limb) {
 // Four steps take 640 ms here, which is just where a limb starts to wait on its own side.
 test "a hand doesn't flicker between two paths in triplets at 125 bpm" {
   check_smooth(:triplets, 125, 4)
+}
+
+test "no hand jumps between its strokes, at any tempo" {
+  set_time_limit(120s)
+  meter = each(Meter.four_four, :triplets)
+  for tempo in min_tempo..=max_tempo {
+    for gap in 1..12 { check_smooth(meter, tempo, gap) }
+  }
 }
 
 // The left hand goes from the crash across to the floor tom, `gap` steps later.
