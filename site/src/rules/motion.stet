@@ -25,10 +25,13 @@ pub fn pose_at(sticking: Sticking, limb: Limb, position: F64) -> Pose {
   length = F64(song.pattern.length())
   since_ms = (position - F64(before.step)).floor_mod(length) * song.step_ms()
   until_ms = (length - (position - F64(after.step)).floor_mod(length)) * song.step_ms()
+
+  // The sum of those two is rounded differently on each frame, so it can't choose the path.
+  gap_ms = F64((after.step - before.step - 1).floor_mod(song.pattern.length()) + 1) * song.step_ms()
   from = strike_point(song.kit, limb, before.piece)
   to = strike_point(song.kit, limb, after.piece)
   force = song.pattern.hits.get(after) else panic("only written hits are played")
-  Pose { tip: travel(limb, from, to, since_ms, until_ms), lift: lift(force, since_ms, until_ms) }
+  Pose { tip: travel(limb, from, to, since_ms, gap_ms), lift: lift(force, since_ms, until_ms) }
 }
 
 pub fn resting_pose(setup: Kit, limb: Limb) -> Pose {
@@ -59,14 +62,13 @@ pub fn strike_point(setup: Kit, limb: Limb, piece: Piece) -> Point {
     + offset.normalize_or_zero() * min(offset.length() - short_by, F64(kit.reach_of(:hands) + 2))
 }
 
-fn travel(limb: Limb, from: Point, to: Point, since_ms: F64, until_ms: F64) -> Point {
-  gap_ms = since_ms + until_ms
+fn travel(limb: Limb, from: Point, to: Point, since_ms: F64, gap_ms: F64) -> Point {
   if gap_ms <= 2.0 * drift_ms { return from.mix(to, ease(since_ms / gap_ms)) }
 
   // It waits on its own side, out of the other's way.
   sign = F64(limb.side.sign)
   waiting = Point { x: max(to.x * sign, 2.0) * sign, y: to.y }
-  from.mix(waiting, ease(since_ms / drift_ms)).mix(to, ease(1.0 - until_ms / drift_ms))
+  from.mix(waiting, ease(since_ms / drift_ms)).mix(to, ease(1.0 - (gap_ms - since_ms) / drift_ms))
 }
 
 table windup(force: Force) -> F64 {
