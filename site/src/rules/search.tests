@@ -110,6 +110,12 @@ test "among equals a hit off the beat goes, even if that leaves more work" {
   expect work_out(song).silent_hits().count(hit => hit.step % 4 == 0) == 0
 }
 
+// It's 91 cm from the high tom to the floor tom, and 60 from the snare. Neither fits in a step.
+test "when time is short, a lesser hit of a chord is played if that saves another" {
+  song = bar_of(110, [(:snare, "x"), (:high_tom, "x"), (:floor_tom, "xx")])
+  expect work_out(song).silent_hits() == [at(0, :high_tom)]
+}
+
 // More hits come first, then more important ones, and then those on the beat.
 fn worth(song: Song, hits: [Hit]) -> (Int, Int, Int) {
   meter = song.pattern.meter
