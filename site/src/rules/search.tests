@@ -116,22 +116,22 @@ test "when time is short, a lesser hit of a chord is played if that saves anothe
   expect work_out(song).silent_hits() == [at(0, :high_tom)]
 }
 
-// More hits come first, then more important ones, and then those on the beat.
-fn worth(song: Song, hits: [Hit]) -> (Int, Int, Int) {
+// More hits come first, then more important ones, then those on the beat, and then those that
+// aren't standing in for another.
+fn worth(song: Song, attempted: [Hit], hits: [Hit]) -> (Int, Int, Int, Int) {
   meter = song.pattern.meter
   on_beat = hits.count(hit => hit.step % meter.steps_per_bar % meter.steps_per_beat == 0)
-  (hits.size, hits.sum(hit => hit.piece.importance), on_beat)
+  (hits.size, hits.sum(hit => hit.piece.importance), on_beat, hits.count(hit => attempted.has(hit)))
 }
 
 fn check_number_played(song: Song) {
   attempted = model.attempted(song)
-  ways = model.stickings(song, attempted, may_skip: true)
-  most = ways.map(strokes => worth(song, strokes.map(stroke => stroke.hit))).max()
-  sticking = work_out(song)
-  expect most == worth(song, attempted.filter(hit => sticking.limbs.has(hit)))
+  ways = model.stickings(song, song.pattern.hits.keys(), may_skip: true)
+  most = ways.map(strokes => worth(song, attempted, strokes.map(stroke => stroke.hit))).max()
+  expect most == worth(song, attempted, work_out(song).limbs.keys())
 }
 
-test "it plays as many of the attempted hits as trying every sticking does" (tangle: Tangle) {
+test "it plays as many hits as trying every sticking does" (tangle: Tangle) {
   check_number_played(tangle.song(8))
 }
 

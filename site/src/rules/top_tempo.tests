@@ -89,3 +89,16 @@ test "that holds on kits that have been dragged about" {
     check_against_search(phrase(seed, pair, 10))
   }
 }
+
+// These loops are too long to try every sticking, so this asks `can_share`.
+test "no silent hit of a long loop could be added by sharing out the others afresh" {
+  set_time_limit(120s)
+  for seed in 0..60 {
+    song = scattered(seed, 40, 60 + seed * 7 % 240)
+    sticking = search.work_out(song)
+    for hit in sticking.silent_hits() {
+      played = sticking.limbs.keys().filter(it => it.piece.pair() == hit.piece.pair())
+      expect not can_share(song, hit.piece.pair(), [hit] + played)
+    }
+  }
+}
