@@ -49,16 +49,29 @@ data Route {
 // No effort is worse than a greater loss.
 fn Route.price(self) -> (Loss, Int) { (@loss, @cost) }
 
-data Layer { ways: List<List<Stroke>>, routes: List<Route> }
+// One way to play a step. `cost` is the part that doesn't depend on where the limbs come from.
+data Way { strokes: List<Stroke>, loss: Loss, cost: Int }
+
+data Layer { ways: List<Way>, routes: List<Route> }
 
 fn cheapest_route(song: Song, pair: Pair, may_skip: Bool) -> List<Stroke>? {
   longest_ms = longest_trip_ms(song, pair)
-  var layers: List<Layer> = [Layer { ways: [[]], routes: [Route {}] }]
+  var layers: List<Layer> = [Layer { ways: [], routes: [Route {}] }]
   for step in 0..song.pattern.length() {
-    hits = chords.attempted_at(song, pair, step)
-    if hits.is_empty() { continue }
-    ways = chords.ways_to_play(song, pair, hits).filter(way => may_skip or way.size == hits.size)
-    longer = follow(song, layers[layers.size - 1].routes, ways, hits)
+    attempted = chords.attempted_at(song, pair, step)
+    if attempted.is_empty() { continue }
+
+    // When time is short, a hit that was set aside may be the best one to play.
+    hits = if may_skip {
+      song.pattern.hits_at(step).filter(hit => hit.piece.pair() == pair)
+    } else {
+      copy attempted
+    }
+
+    ways = chords.ways_to_play(song, pair, hits)
+      .filter(strokes => may_skip or strokes.size == hits.size)
+      .map(strokes => weigh(song, strokes, hits, attempted))
+    longer = follow(song, layers[layers.size - 1].routes, ways)
     routes = if may_skip {
       most_promising(song, longer, step, longest_ms)
     } else {
@@ -79,24 +92,27 @@ fn cheapest_route(song: Song, pair: Pair, may_skip: Bool) -> List<Stroke>? {
   best
 }
 
+fn weigh(song: Song, strokes: [Stroke], hits: [Hit], attempted: [Hit]) -> Way {
+  skipped = hits.filter(hit => strokes.all(stroke => stroke.hit != hit))
+  cost = skipped.sum(hit => effort.cost_of_silence(song, hit))
+    + strokes.sum(stroke => effort.cost_of_stroke(song, stroke.limb, stroke.hit))
+  Way { strokes, loss: Loss.of(skipped, song.pattern.meter, attempted), cost }
+}
+
 // Continues each route in each way that it has time for.
-fn follow(song: Song, routes: [Route], ways: [List<Stroke>], hits: [Hit]) -> List<Route> {
+fn follow(song: Song, routes: [Route], ways: [Way]) -> List<Route> {
   var longer = List<Route>()
-  for way, strokes in ways {
-    skipped = hits.filter(hit => strokes.all(stroke => stroke.hit != hit))
-    lost = Loss.of(song.pattern.meter, skipped)
-    cost = skipped.sum(hit => effort.cost_of_silence(song, hit))
-      + strokes.sum(stroke => effort.cost_of_stroke(song, stroke.limb, stroke.hit))
+  for index, way in ways {
     for parent, route in routes {
       var next = Route {
         spans: route.spans,
-        loss: route.loss.plus(lost),
-        cost: route.cost + cost,
+        loss: route.loss.plus(way.loss),
+        cost: route.cost + way.cost,
         parent,
-        way,
+        way: index,
       }
 
-      if next.play(song, strokes) { longer.push(next) }
+      if next.play(song, way.strokes) { longer.push(next) }
     }
   }
 
@@ -227,7 +243,7 @@ fn most_promising(song: Song, take all: List<Route>, step: Step, longest_ms: Int
 fn trace_back(layers: [Layer], end: Route) -> List<Stroke> {
   var strokes = List<Stroke>(), route = end
   for index in reverse 1..layers.size {
-    strokes.extend(layers[index].ways[route.way])
+    strokes.extend(layers[index].ways[route.way].strokes)
     route = layers[index - 1].routes[route.parent]
   }
 
