@@ -54,7 +54,7 @@ pub action audition(hit: Hit) {
 
   // Play may have been pressed meanwhile, and then the limbs are taken.
   if @is_playing { return }
-  performer.preview(studio.sticking, hit, Clock.monotonic_micros())
+  performer.preview(studio.sticking, hit, Speaker.reschedule(Clock.monotonic_micros()))
 }
 
 // Audio takes a moment to start. If it hasn't within a second, the drummer goes on without it.
@@ -81,7 +81,7 @@ fn play_loop() {
   loop {
     await sleep(25ms)
     now = Clock.monotonic_micros()
-    performance.wait_until(now)
+    performance.wait_until(Speaker.reschedule(performance.next_at))
     while performance.next_at < now + lookahead.micros() {
       tick = performer.play_step(edit performance, studio.sticking, @is_slow_motion)
       @recent_ticks.push(tick)

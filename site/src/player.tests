@@ -14,6 +14,7 @@ data FakeSpeaker {}
 FakeSpeaker is Speaker {
   fn wake(self) {}
   fn is_ready(self) -> Bool { true }
+  fn reschedule(self, planned: Int) -> Int { planned }
   fn play(self, _tone: Tone, _at: Int) {}
   fn hush(self) {}
   fn delay(self) -> Int { 0 }
@@ -74,6 +75,15 @@ test "slow motion plays the same hits, even in a hidden tab"
   tab.hide()
   wait(3.2s)
   expect times_of(:kick) == [0, 2400, 3000]
+}
+
+test "the loop waits for as long as the speaker asks" with test_tabs, Speaker = FakeSpeaker {} {
+  tab = open_song(bar_of(100, [(:ride, "xxxxxxxxxxxxxxxx")]))
+  tab.click("Play")
+  wait(275ms)
+  Speaker.reschedule.answer_next(Speaker.play.calls[0].args.at + 370_000)
+  wait(300ms)
+  expect times_of(:ride) == [0, 150, 370, 520]
 }
 
 test "it plays through the browser's own audio" with test_tabs {

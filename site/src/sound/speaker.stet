@@ -1,6 +1,7 @@
 // Plays tones through Web Audio. It's a port so that page tests can hear what's played.
 import browser
 import ../rules/kit { Piece }
+import ./audio_clock { AudioClock, Reading }
 import ./synth
 import ./tone { Tone }
 
@@ -9,6 +10,10 @@ pub port Speaker {
   // A browser allows sound only after a click or a key press, so this is called from one.
   wake()
   is_ready() -> Bool
+
+  // When the next tones can be played, which may be later than was planned. Ask before sending
+  // them.
+  reschedule(planned: Int) -> Int
   play(tone: Tone, at: Int)
 
   // Cancels the tones that haven't begun, and lets the others ring.
@@ -25,14 +30,15 @@ data Cue { source: AudioBufferSourceNode, starts_at: F64 }
 var rig: Rig? = none
 var cues: List<Cue> = []
 
-// The audio clock's lead over the monotonic one, in seconds.
-var clock_offset = 0.0
+// It's set afresh after each `wake`, once the audio is running.
+var clock: AudioClock? = none
 
 pub data WebAudio {}
 
 pub WebAudio is Speaker {
   fn wake(self) { start_audio() }
   fn is_ready(self) -> Bool { is_running() }
+  fn reschedule(self, planned: Int) -> Int { follow_audio(planned) }
   fn play(self, tone: Tone, at: Int) { add_cue(tone, at) }
   fn hush(self) { cancel_cues() }
   fn delay(self) -> Int { (latency_seconds() * 1e6).to_int_clamped(0, 500_000) }
@@ -41,6 +47,7 @@ pub WebAudio is Speaker {
 action start_audio() {
   restart if running
 
+  @clock = none
   if @rig is none and window.supports("AudioContext") { @rig = build_rig() }
   context = @rig?.context else return
   await context.resume()
@@ -48,14 +55,23 @@ action start_audio() {
 
 fn is_running() -> Bool { @rig is some(ready) and ready.context.state == :running }
 
+fn follow_audio(planned: Int) -> Int {
+  page = Clock.monotonic_micros()
+  seconds = @rig?.context.current_time else return max(planned, page)
+  now = Reading { page, audio: (seconds * 1e6).to_int_clamped() }
+  if @clock is none and is_running() { @clock = AudioClock(now) }
+  if edit @clock is some(clock) { clock.reschedule(planned, now) } else { max(planned, page) }
+}
+
 fn add_cue(tone: Tone, at: Int) {
   ready = @rig else return
+  starts_at = F64(@clock?.audio_time(at) else return) / 1e6
 
   // While the audio is starting or interrupted, tones would pile up and then all sound at once.
   if not is_running() { return }
   now = ready.context.current_time
   @cues.retain(cue => cue.starts_at > now)
-  cue = Cue { source: connect(ready, tone), starts_at: max(now, audio_time(ready.context, at)) }
+  cue = Cue { source: connect(ready, tone), starts_at: max(now, starts_at) }
   cue.source.start(cue.starts_at)
   @cues.push(cue)
 }
@@ -102,12 +118,4 @@ fn connect(ready: Rig, tone: Tone) -> AudioBufferSourceNode {
   volume.connect(panner)
   panner.connect(ready.mix)
   source
-}
-
-// The audio clock ticks coarsely, so a fresh reading for each tone would make the rhythm wobble.
-// The offset is only changed once the two clocks have really drifted apart.
-fn audio_time(context: AudioContext, at: Int) -> F64 {
-  measured = context.current_time - F64(Clock.monotonic_micros()) / 1e6
-  if (measured - @clock_offset).abs() > 0.04 { @clock_offset = measured }
-  F64(at) / 1e6 + @clock_offset
 }

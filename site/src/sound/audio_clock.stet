@@ -1,0 +1,21 @@
+// Relates the page's clock, on which steps are planned, to the audio's, on which they're heard.
+// Times are in microseconds.
+
+// The audio clock ticks coarsely, so following each reading would make the rhythm wobble.
+const most_drift = 40_000
+
+// What the two clocks say at one moment.
+pub data Reading { page: Int, audio: Int }
+
+// `lead` is how far the audio's clock is taken to be ahead of the page's.
+pub type AudioClock { lead: Int }
+
+pub fn AudioClock.new(now: Reading) -> AudioClock { AudioClock { lead: now.audio - now.page } }
+
+pub fn AudioClock.audio_time(self, page_time: Int) -> Int { page_time + @lead }
+
+// Takes in a reading, and returns the page's time for the next step.
+pub fn AudioClock.reschedule(edit self, planned: Int, now: Reading) -> Int {
+  if (@audio_time(now.page) - now.audio).abs() > most_drift { @lead = now.audio - now.page }
+  max(planned, now.page)
+}
