@@ -65,13 +65,12 @@ fn follow_audio(planned: Int) -> Int {
 
 fn add_cue(tone: Tone, at: Int) {
   ready = @rig else return
-  starts_at = F64(@clock?.audio_time(at) else return) / 1e6
 
-  // While the audio is starting or interrupted, tones would pile up and then all sound at once.
-  if not is_running() { return }
+  // Until the audio has started, the drummer goes on without it.
+  starts_at = F64(@clock?.audio_time(at) else return) / 1e6
   now = ready.context.current_time
   @cues.retain(cue => cue.starts_at > now)
-  cue = Cue { source: connect(ready, tone), starts_at: max(now, starts_at) }
+  cue = Cue { source: connect(ready, tone), starts_at }
   cue.source.start(cue.starts_at)
   @cues.push(cue)
 }
