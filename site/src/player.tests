@@ -145,6 +145,34 @@ test "the hands miss a stroke if the kit is mirrored as they play"
   expect times_of(:ride) == [0, 150, 450, 600] and times_of(:snare) == times_of(:ride)
 }
 
+test "the strokes that they miss are marked, and make no ripples"
+    with test_tabs, Speaker = FakeSpeaker {} {
+  tab = open_song(bar_of(100, [(:ride, "xxxxxxxxxxxxxxxx"), (:snare, "xxxxxxxxxxxxxxxx")]))
+  tab.set_frame_rate(50)
+  tab.click("Play")
+  wait(275ms)
+  tab.click("Left-handed")
+  wait(250ms)
+  expect row(tab, "Ride") == "LL✕" + "L".repeat(13)
+  expect tab.count(css(".mark-silent")) == 2
+
+  // These are from the step before.
+  expect tab.count(css(".ripple")) == 2
+  wait(1.5s)
+  expect tab.count(css(".silent, .mark-silent")) == 0
+}
+
+test "the end of the loop makes no ripples until it's been played"
+    with test_tabs, Speaker = FakeSpeaker {} {
+  tab = open_song(bar_of(100, [(:snare, "...............x")]))
+  tab.set_frame_rate(50)
+  tab.click("Play")
+  wait(200ms)
+  expect tab.texts(css(".now .count")) == ["1"] and tab.count(css(".ripple")) == 0
+  wait(2.4s)
+  expect tab.count(css(".ripple")) == 1
+}
+
 // The side that sounded a piece on each step, counting from the first tone, or else a dot.
 fn row_as_heard(song: Song, piece: Piece, laps: Int) -> Text {
   calls = Speaker.play.calls
