@@ -1,6 +1,6 @@
 import random
 import test_tabs { BrowserTab, css, open_tab, wait }
-import ./rules/helpers { bar_of, dragged_kit, scattered }
+import ./rules/helpers { bar_of, dragged_kit, pick, scattered }
 import ./rules/kit { Piece }
 import ./rules/model
 import ./rules/pattern { Meter }
@@ -212,6 +212,33 @@ test "each written hit is either marked and silent, or sounded by the limb that 
   end = Speaker.play.calls[0].args.at + (lap * 2 - 10ms).micros()
   expect Speaker.play.calls.count(call => call.args.at < end) == 2 * played
   expect tab.count(css(".cell.silent")) == song.pattern.hits.size - played
+}
+
+test "through changes of kit and drummer, each hit under the playhead is either sounded or marked"
+    with test_tabs, Speaker = FakeSpeaker {} {
+  set_time_limit(120s)
+  seed = each(0..3)
+  var rng = random.new(seed)
+  tab = open_song(scattered(seed, 30, 100))
+  tab.set_frame_rate(20)
+  tab.click("Play")
+  wait(225ms)
+  for step in 1..50 {
+    is_changed = step % 3 == 1
+    if is_changed {
+      tab.click(pick(edit rng, ["Standard", "Left-handed", "Stadium", "Gigging", "Virtuoso"]))
+    }
+
+    // The step that follows a change had already been sent.
+    wait(150ms)
+    if is_changed { continue }
+    due = Speaker.play.calls[0].args.at + step * 150_000
+    heard = Speaker.play.calls.filter(call => call.args.at == due).map(call => call.args.tone.piece)
+    shown = tab.texts(css(".now .cell")).map(text => text == "L" or text == "R")
+    expect shown == Piece.all.map(piece => heard.has(piece))
+    ringing = Speaker.play.calls.count(call => due - 150_000 <= call.args.at <= due)
+    expect heard.size <= tab.count(css(".ripple")) <= ringing
+  }
 }
 
 test "a ghost note is softer than a hit, and an accent louder"
