@@ -13,6 +13,12 @@ pub var is_slow_motion = false
 var playhead: F64? = none
 var recent_ticks: List<Tick> = []
 
+// Each step's latest tick, if it was heard in the last second.
+var just_heard = Map<Step, Tick>()
+
+pub live struck = @just_heard.values().flat_map(tick => tick.strokes)
+pub live missed = Set.of(@just_heard.values().flat_map(tick => tick.missed))
+
 // In steps from the start of the loop. It's none while the drummer rests.
 pub live position = if @playhead is some(at) and at < F64(studio.current.pattern.length()) {
   some(at)
@@ -33,6 +39,7 @@ fn stop() {
   @is_playing = false
   @playhead = none
   @recent_ticks = []
+  @just_heard = Map()
 }
 
 // Freezes the drummer on a step, or lets go if that's the step that's showing.
@@ -97,7 +104,9 @@ task follow_sound {
   loop {
     _ = await Window.next_frame()
     heard = Clock.monotonic_micros() - Speaker.delay()
-    tick = @recent_ticks.last_where(tick => tick.starts_at <= heard) else continue
+    begun = @recent_ticks.filter(tick => tick.starts_at <= heard)
+    @just_heard = Map.of(begun, tick => (tick.step, tick))
+    tick = begun.last() else continue
     @playhead = tick.position_at(heard)
   }
 }

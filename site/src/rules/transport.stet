@@ -7,7 +7,8 @@ import ./sticking { Sticking, Stroke, are_distinct, no_limb_is_ever_late }
 
 part proofs/transport
 
-pub data Tick { step: Step, starts_at: Int, lasts: Int, strokes: List<Stroke> }
+// `missed` has the hits whose limbs couldn't get there, after a change to the song.
+pub data Tick { step: Step, starts_at: Int, lasts: Int, strokes: List<Stroke>, missed: List<Hit> }
 
 // A stroke as it's made. This holds a place and not a piece, since the piece may be moved later.
 pub data Struck { limb: Limb, spot: Spot, at: Int, skill: Skill }
@@ -86,7 +87,15 @@ pub fn Transport.advance(edit self, sticking: Sticking, is_slow_motion: Bool = f
     result.strokes.has(stroke) == is_due
   }
 
-  // So while the song is left alone, every stroke sounds. After a change, that's true again of each
+  // Just the ones that are left out are reported as missed.
+  claim every hit: Hit {
+    result.missed.has(hit)
+      == (hit.step == result.step
+        and sticking.limbs.get(hit) is some(limb)
+        and not result.strokes.has(Stroke { hit, limb }))
+  }
+
+  // While the song is left alone, every stroke sounds. After a change, that's true again of each
   // limb from its first stroke on.
   claim every hit, limb in sticking.limbs {
     if hit.step == result.step and (old self).is_keeping_up(sticking, limb) {
@@ -114,10 +123,12 @@ pub fn Transport.advance(edit self, sticking: Sticking, is_slow_motion: Bool = f
   song = sticking.song
   (step, starts_at) = (@step_in(song), @next_at)
   lasts = step_micros(song) * (if is_slow_motion { 3 } else { 1 })
-  strokes = @strike_all(song, sticking.strokes_at(step))
+  due = sticking.strokes_at(step)
+  strokes = @strike_all(song, due)
+  missed = due.filter(stroke => not strokes.has(stroke)).map(stroke => stroke.hit)
   @next_step = (step + 1) % song.pattern.length()
   @next_at += lasts
-  Tick { step, starts_at, lasts, strokes }
+  Tick { step, starts_at, lasts, strokes, missed }
 }
 
 // A loop that's been shortened under the playhead starts again.

@@ -45,7 +45,7 @@ view Column(step: Step) {
 
 view Cell(hit: Hit) {
   live force = studio.current.pattern.hits.get(hit)
-  live limb = studio.sticking.limbs.get(hit)
+  live limb = if player.missed.has(hit) { none } else { studio.sticking.limbs.get(hit) }
   live is_silent = @force is not none and @limb is none
   live reason = @findings.get(hit).map(finding => " {remarks.explain(finding)}") else ""
   live description = @force.map(force => "{force.label}, {@limb?.label else "silent"}.{@reason}")

@@ -5,6 +5,7 @@ import ../rules/motion
 import ../rules/pattern { Hit }
 import ../rules/point { heading, svg }
 import ../rules/review { Finding, Trip }
+import ../rules/sticking { Stroke }
 import ../studio
 
 const ripple_ms = 260.0
@@ -13,13 +14,24 @@ const trouble_ms = 600.0
 // How far a hit's mark is through its life, from 0 to 1. While the loop is stopped, only the step
 // that's being looked at has marks.
 fn age_of(hit: Hit, life_ms: F64) -> F64? {
-  steps = ((try player.position) - F64(hit.step)).floor_mod(F64(studio.current.pattern.length()))
+  length = studio.current.pattern.length()
+  if hit.step >= length { return none }  // The loop has been shortened since.
+  steps = ((try player.position) - F64(hit.step)).floor_mod(F64(length))
   age = steps * studio.current.step_ms() / life_ms
   if age == 0.0 or (player.is_playing and age < 1.0) { age } else { none }
 }
 
+fn key_of(hit: Hit) -> Text { "{hit.piece.name} {hit.step}" }
+
 pub view Ripples() {
-  for hit, limb in studio.sticking.limbs key hit.step * 16 + Int(hit.piece) {
+  live strokes = if player.is_playing {
+    player.struck
+  } else {
+    player.step.map(step => studio.sticking.strokes_at(step)) else []
+  }
+
+  for stroke in @strokes key key_of(stroke.hit) {
+    Stroke { hit, limb } = stroke
     age = age_of(hit, ripple_ms) else continue
     <circle
       class="ripple limb-{limb.name}"
@@ -37,21 +49,25 @@ pub view Troubles() {
       class={if finding.is_silent() { "mark-silent" } else { "mark-awkward" }}
       opacity={1.0 - age * age}
     >
-      <Trouble finding={finding}/>
+      <Trouble hit={finding.hit} is_silent={finding.is_silent()}/>
       if finding.trip() is some(trip) and trip.from.piece != trip.to.piece { <Arrow trip={trip}/> }
     </g>
   }
+  for hit in player.missed key key_of(hit) {
+    age = age_of(hit, trouble_ms) else continue
+    <g class="mark-silent" opacity={1.0 - age * age}><Trouble hit={hit} is_silent={true}/></g>
+  }
 }
 
-view Trouble(finding: Finding) {
-  live piece = finding.hit.piece
-  live limb = studio.sticking.limbs.get(finding.hit)
+view Trouble(hit: Hit, is_silent: Bool) {
+  live piece = hit.piece
+  live limb = studio.sticking.limbs.get(hit)
   live spot =
     @limb.map(limb => studio.current.kit.target(limb, @piece)) else studio.current.kit.spot(@piece)
 
   <g class="place" transform="translate({@spot.x} {@spot.y})">
     <circle class="ring" r={max(@piece.radius, 13) + 1}/>
-    if finding.is_silent() {
+    if is_silent {
       <circle class="disc" r="6.5"/>
       <path class="cross" d="M -2.6 -2.6 L 2.6 2.6 M 2.6 -2.6 L -2.6 2.6"/>
     }
