@@ -104,6 +104,21 @@ test "Undo goes from a link's song back to one's own" {
   expect tab.value("Tempo") == "77"
 }
 
+test "Undo goes back to one's own song even if another tab has changed it since" {
+  (own, visiting) = (open_tab("/"), open_tab(link_to_a_song_at("200")))
+  own.type("Tempo", "88")
+  visiting.click("Stadium")
+  for _ in 0..2 { visiting.press("ctrl+z") }
+  expect own.value("Tempo") == "88"
+}
+
+test "a tab that came from a damaged link doesn't save over another's work" {
+  (own, damaged) = (open_tab("/"), open_tab("/?song=104~four"))
+  own.type("Tempo", "88")
+  damaged.click("Stadium")
+  expect own.value("Tempo") == "88"
+}
+
 test "a damaged link or save opens the first song" {
   tab = open_blank_tab()
   tab.store(:local, "song", "nonsense")
