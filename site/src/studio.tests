@@ -1,4 +1,6 @@
+import random
 import test_tabs { css, open_blank_tab, open_tab }
+import ./rules/helpers { pick }
 import ./views/reading { drag_on_stage, place_of, row }
 
 with test_tabs
@@ -117,6 +119,28 @@ test "a tab that came from a damaged link doesn't save over another's work" {
   own.type("Tempo", "88")
   damaged.click("Stadium")
   expect own.value("Tempo") == "88"
+}
+
+test "whatever two tabs have done, Undo brings back the song that a change saves over" {
+  set_time_limit(120s)
+  link = "/?song={song_code.write(Song { ..first_song, tempo: 200 })}"
+  tabs = [open_tab("/"), open_tab("/")]
+  var rng = random.new(1), saved_tempo = 104
+  for turn in 0..40 {
+    tab = pick(edit rng, tabs)
+    if rng.chance(0.4) {
+      tab.visit(pick(edit rng, [link, "/", "/?song=104~four", tab.address()]))
+      continue
+    }
+
+    is_visiting = tab.value("Tempo") == "200"
+    tab.type("Tempo", "{50 + turn}")
+    steps = if is_visiting { 2 } else { 1 }
+    for _ in 0..steps { tab.press("ctrl+z") }
+    expect tab.value("Tempo") == "{saved_tempo}"
+    for _ in 0..steps { tab.press("ctrl+shift+z") }
+    saved_tempo = 50 + turn
+  }
 }
 
 test "a damaged link or save opens the first song" {
