@@ -21,7 +21,7 @@ const first_song = Song {
   tempo: Groove.demo.tempo,
 }
 
-live saved = storage.slot<Text>("song", "", on.outside_change: follow_other_tab())
+live saved = storage.slot<Text>("song", "", on.outside_change: open_song())
 
 pub var current = saved_song()
 
@@ -92,30 +92,41 @@ pub fn redo_change() {
 
 fn saved_song() -> Song { song_code.parse(@saved.value) else first_song }
 
+fn linked_song() -> Song? { song_code.parse(try router.query("song")) }
+
 fn save() {
+  if linked_song() is not none and not @saved.value.is_empty() and @settled != saved_song() {
+    toasts.show(
+      "This song has replaced your saved one. Undo brings yours back until you leave the page.",
+      kind: :warning,
+      duration: 15s,
+    )
+  }
+
   @saved.set(song_code.write(@settled))
 
   // Otherwise a reload would open the link's song again.
   if router.query("song") is not none { router.replace("/") }
 }
 
-// The history goes, or Undo here would erase what was done there.
-fn follow_other_tab() {
+// Looking at someone's song doesn't save it over one's own. Changing it does, so Undo has to lead
+// back to the saved one. Any older history goes, or Undo would erase another tab's work.
+fn open_song() {
   @history.clear()
-  if router.query("song") is not none { return }
   @settled = saved_song()
+  if linked_song() is some(shared) {
+    @history.record(@settled)
+    @settled = shared
+  }
+
   revert()
 }
 
-// Looking at someone's song doesn't save it over one's own. Changing it does.
 task open_link {
-  code = router.query("song") else return
-  shared = song_code.parse(code) else {
+  if router.query("song") is none { return }
+  if linked_song() is none {
     toasts.show("That link is damaged, so its song couldn't be opened.", kind: :error)
-    return
   }
 
-  @history.record(@settled)
-  @settled = shared
-  revert()
+  open_song()
 }

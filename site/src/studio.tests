@@ -91,7 +91,9 @@ test "a link opens its song, and only replaces one's own once it's changed" {
   tab.visit("/")
   expect tab.value("Tempo") == "77"
   tab.visit(link)
+  expect not tab.has_text(css("body"), "This song has replaced your saved one.")
   tab.click("Stadium")
+  expect tab.has_text(css("body"), "This song has replaced your saved one.")
   expect tab.address() == "/"
   tab.reload()
   expect tab.value("Tempo") == "200" and place_of(tab, "Ride") == "translate(96 -72)"
