@@ -152,3 +152,11 @@ test "a damaged link or save opens the first song" {
   expect tab.is_visible("That link is damaged, so its song couldn't be opened.")
   expect tab.is_visible("31 of 32 played")
 }
+
+test "a saved song that can't be read is put aside before it's saved over" {
+  tab = open_blank_tab()
+  tab.store(:local, "song", `"104~five_four"`)
+  tab.visit("/")
+  tab.click("Stadium")
+  expect tab.stored(:local, "song.unread") == `"104~five_four"`
+}
