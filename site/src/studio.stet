@@ -1,4 +1,5 @@
 // The song that's being worked on, and all that follows from it.
+import json
 import router
 import storage
 import extra/undo
@@ -21,7 +22,8 @@ const first_song = Song {
   tempo: Groove.demo.tempo,
 }
 
-live saved = storage.slot<Text>("song", "", on.outside_change: open_song())
+live saved =
+  storage.slot<Text>("song", "", from_text: readable_code, on.outside_change: open_song())
 
 pub var current = saved_song()
 
@@ -88,6 +90,12 @@ pub fn redo_change() {
   if not @history.redo(edit @settled) { return }
   revert()
   save()
+}
+
+// The slot keeps a copy of whatever this refuses, before it saves over it.
+fn readable_code(stored: Str) -> Text? {
+  code = try json.try_decode<Text>(stored)
+  if song_code.parse(code) is none { none } else { code }
 }
 
 fn saved_song() -> Song { song_code.parse(@saved.value) else first_song }
