@@ -32,3 +32,15 @@ test "the slider's track turns red at the top tempo" {
   share = tab.bounding_box(css(".playable")).width / tab.bounding_box(css(".track")).width
   expect share.is_near(0.27, 0.002)
 }
+
+test "Escape calls off a drag of the slider, even if the mouse moves on" {
+  tab = open_tab("/")
+  tab.point_at("Tempo", 150.0, 16.0)
+  tab.pointer_down()
+  tab.press("escape")
+  tab.point_at("Tempo", 152.0, 16.0)
+  tab.pointer_up()
+  expect tab.value("Beats per minute") == "104" and tab.value("Tempo") == "104"
+  tab.press_in("Tempo", "right")
+  expect tab.value("Beats per minute") == "105"
+}
