@@ -33,6 +33,25 @@ test "a whole drag is one change, and Escape calls it off" {
   expect place_of(tab, "Floor tom") == "translate(58 -30)" and tab.is_disabled("Undo")
 }
 
+test "any drag that's called off leaves the page as it was, however it goes on" {
+  set_time_limit(120s)
+  (target, x, y) =
+    each(("Ride 1.1", 10.0, 10.0), (css("#stage"), 58.0, -30.0), ("Tempo", 100.0, 16.0))
+  tab = open_tab("/")
+  before = (tab.screen(), place_of(tab, "Floor tom"))
+  for key in ["escape", "ctrl+z"] {
+    tab.point_at(target, x, y)
+    tab.pointer_down()
+    tab.point_at(target, x + 30.0, y)
+    expect tab.is_enabled("Undo")
+    tab.press(key)
+    tab.point_at(target, x + 60.0, y)
+    tab.pointer_up()
+    expect (tab.screen().replace("[Redo]", "[Redo, disabled]"), place_of(tab, "Floor tom"))
+      == before
+  }
+}
+
 test "Space plays and stops, and leaves the square that was just clicked alone" {
   tab = open_tab("/")
   tab.click("Hat pedal 1.1")
