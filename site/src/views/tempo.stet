@@ -7,6 +7,21 @@ import ../studio
 live playable_percent =
   ((studio.top.tempo else min_tempo) - min_tempo) * 100 / (max_tempo - min_tempo)
 
+// The browser goes on with a slider's drag after it's been called off, so the rest is ignored.
+var interruptions_at_press: Int? = none
+
+task finish_drag {
+  run while @interruptions_at_press is not none
+
+  await Window.wait_for(["pointerup", "pointercancel", "blur", "contextmenu"])
+  @interruptions_at_press = none
+}
+
+fn slide_to(tempo: Tempo) {
+  if @interruptions_at_press is some(count) and count != studio.interruptions { return }
+  studio.slide_tempo(tempo)
+}
+
 fn use_typed(text: Str) {
   if text.trim().to_int() is some(number) and Tempo.of(number) is some(typed) {
     studio.set_tempo(typed)
@@ -26,7 +41,8 @@ pub view TempoSlider() {
         min={min_tempo}
         max={max_tempo}
         value={studio.current.tempo}
-        on.input={studio.slide_tempo(value)}
+        on.pointerdown={@interruptions_at_press = studio.interruptions}
+        on.input={slide_to(value)}
         on.change={studio.settle()}
       />
     </span>
