@@ -52,3 +52,13 @@ test "the arrow keys go round the loop, and Enter writes a hit" {
   tab.press("enter")
   expect row(tab, "Hat pedal") == ".".repeat(31) + "L"
 }
+
+test "the arrow keys get to a step's count, where Enter freezes the drummer" {
+  tab = open_tab("/")
+  tab.press_in("Crash 1.1", "up")
+  tab.press("left")
+  tab.press("enter")
+  expect tab.texts(css(".now .count")) == ["a"]
+  tab.press("down")
+  expect tab.is_focused("Crash 2.4a")
+}

@@ -26,6 +26,14 @@ test "the arrow keys move a piece" {
   expect place_of(tab, "Ride") == "translate(70 -80)"
 }
 
+test "the keys show the reach as a drag does, and with Shift they're as fine" {
+  tab = open_tab("/")
+  tab.press_in("Move Ride", "shift+right")
+  expect tab.count(css(".reach")) == 2 and place_of(tab, "Ride") == "translate(67 -76)"
+  tab.focus("Play")
+  expect tab.count(css(".reach")) == 0
+}
+
 test "a second finger doesn't disturb a drag" {
   tab = open_tab("/")
   tab.finger_down(css("#stage"), 58.0, -30.0)
