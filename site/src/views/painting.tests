@@ -62,3 +62,24 @@ test "the arrow keys get to a step's count, where Enter freezes the drummer" {
   tab.press("down")
   expect tab.is_focused("Crash 2.4a")
 }
+
+test "the arrow keys get to every button that Tab skips" {
+  set_time_limit(120s)
+  tab = open_tab("/")
+  tab.type("Meter", "3/4")
+  tab.type("Length", "1 bar")
+  tab.focus(css(".grid [tabindex='0']"))
+  tab.press("up")
+  var reached = Set<Text>()
+  for _ in 0..10 {
+    for _ in 0..12 {
+      reached.add(tab.name_of(css(":focus")))
+      tab.press("right")
+    }
+
+    expect tab.is_focused(css(".grid [tabindex='0']"))
+    tab.press("down")
+  }
+
+  expect reached.size == tab.count(css("button[tabindex='-1']")) + 1
+}
