@@ -4,7 +4,7 @@ import ../rules/kit { Piece }
 import ../rules/pattern { Hit, Step }
 import ../rules/remarks
 import ../studio
-import ./painting
+import ./painting { Square }
 
 live meter = studio.current.pattern.meter
 live length = studio.current.pattern.length()
@@ -23,6 +23,8 @@ pub view Grid() {
 }
 
 view Column(step: Step) {
+  live count = Square { step, piece: none }
+
   <div
     class="step"
     class.now={player.step == step}
@@ -33,9 +35,12 @@ view Column(step: Step) {
     <button
       type="button"
       class="plain count"
-      tabindex="-1"
+      id={@count.id()}
+      tabindex={if painting.cursor == @count { 0 } else { -1 }}
       aria-label="Show step {@meter.step_name(step)}"
       on.click={player.look_at(step)}
+      on.focus={painting.note_focus(@count)}
+      on.keydown={painting.move_cursor(event)}
     >
       {@meter.syllable(step)}
     </button>
@@ -44,6 +49,7 @@ view Column(step: Step) {
 }
 
 view Cell(hit: Hit) {
+  live square = Square { step: hit.step, piece: hit.piece }
   live force = studio.current.pattern.hits.get(hit)
   live limb = if player.missed.has(hit) { none } else { studio.sticking.limbs.get(hit) }
   live is_silent = @force is not none and @limb is none
@@ -58,12 +64,12 @@ view Cell(hit: Hit) {
     aria-label="{hit.piece.label} {@meter.step_name(hit.step)}"
     aria-pressed={@force is not none}
     title={@description}
-    id="cell-{hit.piece.name}-{hit.step}"
-    tabindex={if painting.cursor == hit { 0 } else { -1 }}
+    id={@square.id()}
+    tabindex={if painting.cursor == @square { 0 } else { -1 }}
     on.click={painting.click(hit, event)}
     on.pointerdown={painting.press(hit, event)}
     on.pointerenter={painting.enter(hit)}
-    on.focus={painting.note_focus(hit)}
+    on.focus={painting.note_focus(@square)}
     on.keydown={painting.move_cursor(event)}
   >
     <span>

@@ -4,6 +4,7 @@ import ../player
 import ../rules/pattern { Hit }
 import ../rules/remarks { Remark }
 import ../studio
+import ./painting { Square }
 
 live all_remarks = remarks.gather(studio.findings)
 live written = studio.current.pattern.hits.size
@@ -13,7 +14,7 @@ live awkward = studio.findings.size - @silent
 // On a small screen, the square and the stage may both be out of sight.
 fn show(hit: Hit) {
   player.look_at(hit.step)
-  Window.scroll_into_view("cell-{hit.piece.name}-{hit.step}")
+  Window.scroll_into_view(Square { step: hit.step, piece: hit.piece }.id())
   Window.scroll_into_view("stage")
 }
 

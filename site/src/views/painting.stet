@@ -1,7 +1,7 @@
 // Writing in the grid: by a click, by dragging the mouse along it, or from the keyboard.
 import ../player
 import ../rules/kit { Piece }
-import ../rules/pattern { Force, Hit }
+import ../rules/pattern { Force, Hit, Step }
 import ../studio
 import ./arrows
 
@@ -13,10 +13,15 @@ data Drag { start: Hit, force: Force? }
 var drag: Drag? = none
 var has_dragged = false
 
-// The one square that Tab stops at.
-var last_focused = Hit { step: 0, piece: :crash }
+// One with no piece is the count at the top of its step.
+pub data Square { step: Step, piece: Piece? }
 
-pub live cursor = Hit {
+pub fn Square.id(self) -> HtmlName { "cell-{@piece?.name else "count"}-{@step}" }
+
+// The one square that Tab stops at.
+var last_focused = Square { step: 0, piece: :crash }
+
+pub live cursor = Square {
   ..@last_focused,
   step: min(@last_focused.step, studio.current.pattern.length() - 1),
 }
@@ -73,12 +78,14 @@ task abandon_drag {
   @drag = none
 }
 
-pub fn note_focus(hit: Hit) { @last_focused = hit }
+pub fn note_focus(square: Square) { @last_focused = square }
 
 pub fn move_cursor(event: KeyEvent) {
   (across, down) = arrows.direction(event.key) else return
   event.prevent_default()
   step = (@cursor.step + across).floor_mod(studio.current.pattern.length())
-  piece = Piece.all.get(Int(@cursor.piece) + down) else return
-  Window.focus("cell-{piece.name}-{step}")
+  row = (@cursor.piece.map(piece => Int(piece)) else -1) + down
+  if -1 <= row < Piece.all.size {
+    Window.focus(Square { step, piece: Piece.all.get(row) }.id())
+  }
 }

@@ -13,11 +13,15 @@ import ./marks
 const width = 300.0
 const height = 186.0
 const nudge_cm = 4.0
+const fine_nudge_cm = 1.0
 
 // `start` is where the piece was when it was picked up, and `press` is where the pointer was.
 data Grip { piece: Piece, pointer: Int, start: Point, press: Point }
 
 var grip: Grip? = none
+
+// The piece that the keys have moved, for as long as it has the focus.
+var nudged: Piece? = none
 
 live setup = studio.current.kit
 live nod = player.position.map(at => motion.nod_at(studio.current.pattern.meter, at)) else 0.0
@@ -59,7 +63,9 @@ task let_go {
 fn nudge(piece: Piece, event: KeyEvent) {
   (x, y) = arrows.direction(event.key) else return
   event.prevent_default()
-  studio.move_piece(piece, point.at(@setup.spot(piece)) + Point { x: F64(x), y: F64(y) } * nudge_cm)
+  @nudged = piece
+  distance = if event.shift { fine_nudge_cm } else { nudge_cm }
+  studio.move_piece(piece, point.at(@setup.spot(piece)) + Point { x: F64(x), y: F64(y) } * distance)
   studio.settle()
 }
 
@@ -79,7 +85,7 @@ pub view Stage() {
     >
       <drums.Paints/>
       <Floor/>
-      if @grip is some(held) { <Reach piece={held.piece}/> }
+      if (@grip?.piece else @nudged) is some(moving) { <Reach piece={moving}/> }
       if @setup.has_double_pedal { <SecondPedal/> }
       <Pieces build={:pedal}/>
       <g class="drummer" aria-hidden="true">
@@ -150,6 +156,7 @@ view Movable(piece: Piece) {
     on.pointerdown={pick_up(piece, event)}
     on.pointermove={}
     on.keydown={nudge(piece, event)}
+    on.blur={@nudged = none}
   >
     if piece == :kick { <drums.BassDrum/> }
     match piece.build {
