@@ -21,6 +21,11 @@ pub fn Sticking.new(take song: Song) -> Sticking { Sticking { song, limbs: Map()
 
 // Whether a limb could play this hit as well as all that it already has.
 pub fn Sticking.has_room(self, hit: Hit, limb: Limb) -> Bool {
+  // Only reach and travel time can refuse a hit.
+  claim result or not @song.kit.can_reach(limb, hit.piece) or any other, player in @limbs {
+    player == limb and not (@song.has_time(limb, hit, other) and @song.has_time(limb, other, hit))
+  }
+
   @song.kit.can_reach(limb, hit.piece)
     and @limbs.all((other, player) => player != limb or @song.can_play_both(limb, hit, other))
 }

@@ -39,6 +39,7 @@ pub fn preview(sticking: Sticking, hit: Hit, at: Int) {
 
 fn tone_of(song: Song, stroke: Stroke) -> Tone {
   claim result.piece == stroke.hit.piece
+  claim (result.pitch < 1.0) == (stroke.limb.side == :left)
 
   force = song.pattern.hits.get(stroke.hit) else panic("only written hits are played")
   tone.of(song.kit, stroke.hit.piece, stroke.limb, force)
