@@ -10,8 +10,8 @@ A step sequencer that's performed by a drawn drummer with two hands and two feet
 
 - **Write a beat** by clicking or dragging in the grid, or start from one under Grooves. The arrow keys and Enter work too.
 - **Press Play,** or Space. Each hit has the letter and color of its limb, and the left side sounds a little lower and darker.
-- **A red ✕ is silent,** since no limb can get to it. **Amber is awkward:** a rushed move, crossed arms or a full stretch. The drummer explains each one, and the button under a remark freezes the stage at that moment.
-- **To fix it,** change the beat, lower the tempo, drag the kit closer together, add a double pedal or hire a better drummer.
+- **A red ✕ is silent,** since no limb can get to it. **Amber is awkward:** a rushed move, crossed arms or a full stretch. The drummer explains each one, and the button under a remark freezes the stage at that moment. So does the count above any step.
+- **To fix it,** change the beat, lower the tempo, drag the kit closer together, add a double pedal or hire a better drummer. The arrow keys move a piece by 4 cm, or by 1 cm with Shift.
 
 The song is saved in the browser, and Copy link shares it. Ctrl+Z or ⌘Z undoes a change, and Escape calls off a drag.
 
@@ -27,15 +27,16 @@ Between two strokes, a limb needs a fixed time to recover and more for each cent
 - A hit is left without a limb only if none could fit it in among the hits that it has been given.
 - The drummer's findings call just those hits silent.
 
-**Proved of what's sounded,** from Play to Stop, however the beat, kit, tempo or skill changes meanwhile (transport.stet, performer.stet and app.stet):
+**Proved of what's sounded,** from Play to Stop, however the beat, kit, tempo or skill changes meanwhile (transport.stet, performer.stet, audio_clock.stet and app.stet):
 
-- Each tone is for one hit, on its own step, by the limb that the sticking gave it. No hit sounds twice on a step.
+- Each tone is for one hit, on its own step, by the limb that the sticking gave it, and has that side's pitch. No hit sounds twice on a step.
 - Any two strokes of a limb are at least 85 ms apart.
 - Before each stroke, a limb has its travel time from the place where it last struck.
-- The steps go round in order, and a hit that has a limb is skipped only if that limb can't get there. That never happens while the song is left alone. After a change, it stops happening to a limb once that limb has struck.
+- The steps go round in order, and a hit that has a limb is skipped only if that limb can't get there. That never happens while the song is left alone. After a change, it stops happening to a limb once that limb has struck. Just the skipped hits are reported as missed.
+- Matching the page's clock to the audio's never brings a step closer to those before it, or puts it in the audio's past.
 - The only other tone is the preview of a hit that's just been written, which is silent if the hit has no limb. The compiler refuses any other call of `Speaker.play`, and any audio outside speaker.stet.
 
-**Where the proofs stop.** They take the reach and the travel time as they're defined. They end at the call of `Speaker.play`, and what Web Audio does with it is only tested to run without an error. Travel time doesn't cover previews, or the gap from a Stop to the next Play. No claim says what's drawn, or that the player keeps sending steps, with the sticking that the grid shows. None rules out a panic: indexes and ranges that the compiler can't prove are **checked at run time.**
+**Where the proofs stop.** They take the reach, the travel time and the place where a limb strikes as they're defined. They end at the call of `Speaker.play`, apart from the sums that match the clocks. That the player waits as those say is only tested, and the code that reads the clocks and calls Web Audio is only tested to run without an error. Travel time doesn't cover previews, or the gap from a Stop to the next Play. No claim says what's drawn, or that the player keeps sending steps, with the sticking that the grid shows. None rules out a panic: indexes and ranges that the compiler can't prove are **checked at run time.**
 
 **Only tested,** against a slow model with its own copy of the rules (rules/model.tests), on generated songs and dragged kits:
 
@@ -43,15 +44,16 @@ Between two strokes, a limb needs a fixed time to recover and more for each cent
 - Which hits are set aside because no tempo can save them.
 - The top tempo is the highest at which all the other hits are played. Above it, each of those that's silent has a remark about time.
 - Up to the top tempo, no sticking of a small beat is less work than the search's, counting travel, hurry, crossed arms and stretches.
-- Above it, the search plays as many of a small beat's other hits, and as important ones, as trying every sticking does. There it may not find the least work, and on a long beat it may leave out more than it has to.
+- Above it, the search plays as many of a small beat's hits as trying every sticking does, then as important ones, and then as many on the beat. There it may not find the least work, and on a long, dense beat it may leave out more than it has to.
 - Which strokes are rushed, crossed or a stretch.
 
 **Only tested,** mostly on the page:
 
-- Each written hit is either marked and silent, or sounded in time by the side that the grid shows.
+- Each written hit is either marked and silent, or sounded in time by the side that the grid shows. One that's missed after a change is marked too.
+- The order in which hits were written doesn't change the sticking.
 - A preview isn't heard while the loop plays.
-- Awkward passages are amber, and the drawn limbs land where the sticking says.
-- Dragging, Undo, saving and links, and that codes which have been shared keep their meaning.
+- Awkward passages are amber, and the drawn limbs land where the sticking says, without jumping.
+- Dragging, the keys, Undo, saving, links and second tabs, and that codes which have been shared keep their meaning.
 
 The speeds and distances are plausible guesses, and weren't measured on a real drummer.
 
@@ -60,7 +62,7 @@ The speeds and distances are plausible guesses, and weren't measured on a real d
 | In site/src | |
 |-|-|
 | rules/ | Plain types and functions. Start with song.stet, sticking.stet and search.stet |
-| sound/ | The synthesizer, each limb's tone, the performer that sends the tones, and Web Audio behind a port |
+| sound/ | The synthesizer, each limb's tone, the performer that sends the tones, the audio's clock, and Web Audio behind a port |
 | studio.stet, player.stet | The song with its history, and the playhead |
 | views/ | The grid, the stage and the panels, with their styles and page tests |
 
