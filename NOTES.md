@@ -2,13 +2,8 @@
 
 ## Open questions
 
-- Should the usual crossed grip be an exception? The spec prefers uncrossed arms, so the drummer plays open-handed, with the left hand on the hi-hat. Most real drummers cross their right hand over to it.
-- What's the top tempo of a beat that no tempo makes playable, as with three cymbals at once? The page gives the top tempo of the rest, and says how many hits it isn't counting.
-- Should a lesser hit that can stand in raise the top tempo? With the ride, the hi-hat and the snare on 1.1 and the crash on 1.4a, it's 74, since at 75 the ride is lost. But the hi-hat is then played in its place, so just as many hits sound. That hi-hat is also counted as a hit that "no tempo can save".
 - Should the page keep more than one song? It saves one, and Undo ends with the page. So a groove, Clear or one change to a link's song loses one's own for good once the tab is closed. It could save the history too, or keep a list of songs.
 - Should the second kick pedal take up room? The hat pedal can be put right on top of it, which takes three kicks and a hat pedal in sixteenths from a top tempo of 126 to 222. If it did, switching it on would have to push the hat pedal aside.
-- Does travel time apply to previews, and from Stop to Play? Here it doesn't, and a quick restart can leave a limb about 170 ms. They could wait for the limb instead.
-- Should a change take back the tones that were sent ahead? A hit can still sound up to 150 ms after a change has marked it silent.
 
 ## Rules that must always hold
 
@@ -21,15 +16,18 @@
 ## Other rules
 
 - The tempo is from 40 to 300 quarter notes a minute, and the loop is one or two bars.
+- The drummer plays open-handed by default, with the left hand on the hi-hat.
 - Of too many hits at once, the drummer keeps the snare, and then the crash, the toms from high to low, the ride and the hi-hat. The kick comes before the hat pedal.
 - When time is short, playing more hits comes before that order, so one snare may go to save two hi-hats. Among equals, a hit off the beat goes first. Toms on different steps are equals.
 - Above the top tempo, a hit that was one too many may stand in for another, if there's no time for that one or if it saves a third. So the number of silent hits needn't rise. The remark on the lost hit names the move that's too slow.
+- A beat that no tempo makes playable gets the top tempo of the rest, with the number of hits that aren't counted.
+- A stand-in doesn't raise the top tempo, since the beat that's heard has changed. It counts as a hit that no tempo can save.
 - A move is rushed if it takes over 85% of the time that there is. Arms are crossed if a hand plays over 20 cm beyond where the other played in the last 320 ms. A hit is a stretch if only the piece's edge is in reach.
 - A foot plays only the pedals on its own side. The double pedal mirrors the kick's, and is used only where it saves a rushed or silent hit, or much hurrying.
 - Accents and ghost notes change the sound and the stick's height, but not the time that a stroke needs.
 - A dragged piece slides round the stool and the other pieces. Cymbals may overhang, pedals may go under drums, and the second kick pedal takes up no room.
 - If a change during play asks a limb to be somewhere too soon after its last stroke, the strokes that it can't get to aren't sounded until the next time round. They're marked for a second as they pass, and have no remark, since the loop itself is playable. The limb sets out from where it struck, even if that piece has been moved since, and goes at the new drummer's pace.
-- Tones are sent 150 ms ahead, so a change during play doesn't affect the steps that start within that time.
+- Tones are sent 150 ms ahead and aren't taken back, so a change during play doesn't affect the steps that start within that time, even if it marks one of their hits silent.
 - If the page stalls or the audio is interrupted, the loop waits and then goes on from where it was. If the audio hasn't started within a second of Play, the drummer goes on without it.
 - While the loop is stopped, a hit that's clicked in is previewed if it has a limb. A preview isn't part of the performance, and needs no travel time. Nor does a limb's first stroke after Play.
 - Space always plays or stops, except in a field, a menu or the switch. Enter presses a button. Play starts from the top.
