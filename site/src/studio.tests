@@ -1,7 +1,9 @@
 import random
-import test_tabs { css, open_blank_tab, open_tab }
+import test_tabs { BrowserTab, css, open_blank_tab, open_tab }
 import ./rules/helpers { pick }
-import ./views/reading { drag_on_stage, place_of, row }
+import ./views/reading {
+  choose_earlier_song, drag_on_stage, earlier_songs, pick_groove, place_of, row,
+}
 
 with test_tabs
 
@@ -178,4 +180,27 @@ test "a saved song that can't be read is put aside before it's saved over" {
   tab.visit("/")
   tab.click("Stadium")
   expect tab.stored(:local, "song.unread") == `"104~five_four"`
+}
+
+fn drummer_and_kit(tab: BrowserTab) -> List<Text> { tab.texts(css(".setup [aria-pressed=true]")) }
+
+test "a song that a groove replaced comes back whole after a reload, as one step for Undo" {
+  tab = open_tab("/")
+  tab.click("Hat pedal 1.1")
+  tab.type("Tempo", "77")
+  for choice in ["Stadium", "Beginner"] { tab.click(choice) }
+  beat = tab.texts(css(".cell"))
+  pick_groove(tab, "Plain backbeat")
+  for choice in ["Standard", "Virtuoso"] { tab.click(choice) }
+  tab.reload()
+  expect earlier_songs(tab) == ["77 bpm, 4/4, 33 hits"]
+
+  choose_earlier_song(tab, 0)
+  expect tab.texts(css(".cell")) == beat and tab.value("Tempo") == "77"
+  expect drummer_and_kit(tab) == ["Beginner", "Stadium"]
+  expect earlier_songs(tab) == ["112 bpm, 4/4, 26 hits", "77 bpm, 4/4, 33 hits"]
+
+  tab.click("Undo")
+  expect tab.is_visible("26 of 26 played") and tab.value("Tempo") == "112"
+  expect drummer_and_kit(tab) == ["Virtuoso", "Standard"] and tab.is_disabled("Undo")
 }

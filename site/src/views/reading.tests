@@ -15,3 +15,21 @@ pub fn drag_on_stage(tab: BrowserTab, from: (F64, F64), to: (F64, F64)) {
   tab.pointer_down()
   tab.point_at(css("#stage"), to.0, to.1)
 }
+
+// What each entry under Earlier songs says of its song, from the top down.
+pub fn earlier_songs(tab: BrowserTab) -> List<Text> {
+  tab.click("Earlier songs")
+  summaries = tab.texts(css(".earlier-song b"))
+  tab.press("escape")
+  summaries
+}
+
+pub fn choose_earlier_song(tab: BrowserTab, index: Int) {
+  tab.click("Earlier songs")
+  tab.click(css(".earlier-song:nth-of-type({index + 1})"))
+}
+
+pub fn pick_groove(tab: BrowserTab, name: Str) {
+  tab.click("Grooves")
+  tab.click(name)
+}
