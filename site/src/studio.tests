@@ -204,3 +204,65 @@ test "a song that a groove replaced comes back whole after a reload, as one step
   expect tab.is_visible("26 of 26 played") and tab.value("Tempo") == "112"
   expect drummer_and_kit(tab) == ["Virtuoso", "Standard"] and tab.is_disabled("Undo")
 }
+
+type Turn = write | set_tempo | set_up | groove | clear | earlier | link | undo_and_redo | reload
+
+const shared_song = Song {
+  ..first_song,
+  pattern: Groove.seven.pattern(),
+  kit: Layout.stadium.kit(),
+  tempo: 200,
+}
+
+fn take_turn(tab: BrowserTab, turn: Turn, listed: Int, edit rng: random.Rng) {
+  match turn {
+    :write => tab.click("Ride 1.{1 + rng.below(3)}")
+    :set_tempo => tab.type("Tempo", "{40 + rng.below(100)}")
+    :set_up => tab.click(pick(edit rng, ["Standard", "Stadium", "Beginner", "Gigging"]))
+    :groove => pick_groove(tab, pick(edit rng, Groove.all).label)
+    :clear => if tab.is_enabled("Clear") { tab.click("Clear") }
+    :earlier => if listed > 0 { choose_earlier_song(tab, rng.below(listed)) }
+    :link => tab.visit("/?song={song_code.write(shared_song)}")
+    :undo_and_redo => if tab.address() != "/" {
+      for key in ["ctrl+z", "ctrl+shift+z"] { tab.press(key) }
+    }
+    :reload => tab.reload()
+  }
+}
+
+fn stored_song(tab: BrowserTab) -> Song? {
+  song_code.parse(try json.try_decode<Text>(try tab.stored(:local, "song")))
+}
+
+fn summary(song: Song) -> Text {
+  "{song.tempo} bpm, {song.pattern.meter.label}, {song.pattern.hits.size.with_noun("hit", "hits")}"
+}
+
+// This has its own copy of the rule for what's listed, so don't merge the two.
+test "whatever two tabs do, both list each song that's been replaced, and can bring it back" {
+  set_time_limit(120s)
+  tabs = [open_tab("/"), open_tab("/")]
+  var rng = random.new(each(0..3)), expected = List<Song>()
+  for _ in 0..40 {
+    (which, turn) = (rng.below(2), pick(edit rng, Turn.all))
+    (before, had_link) = (stored_song(tabs[which]), tabs[which].address() != "/")
+    take_turn(tabs[which], turn, expected.size, edit rng)
+    if before is some(lost) and stored_song(tabs[which]) is some(saved) and saved != lost {
+      is_ready_made =
+        lost.pattern.hits.size == 0 or Groove.all.map(it => it.pattern()).has(lost.pattern)
+      is_listed = match turn {
+        :groove | :clear => not is_ready_made or lost.kit != saved.kit or lost.skill != saved.skill
+        :earlier => true
+        else => had_link
+      }
+
+      if is_listed { expected = [lost] + expected.filter(song => song != lost) }
+    }
+
+    expect earlier_songs(tabs[1 - which]) == expected.map(summary)
+  }
+
+  tabs[0].visit("/")
+  choose_earlier_song(tabs[0], expected.size - 1)
+  expect stored_song(tabs[1]) == expected.last()
+}
