@@ -2,7 +2,8 @@
 
 ## Open questions
 
-- Should the page keep more than one song? It saves one, and Undo ends with the page. So a groove, Clear or one change to a link's song loses one's own for good once the tab is closed. It could save the history too, or keep a list of songs.
+- What gives when the last of 20 earlier songs is chosen? The song that it replaces is listed, the entry stays, and no song may go before 20 later ones have pushed it out. So the list has 21 until another song is listed. It could drop the chosen entry instead.
+- Is a groove at another tempo still unchanged? Here it is, since only its beat is compared, so the next groove or Clear doesn't list it.
 - Should the second kick pedal take up room? The hat pedal can be put right on top of it, which takes three kicks and a hat pedal in sixteenths from a top tempo of 126 to 222. If it did, switching it on would have to push the hat pedal aside.
 
 ## Rules that must always hold
@@ -11,6 +12,7 @@
 - A limb has its travel time between any two strokes, across the loop's seam too. It has it from one stroke to the next across a change during play as well.
 - A hit that has no limb is marked and silent, even at the moment that it's written.
 - A song that has been saved or shared can still be opened.
+- A song of one's own that's replaced can be brought back whole, after a reload and from any tab, until 20 later ones have pushed it out.
 - The sticking depends only on the song, and not on the order in which it was written.
 
 ## Other rules
@@ -32,6 +34,9 @@
 - While the loop is stopped, a hit that's clicked in is previewed if it has a limb. A preview isn't part of the performance, and needs no travel time. Nor does a limb's first stroke after Play.
 - Space always plays or stops, except in a field, a menu or the switch. Enter presses a button. Play starts from the top.
 - A groove replaces the beat and the tempo, and keeps the kit and the drummer. A new bar copies the first. A new meter moves each hit to the nearest step, and drops those beyond the bar's end.
-- Opening a link doesn't replace the saved song until something is changed, and a notice says when it has. Undo then goes back to one's own, until the page is reloaded or another tab makes a change.
+- When a groove, Clear, a link's song or an earlier song replaces the saved song, that goes to the top of Earlier songs, where each is listed once. Redo of such a step lists it too. Ordinary edits and Undo list nothing, and nor does a first visit, where nothing is saved yet.
+- A groove or Clear doesn't list a song whose beat is empty or an unchanged groove, unless its kit or drummer would be lost too, as they can be while a link's song is showing.
+- If the browser has no room to list the saved song, it isn't saved over. The page goes on, says that changes couldn't be saved, and tries again at each one.
+- Opening a link doesn't replace the saved song until something is changed. A notice then says so, and names Earlier songs if one's own was listed. Undo goes back to one's own too, until the page is reloaded or another tab makes a change.
 - A change in one tab shows in the others, and clears their Undo. A tab that's showing a link's song keeps it, and its Undo goes to the newly saved one.
-- A saved song that can't be read gives way to the demo, and is kept in the browser's storage as "song.unread".
+- A saved song that can't be read gives way to the demo, and is kept in the browser's storage as "song.unread". A list of earlier songs that can't be read starts afresh, and is kept as "earlier-songs.unread".

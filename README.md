@@ -13,7 +13,7 @@ A step sequencer that's performed by a drawn drummer with two hands and two feet
 - **A red ✕ is silent,** since no limb can get to it. **Amber is awkward:** a rushed move, crossed arms or a full stretch. The drummer explains each one, and the button under a remark freezes the stage at that moment. So does the count above any step.
 - **To fix it,** change the beat, lower the tempo, drag the kit closer together, add a double pedal or hire a better drummer. The arrow keys move a piece by 4 cm, or by 1 cm with Shift.
 
-The song is saved in the browser, and Copy link shares it. Ctrl+Z or ⌘Z undoes a change, and Escape calls off a drag.
+The song is saved in the browser, and Copy link shares it. If a groove, Clear or another song replaces yours, it's kept under Earlier songs, which has the latest 20. Ctrl+Z or ⌘Z undoes a change, and Escape calls off a drag.
 
 ## The rules
 
@@ -63,7 +63,7 @@ The speeds and distances are plausible guesses, and weren't measured on a real d
 |-|-|
 | rules/ | Plain types and functions. Start with song.stet, sticking.stet and search.stet |
 | sound/ | The synthesizer, each limb's tone, the performer that sends the tones, the audio's clock, and Web Audio behind a port |
-| studio.stet, player.stet | The song with its history, and the playhead |
+| studio.stet, player.stet | The song with its history and the earlier songs, and the playhead |
 | views/ | The grid, the stage and the panels, with their styles and page tests |
 
-It uses Stet's look, icons, menus, toasts, tooltips, shortcuts and undo. It leaves out extra/data_table and its grid, which are for records that people sort, filter and type into, where the drum grid is a fixed field of switches to paint on. It leaves out extra/gestures, which pans and zooms a whole picture, where here one piece moves.
+It uses Stet's look, icons, menus, toasts, tooltips, shortcuts and undo. It leaves out extra/data_table and its grid, which are for records that people sort, filter and type into, where the drum grid is a fixed field of switches to paint on. It leaves out extra/gestures, which pans and zooms a whole picture, where here one piece moves. It leaves out widgets/relative_time, since "2 days ago" wouldn't tell one evening's songs apart.

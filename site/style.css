@@ -68,7 +68,8 @@ h1 span {
   color: transparent;
 }
 
-.masthead > p { flex: 1; margin: 0; color: var(--muted-foreground); font-size: 13.5px; }
+.masthead > p { flex: 1 1 200px; margin: 0; color: var(--muted-foreground); font-size: 13.5px; }
+.masthead .cluster { flex-wrap: wrap; }
 
 .panel h2 {
   margin: 0;

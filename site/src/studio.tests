@@ -266,3 +266,64 @@ test "whatever two tabs do, both list each song that's been replaced, and can br
   choose_earlier_song(tabs[0], expected.size - 1)
   expect stored_song(tabs[1]) == expected.last()
 }
+
+const where_to_find =
+  "This song has replaced your saved one. You'll find yours under Earlier songs."
+
+test "a change to a link's song lists one's own in every tab, and says so" {
+  own = open_tab("/")
+  own.click("Hat pedal 1.1")
+  visiting = open_tab(link_to_a_song_at("200"))
+  expect earlier_songs(own) == [] and earlier_songs(visiting) == []
+  visiting.type("Tempo", "190")
+  expect visiting.is_visible(where_to_find)
+  visiting.type("Tempo", "180")
+  for tab in [own, visiting] { expect earlier_songs(tab) == ["104 bpm, 4/4, 33 hits"] }
+}
+
+test "so does a link's song that comes back by Redo" {
+  tab = open_tab("/")
+  tab.type("Tempo", "77")
+  tab.visit(link_to_a_song_at("200"))
+  tab.click("Undo")
+  expect earlier_songs(tab) == []
+  tab.click("Redo")
+  expect tab.is_visible(where_to_find) and earlier_songs(tab) == ["77 bpm, 4/4, 32 hits"]
+}
+
+test "clearing a link's song lists a saved groove only if its kit or drummer would be lost" {
+  (choice, is_lost) = each(("Stadium", true), ("Beginner", true), ("Standard", false))
+  tab = open_tab("/")
+  tab.type("Tempo", "77")
+  tab.click(choice)
+  tab.visit(link_to_a_song_at("200"))
+  tab.click("Clear")
+  expect tab.has_text(css("body"), "This song has replaced your saved one.")
+  expect tab.is_visible(where_to_find) == is_lost
+  expect earlier_songs(tab).size == (if is_lost { 1 } else { 0 })
+}
+
+test "a song isn't saved over until there's room to list it" {
+  tab = open_tab("/")
+  tab.type("Length", "1 bar")
+  own = stored_song(tab)
+  tab.set_storage_full(true)
+  tab.click("Clear")
+  tab.type("Tempo", "90")
+  expect tab.has_text(css("body"), "Your changes couldn't be saved on this device.")
+  expect stored_song(tab) == own and tab.is_visible("0 of 0 played")
+  tab.set_storage_full(false)
+  tab.type("Tempo", "80")
+  tab.reload()
+  expect tab.value("Tempo") == "80" and earlier_songs(tab) == ["104 bpm, 4/4, 15 hits"]
+}
+
+test "a list that can't be read is put aside, and a new one begins" {
+  tab = open_blank_tab()
+  tab.store(:local, "earlier-songs", "nonsense")
+  tab.visit("/")
+  tab.type("Length", "1 bar")
+  tab.click("Clear")
+  expect earlier_songs(tab) == ["104 bpm, 4/4, 15 hits"]
+  expect tab.stored(:local, "earlier-songs.unread") == "nonsense"
+}

@@ -35,7 +35,7 @@ pub type Songs { pub readonly entries: List<Entry> }
     every sooner in 0..later { @entries[sooner].code != @entries[later].code }
   }
 
-Songs is Json
+pub Songs is Json
 
 pub fn Songs.new() -> Songs { Songs { entries: [] } }
 

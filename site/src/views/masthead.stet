@@ -6,6 +6,7 @@ import widgets/toasts
 import ../rules/grooves { Groove }
 import ../rules/song_code
 import ../studio
+import ./earlier_songs { EarlierSongs }
 
 action copy_link() {
   skip if running
@@ -54,6 +55,7 @@ pub view Masthead() {
           </menus.MenuItem>
         }
       </menus.Menu>
+      <EarlierSongs/>
       <button type="button" on.click={copy_link()}><Icon name={icons.link}/>"Copy link"</button>
     </div>
   </header>

@@ -1,7 +1,7 @@
 // The controls above the grid.
 import icons { Icon }
 import ../player
-import ../rules/pattern { Force, Meter, Pattern, max_bars }
+import ../rules/pattern { Force, Meter, max_bars }
 import ../studio
 import ./painting
 import ./tempo { TempoSlider }
@@ -77,7 +77,7 @@ view LoopShape() {
       type="button"
       class="ghost"
       disabled={@written.hits.size == 0}
-      on.click={studio.set_pattern(Pattern(@written.meter, @written.bars))}
+      on.click={studio.clear()}
     >
       <Icon name={icons.eraser}/>"Clear"
     </button>

@@ -1,0 +1,77 @@
+import test_tabs { BrowserTab, css, open_blank_tab, open_tab, role, wait }
+import ../rules/grooves { Groove }
+import ./reading { earlier_songs, pick_groove }
+
+with test_tabs
+
+test "an empty list says what it's for" {
+  tab = open_tab("/")
+  tab.press_in("Earlier songs", "enter")
+  expect tab.texts(role(:menu))
+    == ["Nothing here yet. When a groove, Clear or a link replaces your song, it's kept here."]
+  tab.press(each("escape", "space"))
+  expect tab.count(role(:menu)) == 0 and tab.is_visible("Play")
+}
+
+test "an entry shows its tempo, meter, hits and time, and the keys can choose it" {
+  tab = open_blank_tab()
+  tab.set_time_zone("Asia/Tokyo")
+  tab.visit("/")
+  tab.type("Length", "1 bar")
+  pick_groove(tab, "Tom groove in seven")
+  tab.type("Length", "1 bar")
+  wait(26h)
+  tab.click("Clear")
+  tab.reload()
+  tab.press_in("Earlier songs", "enter")
+  expect tab.texts(role(:menuitem))
+    == ["116 bpm, 7/8, 17 hits Mar 2, 2027, 8:00 PM", "104 bpm, 4/4, 15 hits Mar 1, 2027, 6:00 PM"]
+
+  tab.press("down")
+  tab.press(each("enter", "space"))
+  expect tab.value("Tempo") == "104"
+    and tab.is_visible("14 of 15 played")
+    and tab.is_visible("Play")
+}
+
+test "browsing the grooves pushes nothing out" {
+  set_time_limit(120s)
+  tab = open_tab("/")
+  tab.click("Hat pedal 1.1")
+  for _ in 0..3 {
+    for groove in Groove.all { pick_groove(tab, groove.label) }
+  }
+
+  tab.click("Clear")
+  expect earlier_songs(tab) == ["104 bpm, 4/4, 33 hits"]
+}
+
+fn write_and_clear(tab: BrowserTab, tempo: Int) {
+  tab.type("Tempo", "{tempo}")
+  tab.click("Hat pedal 1.1")
+  tab.click("Clear")
+}
+
+fn tempos_down(from: Int, to: Int) -> List<Text> {
+  List.filled_by(from - to + 1, index => "{from - index} bpm, 4/4, 1 hit")
+}
+
+test "the list has the latest 20 songs, each once, and a tap on a phone gets to the last" {
+  set_time_limit(120s)
+  tab = open_blank_tab()
+  tab.add_touch_screen()
+  tab.visit("/")
+  for tempo in 61..=81 { write_and_clear(tab, tempo) }
+  expect earlier_songs(tab) == tempos_down(81, 62)
+  write_and_clear(tab, 70)
+  full = tempos_down(70, 70) + tempos_down(81, 71) + tempos_down(69, 62)
+  expect earlier_songs(tab) == full
+
+  tab.resize(340, 600)
+  tab.tap("Earlier songs")
+  box = tab.bounding_box(role(:menu))
+  expect box.x >= 0.0 and box.x + box.width <= 340.0 and box.y + box.height <= 600.0
+  expect not tab.overflows_horizontally(css("html"))
+  tab.tap(css(".earlier-song", showing: "62 bpm"))
+  expect tab.value("Tempo") == "62" and earlier_songs(tab) == ["70 bpm, 4/4, 0 hits"] + full
+}
