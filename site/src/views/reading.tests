@@ -33,3 +33,21 @@ pub fn pick_groove(tab: BrowserTab, name: Str) {
   tab.click("Grooves")
   tab.click(name)
 }
+
+// The centimeters between the middles of the two closest pedals, as they're drawn.
+pub fn least_pedal_gap(tab: BrowserTab) -> F64 {
+  var pedals: List<Text> = ["Move Kick", "Move Hat pedal"], gaps = List<F64>()
+  if tab.count(css(".second-pedal")) > 0 { pedals.push(css(".second-pedal")) }
+  places = pedals.map(pedal => middle_of(tab, pedal) else panic("a pedal has a place"))
+  for index, (x, y) in places {
+    for (other_x, other_y) in places[..index] { gaps.push((x - other_x).hypot(y - other_y)) }
+  }
+
+  gaps.min() else panic("there are two pedals at least")
+}
+
+fn middle_of(tab: BrowserTab, target: Str) -> (F64, F64)? {
+  transform = try tab.attribute(target, "transform")
+  (x, y) = (try transform.strip_prefix("translate(")?.strip_suffix(")")).cut(' ')
+  (try x.to_float(), try y?.to_float())
+}

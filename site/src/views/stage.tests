@@ -1,5 +1,7 @@
 import test_tabs { css, open_tab }
-import ./reading { drag_on_stage, place_of, row }
+import ../rules/helpers { bar_of }
+import ../rules/song_code
+import ./reading { drag_on_stage, least_pedal_gap, place_of, row }
 
 with test_tabs
 
@@ -44,4 +46,17 @@ test "a second finger doesn't disturb a drag" {
   expect place_of(tab, "Floor tom") == "translate(90 -10)"
   expect place_of(tab, "Hi-hat") == "translate(-62 -44)"
   expect tab.count(css(".held")) == 0
+}
+
+// The left foot has an eighth note for each trip. 17 cm takes 237 ms, and 16 cm would allow 129.
+test "the hat pedal can't be put on the second kick pedal to raise the top tempo" {
+  song = bar_of(100, [(:kick, "xxx.xxx.xxx.xxx."), (:hat_pedal, "...x...x...x...x")])
+  tab = open_tab("/?song={song_code.write(song)}")
+  tab.click("Double kick pedal")
+  expect tab.texts(css(".figure")) == ["126 bpm"]
+  drag_on_stage(tab, (-38.0, -45.0), (-24.0, -55.0))
+  tab.pointer_up()
+  expect place_of(tab, "Hat pedal") != "translate(-38 -45)"
+  expect least_pedal_gap(tab) >= 16.0
+  expect tab.texts(css(".figure")) == ["126 bpm"]
 }
