@@ -1,5 +1,6 @@
 // Ready-made ways to set up the kit.
 import ./kit { Kit, Piece, Spot }
+import ./placing
 
 pub table Layout | label: Str {
   standard       | "Standard"
@@ -8,6 +9,8 @@ pub table Layout | label: Str {
 }
 
 pub fn Layout.kit(self) -> Kit {
+  claim placing.pedals_are_apart(Kit { ..result, has_double_pedal: true })
+
   var spots = [Spot { x: 0, y: 0 }; kit.piece_count]
   for piece in Piece.all {
     usual = standard_spot(piece)

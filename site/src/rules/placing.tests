@@ -1,3 +1,5 @@
+import random
+import ./helpers { pick }
 import ./layouts { Layout }
 
 fn after_moving(piece: Piece, x: F64, y: F64) -> Spot {
@@ -27,5 +29,38 @@ test "no piece ends up inside another, or on the stool" (
       expect F64(setup.spot(piece).distance_to(setup.spot(other)))
         >= clearance(piece, other).floor()
     }
+  }
+}
+
+fn least_pedal_gap(setup: Kit) -> Int {
+  (kick, hat) = (setup.spot(:kick), setup.spot(:hat_pedal))
+  if not setup.has_double_pedal { return kick.distance_to(hat) }
+  second = Spot { x: -kick.x, y: kick.y }
+  min(kick.distance_to(hat), min(second.distance_to(hat), second.distance_to(kick)))
+}
+
+// Within `most` centimeters each way.
+fn offset(edit rng: random.Rng, most: Int) -> Point {
+  Point { x: F64(rng.below(2 * most + 1) - most), y: F64(rng.below(2 * most + 1) - most) }
+}
+
+// Moves a pedal to near a pedal, its mirror image or the middle of the kit.
+fn crowd_pedals(edit setup: Kit, edit rng: random.Rng) {
+  pedals: List<Piece> = [:kick, :hat_pedal]
+  near = point.at(setup.spot(pick(edit rng, pedals)))
+  aim = Point { x: near.x * pick(edit rng, [1.0, -1.0, 0.0]), y: near.y }
+  move(edit setup, pick(edit rng, pedals), aim + offset(edit rng, pick(edit rng, [0, 1, 4, 30])))
+}
+
+test "no move and no switch puts one pedal on another" (layout: Layout, seed: u16) {
+  var setup = layout.kit(), rng = random.new(seed)
+  for _ in 0..30 {
+    if rng.chance(0.2) {
+      setup = with_double_pedal(setup, not setup.has_double_pedal)
+    } else {
+      crowd_pedals(edit setup, edit rng)
+    }
+
+    expect least_pedal_gap(setup) >= 16
   }
 }

@@ -2,6 +2,7 @@
 import ../rules/body { Limb, Pair, Skill }
 import ../rules/kit { Kit }
 import ../rules/layouts { Layout }
+import ../rules/placing
 import ../rules/song { Song }
 import ../studio
 
@@ -60,7 +61,7 @@ view KitChoice() {
         type="checkbox"
         role="switch"
         checked={@now.has_double_pedal}
-        on.change={use_kit(Kit { ..@now, has_double_pedal: checked })}
+        on.change={use_kit(placing.with_double_pedal(@now, checked))}
         on.keydown.space={event.stop_propagation()}
       />
       "Double kick pedal"
