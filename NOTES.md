@@ -4,7 +4,6 @@
 
 - What gives when the last of 20 earlier songs is chosen? The song that it replaces is listed, the entry stays, and no song may go before 20 later ones have pushed it out. So the list has 21 until another song is listed. It could drop the chosen entry instead.
 - Is a groove at another tempo still unchanged? Here it is, since only its beat is compared, so the next groove or Clear doesn't list it.
-- Should the second kick pedal take up room? The hat pedal can be put right on top of it, which takes three kicks and a hat pedal in sixteenths from a top tempo of 126 to 222. If it did, switching it on would have to push the hat pedal aside.
 
 ## Rules that must always hold
 
@@ -13,6 +12,7 @@
 - A hit that has no limb is marked and silent, even at the moment that it's written.
 - A song that has been saved or shared can still be opened.
 - A song of one's own that's replaced can be brought back whole, after a reload and from any tab, until 20 later ones have pushed it out.
+- No move and no switch puts one pedal on another. Their middles stay at least 16 cm apart, counting the second kick pedal while it's on.
 - The sticking depends only on the song, and not on the order in which it was written.
 
 ## Other rules
@@ -27,7 +27,9 @@
 - A move is rushed if it takes over 85% of the time that there is. Arms are crossed if a hand plays over 20 cm beyond where the other played in the last 320 ms. A hit is a stretch if only the piece's edge is in reach.
 - A foot plays only the pedals on its own side. The double pedal mirrors the kick's, and is used only where it saves a rushed or silent hit, or much hurrying.
 - Accents and ghost notes change the sound and the stick's height, but not the time that a stroke needs.
-- A dragged piece slides round the stool and the other pieces. Cymbals may overhang, pedals may go under drums, and the second kick pedal takes up no room.
+- A dragged piece slides round the stool and the other pieces. Cymbals may overhang, and pedals may go under drums. With the double pedal, the kick stops 8 cm from the middle, so a drag can take it across but the arrow keys can't.
+- Switching the double pedal on moves the kick if it overlaps its own mirror, or else the hat pedal if that's in the way. It goes to the nearest free place on its own side, and stays in reach if it was. Of places that are as near, it takes the outermost. Switching off moves nothing.
+- A song that was saved or shared with overlapping pedals opens as it was written. A pedal that's then moved lands clear of the others.
 - If a change during play asks a limb to be somewhere too soon after its last stroke, the strokes that it can't get to aren't sounded until the next time round. They're marked for a second as they pass, and have no remark, since the loop itself is playable. The limb sets out from where it struck, even if that piece has been moved since, and goes at the new drummer's pace.
 - Tones are sent 150 ms ahead and aren't taken back, so a change during play doesn't affect the steps that start within that time, even if it marks one of their hits silent.
 - If the page stalls or the audio is interrupted, the loop waits and then goes on from where it was. If the audio hasn't started within a second of Play, the drummer goes on without it.

@@ -26,8 +26,7 @@ test "no piece ends up inside another, or on the stool" (
   for piece in Piece.all {
     expect setup.spot(piece).distance_to(Spot { x: 0, y: 0 }) >= 24 + piece.radius
     for other in Piece.all.filter(other => other != piece and other.pair() == piece.pair()) {
-      expect F64(setup.spot(piece).distance_to(setup.spot(other)))
-        >= clearance(piece, other).floor()
+      expect setup.spot(piece).distance_to(setup.spot(other)) >= clearance_mm(piece, other) / 10
     }
   }
 }
@@ -63,4 +62,46 @@ test "no move and no switch puts one pedal on another" (layout: Layout, seed: u1
 
     expect least_pedal_gap(setup) >= 16
   }
+}
+
+fn with_pedals(kick: Spot, hat: Spot) -> Kit {
+  var setup = Layout.standard.kit()
+  setup.spots[Int(Piece.kick)] = kick
+  setup.spots[Int(Piece.hat_pedal)] = hat
+  setup
+}
+
+fn after_switching(kick: (Int, Int), hat: (Int, Int)) -> List<(Int, Int)> {
+  setup = with_pedals(Spot { x: kick.0, y: kick.1 }, Spot { x: hat.0, y: hat.1 })
+  with_double_pedal(setup, true).spots[Int(Piece.kick)..].map(spot => (Int(spot.x), Int(spot.y)))
+}
+
+test "the switch moves a pedal to the nearest place where its foot plays it" {
+  expect after_switching((-24, -55), (24, -55)) == [(-24, -55), (40, -55)]
+  expect after_switching((0, -55), (-38, -45)) == [(8, -55), (-38, -45)]
+  expect after_switching((-1, -55), (-38, -45)) == [(-8, -55), (-38, -45)]
+
+  // The hat pedal would be nearer at (-10, -86), which is out of reach.
+  expect after_switching((10, -70), (-10, -74)) == [(10, -70), (-26, -73)]
+
+  // At (8, -55), the kick's mirror would be on the hat pedal.
+  expect after_switching((0, -55), (-16, -54)) == [(8, -68), (-16, -54)]
+}
+
+test "the switch always finds room close by" (seed: u16) {
+  var setup = Layout.standard.kit(), rng = random.new(seed)
+  for _ in 0..8 {
+    crowd_pedals(edit setup, edit rng)
+    switched = with_double_pedal(setup, true)
+    for piece in Piece.all {
+      (from, to) = (setup.spot(piece), switched.spot(piece))
+      expect from.distance_to(to) <= 32 and (from.x < 0) == (to.x < 0)
+      expect to.distance_to(Spot { x: 0, y: 0 }) >= 24 + piece.radius
+    }
+  }
+}
+
+test "it finds room wherever a link has put the pedals" (kick: Spot, hat: Spot?) {
+  setup = with_pedals(kick, hat else Spot { ..kick, x: -kick.x })
+  expect least_pedal_gap(with_double_pedal(setup, true)) >= 16
 }

@@ -1,5 +1,7 @@
 import test_tabs { css, open_tab }
-import ./reading { place_of, row }
+import ../rules/helpers { bar_of }
+import ../rules/song_code
+import ./reading { drag_on_stage, least_pedal_gap, place_of, row }
 
 with test_tabs
 
@@ -30,4 +32,37 @@ test "with a double pedal, the left foot takes one of the rushed kicks" {
   expect tab.count(css(".awkward")) == 0
   tab.click("Stadium")
   expect tab.is_checked("Double kick pedal") and tab.is_visible("Play")
+}
+
+test "the double pedal moves the hat pedal out of its way, in the same step for Undo" {
+  tab = open_tab("/")
+  tab.click("Hat pedal 1.1")
+  drag_on_stage(tab, (-38.0, -45.0), (-24.0, -55.0))
+  tab.pointer_up()
+  expect place_of(tab, "Hat pedal") == "translate(-24 -55)"
+  tab.click("Double kick pedal")
+  expect place_of(tab, "Hat pedal") == "translate(-40 -55)" and tab.texts("Hat pedal 1.1") == ["L"]
+  tab.click("Undo")
+  expect place_of(tab, "Hat pedal") == "translate(-24 -55)"
+  expect not tab.is_checked("Double kick pedal")
+}
+
+test "on a ready-made kit, it moves nothing" {
+  tab = open_tab("/")
+  layout = each("Standard", "Left-handed", "Stadium")
+  tab.click(layout)
+  tab.click("Double kick pedal")
+  expect tab.attribute(layout, "aria-pressed") == "true" and least_pedal_gap(tab) >= 16.0
+}
+
+test "a song with overlapping pedals opens as it was written, from a link or a save" {
+  code = song_code.write(bar_of(100, [])).replace("-38.-45~single", "-24.-55~double")
+  tab = open_tab("/?song={code}")
+  expect least_pedal_gap(tab) == 0.0
+  tab.press_in("Move Ride", "right")
+  tab.reload()
+  expect tab.address() == "/" and least_pedal_gap(tab) == 0.0
+  (pedal, end) = each(("Hat pedal", "translate(-41 -55)"), ("Kick", "translate(8 -55)"))
+  tab.press_in("Move {pedal}", "shift+left")
+  expect place_of(tab, pedal) == end and least_pedal_gap(tab) >= 16.0
 }

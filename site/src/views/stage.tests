@@ -60,3 +60,30 @@ test "the hat pedal can't be put on the second kick pedal to raise the top tempo
   expect least_pedal_gap(tab) >= 16.0
   expect tab.texts(css(".figure")) == ["126 bpm"]
 }
+
+test "the kick slides aside where its mirror would be on the hat pedal, or on itself" {
+  tab = open_tab("/")
+  tab.click("Double kick pedal")
+  drag_on_stage(tab, (24.0, -55.0), (38.0, -45.0))
+  tab.pointer_up()
+  expect place_of(tab, "Kick") == "translate(38 -62)" and least_pedal_gap(tab) == 17.0
+  drag_on_stage(tab, (38.0, -62.0), (0.0, -55.0))
+  tab.pointer_up()
+  expect place_of(tab, "Kick") == "translate(8 -55)" and least_pedal_gap(tab) == 16.0
+}
+
+test "the arrow keys keep the three pedals apart too" {
+  (pedal, key, end) = each(
+    ("Kick", "left", "translate(8 -55)"),
+    ("Kick", "right", "translate(44 -61)"),
+    ("Hat pedal", "shift+right", "translate(-35 -42)"),
+  )
+  tab = open_tab("/")
+  tab.click("Double kick pedal")
+  for _ in 0..6 {
+    tab.press_in("Move {pedal}", key)
+    expect least_pedal_gap(tab) >= 16.0
+  }
+
+  expect place_of(tab, pedal) == end
+}
