@@ -10,6 +10,7 @@
 - Each sounded hit belongs to exactly one limb, and no limb strikes twice at once.
 - A limb has its travel time between any two strokes, across the loop's seam too. It has it from one stroke to the next across a change during play as well.
 - A hit that has no limb is marked and silent, even at the moment that it's written.
+- Each tone is heard, at its time, with its side's pitch.
 - A song that has been saved or shared can still be opened.
 - A song of one's own that's replaced can be brought back whole, after a reload and from any tab, until 20 later ones have pushed it out.
 - No move and no switch puts one pedal on another. Their middles stay at least 16 cm apart, counting the second kick pedal while it's on.

@@ -3,7 +3,7 @@
 A step sequencer that's performed by a drawn drummer with two hands and two feet. It works out which limb plays each hit, shows what can't be played and why, and finds the top playable tempo. It synthesizes its own sound. It's written in Stet, whose pages are experimental, and it has only been tried in Chromium.
 
     stet run --watch    # serves the page, and prints its address
-    stet test           # runs the tests
+    stet test           # runs the tests, and with --scripts measures the audio too
     stet prove          # proves the claims
 
 ## Using it
@@ -36,7 +36,7 @@ Between two strokes, a limb needs a fixed time to recover and more for each cent
 - Matching the page's clock to the audio's never brings a step closer to those before it, or puts it in the audio's past.
 - The only other tone is the preview of a hit that's just been written, which is silent if the hit has no limb. The compiler refuses any other call of `Speaker.play`, and any audio outside speaker.stet.
 
-**Where the proofs stop.** They take the reach, the travel time and the place where a limb strikes as they're defined. They end at the call of `Speaker.play`, apart from the sums that match the clocks. That the player waits as those say is only tested, and the code that reads the clocks and calls Web Audio is only tested to run without an error. Travel time doesn't cover previews, or the gap from a Stop to the next Play. No claim says what's drawn, or that the player keeps sending steps, with the sticking that the grid shows. None rules out a panic: indexes and ranges that the compiler can't prove are **checked at run time.**
+**Where the proofs stop.** They take the reach, the travel time and the place where a limb strikes as they're defined. They end at the call of `Speaker.play`, apart from the sums that match the clocks. That the player waits as those say is only tested, and so is the code that reads the clocks and calls Web Audio. Travel time doesn't cover previews, or the gap from a Stop to the next Play. No claim says what's drawn, or that the player keeps sending steps, with the sticking that the grid shows. None rules out a panic: indexes and ranges that the compiler can't prove are **checked at run time.**
 
 **Only tested,** against a slow model with its own copy of the rules (rules/model.tests), on generated songs and dragged kits:
 
@@ -54,6 +54,8 @@ Between two strokes, a limb needs a fixed time to recover and more for each cent
 - A preview isn't heard while the loop plays.
 - Awkward passages are amber, and the drawn limbs land where the sticking says, without jumping.
 - Dragging, the keys, Undo, saving, links and second tabs, and that codes which have been shared keep their meaning.
+
+**Only tested, in the audio** that the built page renders in Chromium (test/sound.mjs): two snare strokes are both heard, at their times, and the left hand's is lower. That's rendered offline on a steady clock, so no test hears a real device, drifting clocks, a tone's pan or brightness, or what Stop cancels.
 
 The speeds and distances are plausible guesses, and weren't measured on a real drummer.
 
