@@ -36,6 +36,16 @@ Between two strokes, a limb needs a fixed time to recover and more for each cent
 - Matching the page's clock to the audio's never brings a step closer to those before it, or puts it in the audio's past.
 - The only other tone is the preview of a hit that's just been written, which is silent if the hit has no limb. The compiler refuses any other call of `Speaker.play`, and any audio outside speaker.stet.
 
+**Proved of the pedals** (placing.stet and layouts.stet):
+
+- A pedal that's moved lands with its middle at least 16 cm from the others, counting the second kick pedal while it's on. All three are that far apart once it's switched on, and on each ready-made kit.
+- The switch moves only the one pedal that's in the way, and a foot that could play it still can. That a free place is found is checked on every call.
+
+**Proved of the list of earlier songs** (earlier.stet):
+
+- A replaced song is chosen for the list unless a groove or Clear replaced it, its beat is empty or a groove's, and its kit and drummer stay. An ordinary edit chooses none.
+- A song that's added goes to the top, and is there once. Each other goes down by one place at most, and stays until it would be 21st. The list has 20 at most, apart from the entry of the song that took the top one's place, which stays.
+
 **Where the proofs stop.** They take the reach, the travel time and the place where a limb strikes as they're defined. They end at the call of `Speaker.play`, apart from the sums that match the clocks. That the player waits as those say is only tested, and so is the code that reads the clocks and calls Web Audio. Travel time doesn't cover previews, or the gap from a Stop to the next Play. No claim says what's drawn, or that the player keeps sending steps, with the sticking that the grid shows. None rules out a panic: indexes and ranges that the compiler can't prove are **checked at run time.**
 
 **Only tested,** against a slow model with its own copy of the rules (rules/model.tests), on generated songs and dragged kits:
@@ -53,6 +63,8 @@ Between two strokes, a limb needs a fixed time to recover and more for each cent
 - The order in which hits were written doesn't change the sticking.
 - A preview isn't heard while the loop plays.
 - Awkward passages are amber, and the drawn limbs land where the sticking says, without jumping.
+- The page tells an edit from a replacement, lists the song before saving over it, and brings it back whole after a reload and in another tab. The browser has no lock on its storage, so if two tabs save within a few milliseconds, one change may be lost.
+- A piece goes where it's dragged if there's room, and the switch always finds a pedal a place close by.
 - Dragging, the keys, Undo, saving, links and second tabs, and that codes which have been shared keep their meaning.
 
 **Only tested, in the audio** that the built page renders in Chromium (test/sound.mjs): two snare strokes are both heard, at their times, and the left hand's is lower. That's rendered offline on a steady clock, so no test hears a real device, drifting clocks, a tone's pan or brightness, or what Stop cancels.
