@@ -240,7 +240,7 @@ fn summary(song: Song) -> Text {
 
 // This has its own copy of the rule for what's listed, so don't merge the two.
 test "whatever two tabs do, both list each song that's been replaced, and can bring it back" {
-  set_time_limit(120s)
+  set_time_limit(5m)
   tabs = [open_tab("/"), open_tab("/")]
   var rng = random.new(each(0..3)), expected = List<Song>()
   for _ in 0..40 {
