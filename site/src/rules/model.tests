@@ -98,7 +98,7 @@ pub fn stickings(song: Song, hits: [Hit], may_skip: Bool = false) -> List<List<S
 
 pub fn can_play(song: Song, hits: [Hit]) -> Bool { not stickings(song, hits).is_empty() }
 
-// The order that NOTES.md gives.
+// The order that README.md gives.
 const kept_first: List<Piece> = [
   :snare, :crash, :high_tom, :mid_tom, :floor_tom, :ride, :hi_hat, :kick, :hat_pedal,
 ]
