@@ -4,6 +4,7 @@ import router
 import storage
 import extra/undo
 import widgets/toasts
+import ./rules/drummer { Drummer }
 import ./rules/earlier { Change }
 import ./rules/grooves { Groove }
 import ./rules/kit { Piece }
@@ -85,6 +86,8 @@ pub fn change_to(next: Song, change: Change = :ordinary) {
 pub fn set_tempo(tempo: Tempo) { change_to(Song { ..@current, tempo }) }
 
 pub fn set_pattern(next: Pattern) { change_to(Song { ..@current, pattern: next }) }
+
+pub fn set_drummer(next: Drummer) { change_to(Song { ..@current, drummer: next }) }
 
 pub fn load(groove: Groove) {
   change_to(

@@ -251,7 +251,8 @@ test "whatever two tabs do, both list each song that's been replaced, and can br
       is_ready_made =
         lost.pattern.hits.size == 0 or Groove.all.map(it => it.pattern()).has(lost.pattern)
       is_listed = match turn {
-        :groove | :clear => not is_ready_made or lost.kit != saved.kit or lost.skill != saved.skill
+        :groove | :clear =>
+          not is_ready_made or lost.kit != saved.kit or lost.drummer != saved.drummer
         :earlier => true
         else => had_link
       }

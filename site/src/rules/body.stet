@@ -43,7 +43,17 @@ pub table recovery_ms(skill: Skill, pair: Pair) -> Int {
   :virtuoso | :feet  => 105
 }
 
-// The time that travel adds to that.
+// How fast a limb can play just two strokes, in bpm of sixteenths.
+pub table double_bpm(skill: Skill, pair: Pair) -> Int {
+  :beginner | :hands => 120
+  :gigging  | :hands => 180
+  :virtuoso | :hands => 230
+  :beginner | :feet  => 95
+  :gigging  | :feet  => 150
+  :virtuoso | :feet  => 190
+}
+
+// The time that travel adds.
 pub table ms_per_meter(skill: Skill, pair: Pair) -> Int {
   :beginner | :hands => 210
   :gigging  | :hands => 140

@@ -13,13 +13,13 @@ pub fn is_listed(saved: Song, next: Song, change: Change) -> Bool {
   // A song that's replaced loses neither its kit, its drummer nor a beat of one's own.
   spec is_own_beat = saved.pattern.hits.size > 0
     and every groove: Groove { saved.pattern != groove.pattern() }
-  spec would_be_lost = is_own_beat or saved.kit != next.kit or saved.skill != next.skill
+  spec would_be_lost = is_own_beat or saved.kit != next.kit or saved.drummer != next.drummer
   claim if change == :fresh_beat and saved != next { result == would_be_lost }
   claim if change is :linked_song | :earlier_song { result == (saved != next) }
   claim if change == :ordinary { not result }
 
   if change == :ordinary or saved == next { return false }
-  if change != :fresh_beat or saved.kit != next.kit or saved.skill != next.skill { return true }
+  if change != :fresh_beat or saved.kit != next.kit or saved.drummer != next.drummer { return true }
   saved.pattern.hits.size > 0 and not Groove.all.any(groove => saved.pattern == groove.pattern())
 }
 

@@ -1,3 +1,4 @@
+import ./drummer { Drummer }
 import ./helpers { bar_of }
 import ./layouts { Layout }
 
@@ -9,7 +10,9 @@ test "a groove or Clear lists only a song that would be lost" {
   expect is_listed(own, funk, :fresh_beat) and is_listed(own, empty, :fresh_beat)
   expect not is_listed(empty, funk, :fresh_beat) and not is_listed(funk, empty, :fresh_beat)
   expect is_listed(Song { ..funk, pattern: funk.pattern.with_bars(1) }, empty, :fresh_beat)
-  expect is_listed(Song { ..empty, skill: :beginner }, funk, :fresh_beat)
+  expect is_listed(Song { ..empty, drummer: Drummer(:beginner) }, funk, :fresh_beat)
+  with_figures = empty.drummer.as_own().with_skill(:gigging)
+  expect is_listed(Song { ..empty, drummer: with_figures }, funk, :fresh_beat)
   expect is_listed(Song { ..funk, kit: Layout.stadium.kit() }, empty, :fresh_beat)
 }
 

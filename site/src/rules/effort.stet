@@ -1,9 +1,10 @@
 // What makes a playable stroke hard work. The search steers clear of these, and the page turns
 // amber where it couldn't.
 import ./body { Limb }
+import ./drummer { ns_per_ms }
 import ./kit
 import ./pattern { Hit }
-import ./song { Song }
+import ./song { Song, ns_per_minute }
 
 // A stroke is rushed if it uses more than this much of the time that there is.
 pub const comfortable_percent = 85
@@ -22,16 +23,16 @@ pub fn percent_of_time(song: Song, limb: Limb, from: Hit, to: Hit) -> Int {
     song.steps_between(from.step, to.step)
   }
 
-  percent_of_steps(song, song.travel_ms(limb, from.piece, to.piece), steps)
+  percent_of_steps(song, song.travel_ns(limb, from.piece, to.piece), steps)
 }
 
-pub fn percent_of_steps(song: Song, trip_ms: Int, steps: Int) -> Int {
-  trip_ms * song.steps_per_minute() / (steps * 600)
+pub fn percent_of_steps(song: Song, trip_ns: Int, steps: Int) -> Int {
+  trip_ns * song.steps_per_minute() / (steps * (ns_per_minute / 100))
 }
 
 // A number of steps that's enough for a trip this long, and for a hand to get out of the way.
-pub fn steps_to_relax(song: Song, trip_ms: Int) -> Int {
-  max(trip_ms, lingering_ms) * song.steps_per_minute() / 60_000 + 1
+pub fn steps_to_relax(song: Song, trip_ns: Int) -> Int {
+  max(trip_ns, lingering_ms * ns_per_ms) * song.steps_per_minute() / ns_per_minute + 1
 }
 
 // Whether the middle of the piece is beyond the limb, so that it only gets to the near edge.

@@ -1,5 +1,6 @@
 import random
-import ./body { Pair, Skill }
+import ./body { Limb, Pair, Skill }
+import ./drummer { Drummer, Figures, Speeds }
 import ./kit { Kit, Piece, Spot }
 import ./layouts { Layout }
 import ./pattern { Bars, Force, Hit, Meter, Pattern, Step }
@@ -34,7 +35,7 @@ pub data Tangle {
   meter: Meter,
   bars: Bars,
   tempo: Tempo,
-  skill: Skill,
+  drummer: Drummer,
 }
 
 pub type Offset = Int where -3 <= it <= 3
@@ -54,7 +55,7 @@ pub fn Tangle.song(self, most_hits: Int) -> Song {
 
   var moved = Kit { ..@layout.kit(), has_double_pedal: @has_double_pedal }
   for (piece, spot) in @moves[..min(@moves.size, 2)] { moved.spots[Int(piece)] = spot }
-  Song { pattern: written, kit: moved, tempo: @tempo, skill: @skill }
+  Song { pattern: written, kit: moved, tempo: @tempo, drummer: @drummer }
 }
 
 // A few hits for one pair of limbs, on a kit that has been dragged about. Where a Tangle leans
@@ -75,8 +76,27 @@ pub fn phrase(seed: Int, pair: Pair, most_hits: Int) -> Song {
     pattern: written,
     kit: dragged_kit(edit rng),
     tempo: 40 + rng.below(261),
-    skill: pick(edit rng, Skill.all),
+    drummer: some_drummer(edit rng),
   }
+}
+
+// Half of these are ready-made, and the others have four unequal limbs.
+pub fn some_drummer(edit rng: random.Rng) -> Drummer {
+  var chosen = Drummer(pick(edit rng, Skill.all))
+  if rng.chance(0.5) { return chosen }
+  for limb in Limb.all {
+    run = 40 + rng.below(211)
+    chosen = with_speeds(chosen, limb, run, run + rng.below(251 - run))
+  }
+
+  chosen
+}
+
+// My own, with one limb's speeds changed.
+pub fn with_speeds(start: Drummer, limb: Limb, run: Int, double: Int) -> Drummer {
+  var figures = start.as_own().figures() else panic("My own has figures")
+  figures.speeds[Int(limb)] = Speeds { run, double }
+  Drummer { ..start, player: :own(figures) }
 }
 
 pub fn dragged_kit(edit rng: random.Rng) -> Kit {

@@ -1,6 +1,7 @@
 // A slow, plain drummer for the tests to compare with. It has its own copy of each rule and figure,
 // and calls none of the code that it checks, so don't merge the two.
 import ./body { Limb, Skill }
+import ./drummer { Drummer }
 import ./kit { Piece, Spot }
 import ./pattern { Hit }
 import ./song { Song }
@@ -48,13 +49,22 @@ table pace(skill: Skill, is_a_hand: Bool) -> (Int, Int) {
   :virtuoso | false => (105, 400)
 }
 
-pub fn trip_ms(skill: Skill, limb: Limb, from: Spot, to: Spot) -> Int {
-  (recovery, per_meter) = pace(skill, is_hand(limb))
-  recovery + distance(from, to) * per_meter / 100
+// An exact time, which is `ms / per` milliseconds.
+pub data Time { ms: Int, per: Int }
+
+pub fn Time.is_within(self, ms: Int, per: Int) -> Bool { @ms * per <= ms * @per }
+
+pub fn trip(player: Drummer, limb: Limb, from: Spot, to: Spot) -> Time {
+  (skill, rest) = match player.player {
+    :ready_made(skill, _) => (skill, Time { ms: pace(skill, is_hand(limb)).0, per: 1 })
+    :own(figures) => (figures.pace, Time { ms: 15_000, per: figures.speeds[Int(limb)].run })
+  }
+
+  Time { ..rest, ms: rest.ms + distance(from, to) * pace(skill, is_hand(limb)).1 / 100 * rest.per }
 }
 
-pub fn needs_ms(song: Song, limb: Limb, from: Hit, to: Hit) -> Int {
-  trip_ms(song.skill, limb, place(song, limb, from.piece), place(song, limb, to.piece))
+pub fn needs(song: Song, limb: Limb, from: Hit, to: Hit) -> Time {
+  trip(song.drummer, limb, place(song, limb, from.piece), place(song, limb, to.piece))
 }
 
 fn length(song: Song) -> Int { song.pattern.bars * song.pattern.meter.steps_per_bar }
@@ -73,7 +83,7 @@ fn fits(song: Song, others: [Stroke], stroke: Stroke) -> Bool {
   reaches(song, limb, hit.piece) and others.all(other => {
     if other.limb != limb { return true }
     steps = min(steps_until(song, hit, other.hit), steps_until(song, other.hit, hit))
-    needs_ms(song, limb, hit, other.hit) * steps_per_minute(song) <= steps * 60_000
+    needs(song, limb, hit, other.hit).is_within(steps * 60_000, steps_per_minute(song))
   })
 }
 
@@ -131,7 +141,8 @@ fn approach(song: Song, strokes: [Stroke], stroke: Stroke) -> (Int, Int) {
   Stroke { hit, limb } = stroke
   from = last_hit(song, strokes, limb, hit) else hit
   steps = if from == hit { length(song) } else { steps_until(song, from, hit) }
-  percent = 100 * needs_ms(song, limb, from, hit) * steps_per_minute(song) / (steps * 60_000)
+  time = needs(song, limb, from, hit)
+  percent = 100 * time.ms * steps_per_minute(song) / (steps * 60_000 * time.per)
   (distance(place(song, limb, from.piece), place(song, limb, hit.piece)), percent)
 }
 

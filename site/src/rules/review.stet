@@ -1,6 +1,7 @@
 // Says why each silent hit is silent, and which of the played ones are awkward.
 import ./body { Limb }
 import ./chords
+import ./drummer { ns_per_ms }
 import ./effort
 import ./pattern { Hit, Step }
 import ./song { Song }
@@ -113,8 +114,11 @@ fn hardest_trip(sticking: Sticking, hit: Hit, limb: Limb) -> Trip? {
 fn shortfall(trip: Trip) -> Int { trip.needs_ms - trip.has_ms }
 
 fn trip_between(song: Song, limb: Limb, from: Hit, to: Hit) -> Trip {
-  needs_ms = song.travel_ms(limb, from.piece, to.piece)
   has_ms = song.steps_between(from.step, to.step) * 60_000 / song.steps_per_minute()
+  var needs_ms = song.travel_ns(limb, from.piece, to.piece) / ns_per_ms
+
+  // Both are rounded down, which mustn't hide that a limb is late.
+  if not song.has_time(limb, from, to) { needs_ms = max(needs_ms, has_ms + 1) }
   Trip { limb, from, to, needs_ms, has_ms }
 }
 

@@ -76,7 +76,9 @@ test "just the silent hits are called silent, and a lack of time is a real one" 
     if finding.trouble is :no_time(trip) { expect trip.needs_ms > trip.has_ms > 0 }
     if finding.trouble is :rushed(trip) { expect trip.needs_ms <= trip.has_ms }
     if finding.trip() is some(trip) {
-      expect trip.needs_ms == model.needs_ms(sticking.song, trip.limb, trip.from, trip.to)
+      time = model.needs(sticking.song, trip.limb, trip.from, trip.to)
+      least_shown = if finding.is_silent() { trip.has_ms + 1 } else { 0 }
+      expect trip.needs_ms == max(time.ms / time.per, least_shown)
       expect [trip.from, trip.to].any(hit => sticking.limbs.get(hit) == trip.limb)
     }
   }

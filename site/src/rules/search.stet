@@ -7,7 +7,7 @@ import ./effort
 import ./kit { Piece }
 import ./loss { Loss }
 import ./pattern { Hit, Step }
-import ./song { Song }
+import ./song { Song, ns_per_minute }
 import ./sticking { Sticking, Stroke }
 
 // When hits have to be left out, there are too many routes to follow them all.
@@ -55,7 +55,7 @@ data Way { strokes: List<Stroke>, loss: Loss, cost: Int }
 data Layer { ways: List<Way>, routes: List<Route> }
 
 fn cheapest_route(song: Song, pair: Pair, may_skip: Bool) -> List<Stroke>? {
-  longest_ms = longest_trip_ms(song, pair)
+  longest_ns = longest_trip_ns(song, pair)
   var layers: List<Layer> = [Layer { ways: [], routes: [Route {}] }]
   for step in 0..song.pattern.length() {
     attempted = chords.attempted_at(song, pair, step)
@@ -73,9 +73,9 @@ fn cheapest_route(song: Song, pair: Pair, may_skip: Bool) -> List<Stroke>? {
       .map(strokes => weigh(song, strokes, hits, attempted))
     longer = follow(song, layers[layers.size - 1].routes, ways)
     routes = if may_skip {
-      most_promising(song, longer, step, longest_ms)
+      most_promising(song, longer, step, longest_ns)
     } else {
-      all_that_may_win(song, longer, step, longest_ms)
+      all_that_may_win(song, longer, step, longest_ns)
     }
 
     layers.push(Layer { ways, routes })
@@ -165,20 +165,20 @@ fn Route.cost_of_seam(self, song: Song, pair: Pair, strokes: [Stroke]) -> Int {
 }
 
 // A time that's enough for any trip between the pieces that the pair plays.
-fn longest_trip_ms(song: Song, pair: Pair) -> Int {
+fn longest_trip_ns(song: Song, pair: Pair) -> Int {
   used = Piece.all.filter(
     piece => piece.pair() == pair and song.pattern.hits.any((hit, _) => hit.piece == piece)
   )
-  var longest_ms = 0
+  var longest_ns = 0
   for side in body.Side.all {
     for from in used {
       for to in used {
-        longest_ms = max(longest_ms, song.travel_ms(body.limb_on(pair, side), from, to))
+        longest_ns = max(longest_ns, song.travel_ns(body.limb_on(pair, side), from, to))
       }
     }
   }
 
-  longest_ms
+  longest_ns
 }
 
 // Routes that are in the same position can go on in the same ways, so only the cheapest is needed.
@@ -207,8 +207,8 @@ fn position_of(span: Span?, step: Step, horizon: Int) -> Int {
 
 // Routes that differ only in long gaps have the same costs ahead of them, except for hurrying.
 // So one can go if another is cheaper even after the most hurry that those gaps could cause.
-fn all_that_may_win(song: Song, take all: List<Route>, step: Step, longest_ms: Int) -> List<Route> {
-  horizon = effort.steps_to_relax(song, longest_ms)
+fn all_that_may_win(song: Song, take all: List<Route>, step: Step, longest_ns: Int) -> List<Route> {
+  horizon = effort.steps_to_relax(song, longest_ns)
   var routes = cheapest_of_each(all, step, pattern.max_steps), to_beat = Map<Int, Int>()
   for route in routes {
     var at_worst = route.cost
@@ -216,7 +216,7 @@ fn all_that_may_win(song: Song, take all: List<Route>, step: Step, longest_ms: I
       span = held else continue
       for gap in [span.first.step + 1, step + 1 - span.latest.step] {
         if gap < horizon { continue }
-        at_worst += effort.cost_of_hurry(effort.percent_of_steps(song, longest_ms, gap))
+        at_worst += effort.cost_of_hurry(effort.percent_of_steps(song, longest_ns, gap))
       }
     }
 
@@ -230,8 +230,8 @@ fn all_that_may_win(song: Song, take all: List<Route>, step: Step, longest_ms: I
 
 // Here all gaps that leave time for any trip count as alike, and a route that's already three hits
 // behind the best isn't likely to catch up.
-fn most_promising(song: Song, take all: List<Route>, step: Step, longest_ms: Int) -> List<Route> {
-  horizon = (longest_ms * song.steps_per_minute()).ceil_div(60_000)
+fn most_promising(song: Song, take all: List<Route>, step: Step, longest_ns: Int) -> List<Route> {
+  horizon = (longest_ns * song.steps_per_minute()).ceil_div(ns_per_minute)
   var routes = cheapest_of_each(all, step, horizon)
   routes.sort_by(route => route.price())
   routes.truncate(most_routes)

@@ -1,4 +1,5 @@
 import random
+import ./drummer { Drummer }
 import ./helpers { Tangle, at, bar_of, phrase, scattered, strokes_of }
 import ./layouts { Layout }
 import ./model
@@ -106,7 +107,7 @@ test "when time is short a tom goes before a crash, even if it's on the beat and
 test "among equals a hit off the beat goes, even if that leaves more work" {
   var song = bar_of(240, [(:snare, ".x........x"), (:floor_tom, "x.x......xx")])
   song.pattern = song.pattern.with_meter(:three_four)
-  song.skill = :beginner
+  song.drummer = Drummer(:beginner)
   expect work_out(song).silent_hits().count(hit => hit.step % 4 == 0) == 0
 }
 
@@ -169,7 +170,7 @@ test "none is less work for any figure on two toms, in the seven steps round the
   set_time_limit(120s)
   tempo = each(60, 140, 200, 280)
   for figure in 0..3.pow(7) {
-    var song = Song { ..bar_of(tempo, []), skill: :virtuoso }
+    var song = Song { ..bar_of(tempo, []), drummer: Drummer(:virtuoso) }
     for index in 0..7 {
       piece = [Piece.high_tom, :mid_tom].get(figure / 3.pow(index) % 3) else continue
       song.pattern.set(at((13 + index) % 16, piece), :normal)
@@ -181,7 +182,7 @@ test "none is less work for any figure on two toms, in the seven steps round the
 
 test "each crossing after the seam counts, and not just the first" {
   var song = bar_of(298, [(:hi_hat, "x.x..........x"), (:mid_tom, ".............x")])
-  song.skill = :virtuoso
+  song.drummer = Drummer(:virtuoso)
   song.kit.spots[Int(Piece.hi_hat)] = kit.Spot { x: 62, y: -44 }
   song.kit.spots[Int(Piece.mid_tom)] = kit.Spot { x: 37, y: -104 }
   expect check_effort(song)

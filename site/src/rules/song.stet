@@ -1,5 +1,6 @@
 // All that decides whether a beat can be played, and the rule for a limb's travel time.
-import ./body { Limb, Skill }
+import ./body { Limb }
+import ./drummer { Drummer, ns_per_ms }
 import ./kit { Kit, Piece, Spot }
 import ./pattern { Hit, Pattern, Step }
 
@@ -8,24 +9,25 @@ pub const max_tempo = 300
 pub type Tempo = Int where min_tempo <= it <= max_tempo
 
 const ms_per_minute = 60_000
+pub const ns_per_minute = ms_per_minute * ns_per_ms
 
-pub data Song { pattern: Pattern, kit: Kit, tempo: Tempo, skill: Skill = :gigging }
+pub data Song { pattern: Pattern, kit: Kit, tempo: Tempo, drummer: Drummer = Drummer(:gigging) }
 
 pub fn Song.steps_per_minute(self) -> Int { @tempo * @pattern.meter.steps_per_beat }
 
 pub fn Song.step_ms(self) -> F64 { F64(ms_per_minute) / F64(@steps_per_minute()) }
 
 // The least time from a limb's stroke on one piece to its stroke on another, or on the same one.
-pub fn Song.travel_ms(self, limb: Limb, from: Piece, to: Piece) -> Int {
-  trip_ms(@skill, limb, @kit.target(limb, from), @kit.target(limb, to))
+pub fn Song.travel_ns(self, limb: Limb, from: Piece, to: Piece) -> Int {
+  trip_ns(@drummer, limb, @kit.target(limb, from), @kit.target(limb, to))
 }
 
 // The same, between two places on the floor.
-pub fn trip_ms(skill: Skill, limb: Limb, from: Spot, to: Spot) -> Int {
-  claim result >= 85
+pub fn trip_ns(player: Drummer, limb: Limb, from: Spot, to: Spot) -> Int {
+  claim result >= 60_000_000
 
-  distance = from.distance_to(to)
-  body.recovery_ms(skill, limb.pair) + distance * body.ms_per_meter(skill, limb.pair) / 100
+  moving_ms = from.distance_to(to) * body.ms_per_meter(player.pace(), limb.pair) / 100
+  player.recovery_ns(limb) + moving_ms * ns_per_ms
 }
 
 // Counts forward, through the loop's seam if need be.
@@ -35,8 +37,8 @@ pub fn Song.steps_between(self, from: Step, to: Step) -> Int {
 
 // Whether a limb that plays `from` can be at `to` when that next comes round.
 pub fn Song.has_time(self, limb: Limb, from: Hit, to: Hit) -> Bool {
-  @travel_ms(limb, from.piece, to.piece) * @steps_per_minute()
-    <= @steps_between(from.step, to.step) * ms_per_minute
+  @travel_ns(limb, from.piece, to.piece) * @steps_per_minute()
+    <= @steps_between(from.step, to.step) * ns_per_minute
 }
 
 // Whether one limb can play both hits. In a loop, it has to get there and back again.

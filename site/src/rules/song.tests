@@ -4,5 +4,6 @@ import ./model
 test "reach and travel time are the model's" (tangle: Tangle, limb: Limb, from: Hit, to: Hit) {
   song = tangle.song(0)
   expect song.kit.can_reach(limb, to.piece) == model.reaches(song, limb, to.piece)
-  expect song.travel_ms(limb, from.piece, to.piece) == model.needs_ms(song, limb, from, to)
+  time = model.needs(song, limb, from, to)
+  expect song.travel_ns(limb, from.piece, to.piece) == time.ms * 1_000_000 / time.per
 }

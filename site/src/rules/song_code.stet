@@ -1,6 +1,7 @@
 // A song as a line of text that's safe in a link. It's also how a song is saved, so codes that have
 // been written must always go on being read.
 import ./body { Skill }
+import ./drummer { Drummer, Figures, Speed, Speeds }
 import ./kit { Across, Along, Kit, Piece, Spot, piece_count }
 import ./pattern { Bars, Meter, Pattern }
 import ./song { Song, Tempo }
@@ -10,17 +11,30 @@ pub fn write(song: Song) -> Text {
   spots = song.kit.spots.map(spot => "{spot.x}.{spot.y}").join("_")
   pedal = if song.kit.has_double_pedal { "double" } else { "single" }
   counting = "{song.tempo}~{song.pattern.meter.name}~{song.pattern.bars}"
-  "{counting}~{rows}~{spots}~{pedal}~{song.skill.name}"
+  "{counting}~{rows}~{spots}~{pedal}~{write_drummer(song.drummer)}"
+}
+
+// The name of the one who's playing comes last, so a code that's been cut short is never whole.
+fn write_drummer(player: Drummer) -> Text {
+  var words = List<Text>()
+  if player.figures() is some(figures) {
+    speeds = figures.speeds.map(it => "{it.run}.{it.double}").join("_")
+    words.push("{speeds}_{figures.pace.name}")
+  }
+
+  words.push(player.skill()?.name else "own")
+  words.join("~")
 }
 
 // Returns none for anything that `write` couldn't have written.
 pub fn parse(code: Str) -> Song? {
-  [tempo, meter, bars, rows, spots, pedal, skill] = code.split('~').list() else return none
+  words = code.split('~').list()
+  [tempo, meter, bars, rows, spots, pedal, ..] = words else return none
   song = Song {
     pattern: try parse_pattern(meter, bars, rows),
     kit: try parse_kit(spots, pedal),
     tempo: try Tempo.of(try tempo.to_int()),
-    skill: try Skill.from_name(skill),
+    drummer: try parse_drummer(words[6..]),
   }
 
   if write(song) == code { song } else { none }
@@ -41,4 +55,23 @@ fn parse_kit(spots: Str, pedal: Str) -> Kit? {
   }
 
   setup
+}
+
+fn parse_drummer(words: [Str]) -> Drummer? {
+  name = try words.last()
+  figures = parse_figures(words[0])
+  if name == "own" { return Drummer { player: :own(try figures) } }
+  Drummer { player: :ready_made(try Skill.from_name(name), figures) }
+}
+
+fn parse_figures(word: Str) -> Figures? {
+  (limbs, some(pace)) = word.cut_last('_') else return none
+  [a, b, c, d] = limbs.split('_').list().filter_map(parse_speeds) else return none
+  Figures { speeds: [a, b, c, d], pace: try Skill.from_name(pace) }
+}
+
+fn parse_speeds(word: Str) -> Speeds? {
+  (first, some(second)) = word.cut('.') else return none
+  (run, double) = (try Speed.of(try first.to_int()), try Speed.of(try second.to_int()))
+  if run <= double { Speeds { run, double } } else { none }
 }

@@ -1,3 +1,4 @@
+import ./body { Limb }
 import ./grooves { Groove }
 import ./helpers { Tangle, at }
 
@@ -13,7 +14,7 @@ const waltz = "90~three_four~1~X...o...x..."
 
 test "a code that has been shared still means the same song" {
   song = parse(waltz) else panic("the code wasn't read")
-  expect (song.tempo, song.skill, song.kit.has_double_pedal) == (90, :beginner, true)
+  expect (song.tempo, song.drummer, song.kit.has_double_pedal) == (90, Drummer(:beginner), true)
   expect song.pattern.row(:crash) == "X...o...x..."
   expect [0, 4].filter_map(step => song.pattern.hits.get(at(step, :crash))) == [:accent, :ghost]
   expect song.kit.spot(:ride) == Spot { x: 66, y: -76 }
@@ -32,7 +33,8 @@ test "each meter, skill and pedal keeps its word" {
   spots = "-125.-118" + "_125.18".repeat(8)
   song = parse("{each(40, 300)}~{counting}~{rows}~{spots}~single~{word}")
     else panic("the code wasn't read")
-  expect (song.pattern.meter, song.skill, song.kit.has_double_pedal) == (meter, skill, false)
+  expect (song.pattern.meter, song.drummer, song.kit.has_double_pedal)
+    == (meter, Drummer(skill), false)
 }
 
 test "each piece keeps its place in a code" {
@@ -45,6 +47,30 @@ test "each piece keeps its place in a code" {
   for index, piece in pieces {
     expect song.pattern.hits.get(at(index, piece)) == :normal and song.kit.spot(piece).x == index
   }
+}
+
+const own_waltz = waltz.replace("~beginner", "~40.50_60.70_80.90_100.250_virtuoso~own")
+
+test "each of My own's figures keeps its place in a code, whoever is playing" {
+  (word, skill) = each(("own", none), ("gigging", some(Skill.gigging)))
+  song = parse(own_waltz.replace("own", word)) else panic("the code wasn't read")
+  own = song.drummer.as_own()
+  speeds = [Limb.left_hand, :right_hand, :left_foot, :right_foot].map(limb => own.speeds(limb))
+  expect speeds.map(it => "{it.run} {it.double}") == ["40 50", "60 70", "80 90", "100 250"]
+  expect own.pace() == :virtuoso and song.drummer.skill() == skill
+}
+
+test "figures that are damaged or missing are refused" {
+  (part, damaged) = each(
+    ("40.50", "39.50"),
+    ("40.50", "50.40"),
+    ("250", "251"),
+    ("_80.90", ""),
+    ("_80.90", "_80.90_x"),
+    ("_virtuoso", "_own"),
+    ("~40.50_60.70_80.90_100.250_virtuoso", ""),
+  )
+  expect parse(own_waltz.replace(part, damaged)) is none
 }
 
 test "a damaged code is refused" {
@@ -60,5 +86,7 @@ test "a damaged code is refused" {
 }
 
 test "a code that's cut short is refused" {
-  for size in 0..waltz.size { expect parse(waltz[..size]) is none }
+  code = each(waltz, own_waltz, own_waltz.replace("~own", "~gigging"))
+  expect parse(code) is not none
+  for size in 0..code.size { expect parse(code[..size]) is none }
 }

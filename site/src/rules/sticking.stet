@@ -123,7 +123,7 @@ pub proof fn no_limb_is_ever_late(sticking: Sticking, limb: Limb, from: Hit, to:
   spec song = sticking.song
   spec steps = laps * song.pattern.bars * song.pattern.meter.steps_per_bar + to.step - from.step
   claim if steps > 0 {
-    song.travel_ms(limb, from.piece, to.piece) * song.tempo * song.pattern.meter.steps_per_beat
-      <= steps * 60_000
+    song.travel_ns(limb, from.piece, to.piece) * song.tempo * song.pattern.meter.steps_per_beat
+      <= steps * 60_000_000_000
   }
 }

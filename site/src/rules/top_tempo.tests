@@ -1,4 +1,5 @@
-import ./helpers { Tangle, bar_of, phrase, scattered }
+import ./drummer { Drummer }
+import ./helpers { Tangle, bar_of, phrase, scattered, with_speeds }
 import ./kit { Piece, Spot }
 import ./layouts { Layout }
 import ./model
@@ -12,6 +13,14 @@ expect find(bar_of(90, [(:kick, "x..............x")])).tempo == 111
 // Each hand has two steps to recover in, and 30,000 / 110 is 272.7.
 expect find(bar_of(90, [(:snare, "xxxx")])).tempo == 272
 expect find(bar_of(90, [(:snare, "x...x...")])).tempo == max_tempo
+
+test "an endless run goes at exactly My own's run speed" {
+  var song = bar_of(90, [(:kick, "xxxxxxxxxxxxxxxx")])
+  for run in 40..=250 {
+    song.drummer = with_speeds(song.drummer, :right_foot, run, 250)
+    expect find(song).tempo == run
+  }
+}
 
 test "a third hit at once is counted apart" {
   song = bar_of(90, [(:crash, "x"), (:hi_hat, "x"), (:snare, "x"), (:kick, "xx")])
@@ -32,7 +41,7 @@ test "a hit's limb can be forced by the hit after it" {
 }
 
 test "a loop can be too hard at the lowest tempo" {
-  var song = Song { ..bar_of(90, [(:kick, "x"), (:hat_pedal, ".x")]), skill: :beginner }
+  var song = Song { ..bar_of(90, [(:kick, "x"), (:hat_pedal, ".x")]), drummer: Drummer(:beginner) }
   song.kit.spots[Int(Piece.hat_pedal)] = Spot { x: 60, y: -30 }
   expect find(song) == TopTempo { tempo: none, hopeless: 0 }
 }

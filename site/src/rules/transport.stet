@@ -1,8 +1,9 @@
 // Turns a sticking into a performance, a step at a time. Times are in microseconds.
-import ./body { Limb, Skill }
+import ./body { Limb }
+import ./drummer { Drummer }
 import ./kit { Spot }
 import ./pattern { Hit, Step }
-import ./song { Song, trip_ms }
+import ./song { Song, trip_ns }
 import ./sticking { Sticking, Stroke, are_distinct, no_limb_is_ever_late }
 
 part proofs/transport
@@ -11,11 +12,11 @@ part proofs/transport
 pub data Tick { step: Step, starts_at: Int, lasts: Int, strokes: List<Stroke>, missed: List<Hit> }
 
 // A stroke as it's made. This holds a place and not a piece, since the piece may be moved later.
-pub data Struck { limb: Limb, spot: Spot, at: Int, skill: Skill }
+pub data Struck { limb: Limb, spot: Spot, at: Int, drummer: Drummer }
 
 pub fn Struck.new(song: Song, stroke: Stroke, at: Int) -> Struck {
   Stroke { hit, limb } = stroke
-  Struck { limb, spot: song.kit.target(limb, hit.piece), at, skill: song.skill }
+  Struck { limb, spot: song.kit.target(limb, hit.piece), at, drummer: song.drummer }
 }
 
 // `history` has every stroke that a tick has held, however the song has changed along the way.
@@ -40,7 +41,7 @@ spec fn has_travel_time(part: [Struck]) -> Bool {
 }
 
 spec fn may_follow(before: Struck, next: Struck) -> Bool {
-  next.at - before.at >= trip_ms(next.skill, next.limb, before.spot, next.spot) * 1000
+  (next.at - before.at) * 1000 >= trip_ns(next.drummer, next.limb, before.spot, next.spot)
 }
 
 spec fn Transport.can_make(self, next: Struck) -> Bool {
@@ -183,7 +184,7 @@ fn Transport.strike(edit self, next: Struck) -> Bool {
 // sticking may want a limb that the old one has just left somewhere else.
 fn Transport.is_in_time(self, next: Struck) -> Bool {
   before = @latest.get(next.limb) else return true
-  next.at - before.at >= trip_ms(next.skill, next.limb, before.spot, next.spot) * 1000
+  (next.at - before.at) * 1000 >= trip_ns(next.drummer, next.limb, before.spot, next.spot)
 }
 
 // The limb could get to any of its hits by the time that one comes round.
@@ -200,17 +201,17 @@ spec fn can_join(sticking: Sticking, limb: Limb, from: Spot, lead: Int, step: St
   every hit, player in sticking.limbs {
     time = lead + song.steps_between(step, hit.step) * step_micros(song)
     player != limb
-      or time >= trip_ms(song.skill, limb, from, song.kit.target(limb, hit.piece)) * 1000
+      or time * 1000 >= trip_ns(song.drummer, limb, from, song.kit.target(limb, hit.piece))
   }
 }
 
-// This is about any two strokes of a limb in a whole performance, and doesn't rely on `trip_ms`.
+// This is about any two strokes of a limb in a whole performance, and doesn't rely on `trip_ns`.
 pub proof fn no_limb_sounds_twice_at_once(transport: Transport, limb: Limb, a: Size, b: Size) {
   spec part = made_by(limb, transport.history)
 
   require a < b < part.size
 
-  claim part[b].at - part[a].at >= 85_000
+  claim part[b].at - part[a].at >= 60_000
 
   if a + 1 < b { no_limb_sounds_twice_at_once(transport, limb, a, b - 1) }
 }

@@ -1,6 +1,5 @@
 import random
-import ./body { Skill }
-import ./helpers { Tangle, at, bar_of, dragged_kit, pick, scattered, strokes_of }
+import ./helpers { Tangle, at, bar_of, dragged_kit, pick, scattered, some_drummer, strokes_of }
 import ./kit { Piece, Spot }
 import ./model
 import ./pattern { Hit, Meter }
@@ -63,7 +62,7 @@ test "slowing down doesn't lengthen the step that has just gone by" {
 
 test "a move goes at the pace of the drummer who finishes it" {
   gigging = bar_of(120, [(:ride, "xx")])
-  beginner = Song { ..gigging, skill: :beginner }
+  beginner = Song { ..gigging, drummer: Drummer(:beginner) }
   expect not is_second_stroke_sounded(gigging, beginner)
   expect is_second_stroke_sounded(beginner, gigging)
 }
@@ -71,7 +70,7 @@ test "a move goes at the pace of the drummer who finishes it" {
 fn change_something(edit song: Song, edit rng: random.Rng) {
   match rng.below(6) {
     0 => song.tempo = 40 + rng.below(261)
-    1 => song.skill = pick(edit rng, Skill.all)
+    1 => song.drummer = some_drummer(edit rng)
     2 => song.kit = dragged_kit(edit rng)
     3 => song.pattern = song.pattern.with_meter(pick(edit rng, Meter.all))
     4 => song.pattern = song.pattern.with_bars(1 + rng.below(2))
@@ -100,7 +99,7 @@ test "through any changes, just the strokes that a limb has time for are sounded
       for stroke in strokes_of(sticking).filter(stroke => stroke.hit.step == tick.step) {
         to = model.place(song, stroke.limb, stroke.hit.piece)
         if struck.get(stroke.limb) is some((from, then))
-            and now - then < 1000 * model.trip_ms(song.skill, stroke.limb, from, to) {
+            and not model.trip(song.drummer, stroke.limb, from, to).is_within(now - then, 1000) {
           skipped += 1
           continue
         }

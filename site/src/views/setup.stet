@@ -23,8 +23,8 @@ view SkillChoice() {
       for skill in Skill.all {
         <button
           type="button"
-          aria-pressed={studio.current.skill == skill}
-          on.click={studio.change_to(Song { ..studio.current, skill })}
+          aria-pressed={studio.current.drummer.skill() == skill}
+          on.click={studio.set_drummer(studio.current.drummer.with_skill(skill))}
         >
           {skill.label}
         </button>
@@ -36,7 +36,9 @@ view SkillChoice() {
   </div>
 }
 
-fn sixteenths_bpm(pair: Pair) -> Int { 15_000 / body.recovery_ms(studio.current.skill, pair) }
+fn sixteenths_bpm(pair: Pair) -> Int {
+  studio.current.drummer.speeds(body.limb_on(pair, :right)).run
+}
 
 view KitChoice() {
   live now = studio.current.kit

@@ -77,20 +77,20 @@ proof fn joins_after_striking(sticking: Sticking, limb: Limb, from: Hit, lasts: 
 
   prove every to, player in sticking.limbs {
     if player == limb {
-      lasts + song.steps_between(next, to.step) * step_micros(song)
-        >= song.travel_ms(limb, from.piece, to.piece) * 1000
+      (lasts + song.steps_between(next, to.step) * step_micros(song)) * 1000
+        >= song.travel_ns(limb, from.piece, to.piece)
     }
   } by {
     no_limb_is_ever_late(sticking, limb, from, to, if from.step < to.step { 0 } else { 1 })
     rounding_loses_no_time(
       song,
-      song.travel_ms(limb, from.piece, to.piece),
+      song.travel_ns(limb, from.piece, to.piece),
       song.steps_between(next, to.step) + 1,
     )
   }
 }
 
-proof fn rounding_loses_no_time(song: Song, ms: Int, steps: Int) {
-  require steps >= 0 and ms * song.steps_per_minute() <= steps * 60_000
-  claim ms * 1000 <= steps * step_micros(song)
+proof fn rounding_loses_no_time(song: Song, ns: Int, steps: Int) {
+  require steps >= 0 and ns * song.steps_per_minute() <= steps * 60_000_000_000
+  claim ns <= steps * step_micros(song) * 1000
 }

@@ -1,0 +1,103 @@
+// Who is playing: one of the three ready-made drummers, or one that's described limb by limb.
+import ./body { Limb, Skill }
+
+// A speed is in bpm of sixteenths.
+pub const min_speed = 40
+pub const max_speed = 250
+pub type Speed = Int where min_speed <= it <= max_speed
+
+pub data Speeds { run: Speed, double: Speed } where run <= double
+
+// `speeds` is in the order of `Limb`, and `pace` is how quickly the limbs travel.
+pub data Figures { speeds: [Speeds; 4], pace: Skill }
+
+// `kept` has My own's figures, once it's been chosen in the song.
+pub type Player = ready_made(skill: Skill, kept: Figures?) | own(Figures)
+
+pub data Drummer { player: Player }
+
+pub fn Drummer.new(skill: Skill) -> Drummer { Drummer { player: :ready_made(skill, none) } }
+
+// This is none while My own is playing.
+pub fn Drummer.skill(self) -> Skill? {
+  if @player is :ready_made(skill, _) { skill } else { none }
+}
+
+// My own's figures, whoever is playing.
+pub fn Drummer.figures(self) -> Figures? {
+  match @player {
+    :ready_made(_, kept) => kept
+    :own(figures) => figures
+  }
+}
+
+pub fn Drummer.pace(self) -> Skill {
+  match @player {
+    :ready_made(skill, _) => skill
+    :own(figures) => figures.pace
+  }
+}
+
+// The speeds that are shown. A ready-made drummer's run is rounded down.
+pub fn Drummer.speeds(self, limb: Limb) -> Speeds {
+  match @player {
+    :ready_made(skill, _) => Speeds {
+      run: 15_000 / body.recovery_ms(skill, limb.pair),
+      double: body.double_bpm(skill, limb.pair),
+    }
+    :own(figures) => figures.speeds[Int(limb)]
+  }
+}
+
+pub fn Drummer.with_skill(self, skill: Skill) -> Drummer {
+  claim result.skill() == skill and result.figures() == @figures()
+
+  Drummer { player: :ready_made(skill, @figures()) }
+}
+
+pub fn Drummer.as_own(self) -> Drummer {
+  claim result.skill() is none
+  claim if @figures() is some(kept) {
+    result.figures() == kept
+  } else {
+    result.pace() == @pace() and every limb: Limb { result.speeds(limb) == @speeds(limb) }
+  }
+
+  shown = [@speeds(:left_hand), @speeds(:right_hand), @speeds(:left_foot), @speeds(:right_foot)]
+  Drummer { player: :own(@figures() else Figures { speeds: shown, pace: @pace() }) }
+}
+
+// Returns none if the speed is out of range.
+pub fn Speeds.with_run(self, bpm: Int) -> Speeds? {
+  claim (result is none) == (bpm < 40 or bpm > 250)
+  claim if result is some(next) { next.run == bpm and next.double == max(bpm, @double) }
+
+  run = try Speed.of(bpm)
+  Speeds { run, double: max(run, @double) }
+}
+
+// Returns none if the speed is out of range, or below the run's.
+pub fn Speeds.with_double(self, bpm: Int) -> Speeds? {
+  claim (result is none) == (bpm < @run or bpm > 250)
+  claim if result is some(next) { next.run == @run and next.double == bpm }
+
+  double = try Speed.of(bpm)
+  if double < @run { none } else { Speeds { run: @run, double } }
+}
+
+pub const ns_per_ms = 1_000_000
+
+// The time that a limb needs between two strokes in the same place.
+pub fn Drummer.recovery_ns(self, limb: Limb) -> Int {
+  match @player {
+    :ready_made(skill, _) => body.recovery_ms(skill, limb.pair) * ns_per_ms
+    :own(figures) => sixteenth_ns(figures.speeds[Int(limb)].run)
+  }
+}
+
+// Times are in nanoseconds so that this rounding is too fine to change what fits at any tempo.
+fn sixteenth_ns(bpm: Speed) -> Int {
+  claim 60 * ns_per_ms <= result <= 375 * ns_per_ms
+
+  15_000 * ns_per_ms / bpm
+}
