@@ -95,6 +95,13 @@ pub fn Drummer.recovery_ns(self, limb: Limb) -> Int {
   }
 }
 
+// The same, between the two strokes of a double.
+pub fn Drummer.double_ns(self, limb: Limb) -> Int {
+  claim result <= @recovery_ns(limb)
+
+  sixteenth_ns(@speeds(limb).double)
+}
+
 // Times are in nanoseconds so that this rounding is too fine to change what fits at any tempo.
 fn sixteenth_ns(bpm: Speed) -> Int {
   claim 60 * ns_per_ms <= result <= 375 * ns_per_ms

@@ -54,13 +54,51 @@ pub data Time { ms: Int, per: Int }
 
 pub fn Time.is_within(self, ms: Int, per: Int) -> Bool { @ms * per <= ms * @per }
 
-pub fn trip(player: Drummer, limb: Limb, from: Spot, to: Spot) -> Time {
-  (skill, rest) = match player.player {
-    :ready_made(skill, _) => (skill, Time { ms: pace(skill, is_hand(limb)).0, per: 1 })
-    :own(figures) => (figures.pace, Time { ms: 15_000, per: figures.speeds[Int(limb)].run })
+table double_speed(skill: Skill, is_a_hand: Bool) -> Int {
+  :beginner | true  => 120
+  :beginner | false => 95
+  :gigging  | true  => 180
+  :gigging  | false => 150
+  :virtuoso | true  => 230
+  :virtuoso | false => 190
+}
+
+fn sixteenth(bpm: Int) -> Time { Time { ms: 15_000, per: bpm } }
+
+pub fn trip(player: Drummer, limb: Limb, from: Spot, to: Spot, is_double: Bool = false) -> Time {
+  (skill, run, double) = match player.player {
+    :ready_made(skill, _) => (
+      skill,
+      Time { ms: pace(skill, is_hand(limb)).0, per: 1 },
+      sixteenth(double_speed(skill, is_hand(limb))),
+    )
+    :own(figures) => {
+      speeds = figures.speeds[Int(limb)]
+      (figures.pace, sixteenth(speeds.run), sixteenth(speeds.double))
+    }
   }
 
+  rest = if is_double { double } else { run }
   Time { ..rest, ms: rest.ms + distance(from, to) * pace(skill, is_hand(limb)).1 / 100 * rest.per }
+}
+
+// A stroke of a performance, with its time in microseconds and the song as it was then.
+pub data Heard { song: Song, stroke: Stroke, at: Int }
+
+// Whether one limb could have made these strokes, after a long rest and before another.
+pub fn can_perform(part: [Heard]) -> Bool {
+  rest = Int.max_value()
+  gaps = [rest] + List.filled_by(part.size - 1, i => part[i + 1].at - part[i].at) + [rest]
+  spots = part.map(it => place(it.song, it.stroke.limb, it.stroke.hit.piece))
+  for i in 1..part.size {
+    is_double = part[i - 1].stroke.hit.piece == part[i].stroke.hit.piece
+      and gaps[i - 1] > gaps[i]
+      and gaps[i + 1] > gaps[i]
+    time = trip(part[i].song.drummer, part[i].stroke.limb, spots[i - 1], spots[i], is_double: is_double)
+    if not time.is_within(gaps[i], 1000) { return false }
+  }
+
+  true
 }
 
 pub fn needs(song: Song, limb: Limb, from: Hit, to: Hit) -> Time {

@@ -22,12 +22,12 @@ pub fn Song.travel_ns(self, limb: Limb, from: Piece, to: Piece) -> Int {
   trip_ns(@drummer, limb, @kit.target(limb, from), @kit.target(limb, to))
 }
 
-// The same, between two places on the floor.
-pub fn trip_ns(player: Drummer, limb: Limb, from: Spot, to: Spot) -> Int {
+// The same, between two places on the floor. A double shortens the recovery, but not the move.
+pub fn trip_ns(player: Drummer, limb: Limb, from: Spot, to: Spot, is_double: Bool = false) -> Int {
   claim result >= 60_000_000
 
   moving_ms = from.distance_to(to) * body.ms_per_meter(player.pace(), limb.pair) / 100
-  player.recovery_ns(limb) + moving_ms * ns_per_ms
+  (if is_double { player.double_ns(limb) } else { player.recovery_ns(limb) }) + moving_ms * ns_per_ms
 }
 
 // Counts forward, through the loop's seam if need be.

@@ -1,7 +1,7 @@
 // Turns a sticking into a performance, a step at a time. Times are in microseconds.
 import ./body { Limb }
 import ./drummer { Drummer }
-import ./kit { Spot }
+import ./kit { Piece, Spot }
 import ./pattern { Hit, Step }
 import ./song { Song, trip_ns }
 import ./sticking { Sticking, Stroke, are_distinct, no_limb_is_ever_late }
@@ -11,24 +11,33 @@ part proofs/transport
 // `missed` has the hits whose limbs couldn't get there, after a change to the song.
 pub data Tick { step: Step, starts_at: Int, lasts: Int, strokes: List<Stroke>, missed: List<Hit> }
 
-// A stroke as it's made. This holds a place and not a piece, since the piece may be moved later.
-pub data Struck { limb: Limb, spot: Spot, at: Int, drummer: Drummer }
+// A stroke as it's made. This holds the piece's place too, since the piece may be moved later.
+pub data Struck { limb: Limb, piece: Piece, spot: Spot, at: Int, drummer: Drummer }
 
 pub fn Struck.new(song: Song, stroke: Stroke, at: Int) -> Struck {
   Stroke { hit, limb } = stroke
-  Struck { limb, spot: song.kit.target(limb, hit.piece), at, drummer: song.drummer }
+  Struck {
+    limb,
+    piece: hit.piece,
+    spot: song.kit.target(limb, hit.piece),
+    at,
+    drummer: song.drummer,
+  }
 }
+
+// A limb's last two strokes.
+data Recent { earlier: Struck?, latest: Struck }
 
 // `history` has every stroke that a tick has held, however the song has changed along the way.
 pub type Transport {
   next_step: Step,
   pub readonly next_at: Int,
-  latest: Map<Limb, Struck>,
+  recent: Map<Limb, Recent>,
   history: ProofOnly<List<Struck>>,
 }
-  // A limb has had its travel time before each stroke.
-  claim every limb: Limb { has_travel_time(made_by(limb, @history)) }
-  claim every limb: Limb { @latest.get(limb) == made_by(limb, @history).last() }
+  // A limb has had its full time before each stroke, unless that one ends a double.
+  claim every limb: Limb { is_playable(made_by(limb, @history)) }
+  claim every limb: Limb { @recent.get(limb) == last_two(made_by(limb, @history)) }
   // No stroke is ever forgotten.
   claim every method {
     old @history.size <= @history.size and @history[..old @history.size] == old @history
@@ -36,17 +45,35 @@ pub type Transport {
 
 spec fn made_by(limb: Limb, history: [Struck]) -> [Struck] { history.filter(it => it.limb == limb) }
 
-spec fn has_travel_time(part: [Struck]) -> Bool {
-  every index in 1..part.size { may_follow(part[index - 1], part[index]) }
+spec fn last_two(part: [Struck]) -> Recent? {
+  Recent { earlier: part.get(part.size - 2), latest: try part.last() }
 }
 
-spec fn may_follow(before: Struck, next: Struck) -> Bool {
+spec fn is_playable(part: [Struck]) -> Bool {
+  every index in 1..part.size {
+    (before, next) = (part[index - 1], part[index])
+    gap = next.at - before.at
+    is_double = before.piece == next.piece
+      and (index == 1 or before.at - part[index - 2].at > gap)
+      and (index == part.size - 1 or part[index + 1].at - next.at > gap)
+    gap * 1000 >= trip_ns(next.drummer, next.limb, before.spot, next.spot, is_double: is_double)
+  }
+}
+
+spec fn has_full_time(before: Struck, next: Struck) -> Bool {
   (next.at - before.at) * 1000 >= trip_ns(next.drummer, next.limb, before.spot, next.spot)
 }
 
+// The limb's last three strokes would be playable, going on from those that it has made.
 spec fn Transport.can_make(self, next: Struck) -> Bool {
-  before = @latest.get(next.limb) else return true
-  may_follow(before, next)
+  Recent { earlier, latest } = @recent.get(next.limb) else return true
+  is_playable(if earlier is some(first) { [first, latest, next] } else { [latest, next] })
+}
+
+// The stroke needn't be part of a double.
+spec fn Transport.is_rested_for(self, next: Struck) -> Bool {
+  recent = @recent.get(next.limb) else return true
+  has_full_time(recent.latest, next)
 }
 
 pub fn Transport.new(starts_at: Int) -> Transport {
@@ -55,7 +82,7 @@ pub fn Transport.new(starts_at: Int) -> Transport {
     every limb: Limb { result.is_keeping_up(sticking, limb) }
   }
 
-  Transport { next_step: 0, next_at: starts_at, latest: Map(), history: proof_only([]) }
+  Transport { next_step: 0, next_at: starts_at, recent: Map(), history: proof_only([]) }
 }
 
 // After a stall, the loop goes on from where it was, and doesn't play what it missed in a burst.
@@ -97,7 +124,7 @@ pub fn Transport.advance(edit self, sticking: Sticking, is_slow_motion: Bool = f
   }
 
   // While the song is left alone, every stroke sounds. After a change, that's true again of each
-  // limb from its first stroke on.
+  // limb from the first stroke that it has its full time for.
   claim every hit, limb in sticking.limbs {
     if hit.step == result.step and (old self).is_keeping_up(sticking, limb) {
       result.strokes.has(Stroke { hit, limb })
@@ -105,9 +132,11 @@ pub fn Transport.advance(edit self, sticking: Sticking, is_slow_motion: Bool = f
   }
 
   claim every limb: Limb {
-    if (old self).is_keeping_up(sticking, limb) or result.strokes.any(it => it.limb == limb) {
-      @is_keeping_up(sticking, limb)
+    has_rejoined = any it in result.strokes {
+      it.limb == limb and (old self).is_rested_for(Struck(sticking.song, it, result.starts_at))
     }
+
+    if (old self).is_keeping_up(sticking, limb) or has_rejoined { @is_keeping_up(sticking, limb) }
   } by {
     keeps_up(old self, self, sticking, result.strokes, limb)
   }
@@ -163,7 +192,7 @@ fn Transport.strike_all(edit self, song: Song, due: [Stroke]) -> List<Stroke> {
     invariant every limb: Limb { is_noted(old self, self, song, made, limb) }
 
     prove every it in made { it.limb != stroke.limb }
-    prove @latest.get(stroke.limb) == (old @latest).get(stroke.limb)
+    prove @recent.get(stroke.limb) == (old @recent).get(stroke.limb)
     if @strike(Struck(song, stroke, @next_at)) { made.push(stroke) }
   }
 
@@ -175,7 +204,7 @@ fn Transport.strike(edit self, next: Struck) -> Bool {
   claim result == (old self).can_make(next)
 
   if not @is_in_time(next) { return false }
-  @latest[next.limb] = next
+  @recent[next.limb] = Recent { earlier: @recent.get(next.limb)?.latest, latest: next }
   @history = proof_only(@history + [next])
   true
 }
@@ -183,14 +212,27 @@ fn Transport.strike(edit self, next: Struck) -> Bool {
 // Within one sticking this is always true. But the song can be edited as it plays, and the new
 // sticking may want a limb that the old one has just left somewhere else.
 fn Transport.is_in_time(self, next: Struck) -> Bool {
-  before = @latest.get(next.limb) else return true
-  (next.at - before.at) * 1000 >= trip_ns(next.drummer, next.limb, before.spot, next.spot)
+  Recent { earlier, latest } = @recent.get(next.limb) else return true
+  var is_double = next.piece == latest.piece
+  if earlier is some(first) {
+    (last_gap, gap) = (latest.at - first.at, next.at - latest.at)
+
+    // A double that's been sounded stays one only if a longer gap follows it.
+    if gap <= last_gap and not gets_there(first, latest) { return false }
+    if last_gap <= gap { is_double = false }
+  }
+
+  gets_there(latest, next, is_double: is_double)
+}
+
+fn gets_there(from: Struck, to: Struck, is_double: Bool = false) -> Bool {
+  (to.at - from.at) * 1000 >= trip_ns(to.drummer, to.limb, from.spot, to.spot, is_double: is_double)
 }
 
 // The limb could get to any of its hits by the time that one comes round.
 spec fn Transport.is_keeping_up(self, sticking: Sticking, limb: Limb) -> Bool {
   song = sticking.song
-  before = @latest.get(limb) else return true
+  before = @recent.get(limb)?.latest else return true
   can_join(sticking, limb, before.spot, @next_at - before.at, @step_in(song))
 }
 

@@ -1,5 +1,8 @@
 import random
-import ./helpers { Tangle, at, bar_of, dragged_kit, pick, scattered, some_drummer, strokes_of }
+import ./body { Skill }
+import ./helpers {
+  Tangle, at, bar_of, dragged_kit, pick, scattered, some_drummer, strokes_of, with_speeds,
+}
 import ./kit { Piece, Spot }
 import ./model
 import ./pattern { Hit, Meter }
@@ -44,27 +47,58 @@ fn is_second_stroke_sounded(before: Song, after: Song) -> Bool {
   transport.advance(second).strokes.size == 1
 }
 
-// A step is 125 ms, which leaves 15 for travel. That's enough for 11 cm.
+// A step is 125 ms, which leaves 14 for travel. That's enough for 10 cm, or 29 within a double.
 test "a hand sets out from where a piece was when it struck it" {
-  song = bar_of(120, [(:ride, "xx")])
-  (moved_by, is_sounded) = each((0, true), (11, true), (12, false), (100, false))
+  (double, moved_by, is_sounded) = each(
+    (136, 0, true),
+    (136, 10, true),
+    (136, 11, false),
+    (180, 29, true),
+    (180, 30, false),
+    (180, 100, false),
+  )
+  var song = bar_of(120, [(:ride, "xx")])
+  song.drummer = with_speeds(song.drummer, :right_hand, 136, double)
   var moved = copy song
   moved.kit.spots[Int(Piece.ride)].x -= moved_by
   expect is_second_stroke_sounded(song, moved) == is_sounded
 }
 
-// A hand recovers in 110 ms. A step is 110.3 ms at 136 bpm, and 109.5 ms at 137.
+// A hand doubles at up to 180 bpm.
 test "slowing down doesn't lengthen the step that has just gone by" {
-  (tempo, is_sounded) = each((136, true), (137, false))
+  (tempo, is_sounded) = each((180, true), (181, false))
   song = bar_of(tempo, [(:ride, "xx")])
   expect is_second_stroke_sounded(song, Song { ..song, tempo: 60 }) == is_sounded
 }
 
 test "a move goes at the pace of the drummer who finishes it" {
-  gigging = bar_of(120, [(:ride, "xx")])
+  gigging = bar_of(121, [(:ride, "xx")])
   beginner = Song { ..gigging, drummer: Drummer(:beginner) }
   expect not is_second_stroke_sounded(gigging, beginner)
   expect is_second_stroke_sounded(beginner, gigging)
+}
+
+// Each step has a song of its own, with a kick on just that step.
+fn kicks_heard(steps: [(Int, Skill)]) -> Text {
+  var transport = Transport(0), heard = ""
+  for step, (tempo, skill) in steps {
+    song = Song { ..bar_of(tempo, [(:kick, ".".repeat(step) + "x")]), drummer: Drummer(skill) }
+    heard.add(if transport.advance(search.work_out(song)).strokes.is_empty() { "." } else { "x" })
+  }
+
+  heard
+}
+
+test "changes can make a double, but not a third quick stroke" {
+  expect kicks_heard(List.filled(6, (140, Skill.gigging))) == "xx.xx."
+}
+
+// A virtuoso's foot runs at up to 142 bpm, and a gigging drummer's only doubles at that speed.
+test "a change of drummer doesn't make a double of a gap that has no longer one on each side" {
+  expect kicks_heard([(140, :gigging), (140, :gigging), (140, :virtuoso)]) == "xx."
+  expect kicks_heard([(140, :gigging), (139, :gigging), (140, :virtuoso)]) == "xxx"
+  expect kicks_heard([(140, :virtuoso), (140, :virtuoso), (140, :gigging)]) == "xx."
+  expect kicks_heard([(139, :virtuoso), (140, :virtuoso), (140, :gigging)]) == "xxx"
 }
 
 fn change_something(edit song: Song, edit rng: random.Rng) {
@@ -83,7 +117,7 @@ test "through any changes, just the strokes that a limb has time for are sounded
   var sounded = 0, skipped = 0
   for seed in 0..60 {
     var rng = random.new(seed), song = scattered(seed, 15, 120), sticking = search.work_out(song)
-    var transport = Transport(0), now = 0, struck = Map<Limb, (Spot, Int)>()
+    var transport = Transport(0), now = 0, heard = List<model.Heard>()
     for _ in 0..60 {
       if rng.chance(0.3) {
         change_something(edit song, edit rng)
@@ -97,14 +131,13 @@ test "through any changes, just the strokes that a limb has time for are sounded
 
       var expected = List<Stroke>()
       for stroke in strokes_of(sticking).filter(stroke => stroke.hit.step == tick.step) {
-        to = model.place(song, stroke.limb, stroke.hit.piece)
-        if struck.get(stroke.limb) is some((from, then))
-            and not model.trip(song.drummer, stroke.limb, from, to).is_within(now - then, 1000) {
+        next = model.Heard { song, stroke, at: now }
+        if not model.can_perform(heard.filter(it => it.stroke.limb == stroke.limb) + [next]) {
           skipped += 1
           continue
         }
 
-        struck[stroke.limb] = (to, now)
+        heard.push(next)
         expected.push(stroke)
       }
 

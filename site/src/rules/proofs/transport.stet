@@ -11,10 +11,10 @@ spec fn is_noted(
 ) -> Bool {
   if any it in made { it.limb == limb } {
     every it in made {
-      it.limb != limb or after.latest.get(limb) == Struck(song, it, before.next_at)
+      it.limb != limb or after.recent.get(limb)?.latest == Struck(song, it, before.next_at)
     }
   } else {
-    after.latest.get(limb) == before.latest.get(limb)
+    after.recent.get(limb) == before.recent.get(limb)
   }
 }
 
@@ -43,7 +43,7 @@ proof fn keeps_up(
     // The sticking leaves time to get from this hit to each of the limb's others.
     joins_after_striking(sticking, limb, stroke.hit, lasts, after.next_step)
   } else {
-    if before.latest.get(limb) is some(last) {
+    if before.recent.get(limb)?.latest is some(last) {
       // A limb that rests gains at least a step's time, as each of its hits comes a step nearer.
       joins_after_resting(sticking, limb, last.spot, before.next_at - last.at, step, lasts)
     }
