@@ -1,5 +1,5 @@
 import random
-import test_tabs { BrowserTab, css, open_tab, wait }
+import test_tabs { BrowserTab, css, open_blank_tab, open_tab, wait }
 import ./rules/helpers { bar_of, dragged_kit, pick, scattered }
 import ./rules/kit { Piece }
 import ./rules/model
@@ -7,7 +7,7 @@ import ./rules/pattern { Meter }
 import ./rules/song { Song }
 import ./rules/song_code
 import ./sound/tone { Tone }
-import ./views/reading { row }
+import ./views/reading { choose_earlier_song, row }
 
 data FakeSpeaker {}
 
@@ -74,7 +74,7 @@ test "slow motion plays the same hits, even in a hidden tab"
   tab.click("Play")
   tab.hide()
   wait(3.2s)
-  expect times_of(:kick) == [0, 2400, 3000]
+  expect times_of(:kick) == [0, 2100, 2400, 3000]
 }
 
 test "the loop waits for as long as the speaker asks" with test_tabs, Speaker = FakeSpeaker {} {
@@ -160,6 +160,40 @@ test "the strokes that they miss are marked, and make no ripples"
   expect tab.count(css(".ripple")) == 2
   wait(1.5s)
   expect tab.count(css(".silent, .mark-silent")) == 0
+}
+
+test "both strokes of a double are heard" with test_tabs, Speaker = FakeSpeaker {} {
+  tab = open_song(bar_of(170, [(:ride, "x.x.x.x.x.x.x.x."), (:snare, "....xx")]))
+  tab.click("Play")
+  wait(1s)
+  expect times_of(:snare) == [352, 441] and row(tab, "Snare") == "....LL.........."
+}
+
+// A step is 107 ms, which is enough for a double but not for a run.
+test "whenever another song is opened, its double doesn't run on from the last one's"
+    with test_tabs, Speaker = FakeSpeaker {} {
+  set_time_limit(120s)
+  (after, first_lap, shown) = each(
+    (100ms, "0 2 3", "..RR"),
+    (200ms, "0 1 3", "..✕R"),
+    (300ms, "0 1 3", "..RR"),
+    (400ms, "0 1", "..RR"),
+  )
+  tab = open_blank_tab()
+  tab.store(:local, "song", "\"{song_code.write(bar_of(140, [(:kick, "..xx")]))}\"")
+  tab.visit("/")
+  tab.click("Clear")
+  for step in ["1.1", "1.1e"] { tab.click("Kick {step}") }
+  previews = Speaker.play.calls.size
+  tab.set_frame_rate(20)
+  tab.click("Play")
+  wait(after)
+  choose_earlier_song(tab, 0)
+  wait(700ms - after)
+  expect row(tab, "Kick").starts_with(shown)
+  wait(2s)
+  times = Speaker.play.calls[previews..].map(call => call.args.at)
+  expect times.map(time => "{(time - times[0]) / 107_143}").join(" ") == "{first_lap} 18 19"
 }
 
 test "the end of the loop makes no ripples until it's been played"

@@ -15,19 +15,26 @@ const crossing_margin = 20
 // After this long, a hand has had time to get out of the other's way.
 const lingering_ms = 320
 
-// How much of the time between two of its strokes a limb needs.
-pub fn percent_of_time(song: Song, limb: Limb, from: Hit, to: Hit) -> Int {
+// How much of the time between two of its strokes a limb needs. A double's share is rounded up, so
+// that it's rushed as soon as it's over the limit.
+pub fn percent_of_time(song: Song, limb: Limb, from: Hit, to: Hit, is_double: Bool) -> Int {
   steps = if from.step == to.step {
     song.pattern.length()
   } else {
     song.steps_between(from.step, to.step)
   }
 
-  percent_of_steps(song, song.travel_ns(limb, from.piece, to.piece), steps)
+  if is_double {
+    return percent_at_most(song, song.drummer.double_ns(limb), steps)
+  }
+
+  song.travel_ns(limb, from.piece, to.piece) * song.steps_per_minute() / (steps * one_percent_ns)
 }
 
-pub fn percent_of_steps(song: Song, trip_ns: Int, steps: Int) -> Int {
-  trip_ns * song.steps_per_minute() / (steps * (ns_per_minute / 100))
+const one_percent_ns = ns_per_minute / 100
+
+pub fn percent_at_most(song: Song, trip_ns: Int, steps: Int) -> Int {
+  (trip_ns * song.steps_per_minute()).ceil_div(steps * one_percent_ns)
 }
 
 // A number of steps that's enough for a trip this long, and for a hand to get out of the way.
@@ -62,8 +69,23 @@ pub fn cost_of_hurry(percent: Int) -> Int {
 }
 
 pub fn cost_of_travel(song: Song, limb: Limb, from: Hit, to: Hit) -> Int {
-  hurry = cost_of_hurry(percent_of_time(song, limb, from, to))
+  hurry = cost_of_hurry(percent_of_time(song, limb, from, to, is_lone_pair(song, from, to)))
   song.kit.target(limb, from.piece).distance_to(song.kit.target(limb, to.piece)) + hurry
+}
+
+// Whether these are on one piece, which has no other hit as close to them as they are to each
+// other. Only such a pair is costed as a double. One within a roll can be played as a double too,
+// but it costs its full time, so that the hands go on taking turns for as long as they can.
+fn is_lone_pair(song: Song, from: Hit, to: Hit) -> Bool {
+  if from.piece != to.piece or from == to { return false }
+  gap = song.steps_between(from.step, to.step)
+  for offset in -gap..=2 * gap {
+    if offset == 0 or offset == gap { continue }
+    step = (from.step + offset).floor_mod(song.pattern.length())
+    if song.pattern.hits.has(Hit { ..from, step }) { return false }
+  }
+
+  true
 }
 
 // A limb would rather not reach across the body. Other things being equal, the side that has the

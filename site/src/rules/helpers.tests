@@ -16,6 +16,12 @@ pub fn bar_of(tempo: Tempo, rows: [(Piece, Str)]) -> Song {
   Song { pattern: written, kit: Layout.standard.kit(), tempo }
 }
 
+pub fn rock_beat(tempo: Tempo) -> Song {
+  bar_of(tempo, [
+    (:hi_hat, "x.x.x.x.x.x.x.x."), (:snare, "....x.......x..."), (:kick, "x......xx.x....."),
+  ])
+}
+
 pub fn at(step: Step, piece: Piece) -> Hit { Hit { step, piece } }
 
 pub fn strokes_of(sticking: Sticking) -> List<Stroke> {

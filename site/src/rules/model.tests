@@ -94,15 +94,22 @@ pub fn can_perform(part: [Heard]) -> Bool {
     is_double = part[i - 1].stroke.hit.piece == part[i].stroke.hit.piece
       and gaps[i - 1] > gaps[i]
       and gaps[i + 1] > gaps[i]
-    time = trip(part[i].song.drummer, part[i].stroke.limb, spots[i - 1], spots[i], is_double: is_double)
+    time =
+      trip(part[i].song.drummer, part[i].stroke.limb, spots[i - 1], spots[i], is_double: is_double)
     if not time.is_within(gaps[i], 1000) { return false }
   }
 
   true
 }
 
-pub fn needs(song: Song, limb: Limb, from: Hit, to: Hit) -> Time {
-  trip(song.drummer, limb, place(song, limb, from.piece), place(song, limb, to.piece))
+pub fn needs(song: Song, limb: Limb, from: Hit, to: Hit, is_double: Bool = false) -> Time {
+  trip(
+    song.drummer,
+    limb,
+    place(song, limb, from.piece),
+    place(song, limb, to.piece),
+    is_double: is_double,
+  )
 }
 
 fn length(song: Song) -> Int { song.pattern.bars * song.pattern.meter.steps_per_bar }
@@ -115,13 +122,31 @@ fn steps_until(song: Song, from: Hit, to: Hit) -> Int {
   (to.step - from.step).floor_mod(length(song))
 }
 
-// Whether a stroke can be played as well as these others.
-fn fits(song: Song, others: [Stroke], stroke: Stroke) -> Bool {
+// A limb's way to one of its hits from the one before.
+pub data Move { from: Hit, steps: Int, is_double: Bool }
+
+pub fn move_to(song: Song, strokes: [Stroke], stroke: Stroke) -> Move {
   Stroke { hit, limb } = stroke
-  reaches(song, limb, hit.piece) and others.all(other => {
-    if other.limb != limb { return true }
-    steps = min(steps_until(song, hit, other.hit), steps_until(song, other.hit, hit))
-    needs(song, limb, hit, other.hit).is_within(steps * 60_000, steps_per_minute(song))
+  from = last_hit(song, strokes, limb, hit)
+    else return Move { from: hit, steps: length(song), is_double: false }
+  steps = steps_until(song, from, hit)
+  is_double = from.piece == hit.piece and strokes.all(it => {
+    it.limb != limb
+      or ((it.hit == from or steps_until(song, it.hit, from) > steps)
+        and (it.hit == hit or steps_until(song, hit, it.hit) > steps))
+  })
+
+  Move { from, steps, is_double }
+}
+
+// Whether a stroke can be played as well as these others.
+pub fn fits(song: Song, others: [Stroke], stroke: Stroke) -> Bool {
+  if not reaches(song, stroke.limb, stroke.hit.piece) { return false }
+  part = others.filter(it => it.limb == stroke.limb) + [stroke]
+  part.all(it => {
+    Move { from, steps, is_double } = move_to(song, part, it)
+    needs(song, it.limb, from, it.hit, is_double: is_double)
+      .is_within(steps * 60_000, steps_per_minute(song))
   })
 }
 
@@ -174,18 +199,33 @@ fn last_hit(song: Song, strokes: [Stroke], limb: Limb, hit: Hit) -> Hit? {
   others.min_by(other => steps_until(song, other, hit))
 }
 
-// The distance that a limb comes for a stroke, and the percentage of its time that this takes.
-fn approach(song: Song, strokes: [Stroke], stroke: Stroke) -> (Int, Int) {
-  Stroke { hit, limb } = stroke
-  from = last_hit(song, strokes, limb, hit) else hit
-  steps = if from == hit { length(song) } else { steps_until(song, from, hit) }
-  time = needs(song, limb, from, hit)
-  percent = 100 * time.ms * steps_per_minute(song) / (steps * 60_000 * time.per)
-  (distance(place(song, limb, from.piece), place(song, limb, hit.piece)), percent)
+// The percentage of its time that a move takes, which for a double is rounded up.
+fn percent_of(song: Song, stroke: Stroke, move: Move) -> Int {
+  time = needs(song, stroke.limb, move.from, stroke.hit, is_double: move.is_double)
+  (needed, given) = (100 * time.ms * steps_per_minute(song), move.steps * 60_000 * time.per)
+  if move.is_double { needed.ceil_div(given) } else { needed / given }
 }
 
 fn is_rushed(song: Song, strokes: [Stroke], stroke: Stroke) -> Bool {
-  approach(song, strokes, stroke).1 > 85
+  percent_of(song, stroke, move_to(song, strokes, stroke)) > 85
+}
+
+// The distance that a limb comes for a stroke, and its hurry. In choosing a sticking, the drummer
+// thinks of two hits as a double if they stand apart from the rest of their row.
+fn approach(song: Song, strokes: [Stroke], stroke: Stroke) -> (Int, Int) {
+  Stroke { hit, limb } = stroke
+  Move { from, steps, .. } = move_to(song, strokes, stroke)
+  is_double = from.piece == hit.piece
+    and 2 * steps < length(song)
+    and song.pattern.hits.all((other, _) => {
+      other.piece != hit.piece
+        or other == from
+        or other == hit
+        or 2 * steps < steps_until(song, from, other) < length(song) - steps
+    })
+
+  travel = distance(place(song, limb, from.piece), place(song, limb, hit.piece))
+  (travel, percent_of(song, stroke, Move { from, steps, is_double }))
 }
 
 fn is_crossed(song: Song, strokes: [Stroke], stroke: Stroke) -> Bool {
@@ -217,7 +257,7 @@ pub fn effort(song: Song, strokes: [Stroke]) -> Int {
     (travel, percent) = approach(song, strokes, stroke)
     x = place(song, limb, hit.piece).x
     total += travel + percent * percent / 40 + max(0, if is_left(limb) { x } else { -x }) / 3
-    if is_rushed(song, strokes, stroke) { total += 150 }
+    if percent > 85 { total += 150 }
     if is_stretched(song, stroke) { total += 150 }
 
     leads = is_left(limb) == (song.kit.spots[Int(Piece.kick)].x < 0)

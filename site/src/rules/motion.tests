@@ -52,6 +52,15 @@ fn check_smooth(meter: Meter, tempo: Tempo, gap: Step) {
   }
 }
 
+test "a stick bounces between the strokes of the quickest double" {
+  var song = bar_of(250, [(:ride, "xx")])
+  song.drummer = helpers.with_speeds(song.drummer, :right_hand, 40, 250)
+  var sticking = Sticking(song)
+  for step in 0..2 { sticking.offer(at(step, :ride), :right_hand) }
+  lifts = [0.0, 0.6, 1.0].map(position => pose_at(sticking, :right_hand, position).lift)
+  expect lifts[0] == 0.0 and lifts[1] > 0.3 and lifts[2] == 0.0
+}
+
 test "an accent is wound up higher than a ghost note" {
   lifts = ["X", "o"].map(
     tab => pose_at(search.work_out(bar_of(100, [(:ride, tab)])), :right_hand, 15.5).lift

@@ -1,4 +1,5 @@
 // Says why each silent hit is silent, and which of the played ones are awkward.
+import arrays
 import ./body { Limb }
 import ./chords
 import ./drummer { ns_per_ms }
@@ -8,7 +9,7 @@ import ./song { Song }
 import ./sticking { Sticking }
 
 // A limb's move from one hit to another.
-pub data Trip { limb: Limb, from: Hit, to: Hit, needs_ms: Int, has_ms: Int }
+pub data Trip { limb: Limb, from: Hit, to: Hit, is_double: Bool, needs_ms: Int, has_ms: Int }
 
 pub type Trouble =
   | out_of_reach
@@ -101,32 +102,54 @@ fn missed_swap(sticking: Sticking, hit: Hit) -> Trip? {
 
 // The hardest move that a limb would have to make if this were its hit on that step.
 fn hardest_trip(sticking: Sticking, hit: Hit, limb: Limb) -> Trip? {
-  var trips = List<Trip>()
-  for other in sticking.part_of(limb) {
-    if other.step == hit.step { continue }
-    trips.push(trip_between(sticking.song, limb, other, hit))
-    trips.push(trip_between(sticking.song, limb, hit, other))
-  }
+  song = sticking.song
+  others = sticking.part_of(limb).filter(other => other.step != hit.step)
+  if others.is_empty() { return none }
+
+  // In the order of play, starting from this hit.
+  part = [hit] + others.sorted_by(other => song.steps_between(hit.step, other.step))
+  trips = [1, 0].map(index => {
+    [before, from, to, after] = around(part, index)
+
+    // Another quick stroke on the same piece leaves no double. One elsewhere is a harder move.
+    is_third = (before.piece == from.piece and not song.has_time(limb, before, from))
+      or (after.piece == to.piece and not song.has_time(limb, to, after))
+    trip_between(song, limb, from, to, from.piece == to.piece and not is_third)
+  })
 
   trips.max_by(trip => (shortfall(trip), trip.to == hit))
 }
 
+// The stroke at `index` of a limb's part, with the two before it and the one after.
+fn around(part: [Hit], index: Int) -> [Hit; 4] {
+  arrays.map([-2, -1, 0, 1], offset => part[(index + offset).floor_mod(part.size)])
+}
+
 fn shortfall(trip: Trip) -> Int { trip.needs_ms - trip.has_ms }
 
-fn trip_between(song: Song, limb: Limb, from: Hit, to: Hit) -> Trip {
-  has_ms = song.steps_between(from.step, to.step) * 60_000 / song.steps_per_minute()
-  var needs_ms = song.travel_ns(limb, from.piece, to.piece) / ns_per_ms
+fn trip_between(song: Song, limb: Limb, from: Hit, to: Hit, is_double: Bool) -> Trip {
+  (needs_ns, is_in_time) = if is_double {
+    (song.drummer.double_ns(limb), song.has_double_time(limb, from, to))
+  } else {
+    (song.travel_ns(limb, from.piece, to.piece), song.has_time(limb, from, to))
+  }
 
-  // Both are rounded down, which mustn't hide that a limb is late.
-  if not song.has_time(limb, from, to) { needs_ms = max(needs_ms, has_ms + 1) }
-  Trip { limb, from, to, needs_ms, has_ms }
+  // Both times are rounded down, which mustn't hide that a limb is late.
+  has_ms = song.steps_between(from.step, to.step) * 60_000 / song.steps_per_minute()
+  needs_ms = if is_in_time { needs_ns / ns_per_ms } else { max(needs_ns / ns_per_ms, has_ms + 1) }
+  Trip { limb, from, to, is_double, needs_ms, has_ms }
 }
 
 fn awkwardness(sticking: Sticking, hit: Hit, limb: Limb) -> Trouble? {
   song = sticking.song
-  if sticking.latest_hit(limb, hit.step - 1) is some(before)
-      and effort.percent_of_time(song, limb, before, hit) > effort.comfortable_percent {
-    return :rushed(trip_between(song, limb, before, hit))
+  part = sticking.part_of(limb)
+  [before, from, _, after] = around(part, part.find(hit) else panic("the limb plays this hit"))
+  gap = song.steps_between(from.step, hit.step)
+  is_double = from.piece == hit.piece
+    and song.steps_between(before.step, from.step) > gap
+    and song.steps_between(hit.step, after.step) > gap
+  if effort.percent_of_time(song, limb, from, hit, is_double) > effort.comfortable_percent {
+    return :rushed(trip_between(song, limb, from, hit, is_double))
   }
 
   if sticking.latest_hit(limb.partner(), hit.step) is some(other)

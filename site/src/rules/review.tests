@@ -14,13 +14,16 @@ test "a double on the kick is easy, then rushed, then impossible" {
     limb: :right_foot,
     from: at(0, :kick),
     to: at(1, :kick),
-    needs_ms: 135,
-    has_ms: 150,
+    is_double: true,
+    needs_ms: 100,
+    has_ms: 117,
   }
 
-  expect troubles(bar_of(85, [(:kick, "xx")])) == []
-  expect troubles(bar_of(100, [(:kick, "xx")])) == [:rushed(trip)]
-  expect troubles(bar_of(120, [(:kick, "xx")])) == [:no_time(Trip { ..trip, has_ms: 125 })]
+  // 127.5 is 85% of 150.
+  expect troubles(bar_of(127, [(:kick, "xx")])) == []
+  expect troubles(bar_of(128, [(:kick, "xx")])) == [:rushed(trip)]
+  expect troubles(bar_of(150, [(:kick, "xx")])) == [:rushed(Trip { ..trip, has_ms: 100 })]
+  expect troubles(bar_of(151, [(:kick, "xx")])) == [:no_time(Trip { ..trip, has_ms: 99 })]
 }
 
 test "a drum that's moved away is a stretch, and then out of reach" {
@@ -40,6 +43,26 @@ fn remarks_on_silence(song: Song) -> List<Text> {
   remarks.gather(findings(search.work_out(song)))
     .filter(remark => remark.is_silent)
     .map(remark => "{remark.piece.label}: {remark.text}")
+}
+
+test "a remark tells a double that's too quick from a third stroke in a row" {
+  expect remarks_on_silence(bar_of(151, [(:kick, "xx")]))
+    == ["Kick: My right foot needs 100 ms for a double, and has only 99. That's too quick."]
+  third = ", and has only 125. That would be a third stroke in a row."
+  expect remarks_on_silence(bar_of(120, [(:kick, each("xxx", ".xxx", "..xxx"))]))
+    == ["Kick: My right foot needs 135 ms between strokes{third}"]
+  expect remarks_on_silence(bar_of(120, [(:kick, "xx.............x")]))
+      .map(it => it.ends_with(third))
+    == [true]
+}
+
+test "a third stroke makes the other two rushed, where a double wasn't" {
+  expect troubles(bar_of(104, [(:kick, "xx")])) == []
+  expect findings(search.work_out(bar_of(104, [(:kick, "xxx")]))).map(remarks.explain)
+    == List.filled(
+      2,
+      "My right foot needs 135 ms between strokes, and has 144. That's tight for a third stroke in a row.",
+    )
 }
 
 // It's 65 cm from the crash to the snare, which takes 201 ms. That's a step at 74 bpm.
@@ -63,7 +86,7 @@ test "the arms cross if the other hand has only just played, even over the seam"
 }
 
 test "an awkward passage can run over the seam" {
-  song = bar_of(210, [(:kick, "x.............x.")])
+  song = bar_of(280, [(:kick, "x.............x.")])
   expect awkward_steps(song, findings(search.work_out(song))) == Set<Step>.of([14, 15, 0])
 }
 
@@ -76,9 +99,10 @@ test "just the silent hits are called silent, and a lack of time is a real one" 
     if finding.trouble is :no_time(trip) { expect trip.needs_ms > trip.has_ms > 0 }
     if finding.trouble is :rushed(trip) { expect trip.needs_ms <= trip.has_ms }
     if finding.trip() is some(trip) {
-      time = model.needs(sticking.song, trip.limb, trip.from, trip.to)
+      time = model.needs(sticking.song, trip.limb, trip.from, trip.to, is_double: trip.is_double)
       least_shown = if finding.is_silent() { trip.has_ms + 1 } else { 0 }
       expect trip.needs_ms == max(time.ms / time.per, least_shown)
+      expect not trip.is_double or trip.from.piece == trip.to.piece
       expect [trip.from, trip.to].any(hit => sticking.limbs.get(hit) == trip.limb)
     }
   }

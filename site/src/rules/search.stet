@@ -4,10 +4,10 @@
 import ./body { Limb, Pair }
 import ./chords
 import ./effort
-import ./kit { Piece }
 import ./loss { Loss }
 import ./pattern { Hit, Step }
-import ./song { Song, ns_per_minute }
+import ./song { Song }
+import ./span { Spans }
 import ./sticking { Sticking, Stroke }
 
 // When hits have to be left out, there are too many routes to follow them all.
@@ -33,13 +33,10 @@ fn propose(song: Song, pair: Pair) -> List<Stroke> {
   cheapest_route(song, pair, may_skip: true) else panic("a route can always rest")
 }
 
-// A limb's first and latest hits. The first matters since the loop has to lead back to it.
-data Span { first: Hit, latest: Hit }
-
-// `spans` has the left limb's and then the right's. A route is the one at `parent` in the step
-// before, followed by the way at `way` of playing this step.
+// A route is the one at `parent` in the step before, followed by the way at `way` of playing this
+// step.
 data Route {
-  spans: [Span?; 2] = [none, none],
+  spans: Spans = [none, none],
   loss: Loss = Loss {},
   cost: Int = 0,
   parent: Int = 0,
@@ -55,7 +52,7 @@ data Way { strokes: List<Stroke>, loss: Loss, cost: Int }
 data Layer { ways: List<Way>, routes: List<Route> }
 
 fn cheapest_route(song: Song, pair: Pair, may_skip: Bool) -> List<Stroke>? {
-  longest_ns = longest_trip_ns(song, pair)
+  longest_ns = span.longest_trip_ns(song, pair)
   var layers: List<Layer> = [Layer { ways: [], routes: [Route {}] }]
   for step in 0..song.pattern.length() {
     attempted = chords.attempted_at(song, pair, step)
@@ -123,15 +120,9 @@ fn follow(song: Song, routes: [Route], ways: [Way]) -> List<Route> {
 fn Route.play(edit self, song: Song, strokes: [Stroke]) -> Bool {
   for stroke in strokes {
     Stroke { hit, limb } = stroke
-    var first = hit
-    if @spans[Int(limb.side)] is some(span) {
-      if not song.has_time(limb, span.latest, hit) { return false }
-      if not song.has_time(limb, hit, span.first) { return false }
-      first = span.first
-      @cost += effort.cost_of_travel(song, limb, span.latest, hit)
-    }
-
-    @spans[Int(limb.side)] = Span { first, latest: hit }
+    before = @spans[Int(limb.side)]?.latest
+    if not span.extend(edit @spans, song, stroke) { return false }
+    if before is some(from) { @cost += effort.cost_of_travel(song, limb, from, hit) }
   }
 
   if strokes.any(stroke => @is_crossing(song, stroke.limb, stroke.hit)) {
@@ -164,23 +155,6 @@ fn Route.cost_of_seam(self, song: Song, pair: Pair, strokes: [Stroke]) -> Int {
   cost
 }
 
-// A time that's enough for any trip between the pieces that the pair plays.
-fn longest_trip_ns(song: Song, pair: Pair) -> Int {
-  used = Piece.all.filter(
-    piece => piece.pair() == pair and song.pattern.hits.any((hit, _) => hit.piece == piece)
-  )
-  var longest_ns = 0
-  for side in body.Side.all {
-    for from in used {
-      for to in used {
-        longest_ns = max(longest_ns, song.travel_ns(body.limb_on(pair, side), from, to))
-      }
-    }
-  }
-
-  longest_ns
-}
-
 // Routes that are in the same position can go on in the same ways, so only the cheapest is needed.
 fn cheapest_of_each(take routes: List<Route>, step: Step, horizon: Int) -> List<Route> {
   var cheapest = Map<Int, Route>()
@@ -194,15 +168,7 @@ fn cheapest_of_each(take routes: List<Route>, step: Step, horizon: Int) -> List<
 }
 
 fn Route.position(self, step: Step, horizon: Int) -> Int {
-  position_of(@spans[0], step, horizon) * 100_000 + position_of(@spans[1], step, horizon)
-}
-
-// Sums up a limb's span in a number below 100,000. Gaps of `horizon` steps or more are all alike.
-fn position_of(span: Span?, step: Step, horizon: Int) -> Int {
-  Span { first, latest } = span else return 0
-  start = min(first.step + 1, horizon) * kit.piece_count + Int(first.piece)
-  end = min(step + 1 - latest.step, horizon) * kit.piece_count + Int(latest.piece)
-  start * 300 + end
+  span.position(@spans, step + 1, horizon)
 }
 
 // Routes that differ only in long gaps have the same costs ahead of them, except for hurrying.
@@ -216,7 +182,7 @@ fn all_that_may_win(song: Song, take all: List<Route>, step: Step, longest_ns: I
       span = held else continue
       for gap in [span.first.step + 1, step + 1 - span.latest.step] {
         if gap < horizon { continue }
-        at_worst += effort.cost_of_hurry(effort.percent_of_steps(song, longest_ns, gap))
+        at_worst += effort.cost_of_hurry(effort.percent_at_most(song, longest_ns, gap))
       }
     }
 
@@ -228,15 +194,15 @@ fn all_that_may_win(song: Song, take all: List<Route>, step: Step, longest_ns: I
   routes
 }
 
-// Here all gaps that leave time for any trip count as alike, and a route that's already three hits
+// Here all gaps that leave time for any trip count as alike, and a route that's already four hits
 // behind the best isn't likely to catch up.
 fn most_promising(song: Song, take all: List<Route>, step: Step, longest_ns: Int) -> List<Route> {
-  horizon = (longest_ns * song.steps_per_minute()).ceil_div(ns_per_minute)
+  horizon = span.steps_for(song, longest_ns)
   var routes = cheapest_of_each(all, step, horizon)
   routes.sort_by(route => route.price())
   routes.truncate(most_routes)
   fewest_silent = routes[0].loss.hits
-  routes.retain(route => route.loss.hits < fewest_silent + 3)
+  routes.retain(route => route.loss.hits < fewest_silent + 4)
   routes
 }
 

@@ -1,6 +1,7 @@
 import random
 import ./drummer { Drummer }
-import ./helpers { Tangle, at, bar_of, phrase, scattered, strokes_of }
+import ./helpers { Tangle, at, bar_of, phrase, scattered, strokes_of, with_speeds }
+import ./kit { Piece }
 import ./layouts { Layout }
 import ./model
 
@@ -22,6 +23,37 @@ test "the hands take turns in a roll, led by the kick's side" {
   roll = bar_of(120, [(:snare, "xxxxxxxxxxxxxxxx")])
   expect played(roll, :snare) == "RLRLRLRLRLRLRLRL"
   expect played(Song { ..roll, kit: Layout.left_handed.kit() }, :snare) == "LRLRLRLRLRLRLRLR"
+}
+
+test "equal hands take turns in any even roll that they can, however quick their doubles are" {
+  set_time_limit(120s)
+  (run, double) = each((40, 250), (60, 60), (100, 180), (136, 180), (176, 230), (250, 250))
+  var song = bar_of(120, [])
+  for hand in [Limb.left_hand, :right_hand] {
+    song.drummer = with_speeds(song.drummer, hand, run, double)
+  }
+
+  for tab in ["xxx", "xxxx", ".xxxxx", "xxxxxxxx", "x".repeat(16), "x.".repeat(8)] {
+    song.pattern.write_row(:snare, tab.pad_end(16, fill: '.'))
+    for tempo in 40..=min(2 * run, 300) by 5 {
+      hands = played(Song { ..song, tempo }, :snare).replace(".", "")
+      is_slow_eighths = tab.has('.') and tab.size == 16 and tempo < run
+      expect is_slow_eighths or not (hands.contains("RR") or hands.contains("LL") or hands.has('!'))
+    }
+  }
+}
+
+test "a hand plays a double while the other keeps time" {
+  song = bar_of(170, [(:ride, "x.x.x.x.x.x.x.x."), (:snare, "....xx")])
+  expect played(song, :snare) == "....LL.........."
+  expect played(song, :ride) == "R.R.R.R.R.R.R.R."
+}
+
+test "a weak hand takes every third stroke of a roll" {
+  var song = bar_of(180, [(:snare, "x".repeat(16))])
+  song.pattern = song.pattern.with_meter(:three_four)
+  song.drummer = with_speeds(song.drummer, :left_hand, 60, 60)
+  expect played(song, :snare) == "RRLRRLRRLRRL"
 }
 
 test "each hand keeps to its own side, so the arms don't cross" {
@@ -62,8 +94,10 @@ test "the second pedal is left alone while one foot can manage" {
 }
 
 test "of a rushed pair of kicks, the second pedal takes the one that saves more hurry" {
-  var song = bar_of(104, [(:kick, "x......xx.x.....")])
+  var song = bar_of(127, [(:kick, "x......xx.x.....")])
   song.kit.has_double_pedal = true
+  expect played(song, :kick) == "R......RR.R....."
+  song.tempo = 128
   expect played(song, :kick) == "R......RL.R....."
   expect check_effort(song)
 }
@@ -88,15 +122,15 @@ test "a fill is in single strokes, unless doubles save crossing the arms at the 
   expect hands_in_fill("............xxxx") == "LLRL RLRL RLRL RRRR"
 }
 
-// A step is 115 ms at 130 bpm, so a double would be rushed.
+// A step is 115 ms at 130 bpm, so three strokes by one hand would be rushed.
 test "the hands take turns through the seam" {
   row = played(bar_of(130, [(:floor_tom, "xx.............x")]), :floor_tom)
   expect row == "LR.............R"
 }
 
 test "a pickup that's too close to the next downbeat is silent" {
-  expect played(bar_of(111, [(:kick, "x..............x")]), :kick) == "R..............R"
-  expect played(bar_of(112, [(:kick, "x..............x")]), :kick) == "R..............!"
+  expect played(bar_of(150, [(:kick, "x..............x")]), :kick) == "R..............R"
+  expect played(bar_of(151, [(:kick, "x..............x")]), :kick) == "R..............!"
 }
 
 test "when time is short a tom goes before a crash, even if it's on the beat and less work" {

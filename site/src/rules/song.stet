@@ -17,7 +17,7 @@ pub fn Song.steps_per_minute(self) -> Int { @tempo * @pattern.meter.steps_per_be
 
 pub fn Song.step_ms(self) -> F64 { F64(ms_per_minute) / F64(@steps_per_minute()) }
 
-// The least time from a limb's stroke on one piece to its stroke on another, or on the same one.
+// The full time from a limb's stroke on one piece to its stroke on another, or on the same one.
 pub fn Song.travel_ns(self, limb: Limb, from: Piece, to: Piece) -> Int {
   trip_ns(@drummer, limb, @kit.target(limb, from), @kit.target(limb, to))
 }
@@ -27,7 +27,8 @@ pub fn trip_ns(player: Drummer, limb: Limb, from: Spot, to: Spot, is_double: Boo
   claim result >= 60_000_000
 
   moving_ms = from.distance_to(to) * body.ms_per_meter(player.pace(), limb.pair) / 100
-  (if is_double { player.double_ns(limb) } else { player.recovery_ns(limb) }) + moving_ms * ns_per_ms
+  (if is_double { player.double_ns(limb) } else { player.recovery_ns(limb) })
+    + moving_ms * ns_per_ms
 }
 
 // Counts forward, through the loop's seam if need be.
@@ -41,11 +42,18 @@ pub fn Song.has_time(self, limb: Limb, from: Hit, to: Hit) -> Bool {
     <= @steps_between(from.step, to.step) * ns_per_minute
 }
 
-// Whether one limb can play both hits. In a loop, it has to get there and back again.
+// Whether one limb has its full time for both hits. In a loop, it has to get there and back again.
 pub fn Song.can_play_both(self, limb: Limb, a: Hit, b: Hit) -> Bool {
   claim result == (@has_time(limb, a, b) and @has_time(limb, b, a))
 
   // The trip is as long either way, so only the shorter gap matters.
   is_b_sooner = @steps_between(a.step, b.step) <= @steps_between(b.step, a.step)
   if is_b_sooner { @has_time(limb, a, b) } else { @has_time(limb, b, a) }
+}
+
+// Whether it could play the two as a double, if it had longer gaps on either side.
+pub fn Song.has_double_time(self, limb: Limb, from: Hit, to: Hit) -> Bool {
+  from.piece == to.piece
+    and @drummer.double_ns(limb) * @steps_per_minute()
+      <= @steps_between(from.step, to.step) * ns_per_minute
 }

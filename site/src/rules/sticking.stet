@@ -12,8 +12,23 @@ pub type Sticking { pub readonly song: Song, pub readonly limbs: Map<Hit, Limb> 
   }
   // A limb has time to get from each of its hits to each of the others.
   claim every a, limb in @limbs {
-    every b, other in @limbs { a == b or limb != other or @song.has_time(limb, a, b) }
+    every b, other in @limbs {
+      a == b or limb != other or leaves_time(@song, @limbs, limb, a, b)
+    }
   }
+
+// The limb has its full time, or else a double's time, and its full time on either side. A gap that
+// has its full time is longer than one on a single piece that hasn't, so that is a double.
+pub spec fn leaves_time(song: Song, limbs: Map<Hit, Limb>, limb: Limb, from: Hit, to: Hit) -> Bool {
+  stands_apart = song.has_time(limb, to, from) and every third, player in limbs {
+    player != limb
+      or third == from
+      or third == to
+      or (song.has_time(limb, third, from) and song.has_time(limb, to, third))
+  }
+
+  song.has_time(limb, from, to) or (song.has_double_time(limb, from, to) and stands_apart)
+}
 
 pub data Stroke { hit: Hit, limb: Limb }
 
@@ -23,11 +38,27 @@ pub fn Sticking.new(take song: Song) -> Sticking { Sticking { song, limbs: Map()
 pub fn Sticking.has_room(self, hit: Hit, limb: Limb) -> Bool {
   // Only reach and travel time can refuse a hit.
   claim result or not @song.kit.can_reach(limb, hit.piece) or any other, player in @limbs {
-    player == limb and not (@song.has_time(limb, hit, other) and @song.has_time(limb, other, hit))
+    player == limb
+      and not (leaves_time(@song, @limbs, limb, hit, other)
+        and leaves_time(@song, @limbs, limb, other, hit))
   }
 
-  @song.kit.can_reach(limb, hit.piece)
-    and @limbs.all((other, player) => player != limb or @song.can_play_both(limb, hit, other))
+  @song.kit.can_reach(limb, hit.piece) and @limbs.all((other, player) => {
+    player != limb
+      or @song.can_play_both(limb, hit, other)
+      or @can_double(limb, hit, other)
+      or @can_double(limb, other, hit)
+  })
+}
+
+fn Sticking.can_double(self, limb: Limb, from: Hit, to: Hit) -> Bool {
+  if not (@song.has_double_time(limb, from, to) and @song.has_time(limb, to, from)) { return false }
+  @limbs.all((third, player) => {
+    player != limb
+      or third == from
+      or third == to
+      or (@song.has_time(limb, third, from) and @song.has_time(limb, to, third))
+  })
 }
 
 // Gives a silent hit to a limb, if the rules allow that.
@@ -108,7 +139,7 @@ pub fn Sticking.silent_hits(self) -> List<Hit> {
   @song.pattern.hits.keys().filter(hit => not @limbs.has(hit))
 }
 
-// These two say what must never happen in a performance, without relying on `has_time`.
+// These say what must never happen in a performance, without relying on `has_time`.
 
 pub proof fn no_limb_strikes_twice_at_once(sticking: Sticking, limb: Limb, a: Hit, b: Hit) {
   require sticking.limbs.get(a) == limb and sticking.limbs.get(b) == limb and a != b
@@ -116,14 +147,29 @@ pub proof fn no_limb_strikes_twice_at_once(sticking: Sticking, limb: Limb, a: Hi
 }
 
 // Play the loop over and over, and take any stroke and any later one by the same limb, `laps` loops
-// on. There's time to travel between them, even if they're the same hit.
+// on. There's time to travel between them, even if they're the same hit. The one exception is a
+// double, which has its own time.
 pub proof fn no_limb_is_ever_late(sticking: Sticking, limb: Limb, from: Hit, to: Hit, laps: Size) {
   require sticking.limbs.get(from) == limb and sticking.limbs.get(to) == limb
 
   spec song = sticking.song
   spec steps = laps * song.pattern.bars * song.pattern.meter.steps_per_bar + to.step - from.step
-  claim if steps > 0 {
-    song.travel_ns(limb, from.piece, to.piece) * song.tempo * song.pattern.meter.steps_per_beat
-      <= steps * 60_000_000_000
+  spec rate = song.tempo * song.pattern.meter.steps_per_beat
+  claim if steps > 0
+      and song.travel_ns(limb, from.piece, to.piece) * rate > steps * 60_000_000_000 {
+    is_double_of(sticking, limb, from, to, steps)
+      and song.drummer.double_ns(limb) * rate <= steps * 60_000_000_000
+  }
+}
+
+// The two strokes are `gap` steps apart on one piece. Going round the loop from the first, the limb
+// has no other stroke until over `gap` steps after the second, or in the last `gap` steps.
+spec fn is_double_of(sticking: Sticking, limb: Limb, from: Hit, to: Hit, gap: Int) -> Bool {
+  length = sticking.song.pattern.length()
+  from.piece == to.piece and 2 * gap < length and every third, player in sticking.limbs {
+    player != limb
+      or third == from
+      or third == to
+      or 2 * gap < (third.step - from.step).floor_mod(length) < length - gap
   }
 }

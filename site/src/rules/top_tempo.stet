@@ -1,10 +1,11 @@
 // How fast the drummer can take the loop. Whether everything can be played is a much simpler
-// question than how best to play it, since giving a hit to one limb forces each hit that clashes
-// with it onto the other.
-import ./body { Limb, Pair }
+// question than how best to play it, since any one route to each position of the limbs will do.
+import ./body { Pair }
 import ./chords
 import ./pattern { Hit }
 import ./song { Song, Tempo, max_tempo, min_tempo }
+import ./span { Spans }
+import ./sticking { Stroke }
 
 // `hopeless` counts the hits that no tempo would help. `tempo` is the highest at which all the
 // others are played, and is none if even the lowest is too fast.
@@ -32,33 +33,25 @@ fn attempted(song: Song, pair: Pair) -> List<Hit> {
   hits
 }
 
-// A choice that forces no contradiction leaves the remaining hits free, so it's never taken back.
 fn can_share(song: Song, pair: Pair, hits: [Hit]) -> Bool {
-  var settled = Set<Hit>()
-  for hit in hits {
-    if settled.has(hit) { continue }
-    forced = consequences(song, hits, hit, body.limb_on(pair, :left))
-      else consequences(song, hits, hit, body.limb_on(pair, :right))
-      else return false
-    for other, _ in forced { settled.add(other) }
+  horizon = span.steps_for(song, span.longest_trip_ns(song, pair))
+  var reached: List<Spans> = [[none, none]]
+  for hit in hits.sorted_by(hit => hit.step) {
+    var further = Map<Int, Spans>()
+    for side in body.Side.all {
+      limb = body.limb_on(pair, side)
+      if not song.kit.can_reach(limb, hit.piece) { continue }
+      for spans in reached {
+        var next = copy spans
+        if span.extend(edit next, song, Stroke { hit, limb }) {
+          further[span.position(next, hit.step, horizon)] = next
+        }
+      }
+    }
+
+    if further.size == 0 { return false }
+    reached = further.values()
   }
 
   true
-}
-
-// All that follows from giving a hit to a limb, or none if that leads to something impossible.
-fn consequences(song: Song, hits: [Hit], start: Hit, chosen: Limb) -> Map<Hit, Limb>? {
-  var forced = Map<Hit, Limb>(), waiting: List<(Hit, Limb)> = [(start, chosen)]
-  while waiting.pop() is some((hit, limb)) {
-    if forced.get(hit) == limb { continue }
-    if forced.has(hit) or not song.kit.can_reach(limb, hit.piece) { return none }
-    forced[hit] = limb
-    for other in hits {
-      if other != hit and not song.can_play_both(limb, hit, other) {
-        waiting.push((other, limb.partner()))
-      }
-    }
-  }
-
-  forced
 }

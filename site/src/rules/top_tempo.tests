@@ -1,18 +1,41 @@
+import random
 import ./drummer { Drummer }
-import ./helpers { Tangle, bar_of, phrase, scattered, with_speeds }
+import ./helpers { Tangle, bar_of, phrase, rock_beat, scattered, with_speeds }
 import ./kit { Piece, Spot }
 import ./layouts { Layout }
 import ./model
 import ./review
 import ./search
 
-// A foot recovers in 135 ms, and 15,000 / 135 is 111.1.
-expect find(bar_of(90, [(:kick, "xx")])) == TopTempo { tempo: 111, hopeless: 0 }
-expect find(bar_of(90, [(:kick, "x..............x")])).tempo == 111
+// A foot doubles at 150 bpm. It recovers in 135 ms, and 15,000 / 135 is 111.1.
+expect find(bar_of(90, [(:kick, "xx")])) == TopTempo { tempo: 150, hopeless: 0 }
+expect find(bar_of(90, [(:kick, "x..............x")])).tempo == 150
+expect find(bar_of(90, [(:kick, "xx.............x")])).tempo == 111
+expect find(bar_of(90, [(:kick, "xx.xx")])).tempo == 150
 
-// Each hand has two steps to recover in, and 30,000 / 110 is 272.7.
-expect find(bar_of(90, [(:snare, "xxxx")])).tempo == 272
+// A double is on one piece. It's 40 cm from the snare to the high tom, which takes 166 ms.
+expect find(bar_of(90, [(:ride, "x.".repeat(8)), (:snare, "....xx")])).tempo == 180
+
+expect find(bar_of(90, [(:ride, "x.".repeat(8)), (:snare, "....x"), (:high_tom, ".....x")])).tempo
+  == 90
+
+// Each hand has two steps to recover in, and 30,000 / 110 is 272.7. With four hits, each has a
+// double.
+expect find(bar_of(90, [(:snare, "xxxxx")])).tempo == 272
+expect find(bar_of(90, [(:snare, "xxxx")])).tempo == max_tempo
 expect find(bar_of(90, [(:snare, "x...x...")])).tempo == max_tempo
+
+test "the rock beat goes as fast as each drummer's foot can double" {
+  (skill, tempo) = each((body.Skill.beginner, 95), (:gigging, 150), (:virtuoso, 190))
+  expect find(Song { ..rock_beat(120), drummer: Drummer(skill) }).tempo == tempo
+}
+
+test "right, right, left makes a roll faster only if it fits the loop" {
+  var song = bar_of(120, [(:snare, "x".repeat(16))])
+  song.drummer = with_speeds(song.drummer, :left_hand, 60, 60)
+  expect find(song).tempo == 136
+  expect find(Song { ..song, pattern: song.pattern.with_meter(:three_four) }).tempo == 180
+}
 
 test "an endless run goes at exactly My own's run speed" {
   var song = bar_of(90, [(:kick, "xxxxxxxxxxxxxxxx")])
@@ -24,7 +47,7 @@ test "an endless run goes at exactly My own's run speed" {
 
 test "a third hit at once is counted apart" {
   song = bar_of(90, [(:crash, "x"), (:hi_hat, "x"), (:snare, "x"), (:kick, "xx")])
-  expect find(song) == TopTempo { tempo: 111, hopeless: 1 }
+  expect find(song) == TopTempo { tempo: 150, hopeless: 1 }
 }
 
 test "a lesser hit that could stand in doesn't raise the top tempo" {
@@ -88,6 +111,22 @@ test "the search plays it all up to the top tempo, and not beyond" (tangle: Tang
 test "that holds for whole loops too" {
   for seed in 0..60 {
     check_against_search(scattered(seed, 4 + seed % 12, 60 + seed * 3))
+  }
+}
+
+test "that holds for long rolls with gaps in them, whoever plays" {
+  set_time_limit(120s)
+  for seed in 0..150 {
+    var rng = random.new(seed), song = scattered(seed, seed % 3, 40 + seed * 13 % 261)
+    song.drummer = helpers.some_drummer(edit rng)
+    song.kit.has_double_pedal = seed % 2 == 0
+    for step in 0..32 {
+      for piece in [Piece.snare, :kick] {
+        if rng.chance(0.65) { song.pattern.set(Hit { step, piece }, :normal) }
+      }
+    }
+
+    check_against_search(song)
   }
 }
 

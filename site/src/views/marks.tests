@@ -28,6 +28,7 @@ test "a remark's moment shows both hands busy, and a cross on the hi-hat" {
 
 test "the drummer sweats in an awkward passage, and not outside it" {
   tab = open_tab("/")
+  tab.type("Tempo", "128")
   tab.click("Show Kick at 1.3")
   expect tab.attribute(css(".mark-awkward .place"), "transform") == "translate(24 -55)"
   expect tab.count(css(".sweat")) > 0

@@ -1,32 +1,53 @@
 import test_tabs { css, open_tab }
+import ../rules/helpers { bar_of, rock_beat }
+import ../rules/song_code
 
 with test_tabs
 
-test "the drummer explains the silent hit and the rushed one" {
+test "the drummer explains the silent hit and the rushed ones" {
   tab = open_tab("/")
-  expect tab.texts(css(".tally span")) == ["31 of 32 played", "1 silent", "1 awkward"]
+  tab.type("Tempo", "128")
+  expect tab.texts(css(".tally span")) == ["31 of 32 played", "1 silent", "2 awkward"]
   expect tab.texts(css(".notes li")) == [
     "Hi-hat silent I only have two hands, and both are busy. 1.4",
-    "Kick awkward My right foot needs 135 ms between strokes, and has 144. That's tight. 1.3",
+    "Kick awkward My right foot needs 100 ms for a double, and has 117. That's tight. 1.3",
+    "Floor tom awkward My right hand needs 206 ms from mid tom to floor tom, and has 234."
+      + " That's tight. 2.4&",
   ]
 }
 
 test "the rushed passage is amber until the tempo comes down" {
-  tab = open_tab("/")
+  tab = open_tab("/?song={song_code.write(rock_beat(140))}")
   expect tab.texts(css(".step.awkward .count")) == ["a", "3"]
   expect tab.name_of(css(".cell.awkward")) == "Kick 1.3"
-  tab.type("Tempo", "80")
-  expect tab.count(css(".awkward")) == 0
-  tab.click("Crash 1.4")
+  tab.type("Tempo", each("104", "120"))
+  expect tab.count(css(".awkward")) == 0 and tab.texts(css(".tally span")) == ["14 of 14 played"]
   expect tab.is_visible("That sits well. I could play it all night.")
+}
+
+test "the rock beat loses a kick at 151, where its double is too quick" {
+  tab = open_tab("/?song={song_code.write(rock_beat(151))}")
+  expect tab.texts(css(".figure")) == ["150 bpm"]
+  expect tab.texts(css(".notes li")) == [
+    "Kick silent My right foot needs 100 ms for a double, and has only 99. That's too quick. 1.2a",
+  ]
 }
 
 test "a hit that's too close to the next time round is marked" {
   tab = open_tab("/")
-  tab.type("Tempo", "120")
+  tab.type("Tempo", "151")
   tab.click("Kick 2.4a")
   expect tab.texts("Kick 2.4a") == ["✕"]
   expect tab.is_visible(
-    "My right foot needs 135 ms between strokes as the loop comes round, and has only 125."
+    "My right foot needs 100 ms for a double as the loop comes round, and has only 99."
+      + " That's too quick."
   )
+}
+
+test "a third kick spoils a double over the seam" {
+  tab = open_tab("/?song={song_code.write(bar_of(120, [(:kick, "x..............x")]))}")
+  expect tab.texts(css(".figure")) == ["150 bpm"] and tab.is_visible("2 of 2 played")
+  tab.click("Kick 1.1e")
+  expect tab.texts(css(".figure")) == ["111 bpm"] and tab.is_visible("2 of 3 played")
+  expect tab.has_text(css(".notes li"), "That would be a third stroke in a row.")
 }

@@ -1,5 +1,6 @@
 // Who is playing, on what kit, and how the work is shared among the limbs.
 import ../rules/body { Limb, Pair, Skill }
+import ../rules/drummer { Speeds }
 import ../rules/kit { Kit }
 import ../rules/layouts { Layout }
 import ../rules/placing
@@ -31,14 +32,16 @@ view SkillChoice() {
       }
     </div>
     <p>
-      "Plays sixteenths up to {sixteenths_bpm(:hands)} bpm with one hand, and {sixteenths_bpm(:feet)} with one foot."
+      <span>
+        "Plays sixteenths up to {speeds(:hands).run} bpm with one hand, and {speeds(:feet).run} with one foot."
+      </span>
+      " "
+      <span>"Doubles go up to {speeds(:hands).double} and {speeds(:feet).double}."</span>
     </p>
   </div>
 }
 
-fn sixteenths_bpm(pair: Pair) -> Int {
-  studio.current.drummer.speeds(body.limb_on(pair, :right)).run
-}
+fn speeds(pair: Pair) -> Speeds { studio.current.drummer.speeds(body.limb_on(pair, :right)) }
 
 view KitChoice() {
   live now = studio.current.kit

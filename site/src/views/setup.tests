@@ -5,12 +5,14 @@ import ./reading { drag_on_stage, least_pedal_gap, place_of, row }
 
 with test_tabs
 
-// A foot's recovery is 210 ms for a beginner, and 15,000 / 210 is 71.4.
+// The demo's hardest move is a double on the kick. A foot's recovery is 210 ms for a beginner, and
+// 15,000 / 210 is 71.4.
 test "a beginner's top tempo is lower" {
   tab = open_tab("/")
   tab.click("Beginner")
-  expect tab.texts(css(".figure")) == ["71 bpm"]
+  expect tab.texts(css(".figure")) == ["95 bpm"]
   expect tab.is_visible("Plays sixteenths up to 93 bpm with one hand, and 71 with one foot.")
+  expect tab.is_visible("Doubles go up to 120 and 95.")
 }
 
 test "on a left-handed kit, the limbs trade parts" {
@@ -25,11 +27,12 @@ test "on a left-handed kit, the limbs trade parts" {
 
 test "with a double pedal, the left foot takes one of the rushed kicks" {
   tab = open_tab("/")
-  expect tab.count(css(".second-pedal")) == 0
+  tab.type("Tempo", "128")
+  expect tab.count(css(".second-pedal")) == 0 and tab.count(css(".cell.awkward")) == 2
   tab.press_in("Double kick pedal", "space")
   expect tab.attribute(css(".second-pedal"), "transform") == "translate(-24 -55)"
   expect tab.texts("Kick 1.2a") == ["R"] and tab.texts("Kick 1.3") == ["L"]
-  expect tab.count(css(".awkward")) == 0
+  expect tab.name_of(css(".cell.awkward")) == "Floor tom 2.4&"
   tab.click("Stadium")
   expect tab.is_checked("Double kick pedal") and tab.is_visible("Play")
 }

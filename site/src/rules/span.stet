@@ -1,0 +1,74 @@
+// What a pair of limbs has played so far in a loop, as far as it limits what they can play next.
+import ./body { Pair }
+import ./kit { Piece }
+import ./pattern { Hit, Step }
+import ./song { Song, ns_per_minute }
+import ./sticking { Stroke }
+
+// A limb's first and latest hits. The first matters since the loop has to lead back to it. A gap is
+// quick if it's less than the limb's full time, so that it has to be a double's.
+pub data Span { first: Hit, latest: Hit, starts_quick: Bool = false, ends_quick: Bool = false }
+
+// The left limb's, and then the right's.
+pub type Spans = [Span?; 2]
+
+// Adds a stroke. Returns false if its limb can't get there, or on to its first hit again.
+pub fn extend(edit spans: Spans, song: Song, stroke: Stroke) -> Bool {
+  Stroke { hit, limb } = stroke
+  var next = Span { first: hit, latest: hit }
+  if spans[Int(limb.side)] is some(span) {
+    next.first = span.first
+    next.ends_quick = not song.has_time(limb, span.latest, hit)
+    next.starts_quick = if span.first == span.latest { next.ends_quick } else { span.starts_quick }
+    if next.ends_quick and (span.ends_quick or not song.has_double_time(limb, span.latest, hit)) {
+      return false
+    }
+
+    if not song.has_time(limb, hit, span.first) {
+      if next.ends_quick or next.starts_quick { return false }
+      if not song.has_double_time(limb, hit, span.first) { return false }
+    }
+  }
+
+  spans[Int(limb.side)] = next
+  true
+}
+
+// Sums up the spans in a number, as they are when `step` comes. Gaps of `horizon` steps or more
+// are all alike.
+pub fn position(spans: Spans, step: Int, horizon: Int) -> Int {
+  position_of(spans[0], step, horizon) * 400_000 + position_of(spans[1], step, horizon)
+}
+
+fn position_of(span: Span?, step: Int, horizon: Int) -> Int {
+  Span { first, latest, starts_quick, ends_quick } = span else return 0
+  start = end_of_span(first.step + 1, first.piece, starts_quick, horizon)
+  start * 600 + end_of_span(step - latest.step, latest.piece, ends_quick, horizon)
+}
+
+// This is below 600.
+fn end_of_span(gap: Int, piece: Piece, is_quick: Bool, horizon: Int) -> Int {
+  (min(gap, horizon) * kit.piece_count + Int(piece)) * 2
+    + (if is_quick and gap < horizon { 1 } else { 0 })
+}
+
+// A time that's enough for any trip between the pieces that the pair plays.
+pub fn longest_trip_ns(song: Song, pair: Pair) -> Int {
+  used = Piece.all.filter(
+    piece => piece.pair() == pair and song.pattern.hits.any((hit, _) => hit.piece == piece)
+  )
+  var longest_ns = 0
+  for side in body.Side.all {
+    for from in used {
+      for to in used {
+        longest_ns = max(longest_ns, song.travel_ns(body.limb_on(pair, side), from, to))
+      }
+    }
+  }
+
+  longest_ns
+}
+
+pub fn steps_for(song: Song, trip_ns: Int) -> Int {
+  (trip_ns * song.steps_per_minute()).ceil_div(ns_per_minute)
+}
