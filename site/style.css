@@ -34,7 +34,7 @@ html, body, .page { background: var(--ink); }
     "masthead masthead masthead" auto
     "setup stage notes" minmax(370px, 1fr)
     "loop loop loop" auto
-    / 250px minmax(0, 1fr) 300px;
+    / 290px minmax(0, 1fr) 300px;
   gap: 10px;
   max-width: 1700px;
   height: 100dvh;

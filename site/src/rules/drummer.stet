@@ -63,8 +63,23 @@ pub fn Drummer.as_own(self) -> Drummer {
     result.pace() == @pace() and every limb: Limb { result.speeds(limb) == @speeds(limb) }
   }
 
+  Drummer { player: :own(@own_figures()) }
+}
+
+pub fn Drummer.with_speeds(self, limb: Limb, speeds: Speeds) -> Drummer {
+  var figures = @own_figures()
+  figures.speeds[Int(limb)] = speeds
+  Drummer { player: :own(figures) }
+}
+
+pub fn Drummer.with_pace(self, pace: Skill) -> Drummer {
+  Drummer { player: :own(Figures { ..@own_figures(), pace }) }
+}
+
+// Until it's been chosen, My own is a copy of whoever is playing.
+fn Drummer.own_figures(self) -> Figures {
   shown = [@speeds(:left_hand), @speeds(:right_hand), @speeds(:left_foot), @speeds(:right_foot)]
-  Drummer { player: :own(@figures() else Figures { speeds: shown, pace: @pace() }) }
+  @figures() else Figures { speeds: shown, pace: @pace() }
 }
 
 // Returns none if the speed is out of range.

@@ -1,6 +1,6 @@
 import random
 import ./body { Limb, Pair, Skill }
-import ./drummer { Drummer, Figures, Speeds }
+import ./drummer { Drummer, Speeds }
 import ./kit { Kit, Piece, Spot }
 import ./layouts { Layout }
 import ./pattern { Bars, Force, Hit, Meter, Pattern, Step }
@@ -100,9 +100,7 @@ pub fn some_drummer(edit rng: random.Rng) -> Drummer {
 
 // My own, with one limb's speeds changed.
 pub fn with_speeds(start: Drummer, limb: Limb, run: Int, double: Int) -> Drummer {
-  var figures = start.as_own().figures() else panic("My own has figures")
-  figures.speeds[Int(limb)] = Speeds { run, double }
-  Drummer { ..start, player: :own(figures) }
+  start.with_speeds(limb, Speeds { run, double })
 }
 
 pub fn dragged_kit(edit rng: random.Rng) -> Kit {

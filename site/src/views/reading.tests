@@ -51,3 +51,15 @@ fn middle_of(tab: BrowserTab, target: Str) -> (F64, F64)? {
   (x, y) = (try transform.strip_prefix("translate(")?.strip_suffix(")")).cut(' ')
   (try x.to_float(), try y?.to_float())
 }
+
+pub fn set_speed(tab: BrowserTab, field: Str, entry: Str) {
+  tab.type(field, entry)
+  tab.press("enter")
+}
+
+// My own's run and double for each limb, and then its pace.
+pub fn figures(tab: BrowserTab) -> Text {
+  speeds = ["Left hand", "Right hand", "Left foot", "Right foot"]
+    .map(limb => "{tab.value("{limb} run")}/{tab.value("{limb} double")}")
+  "{speeds.join(" ")} {tab.value("Travel pace")}"
+}

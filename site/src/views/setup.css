@@ -1,17 +1,19 @@
 .setup {
   display: grid;
   align-content: start;
-  gap: clamp(16px, 7vh - 30px, 40px);
+  gap: clamp(12px, 9vh - 58px, 40px);
   grid-area: setup;
+  overflow-y: auto;
+  scrollbar-width: thin;
 }
 
-.part { display: grid; gap: 9px; }
+.part { display: grid; gap: 7px; }
 
 .segmented { display: flex; width: 100%; }
 .segmented button { flex: auto; padding-inline: 4px; font-size: 12.5px; white-space: nowrap; }
 label { font-size: 13px; }
 
-.workload { display: grid; gap: 7px; margin: 0; padding: 0; list-style: none; font-size: 13px; }
+.workload { display: grid; gap: 3px; margin: 0; padding: 0; list-style: none; font-size: 13px; }
 
 .workload li {
   display: grid;

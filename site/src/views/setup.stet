@@ -1,47 +1,59 @@
 // Who is playing, on what kit, and how the work is shared among the limbs.
-import ../rules/body { Limb, Pair, Skill }
-import ../rules/drummer { Speeds }
+import ../rules/body { Limb, Skill }
 import ../rules/kit { Kit }
 import ../rules/layouts { Layout }
 import ../rules/placing
 import ../rules/song { Song }
 import ../studio
+import ./figures { OwnFigures }
 
 fn use_kit(next: Kit) { studio.change_to(Song { ..studio.current, kit: next }) }
 
 pub view Setup() {
   <section class="panel setup" aria-label="Drummer and kit">
-    <SkillChoice/>
+    <DrummerChoice/>
     <KitChoice/>
     <Workload/>
   </section>
 }
 
-view SkillChoice() {
+view DrummerChoice() {
+  live now = studio.current.drummer
+
   <div class="part">
     <h2 id="skill-title">"Your drummer"</h2>
     <div class="segmented" role="group" aria-labelledby="skill-title">
       for skill in Skill.all {
         <button
           type="button"
-          aria-pressed={studio.current.drummer.skill() == skill}
-          on.click={studio.set_drummer(studio.current.drummer.with_skill(skill))}
+          aria-pressed={@now.skill() == skill}
+          on.click={studio.set_drummer(@now.with_skill(skill))}
         >
           {skill.label}
         </button>
       }
+      <button
+        type="button"
+        aria-pressed={@now.skill() is none}
+        on.click={studio.set_drummer(@now.as_own())}
+      >
+        "My own"
+      </button>
     </div>
-    <p>
-      <span>
-        "Plays sixteenths up to {speeds(:hands).run} bpm with one hand, and {speeds(:feet).run} with one foot."
-      </span>
-      " "
-      <span>"Doubles go up to {speeds(:hands).double} and {speeds(:feet).double}."</span>
-    </p>
+    if @now.skill() is none {
+      <OwnFigures/>
+    } else {
+      (hand, foot) = (@now.speeds(:right_hand), @now.speeds(:right_foot))
+      <p>
+        <span>
+          "Plays sixteenths up to {hand.run} bpm with one hand, and {foot.run} with one foot."
+        </span>
+        " "
+        <span>"Doubles go up to {hand.double} and {foot.double}."</span>
+      </p>
+    }
   </div>
 }
-
-fn speeds(pair: Pair) -> Speeds { studio.current.drummer.speeds(body.limb_on(pair, :right)) }
 
 view KitChoice() {
   live now = studio.current.kit
