@@ -41,7 +41,7 @@ The song is saved in the browser, and Copy link shares it. If a groove, Clear or
 - My own travels at the pace of one of the other three. When first chosen in a song, it copies the pace and the shown speeds of the one that was playing, and its figures then stay with the song.
 - The tempo is from 40 to 300 quarter notes a minute, and the loop is one or two bars.
 - The drummer plays open-handed by default, with the left hand on the hi-hat.
-- With Crossed, the hand on the kick's side plays the hi-hat, unless that would mean another stretch, or another rushed or silent hit. Where it can't manage a roll on the hi-hat alone, the hands take turns. That hand on the hi-hat with the other on the snare isn't awkward, and its arm is drawn on top.
+- With Crossed, the hand on the kick's side plays the hi-hat, unless that would mean another stretch, or another rushed or silent hit. A quick double within a roll counts as a rush here, so where that hand can't manage a roll on the hi-hat alone, the hands take turns. That hand on the hi-hat with the other on the snare isn't awkward, and its arm is drawn on top.
 - Of too many hits at once, the drummer keeps the snare, and then the crash, the toms from high to low, the ride and the hi-hat. The kick comes before the hat pedal.
 - When time is short, playing more hits comes before that order, so one snare may go to save two hi-hats. Among equals, a hit off the beat goes first. Toms on different steps are equals.
 - Above the top tempo, a hit that was one too many may stand in for another, if there's no time for that one or if it saves a third. So the number of silent hits needn't rise. The remark on the lost hit names the move that's too slow.

@@ -14,7 +14,12 @@ pub data Figures { speeds: [Speeds; 4], pace: Skill }
 // `kept` has My own's figures, once it's been chosen in the song.
 pub type Player = ready_made(skill: Skill, kept: Figures?) | own(Figures)
 
-pub data Drummer { player: Player }
+pub table Grip | label: Str {
+  open_handed  | "Open-handed"
+  crossed      | "Crossed"
+}
+
+pub data Drummer { player: Player, grip: Grip = :open_handed }
 
 pub fn Drummer.new(skill: Skill) -> Drummer { Drummer { player: :ready_made(skill, none) } }
 
@@ -50,30 +55,30 @@ pub fn Drummer.speeds(self, limb: Limb) -> Speeds {
 }
 
 pub fn Drummer.with_skill(self, skill: Skill) -> Drummer {
-  claim result.skill() == skill and result.figures() == @figures()
+  claim result.skill() == skill and result.figures() == @figures() and result.grip == @grip
 
-  Drummer { player: :ready_made(skill, @figures()) }
+  Drummer { ..self, player: :ready_made(skill, @figures()) }
 }
 
 pub fn Drummer.as_own(self) -> Drummer {
-  claim result.skill() is none
+  claim result.skill() is none and result.grip == @grip
   claim if @figures() is some(kept) {
     result.figures() == kept
   } else {
     result.pace() == @pace() and every limb: Limb { result.speeds(limb) == @speeds(limb) }
   }
 
-  Drummer { player: :own(@own_figures()) }
+  Drummer { ..self, player: :own(@own_figures()) }
 }
 
 pub fn Drummer.with_speeds(self, limb: Limb, speeds: Speeds) -> Drummer {
   var figures = @own_figures()
   figures.speeds[Int(limb)] = speeds
-  Drummer { player: :own(figures) }
+  Drummer { ..self, player: :own(figures) }
 }
 
 pub fn Drummer.with_pace(self, pace: Skill) -> Drummer {
-  Drummer { player: :own(Figures { ..@own_figures(), pace }) }
+  Drummer { ..self, player: :own(Figures { ..@own_figures(), pace }) }
 }
 
 // Until it's been chosen, My own is a copy of whoever is playing.

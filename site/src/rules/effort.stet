@@ -47,12 +47,25 @@ pub fn is_stretch(song: Song, limb: Limb, hit: Hit) -> Bool {
   kit.root_of(limb).distance_to(song.kit.target(limb, hit.piece)) > kit.reach_of(limb.pair)
 }
 
-// Whether a hand has to go past the other one, whose latest stroke was `other`.
+// Whether a hand has to go past the other one, whose latest stroke was `other`. A crossed grip
+// is at home with its own hand on the hi-hat and the other on the snare.
 pub fn is_crossing(song: Song, limb: Limb, hit: Hit, other: Hit) -> Bool {
   overlap = (song.kit.spot(other.piece).x - song.kit.spot(hit.piece).x) * limb.side.sign
   limb.pair == :hands
     and overlap > crossing_margin
     and song.steps_between(other.step, hit.step) * 60_000 <= lingering_ms * song.steps_per_minute()
+    and not (is_keeping_time(song, limb, hit) and other.piece == :snare)
+    and not (is_keeping_time(song, limb.partner(), other) and hit.piece == :snare)
+}
+
+pub fn is_keeping_time(song: Song, limb: Limb, hit: Hit) -> Bool {
+  hit.piece == :hi_hat and song.crossing_hand() == limb
+}
+
+// Whether there's a hi-hat in the beat that a crossed grip can get to without a stretch.
+pub fn can_cross(song: Song) -> Bool {
+  hand = song.crossing_hand() else return false
+  song.pattern.hits.any((hit, _) => hit.piece == :hi_hat and not is_stretch(song, hand, hit))
 }
 
 // Costs are in centimeters of travel, so a hand will go this much further to avoid each thing.
@@ -63,13 +76,26 @@ const second_pedal_cost = 250
 const wrong_lead_cost = 3
 const lost_eighth_cost = 500
 
+// With a crossed grip, giving a hi-hat to the other hand is worse than any amount of those, and the
+// strain of one rush or stretch is worse than giving it them all.
+const open_hi_hat_cost = 1_000_000
+const strain_cost = 100 * open_hi_hat_cost
+
+fn cost_of_strain(song: Song) -> Int {
+  if song.drummer.grip == :crossed { strain_cost } else { 0 }
+}
+
 // Hurrying costs by its square, which is what makes the hands take turns in a roll.
-pub fn cost_of_hurry(percent: Int) -> Int {
-  percent * percent / 40 + (if percent > comfortable_percent { rush_cost } else { 0 })
+pub fn cost_of_hurry(song: Song, percent: Int) -> Int {
+  square = percent * percent
+  if percent <= comfortable_percent { return square / 40 }
+  square / 40
+    + rush_cost
+    + square / (comfortable_percent * comfortable_percent) * cost_of_strain(song)
 }
 
 pub fn cost_of_travel(song: Song, limb: Limb, from: Hit, to: Hit) -> Int {
-  hurry = cost_of_hurry(percent_of_time(song, limb, from, to, is_lone_pair(song, from, to)))
+  hurry = cost_of_hurry(song, percent_of_time(song, limb, from, to, is_lone_pair(song, from, to)))
   song.kit.target(limb, from.piece).distance_to(song.kit.target(limb, to.piece)) + hurry
 }
 
@@ -91,11 +117,13 @@ fn is_lone_pair(song: Song, from: Hit, to: Hit) -> Bool {
 // A limb would rather not reach across the body. Other things being equal, the side that has the
 // kick leads, and plays the even steps. The other foot only helps on the kick when it's needed.
 pub fn cost_of_stroke(song: Song, limb: Limb, hit: Hit) -> Int {
-  is_leader = (song.kit.spot(:kick).x >= 0) == (limb.side == :right)
+  is_leader = limb.side == song.kit.kick_side()
   lead = if is_leader == (hit.step % 2 == 0) { 0 } else { wrong_lead_cost }
   across = max(0, -song.kit.target(limb, hit.piece).x * limb.side.sign) / 3
   helping = if hit.piece == :kick and not is_leader { second_pedal_cost } else { 0 }
-  lead + across + helping + (if is_stretch(song, limb, hit) { stretch_cost } else { 0 })
+  stretch = if is_stretch(song, limb, hit) { stretch_cost + cost_of_strain(song) } else { 0 }
+  open = if is_keeping_time(song, limb.partner(), hit) { open_hi_hat_cost } else { 0 }
+  lead + across + helping + stretch + open
 }
 
 // A silent hit is a `Loss`, which is worse than any effort. This only favors an "&" over an "e" or

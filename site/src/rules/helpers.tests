@@ -1,6 +1,6 @@
 import random
 import ./body { Limb, Pair, Skill }
-import ./drummer { Drummer, Speeds }
+import ./drummer { Drummer, Grip, Speeds }
 import ./kit { Kit, Piece, Spot }
 import ./layouts { Layout }
 import ./pattern { Bars, Force, Hit, Meter, Pattern, Step }
@@ -20,6 +20,10 @@ pub fn rock_beat(tempo: Tempo) -> Song {
   bar_of(tempo, [
     (:hi_hat, "x.x.x.x.x.x.x.x."), (:snare, "....x.......x..."), (:kick, "x......xx.x....."),
   ])
+}
+
+pub fn crossed(song: Song) -> Song {
+  Song { ..song, drummer: Drummer { ..song.drummer, grip: :crossed } }
 }
 
 pub fn at(step: Step, piece: Piece) -> Hit { Hit { step, piece } }
@@ -88,7 +92,7 @@ pub fn phrase(seed: Int, pair: Pair, most_hits: Int) -> Song {
 
 // Half of these are ready-made, and the others have four unequal limbs.
 pub fn some_drummer(edit rng: random.Rng) -> Drummer {
-  var chosen = Drummer(pick(edit rng, Skill.all))
+  var chosen = Drummer { ..Drummer(pick(edit rng, Skill.all)), grip: pick(edit rng, Grip.all) }
   if rng.chance(0.5) { return chosen }
   for limb in Limb.all {
     run = 40 + rng.below(211)

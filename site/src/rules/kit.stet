@@ -1,6 +1,6 @@
 // The kit as seen from above, and what each limb can reach. Lengths are in centimeters. The stool
 // is at the origin, and the drummer faces up the screen, where y is negative.
-import ./body { Limb, Pair }
+import ./body { Limb, Pair, Side }
 
 pub const floor_half_width = 125
 pub const floor_front = -118
@@ -43,6 +43,11 @@ pub const piece_count = 9
 pub data Kit { spots: [Spot; piece_count], has_double_pedal: Bool = false }
 
 pub fn Kit.spot(self, piece: Piece) -> Spot { @spots[Int(piece)] }
+
+// The side of the hand and the foot that lead.
+pub fn Kit.kick_side(self) -> Side {
+  if @spot(:kick).x < 0 { :left } else { :right }
+}
 
 // Where a limb goes to play a piece. A double pedal mirrors the kick's pedal, so that each foot has
 // one on its own side.

@@ -206,7 +206,7 @@ fn percent_of(song: Song, stroke: Stroke, move: Move) -> Int {
   if move.is_double { needed.ceil_div(given) } else { needed / given }
 }
 
-fn is_rushed(song: Song, strokes: [Stroke], stroke: Stroke) -> Bool {
+pub fn is_rushed(song: Song, strokes: [Stroke], stroke: Stroke) -> Bool {
   percent_of(song, stroke, move_to(song, strokes, stroke)) > 85
 }
 
@@ -228,17 +228,26 @@ fn approach(song: Song, strokes: [Stroke], stroke: Stroke) -> (Int, Int) {
   (travel, percent_of(song, stroke, Move { from, steps, is_double }))
 }
 
+pub fn leads(song: Song, limb: Limb) -> Bool {
+  is_left(limb) == (song.kit.spots[Int(Piece.kick)].x < 0)
+}
+
 fn is_crossed(song: Song, strokes: [Stroke], stroke: Stroke) -> Bool {
   Stroke { hit, limb } = stroke
   if not is_hand(limb) { return false }
   other = last_hit(song, strokes, if is_left(limb) { :right_hand } else { :left_hand }, hit)
     else return false
   (left, right) = if is_left(limb) { (hit, other) } else { (other, hit) }
+  (over, under) = if leads(song, :left_hand) { (left, right) } else { (right, left) }
+  if song.drummer.grip == :crossed and over.piece == :hi_hat and under.piece == :snare {
+    return false
+  }
+
   place(song, :left_hand, left.piece).x > place(song, :right_hand, right.piece).x + 20
     and steps_until(song, other, hit) * 60_000 <= 320 * steps_per_minute(song)
 }
 
-fn is_stretched(song: Song, stroke: Stroke) -> Bool {
+pub fn is_stretched(song: Song, stroke: Stroke) -> Bool {
   beyond_reach(song, stroke.limb, stroke.hit.piece) > 0
 }
 
@@ -248,8 +257,27 @@ pub fn awkwardness(song: Song, strokes: [Stroke], stroke: Stroke) -> Text {
   if is_stretched(song, stroke) { "stretched" } else { "easy" }
 }
 
+// What a drummer minds about a sticking, from most to least. One whose hands cross minds their
+// strain, and then the hi-hats that go to the other hand. Last comes the work.
+pub fn effort(song: Song, strokes: [Stroke]) -> (Int, Int, Int) {
+  leader = if leads(song, :left_hand) { Limb.left_hand } else { :right_hand }
+  if song.drummer.grip == :open_handed
+      or song.pattern.hits.all((hit, _) => hit.piece != :hi_hat)
+      or beyond_reach(song, leader, :hi_hat) > 0 {
+    return (0, 0, work(Song { ..song, drummer: Drummer { player: song.drummer.player } }, strokes))
+  }
+
+  strain = strokes.filter(it => is_hand(it.limb)).sum(it => {
+    percent = approach(song, strokes, it).1
+    (if percent > 85 { percent * percent / 7225 } else { 0 })
+      + (if is_stretched(song, it) { 1 } else { 0 })
+  })
+
+  (strain, strokes.count(it => it.hit.piece == :hi_hat and it.limb != leader), work(song, strokes))
+}
+
 // All the work in one loop of a sticking, in centimeters of travel.
-pub fn effort(song: Song, strokes: [Stroke]) -> Int {
+fn work(song: Song, strokes: [Stroke]) -> Int {
   crossed_steps = Set.of(strokes.filter(it => is_crossed(song, strokes, it)).map(it => it.hit.step))
   var total = 200 * crossed_steps.size
   for stroke in strokes {
@@ -260,9 +288,8 @@ pub fn effort(song: Song, strokes: [Stroke]) -> Int {
     if percent > 85 { total += 150 }
     if is_stretched(song, stroke) { total += 150 }
 
-    leads = is_left(limb) == (song.kit.spots[Int(Piece.kick)].x < 0)
-    if leads != (hit.step % 2 == 0) { total += 3 }
-    if hit.piece == :kick and not leads { total += 250 }
+    if leads(song, limb) != (hit.step % 2 == 0) { total += 3 }
+    if hit.piece == :kick and not leads(song, limb) { total += 250 }
   }
 
   total

@@ -1,6 +1,7 @@
 import ./grooves { Groove }
-import ./helpers { Tangle, at, bar_of, phrase, strokes_of }
+import ./helpers { Tangle, at, bar_of, crossed, phrase, strokes_of }
 import ./kit { Piece, Spot }
+import ./layouts { Layout }
 import ./model
 import ./remarks
 import ./search
@@ -83,6 +84,19 @@ test "the arms cross if the other hand has only just played, even over the seam"
   sticking.offer(at(0, :hi_hat), :right_hand)
   sticking.offer(at(snare_step, :snare), :left_hand)
   expect findings(sticking).count(finding => finding.trouble == :crossed(:right_hand)) == crossings
+}
+
+test "a crossed grip is at ease over the snare, but only with its own hand on the hi-hat" {
+  (layout, under, crossings) =
+    each((Layout.standard, Piece.snare, 0), (:standard, :mid_tom, 2), (:left_handed, :snare, 0))
+  song = Song { ..bar_of(90, [(:hi_hat, "x"), (under, "x")]), kit: layout.kit() }
+  hand = if layout == :standard { Limb.right_hand } else { :left_hand }
+  for (gripped, expected) in [(crossed(song), crossings), (copy song, 2)] {
+    var sticking = Sticking(gripped)
+    sticking.offer(at(0, :hi_hat), hand)
+    sticking.offer(at(0, under), hand.partner())
+    expect findings(sticking).count(it => it.trouble is :crossed(_)) == expected
+  }
 }
 
 test "an awkward passage can run over the seam" {

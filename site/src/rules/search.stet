@@ -28,7 +28,9 @@ pub fn work_out(song: Song) -> Sticking {
   sticking
 }
 
-fn propose(song: Song, pair: Pair) -> List<Stroke> {
+fn propose(take song: Song, pair: Pair) -> List<Stroke> {
+  // The grip has no say in anything else, unless the hands do cross.
+  if pair == :feet or not effort.can_cross(song) { song.drummer.grip = :open_handed }
   if cheapest_route(song, pair, may_skip: false) is some(strokes) { return strokes }
   cheapest_route(song, pair, may_skip: true) else panic("a route can always rest")
 }
@@ -182,7 +184,7 @@ fn all_that_may_win(song: Song, take all: List<Route>, step: Step, longest_ns: I
       span = held else continue
       for gap in [span.first.step + 1, step + 1 - span.latest.step] {
         if gap < horizon { continue }
-        at_worst += effort.cost_of_hurry(effort.percent_at_most(song, longest_ns, gap))
+        at_worst += effort.cost_of_hurry(song, effort.percent_at_most(song, longest_ns, gap))
       }
     }
 

@@ -1,6 +1,8 @@
 import random
 import ./drummer { Drummer }
-import ./helpers { Tangle, at, bar_of, phrase, scattered, strokes_of, with_speeds }
+import ./helpers {
+  Tangle, at, bar_of, crossed, phrase, rock_beat, scattered, strokes_of, with_speeds,
+}
 import ./kit { Piece }
 import ./layouts { Layout }
 import ./model
@@ -64,6 +66,70 @@ test "each hand keeps to its own side, so the arms don't cross" {
   on_ride = bar_of(100, [(:ride, "x.x.x.x.x.x.x.x."), (:snare, "....x.......x...")])
   expect played(on_ride, :ride) == "R.R.R.R.R.R.R.R."
   expect played(on_ride, :snare) == "....L.......L..."
+}
+
+test "with a crossed grip, the hand on the kick's side keeps time unless that's a stretch" {
+  (layout, hat, snare) =
+    each((Layout.standard, "R", "L"), (:left_handed, "L", "R"), (:stadium, "L", "R"))
+  song = crossed(Song { ..rock_beat(each(40, 120, 200)), kit: layout.kit() })
+  expect played(song, :hi_hat) == "{hat}.".repeat(8)
+  expect played(song, :snare) == "....{snare}.......{snare}..."
+}
+
+// A hand is rushed in a run from 118 bpm, and in a double from 154.
+test "it shares the hi-hat only where it would be rushed, and then the hands take turns" {
+  (tempo, tab, row) = each(
+    (117, "xxxx", "RRRR"),
+    (118, "xxxx", "RLRL"),
+    (150, "xxxx", "RLRL"),
+    (150, "xxx.", "RLR."),
+    (153, "xx..", "RR.."),
+    (154, "xx..", "RL.."),
+  )
+  expect played(crossed(bar_of(tempo, [(:hi_hat, tab.repeat(4))])), :hi_hat) == row.repeat(4)
+}
+
+test "it stays on the hi-hat over a tom, but not if the other hand would have to stretch" {
+  (piece, row) = each((Piece.floor_tom, "R.R.R.R."), (:ride, "R.R.L.R."))
+  song = crossed(bar_of(60, [(:hi_hat, "x.x.x.x."), (piece, "....x")]))
+  expect played(song, :hi_hat) == row + ".".repeat(8)
+}
+
+test "a roll beside a crossed hi-hat is hand to hand too, even if doubles would be easier" {
+  var song = crossed(bar_of(115, [(:hi_hat, "x"), (:snare, "....xxxxxxxx")]))
+  for hand in [Limb.left_hand, :right_hand] {
+    song.drummer = with_speeds(song.drummer, hand, 60, 250)
+  }
+
+  expect played(song, :snare) == "....RLRLRLRL...." and played(song, :hi_hat).starts_with("R")
+}
+
+// A quick double within a roll counts as a rush here, as README.md says, so it's the model's strain
+// that has to be none as well.
+test "if that hand can have every hi-hat with no rush and no stretch, it does" {
+  set_time_limit(120s)
+  var compared = 0
+  for seed in 0..3000 {
+    var song = crossed(phrase(seed, :hands, 5))
+    for step in [seed % 12, seed / 12 % 12] { song.pattern.set(at(step, :hi_hat), :normal) }
+    ways = model.stickings(song, model.attempted(song))
+    if not ways.any(it => keeps_time_at_ease(song, it) and model.effort(song, it).0 == 0) {
+      continue
+    }
+
+    expect keeps_time_at_ease(song, strokes_of(work_out(song)))
+    compared += 1
+  }
+
+  expect compared > 500
+}
+
+fn keeps_time_at_ease(song: Song, strokes: [Stroke]) -> Bool {
+  strokes.any(it => it.hit.piece == :hi_hat) and strokes.all(it => {
+    (it.hit.piece != :hi_hat or model.leads(song, it.limb))
+      and not model.is_rushed(song, strokes, it)
+      and not model.is_stretched(song, it)
+  })
 }
 
 test "with time to spare, a hit goes to the hand that's nearer" {

@@ -17,6 +17,11 @@ pub fn Song.steps_per_minute(self) -> Int { @tempo * @pattern.meter.steps_per_be
 
 pub fn Song.step_ms(self) -> F64 { F64(ms_per_minute) / F64(@steps_per_minute()) }
 
+// The hand that crosses over to the hi-hat, if the drummer plays that way.
+pub fn Song.crossing_hand(self) -> Limb? {
+  if @drummer.grip == :crossed { body.limb_on(:hands, @kit.kick_side()) } else { none }
+}
+
 // The full time from a limb's stroke on one piece to its stroke on another, or on the same one.
 pub fn Song.travel_ns(self, limb: Limb, from: Piece, to: Piece) -> Int {
   trip_ns(@drummer, limb, @kit.target(limb, from), @kit.target(limb, to))

@@ -1,7 +1,7 @@
 // A song as a line of text that's safe in a link. It's also how a song is saved, so codes that have
 // been written must always go on being read.
 import ./body { Skill }
-import ./drummer { Drummer, Figures, Speed, Speeds }
+import ./drummer { Drummer, Figures, Grip, Speed, Speeds }
 import ./kit { Across, Along, Kit, Piece, Spot, piece_count }
 import ./pattern { Bars, Meter, Pattern }
 import ./song { Song, Tempo }
@@ -22,6 +22,7 @@ fn write_drummer(player: Drummer) -> Text {
     words.push("{speeds}_{figures.pace.name}")
   }
 
+  if player.grip == :crossed { words.push("crossed") }
   words.push(player.skill()?.name else "own")
   words.join("~")
 }
@@ -60,8 +61,9 @@ fn parse_kit(spots: Str, pedal: Str) -> Kit? {
 fn parse_drummer(words: [Str]) -> Drummer? {
   name = try words.last()
   figures = parse_figures(words[0])
-  if name == "own" { return Drummer { player: :own(try figures) } }
-  Drummer { player: :ready_made(try Skill.from_name(name), figures) }
+  grip = if words.has("crossed") { Grip.crossed } else { :open_handed }
+  if name == "own" { return Drummer { player: :own(try figures), grip } }
+  Drummer { player: :ready_made(try Skill.from_name(name), figures), grip }
 }
 
 fn parse_figures(word: Str) -> Figures? {

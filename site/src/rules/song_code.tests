@@ -49,7 +49,7 @@ test "each piece keeps its place in a code" {
   }
 }
 
-const own_waltz = waltz.replace("~beginner", "~40.50_60.70_80.90_100.250_virtuoso~own")
+const own_waltz = waltz.replace("~beginner", "~40.50_60.70_80.90_100.250_virtuoso~crossed~own")
 
 test "each of My own's figures keeps its place in a code, whoever is playing" {
   (word, skill) = each(("own", none), ("gigging", some(Skill.gigging)))
@@ -57,7 +57,7 @@ test "each of My own's figures keeps its place in a code, whoever is playing" {
   own = song.drummer.as_own()
   speeds = [Limb.left_hand, :right_hand, :left_foot, :right_foot].map(limb => own.speeds(limb))
   expect speeds.map(it => "{it.run} {it.double}") == ["40 50", "60 70", "80 90", "100 250"]
-  expect own.pace() == :virtuoso and song.drummer.skill() == skill
+  expect own.pace() == :virtuoso and song.drummer.skill() == skill and own.grip == :crossed
 }
 
 test "figures that are damaged or missing are refused" {
@@ -68,6 +68,7 @@ test "figures that are damaged or missing are refused" {
     ("_80.90", ""),
     ("_80.90", "_80.90_x"),
     ("_virtuoso", "_own"),
+    ("crossed", "crossed~crossed"),
     ("~40.50_60.70_80.90_100.250_virtuoso", ""),
   )
   expect parse(own_waltz.replace(part, damaged)) is none

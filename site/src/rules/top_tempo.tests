@@ -45,6 +45,12 @@ test "an endless run goes at exactly My own's run speed" {
   }
 }
 
+test "the grip doesn't change it" (tangle: Tangle) {
+  song = tangle.song(12)
+  expect find(Song { ..song, drummer: Drummer { player: song.drummer.player } })
+    == find(helpers.crossed(song))
+}
+
 test "a third hit at once is counted apart" {
   song = bar_of(90, [(:crash, "x"), (:hi_hat, "x"), (:snare, "x"), (:kick, "xx")])
   expect find(song) == TopTempo { tempo: 150, hopeless: 1 }
