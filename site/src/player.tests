@@ -260,7 +260,9 @@ test "through changes of kit and drummer, each hit under the playhead is either 
   for step in 1..50 {
     is_changed = step % 3 == 1
     if is_changed {
-      tab.click(pick(edit rng, ["Standard", "Left-handed", "Stadium", "Gigging", "Virtuoso"]))
+      tab.click(pick(edit rng, [
+        "Standard", "Left-handed", "Stadium", "Gigging", "Virtuoso", "My own", "Crossed",
+      ]))
     }
 
     // The step that follows a change had already been sent.

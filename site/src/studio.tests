@@ -1,8 +1,8 @@
 import random
 import test_tabs { BrowserTab, css, open_blank_tab, open_tab }
-import ./rules/helpers { pick }
+import ./rules/helpers { pick, rock_beat }
 import ./views/reading {
-  choose_earlier_song, drag_on_stage, earlier_songs, pick_groove, place_of, row,
+  choose_earlier_song, drag_on_stage, earlier_songs, figures, pick_groove, place_of, row, set_speed,
 }
 
 with test_tabs
@@ -197,12 +197,61 @@ test "a song that a groove replaced comes back whole after a reload, as one step
 
   choose_earlier_song(tab, 0)
   expect tab.texts(css(".cell")) == beat and tab.value("Tempo") == "77"
-  expect drummer_and_kit(tab) == ["Beginner", "Stadium"]
+  expect drummer_and_kit(tab) == ["Beginner", "Open-handed", "Stadium"]
   expect earlier_songs(tab) == ["112 bpm, 4/4, 26 hits", "77 bpm, 4/4, 33 hits"]
 
   tab.click("Undo")
   expect tab.is_visible("26 of 26 played") and tab.value("Tempo") == "112"
-  expect drummer_and_kit(tab) == ["Virtuoso", "Standard"] and tab.is_disabled("Undo")
+  expect drummer_and_kit(tab) == ["Virtuoso", "Open-handed", "Standard"] and tab.is_disabled("Undo")
+}
+
+test "my drummer comes back exactly from a reload, another tab, a link and Earlier songs" {
+  set_time_limit(120s)
+  tab = open_tab("/?song={song_code.write(rock_beat(120))}")
+  other = open_tab("/")
+  tab.click("My own")
+  set_speed(tab, "Left hand run", "100")
+  set_speed(tab, "Left hand double", "120")
+  tab.type("Travel pace", "Beginner")
+  for choice in ["Crossed", "Virtuoso"] { tab.click(choice) }
+  tab.reload()
+  expect drummer_and_kit(tab) == ["Virtuoso", "Crossed", "Standard"]
+  tab.click("My own")
+  mine = "100/120 136/180 111/150 111/150 beginner"
+  chosen: List<Text> = ["My own", "Crossed", "Standard"]
+
+  tab.click("Copy link")
+  query = tab.copied()?.cut('?').1 else panic("no link was copied")
+  for showing in [tab, other, open_tab("/?{query}", browser: "fresh")] {
+    expect figures(showing) == mine and drummer_and_kit(showing) == chosen
+  }
+
+  pick_groove(tab, "Plain backbeat")
+  tab.click("Clear")
+  expect figures(tab) == mine and drummer_and_kit(tab) == chosen
+  set_speed(tab, "Left hand run", "90")
+  expect earlier_songs(tab) == ["120 bpm, 4/4, 14 hits"]
+  choose_earlier_song(tab, 0)
+  expect figures(tab) == mine and drummer_and_kit(tab) == chosen
+}
+
+test "a link from before there were doubles opens with its skill, open-handed" {
+  rest = ".".repeat(16)
+  rows = [
+    rest,
+    rest,
+    "x.".repeat(8),
+    rest,
+    rest,
+    "....x.......x...",
+    rest,
+    "x......xx.x.....",
+    rest,
+  ]
+  spots = "-54.-84_66.-76_-62.-44_-17.-82_15.-85_-1.-45_58.-30_24.-55_-38.-45"
+  tab = open_tab("/?song=120~four_four~1~{rows.join("_")}~{spots}~single~gigging")
+  expect drummer_and_kit(tab) == ["Gigging", "Open-handed", "Standard"]
+  expect tab.texts(css(".figure")) == ["150 bpm"]
 }
 
 type Turn = write | set_tempo | set_up | groove | clear | earlier | link | undo_and_redo | reload
@@ -218,7 +267,8 @@ fn take_turn(tab: BrowserTab, turn: Turn, listed: Int, edit rng: random.Rng) {
   match turn {
     :write => tab.click("Ride 1.{1 + rng.below(3)}")
     :set_tempo => tab.type("Tempo", "{40 + rng.below(100)}")
-    :set_up => tab.click(pick(edit rng, ["Standard", "Stadium", "Beginner", "Gigging"]))
+    :set_up =>
+      tab.click(pick(edit rng, ["Standard", "Stadium", "Beginner", "Gigging", "My own", "Crossed"]))
     :groove => pick_groove(tab, pick(edit rng, Groove.all).label)
     :clear => if tab.is_enabled("Clear") { tab.click("Clear") }
     :earlier => if listed > 0 { choose_earlier_song(tab, rng.below(listed)) }
@@ -293,7 +343,13 @@ test "so does a link's song that comes back by Redo" {
 }
 
 test "clearing a link's song lists a saved groove only if its kit or drummer would be lost" {
-  (choice, is_lost) = each(("Stadium", true), ("Beginner", true), ("Standard", false))
+  (choice, is_lost) = each(
+    ("Stadium", true),
+    ("Beginner", true),
+    ("My own", true),
+    ("Crossed", true),
+    ("Standard", false),
+  )
   tab = open_tab("/")
   tab.type("Tempo", "77")
   tab.click(choice)

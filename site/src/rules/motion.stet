@@ -1,5 +1,6 @@
 // Where each limb is at any moment of the loop, between its strokes as well as on them.
 import ./body { Limb }
+import ./effort
 import ./kit { Kit, Piece }
 import ./pattern { Force, Meter }
 import ./point { Point }
@@ -31,7 +32,11 @@ pub fn pose_at(sticking: Sticking, limb: Limb, position: F64) -> Pose {
   from = strike_point(song.kit, limb, before.piece)
   to = strike_point(song.kit, limb, after.piece)
   force = song.pattern.hits.get(after) else panic("only written hits are played")
-  Pose { tip: travel(limb, from, to, since_ms, gap_ms), lift: lift(force, since_ms, until_ms) }
+
+  // A crossed hand stays over the hi-hat, however slow the time that it keeps.
+  stays = before.piece == after.piece and effort.is_keeping_time(song, limb, after)
+  tip = if stays { to } else { travel(limb, from, to, since_ms, gap_ms) }
+  Pose { tip, lift: lift(force, since_ms, until_ms) }
 }
 
 pub fn resting_pose(setup: Kit, limb: Limb) -> Pose {

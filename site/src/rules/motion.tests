@@ -61,6 +61,11 @@ test "a stick bounces between the strokes of the quickest double" {
   expect lifts[0] == 0.0 and lifts[1] > 0.3 and lifts[2] == 0.0
 }
 
+test "a crossed hand waits over the hi-hat" {
+  sticking = search.work_out(helpers.crossed(bar_of(60, [(:hi_hat, "x...x...x...x...")])))
+  expect pose_at(sticking, :right_hand, 2.0).tip == pose_at(sticking, :right_hand, 0.0).tip
+}
+
 test "an accent is wound up higher than a ghost note" {
   lifts = ["X", "o"].map(
     tab => pose_at(search.work_out(bar_of(100, [(:ride, tab)])), :right_hand, 15.5).lift

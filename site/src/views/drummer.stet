@@ -29,15 +29,21 @@ pub view Leg(limb: Limb, pose: Pose) {
   </g>
 }
 
-// The body turns and leans toward the sticks. `nod` goes from 0 to 1.
-pub view UpperBody(left: Pose, right: Pose, nod: F64, is_sweating: Bool) {
+// The body turns and leans toward the sticks. `nod` goes from 0 to 1. `on_top` is the hand whose
+// arm passes over the other.
+pub view UpperBody(left: Pose, right: Pose, on_top: Limb, nod: F64, is_sweating: Bool) {
   live focus = left.tip.mix(right.tip, 0.5)
   live lean = Point { x: @focus.x * 0.07, y: (@focus.y + 50.0) * 0.16 + 2.0 }
   live turn = heading(@focus) * 0.35
   live to_shoulder = Point { x: @turn.to_radians().cos(), y: @turn.to_radians().sin() } * 18.0
 
-  <Arm limb={:left_hand} shoulder={@lean - @to_shoulder} pose={left}/>
-  <Arm limb={:right_hand} shoulder={@lean + @to_shoulder} pose={right}/>
+  for limb in [on_top.partner(), on_top] {
+    <Arm
+      limb={limb}
+      shoulder={@lean + @to_shoulder * F64(limb.side.sign)}
+      pose={if limb == :left_hand { left } else { right }}
+    />
+  }
   <g transform="translate({svg(@lean)}) rotate({@turn})">
     <ellipse class="shadow" cx="2" cy="6" rx="23" ry="12"/>
     <path class="shirt" d="M -22 -4 Q 0 -14 22 -4 Q 26 5 16 11 Q 0 17 -16 11 Q -26 5 -22 -4 Z"/>

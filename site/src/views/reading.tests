@@ -59,7 +59,8 @@ pub fn set_speed(tab: BrowserTab, field: Str, entry: Str) {
 
 // My own's run and double for each limb, and then its pace.
 pub fn figures(tab: BrowserTab) -> Text {
-  speeds = ["Left hand", "Right hand", "Left foot", "Right foot"]
-    .map(limb => "{tab.value("{limb} run")}/{tab.value("{limb} double")}")
+  speeds = ["Left hand", "Right hand", "Left foot", "Right foot"].map(
+    limb => "{tab.value("{limb} run")}/{tab.value("{limb} double")}"
+  )
   "{speeds.join(" ")} {tab.value("Travel pace")}"
 }

@@ -5,6 +5,12 @@
   grid-area: setup;
   overflow-y: auto;
   scrollbar-width: thin;
+
+  /* The glow shows that there's more below. At the end, the first layer scrolls up and hides it. */
+  background:
+    linear-gradient(var(--panel), var(--panel)) bottom / 100% 32px no-repeat local,
+    linear-gradient(transparent, #5ad1f566) bottom / 100% 24px no-repeat padding-box,
+    var(--panel);
 }
 
 .part { display: grid; gap: 7px; }
@@ -13,7 +19,7 @@
 .segmented button { flex: auto; padding-inline: 4px; font-size: 12.5px; white-space: nowrap; }
 label { font-size: 13px; }
 
-.workload { display: grid; gap: 3px; margin: 0; padding: 0; list-style: none; font-size: 13px; }
+.workload { display: grid; gap: 1px; margin: 0; padding: 0; list-style: none; font-size: 13px; }
 
 .workload li {
   display: grid;

@@ -1,5 +1,6 @@
 // Who is playing, on what kit, and how the work is shared among the limbs.
 import ../rules/body { Limb, Skill }
+import ../rules/drummer { Drummer, Grip }
 import ../rules/kit { Kit }
 import ../rules/layouts { Layout }
 import ../rules/placing
@@ -52,6 +53,17 @@ view DrummerChoice() {
         <span>"Doubles go up to {hand.double} and {foot.double}."</span>
       </p>
     }
+    <div class="segmented" role="group" aria-label="Grip">
+      for grip in Grip.all {
+        <button
+          type="button"
+          aria-pressed={@now.grip == grip}
+          on.click={studio.set_drummer(Drummer { ..@now, grip })}
+        >
+          {grip.label}
+        </button>
+      }
+    </div>
   </div>
 }
 

@@ -1,5 +1,5 @@
 import test_tabs { css, open_tab }
-import ../rules/helpers { bar_of }
+import ../rules/helpers { bar_of, rock_beat }
 import ../rules/song_code
 import ./reading { drag_on_stage, least_pedal_gap, place_of, row }
 
@@ -23,6 +23,22 @@ test "on a left-handed kit, the limbs trade parts" {
   expect row(tab, "Hi-hat") == "..R.R.R.R.R.✕.R.R.R.R.R.R......."
   expect tab.texts(css(".workload li"))
     == ["left hand 8", "right hand 16", "left foot 7", "right foot 0"]
+}
+
+test "with Crossed, the hand on the kick's side has the hi-hat, on top, and nothing is amber" {
+  (layout, over, under, top_arm) =
+    each(("Standard", "R", "L", "right"), ("Left-handed", "L", "R", "left"))
+  tab = open_tab("/?song={song_code.write(rock_beat(120))}")
+  tab.click(layout)
+  expect tab.attribute("Open-handed", "aria-pressed") == "true"
+  expect row(tab, "Hi-hat") == "{under}.".repeat(8) and tab.texts(css(".figure")) == ["150 bpm"]
+  tab.click("Crossed")
+  expect row(tab, "Hi-hat") == "{over}.".repeat(8)
+  expect row(tab, "Snare") == "....{under}.......{under}..."
+  expect tab.count(css(".awkward")) == 0 and tab.texts(css(".figure")) == ["150 bpm"]
+  expect tab.count(css("g:has(> .arm) + g.limb-{top_arm}_hand > .arm")) == 1
+  tab.click("Undo")
+  expect row(tab, "Hi-hat") == "{under}.".repeat(8)
 }
 
 test "with a double pedal, the left foot takes one of the rushed kicks" {

@@ -100,6 +100,7 @@ pub view Stage() {
         <drummer.UpperBody
           left={pose_of(:left_hand)}
           right={pose_of(:right_hand)}
+          on_top={studio.current.crossing_hand() else :right_hand}
           nod={@nod}
           is_sweating={@is_sweating}
         />
