@@ -69,7 +69,6 @@ h1 span {
 }
 
 .masthead > p { flex: 1 1 200px; margin: 0; color: var(--muted-foreground); font-size: 13.5px; }
-.masthead .cluster { flex-wrap: wrap; }
 
 .panel h2 {
   margin: 0;
@@ -88,7 +87,7 @@ h1 span {
 
 .tools { display: flex; flex-wrap: wrap; grid-area: tools; align-items: center; gap: 8px 14px; }
 
-.cluster { display: flex; align-items: center; gap: 6px; }
+.cluster { display: flex; flex-wrap: wrap; align-items: center; gap: 6px; }
 .play { width: 92px; font-weight: 700; }
 .play svg { fill: currentColor; }
 
@@ -108,4 +107,11 @@ h1 span {
 
   .masthead > p { flex-basis: 100%; }
   .loop { grid-template: "tools" "grid" "top" / minmax(0, 1fr); }
+}
+
+/* The buttons with words give up their icons, so that all five fit on a row. */
+@media (max-width: 540px) {
+  .masthead .cluster { flex: 1; flex-wrap: nowrap; gap: 4px; }
+  .masthead .cluster > button:not(.icon) { flex: auto; padding-inline: 2px; font-size: 13px; }
+  .masthead .cluster > button:not(.icon) svg { display: none; }
 }

@@ -14,6 +14,32 @@ test "it fits a phone, where a tap writes a hit and a remark brings its square i
   expect tab.bounding_box(css("#stage")).y > -1.0 and tab.bounding_box("Hi-hat 1.4").x < 350.0
 }
 
+test "on a phone, the top buttons are on one row" {
+  tab = open_blank_tab()
+  tab.add_touch_screen()
+  tab.resize(each(320, 390, 541), 800)
+  tab.visit("/")
+  boxes = ["Undo", "Redo", "Grooves", "Earlier songs", "Copy link"].map(it => tab.bounding_box(it))
+  expect boxes.all(
+    box => box.y.is_near(boxes[0].y, 2.0) and box.height.is_near(boxes[0].height, 2.0)
+  )
+  tab.tap("My own")
+  expect not tab.overflows_horizontally(css("html"))
+}
+
+test "a hint says that the grid scrolls, just when it does" {
+  (width, length, scrolls) =
+    each((390, "1 bar", true), (844, "2 bars", true), (844, "1 bar", false))
+  tab = open_blank_tab()
+  tab.add_touch_screen()
+  tab.resize(width, 800)
+  tab.visit("/")
+  tab.type("Length", length)
+  expect tab.overflows_horizontally(css(".scroller")) == scrolls
+  expect tab.bounding_box(css(".frame")).height - tab.bounding_box(css(".scroller")).height
+    == (if scrolls { 22.0 } else { 0.0 })
+}
+
 test "random use doesn't break it" {
   set_time_limit(120s)
   open_tab("/").run_random_steps(60)

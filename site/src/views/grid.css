@@ -1,4 +1,30 @@
-.scroller { grid-area: grid; overflow-x: auto; scroll-padding-inline: 110px 40px; }
+.frame { container-type: inline-size; grid-area: grid; }
+
+.scroller {
+  overflow-x: auto;
+  scroll-padding-inline: 110px 40px;
+
+  /* The glow shows that there's more. At the end, the first layer scrolls in and hides it. */
+  background:
+    linear-gradient(var(--panel), var(--panel)) right / 32px 100% no-repeat local,
+    linear-gradient(90deg, transparent, #5ad1f566) right / 24px 100% no-repeat;
+}
+
+/* This has no height unless the names and the steps, with their margins, are wider than the frame. */
+.hint {
+  --excess: calc(64px + var(--steps) * (var(--least-step-width) + 1.3px) - 100cqw);
+
+  display: flex;
+  justify-content: end;
+  gap: 6px;
+  height: clamp(0px, var(--excess) * 100, 22px);
+  margin: 0;
+  overflow: hidden;
+  color: var(--muted-foreground);
+  font-size: 12.5px;
+  line-height: 16px;
+}
+
 .grid { display: flex; width: max-content; min-width: 100%; user-select: none; }
 
 .names, .step { display: grid; grid-template-rows: 20px; grid-auto-rows: var(--row-height); }
@@ -85,7 +111,8 @@
 
 .step.awkward { background: #ffb2242b; }
 .step.awkward .count { color: var(--awkward); }
-.cell.awkward span { background: var(--awkward); color: var(--ink); }
+.cell.awkward { box-shadow: inset 0 0 0 2.5px var(--awkward); }
+.cell.awkward:not(.force-ghost) span { margin: 2px; border-radius: 2px; }
 
 .step.now { background-image: linear-gradient(#ffffff30, #ffffff30); }
 .step.now .count { border-radius: 5px; background: white; color: var(--ink); }

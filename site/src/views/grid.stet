@@ -1,4 +1,5 @@
 // The drum grid. Each hit shows the limb that plays it.
+import icons { Icon }
 import ../player
 import ../rules/kit { Piece }
 import ../rules/pattern { Hit, Step }
@@ -11,13 +12,18 @@ live length = studio.current.pattern.length()
 live findings = Map.of(studio.findings, finding => (finding.hit, finding))
 
 pub view Grid() {
-  <div class="scroller">
-    <div class="grid" role="group" aria-label="Drum grid">
-      <div class="names" aria-hidden="true">
-        <span></span>
-        for piece in Piece.all { <span>{piece.label}</span> }
+  <div class="frame">
+    <p class="hint" aria-hidden="true" style.--steps={@length}>
+      "Scroll sideways for the whole loop"<Icon name={icons.move_horizontal}/>
+    </p>
+    <div class="scroller">
+      <div class="grid" role="group" aria-label="Drum grid">
+        <div class="names" aria-hidden="true">
+          <span></span>
+          for piece in Piece.all { <span>{piece.label}</span> }
+        </div>
+        for step in 0..@length { <Column step={step}/> }
       </div>
-      for step in 0..@length { <Column step={step}/> }
     </div>
   </div>
 }
