@@ -72,12 +72,20 @@ pub fn Drummer.as_own(self) -> Drummer {
 }
 
 pub fn Drummer.with_speeds(self, limb: Limb, speeds: Speeds) -> Drummer {
+  claim result.speeds(limb) == speeds and result.pace() == @as_own().pace() and result.grip == @grip
+  claim every other: Limb {
+    other == limb or result.speeds(other) == @as_own().speeds(other)
+  }
+
   var figures = @own_figures()
   figures.speeds[Int(limb)] = speeds
   Drummer { ..self, player: :own(figures) }
 }
 
 pub fn Drummer.with_pace(self, pace: Skill) -> Drummer {
+  claim result.pace() == pace and result.grip == @grip
+  claim every limb: Limb { result.speeds(limb) == @as_own().speeds(limb) }
+
   Drummer { ..self, player: :own(Figures { ..@own_figures(), pace }) }
 }
 
@@ -109,6 +117,8 @@ pub const ns_per_ms = 1_000_000
 
 // The time that a limb needs between two strokes in the same place.
 pub fn Drummer.recovery_ns(self, limb: Limb) -> Int {
+  claim if @skill() is none { result == 15_000_000_000 / @speeds(limb).run }
+
   match @player {
     :ready_made(skill, _) => body.recovery_ms(skill, limb.pair) * ns_per_ms
     :own(figures) => sixteenth_ns(figures.speeds[Int(limb)].run)
@@ -118,6 +128,7 @@ pub fn Drummer.recovery_ns(self, limb: Limb) -> Int {
 // The same, between the two strokes of a double.
 pub fn Drummer.double_ns(self, limb: Limb) -> Int {
   claim result <= @recovery_ns(limb)
+  claim result == 15_000_000_000 / @speeds(limb).double
 
   sixteenth_ns(@speeds(limb).double)
 }

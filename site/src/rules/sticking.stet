@@ -4,6 +4,8 @@ import ./body { Limb }
 import ./pattern { Hit, Step }
 import ./song { Song }
 
+part proofs/sticking
+
 // A hit is a key of `limbs`, so it can't have two. One that isn't there is left silent.
 pub type Sticking { pub readonly song: Song, pub readonly limbs: Map<Hit, Limb> }
   // Only what's written is played, and by a limb that can reach it.
@@ -84,7 +86,11 @@ pub fn Sticking.fill_gaps(edit self) {
 
     if @limbs.has(hit) { continue }
     limb = Limb.all.first_where(limb => @has_room(hit, limb)) else continue
+    spec before = self
     @offer(hit, limb)
+    prove every earlier in written[..index] { @is_settled(earlier) } by {
+      room_only_shrinks(before, self, earlier)
+    }
   }
 }
 
@@ -159,6 +165,10 @@ pub proof fn no_limb_is_ever_late(sticking: Sticking, limb: Limb, from: Hit, to:
       and song.travel_ns(limb, from.piece, to.piece) * rate > steps * 60_000_000_000 {
     is_double_of(sticking, limb, from, to, steps)
       and song.drummer.double_ns(limb) * rate <= steps * 60_000_000_000
+  }
+
+  if from != to and not song.has_time(limb, from, to) {
+    short_gap_is_double(sticking, limb, from, to)
   }
 }
 

@@ -4,7 +4,7 @@ import ./drummer { Drummer }
 import ./kit { Piece, Spot }
 import ./pattern { Hit, Step }
 import ./song { Song, trip_ns }
-import ./sticking { Sticking, Stroke, are_distinct, no_limb_is_ever_late }
+import ./sticking { Sticking, Stroke, are_distinct, leaves_time }
 
 part proofs/transport
 
@@ -64,10 +64,17 @@ spec fn has_full_time(before: Struck, next: Struck) -> Bool {
   (next.at - before.at) * 1000 >= trip_ns(next.drummer, next.limb, before.spot, next.spot)
 }
 
-// The limb's last three strokes would be playable, going on from those that it has made.
+// The stroke has its time, and doesn't come so soon that it spoils a double that's just been
+// played.
 spec fn Transport.can_make(self, next: Struck) -> Bool {
   Recent { earlier, latest } = @recent.get(next.limb) else return true
-  is_playable(if earlier is some(first) { [first, latest, next] } else { [latest, next] })
+  gap = next.at - latest.at
+  spoils =
+    earlier is some(first) and not has_full_time(first, latest) and gap <= latest.at - first.at
+  is_run = earlier is some(first) and latest.at - first.at <= gap
+  is_double = latest.piece == next.piece and not is_run
+  not spoils
+    and gap * 1000 >= trip_ns(next.drummer, next.limb, latest.spot, next.spot, is_double: is_double)
 }
 
 // The stroke needn't be part of a double.
@@ -128,6 +135,10 @@ pub fn Transport.advance(edit self, sticking: Sticking, is_slow_motion: Bool = f
   claim every hit, limb in sticking.limbs {
     if hit.step == result.step and (old self).is_keeping_up(sticking, limb) {
       result.strokes.has(Stroke { hit, limb })
+    }
+  } by {
+    if hit.step == result.step and (old self).is_keeping_up(sticking, limb) {
+      strikes_in_time(old self, sticking, Stroke { hit, limb })
     }
   }
 
@@ -212,6 +223,9 @@ fn Transport.strike(edit self, next: Struck) -> Bool {
 // Within one sticking this is always true. But the song can be edited as it plays, and the new
 // sticking may want a limb that the old one has just left somewhere else.
 fn Transport.is_in_time(self, next: Struck) -> Bool {
+  claim result == @can_make(next)
+  claim result or not is_playable(made_by(next.limb, @history) + [next])
+
   Recent { earlier, latest } = @recent.get(next.limb) else return true
   var is_double = next.piece == latest.piece
   if earlier is some(first) {
@@ -232,18 +246,38 @@ fn gets_there(from: Struck, to: Struck, is_double: Bool = false) -> Bool {
 // The limb could get to any of its hits by the time that one comes round.
 spec fn Transport.is_keeping_up(self, sticking: Sticking, limb: Limb) -> Bool {
   song = sticking.song
-  before = @recent.get(limb)?.latest else return true
-  can_join(sticking, limb, before.spot, @next_at - before.at, @step_in(song))
+  recent = @recent.get(limb) else return true
+  can_join(sticking, limb, recent, @next_at - recent.latest.at, @step_in(song))
 }
 
-// The same, for a limb that will have been on its way from `from` for `lead` when `step` starts.
-spec fn can_join(sticking: Sticking, limb: Limb, from: Spot, lead: Int, step: Step) -> Bool {
+// The same, for a limb that will have been on its way for `lead` when `step` starts.
+spec fn can_join(sticking: Sticking, limb: Limb, recent: Recent, lead: Int, step: Step) -> Bool {
   opaque
-  song = sticking.song
-  every hit, player in sticking.limbs {
-    time = lead + song.steps_between(step, hit.step) * step_micros(song)
-    player != limb
-      or time * 1000 >= trip_ns(song.drummer, limb, from, song.kit.target(limb, hit.piece))
+  (song, latest) = (sticking.song, recent.latest)
+  (is_rested, has_doubled) = how_it_arrived(recent, song.drummer.recovery_ns(limb))
+  (is_rested or has_doubled) and every hit, player in sticking.limbs {
+    time = (lead + song.steps_between(step, hit.step) * step_micros(song)) * 1000
+    target = song.kit.target(limb, hit.piece)
+    can_double = is_rested
+      and hit.piece == latest.piece
+      and target == latest.spot
+      and time >= song.drummer.double_ns(limb)
+      and has_time_after(sticking, limb, hit)
+    player != limb or time >= trip_ns(song.drummer, limb, latest.spot, target) or can_double
+  }
+}
+
+// Whether a limb's last gap was long enough to come before any double, and whether it was short
+// enough for any full one to follow it.
+spec fn how_it_arrived(recent: Recent, recovery_ns: Int) -> (Bool, Bool) {
+  earlier = recent.earlier else return (true, false)
+  is_short = (recent.latest.at - earlier.at) * 1000 < recovery_ns
+  (has_full_time(earlier, recent.latest) and not is_short, is_short)
+}
+
+spec fn has_time_after(sticking: Sticking, limb: Limb, hit: Hit) -> Bool {
+  every next, player in sticking.limbs {
+    player != limb or next == hit or sticking.song.has_time(limb, hit, next)
   }
 }
 
@@ -256,6 +290,16 @@ pub proof fn no_limb_sounds_twice_at_once(transport: Transport, limb: Limb, a: S
   claim part[b].at - part[a].at >= 60_000
 
   if a + 1 < b { no_limb_sounds_twice_at_once(transport, limb, a, b - 1) }
+}
+
+// However the song has changed, no limb is short of its full time twice running.
+pub proof fn no_limb_hurries_twice(transport: Transport, limb: Limb, index: Size) {
+  spec part = made_by(limb, transport.history)
+
+  require index + 2 < part.size
+
+  claim has_full_time(part[index], part[index + 1])
+    or has_full_time(part[index + 1], part[index + 2])
 }
 
 // Where in the loop this tick has got to, in steps.

@@ -1,0 +1,50 @@
+// Why a gap that's short of a limb's full time is a double's, and why a silent hit stays silent.
+part of sticking
+
+// No trip takes less time than staying on one piece.
+proof fn full_gaps_are_longer(song: Song, limb: Limb, from: Hit, to: Hit) {
+  require from.piece == to.piece and not song.has_time(limb, from, to)
+
+  claim every a: Hit {
+    every b: Hit {
+      if song.has_time(limb, a, b) {
+        song.steps_between(a.step, b.step) > song.steps_between(from.step, to.step)
+      }
+    }
+  }
+
+  prove song.travel_ns(limb, from.piece, to.piece) == song.drummer.recovery_ns(limb)
+}
+
+proof fn short_gap_is_double(sticking: Sticking, limb: Limb, from: Hit, to: Hit) {
+  spec song = sticking.song
+
+  require sticking.limbs.get(from) == limb and sticking.limbs.get(to) == limb and from != to
+  require not song.has_time(limb, from, to)
+
+  claim is_double_of(sticking, limb, from, to, song.steps_between(from.step, to.step))
+
+  spec (gap, length) = (song.steps_between(from.step, to.step), song.pattern.length())
+  prove leaves_time(song, sticking.limbs, limb, from, to)
+  full_gaps_are_longer(song, limb, from, to)
+  prove song.steps_between(to.step, from.step) > gap
+  prove every third, player in sticking.limbs {
+    if player == limb and third != from and third != to {
+      2 * gap < (third.step - from.step).floor_mod(length) < length - gap
+    }
+  } by {
+    prove song.steps_between(third.step, from.step) > gap
+    prove song.steps_between(to.step, third.step) > gap
+    prove leaves_time(song, sticking.limbs, limb, from, third)
+    prove song.has_time(limb, from, third) or song.has_time(limb, third, to)
+    prove song.steps_between(from.step, third.step) > gap
+      or song.steps_between(third.step, to.step) > gap
+  }
+}
+
+proof fn room_only_shrinks(before: Sticking, after: Sticking, hit: Hit) {
+  require identical(before.song, after.song)
+  require every other, player in before.limbs { after.limbs.get(other) == player }
+
+  claim if before.is_settled(hit) { after.is_settled(hit) }
+}
