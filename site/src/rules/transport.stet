@@ -198,12 +198,9 @@ fn Transport.strike_all(edit self, song: Song, due: [Stroke]) -> List<Stroke> {
   var made = List<Stroke>()
   for index, stroke in due {
     invariant made == due[..index].filter(it => (old self).can_make(Struck(song, it, now)))
-    invariant are_distinct(made)
-    invariant @history == old @history + made.map(it => Struck(song, it, now))
     invariant every limb: Limb { is_noted(old self, self, song, made, limb) }
 
     prove every it in made { it.limb != stroke.limb }
-    prove @recent.get(stroke.limb) == (old @recent).get(stroke.limb)
     if @strike(Struck(song, stroke, @next_at)) { made.push(stroke) }
   }
 

@@ -27,7 +27,6 @@ proof fn short_gap_is_double(sticking: Sticking, limb: Limb, from: Hit, to: Hit)
   spec (gap, length) = (song.steps_between(from.step, to.step), song.pattern.length())
   prove leaves_time(song, sticking.limbs, limb, from, to)
   full_gaps_are_longer(song, limb, from, to)
-  prove song.steps_between(to.step, from.step) > gap
   prove every third, player in sticking.limbs {
     if player == limb and third != from and third != to {
       2 * gap < (third.step - from.step).floor_mod(length) < length - gap
@@ -36,7 +35,6 @@ proof fn short_gap_is_double(sticking: Sticking, limb: Limb, from: Hit, to: Hit)
     prove song.steps_between(third.step, from.step) > gap
     prove song.steps_between(to.step, third.step) > gap
     prove leaves_time(song, sticking.limbs, limb, from, third)
-    prove song.has_time(limb, from, third) or song.has_time(limb, third, to)
     prove song.steps_between(from.step, third.step) > gap
       or song.steps_between(third.step, to.step) > gap
   }
