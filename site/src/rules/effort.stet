@@ -28,7 +28,9 @@ pub fn percent_of_time(song: Song, limb: Limb, from: Hit, to: Hit, is_double: Bo
     return percent_at_most(song, song.drummer.double_ns(limb), steps)
   }
 
-  song.travel_ns(limb, from.piece, to.piece) * song.steps_per_minute() / (steps * one_percent_ns)
+  // The time may have lost part of a nanosecond, which mustn't lose a whole percent.
+  (song.travel_ns(limb, from.piece, to.piece) + 1) * song.steps_per_minute()
+    / (steps * one_percent_ns)
 }
 
 const one_percent_ns = ns_per_minute / 100

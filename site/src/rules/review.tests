@@ -27,6 +27,14 @@ test "a double on the kick is easy, then rushed, then impossible" {
   expect troubles(bar_of(151, [(:kick, "xx")])) == [:no_time(Trip { ..trip, has_ms: 99 })]
 }
 
+// Triplets at 258 bpm are as fast as sixteenths at 193.5, which is just 86% of 225.
+test "a run that takes just 86% of its time is rushed, though that isn't whole nanoseconds" {
+  var song = Song { ..bar_of(258, []), pattern: pattern.Pattern(:triplets, 1) }
+  song.pattern.write_row(:kick, "xxx")
+  song.drummer = helpers.with_speeds(song.drummer, :right_foot, 225, 225)
+  expect troubles(song).count(trouble => trouble is :rushed(_)) == 2
+}
+
 test "a drum that's moved away is a stretch, and then out of reach" {
   var song = bar_of(90, [(:snare, "x")])
   song.kit.spots[Int(Piece.snare)] = Spot { x: 19, y: -110 }
