@@ -15,7 +15,8 @@ A step sequencer that's performed by a drawn drummer with two hands and two feet
 
 - **Write a beat** by clicking or dragging in the grid, or start from one under Grooves. The arrow keys and Enter work too.
 - **Press Play,** or Space. Each hit has the letter and color of its limb, and the left side sounds a little lower and darker.
-- **A red ✕ is silent,** since no limb can get to it. **Amber is awkward:** a rushed move, crossed arms or a full stretch. The drummer explains each one, and the button under a remark freezes the stage at that moment. So does the count above any step.
+- **A red ✕ is silent,** since no limb can get to it. **An amber frame is awkward:** a rushed move, crossed arms or a full stretch. The drummer explains each one, and the button under a remark freezes the stage at that moment. So does the count above any step.
+- **Choose a drummer,** open-handed or crossed. With My own, give each limb's run and double speeds, which the panel says how to measure.
 - **To fix it,** change the beat, lower the tempo, drag the kit closer together, add a double pedal or hire a better drummer. The arrow keys move a piece by 4 cm, or by 1 cm with Shift.
 
 The song is saved in the browser, and Copy link shares it. If a groove, Clear or another song replaces yours, it's kept under Earlier songs, which has the latest 20. Ctrl+Z or ⌘Z undoes a change, and Escape calls off a drag.
@@ -47,13 +48,13 @@ The song is saved in the browser, and Copy link shares it. If a groove, Clear or
 - Above the top tempo, a hit that was one too many may stand in for another, if there's no time for that one or if it saves a third. So the number of silent hits needn't rise. The remark on the lost hit names the move that's too slow.
 - A beat that no tempo makes playable gets the top tempo of the rest, with the number of hits that aren't counted.
 - A stand-in doesn't raise the top tempo, since the beat that's heard has changed. It counts as a hit that no tempo can save.
-- A move is rushed if it takes over 85% of the time that there is, and a double if its own time does. Arms are crossed if a hand plays over 20 cm beyond where the other played in the last 320 ms. A hit is a stretch if only the piece's edge is in reach.
+- A move is rushed if it takes over 85% of the time that there is, rounded down to a whole percent. A double is rushed if its own time is over 85% at all. Arms are crossed if a hand plays over 20 cm beyond where the other played in the last 320 ms. A hit is a stretch if only the piece's edge is in reach.
 - A foot plays only the pedals on its own side. The double pedal mirrors the kick's, and is used only where it saves a rushed or silent hit, or much hurrying.
 - Accents and ghost notes change the sound and the stick's height, but not the time that a stroke needs.
 - A dragged piece slides round the stool and the other pieces. Cymbals may overhang, and pedals may go under drums. With the double pedal, the kick stops 8 cm from the middle, so a drag can take it across but the arrow keys can't.
 - Switching the double pedal on moves the kick if it overlaps its own mirror, or else the hat pedal if that's in the way. It goes to the nearest free place on its own side, and stays in reach if it was. Of places that are as near, it takes the outermost. Switching off moves nothing.
 - A song that was saved or shared with overlapping pedals opens as it was written. A pedal that's then moved lands clear of the others.
-- If a change during play asks a limb to be somewhere too soon after its last stroke, the strokes that it can't get to aren't sounded until the next time round. They're marked for a second as they pass, and have no remark, since the loop itself is playable. The limb sets out from where it struck, even if that piece has been moved since, and goes at the new drummer's pace. The strokes on either side of a change can make a double, and then the one that would be a third is skipped.
+- If a change during play asks a limb to be somewhere too soon after its last stroke, the strokes that it can't get to aren't sounded until the next time round. They're marked for a second as they pass, and have no remark, since the loop itself is playable. The limb sets out from where it struck, even if that piece has been moved since, which adds travel to a double too, and goes at the new drummer's pace. The strokes on either side of a change can make a double, and then the one that would be a third is skipped.
 - Tones are sent 150 ms ahead and aren't taken back, so a change during play doesn't affect the steps that start within that time, even if it marks one of their hits silent.
 - If the page stalls or the audio is interrupted, the loop waits and then goes on from where it was. If the audio hasn't started within a second of Play, the drummer goes on without it.
 - While the loop is stopped, a hit that's clicked in is previewed if it has a limb. A preview isn't part of the performance, and needs no travel time. Nor does a limb's first stroke after Play.
@@ -69,22 +70,28 @@ The song is saved in the browser, and Copy link shares it. If a groove, Clear or
 
 ## What's proved and tested
 
-**Proved of the sticking,** for every beat, kit, tempo and skill (sticking.stet, search.stet and review.stet):
+**Proved of the sticking,** for every beat, kit, tempo and drummer (sticking.stet, search.stet and review.stet):
 
 - Each hit that's played was written, and belongs to exactly one limb, which can reach it. Feet play only the pedals, and hands only the rest.
 - No limb strikes twice at once.
-- A limb has its travel time between any two of its strokes, across the seam and over any number of loops.
+- A limb has its full time between any two of its strokes, across the seam and over any number of loops, unless they're a double. Then they have the double's time, and the gaps on either side have their full time.
 - A hit is left without a limb only if none could fit it in among the hits that it has been given.
 - The drummer's findings call just those hits silent.
 
-**Proved of what's sounded,** from Play to Stop, however the beat, kit, tempo or skill changes meanwhile (transport.stet, performer.stet, audio_clock.stet and app.stet):
+**Proved of what's sounded,** from Play to Stop, however the beat, kit, tempo or drummer changes meanwhile (transport.stet, performer.stet, audio_clock.stet and app.stet):
 
 - Each tone is for one hit, on its own step, by the limb that the sticking gave it, and has that side's pitch. No hit sounds twice on a step.
-- Any two strokes of a limb are at least 85 ms apart.
-- Before each stroke, a limb has its travel time from the place where it last struck.
-- The steps go round in order, and a hit that has a limb is skipped only if that limb can't get there. That never happens while the song is left alone. After a change, it stops happening to a limb once that limb has struck. Just the skipped hits are reported as missed.
+- Any two strokes of a limb are at least 60 ms apart.
+- Before each stroke, a limb has its full time from the place where it last struck, unless the stroke ends a double. Then it has the double's time, and the gaps just before and after are longer. No limb is short of its full time twice running.
+- The steps go round in order, and a hit that has a limb is skipped only if sounding it would break the rule above. That never happens while the song is left alone. After a change, it stops happening to a limb once that limb has struck with its full time. Just the skipped hits are reported as missed.
 - Matching the page's clock to the audio's never brings a step closer to those before it, or puts it in the audio's past.
 - The only other tone is the preview of a hit that's just been written, which is silent if the hit has no limb. The compiler refuses any other call of `Speaker.play`, and any audio outside speaker.stet.
+
+**Proved of My own** (drummer.stet):
+
+- It starts with the pace and shown speeds of the drummer that was playing, and choosing another drummer keeps its figures and the grip. Setting a limb's speeds or the pace changes no other figure.
+- A speed is refused just if it's outside 40 to 250, or is a double below its run. A run that's raised above its double takes the double with it.
+- A limb recovers in a sixteenth at its run speed, and doubles in one at its double speed, to the nanosecond. No drummer's double takes longer than its recovery.
 
 **Proved of the pedals** (placing.stet and layouts.stet):
 
@@ -96,23 +103,25 @@ The song is saved in the browser, and Copy link shares it. If a groove, Clear or
 - A replaced song is chosen for the list unless a groove or Clear replaced it, its beat is empty or a groove's, and its kit and drummer stay. An ordinary edit chooses none.
 - A song that's added goes to the top, and is there once. Each other goes down by one place at most, and stays until it would be 21st. The list has 20 at most, apart from the entry of the song that took the top one's place, which stays.
 
-**Where the proofs stop.** They take the reach, the travel time and the place where a limb strikes as they're defined. They end at the call of `Speaker.play`, apart from the sums that match the clocks. That the player waits as those say is only tested, and so is the code that reads the clocks and calls Web Audio. Travel time doesn't cover previews, or the gap from a Stop to the next Play. No claim says what's drawn, or that the player keeps sending steps, with the sticking that the grid shows. None rules out a panic: indexes and ranges that the compiler can't prove are **checked at run time.**
+**Where the proofs stop.** They take the reach, the full time, the double's time and the place where a limb strikes as they're defined. They end at the call of `Speaker.play`, apart from the sums that match the clocks. That the player waits as those say is only tested, and so is the code that reads the clocks and calls Web Audio. Travel time doesn't cover previews, or the gap from a Stop to the next Play. No claim says what's drawn, or that the player keeps sending steps, with the sticking that the grid shows. None rules out a panic: indexes and ranges that the compiler can't prove are **checked at run time.**
 
 **Only tested,** against a slow model with its own copy of the rules (rules/model.tests), on generated songs and dragged kits:
 
-- Reach and travel time, which are also checked against figures worked out by hand.
+- Reach, full times and doubles' times, which are also checked against figures worked out by hand.
 - Which hits are set aside because no tempo can save them.
-- The top tempo is the highest at which all the other hits are played. Above it, each of those that's silent has a remark about time.
-- Up to the top tempo, no sticking of a small beat is less work than the search's, counting travel, hurry, crossed arms and stretches.
-- Above it, the search plays as many of a small beat's hits as trying every sticking does, then as important ones, and then as many on the beat. There it may not find the least work, and on a long, dense beat it may leave out more than it has to.
+- The top tempo is the highest at which all the other hits are played. The grip doesn't change it. Above it, each of those that's silent has a remark about time.
+- Up to the top tempo, no sticking of a small beat is less work than the search's, counting travel, hurry, crossed arms and stretches. With Crossed, none has less strain, or as little with more hi-hats in the crossing hand.
+- Above it, the search plays as many of a small beat's hits as trying every sticking does, then as important ones, and then as many on the beat. There it may not find the least work, and on a long, dense beat it may leave out more than it has to, and so now and then a different number with each grip.
 - Which strokes are rushed, crossed or a stretch.
 
 **Only tested,** mostly on the page:
 
 - Each written hit is either marked and silent, or sounded in time by the side that the grid shows. One that's missed after a change is marked too.
 - The order in which hits were written doesn't change the sticking.
+- Equal hands take turns in a roll, and a remark tells a double from a third stroke in a row.
+- The drummer's figures, pace and grip come back exactly from a reload, a link, another tab and Earlier songs.
 - A preview isn't heard while the loop plays.
-- Awkward passages are amber, and the drawn limbs land where the sticking says, without jumping.
+- Awkward passages are amber, and the drawn limbs land where the sticking says, without jumping. The crossing arm is on top. Colors have only been checked by eye.
 - The page tells an edit from a replacement, lists the song before saving over it, and brings it back whole after a reload and in another tab. The browser has no lock on its storage, so if two tabs save within a few milliseconds, one change may be lost.
 - A piece goes where it's dragged if there's room, and the switch always finds a pedal a place close by.
 - Dragging, the keys, Undo, saving, links and second tabs, and that codes which have been shared keep their meaning.
@@ -125,9 +134,9 @@ The speeds and distances are plausible guesses, and weren't measured on a real d
 
 | In site/src | |
 |-|-|
-| rules/ | Plain types and functions. Start with song.stet, sticking.stet and search.stet |
+| rules/ | Plain types and functions. Start with song.stet, drummer.stet, sticking.stet and search.stet |
 | sound/ | The synthesizer, each limb's tone, the performer that sends the tones, the audio's clock, and Web Audio behind a port |
 | studio.stet, player.stet | The song with its history and the earlier songs, and the playhead |
 | views/ | The grid, the stage and the panels, with their styles and page tests |
 
-It uses Stet's look, icons, menus, toasts, tooltips, shortcuts and undo. It leaves out extra/data_table and its grid, which are for records that people sort, filter and type into, where the drum grid is a fixed field of switches to paint on. It leaves out extra/gestures, which pans and zooms a whole picture, where here one piece moves. It leaves out widgets/relative_time, since "2 days ago" wouldn't tell one evening's songs apart.
+It uses Stet's look, icons, menus, toasts, tooltips, shortcuts and undo. It leaves out extra/data_table and its grid, which are for records that people sort, filter and type into, where the drum grid is a fixed field of switches to paint on, and My own's speeds are eight fields of a form. It leaves out extra/gestures, which pans and zooms a whole picture, where here one piece moves. It leaves out widgets/relative_time, since "2 days ago" wouldn't tell one evening's songs apart.

@@ -12,7 +12,7 @@ pub type Sticking { pub readonly song: Song, pub readonly limbs: Map<Hit, Limb> 
   claim every hit, limb in @limbs {
     @song.pattern.hits.has(hit) and @song.kit.can_reach(limb, hit.piece)
   }
-  // A limb has time to get from each of its hits to each of the others.
+  // A limb has time to get from each of its hits to each of the others, in full or as a double.
   claim every a, limb in @limbs {
     every b, other in @limbs {
       a == b or limb != other or leaves_time(@song, @limbs, limb, a, b)
@@ -38,7 +38,7 @@ pub fn Sticking.new(take song: Song) -> Sticking { Sticking { song, limbs: Map()
 
 // Whether a limb could play this hit as well as all that it already has.
 pub fn Sticking.has_room(self, hit: Hit, limb: Limb) -> Bool {
-  // Only reach and travel time can refuse a hit.
+  // Only reach and time can refuse a hit.
   claim result or not @song.kit.can_reach(limb, hit.piece) or any other, player in @limbs {
     player == limb
       and not (leaves_time(@song, @limbs, limb, hit, other)
