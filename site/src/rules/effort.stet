@@ -79,7 +79,8 @@ const wrong_lead_cost = 3
 const lost_eighth_cost = 500
 
 // With a crossed grip, giving a hi-hat to the other hand is worse than any amount of those, and the
-// strain of one rush or stretch is worse than giving it them all.
+// strain of one rush or stretch is worse than giving it them all. Strain grows by the square too,
+// or a few quick doubles would beat a rushed roll that's hand to hand.
 const open_hi_hat_cost = 1_000_000
 const strain_cost = 100 * open_hi_hat_cost
 

@@ -1,5 +1,4 @@
 // Says why each silent hit is silent, and which of the played ones are awkward.
-import arrays
 import ./body { Limb }
 import ./chords
 import ./drummer { ns_per_ms }
@@ -122,7 +121,12 @@ fn hardest_trip(sticking: Sticking, hit: Hit, limb: Limb) -> Trip? {
 
 // The stroke at `index` of a limb's part, with the two before it and the one after.
 fn around(part: [Hit], index: Int) -> [Hit; 4] {
-  arrays.map([-2, -1, 0, 1], offset => part[(index + offset).floor_mod(part.size)])
+  [
+    part[(index - 2).floor_mod(part.size)],
+    part[(index - 1).floor_mod(part.size)],
+    part[index],
+    part[(index + 1) % part.size],
+  ]
 }
 
 fn shortfall(trip: Trip) -> Int { trip.needs_ms - trip.has_ms }
