@@ -8,16 +8,17 @@ A step sequencer that's performed by a drawn drummer with two hands and two feet
 
 ## Open questions
 
-- Should a move that takes between 85% and 86% of its time be amber? A double is, as the ticket says. Any other move's share has always been rounded down, so it's amber from 86%, and that's been left alone.
-- With Crossed, does "unless that's a stretch" cover the other hand too? Here it does, so a hi-hat and a ride at once are played uncrossed on the Standard kit. A hi-hat and a tom at once are crossed, and amber.
+- Should swing count in what's playable? The ticket speaks only of the sound, but a limb has to have its time. So the sticking, the marks and the top tempo all go by the swung times, and more swing can turn a hit amber or silent.
+- Is a swung roll still an "even roll"? Here it is, if it's written evenly, so equal hands go on taking turns in it.
 
 ## Using it
 
 - **Write a beat** by clicking or dragging in the grid, or start from one under Grooves. The arrow keys and Enter work too.
+- **Set Swing** above 50 to make every "e" and "a" come late.
 - **Press Play,** or Space. Each hit has the letter and color of its limb, and the left side sounds a little lower and darker.
 - **A red ✕ is silent,** since no limb can get to it. **An amber frame is awkward:** a rushed move, crossed arms or a full stretch. The drummer explains each one, and the button under a remark freezes the stage at that moment. So does the count above any step.
 - **Choose a drummer,** open-handed or crossed. With My own, give each limb's run and double speeds, which the panel says how to measure.
-- **To fix it,** change the beat, lower the tempo, drag the kit closer together, add a double pedal or hire a better drummer. The arrow keys move a piece by 4 cm, or by 1 cm with Shift.
+- **To fix it,** change the beat, lower the tempo or the swing, drag the kit closer together, add a double pedal or hire a better drummer. The arrow keys move a piece by 4 cm, or by 1 cm with Shift.
 
 The song is saved in the browser, and Copy link shares it. If a groove, Clear or another song replaces yours, it's kept under Earlier songs, which has the latest 20. Ctrl+Z or ⌘Z undoes a change, and Escape calls off a drag.
 
@@ -28,7 +29,8 @@ The song is saved in the browser, and Copy link shares it. If a groove, Clear or
 - The top tempo is the highest at which every hit that it counts is played. The grip never changes it.
 - A hit that has no limb is marked and silent, even at the moment that it's written.
 - Each tone is heard, at its time, with its side's pitch.
-- A song that has been saved or shared can still be opened, and its drummer comes back exactly. One from before there were doubles opens with its skill, open-handed, and its top tempo is no lower.
+- Whatever the swing is, and however it changes during play, the beats and the "&"s sound when they would at 50, and the loop takes just as long. At 50, everything is as it was before there was swing.
+- A song that has been saved or shared can still be opened, and its drummer and swing come back exactly. One from before there was swing opens at 50. One from before there were doubles opens with its skill, open-handed, and its top tempo is no lower.
 - A song of one's own that's replaced can be brought back whole, after a reload and from any tab, until 20 later ones have pushed it out.
 - No move and no switch puts one pedal on another. Their middles stay at least 16 cm apart, counting the second kick pedal while it's on.
 - The sticking depends only on the song, and not on the order in which it was written.
@@ -37,31 +39,33 @@ The song is saved in the browser, and Copy link shares it. If a groove, Clear or
 
 - A limb's full time between two strokes is a fixed time to recover, and more for each centimeter that it travels.
 - A double is two strokes in a row by one limb on one piece, where that limb's gaps just before and just after are both longer. It needs only a sixteenth at the limb's double speed. Hands and feet double at 120 and 95 bpm for Beginner, 180 and 150 for Gigging, and 230 and 190 for Virtuoso.
-- Equal hands take turns in an even roll wherever they can, even if that's rushed and doubles wouldn't be. As ever, a slow roll that's well to one side may be left to the nearer hand.
+- Equal hands take turns in an even roll wherever they can, even if that's rushed and doubles wouldn't be, and even if it's swung. As ever, a slow roll that's well to one side may be left to the nearer hand.
 - Each limb of My own has a run speed and a double speed, in whole bpm of sixteenths from 40 to 250, and recovers in exactly a sixteenth at its run speed. A run that's raised above its double takes the double with it, and any other bad entry is refused.
 - My own travels at the pace of one of the other three. When first chosen in a song, it copies the pace and the shown speeds of the one that was playing, and its figures then stay with the song.
 - The tempo is from 40 to 300 quarter notes a minute, and the loop is one or two bars.
+- Swing is the share of each eighth that its first sixteenth lasts, as a whole percent from 50 to 75. It starts at 50, and any other entry is refused. In 4/4 triplets the field is disabled and the steps are even, but the song keeps its figure. The playhead and the drummer follow the swing, and the grid's squares don't.
+- Every gap is measured as it's swung, and the top tempo is for the song's own swing. So in a run of swung sixteenths, each short gap can be a double's, and swing can raise the top tempo as well as lower it.
 - The drummer plays open-handed by default, with the left hand on the hi-hat.
-- With Crossed, the hand on the kick's side plays the hi-hat, unless that would mean another stretch, or another rushed or silent hit. A quick double within a roll counts as a rush here, so where that hand can't manage a roll on the hi-hat alone, the hands take turns. That hand on the hi-hat with the other on the snare isn't awkward, and its arm is drawn on top.
+- With Crossed, the hand on the kick's side plays the hi-hat, unless that would mean another stretch for either hand, or another rushed or silent hit. A quick double within a roll counts as a rush here, so where that hand can't manage a roll on the hi-hat alone, the hands take turns. A double that swing makes is a rush only if it's amber. That hand on the hi-hat with the other on the snare isn't awkward, and its arm is drawn on top.
 - Of too many hits at once, the drummer keeps the snare, and then the crash, the toms from high to low, the ride and the hi-hat. The kick comes before the hat pedal.
 - When time is short, playing more hits comes before that order, so one snare may go to save two hi-hats. Among equals, a hit off the beat goes first. Toms on different steps are equals.
 - Above the top tempo, a hit that was one too many may stand in for another, if there's no time for that one or if it saves a third. So the number of silent hits needn't rise. The remark on the lost hit names the move that's too slow.
 - A beat that no tempo makes playable gets the top tempo of the rest, with the number of hits that aren't counted.
 - A stand-in doesn't raise the top tempo, since the beat that's heard has changed. It counts as a hit that no tempo can save.
-- A move is rushed if it takes over 85% of the time that there is, rounded down to a whole percent. A double is rushed if its own time is over 85% at all. Arms are crossed if a hand plays over 20 cm beyond where the other played in the last 320 ms. A hit is a stretch if only the piece's edge is in reach.
+- A move is rushed if it takes over 85% of the time that there is, rounded down to a whole percent, so it's amber from 86%. A double is rushed if its own time is over 85% at all. Arms are crossed if a hand plays over 20 cm beyond where the other played in the last 320 ms. A hit is a stretch if only the piece's edge is in reach.
 - A foot plays only the pedals on its own side. The double pedal mirrors the kick's, and is used only where it saves a rushed or silent hit, or much hurrying.
 - Accents and ghost notes change the sound and the stick's height, but not the time that a stroke needs.
 - A dragged piece slides round the stool and the other pieces. Cymbals may overhang, and pedals may go under drums. With the double pedal, the kick stops 8 cm from the middle, so a drag can take it across but the arrow keys can't.
 - Switching the double pedal on moves the kick if it overlaps its own mirror, or else the hat pedal if that's in the way. It goes to the nearest free place on its own side, and stays in reach if it was. Of places that are as near, it takes the outermost. Switching off moves nothing.
 - A song that was saved or shared with overlapping pedals opens as it was written. A pedal that's then moved lands clear of the others.
 - If a change during play asks a limb to be somewhere too soon after its last stroke, the strokes that it can't get to aren't sounded until the next time round. They're marked for a second as they pass, and have no remark, since the loop itself is playable. The limb sets out from where it struck, even if that piece has been moved since, which adds travel to a double too, and goes at the new drummer's pace. The strokes on either side of a change can make a double, and then the one that would be a third is skipped.
-- Tones are sent 150 ms ahead and aren't taken back, so a change during play doesn't affect the steps that start within that time, even if it marks one of their hits silent.
+- Tones are sent 150 ms ahead and aren't taken back, so a change during play doesn't affect the steps that start within that time, even if it marks one of their hits silent. A swung step is sent when it would be at 50, so that much further ahead.
 - If the page stalls or the audio is interrupted, the loop waits and then goes on from where it was. If the audio hasn't started within a second of Play, the drummer goes on without it.
 - While the loop is stopped, a hit that's clicked in is previewed if it has a limb. A preview isn't part of the performance, and needs no travel time. Nor does a limb's first stroke after Play.
 - Space always plays or stops, except in a field, a menu or the switch. Enter presses a button. Play starts from the top.
-- A groove replaces the beat and the tempo, and keeps the kit and the drummer, with its figures, pace and grip. A new bar copies the first. A new meter moves each hit to the nearest step, and drops those beyond the bar's end.
+- A groove replaces the beat and the tempo, sets the swing to 50, and keeps the kit and the drummer, with its figures, pace and grip. Clear keeps the swing. A new bar copies the first. A new meter moves each hit to the nearest step, and drops those beyond the bar's end.
 - When a groove, Clear, a link's song or an earlier song replaces the saved song, that goes to the top of Earlier songs, where each is listed once. Redo of such a step lists it too. Ordinary edits and Undo list nothing, and nor does a first visit, where nothing is saved yet.
-- A groove or Clear doesn't list a song whose beat is empty or an unchanged groove, unless its kit or drummer would be lost too, as they can be while a link's song is showing. A groove at another tempo counts as unchanged.
+- A groove or Clear doesn't list a song whose beat is empty or an unchanged groove, unless its kit or drummer would be lost too, as they can be while a link's song is showing. A groove at another tempo or swing counts as unchanged.
 - Choosing the last of 20 earlier songs keeps its entry, so the list has 21 until another song is listed.
 - If the browser has no room to list the saved song, it isn't saved over. The page goes on, says that changes couldn't be saved, and tries again at each one.
 - Opening a link doesn't replace the saved song until something is changed. A notice then says so, and names Earlier songs if one's own was listed. Undo goes back to one's own too, until the page is reloaded or another tab makes a change.
