@@ -16,6 +16,10 @@ test "a groove or Clear lists only a song that would be lost" {
   expect is_listed(Song { ..funk, kit: Layout.stadium.kit() }, empty, :fresh_beat)
 }
 
+test "a groove with another swing still counts as unchanged" {
+  expect not is_listed(Song { ..funk, swing: 66 }, each(funk, empty), :fresh_beat)
+}
+
 test "a whole song lists any other that it replaces, and an edit lists none" {
   change = each(Change.linked_song, :earlier_song)
   expect is_listed(empty, own, change) and is_listed(funk, own, change)

@@ -8,10 +8,21 @@ pub const min_tempo = 40
 pub const max_tempo = 300
 pub type Tempo = Int where min_tempo <= it <= max_tempo
 
+// The percentage of each eighth that its first sixteenth lasts.
+pub const straight = 50
+pub const max_swing = 75
+pub type Swing = Int where straight <= it <= max_swing
+
 const ms_per_minute = 60_000
 pub const ns_per_minute = ms_per_minute * ns_per_ms
 
-pub data Song { pattern: Pattern, kit: Kit, tempo: Tempo, drummer: Drummer = Drummer(:gigging) }
+pub data Song {
+  pattern: Pattern,
+  kit: Kit,
+  tempo: Tempo,
+  swing: Swing = straight,
+  drummer: Drummer = Drummer(:gigging),
+}
 
 pub fn Song.steps_per_minute(self) -> Int { @tempo * @pattern.meter.steps_per_beat }
 

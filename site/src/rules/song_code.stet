@@ -4,13 +4,14 @@ import ./body { Skill }
 import ./drummer { Drummer, Figures, Grip, Speed, Speeds }
 import ./kit { Across, Along, Kit, Piece, Spot, piece_count }
 import ./pattern { Bars, Meter, Pattern }
-import ./song { Song, Tempo }
+import ./song { Song, Swing, Tempo, straight }
 
 pub fn write(song: Song) -> Text {
   rows = Piece.all.map(piece => song.pattern.row(piece)).join("_")
   spots = song.kit.spots.map(spot => "{spot.x}.{spot.y}").join("_")
   pedal = if song.kit.has_double_pedal { "double" } else { "single" }
-  counting = "{song.tempo}~{song.pattern.meter.name}~{song.pattern.bars}"
+  swing = if song.swing == straight { "" } else { "_{song.swing}" }
+  counting = "{song.tempo}{swing}~{song.pattern.meter.name}~{song.pattern.bars}"
   "{counting}~{rows}~{spots}~{pedal}~{write_drummer(song.drummer)}"
 }
 
@@ -30,11 +31,13 @@ fn write_drummer(player: Drummer) -> Text {
 // Returns none for anything that `write` couldn't have written.
 pub fn parse(code: Str) -> Song? {
   words = code.split('~').list()
-  [tempo, meter, bars, rows, spots, pedal, ..] = words else return none
+  [timing, meter, bars, rows, spots, pedal, ..] = words else return none
+  (tempo, swing) = timing.cut('_')
   song = Song {
     pattern: try parse_pattern(meter, bars, rows),
     kit: try parse_kit(spots, pedal),
     tempo: try Tempo.of(try tempo.to_int()),
+    swing: if swing is some(percent) { try Swing.of(try percent.to_int()) } else { straight },
     drummer: try parse_drummer(words[6..]),
   }
 

@@ -2,8 +2,8 @@ import ./body { Limb }
 import ./grooves { Groove }
 import ./helpers { Tangle, at }
 
-test "a song reads back from its code" (tangle: Tangle, groove: Groove) {
-  for song in [tangle.song(20), Song { ..tangle.song(0), pattern: groove.pattern() }] {
+test "a song reads back from its code" (tangle: Tangle, groove: Groove, swing: Swing) {
+  for song in [tangle.song(20), Song { ..tangle.song(0), pattern: groove.pattern(), swing }] {
     expect parse(write(song)) == song
   }
 }
@@ -18,6 +18,12 @@ test "a code that has been shared still means the same song" {
   expect song.pattern.row(:crash) == "X...o...x..."
   expect [0, 4].filter_map(step => song.pattern.hits.get(at(step, :crash))) == [:accent, :ghost]
   expect song.kit.spot(:ride) == Spot { x: 66, y: -76 }
+}
+
+test "a code has a swing only if it isn't 50, so older codes open straight" {
+  (timing, swing) = each(("90~", 50), ("90_51~", 51), ("90_75~", 75))
+  song = parse(waltz.replace("90~", timing)) else panic("the code wasn't read")
+  expect (song.tempo, song.swing) == (90, swing)
 }
 
 // A code uses the names and the order of cases, so a round trip wouldn't notice a change to those.
@@ -77,6 +83,10 @@ test "figures that are damaged or missing are refused" {
 test "a damaged code is refused" {
   (part, damaged) = each(
     ("90~", "0~"),
+    ("90~", "90_49~"),
+    ("90~", "90_76~"),
+    ("90~", "90_~"),
+    ("90~", "90_66_66~"),
     ("~1~", "~9~"),
     ("X", "é"),
     ("66.", "966."),
@@ -87,7 +97,8 @@ test "a damaged code is refused" {
 }
 
 test "a code that's cut short is refused" {
-  code = each(waltz, own_waltz, own_waltz.replace("~own", "~gigging"))
+  code =
+    each(waltz, own_waltz, own_waltz.replace("~own", "~gigging"), waltz.replace("90~", "90_66~"))
   expect parse(code) is not none
   for size in 0..code.size { expect parse(code[..size]) is none }
 }
