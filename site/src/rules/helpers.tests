@@ -6,7 +6,7 @@ import ./layouts { Layout }
 import ./pattern { Bars, Force, Hit, Meter, Pattern, Step }
 import ./placing
 import ./point
-import ./song { Song, Tempo }
+import ./song { Song, Swing, Tempo }
 import ./sticking { Sticking, Stroke }
 
 // One bar of 4/4 on the standard kit.
@@ -20,6 +20,13 @@ pub fn rock_beat(tempo: Tempo) -> Song {
   bar_of(tempo, [
     (:hi_hat, "x.x.x.x.x.x.x.x."), (:snare, "....x.......x..."), (:kick, "x......xx.x....."),
   ])
+}
+
+pub fn swung(song: Song, swing: Swing) -> Song { Song { ..song, swing } }
+
+// One hit on each of the first four steps, each for a different limb.
+pub fn walk(swing: Swing) -> Song {
+  swung(bar_of(60, [(:kick, "x"), (:snare, ".x"), (:hi_hat, "..x"), (:hat_pedal, "...x")]), swing)
 }
 
 pub fn crossed(song: Song) -> Song {

@@ -82,7 +82,7 @@ pub fn trip(player: Drummer, limb: Limb, from: Spot, to: Spot, is_double: Bool =
   Time { ..rest, ms: rest.ms + distance(from, to) * pace(skill, is_hand(limb)).1 / 100 * rest.per }
 }
 
-// A stroke of a performance, with its time in microseconds and the song as it was then.
+// A stroke of a performance, with its time in nanoseconds and the song as it was then.
 pub data Heard { song: Song, stroke: Stroke, at: Int }
 
 // Whether one limb could have made these strokes, after a long rest and before another.
@@ -96,7 +96,7 @@ pub fn can_perform(part: [Heard]) -> Bool {
       and gaps[i + 1] > gaps[i]
     time =
       trip(part[i].song.drummer, part[i].stroke.limb, spots[i - 1], spots[i], is_double: is_double)
-    if not time.is_within(gaps[i], 1000) { return false }
+    if not time.is_within(gaps[i], 1_000_000) { return false }
   }
 
   true
@@ -116,6 +116,12 @@ fn length(song: Song) -> Int { song.pattern.bars * song.pattern.meter.steps_per_
 
 pub fn steps_per_minute(song: Song) -> Int {
   song.tempo * (if song.pattern.meter == :triplets { 3 } else { 4 })
+}
+
+// How long a step lasts, as a percentage of two straight ones.
+pub fn share_of(song: Song, step: Int) -> Int {
+  if song.pattern.meter == :triplets { return 50 }
+  if step % song.pattern.meter.steps_per_bar % 4 is 0 | 2 { song.swing } else { 100 - song.swing }
 }
 
 fn steps_until(song: Song, from: Hit, to: Hit) -> Int {

@@ -2,8 +2,9 @@
 import ./body { Limb }
 import ./effort
 import ./kit { Kit, Piece }
-import ./pattern { Force, Meter }
+import ./pattern { Force }
 import ./point { Point }
+import ./song { Song }
 import ./sticking { Sticking }
 
 // `tip` is the end of the stick or the ball of the foot. `lift` is 0 as it strikes, and at most 1.
@@ -24,11 +25,13 @@ pub fn pose_at(sticking: Sticking, limb: Limb, position: F64) -> Pose {
   after = part.first_where(hit => hit.step > step) else part[0]
 
   length = F64(song.pattern.length())
-  since_ms = (position - F64(before.step)).floor_mod(length) * song.step_ms()
-  until_ms = (length - (position - F64(after.step)).floor_mod(length)) * song.step_ms()
+  now = song.time_at(position)
+  (left_at, due_at) = (song.time_at(F64(before.step)), song.time_at(F64(after.step)))
+  since_ms = (now - left_at).floor_mod(length) * song.step_ms()
+  until_ms = (length - (now - due_at).floor_mod(length)) * song.step_ms()
 
   // The sum of those two is rounded differently on each frame, so it can't choose the path.
-  gap_ms = F64((after.step - before.step - 1).floor_mod(song.pattern.length()) + 1) * song.step_ms()
+  gap_ms = (length - (left_at - due_at).floor_mod(length)) * song.step_ms()
   from = strike_point(song.kit, limb, before.piece)
   to = strike_point(song.kit, limb, after.piece)
   force = song.pattern.hits.get(after) else panic("only written hits are played")
@@ -50,8 +53,9 @@ pub fn resting_pose(setup: Kit, limb: Limb) -> Pose {
 }
 
 // The head is furthest forward, at 1, on each beat.
-pub fn nod_at(meter: Meter, position: F64) -> F64 {
-  beats = position.floor_mod(F64(meter.steps_per_bar)) / F64(meter.steps_per_beat)
+pub fn nod_at(song: Song, position: F64) -> F64 {
+  meter = song.pattern.meter
+  beats = song.time_at(position).floor_mod(F64(meter.steps_per_bar)) / F64(meter.steps_per_beat)
   ease((2.0 * beats.floor_mod(1.0) - 1.0).abs())
 }
 

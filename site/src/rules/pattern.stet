@@ -101,6 +101,9 @@ pub fn Meter.syllable(self, step: Step) -> Text {
   }
 }
 
+// Only sixteenths swing.
+pub fn Meter.can_swing(self) -> Bool { @steps_per_beat == 4 }
+
 pub fn Meter.starts_beat(self, step: Step) -> Bool { step % @steps_per_bar % @steps_per_beat == 0 }
 
 // The bar, the beat and the syllable, as in "2.4&".

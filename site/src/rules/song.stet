@@ -13,6 +13,9 @@ pub const straight = 50
 pub const max_swing = 75
 pub type Swing = Int where straight <= it <= max_swing
 
+// Swing moves a step by whole slices. Among sixteenths, each is one percent of an eighth.
+pub const slices_per_step = 50
+
 const ms_per_minute = 60_000
 pub const ns_per_minute = ms_per_minute * ns_per_ms
 
@@ -27,6 +30,20 @@ pub data Song {
 pub fn Song.steps_per_minute(self) -> Int { @tempo * @pattern.meter.steps_per_beat }
 
 pub fn Song.step_ms(self) -> F64 { F64(ms_per_minute) / F64(@steps_per_minute()) }
+
+// How many slices late a step comes. Every bar has an even number of steps, so the odd ones are
+// the "e"s and the "a"s.
+pub fn Song.lateness(self, step: Int) -> Int {
+  if step % 2 == 1 and @pattern.meter.can_swing() { @swing - straight } else { 0 }
+}
+
+// The playhead crosses one square in each step, however long that lasts. This gives the time at
+// which it gets to a position, in straight steps from the start of the loop.
+pub fn Song.time_at(self, position: F64) -> F64 {
+  step = position.floor().to_int_clamped()
+  (from, to) = (F64(@lateness(step)), F64(@lateness(step + 1)))
+  position + (from + (to - from) * (position - F64(step))) / F64(slices_per_step)
+}
 
 // The hand that crosses over to the hi-hat, if the drummer plays that way.
 pub fn Song.crossing_hand(self) -> Limb? {

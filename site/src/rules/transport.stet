@@ -1,9 +1,10 @@
-// Turns a sticking into a performance, a step at a time. Times are in microseconds.
+// Turns a sticking into a performance, a step at a time. Times are in microseconds, except that a
+// stroke's is in nanoseconds. Rounding that would take time from one side of a swung step.
 import ./body { Limb }
 import ./drummer { Drummer }
 import ./kit { Piece, Spot }
 import ./pattern { Hit, Step }
-import ./song { Song, trip_ns }
+import ./song { Song, slices_per_step, trip_ns }
 import ./sticking { Sticking, Stroke, are_distinct, leaves_time }
 
 part proofs/transport
@@ -12,15 +13,15 @@ part proofs/transport
 pub data Tick { step: Step, starts_at: Int, lasts: Int, strokes: List<Stroke>, missed: List<Hit> }
 
 // A stroke as it's made. This holds the piece's place too, since the piece may be moved later.
-pub data Struck { limb: Limb, piece: Piece, spot: Spot, at: Int, drummer: Drummer }
+pub data Struck { limb: Limb, piece: Piece, spot: Spot, at_ns: Int, drummer: Drummer }
 
-pub fn Struck.new(song: Song, stroke: Stroke, at: Int) -> Struck {
+pub fn Struck.new(song: Song, stroke: Stroke, at_ns: Int) -> Struck {
   Stroke { hit, limb } = stroke
   Struck {
     limb,
     piece: hit.piece,
     spot: song.kit.target(limb, hit.piece),
-    at,
+    at_ns,
     drummer: song.drummer,
   }
 }
@@ -28,6 +29,7 @@ pub fn Struck.new(song: Song, stroke: Stroke, at: Int) -> Struck {
 // A limb's last two strokes.
 data Recent { earlier: Struck?, latest: Struck }
 
+// `next_at` is when the next step would start if it were straight, so swing can't move the beat.
 // `history` has every stroke that a tick has held, however the song has changed along the way.
 pub type Transport {
   next_step: Step,
@@ -52,29 +54,30 @@ spec fn last_two(part: [Struck]) -> Recent? {
 spec fn is_playable(part: [Struck]) -> Bool {
   every index in 1..part.size {
     (before, next) = (part[index - 1], part[index])
-    gap = next.at - before.at
+    gap = next.at_ns - before.at_ns
     is_double = before.piece == next.piece
-      and (index == 1 or before.at - part[index - 2].at > gap)
-      and (index == part.size - 1 or part[index + 1].at - next.at > gap)
-    gap * 1000 >= trip_ns(next.drummer, next.limb, before.spot, next.spot, is_double: is_double)
+      and (index == 1 or before.at_ns - part[index - 2].at_ns > gap)
+      and (index == part.size - 1 or part[index + 1].at_ns - next.at_ns > gap)
+    gap >= trip_ns(next.drummer, next.limb, before.spot, next.spot, is_double: is_double)
   }
 }
 
 spec fn has_full_time(before: Struck, next: Struck) -> Bool {
-  (next.at - before.at) * 1000 >= trip_ns(next.drummer, next.limb, before.spot, next.spot)
+  next.at_ns - before.at_ns >= trip_ns(next.drummer, next.limb, before.spot, next.spot)
 }
 
 // The stroke has its time, and doesn't come so soon that it spoils a double that's just been
 // played.
 spec fn Transport.can_make(self, next: Struck) -> Bool {
   Recent { earlier, latest } = @recent.get(next.limb) else return true
-  gap = next.at - latest.at
-  spoils =
-    earlier is some(first) and not has_full_time(first, latest) and gap <= latest.at - first.at
-  is_run = earlier is some(first) and latest.at - first.at <= gap
+  gap = next.at_ns - latest.at_ns
+  spoils = earlier is some(first)
+    and not has_full_time(first, latest)
+    and gap <= latest.at_ns - first.at_ns
+  is_run = earlier is some(first) and latest.at_ns - first.at_ns <= gap
   is_double = latest.piece == next.piece and not is_run
   not spoils
-    and gap * 1000 >= trip_ns(next.drummer, next.limb, latest.spot, next.spot, is_double: is_double)
+    and gap >= trip_ns(next.drummer, next.limb, latest.spot, next.spot, is_double: is_double)
 }
 
 // The stroke needn't be part of a double.
@@ -106,6 +109,8 @@ pub fn Transport.wait_until(edit self, time: Int) {
 }
 
 pub fn Transport.advance(edit self, sticking: Sticking, is_slow_motion: Bool = false) -> Tick {
+  spec at_ns = (old self).next_ns(sticking.song, is_slow_motion)
+
   // A hit sounds only on its own step, and by the limb that it was given to.
   claim every stroke in result.strokes {
     stroke.hit.step == result.step and sticking.limbs.get(stroke.hit) == stroke.limb
@@ -117,8 +122,7 @@ pub fn Transport.advance(edit self, sticking: Sticking, is_slow_motion: Bool = f
   // A stroke is left out only if its limb can't get there from its last one.
   claim every hit, limb in sticking.limbs {
     stroke = Stroke { hit, limb }
-    is_due = hit.step == result.step
-      and (old self).can_make(Struck(sticking.song, stroke, result.starts_at))
+    is_due = hit.step == result.step and (old self).can_make(Struck(sticking.song, stroke, at_ns))
     result.strokes.has(stroke) == is_due
   }
 
@@ -138,38 +142,62 @@ pub fn Transport.advance(edit self, sticking: Sticking, is_slow_motion: Bool = f
     }
   } by {
     if hit.step == result.step and (old self).is_keeping_up(sticking, limb) {
-      strikes_in_time(old self, sticking, Stroke { hit, limb })
+      strikes_in_time(old self, sticking, Stroke { hit, limb }, at_ns)
     }
   }
 
   claim every limb: Limb {
     has_rejoined = any it in result.strokes {
-      it.limb == limb and (old self).is_rested_for(Struck(sticking.song, it, result.starts_at))
+      it.limb == limb and (old self).is_rested_for(Struck(sticking.song, it, at_ns))
     }
 
     if (old self).is_keeping_up(sticking, limb) or has_rejoined { @is_keeping_up(sticking, limb) }
   } by {
-    keeps_up(old self, self, sticking, result.strokes, limb)
+    keeps_up(old self, self, sticking, result.strokes, is_slow_motion, limb)
   }
 
   claim @history
-    == old @history + result.strokes.map(stroke => Struck(sticking.song, stroke, result.starts_at))
+    == old @history + result.strokes.map(stroke => Struck(sticking.song, stroke, at_ns))
 
   // The steps go round in order, and each starts as the one before it ends.
   claim result.step == (old self).step_in(sticking.song)
   claim @next_step == (result.step + 1) % sticking.song.pattern.length()
-  claim result.starts_at == old @next_at and @next_at == result.starts_at + result.lasts
-  claim result.lasts == step_micros(sticking.song) * (if is_slow_motion { 3 } else { 1 })
+  claim result.starts_at == at_ns / 1000
+  claim result.starts_at + result.lasts == @next_ns(sticking.song, is_slow_motion) / 1000
+
+  // Whatever the swing is or has been, it moves only an "e" or an "a". That comes after the swing's
+  // share of its eighth.
+  spec straight_micros = step_micros(sticking.song) * (if is_slow_motion { 3 } else { 1 })
+  claim @next_at == old @next_at + straight_micros
+  claim if sticking.song.pattern.meter == :triplets or result.step % 2 == 0 {
+    at_ns == old @next_at * 1000
+  } else {
+    eighth_ns = 2 * straight_micros * 1000
+    (at_ns - (old @next_at - straight_micros) * 1000) * 100 == sticking.song.swing * eighth_ns
+  }
 
   song = sticking.song
-  (step, starts_at) = (@step_in(song), @next_at)
-  lasts = step_micros(song) * (if is_slow_motion { 3 } else { 1 })
+  (step, starts_ns) = (@step_in(song), @next_ns(song, is_slow_motion))
   due = sticking.strokes_at(step)
-  strokes = @strike_all(song, due)
+  strokes = @strike_all(song, due, starts_ns)
   missed = due.filter(stroke => not strokes.has(stroke)).map(stroke => stroke.hit)
   @next_step = (step + 1) % song.pattern.length()
-  @next_at += lasts
-  Tick { step, starts_at, lasts, strokes, missed }
+  @next_at += step_micros(song) * slowdown(is_slow_motion)
+  (starts_at, ends_at) = (starts_ns / 1000, @next_ns(song, is_slow_motion) / 1000)
+  Tick { step, starts_at, lasts: ends_at - starts_at, strokes, missed }
+}
+
+fn slowdown(is_slow_motion: Bool) -> Int {
+  if is_slow_motion { 3 } else { 1 }
+}
+
+// When the next step starts, with its swing.
+fn Transport.next_ns(self, song: Song, is_slow_motion: Bool) -> Int {
+  @next_at * 1000 + late_ns(song, @step_in(song)) * slowdown(is_slow_motion)
+}
+
+fn late_ns(song: Song, step: Step) -> Int {
+  song.lateness(step) * step_micros(song) * (1000 / slices_per_step)
 }
 
 // A loop that's been shortened under the playhead starts again.
@@ -185,23 +213,22 @@ fn step_micros(song: Song) -> Int {
 }
 
 // Returns the strokes that were made.
-fn Transport.strike_all(edit self, song: Song, due: [Stroke]) -> List<Stroke> {
+fn Transport.strike_all(edit self, song: Song, due: [Stroke], now: Int) -> List<Stroke> {
   proved require are_distinct(due)
 
-  spec now = old @next_at
-  claim @next_at == now and @next_step == old @next_step
+  claim @next_at == old @next_at and @next_step == old @next_step
   claim result == due.filter(it => (old self).can_make(Struck(song, it, now)))
   claim are_distinct(result)
   claim @history == old @history + result.map(it => Struck(song, it, now))
-  claim every limb: Limb { is_noted(old self, self, song, result, limb) }
+  claim every limb: Limb { is_noted(old self, self, song, result, now, limb) }
 
   var made = List<Stroke>()
   for index, stroke in due {
     invariant made == due[..index].filter(it => (old self).can_make(Struck(song, it, now)))
-    invariant every limb: Limb { is_noted(old self, self, song, made, limb) }
+    invariant every limb: Limb { is_noted(old self, self, song, made, now, limb) }
 
     prove every it in made { it.limb != stroke.limb }
-    if @strike(Struck(song, stroke, @next_at)) { made.push(stroke) }
+    if @strike(Struck(song, stroke, now)) { made.push(stroke) }
   }
 
   made
@@ -226,7 +253,7 @@ fn Transport.is_in_time(self, next: Struck) -> Bool {
   Recent { earlier, latest } = @recent.get(next.limb) else return true
   var is_double = next.piece == latest.piece
   if earlier is some(first) {
-    (last_gap, gap) = (latest.at - first.at, next.at - latest.at)
+    (last_gap, gap) = (latest.at_ns - first.at_ns, next.at_ns - latest.at_ns)
 
     // A double that's been sounded stays one only if a longer gap follows it.
     if gap <= last_gap and not gets_there(first, latest) { return false }
@@ -237,23 +264,24 @@ fn Transport.is_in_time(self, next: Struck) -> Bool {
 }
 
 fn gets_there(from: Struck, to: Struck, is_double: Bool = false) -> Bool {
-  (to.at - from.at) * 1000 >= trip_ns(to.drummer, to.limb, from.spot, to.spot, is_double: is_double)
+  to.at_ns - from.at_ns >= trip_ns(to.drummer, to.limb, from.spot, to.spot, is_double: is_double)
 }
 
 // The limb could get to any of its hits by the time that one comes round.
 spec fn Transport.is_keeping_up(self, sticking: Sticking, limb: Limb) -> Bool {
   song = sticking.song
   recent = @recent.get(limb) else return true
-  can_join(sticking, limb, recent, @next_at - recent.latest.at, @step_in(song))
+  can_join(sticking, limb, recent, @next_at * 1000 - recent.latest.at_ns, @step_in(song))
 }
 
-// The same, for a limb that will have been on its way for `lead` when `step` starts.
+// The same, for a limb that will have been on its way for `lead` nanoseconds when `step` would
+// start if it were straight.
 spec fn can_join(sticking: Sticking, limb: Limb, recent: Recent, lead: Int, step: Step) -> Bool {
   opaque
   (song, latest) = (sticking.song, recent.latest)
   (is_rested, has_doubled) = how_it_arrived(recent, song.drummer.recovery_ns(limb))
   (is_rested or has_doubled) and every hit, player in sticking.limbs {
-    time = (lead + song.steps_between(step, hit.step) * step_micros(song)) * 1000
+    time = lead + ns_until(song, step, hit.step)
     target = song.kit.target(limb, hit.piece)
     can_double = is_rested
       and hit.piece == latest.piece
@@ -264,11 +292,16 @@ spec fn can_join(sticking: Sticking, limb: Limb, recent: Recent, lead: Int, step
   }
 }
 
+// From the straight start of one step to the swung start of another.
+spec fn ns_until(song: Song, from: Step, to: Step) -> Int {
+  song.steps_between(from, to) * step_micros(song) * 1000 + late_ns(song, to)
+}
+
 // Whether a limb's last gap was long enough to come before any double, and whether it was short
 // enough for any full one to follow it.
 spec fn how_it_arrived(recent: Recent, recovery_ns: Int) -> (Bool, Bool) {
   earlier = recent.earlier else return (true, false)
-  is_short = (recent.latest.at - earlier.at) * 1000 < recovery_ns
+  is_short = recent.latest.at_ns - earlier.at_ns < recovery_ns
   (has_full_time(earlier, recent.latest) and not is_short, is_short)
 }
 
@@ -284,7 +317,7 @@ pub proof fn no_limb_sounds_twice_at_once(transport: Transport, limb: Limb, a: S
 
   require a < b < part.size
 
-  claim part[b].at - part[a].at >= 60_000
+  claim part[b].at_ns - part[a].at_ns >= 60_000_000
 
   if a + 1 < b { no_limb_sounds_twice_at_once(transport, limb, a, b - 1) }
 }

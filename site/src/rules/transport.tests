@@ -1,12 +1,14 @@
 import random
 import ./body { Skill }
 import ./helpers {
-  Tangle, at, bar_of, dragged_kit, pick, scattered, some_drummer, strokes_of, with_speeds,
+  Tangle, at, bar_of, dragged_kit, pick, scattered, some_drummer, strokes_of, swung, walk,
+  with_speeds,
 }
 import ./kit { Piece, Spot }
 import ./model
 import ./pattern { Hit, Meter }
 import ./search
+import ./song { Swing }
 import ./top_tempo
 
 test "each assigned hit sounds once in every loop, even at the top tempo" (tangle: Tangle) {
@@ -102,12 +104,13 @@ test "a change of drummer doesn't make a double of a gap that has no longer one 
 }
 
 fn change_something(edit song: Song, edit rng: random.Rng) {
-  match rng.below(6) {
+  match rng.below(7) {
     0 => song.tempo = 40 + rng.below(261)
     1 => song.drummer = some_drummer(edit rng)
     2 => song.kit = dragged_kit(edit rng)
     3 => song.pattern = song.pattern.with_meter(pick(edit rng, Meter.all))
     4 => song.pattern = song.pattern.with_bars(1 + rng.below(2))
+    5 => song.swing = 50 + rng.below(26)
     else => song.pattern = scattered(rng.below(1000), 15, song.tempo).pattern
   }
 }
@@ -129,9 +132,13 @@ test "through any changes, just the strokes that a limb has time for are sounded
       is_slow_motion = rng.chance(0.1)
       tick = transport.advance(sticking, is_slow_motion: is_slow_motion)
 
+      // An "e" or an "a" is late by as much as it's short.
+      straight =
+        60_000_000.ceil_div(model.steps_per_minute(song)) * (if is_slow_motion { 3 } else { 1 })
+      at_ns = now * 1000 + max(0, 50 - model.share_of(song, tick.step)) * straight * 20
       var expected = List<Stroke>()
       for stroke in strokes_of(sticking).filter(stroke => stroke.hit.step == tick.step) {
-        next = model.Heard { song, stroke, at: now }
+        next = model.Heard { song, stroke, at: at_ns }
         if not model.can_perform(heard.filter(it => it.stroke.limb == stroke.limb) + [next]) {
           skipped += 1
           continue
@@ -141,10 +148,9 @@ test "through any changes, just the strokes that a limb has time for are sounded
         expected.push(stroke)
       }
 
-      expect (tick.starts_at, tick.strokes) == (now, expected)
+      expect (tick.starts_at, tick.strokes) == (at_ns / 1000, expected)
       sounded += expected.size
-      now += 60_000_000.ceil_div(model.steps_per_minute(song))
-        * (if is_slow_motion { 3 } else { 1 })
+      now += straight
     }
   }
 
@@ -163,4 +169,47 @@ test "a stall delays the next step" {
   expect transport.next_at == 500
   transport.wait_until(900)
   expect transport.advance(Sticking(bar_of(120, []))).starts_at == 900
+}
+
+// When each stroke sounds, in milliseconds, up to the start of the second time round.
+fn times_in(song: Song, is_slow_motion: Bool = false) -> List<Int> {
+  sticking = search.work_out(song)
+  var transport = Transport(0), times = List<Int>()
+  for _ in 0..=song.pattern.length() {
+    tick = transport.advance(sticking, is_slow_motion: is_slow_motion)
+    for _ in tick.strokes { times.push(tick.starts_at / 1000) }
+  }
+
+  times
+}
+
+expect times_in(walk(50)) == [0, 250, 500, 750, 4000]
+expect times_in(walk(66)) == [0, 330, 500, 830, 4000]
+expect times_in(walk(75)) == [0, 375, 500, 875, 4000]
+expect times_in(walk(66), is_slow_motion: true) == [0, 990, 1500, 2490, 12_000]
+
+test "3/4 and 7/8 swing too, and triplets don't" {
+  (meter, snare, times) = each(
+    (Meter.three_four, 11, [0, 2830, 3000]),
+    (:seven_eight, 13, [0, 3330, 3500]),
+    (:triplets, 1, [0, 333, 4000]),
+  )
+  var song = Song { ..walk(66), pattern: pattern.Pattern(meter, 1) }
+  for hit in [at(0, :kick), at(snare, :snare)] { song.pattern.set(hit, :normal) }
+  expect times_in(song) == times
+}
+
+test "the beats and the ands stay put, even if the swing changes on every step" (
+  tangle: Tangle,
+  changes: List<(Swing, Bool)>,
+) {
+  song = swung(tangle.song(0), 50)
+  var plain = Transport(0), swinging = Transport(0)
+  for (swing, is_slow_motion) in changes {
+    expected = plain.advance(Sticking(song), is_slow_motion: is_slow_motion)
+    tick = swinging.advance(Sticking(swung(song, swing)), is_slow_motion: is_slow_motion)
+    is_late = swing > 50 and song.pattern.meter != :triplets and tick.step % 2 == 1
+    expect tick.step == expected.step and (tick.starts_at == expected.starts_at) != is_late
+    expect expected.starts_at <= tick.starts_at < expected.starts_at + expected.lasts
+  }
 }

@@ -14,10 +14,11 @@ const trouble_ms = 600.0
 // How far a hit's mark is through its life, from 0 to 1. While the loop is stopped, only the step
 // that's being looked at has marks.
 fn age_of(hit: Hit, life_ms: F64) -> F64? {
-  length = studio.current.pattern.length()
+  song = studio.current
+  length = song.pattern.length()
   if hit.step >= length { return none }  // The loop has been shortened since.
-  steps = ((try player.position) - F64(hit.step)).floor_mod(F64(length))
-  age = steps * studio.current.step_ms() / life_ms
+  steps = (song.time_at(try player.position) - song.time_at(F64(hit.step))).floor_mod(F64(length))
+  age = steps * song.step_ms() / life_ms
   if age == 0.0 or (player.is_playing and age < 1.0) { age } else { none }
 }
 
