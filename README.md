@@ -46,7 +46,7 @@ The song is saved in the browser, and Copy link shares it. If a groove, Clear or
 - Swing is the share of each eighth that its first sixteenth lasts, as a whole percent from 50 to 75. It starts at 50, and any other entry is refused. In 4/4 triplets the field is disabled and the steps are even, but the song keeps its figure. The playhead and the drummer follow the swing, and the grid's squares don't.
 - Every gap is measured as it's swung, and the top tempo is for the song's own swing. So in a run of swung sixteenths, each short gap can be a double's, and swing can raise the top tempo as well as lower it.
 - The drummer plays open-handed by default, with the left hand on the hi-hat.
-- With Crossed, the hand on the kick's side plays the hi-hat, unless that would mean another stretch for either hand, or another rushed or silent hit. A quick double within a roll counts as a rush here, so where that hand can't manage a roll on the hi-hat alone, the hands take turns. A double that swing makes is a rush only if it's amber. That hand on the hi-hat with the other on the snare isn't awkward, and its arm is drawn on top.
+- With Crossed, the hand on the kick's side plays the hi-hat, unless that would mean another stretch for either hand, or another rushed or silent hit. A quick double within a roll counts as a rush here, so where that hand can't manage a roll on the hi-hat alone, the hands take turns. But if swing makes a double of two of its hi-hats, that's a rush only when it's amber. That hand on the hi-hat with the other on the snare isn't awkward, and its arm is drawn on top.
 - Of too many hits at once, the drummer keeps the snare, and then the crash, the toms from high to low, the ride and the hi-hat. The kick comes before the hat pedal.
 - When time is short, playing more hits comes before that order, so one snare may go to save two hi-hats. Among equals, a hit off the beat goes first. Toms on different steps are equals.
 - Above the top tempo, a hit that was one too many may stand in for another, if there's no time for that one or if it saves a third. So the number of silent hits needn't rise. The remark on the lost hit names the move that's too slow.

@@ -4,7 +4,7 @@ import ./body { Limb }
 import ./drummer { ns_per_ms }
 import ./kit
 import ./pattern { Hit }
-import ./song { Song, ns_per_minute }
+import ./song { Song, ns_per_minute, slices_per_step }
 
 // A stroke is rushed if it uses more than this much of the time that there is.
 pub const comfortable_percent = 85
@@ -18,30 +18,37 @@ const lingering_ms = 320
 // How much of the time between two of its strokes a limb needs. A double's share is rounded up, so
 // that it's rushed as soon as it's over the limit.
 pub fn percent_of_time(song: Song, limb: Limb, from: Hit, to: Hit, is_double: Bool) -> Int {
-  steps = if from.step == to.step {
-    song.pattern.length()
-  } else {
-    song.steps_between(from.step, to.step)
-  }
+  percent_of_gap(song, limb, from, to, is_double, gap_between(song, from, to))
+}
 
+fn gap_between(song: Song, from: Hit, to: Hit) -> Int {
+  if from.step == to.step {
+    song.pattern.length() * slices_per_step
+  } else {
+    song.slices_between(from.step, to.step)
+  }
+}
+
+fn percent_of_gap(song: Song, limb: Limb, from: Hit, to: Hit, is_double: Bool, slices: Int) -> Int {
   if is_double {
-    return percent_at_most(song, song.drummer.double_ns(limb), steps)
+    return percent_at_most(song, song.drummer.double_ns(limb), slices)
   }
 
   // The time may have lost part of a nanosecond, which mustn't lose a whole percent.
-  (song.travel_ns(limb, from.piece, to.piece) + 1) * song.steps_per_minute()
-    / (steps * one_percent_ns)
+  (song.travel_ns(limb, from.piece, to.piece) + 1) * song.slices_per_minute()
+    / (slices * one_percent_ns)
 }
 
 const one_percent_ns = ns_per_minute / 100
 
-pub fn percent_at_most(song: Song, trip_ns: Int, steps: Int) -> Int {
-  (trip_ns * song.steps_per_minute()).ceil_div(steps * one_percent_ns)
+pub fn percent_at_most(song: Song, trip_ns: Int, slices: Int) -> Int {
+  (trip_ns * song.slices_per_minute()).ceil_div(slices * one_percent_ns)
 }
 
 // A number of steps that's enough for a trip this long, and for a hand to get out of the way.
 pub fn steps_to_relax(song: Song, trip_ns: Int) -> Int {
-  max(trip_ns, lingering_ms * ns_per_ms) * song.steps_per_minute() / ns_per_minute + 1
+  longest_ns = max(trip_ns, lingering_ms * ns_per_ms)
+  song.steps_to_last(longest_ns * song.slices_per_minute() / ns_per_minute + 1)
 }
 
 // Whether the middle of the piece is beyond the limb, so that it only gets to the near edge.
@@ -55,7 +62,7 @@ pub fn is_crossing(song: Song, limb: Limb, hit: Hit, other: Hit) -> Bool {
   overlap = (song.kit.spot(other.piece).x - song.kit.spot(hit.piece).x) * limb.side.sign
   limb.pair == :hands
     and overlap > crossing_margin
-    and song.steps_between(other.step, hit.step) * 60_000 <= lingering_ms * song.steps_per_minute()
+    and song.slices_between(other.step, hit.step) * 60_000 <= lingering_ms * song.slices_per_minute()
     and not (is_keeping_time(song, limb, hit) and other.piece == :snare)
     and not (is_keeping_time(song, limb.partner(), other) and hit.piece == :snare)
 }
@@ -98,17 +105,27 @@ pub fn cost_of_hurry(song: Song, percent: Int) -> Int {
 }
 
 pub fn cost_of_travel(song: Song, limb: Limb, from: Hit, to: Hit) -> Int {
-  hurry = cost_of_hurry(song, percent_of_time(song, limb, from, to, is_lone_pair(song, from, to)))
+  swung_by = song.lateness(to.step) - song.lateness(from.step)
+
+  // Hands take turns in a swung roll too, so swing makes none of its pairs look easier to them.
+  takes_turns = limb.pair == :hands and not is_keeping_time(song, limb, to)
+  is_double = is_lone_pair(song, from, to, swung_by < 0 and not takes_turns)
+  is_in_roll = takes_turns and from.piece == to.piece and not is_double
+  slices = gap_between(song, from, to) - (if is_in_roll { max(swung_by, 0) } else { 0 })
+  hurry = cost_of_hurry(song, percent_of_gap(song, limb, from, to, is_double, slices))
   song.kit.target(limb, from.piece).distance_to(song.kit.target(limb, to.piece)) + hurry
 }
 
 // Whether these are on one piece, which has no other hit as close to them as they are to each
 // other. Only such a pair is costed as a double. One within a roll can be played as a double too,
 // but it costs its full time, so that the hands go on taking turns for as long as they can.
-fn is_lone_pair(song: Song, from: Hit, to: Hit) -> Bool {
+fn is_lone_pair(song: Song, from: Hit, to: Hit, is_drawn_together: Bool) -> Bool {
   if from.piece != to.piece or from == to { return false }
   gap = song.steps_between(from.step, to.step)
-  for offset in -gap..=2 * gap {
+
+  // If swing has shortened this gap, it's lengthened those of as many steps on either side.
+  near = if is_drawn_together { gap - 1 } else { gap }
+  for offset in -near..=gap + near {
     if offset == 0 or offset == gap { continue }
     step = (from.step + offset).floor_mod(song.pattern.length())
     if song.pattern.hits.has(Hit { ..from, step }) { return false }

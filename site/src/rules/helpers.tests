@@ -52,6 +52,7 @@ pub data Tangle {
   meter: Meter,
   bars: Bars,
   tempo: Tempo,
+  swing: Swing,
   drummer: Drummer,
 }
 
@@ -72,7 +73,7 @@ pub fn Tangle.song(self, most_hits: Int) -> Song {
 
   var moved = Kit { ..@layout.kit(), has_double_pedal: @has_double_pedal }
   for (piece, spot) in @moves[..min(@moves.size, 2)] { moved.spots[Int(piece)] = spot }
-  Song { pattern: written, kit: moved, tempo: @tempo, drummer: @drummer }
+  Song { pattern: written, kit: moved, tempo: @tempo, swing: @swing, drummer: @drummer }
 }
 
 // A few hits for one pair of limbs, on a kit that has been dragged about. Where a Tangle leans
@@ -94,7 +95,13 @@ pub fn phrase(seed: Int, pair: Pair, most_hits: Int) -> Song {
     kit: dragged_kit(edit rng),
     tempo: 40 + rng.below(261),
     drummer: some_drummer(edit rng),
+    swing: some_swing(edit rng),
   }
+}
+
+// Half of these are straight.
+pub fn some_swing(edit rng: random.Rng) -> Swing {
+  if rng.chance(0.5) { 50 } else { 51 + rng.below(25) }
 }
 
 // Half of these are ready-made, and the others have four unequal limbs.

@@ -124,25 +124,31 @@ pub fn share_of(song: Song, step: Int) -> Int {
   if step % song.pattern.meter.steps_per_bar % 4 is 0 | 2 { song.swing } else { 100 - song.swing }
 }
 
-fn steps_until(song: Song, from: Hit, to: Hit) -> Int {
-  (to.step - from.step).floor_mod(length(song))
+fn shares_per_minute(song: Song) -> Int { 50 * steps_per_minute(song) }
+
+fn lap(song: Song) -> Int { 50 * length(song) }
+
+// The sum of the shares of the steps from one hit up to another.
+pub fn time_until(song: Song, from: Hit, to: Hit) -> Int {
+  steps = (to.step - from.step).floor_mod(length(song))
+  steps / 2 * 100 + (if steps % 2 == 1 { share_of(song, from.step) } else { 0 })
 }
 
 // A limb's way to one of its hits from the one before.
-pub data Move { from: Hit, steps: Int, is_double: Bool }
+pub data Move { from: Hit, gap: Int, is_double: Bool }
 
 pub fn move_to(song: Song, strokes: [Stroke], stroke: Stroke) -> Move {
   Stroke { hit, limb } = stroke
   from = last_hit(song, strokes, limb, hit)
-    else return Move { from: hit, steps: length(song), is_double: false }
-  steps = steps_until(song, from, hit)
+    else return Move { from: hit, gap: lap(song), is_double: false }
+  gap = time_until(song, from, hit)
   is_double = from.piece == hit.piece and strokes.all(it => {
     it.limb != limb
-      or ((it.hit == from or steps_until(song, it.hit, from) > steps)
-        and (it.hit == hit or steps_until(song, hit, it.hit) > steps))
+      or ((it.hit == from or time_until(song, it.hit, from) > gap)
+        and (it.hit == hit or time_until(song, hit, it.hit) > gap))
   })
 
-  Move { from, steps, is_double }
+  Move { from, gap, is_double }
 }
 
 // Whether a stroke can be played as well as these others.
@@ -150,9 +156,9 @@ pub fn fits(song: Song, others: [Stroke], stroke: Stroke) -> Bool {
   if not reaches(song, stroke.limb, stroke.hit.piece) { return false }
   part = others.filter(it => it.limb == stroke.limb) + [stroke]
   part.all(it => {
-    Move { from, steps, is_double } = move_to(song, part, it)
+    Move { from, gap, is_double } = move_to(song, part, it)
     needs(song, it.limb, from, it.hit, is_double: is_double)
-      .is_within(steps * 60_000, steps_per_minute(song))
+      .is_within(gap * 60_000, shares_per_minute(song))
   })
 }
 
@@ -202,13 +208,13 @@ pub fn attempted(song: Song) -> List<Hit> {
 // A limb's last hit apart from this one, up to and including its step.
 fn last_hit(song: Song, strokes: [Stroke], limb: Limb, hit: Hit) -> Hit? {
   others = strokes.filter(it => it.limb == limb and it.hit != hit).map(it => it.hit)
-  others.min_by(other => steps_until(song, other, hit))
+  others.min_by(other => time_until(song, other, hit))
 }
 
 // The percentage of its time that a move takes, which for a double is rounded up.
 fn percent_of(song: Song, stroke: Stroke, move: Move) -> Int {
   time = needs(song, stroke.limb, move.from, stroke.hit, is_double: move.is_double)
-  (needed, given) = (100 * time.ms * steps_per_minute(song), move.steps * 60_000 * time.per)
+  (needed, given) = (100 * time.ms * shares_per_minute(song), move.gap * 60_000 * time.per)
   if move.is_double { needed.ceil_div(given) } else { needed / given }
 }
 
@@ -217,21 +223,28 @@ pub fn is_rushed(song: Song, strokes: [Stroke], stroke: Stroke) -> Bool {
 }
 
 // The distance that a limb comes for a stroke, and its hurry. In choosing a sticking, the drummer
-// thinks of two hits as a double if they stand apart from the rest of their row.
+// thinks of two hits as a double if they stand apart from the rest of their row. For hands that
+// might take turns, that's as the row is written, and swing adds no time to its other gaps.
 fn approach(song: Song, strokes: [Stroke], stroke: Stroke) -> (Int, Int) {
   Stroke { hit, limb } = stroke
-  Move { from, steps, .. } = move_to(song, strokes, stroke)
+  Move { from, gap, .. } = move_to(song, strokes, stroke)
+  keeps_time = song.drummer.grip == :crossed and hit.piece == :hi_hat and leads(song, limb)
+  takes_turns = is_hand(limb) and not keeps_time
+  counted = Song { ..song, swing: if takes_turns { 50 } else { song.swing } }
+  apart = time_until(counted, from, hit)
   is_double = from.piece == hit.piece
-    and 2 * steps < length(song)
+    and 0 < 2 * apart < lap(song)
     and song.pattern.hits.all((other, _) => {
       other.piece != hit.piece
         or other == from
         or other == hit
-        or 2 * steps < steps_until(song, from, other) < length(song) - steps
+        or 2 * apart < time_until(counted, from, other) < lap(song) - apart
     })
 
   travel = distance(place(song, limb, from.piece), place(song, limb, hit.piece))
-  (travel, percent_of(song, stroke, Move { from, steps, is_double }))
+  is_in_roll = takes_turns and from != hit and from.piece == hit.piece and not is_double
+  felt = if is_in_roll { min(gap, apart) } else { gap }
+  (travel, percent_of(song, stroke, Move { from, gap: felt, is_double }))
 }
 
 pub fn leads(song: Song, limb: Limb) -> Bool {
@@ -250,7 +263,7 @@ fn is_crossed(song: Song, strokes: [Stroke], stroke: Stroke) -> Bool {
   }
 
   place(song, :left_hand, left.piece).x > place(song, :right_hand, right.piece).x + 20
-    and steps_until(song, other, hit) * 60_000 <= 320 * steps_per_minute(song)
+    and time_until(song, other, hit) * 60_000 <= 320 * shares_per_minute(song)
 }
 
 pub fn is_stretched(song: Song, stroke: Stroke) -> Bool {

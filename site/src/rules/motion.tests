@@ -73,18 +73,24 @@ test "an accent is wound up higher than a ghost note" {
   expect lifts[0] > 0.9 and lifts[1] < 0.3
 }
 
+fn by_right_hand(song: Song) -> Sticking {
+  var sticking = Sticking(song)
+  for hit, _ in song.pattern.hits { sticking.offer(hit, :right_hand) }
+  expect sticking.silent_hits() == []
+  sticking
+}
+
 // At 75 and 60 bpm, 1.1e is at 375 ms and 1.1& at 500. Straight at 120, those are steps 3 and 4.
 test "a swung limb moves just as it would for straight strokes at the same times" {
-  swinging = search.work_out(swung(bar_of(60, [(:ride, "xxx")]), 75))
-  var even = bar_of(120, [(:ride, "x..xx")])
-  even.pattern = even.pattern.with_bars(2)
-  for step in 16..32 { even.pattern.set(at(step, :ride), none) }
+  swinging = by_right_hand(swung(bar_of(60, [(:ride, "xxx")]), 75))
+  var even = Song { ..bar_of(120, []), pattern: Pattern(:four_four, 2) }
+  even.pattern.write_row(:ride, "x..xx")
   for ms in 0..1000 by 5 {
     (eighth, within) = (F64(ms / 500 * 2), F64(ms % 500))
     position =
       eighth + (if within < 375.0 { within / 375.0 } else { 1.0 + (within - 375.0) / 125.0 })
     pose = pose_at(swinging, :right_hand, position)
-    expected = pose_at(search.work_out(even), :right_hand, F64(ms) / 125.0)
+    expected = pose_at(by_right_hand(even), :right_hand, F64(ms) / 125.0)
     expect pose.lift.is_near(expected.lift, 1e-6) and (pose.tip - expected.tip).length() < 1e-6
     expect nod_at(swinging.song, position).is_near(nod_at(bar_of(60, []), F64(ms) / 250.0), 1e-6)
   }

@@ -139,7 +139,7 @@ fn trip_between(song: Song, limb: Limb, from: Hit, to: Hit, is_double: Bool) -> 
   }
 
   // Both times are rounded down, which mustn't hide that a limb is late.
-  has_ms = song.steps_between(from.step, to.step) * 60_000 / song.steps_per_minute()
+  has_ms = song.slices_between(from.step, to.step) * 60_000 / song.slices_per_minute()
   needs_ms = if is_in_time { needs_ns / ns_per_ms } else { max(needs_ns / ns_per_ms, has_ms + 1) }
   Trip { limb, from, to, is_double, needs_ms, has_ms }
 }
@@ -148,10 +148,10 @@ fn awkwardness(sticking: Sticking, hit: Hit, limb: Limb) -> Trouble? {
   song = sticking.song
   part = sticking.part_of(limb)
   [before, from, _, after] = around(part, part.find(hit) else panic("the limb plays this hit"))
-  gap = song.steps_between(from.step, hit.step)
+  gap = song.slices_between(from.step, hit.step)
   is_double = from.piece == hit.piece
-    and song.steps_between(before.step, from.step) > gap
-    and song.steps_between(hit.step, after.step) > gap
+    and song.slices_between(before.step, from.step) > gap
+    and song.slices_between(hit.step, after.step) > gap
   if effort.percent_of_time(song, limb, from, hit, is_double) > effort.comfortable_percent {
     return :rushed(trip_between(song, limb, from, hit, is_double))
   }

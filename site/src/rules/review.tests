@@ -1,5 +1,5 @@
 import ./grooves { Groove }
-import ./helpers { Tangle, at, bar_of, crossed, phrase, strokes_of }
+import ./helpers { Tangle, at, bar_of, crossed, phrase, strokes_of, swung }
 import ./kit { Piece, Spot }
 import ./layouts { Layout }
 import ./model
@@ -65,6 +65,20 @@ test "a remark tells a double that's too quick from a third stroke in a row" {
     == [true]
 }
 
+// An eighth is 300 ms at 100 bpm, and a foot's double takes 100.
+test "swing makes a double into the beat rushed and then too quick, and one out of it easier" {
+  (swing, remark) = each(
+    (61, "My right foot needs 100 ms for a double, and has 117. That's tight."),
+    (66, "My right foot needs 100 ms for a double, and has 102. That's tight."),
+    (67, "My right foot needs 100 ms for a double, and has only 99. That's too quick."),
+  )
+  song = bar_of(100, [(:kick, each("...xx", "x..............x"))])
+  expect troubles(swung(song, 60)) == []
+  said = findings(search.work_out(swung(song, swing))).map(remarks.explain)
+  expect said.map(it => it.replace(" as the loop comes round", "")) == [remark]
+  expect troubles(swung(bar_of(151, [(:kick, "xx")]), swing)) == []
+}
+
 test "a third stroke makes the other two rushed, where a double wasn't" {
   expect troubles(bar_of(104, [(:kick, "xx")])) == []
   expect findings(search.work_out(bar_of(104, [(:kick, "xxx")]))).map(remarks.explain)
@@ -123,6 +137,9 @@ test "just the silent hits are called silent, and a lack of time is a real one" 
     if finding.trip() is some(trip) {
       time = model.needs(sticking.song, trip.limb, trip.from, trip.to, is_double: trip.is_double)
       least_shown = if finding.is_silent() { trip.has_ms + 1 } else { 0 }
+      expect trip.has_ms
+        == model.time_until(sticking.song, trip.from, trip.to) * 1200
+          / model.steps_per_minute(sticking.song)
       expect trip.needs_ms == max(time.ms / time.per, least_shown)
       expect not trip.is_double or trip.from.piece == trip.to.piece
       expect [trip.from, trip.to].any(hit => sticking.limbs.get(hit) == trip.limb)

@@ -184,7 +184,8 @@ fn all_that_may_win(song: Song, take all: List<Route>, step: Step, longest_ns: I
       span = held else continue
       for gap in [span.first.step + 1, step + 1 - span.latest.step] {
         if gap < horizon { continue }
-        at_worst += effort.cost_of_hurry(song, effort.percent_at_most(song, longest_ns, gap))
+        percent = effort.percent_at_most(song, longest_ns, song.least_slices(gap))
+        at_worst += effort.cost_of_hurry(song, percent)
       }
     }
 

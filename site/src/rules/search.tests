@@ -1,7 +1,7 @@
 import random
 import ./drummer { Drummer }
 import ./helpers {
-  Tangle, at, bar_of, crossed, phrase, rock_beat, scattered, strokes_of, with_speeds,
+  Tangle, at, bar_of, crossed, phrase, rock_beat, scattered, strokes_of, swung, with_speeds,
 }
 import ./kit { Piece }
 import ./layouts { Layout }
@@ -27,10 +27,10 @@ test "the hands take turns in a roll, led by the kick's side" {
   expect played(Song { ..roll, kit: Layout.left_handed.kit() }, :snare) == "LRLRLRLRLRLRLRLR"
 }
 
-test "equal hands take turns in any even roll that they can, however quick their doubles are" {
+test "equal hands take turns in any even roll that they can, whatever their doubles and the swing" {
   set_time_limit(120s)
   (run, double) = each((40, 250), (60, 60), (100, 180), (136, 180), (176, 230), (250, 250))
-  var song = bar_of(120, [])
+  var song = swung(bar_of(120, []), each(50, 51, 66, 75))
   for hand in [Limb.left_hand, :right_hand] {
     song.drummer = with_speeds(song.drummer, hand, run, double)
   }
@@ -42,6 +42,31 @@ test "equal hands take turns in any even roll that they can, however quick their
       is_slow_eighths = tab.has('.') and tab.size == 16 and tempo < run
       expect is_slow_eighths or not (hands.contains("RR") or hands.contains("LL") or hands.has('!'))
     }
+  }
+}
+
+// At 66, the short gap is 98.1 ms at 104 bpm and 97.1 at 105. A hand's double takes 83.3.
+test "a crossed hand keeps a swung hi-hat, and a foot its kicks, until their doubles are rushed" {
+  for (tempo, row) in [(104, "RR"), (105, "RL")] {
+    song = swung(crossed(bar_of(tempo, [(:hi_hat, "x".repeat(16))])), 66)
+    expect played(song, :hi_hat) == row.repeat(8)
+  }
+
+  var song = swung(bar_of(80, [(:kick, ".xxx")]), 66)
+  song.kit.has_double_pedal = true
+  expect played(song, :kick).starts_with(".RRR")
+}
+
+test "a beat with no hit on an e or an a has the same sticking at any swing" {
+  set_time_limit(120s)
+  for seed in 0..400 {
+    var rng = random.new(seed), song = scattered(seed, 5 + seed % 20, 40 + seed * 7 % 261)
+    song.drummer = helpers.some_drummer(edit rng)
+    for hit in song.pattern.hits.keys().filter(it => it.step % 2 == 1) {
+      song.pattern.set(hit, none)
+    }
+
+    expect work_out(swung(song, 51 + seed % 25)).limbs == work_out(song).limbs
   }
 }
 

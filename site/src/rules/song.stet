@@ -29,6 +29,8 @@ pub data Song {
 
 pub fn Song.steps_per_minute(self) -> Int { @tempo * @pattern.meter.steps_per_beat }
 
+pub fn Song.slices_per_minute(self) -> Int { @steps_per_minute() * slices_per_step }
+
 pub fn Song.step_ms(self) -> F64 { F64(ms_per_minute) / F64(@steps_per_minute()) }
 
 // How many slices late a step comes. Every bar has an even number of steps, so the odd ones are
@@ -69,10 +71,24 @@ pub fn Song.steps_between(self, from: Step, to: Step) -> Int {
   if from <= to { to - from } else { to + @pattern.length() - from }
 }
 
+// The time that those steps take, as they're swung.
+pub fn Song.slices_between(self, from: Step, to: Step) -> Int {
+  @steps_between(from, to) * slices_per_step + @lateness(to) - @lateness(from)
+}
+
+// The least time that so many steps take, which is when they start on a late one.
+pub fn Song.least_slices(self, steps: Int) -> Int { steps * slices_per_step - @lateness(steps) }
+
+// The fewest steps that take at least this long, wherever they start.
+pub fn Song.steps_to_last(self, slices: Int) -> Int {
+  steps = slices.ceil_div(slices_per_step)
+  if @least_slices(steps) < slices { steps + 1 } else { steps }
+}
+
 // Whether a limb that plays `from` can be at `to` when that next comes round.
 pub fn Song.has_time(self, limb: Limb, from: Hit, to: Hit) -> Bool {
-  @travel_ns(limb, from.piece, to.piece) * @steps_per_minute()
-    <= @steps_between(from.step, to.step) * ns_per_minute
+  @travel_ns(limb, from.piece, to.piece) * @slices_per_minute()
+    <= @slices_between(from.step, to.step) * ns_per_minute
 }
 
 // Whether one limb has its full time for both hits. In a loop, it has to get there and back again.
@@ -80,13 +96,13 @@ pub fn Song.can_play_both(self, limb: Limb, a: Hit, b: Hit) -> Bool {
   claim result == (@has_time(limb, a, b) and @has_time(limb, b, a))
 
   // The trip is as long either way, so only the shorter gap matters.
-  is_b_sooner = @steps_between(a.step, b.step) <= @steps_between(b.step, a.step)
+  is_b_sooner = @slices_between(a.step, b.step) <= @slices_between(b.step, a.step)
   if is_b_sooner { @has_time(limb, a, b) } else { @has_time(limb, b, a) }
 }
 
 // Whether it could play the two as a double, if it had longer gaps on either side.
 pub fn Song.has_double_time(self, limb: Limb, from: Hit, to: Hit) -> Bool {
   from.piece == to.piece
-    and @drummer.double_ns(limb) * @steps_per_minute()
-      <= @steps_between(from.step, to.step) * ns_per_minute
+    and @drummer.double_ns(limb) * @slices_per_minute()
+      <= @slices_between(from.step, to.step) * ns_per_minute
 }

@@ -2,8 +2,8 @@ import ./body { Limb }
 import ./grooves { Groove }
 import ./helpers { Tangle, at }
 
-test "a song reads back from its code" (tangle: Tangle, groove: Groove, swing: Swing) {
-  for song in [tangle.song(20), Song { ..tangle.song(0), pattern: groove.pattern(), swing }] {
+test "a song reads back from its code" (tangle: Tangle, groove: Groove) {
+  for song in [tangle.song(20), Song { ..tangle.song(0), pattern: groove.pattern() }] {
     expect parse(write(song)) == song
   }
 }

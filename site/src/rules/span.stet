@@ -69,6 +69,7 @@ pub fn longest_trip_ns(song: Song, pair: Pair) -> Int {
   longest_ns
 }
 
+// The fewest steps that are enough for a trip, wherever in the loop they start.
 pub fn steps_for(song: Song, trip_ns: Int) -> Int {
-  (trip_ns * song.steps_per_minute()).ceil_div(ns_per_minute)
+  song.steps_to_last((trip_ns * song.slices_per_minute()).ceil_div(ns_per_minute))
 }

@@ -159,12 +159,12 @@ pub proof fn no_limb_is_ever_late(sticking: Sticking, limb: Limb, from: Hit, to:
   require sticking.limbs.get(from) == limb and sticking.limbs.get(to) == limb
 
   spec song = sticking.song
-  spec steps = laps * song.pattern.bars * song.pattern.meter.steps_per_bar + to.step - from.step
-  spec rate = song.tempo * song.pattern.meter.steps_per_beat
-  claim if steps > 0
-      and song.travel_ns(limb, from.piece, to.piece) * rate > steps * 60_000_000_000 {
-    is_double_of(sticking, limb, from, to, steps)
-      and song.drummer.double_ns(limb) * rate <= steps * 60_000_000_000
+  spec length = song.pattern.bars * song.pattern.meter.steps_per_bar
+  spec gap = laps * length * 50 + start_of(song, to.step) - start_of(song, from.step)
+  spec rate = song.tempo * song.pattern.meter.steps_per_beat * 50
+  claim if gap > 0 and song.travel_ns(limb, from.piece, to.piece) * rate > gap * 60_000_000_000 {
+    is_double_of(sticking, limb, from, to, gap)
+      and song.drummer.double_ns(limb) * rate <= gap * 60_000_000_000
   }
 
   if from != to and not song.has_time(limb, from, to) {
@@ -172,14 +172,17 @@ pub proof fn no_limb_is_ever_late(sticking: Sticking, limb: Limb, from: Hit, to:
   }
 }
 
-// The two strokes are `gap` steps apart on one piece. Going round the loop from the first, the limb
-// has no other stroke until over `gap` steps after the second, or in the last `gap` steps.
+// When a step starts, if each pair of steps takes 100 and the swing is the first one's share.
+spec fn start_of(song: Song, step: Step) -> Int {
+  step / 2 * 100 + step % 2 * (if song.pattern.meter == :triplets { 50 } else { song.swing })
+}
+
+// The two strokes are `gap` apart on one piece. Going round the loop from the first, the limb has
+// no other stroke until over `gap` after the second, or in the last `gap`.
 spec fn is_double_of(sticking: Sticking, limb: Limb, from: Hit, to: Hit, gap: Int) -> Bool {
-  length = sticking.song.pattern.length()
-  from.piece == to.piece and 2 * gap < length and every third, player in sticking.limbs {
-    player != limb
-      or third == from
-      or third == to
-      or 2 * gap < (third.step - from.step).floor_mod(length) < length - gap
+  (song, lap) = (sticking.song, sticking.song.pattern.length() * 50)
+  from.piece == to.piece and 2 * gap < lap and every third, player in sticking.limbs {
+    later = (start_of(song, third.step) - start_of(song, from.step)).floor_mod(lap)
+    player != limb or third == from or third == to or 2 * gap < later < lap - gap
   }
 }

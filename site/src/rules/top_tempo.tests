@@ -1,6 +1,6 @@
 import random
 import ./drummer { Drummer }
-import ./helpers { Tangle, bar_of, phrase, rock_beat, scattered, with_speeds }
+import ./helpers { Tangle, bar_of, phrase, rock_beat, scattered, swung, with_speeds }
 import ./kit { Piece, Spot }
 import ./layouts { Layout }
 import ./model
@@ -24,6 +24,15 @@ expect find(bar_of(90, [(:ride, "x.".repeat(8)), (:snare, "....x"), (:high_tom, 
 expect find(bar_of(90, [(:snare, "xxxxx")])).tempo == 272
 expect find(bar_of(90, [(:snare, "xxxx")])).tempo == max_tempo
 expect find(bar_of(90, [(:snare, "x...x...")])).tempo == max_tempo
+
+// At 75, a double has a quarter of an eighth or three quarters. An eighth itself doesn't change.
+expect find(swung(bar_of(90, [(:kick, ".xx")]), 75)).tempo == 75
+expect find(swung(bar_of(90, [(:kick, "x..............x")]), 75)).tempo == 75
+expect find(swung(bar_of(90, [(:kick, "xx")]), 75)).tempo == 225
+expect find(swung(bar_of(90, [(:kick, "x.".repeat(8))]), 75)).tempo == 222
+
+// At 60 and 120 bpm, a run's gaps are 150 ms and 100, so each short one is a double's.
+expect find(swung(bar_of(90, [(:kick, "x".repeat(16))]), 60)).tempo == 120
 
 test "the rock beat goes as fast as each drummer's foot can double" {
   (skill, tempo) = each((body.Skill.beginner, 95), (:gigging, 150), (:virtuoso, 190))
@@ -116,7 +125,8 @@ test "the search plays it all up to the top tempo, and not beyond" (tangle: Tang
 
 test "that holds for whole loops too" {
   for seed in 0..60 {
-    check_against_search(scattered(seed, 4 + seed % 12, 60 + seed * 3))
+    song = scattered(seed, 4 + seed % 12, 60 + seed * 3)
+    for swing in [50, 51 + seed % 25] { check_against_search(swung(song, swing)) }
   }
 }
 
@@ -132,7 +142,7 @@ test "that holds for long rolls with gaps in them, whoever plays" {
       }
     }
 
-    check_against_search(song)
+    for swing in [50, 51 + seed % 25] { check_against_search(swung(song, swing)) }
   }
 }
 

@@ -213,3 +213,11 @@ test "the beats and the ands stay put, even if the swing changes on every step" 
     expect expected.starts_at <= tick.starts_at < expected.starts_at + expected.lasts
   }
 }
+
+// The gaps are 166,666.7 and 111,111.1 microseconds, which are just this foot's two times. They
+// can't both be rounded up within the eighth.
+test "a run that needs all of both its swung gaps loses no stroke" {
+  var song = swung(bar_of(108, [(:kick, "x".repeat(16))]), 60)
+  song.drummer = with_speeds(song.drummer, :right_foot, 90, 135)
+  expect top_tempo.find(song).tempo == 108 and times_in(song).size == 17
+}

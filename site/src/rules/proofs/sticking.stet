@@ -8,7 +8,7 @@ proof fn full_gaps_are_longer(song: Song, limb: Limb, from: Hit, to: Hit) {
   claim every a: Hit {
     every b: Hit {
       if song.has_time(limb, a, b) {
-        song.steps_between(a.step, b.step) > song.steps_between(from.step, to.step)
+        song.slices_between(a.step, b.step) > song.slices_between(from.step, to.step)
       }
     }
   }
@@ -22,21 +22,21 @@ proof fn short_gap_is_double(sticking: Sticking, limb: Limb, from: Hit, to: Hit)
   require sticking.limbs.get(from) == limb and sticking.limbs.get(to) == limb and from != to
   require not song.has_time(limb, from, to)
 
-  claim is_double_of(sticking, limb, from, to, song.steps_between(from.step, to.step))
+  claim is_double_of(sticking, limb, from, to, song.slices_between(from.step, to.step))
 
-  spec (gap, length) = (song.steps_between(from.step, to.step), song.pattern.length())
+  spec (gap, lap) = (song.slices_between(from.step, to.step), song.pattern.length() * 50)
   prove leaves_time(song, sticking.limbs, limb, from, to)
   full_gaps_are_longer(song, limb, from, to)
   prove every third, player in sticking.limbs {
     if player == limb and third != from and third != to {
-      2 * gap < (third.step - from.step).floor_mod(length) < length - gap
+      2 * gap < (start_of(song, third.step) - start_of(song, from.step)).floor_mod(lap) < lap - gap
     }
   } by {
-    prove song.steps_between(third.step, from.step) > gap
-    prove song.steps_between(to.step, third.step) > gap
+    prove song.slices_between(third.step, from.step) > gap
+    prove song.slices_between(to.step, third.step) > gap
     prove leaves_time(song, sticking.limbs, limb, from, third)
-    prove song.steps_between(from.step, third.step) > gap
-      or song.steps_between(third.step, to.step) > gap
+    prove song.slices_between(from.step, third.step) > gap
+      or song.slices_between(third.step, to.step) > gap
   }
 }
 

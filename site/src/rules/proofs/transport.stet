@@ -153,17 +153,19 @@ proof fn joins_after_striking(
           and has_time_after(sticking, limb, to))
     }
   } by {
-    steps = song.steps_between(next, to.step) + 1
+    slices = (song.steps_between(next, to.step) + 1) * slices_per_step
+      + song.lateness(to.step)
+      - song.lateness(from.step)
     if to == from or song.has_time(limb, from, to) {
-      rounding_loses_no_time(song, song.travel_ns(limb, from.piece, to.piece), steps)
+      rounding_loses_no_time(song, song.travel_ns(limb, from.piece, to.piece), slices)
     } else {
       prove leaves_time(song, sticking.limbs, limb, from, to)
-      rounding_loses_no_time(song, song.drummer.double_ns(limb), steps)
+      rounding_loses_no_time(song, song.drummer.double_ns(limb), slices)
     }
   }
 }
 
-proof fn rounding_loses_no_time(song: Song, ns: Int, steps: Int) {
-  require steps >= 0 and ns * song.steps_per_minute() <= steps * 60_000_000_000
-  claim ns <= steps * step_micros(song) * 1000
+proof fn rounding_loses_no_time(song: Song, ns: Int, slices: Int) {
+  require slices >= 0 and ns * song.slices_per_minute() <= slices * 60_000_000_000
+  claim ns <= slices * step_micros(song) * 20
 }
