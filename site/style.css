@@ -87,6 +87,8 @@ h1 span {
 
 .tools { display: flex; flex-wrap: wrap; grid-area: tools; align-items: center; gap: 8px 14px; }
 
+.timing { display: flex; flex: 1 1 374px; gap: 14px; }
+
 .cluster { display: flex; flex-wrap: wrap; align-items: center; gap: 6px; }
 .play { width: 92px; font-weight: 700; }
 .play svg { fill: currentColor; }
@@ -107,6 +109,11 @@ h1 span {
 
   .masthead > p { flex-basis: 100%; }
   .loop { grid-template: "tools" "grid" "top" / minmax(0, 1fr); }
+}
+
+/* The swing goes below the tempo, so that the slider stays long enough for a finger. */
+@media (max-width: 440px) {
+  .timing { display: contents; }
 }
 
 /* The buttons with words give up their icons, so that all five fit on a row. */

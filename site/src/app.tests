@@ -1,4 +1,5 @@
 import test_tabs { css, open_blank_tab, open_tab }
+import ./views/reading { enter_swing }
 
 with test_tabs
 
@@ -25,6 +26,23 @@ test "on a phone, the top buttons are on one row" {
   )
   tab.tap("My own")
   expect not tab.overflows_horizontally(css("html"))
+}
+
+test "the swing is next to the tempo, fits a phone, and leaves the squares where they are" {
+  tab = open_blank_tab()
+  tab.add_touch_screen()
+  width = each(320, 390, 441, 681, 1280)
+  tab.resize(width, 800)
+  tab.visit("/")
+  (swing, tempo) = (tab.bounding_box("Swing"), tab.bounding_box("Beats per minute"))
+  expect 0.0 < swing.x < F64(width) - swing.width
+  expect swing.y.is_near(tempo.y + (if width > 440 { 0.0 } else { tempo.height + 8.0 }), 1.0)
+  expect not tab.overflows_horizontally(css("html"))
+
+  squares = ["Kick 1.1", "Kick 1.1e", "Kick 1.1&"]
+  before = squares.map(square => tab.bounding_box(square).x)
+  enter_swing(tab, "75")
+  expect squares.map(square => tab.bounding_box(square).x) == before
 }
 
 test "a hint says that the grid scrolls, just when it does" {

@@ -14,7 +14,7 @@ import ./rules/placing
 import ./rules/point { Point }
 import ./rules/review
 import ./rules/search
-import ./rules/song { Song, Tempo }
+import ./rules/song { Song, Swing, Tempo, straight }
 import ./rules/song_code
 import ./rules/top_tempo
 
@@ -85,13 +85,15 @@ pub fn change_to(next: Song, change: Change = :ordinary) {
 
 pub fn set_tempo(tempo: Tempo) { change_to(Song { ..@current, tempo }) }
 
+pub fn set_swing(swing: Swing) { change_to(Song { ..@current, swing }) }
+
 pub fn set_pattern(next: Pattern) { change_to(Song { ..@current, pattern: next }) }
 
 pub fn set_drummer(next: Drummer) { change_to(Song { ..@current, drummer: next }) }
 
 pub fn load(groove: Groove) {
   change_to(
-    Song { ..@current, pattern: groove.pattern(), tempo: groove.tempo },
+    Song { ..@current, pattern: groove.pattern(), tempo: groove.tempo, swing: straight },
     change: :fresh_beat,
   )
 }

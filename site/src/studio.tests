@@ -1,8 +1,9 @@
 import random
 import test_tabs { BrowserTab, css, open_blank_tab, open_tab }
-import ./rules/helpers { pick, rock_beat }
+import ./rules/helpers { pick, rock_beat, walk }
 import ./views/reading {
   choose_earlier_song, drag_on_stage, earlier_songs, figures, pick_groove, place_of, row, set_speed,
+  enter_swing,
 }
 
 with test_tabs
@@ -235,7 +236,26 @@ test "my drummer comes back exactly from a reload, another tab, a link and Earli
   expect figures(tab) == mine and drummer_and_kit(tab) == chosen
 }
 
-test "a link from before there were doubles opens with its skill, open-handed" {
+test "the swing comes back from a reload, another tab, a link and Earlier songs" {
+  set_time_limit(120s)
+  (tab, other) = (open_tab("/?song={song_code.write(walk(50))}"), open_tab("/"))
+  enter_swing(tab, "66")
+  tab.reload()
+  tab.click("Copy link")
+  query = tab.copied()?.cut('?').1 else panic("no link was copied")
+  for showing in [tab, other, open_tab("/?{query}", browser: "fresh")] {
+    expect showing.value("Swing") == "66"
+  }
+
+  pick_groove(tab, "Plain backbeat")
+  expect tab.value("Swing") == "50"
+  choose_earlier_song(tab, 0)
+  expect tab.value("Swing") == "66" and stored_song(tab) == walk(66)
+  tab.click("Clear")
+  expect tab.value("Swing") == "66"
+}
+
+test "a link from before there were doubles opens with its skill, open-handed and straight" {
   rest = ".".repeat(16)
   rows = [
     rest,
@@ -251,7 +271,7 @@ test "a link from before there were doubles opens with its skill, open-handed" {
   spots = "-54.-84_66.-76_-62.-44_-17.-82_15.-85_-1.-45_58.-30_24.-55_-38.-45"
   tab = open_tab("/?song=120~four_four~1~{rows.join("_")}~{spots}~single~gigging")
   expect drummer_and_kit(tab) == ["Gigging", "Open-handed", "Standard"]
-  expect tab.texts(css(".figure")) == ["150 bpm"]
+  expect tab.texts(css(".figure")) == ["150 bpm"] and tab.value("Swing") == "50"
 }
 
 type Turn = write | set_tempo | set_up | groove | clear | earlier | link | undo_and_redo | reload

@@ -62,7 +62,8 @@ pub fn is_crossing(song: Song, limb: Limb, hit: Hit, other: Hit) -> Bool {
   overlap = (song.kit.spot(other.piece).x - song.kit.spot(hit.piece).x) * limb.side.sign
   limb.pair == :hands
     and overlap > crossing_margin
-    and song.slices_between(other.step, hit.step) * 60_000 <= lingering_ms * song.slices_per_minute()
+    and song.slices_between(other.step, hit.step) * 60_000
+      <= lingering_ms * song.slices_per_minute()
     and not (is_keeping_time(song, limb, hit) and other.piece == :snare)
     and not (is_keeping_time(song, limb.partner(), other) and hit.piece == :snare)
 }

@@ -57,6 +57,8 @@ pub fn set_speed(tab: BrowserTab, field: Str, entry: Str) {
   tab.press("enter")
 }
 
+pub fn enter_swing(tab: BrowserTab, entry: Str) { set_speed(tab, "Swing", entry) }
+
 // My own's run and double for each limb, and then its pace.
 pub fn figures(tab: BrowserTab) -> Text {
   speeds = ["Left hand", "Right hand", "Left foot", "Right foot"].map(

@@ -1,11 +1,14 @@
-.tempo {
+.tempo, .swing {
   display: flex;
-  flex: 1 1 250px;
   align-items: center;
   gap: 10px;
   color: var(--muted-foreground);
   font-size: 13px;
 }
+
+.tempo { flex: 1 1 250px; }
+.swing label { display: inline; color: inherit; font: inherit; }
+.swing .reading { margin-left: -2px; }
 
 .reading {
   width: 50px;

@@ -1,6 +1,6 @@
-// The tempo's controls, and the top playable tempo.
+// The controls for the tempo and the swing, and the top playable tempo.
 import widgets/toasts
-import ../rules/song { Tempo, max_tempo, min_tempo }
+import ../rules/song { Swing, Tempo, max_swing, max_tempo, min_tempo, straight }
 import ../studio
 
 // The slider's track turns red from here on.
@@ -54,6 +54,29 @@ pub view TempoSlider() {
       on.change={use_typed(value)}
     />
     <span>"bpm"</span>
+  </div>
+}
+
+fn use_typed_swing(text: Str) {
+  if text.trim().to_int() is some(number) and Swing.of(number) is some(typed) {
+    studio.set_swing(typed)
+  } else {
+    toasts.show("Choose a swing from {straight} to {max_swing}, as a whole percent.")
+  }
+}
+
+pub view SwingField() {
+  <div class="swing">
+    <label for="swing">"Swing"</label>
+    <input
+      id="swing"
+      class="reading"
+      inputmode="numeric"
+      disabled={not studio.current.pattern.meter.can_swing()}
+      value="{studio.current.swing}"
+      on.change={use_typed_swing(value)}
+    />
+    <span>"%"</span>
   </div>
 }
 

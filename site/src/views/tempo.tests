@@ -1,4 +1,5 @@
 import test_tabs { css, open_tab }
+import ./reading { row, enter_swing }
 
 with test_tabs
 
@@ -43,4 +44,41 @@ test "Escape calls off a drag of the slider, even if the mouse moves on" {
   expect tab.value("Beats per minute") == "104" and tab.value("Tempo") == "104"
   tab.press_in("Tempo", "right")
   expect tab.value("Beats per minute") == "105"
+}
+
+test "a swing is a whole percent from 50 to 75, and each change is a step for Undo" {
+  tab = open_tab("/")
+  expect tab.value("Swing") == "50"
+  for entry in ["58", "66"] { enter_swing(tab, entry) }
+  enter_swing(tab, each("49", "76", "60.5", "lots", ""))
+  expect tab.is_visible("Choose a swing from 50 to 75, as a whole percent.")
+  expect tab.value("Swing") == "66"
+  for swing in ["58", "50"] {
+    tab.click("Undo")
+    expect tab.value("Swing") == swing
+  }
+
+  expect tab.is_disabled("Undo")
+}
+
+test "the swing is disabled in triplets, and keeps its figure" {
+  tab = open_tab("/")
+  enter_swing(tab, "66")
+  for meter in ["4/4 triplets", "4/4", "3/4", "7/8"] {
+    tab.type("Meter", meter)
+    expect tab.is_disabled("Swing") == (meter == "4/4 triplets") and tab.value("Swing") == "66"
+  }
+}
+
+// At 75 the gap from 1.1a to 1.2 is a quarter of an eighth, and a double on the kick takes 100 ms.
+test "the marks, the remarks and the top tempo follow the swing" {
+  tab = open_tab("/")
+  tab.click("Clear")
+  for square in ["Kick 1.1a", "Kick 1.2"] { tab.click(square) }
+  expect row(tab, "Kick").starts_with("...RR") and tab.texts(css(".figure")) == ["150 bpm"]
+  enter_swing(tab, "75")
+  expect row(tab, "Kick").starts_with("...✕R") and tab.texts(css(".figure")) == ["75 bpm"]
+  expect tab.is_visible(
+    "My right foot needs 100 ms for a double, and has only 72. That's too quick."
+  )
 }

@@ -4,12 +4,12 @@ import ../player
 import ../rules/pattern { Force, Meter, max_bars }
 import ../studio
 import ./painting
-import ./tempo { TempoSlider }
+import ./tempo { SwingField, TempoSlider }
 
 pub view Tools() {
   <div class="tools">
     <PlayButtons/>
-    <TempoSlider/>
+    <div class="timing"><TempoSlider/><SwingField/></div>
     <Brushes/>
     <LoopShape/>
   </div>
