@@ -115,20 +115,23 @@ function pitchHz(wave, start) {
   return best.hz
 }
 
-// One bar of 4/4 at 200 bpm, with the snare on 1.1 and 1.1e.
+// One bar of 4/4 at 200 bpm, with the snare on 1.1 and 1.1e, straight and then swung by 66.
 const rows = Array(9).fill(".".repeat(16)).with(5, "xx".padEnd(16, ".")).join("_")
 const standardKit = "-54.-84_66.-76_-62.-44_-17.-82_15.-85_-1.-45_58.-30_24.-55_-38.-45"
-const { channels, letters } = await record(`200~four_four~1~${rows}~${standardKit}~single~gigging`)
-assert.match(letters, /^(LR|RL)$/, "each hand should play one stroke")
+for (const [timing, gapMs] of [["200", 75], ["200_66", 99]]) {
+  const song = `${timing}~four_four~1~${rows}~${standardKit}~single~gigging`
+  const { channels, letters } = await record(song)
+  assert.match(letters, /^(LR|RL)$/, "each hand should play one stroke")
 
-for (const wave of channels) {
-  const strokes = starts(wave).map(at => ({ ms: at * 1000 / sampleRate, hz: pitchHz(wave, at) }))
-  console.log(`The grid shows ${letters}, and the audio has`, strokes)
-  assert.equal(strokes.length, 2, "two strokes should be heard")
-  assert(strokes[0].ms >= 150 && strokes[0].ms < 200, "the first should start just after 150 ms")
-  assert(Math.abs(strokes[1].ms - strokes[0].ms - 75) < 1, "they should start 75 ms apart")
+  for (const wave of channels) {
+    const strokes = starts(wave).map(at => ({ ms: at * 1000 / sampleRate, hz: pitchHz(wave, at) }))
+    console.log(`The grid shows ${letters}, and the audio has`, strokes)
+    assert.equal(strokes.length, 2, "two strokes should be heard")
+    assert(strokes[0].ms >= 150 && strokes[0].ms < 200, "the first should start just after 150 ms")
+    assert(Math.abs(strokes[1].ms - strokes[0].ms - gapMs) < 1, `they should be ${gapMs} ms apart`)
 
-  // The hands' pitches are 4% apart.
-  const ratio = strokes[letters.indexOf("R")].hz / strokes[letters.indexOf("L")].hz
-  assert(ratio > 1.02 && ratio < 1.06, "the left hand's should be a little lower")
+    // The hands' pitches are 4% apart.
+    const ratio = strokes[letters.indexOf("R")].hz / strokes[letters.indexOf("L")].hz
+    assert(ratio > 1.02 && ratio < 1.06, "the left hand's should be a little lower")
+  }
 }

@@ -1,13 +1,13 @@
 import random
 import test_tabs { BrowserTab, css, open_blank_tab, open_tab, wait }
-import ./rules/helpers { bar_of, dragged_kit, pick, scattered }
+import ./rules/helpers { bar_of, dragged_kit, pick, scattered, walk }
 import ./rules/kit { Piece }
 import ./rules/model
 import ./rules/pattern { Meter }
 import ./rules/song { Song }
 import ./rules/song_code
 import ./sound/tone { Tone }
-import ./views/reading { choose_earlier_song, row }
+import ./views/reading { choose_earlier_song, enter_swing, pick_groove, row }
 
 data FakeSpeaker {}
 
@@ -286,4 +286,91 @@ test "a ghost note is softer than a hit, and an accent louder"
   }
 
   expect Speaker.play.calls.map(call => call.args.tone.volume) == [0.22, 0.62, 1.0]
+}
+
+// When each tone has sounded, in milliseconds from the one at `first`.
+fn times_from(first: Int) -> List<Int> {
+  calls = Speaker.play.calls[first..]
+  calls.map(call => (call.args.at - calls[0].args.at) / 1000)
+}
+
+test "swing makes each e and a late, and leaves the rest" with test_tabs, Speaker = FakeSpeaker {} {
+  (swing, e, a) = each(("50", 250, 750), ("66", 330, 830), ("75", 375, 875))
+  tab = open_song(walk(50))
+  enter_swing(tab, swing)
+  tab.click("Play")
+  wait(4.1s)
+  expect times_from(0) == [0, e, 500, a, 4000]
+}
+
+// The first tone comes 150 ms after Play. A stick's tip has a radius of 1.5 only when it's down.
+test "the playhead and the drummer keep with a swung sound in slow motion"
+    with test_tabs, Speaker = FakeSpeaker {} {
+  set_time_limit(120s)
+  tab = open_song(walk(66))
+  tab.set_frame_rate(100)
+  tab.click("Slow motion")
+  tab.click("Play")
+  wait(150ms + 900ms)
+  tip = css(".limb-right_hand .bead")
+  expect row(tab, "Snare").starts_with(".R") and tab.texts(css(".now .count")) == ["1"]
+  var landings = List<Int>()
+  for ms in 910..1100 by 10 {
+    wait(10ms)
+    if tab.attribute(tip, "r")?.to_float() == 1.5 { landings.push(ms) }
+    expect tab.texts(css(".now .count")) == [if ms < 990 { "1" } else { "e" }]
+    expect tab.count(css(".ripple.limb-right_hand")) == (if ms < 990 { 0 } else { 1 })
+  }
+
+  expect landings == [990]
+  tab.set_frame_rate(1)
+  wait(2s)
+  expect times_from(0) == [0, 990, 1500, 2490]
+}
+
+test "a beat with no e and no a sounds the same at any swing"
+    with test_tabs, Speaker = FakeSpeaker {} {
+  tab = open_song(walk(50))
+  pick_groove(tab, "Plain backbeat")
+  var heard = List<(List<Int>, List<Tone>)>()
+  for swing in ["50", "75"] {
+    enter_swing(tab, swing)
+    first = Speaker.play.calls.size
+    tab.click("Play")
+    wait(4.4s)
+    tab.click("Stop")
+    heard.push((times_from(first), Speaker.play.calls[first..].map(call => call.args.tone)))
+  }
+
+  expect heard[0].0.size == 26 + 2 and heard[0] == heard[1]
+}
+
+test "7/8 swings up to its last step, and triplets stay even"
+    with test_tabs, Speaker = FakeSpeaker {} {
+  (meter, snare, times) =
+    each(("7/8", "1.4e", [0, 3330, 3500]), ("4/4 triplets", "1.1&", [0, 333, 4000]))
+  tab = open_song(bar_of(60, []))
+  enter_swing(tab, "66")
+  tab.type("Meter", meter)
+  for square in ["Kick 1.1", "Snare {snare}"] { tab.click(square) }
+  previews = Speaker.play.calls.size
+  tab.click("Play")
+  wait(4.1s)
+  expect times_from(previews) == times
+}
+
+// The next step to be sent is an "e" the first time, and an "&" the second.
+test "the swing can change during play, and the loop keeps its place"
+    with test_tabs, Speaker = FakeSpeaker {} {
+  tab = open_song(walk(50))
+  tab.set_frame_rate(20)
+  tab.click("Play")
+  after = each(2200ms, 2350ms)
+  wait(after)
+  expect tab.texts(css(".now .count")) == ["3"]
+  enter_swing(tab, "75")
+  tab.set_frame_rate(1)
+  wait(5s - after)
+  expect times_from(0) == [0, 250, 500, 750, 4000, 4375, 4500, 4875]
+  expect Speaker.hush.calls.size == 0
 }
