@@ -6,7 +6,7 @@ import ./chords
 import ./effort
 import ./loss { Loss }
 import ./pattern { Hit, Step }
-import ./song { Song }
+import ./song { Song, straight }
 import ./span { Spans }
 import ./sticking { Sticking, Stroke }
 
@@ -31,6 +31,12 @@ pub fn work_out(song: Song) -> Sticking {
 fn propose(take song: Song, pair: Pair) -> List<Stroke> {
   // The grip has no say in anything else, unless the hands do cross.
   if pair == :feet or not effort.can_cross(song) { song.drummer.grip = :open_handed }
+
+  // Nor has a swing that moves none of the pair's hits, though it would change which routes merge.
+  if song.pattern.hits.all((hit, _) => hit.piece.pair() != pair or song.lateness(hit.step) == 0) {
+    song.swing = straight
+  }
+
   if cheapest_route(song, pair, may_skip: false) is some(strokes) { return strokes }
   cheapest_route(song, pair, may_skip: true) else panic("a route can always rest")
 }

@@ -57,11 +57,13 @@ test "a crossed hand keeps a swung hi-hat, and a foot its kicks, until their dou
   expect played(song, :kick).starts_with(".RRR")
 }
 
+// Seed 162 is one where the search would otherwise settle differently.
 test "a beat with no hit on an e or an a has the same sticking at any swing" {
   set_time_limit(120s)
   for seed in 0..400 {
-    var rng = random.new(seed), song = scattered(seed, 5 + seed % 20, 40 + seed * 7 % 261)
+    var rng = random.new(seed), song = scattered(seed, 3 + seed % 30, 40 + seed * 7 % 261)
     song.drummer = helpers.some_drummer(edit rng)
+    song.kit = helpers.dragged_kit(edit rng)
     for hit in song.pattern.hits.keys().filter(it => it.step % 2 == 1) {
       song.pattern.set(hit, none)
     }
