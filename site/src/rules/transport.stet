@@ -176,6 +176,9 @@ pub fn Transport.advance(edit self, sticking: Sticking, is_slow_motion: Bool = f
     (at_ns - (old @next_at - straight_micros) * 1000) * 100 == sticking.song.swing * eighth_ns
   }
 
+  // No swing sounds a step early, or as late as the next one.
+  claim old @next_at * 1000 <= at_ns < @next_at * 1000
+
   song = sticking.song
   (step, starts_ns) = (@step_in(song), @next_ns(song, is_slow_motion))
   due = sticking.strokes_at(step)

@@ -45,4 +45,13 @@ proof fn room_only_shrinks(before: Sticking, after: Sticking, hit: Hit) {
   require every other, player in before.limbs { after.limbs.get(other) == player }
 
   claim if before.is_settled(hit) { after.is_settled(hit) }
+
+  prove every limb: Limb {
+    if after.has_room(hit, limb) { before.has_room(hit, limb) }
+  } by {
+    prove every other, _ in before.limbs {
+      (if after.can_double(limb, hit, other) { before.can_double(limb, hit, other) })
+        and (if after.can_double(limb, other, hit) { before.can_double(limb, other, hit) })
+    }
+  }
 }
