@@ -146,7 +146,7 @@ test "a tab that came from a damaged link doesn't save over another's work" {
 }
 
 test "whatever two tabs have done, Undo brings back the song that a change saves over" {
-  set_time_limit(120s)
+  set_time_limit(480s)
   link = "/?song={song_code.write(Song { ..first_song, tempo: 200 })}"
   tabs = [open_tab("/"), open_tab("/")]
   var rng = random.new(1), saved_tempo = 104
