@@ -8,7 +8,7 @@ A step sequencer that's performed by a drawn drummer with two hands and two feet
 
 ## Open questions
 
-- Should swing count in what's playable? The ticket speaks only of the sound, but a limb has to have its time. So the sticking, the marks and the top tempo all go by the swung times, and more swing can turn a hit amber or silent.
+- Should swing count in what's playable? The ticket speaks only of the sound, but a limb has to have its time. So the sticking, the marks and the top tempo all go by the swung times, and more swing can turn a hit amber or silent. At 66, the demo loses the kick on 1.2a, and its top tempo is 102.
 - Is a swung roll still an "even roll"? Here it is, if it's written evenly, so equal hands go on taking turns in it.
 
 ## Using it
@@ -43,7 +43,7 @@ The song is saved in the browser, and Copy link shares it. If a groove, Clear or
 - Each limb of My own has a run speed and a double speed, in whole bpm of sixteenths from 40 to 250, and recovers in exactly a sixteenth at its run speed. A run that's raised above its double takes the double with it, and any other bad entry is refused.
 - My own travels at the pace of one of the other three. When first chosen in a song, it copies the pace and the shown speeds of the one that was playing, and its figures then stay with the song.
 - The tempo is from 40 to 300 quarter notes a minute, and the loop is one or two bars.
-- Swing is the share of each eighth that its first sixteenth lasts, as a whole percent from 50 to 75. It starts at 50, and any other entry is refused. In 4/4 triplets the field is disabled and the steps are even, but the song keeps its figure. The playhead and the drummer follow the swing, and the grid's squares don't.
+- Swing is the share of each eighth that its first sixteenth lasts, as a whole percent from 50 to 75. It starts at 50, and any other entry is refused. In 4/4 triplets the field is disabled and the steps are even, but the song keeps its figure. The playhead and the drummer follow the swing, and the grid's squares don't. On a narrow phone, the field is just below the tempo.
 - Every gap is measured as it's swung, and the top tempo is for the song's own swing. So in a run of swung sixteenths, each short gap can be a double's, and swing can raise the top tempo as well as lower it.
 - The drummer plays open-handed by default, with the left hand on the hi-hat.
 - With Crossed, the hand on the kick's side plays the hi-hat, unless that would mean another stretch for either hand, or another rushed or silent hit. A quick double within a roll counts as a rush here, so where that hand can't manage a roll on the hi-hat alone, the hands take turns. But if swing makes a double of two of its hi-hats, that's a rush only when it's amber. That hand on the hi-hat with the other on the snare isn't awkward, and its arm is drawn on top.
@@ -74,7 +74,7 @@ The song is saved in the browser, and Copy link shares it. If a groove, Clear or
 
 ## What's proved and tested
 
-**Proved of the sticking,** for every beat, kit, tempo and drummer (sticking.stet, search.stet and review.stet):
+**Proved of the sticking,** for every beat, kit, tempo, swing and drummer (sticking.stet, search.stet and review.stet):
 
 - Each hit that's played was written, and belongs to exactly one limb, which can reach it. Feet play only the pedals, and hands only the rest.
 - No limb strikes twice at once.
@@ -82,9 +82,10 @@ The song is saved in the browser, and Copy link shares it. If a groove, Clear or
 - A hit is left without a limb only if none could fit it in among the hits that it has been given.
 - The drummer's findings call just those hits silent.
 
-**Proved of what's sounded,** from Play to Stop, however the beat, kit, tempo or drummer changes meanwhile (transport.stet, performer.stet, audio_clock.stet and app.stet):
+**Proved of what's sounded,** from Play to Stop, however the beat, kit, tempo, swing or drummer changes meanwhile (transport.stet, performer.stet, audio_clock.stet and app.stet):
 
 - Each tone is for one hit, on its own step, by the limb that the sticking gave it, and has that side's pitch. No hit sounds twice on a step.
+- Swing moves only the "e"s and the "a"s, and nothing in triplets. Each of those comes after the swing's share of its eighth, in slow motion too, and before the next step. The other steps' times, and so the loop's length, don't depend on the swing or on any change to it.
 - Any two strokes of a limb are at least 60 ms apart.
 - Before each stroke, a limb has its full time from the place where it last struck, unless the stroke ends a double. Then it has the double's time, and the gaps just before and after are longer. No limb is short of its full time twice running.
 - The steps go round in order, and a hit that has a limb is skipped only if sounding it would break the rule above. That never happens while the song is left alone. After a change, it stops happening to a limb once that limb has struck with its full time. Just the skipped hits are reported as missed.
@@ -107,9 +108,9 @@ The song is saved in the browser, and Copy link shares it. If a groove, Clear or
 - A replaced song is chosen for the list unless a groove or Clear replaced it, its beat is empty or a groove's, and its kit and drummer stay. An ordinary edit chooses none.
 - A song that's added goes to the top, and is there once. Each other goes down by one place at most, and stays until it would be 21st. The list has 20 at most, apart from the entry of the song that took the top one's place, which stays.
 
-**Where the proofs stop.** They take the reach, the full time, the double's time and the place where a limb strikes as they're defined. They end at the call of `Speaker.play`, apart from the sums that match the clocks. That the player waits as those say is only tested, and so is the code that reads the clocks and calls Web Audio. Travel time doesn't cover previews, or the gap from a Stop to the next Play. No claim says what's drawn, or that the player keeps sending steps, with the sticking that the grid shows. None rules out a panic: indexes and ranges that the compiler can't prove are **checked at run time.**
+**Where the proofs stop.** They take the reach, the full time, the double's time and the place where a limb strikes as they're defined. They end at the call of `Speaker.play`, apart from the sums that match the clocks. A swung stroke's time is proved to the nanosecond, and is then rounded down to a microsecond for that call. That the player waits as those say is only tested, and so is the code that reads the clocks and calls Web Audio. Travel time doesn't cover previews, or the gap from a Stop to the next Play. No claim says what's drawn, or that the player keeps sending steps, with the sticking that the grid shows. None rules out a panic: indexes and ranges that the compiler can't prove are **checked at run time.**
 
-**Only tested,** against a slow model with its own copy of the rules (rules/model.tests), on generated songs and dragged kits:
+**Only tested,** against a slow model with its own copy of the rules (rules/model.tests), on generated songs, straight and swung, and dragged kits:
 
 - Reach, full times and doubles' times, which are also checked against figures worked out by hand.
 - Which hits are set aside because no tempo can save them.
@@ -122,15 +123,16 @@ The song is saved in the browser, and Copy link shares it. If a groove, Clear or
 
 - Each written hit is either marked and silent, or sounded in time by the side that the grid shows. One that's missed after a change is marked too.
 - The order in which hits were written doesn't change the sticking.
-- Equal hands take turns in a roll, and a remark tells a double from a third stroke in a row.
-- The drummer's figures, pace and grip come back exactly from a reload, a link, another tab and Earlier songs.
+- Equal hands take turns in a roll, swung or not, and a remark tells a double from a third stroke in a row.
+- The swing, and the drummer's figures, pace and grip, come back exactly from a reload, a link, another tab and Earlier songs. Older codes open at 50.
+- The Swing field refuses bad entries and fits a phone. The playhead, the sticks and the ripples keep with a swung sound, and a beat with no "e" or "a" has the same sticking at any swing.
 - A preview isn't heard while the loop plays.
 - Awkward passages are amber, and the drawn limbs land where the sticking says, without jumping. The crossing arm is on top. Colors have only been checked by eye.
 - The page tells an edit from a replacement, lists the song before saving over it, and brings it back whole after a reload and in another tab. The browser has no lock on its storage, so if two tabs save within a few milliseconds, one change may be lost.
 - A piece goes where it's dragged if there's room, and the switch always finds a pedal a place close by.
 - Dragging, the keys, Undo, saving, links and second tabs, and that codes which have been shared keep their meaning.
 
-**Only tested, in the audio** that the built page renders in Chromium (test/sound.mjs): two snare strokes are both heard, at their times, and the left hand's is lower. That's rendered offline on a steady clock, so no test hears a real device, drifting clocks, a tone's pan or brightness, or what Stop cancels.
+**Only tested, in the audio** that the built page renders in Chromium (test/sound.mjs): two snare strokes are both heard, at their times, straight and swung, and the left hand's is lower. That's rendered offline on a steady clock, so no test hears a real device, drifting clocks, a tone's pan or brightness, or what Stop cancels.
 
 The speeds and distances are plausible guesses, and weren't measured on a real drummer.
 
