@@ -79,43 +79,53 @@ The song is saved in the browser, and Copy link shares it. If a groove, Clear or
 - Each hit that's played was written, and belongs to exactly one limb, which can reach it. Feet play only the pedals, and hands only the rest.
 - No limb strikes twice at once.
 - A limb has its full time between any two of its strokes, across the seam and over any number of loops, unless they're a double. Then they have the double's time, and the gaps on either side have their full time.
-- A hit is left without a limb only if none could fit it in among the hits that it has been given.
-- The drummer's findings call just those hits silent.
+- A hit is left silent only if no limb could add it to the hits that the limb already has. That the hits are shared out well is only tested.
+- The drummer reports every hit that has no limb as silent, and no other. The reason that's given is only tested.
 
 **Proved of what's sounded,** from Play to Stop, however the beat, kit, tempo, swing or drummer changes meanwhile (transport.stet, performer.stet, audio_clock.stet and app.stet):
 
 - Each tone is for one hit, on its own step, by the limb that the sticking gave it, and has that side's pitch. No hit sounds twice on a step.
-- Swing moves only the "e"s and the "a"s, and nothing in triplets. Each of those comes after the swing's share of its eighth, in slow motion too, and before the next step. The other steps' times, and so the loop's length, don't depend on the swing or on any change to it.
+- Swing delays only the "e"s and the "a"s, and nothing in triplets. Each comes after the swing's share of its eighth, in slow motion too, and before the next step.
+- The times that are planned for the beats and the "&"s, and so the loop's length, don't depend on the swing or on any change to it. This doesn't say that their hits still sound, since swing can leave a limb no time for one.
 - Any two strokes of a limb are at least 60 ms apart.
 - Before each stroke, a limb has its full time from the place where it last struck, unless the stroke ends a double. Then it has the double's time, and the gaps just before and after are longer. No limb is short of its full time twice running.
-- The steps go round in order, and a hit that has a limb is skipped only if sounding it would break the rule above. That never happens while the song is left alone. After a change, it stops happening to a limb once that limb has struck with its full time. Just the skipped hits are reported as missed.
-- Matching the page's clock to the audio's never brings a step closer to those before it, or puts it in the audio's past.
+- The steps go round in order. While the song is left alone, every hit that has a limb is sounded.
+- After a change, a hit is skipped only if sounding it would leave its limb short of time. Once that limb has made a stroke with its full time, it skips no more. The skipped hits, and no others, are reported as missed.
+- Keeping in step with the audio's clock may delay a step. It never brings one closer to those before it, or plans it for a time that has passed.
 - The only other tone is the preview of a hit that's just been written, which is silent if the hit has no limb. The compiler refuses any other call of `Speaker.play`, and any audio outside speaker.stet.
 
 **Proved of My own** (drummer.stet):
 
-- It starts with the pace and shown speeds of the drummer that was playing, and choosing another drummer keeps its figures and the grip. Setting a limb's speeds or the pace changes no other figure.
-- A speed is refused just if it's outside 40 to 250, or is a double below its run. A run that's raised above its double takes the double with it.
+- My own starts with the pace and shown speeds of the drummer that was playing. Choosing another drummer keeps My own's figures, and the grip. Setting a limb's speeds or the pace changes no other figure.
+- A speed is refused if it's outside 40 to 250, or is a double below its run, and is accepted otherwise. A run that's raised above its double takes the double with it.
 - A limb recovers in a sixteenth at its run speed, and doubles in one at its double speed, to the nanosecond. No drummer's double takes longer than its recovery.
 
 **Proved of the pedals** (placing.stet and layouts.stet):
 
-- A pedal that's moved lands with its middle at least 16 cm from the others, counting the second kick pedal while it's on. All three are that far apart once it's switched on, and on each ready-made kit.
+- A pedal that's moved lands with its middle at least 16 cm from the others, counting the second kick pedal while it's on. All three are that far apart once the double pedal is switched on, and on each ready-made kit.
 - The switch moves only the one pedal that's in the way, and a foot that could play it still can. That a free place is found is checked on every call.
 
 **Proved of the list of earlier songs** (earlier.stet):
 
-- A replaced song is chosen for the list unless a groove or Clear replaced it, its beat is empty or a groove's, and its kit and drummer stay. An ordinary edit chooses none.
-- A song that's added goes to the top, and is there once. Each other goes down by one place at most, and stays until it would be 21st. The list has 20 at most, apart from the entry of the song that took the top one's place, which stays.
+- A song that a link's song or an earlier song replaces is picked for the list. So is one that a groove or Clear replaces, if it has a beat of one's own, or its kit or drummer would be lost. No other is picked. Storing the list is only tested.
+- A song that's added goes to the top, and is there once. Each other goes down by one place at most, and stays until it would be 21st.
+- The list has 20 songs at most, but for one case: the song that's just been opened keeps its entry, even as a 21st.
 
-**Where the proofs stop.** They take the reach, the full time, the double's time and the place where a limb strikes as they're defined. They end at the call of `Speaker.play`, apart from the sums that match the clocks. A swung stroke's time is proved to the nanosecond, and is then rounded down to a microsecond for that call. That the player waits as those say is only tested, and so is the code that reads the clocks and calls Web Audio. Travel time doesn't cover previews, or the gap from a Stop to the next Play. No claim says what's drawn, or that the player keeps sending steps, with the sticking that the grid shows. None rules out a panic: indexes and ranges that the compiler can't prove are **checked at run time.**
+**Where the proofs stop:**
+
+- They don't say that the loop keeps going, or keeps time. It waits whenever the page is busy, and on a dense beat a change during play is enough, even one of swing (bug 2 in REVIEWS.md).
+- They take the code's word for what a limb can reach, where it strikes, and how long a move or a double takes.
+- They end where a tone is handed to `Speaker.play`, with its time rounded down to a microsecond. Reading the clocks, waiting for the audio and calling Web Audio are only tested.
+- Travel time doesn't cover previews, or the gap from a Stop to the next Play.
+- They don't cover which limb is preferred, what's amber, the top tempo or what's drawn, or that the sticking that's heard is the one in the grid.
+- They don't rule out a panic. Indexes and ranges that the compiler can't prove are **checked at run time.**
 
 **Only tested,** against a slow model with its own copy of the rules (rules/model.tests), on generated songs, straight and swung, and dragged kits:
 
 - Reach, full times and doubles' times, which are also checked against figures worked out by hand.
 - Which hits are set aside because no tempo can save them.
 - The top tempo is the highest at which all the other hits are played. The grip doesn't change it. Above it, each of those that's silent has a remark about time.
-- Up to the top tempo, no sticking of a small beat is less work than the search's, counting travel, hurry, crossed arms and stretches. With Crossed, none has less strain, or as little with more hi-hats in the crossing hand.
+- Up to the top tempo, no sticking of a small beat is less work than the search's, counting travel, hurry, crossed arms and stretches. With Crossed, none has less strain, or as little with more hi-hats in the crossing hand. That test misses bug 1 in REVIEWS.md.
 - Above it, the search plays as many of a small beat's hits as trying every sticking does, then as important ones, and then as many on the beat. There it may not find the least work, and on a long, dense beat it may leave out more than it has to, and so now and then a different number with each grip.
 - Which strokes are rushed, crossed or a stretch.
 
