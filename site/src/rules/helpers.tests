@@ -6,6 +6,8 @@ import ./layouts { Layout }
 import ./pattern { Bars, Force, Hit, Meter, Pattern, Step }
 import ./placing
 import ./point
+import ./review
+import ./search
 import ./song { Song, Swing, Tempo }
 import ./sticking { Sticking, Stroke }
 
@@ -37,6 +39,23 @@ pub fn at(step: Step, piece: Piece) -> Hit { Hit { step, piece } }
 
 pub fn strokes_of(sticking: Sticking) -> List<Stroke> {
   sticking.limbs.map((hit, limb) => Stroke { hit, limb })
+}
+
+// A row as the drummer plays it, with a "!" for each silent hit.
+pub fn played(song: Song, piece: Piece) -> Text {
+  sticking = search.work_out(song)
+  var row = ""
+  for step in 0..song.pattern.length() {
+    unplayed = if song.pattern.hits.has(at(step, piece)) { "!" } else { "." }
+    row.add(sticking.limbs.get(at(step, piece))?.side.letter else unplayed)
+  }
+
+  row
+}
+
+// What's amber or silent.
+pub fn troubles(song: Song) -> List<review.Trouble> {
+  review.findings(search.work_out(song)).map(finding => finding.trouble)
 }
 
 // A song whose hits are bunched, so that they compete for limbs. The bunch is on either side of the

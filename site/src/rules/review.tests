@@ -1,14 +1,10 @@
 import ./grooves { Groove }
-import ./helpers { Tangle, at, bar_of, crossed, phrase, strokes_of, swung }
+import ./helpers { Tangle, at, bar_of, crossed, phrase, strokes_of, swung, troubles }
 import ./kit { Piece, Spot }
 import ./layouts { Layout }
 import ./model
 import ./remarks
 import ./search
-
-fn troubles(song: Song) -> List<Trouble> {
-  findings(search.work_out(song)).map(finding => finding.trouble)
-}
 
 test "a double on the kick is easy, then rushed, then impossible" {
   trip = Trip {

@@ -1,23 +1,11 @@
 import random
 import ./drummer { Drummer }
 import ./helpers {
-  Tangle, at, bar_of, crossed, phrase, rock_beat, scattered, strokes_of, swung, with_speeds,
+  Tangle, at, bar_of, crossed, phrase, played, rock_beat, scattered, strokes_of, swung, with_speeds,
 }
 import ./kit { Piece }
 import ./layouts { Layout }
 import ./model
-
-// A row as the drummer plays it, with a "!" for each silent hit.
-fn played(song: Song, piece: Piece) -> Text {
-  sticking = work_out(song)
-  var row = ""
-  for step in 0..song.pattern.length() {
-    unplayed = if song.pattern.hits.has(at(step, piece)) { "!" } else { "." }
-    row.add(sticking.limbs.get(at(step, piece))?.side.letter else unplayed)
-  }
-
-  row
-}
 
 expect work_out(bar_of(120, [])).limbs.size == 0
 

@@ -1,4 +1,6 @@
 import test_tabs { css, open_tab }
+import ../rules/helpers { bar_of }
+import ../rules/song_code
 import ./reading { row }
 
 with test_tabs
@@ -19,4 +21,11 @@ test "taking a hit out frees its hand, and putting it back takes the hand again"
   expect tab.texts("Hi-hat 1.4") == ["L"]
   tab.click("Crash 1.4")
   expect tab.texts("Hi-hat 1.4") == ["✕"]
+}
+
+test "an easy roll on the ride shows one hand, and no amber" {
+  tab = open_tab("/?song={song_code.write(bar_of(90, [(:ride, "x".repeat(16))]))}")
+  expect row(tab, "Ride") == "R".repeat(16) and tab.count(css(".cell.awkward")) == 0
+  tab.type("Tempo", "118")
+  expect row(tab, "Ride") == "RL".repeat(8) and tab.count(css(".cell.awkward")) == 8
 }
