@@ -276,6 +276,36 @@ pub fn awkwardness(song: Song, strokes: [Stroke], stroke: Stroke) -> Text {
   if is_stretched(song, stroke) { "stretched" } else { "easy" }
 }
 
+// Whether these can all be played, with nothing amber.
+pub fn is_easy(song: Song, strokes: [Stroke]) -> Bool {
+  strokes.all(it => reaches(song, it.limb, it.hit.piece) and awkwardness(song, strokes, it) == "easy")
+}
+
+// The stickings that the rules for a roll leave to the hands, or none if they don't apply.
+pub fn roll_stickings(song: Song) -> List<List<Stroke>>? {
+  hits = attempted(song).filter(hit => hit.piece is not :kick | :hat_pedal)
+  first = try hits.first()
+  if hits.any(hit => hit.piece != first.piece) { return none }
+
+  (left, right) = (Limb.left_hand, Limb.right_hand)
+  for (hand, other) in [(left, right), (right, left)] {
+    alone = hits.map(hit => Stroke { hit, limb: hand })
+    if beyond_reach(song, other, first.piece) > 0 and is_easy(song, alone) { return [alone] }
+  }
+
+  is_even = hits.size % 2 == 0 and hits.all(hit => {
+    (hit.step - first.step) * hits.size % length(song) == 0
+  })
+
+  are_equal = song.drummer.player is not :own(_)
+    or song.drummer.figures()?.speeds[0] == song.drummer.figures()?.speeds[1]
+  if not (is_even and are_equal) { return none }
+  playable = [[left, left], [right, right], [left, right], [right, left]]
+    .map(hands => List.filled_by(hits.size, i => Stroke { hit: hits[i], limb: hands[i % 2] }))
+    .filter(strokes => strokes[..2].all(it => fits(song, strokes.filter(other => other != it), it)))
+  if playable.is_empty() { none } else { playable }
+}
+
 // What a drummer minds about a sticking, from most to least. One whose hands cross minds their
 // strain, and then the hi-hats that go to the other hand. Last comes the work.
 pub fn effort(song: Song, strokes: [Stroke]) -> (Int, Int, Int) {

@@ -1,8 +1,14 @@
-import ./body { Skill }
+import random
+import ./body { Limb, Skill }
 import ./drummer { Drummer }
-import ./helpers { bar_of, played, troubles }
+import ./helpers {
+  at, bar_of, dragged_kit, pick, played, some_drummer, some_swing, strokes_of, troubles,
+}
 import ./kit { Piece }
 import ./layouts { Layout }
+import ./model
+import ./pattern { Meter, Pattern }
+import ./search
 import ./song { Song, Tempo }
 import ./top_tempo
 
@@ -40,4 +46,43 @@ test "an easy roll has nothing amber, on any piece and for any drummer" {
 test "a slow roll on the hi-hat isn't lopsided" {
   row = played(roll_on(:hi_hat, 40, skill: :virtuoso), :hi_hat)
   expect ["RL", "LR", "LL", "RR"].any(hands => row == hands.repeat(8))
+}
+
+// The hands have one piece, with a hit on every step, on every few or on any. The feet play too.
+fn some_roll(seed: Int) -> Song {
+  var rng = random.new(seed)
+  var written = Pattern(pick(edit rng, Meter.all), 1 + rng.below(2))
+  piece = pick(edit rng, Piece.all.filter(it => it.pair() == :hands))
+  (spacing, chance) = pick(edit rng, [(1, 1.0), (1, 1.0), (2, 1.0), (3, 1.0), (1, 0.8), (1, 0.4)])
+  for step in rng.below(spacing)..written.length() by spacing {
+    if rng.chance(chance) { written.set(at(step, piece), :normal) }
+    if rng.chance(0.2) { written.set(at(step, :kick), :normal) }
+  }
+
+  var player = some_drummer(edit rng)
+  if player.skill() is none and rng.chance(0.5) {
+    player = player.with_speeds(:left_hand, player.speeds(:right_hand))
+  }
+
+  Song {
+    pattern: written,
+    kit: dragged_kit(edit rng),
+    tempo: 40 + rng.below(pick(edit rng, [100, 261])),
+    drummer: player,
+    swing: some_swing(edit rng),
+  }
+}
+
+test "any roll takes no needless stretch, and equal hands play an even one in turns or by one" {
+  set_time_limit(120s)
+  var compared = 0
+  for seed in 0..3000 {
+    song = some_roll(seed)
+    allowed = model.roll_stickings(song) else continue
+    strokes = strokes_of(search.work_out(song)).filter(it => it.limb.pair == :hands)
+    expect allowed.has(strokes.sorted_by(it => it.hit.step))
+    compared += 1
+  }
+
+  expect compared > 1500
 }
