@@ -8,8 +8,7 @@ A step sequencer that's performed by a drawn drummer with two hands and two feet
 
 ## Open questions
 
-- Should swing count in what's playable? The ticket speaks only of the sound, but a limb has to have its time. So the sticking, the marks and the top tempo all go by the swung times, and more swing can turn a hit amber or silent. At 66, the demo loses the kick on 1.2a, and its top tempo is 102.
-- Is a swung roll still an "even roll"? Here it is, if it's written evenly, so equal hands go on taking turns in it.
+- Should a roll be spared a stretch when the hands have other hits too? The rule for a roll covers only hands with one piece to play. With more, the least work decides, as it always has. So with ride sixteenths at 110 bpm and a crash on 1.1, the left hand stretches over four times to ease the right, which wouldn't have been rushed.
 
 ## Using it
 
@@ -39,7 +38,10 @@ The song is saved in the browser, and Copy link shares it. If a groove, Clear or
 
 - A limb's full time between two strokes is a fixed time to recover, and more for each centimeter that it travels.
 - A double is two strokes in a row by one limb on one piece, where that limb's gaps just before and just after are both longer. It needs only a sixteenth at the limb's double speed. Hands and feet double at 120 and 95 bpm for Beginner, 180 and 150 for Gigging, and 230 and 190 for Virtuoso.
-- Equal hands take turns in an even roll wherever they can, even if that's rushed and doubles wouldn't be, and even if it's swung. As ever, a slow roll that's well to one side may be left to the nearer hand.
+- Equal hands take turns in an even roll wherever they can, even if that's rushed and doubles wouldn't be, and even if it's swung. A slow roll that's well to one side may be left to the nearer hand, and a fill may break its turns to keep the arms uncrossed.
+- When the hands have just one piece to play, and one of them reaches only its edge, the other plays it all if that leaves nothing amber. That's so for any rhythm, and for unequal hands too.
+- Otherwise, equal hands take strict turns on that piece or leave it all to one, if it's on every step, or on an even number of evenly spaced ones. They share it another way only where neither could play every hit.
+- The sticking is the same each time round, which can lower the top tempo. So a bar with an odd number of hits may top out lower than the same bar written twice.
 - Each limb of My own has a run speed and a double speed, in whole bpm of sixteenths from 40 to 250, and recovers in exactly a sixteenth at its run speed. A run that's raised above its double takes the double with it, and any other bad entry is refused.
 - My own travels at the pace of one of the other three. When first chosen in a song, it copies the pace and the shown speeds of the one that was playing, and its figures then stay with the song.
 - The tempo is from 40 to 300 quarter notes a minute, and the loop is one or two bars.

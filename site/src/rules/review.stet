@@ -5,7 +5,7 @@ import ./drummer { ns_per_ms }
 import ./effort
 import ./pattern { Hit, Step }
 import ./song { Song }
-import ./sticking { Sticking }
+import ./sticking { Sticking, Stroke }
 
 // A limb's move from one hit to another.
 pub data Trip { limb: Limb, from: Hit, to: Hit, is_double: Bool, needs_ms: Int, has_ms: Int }
@@ -56,6 +56,14 @@ pub fn findings(sticking: Sticking) -> List<Finding> {
   }
 
   found.sorted_by(finding => (finding.hit.step, Int(finding.hit.piece)))
+}
+
+// Whether these could all be played, with none of them awkward.
+pub fn is_easy(song: Song, strokes: [Stroke]) -> Bool {
+  var sticking = Sticking(song)
+  for stroke in strokes { sticking.offer(stroke.hit, stroke.limb) }
+  sticking.limbs.size == strokes.size
+    and strokes.all(stroke => awkwardness(sticking, stroke.hit, stroke.limb) is none)
 }
 
 // The steps of the awkward passages. A rushed move is awkward from its start to its end.

@@ -76,7 +76,7 @@ fn some_roll(seed: Int) -> Song {
 test "any roll takes no needless stretch, and equal hands play an even one in turns or by one" {
   set_time_limit(120s)
   var compared = 0
-  for seed in 0..3000 {
+  for seed in 0..4000 {
     song = some_roll(seed)
     allowed = model.roll_stickings(song) else continue
     strokes = strokes_of(search.work_out(song)).filter(it => it.limb.pair == :hands)

@@ -6,6 +6,7 @@ import ./chords
 import ./effort
 import ./loss { Loss }
 import ./pattern { Hit, Step }
+import ./roll
 import ./song { Song, straight }
 import ./span { Spans }
 import ./sticking { Sticking, Stroke }
@@ -37,8 +38,23 @@ fn propose(take song: Song, pair: Pair) -> List<Stroke> {
     song.swing = straight
   }
 
-  if cheapest_route(song, pair, may_skip: false) is some(strokes) { return strokes }
-  cheapest_route(song, pair, may_skip: true) else panic("a route can always rest")
+  if pair == :hands and cheapest_roll(song) is some(plan) { return plan.strokes }
+  best_plan(song, pair, _ => true).strokes
+}
+
+// The strokes of a finished route, and its price, seam and all.
+data Plan { strokes: List<Stroke>, loss: Loss, cost: Int }
+
+fn cheapest_roll(song: Song) -> Plan? {
+  roll.stickings(song)
+    .filter_map(strokes => cheapest_route(song, :hands, it => strokes.has(it), may_skip: false))
+    .min_by(plan => plan.cost)
+}
+
+fn best_plan(song: Song, pair: Pair, allows: fn(Stroke) -> Bool) -> Plan {
+  cheapest_route(song, pair, allows, may_skip: false)
+    else cheapest_route(song, pair, allows, may_skip: true)
+    else panic("a route can always rest")
 }
 
 // A route is the one at `parent` in the step before, followed by the way at `way` of playing this
@@ -59,7 +75,7 @@ data Way { strokes: List<Stroke>, loss: Loss, cost: Int }
 
 data Layer { ways: List<Way>, routes: List<Route> }
 
-fn cheapest_route(song: Song, pair: Pair, may_skip: Bool) -> List<Stroke>? {
+fn cheapest_route(song: Song, pair: Pair, allows: fn(Stroke) -> Bool, may_skip: Bool) -> Plan? {
   longest_ns = span.longest_trip_ns(song, pair)
   var layers: List<Layer> = [Layer { ways: [], routes: [Route {}] }]
   for step in 0..song.pattern.length() {
@@ -74,7 +90,7 @@ fn cheapest_route(song: Song, pair: Pair, may_skip: Bool) -> List<Stroke>? {
     }
 
     ways = chords.ways_to_play(song, pair, hits)
-      .filter(strokes => may_skip or strokes.size == hits.size)
+      .filter(strokes => (may_skip or strokes.size == hits.size) and strokes.all(allows))
       .map(strokes => weigh(song, strokes, hits, attempted))
     longer = follow(song, layers[layers.size - 1].routes, ways)
     routes = if may_skip {
@@ -86,12 +102,14 @@ fn cheapest_route(song: Song, pair: Pair, may_skip: Bool) -> List<Stroke>? {
     layers.push(Layer { ways, routes })
   }
 
-  var best: List<Stroke>? = none, least = (Loss { hits: Int.max_value() }, 0)
+  var best: Plan? = none, least = (Loss { hits: Int.max_value() }, 0)
   for route in layers[layers.size - 1].routes {
     if route.price() >= least { continue }
     strokes = trace_back(layers, route)
     price = (route.loss, route.cost + route.cost_of_seam(song, pair, strokes))
-    if price < least { (best, least) = (strokes, price) }
+    if price < least {
+      (best, least) = (Plan { strokes, loss: price.0, cost: price.1 }, price)
+    }
   }
 
   best

@@ -259,7 +259,12 @@ test "it plays as many on kits that have been dragged about" {
 
 // Returns false if no sticking plays it all.
 fn check_effort(song: Song) -> Bool {
-  ways = model.stickings(song, model.attempted(song))
+  rolls = model.roll_stickings(song)
+  ways = model.stickings(song, model.attempted(song)).filter(strokes => {
+    by_hand = strokes.filter(it => it.limb.pair == :hands)
+    rolls.map(allowed => allowed.has(by_hand)) else true
+  })
+
   least = ways.map(strokes => model.effort(song, strokes)).min() else return false
   expect model.effort(song, strokes_of(work_out(song))) == least
   true
