@@ -404,3 +404,37 @@ test "a list that can't be read is put aside, and a new one begins" {
   expect earlier_songs(tab) == ["104 bpm, 4/4, 15 hits"]
   expect tab.stored(:local, "earlier-songs.unread") == "nonsense"
 }
+
+fn saved_beat(tab: BrowserTab) -> Pattern {
+  stored_song(tab)?.pattern else panic("nothing is saved")
+}
+
+test "arrowing through the meters and back leaves the beat as it was" {
+  tab = open_tab("/")
+  pick_groove(tab, "Plain backbeat")
+  for _ in 0..2 { tab.press_in("Meter", "down") }
+  expect tab.value("Meter") == "three_four" and row(tab, "Hi-hat") == "L.".repeat(12)
+  expect saved_beat(tab).row(:hi_hat) == "X.x.X.x.X.x.".repeat(2)
+  expect saved_beat(tab).row(:kick) == "x.......x.x." + "x.....x.x..."
+  for _ in 0..2 { tab.press_in("Meter", "up") }
+  for _ in 0..2 {
+    expect saved_beat(tab) == Groove.backbeat.pattern() and row(tab, "Hi-hat") == "L.".repeat(16)
+    tab.reload()
+  }
+}
+
+test "each meter is a step for Undo, and after an edit the next starts from the beat that shows" {
+  tab = open_tab("/")
+  pick_groove(tab, "Plain backbeat")
+  for meter in ["4/4 triplets", "3/4"] { tab.type("Meter", meter) }
+  tab.click("Undo")
+  expect tab.value("Meter") == "triplets" and saved_beat(tab).row(:hi_hat) == "X.x".repeat(8)
+  tab.click("Undo")
+  expect saved_beat(tab) == Groove.backbeat.pattern()
+
+  tab.type("Meter", "4/4 triplets")
+  tab.click("Crash 1.1")
+  tab.type("Meter", "4/4")
+  expect saved_beat(tab).row(:crash) == "x" + ".".repeat(31)
+  expect saved_beat(tab).row(:hi_hat) == "X..x".repeat(8)
+}
