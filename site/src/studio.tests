@@ -1,6 +1,7 @@
 import random
 import test_tabs { BrowserTab, css, open_blank_tab, open_tab }
-import ./rules/helpers { pick, rock_beat, walk }
+import ./rules/helpers { pick, rock_beat, scattered, walk }
+import ./rules/pattern { Meter }
 import ./views/reading {
   choose_earlier_song, drag_on_stage, earlier_songs, figures, pick_groove, place_of, row, set_speed,
   enter_swing,
@@ -437,4 +438,53 @@ test "each meter is a step for Undo, and after an edit the next starts from the 
   tab.type("Meter", "4/4")
   expect saved_beat(tab).row(:crash) == "x" + ".".repeat(31)
   expect saved_beat(tab).row(:hi_hat) == "X..x".repeat(8)
+}
+
+// What may come between two meters. The last three leave the song as it is.
+type Interlude =
+  | square
+  | tempo
+  | kit
+  | undo
+  | undo_and_redo
+  | reload
+  | other_tab
+  | nothing
+  | escape
+  | same_drummer
+
+test "meters that are chosen in a row all start from one beat, until anything else changes it" {
+  set_time_limit(120s)
+  interlude = each(Interlude.all)
+  var rng = random.new(Int(interlude)), song = scattered(Int(interlude), 10, 60)
+  song.pattern = song.pattern.with_bars(1)
+  tab = open_tab("/?song={song_code.write(song)}")
+  var start = song.pattern
+  for _ in 0..2 {
+    for meter in [Meter.triplets, pick(edit rng, [Meter.three_four, :seven_eight])] {
+      tab.type("Meter", meter.label)
+      expect saved_beat(tab) == start.with_meter(meter)
+    }
+
+    tempo = 61 + rng.below(100)
+    match interlude {
+      :square => tab.press_in("Ride 1.1", "enter")
+      :tempo => tab.type("Tempo", "{tempo}")
+      :kit => tab.press_in("Move Ride", "left")
+      :undo => tab.click("Undo")
+      :undo_and_redo => for button in ["Undo", "Redo"] { tab.click(button) }
+      :reload => tab.reload()
+      :other_tab => {
+        code = song_code.write(Song { ..song, pattern: saved_beat(tab), tempo })
+        tab.store(:local, "song", json.encode(code))
+      }
+      :nothing => {}
+      :escape => tab.press("escape")
+      :same_drummer => tab.click("Gigging")
+    }
+
+    if interlude is not :nothing | :escape | :same_drummer { start = saved_beat(tab) }
+    tab.type("Meter", "4/4")
+    expect saved_beat(tab) == start.with_meter(:four_four)
+  }
 }

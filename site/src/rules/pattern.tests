@@ -22,3 +22,7 @@ test "eighths become a shuffle in triplets, and the fourth beat is lost in 3/4" 
   expect written.with_meter(:triplets).row(:ride) == "X.x......o.oX.x........."
   expect written.with_meter(:three_four).row(:ride) == "X.x.........X.x........."
 }
+
+test "a beat is unchanged by its own meter" (written: Pattern) {
+  expect written.with_meter(written.meter) == written
+}
