@@ -26,10 +26,12 @@ The song is saved in the browser, and Copy link shares it. If a groove, Clear or
 - Each sounded hit belongs to exactly one limb, and no limb strikes twice at once.
 - A limb gets less than its full time between two strokes only within a double, never less than the double's time, and never twice running. That holds across the loop's seam, and across any change during play.
 - The top tempo is the highest at which every hit that it counts is played. The grip never changes it.
+- A roll on one piece takes no needless stretch.
 - A hit that has no limb is marked and silent, even at the moment that it's written.
 - Each tone is heard, at its time, with its side's pitch.
 - Whatever the swing is, and however it changes during play, the beats and the "&"s sound when they would at 50, and the loop takes just as long. At 50, everything is as it was before there was swing.
 - A song that has been saved or shared can still be opened, and its drummer and swing come back exactly. One from before there was swing opens at 50. One from before there were doubles opens with its skill, open-handed, and its top tempo is no lower.
+- Trying other meters and coming back, with no other change between, gives the beat back exactly.
 - A song of one's own that's replaced can be brought back whole, after a reload and from any tab, until 20 later ones have pushed it out.
 - No move and no switch puts one pedal on another. Their middles stay at least 16 cm apart, counting the second kick pedal while it's on.
 - The sticking depends only on the song, and not on the order in which it was written.
@@ -66,6 +68,7 @@ The song is saved in the browser, and Copy link shares it. If a groove, Clear or
 - While the loop is stopped, a hit that's clicked in is previewed if it has a limb. A preview isn't part of the performance, and needs no travel time. Nor does a limb's first stroke after Play.
 - Space always plays or stops, except in a field, a menu or the switch. Enter presses a button. Play starts from the top.
 - A groove replaces the beat and the tempo, sets the swing to 50, and keeps the kit and the drummer, with its figures, pace and grip. Clear keeps the swing. A new bar copies the first. A new meter moves each hit to the nearest step, and drops those beyond the bar's end.
+- Meters that are chosen one after another each start from the beat as it was before the first, and each is a step for Undo. Any other change to the song ends that, and so do Undo, Redo, a reload and a change from another tab. The next meter then starts from the beat that shows.
 - When a groove, Clear, a link's song or an earlier song replaces the saved song, that goes to the top of Earlier songs, where each is listed once. Redo of such a step lists it too. Ordinary edits and Undo list nothing, and nor does a first visit, where nothing is saved yet.
 - A groove or Clear doesn't list a song whose beat is empty or an unchanged groove, unless its kit or drummer would be lost too, as they can be while a link's song is showing. A groove at another tempo or swing counts as unchanged.
 - Choosing the last of 20 earlier songs keeps its entry, so the list has 21 until another song is listed.

@@ -9,7 +9,7 @@ import ./rules/earlier { Change }
 import ./rules/grooves { Groove }
 import ./rules/kit { Piece }
 import ./rules/layouts { Layout }
-import ./rules/pattern { Force, Hit, Pattern }
+import ./rules/pattern { Force, Hit, Meter, Pattern }
 import ./rules/placing
 import ./rules/point { Point }
 import ./rules/review
@@ -42,6 +42,9 @@ var history = undo.History<Version>.new(max_steps: 200)
 // A change that shows but hasn't been saved, such as opening a link. The next edit completes it.
 var unsaved = Change.ordinary
 
+// A new meter moves and drops hits, so meters that are chosen in a row all start from this beat.
+var before_meters: Pattern? = none
+
 // A drag ends when this changes, since the song that it was changing has been put back.
 pub var interruptions = 0
 
@@ -68,6 +71,7 @@ fn settle_as(change: Change) {
   if @current == @settled.song { return }
   @history.record(@settled)
   @settled = Version { song: @current, made_by: change }
+  @before_meters = none
   save(change)
 }
 
@@ -75,6 +79,12 @@ fn settle_as(change: Change) {
 pub fn revert() {
   @current = @settled.song
   @interruptions += 1
+}
+
+// Shows the song that Undo, Redo, a link or another tab has put in place.
+fn show_settled() {
+  @before_meters = none
+  revert()
 }
 
 pub fn change_to(next: Song, change: Change = :ordinary) {
@@ -88,6 +98,13 @@ pub fn set_tempo(tempo: Tempo) { change_to(Song { ..@current, tempo }) }
 pub fn set_swing(swing: Swing) { change_to(Song { ..@current, swing }) }
 
 pub fn set_pattern(next: Pattern) { change_to(Song { ..@current, pattern: next }) }
+
+pub fn set_meter(meter: Meter) {
+  settle()
+  start = @before_meters else @current.pattern
+  set_pattern(start.with_meter(meter))
+  @before_meters = start
+}
 
 pub fn set_drummer(next: Drummer) { change_to(Song { ..@current, drummer: next }) }
 
@@ -108,14 +125,14 @@ pub fn bring_back(listed: Song) { change_to(listed, change: :earlier_song) }
 pub fn undo_change() {
   settle()
   if not @history.undo(edit @settled) { return }
-  revert()
+  show_settled()
   save(:ordinary)
 }
 
 pub fn redo_change() {
   settle()
   if not @history.redo(edit @settled) { return }
-  revert()
+  show_settled()
   save(@settled.made_by)
 }
 
@@ -174,7 +191,7 @@ fn open_song() {
   }
 
   @unsaved = @settled.made_by
-  revert()
+  show_settled()
 }
 
 task open_link {

@@ -60,7 +60,7 @@ view LoopShape() {
     <select
       aria-label="Meter"
       value={@written.meter}
-      on.change={studio.set_pattern(@written.with_meter(value))}
+      on.change={studio.set_meter(value)}
     >
       for meter in Meter.all { <option value={meter.name}>{meter.label}</option> }
     </select>
