@@ -1,7 +1,8 @@
 import random
 import ./drummer { Drummer }
 import ./helpers {
-  Tangle, at, bar_of, crossed, phrase, played, rock_beat, scattered, strokes_of, swung, with_speeds,
+  Tangle, at, bar_of, crossed, phrase, played, rock_beat, scattered, strokes_of, swung, troubles,
+  with_speeds,
 }
 import ./kit { Piece }
 import ./layouts { Layout }
@@ -108,6 +109,26 @@ test "it stays on the hi-hat over a tom, but not if the other hand would have to
   (piece, row) = each((Piece.floor_tom, "R.R.R.R."), (:ride, "R.R.L.R."))
   song = crossed(bar_of(60, [(:hi_hat, "x.x.x.x."), (piece, "....x")]))
   expect played(song, :hi_hat) == row + ".".repeat(8)
+}
+
+test "with swing, it leaves the hi-hat to the other hand rather than make that stretch to the ride" {
+  (tempo, swing, hat, ride) = each(
+    (90, 50, "xxxx".repeat(4), "x...".repeat(4)),
+    (90, 66, "xxxx".repeat(4), "x...".repeat(4)),
+    (80, 66, "xxxx".repeat(4), "x...".repeat(4)),
+    (100, 58, "xxxx".repeat(4), "x...".repeat(4)),
+    (110, 54, "xxxx".repeat(4), "x...".repeat(4)),
+    (121, 60, "xxx.............", "..x............."),
+  )
+  song = swung(crossed(bar_of(tempo, [(:hi_hat, hat), (:ride, ride)])), swing)
+  expect played(song, :ride) == ride.replace("x", "R")
+  expect played(song, :hi_hat) == hat.replace("x", "L") and troubles(song) == []
+}
+
+test "with swing, it keeps the hi-hat over a backbeat" {
+  song = swung(crossed(bar_of(90, [(:hi_hat, "x.".repeat(8)), (:snare, "....x.......x")])), 66)
+  expect played(song, :hi_hat) == "R.".repeat(8) and played(song, :snare) == "....L.......L..."
+  expect troubles(song) == []
 }
 
 test "a roll beside a crossed hi-hat is hand to hand too, even if doubles would be easier" {
