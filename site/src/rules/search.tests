@@ -1,5 +1,5 @@
 import random
-import ./drummer { Drummer }
+import ./drummer { Drummer, Grip }
 import ./helpers {
   Tangle, at, bar_of, crossed, phrase, played, rock_beat, scattered, strokes_of, swung, troubles,
   with_speeds,
@@ -166,6 +166,40 @@ fn keeps_time_at_ease(song: Song, strokes: [Stroke]) -> Bool {
       and not model.is_rushed(song, strokes, it)
       and not model.is_stretched(song, it)
   })
+}
+
+// A busy hi-hat with a few other hits, at a tempo where one hand can nearly play it all.
+fn busy_hi_hat(seed: Int) -> Song {
+  var rng = random.new(seed), song = phrase(seed, :hands, 1 + seed % 8)
+  if rng.chance(0.5) { song.kit = Layout.standard.kit() }
+  song.tempo = (song.drummer.speeds(:left_hand).run * (50 + rng.below(70)) / 100).clamp(40, 300)
+  chance = helpers.pick(edit rng, [0.3, 0.7, 1.0])
+  for step in 0..song.pattern.length() {
+    if rng.chance(chance) { song.pattern.set(at(step, :hi_hat), :normal) }
+  }
+
+  song
+}
+
+// What's played, and how many stretches that takes.
+fn outcome(song: Song, grip: Grip) -> ((Int, Int, Int, Int), Int) {
+  sticking = work_out(Song { ..song, drummer: Drummer { ..song.drummer, grip } })
+  stretches = strokes_of(sticking).count(it => model.is_stretched(song, it))
+  (worth(song, model.attempted(song), sticking.limbs.keys()), stretches)
+}
+
+test "Crossed never takes more stretches than Open-handed, unless it plays more for them" {
+  set_time_limit(120s)
+  var with_stretches = 0
+  for seed in 0..1000 {
+    song = busy_hi_hat(seed)
+    (played_open, open_stretches) = outcome(song, :open_handed)
+    (played_crossed, stretches) = outcome(song, :crossed)
+    expect stretches <= open_stretches or played_crossed > played_open
+    if stretches > 0 { with_stretches += 1 }
+  }
+
+  expect with_stretches > 50
 }
 
 test "with time to spare, a hit goes to the hand that's nearer" {
