@@ -26,7 +26,7 @@ The song is saved in the browser, and Copy link shares it. If a groove, Clear or
 - Each sounded hit belongs to exactly one limb, and no limb strikes twice at once.
 - A limb gets less than its full time between two strokes only within a double, never less than the double's time, and never twice running. That holds across the loop's seam, and across any change during play.
 - The top tempo is the highest at which every hit that it counts is played. The grip never changes it.
-- A roll on one piece takes no needless stretch.
+- Neither a roll on one piece nor the crossed grip takes a needless stretch.
 - A hit that has no limb is marked and silent, even at the moment that it's written.
 - Each tone is heard, at its time, with its side's pitch.
 - Whatever the swing is, and however it changes during play, the beats and the "&"s sound when they would at 50, and the loop takes just as long. At 50, everything is as it was before there was swing.
@@ -51,6 +51,7 @@ The song is saved in the browser, and Copy link shares it. If a groove, Clear or
 - Every gap is measured as it's swung, and the top tempo is for the song's own swing. So in a run of swung sixteenths, each short gap can be a double's, and swing can raise the top tempo as well as lower it.
 - The drummer plays open-handed by default, with the left hand on the hi-hat.
 - With Crossed, the hand on the kick's side plays the hi-hat, unless that would mean another stretch for either hand, or another rushed or silent hit. A quick double within a roll counts as a rush here, so where that hand can't manage a roll on the hi-hat alone, the hands take turns. But if swing makes a double of two of its hi-hats, that's a rush only when it's amber. That hand on the hi-hat with the other on the snare isn't awkward, and its arm is drawn on top.
+- Crossed never takes more stretches than Open-handed, unless it plays more hits or more important ones for them. Where it would have stretched for a piece and Open-handed doesn't, it plays as Open-handed does for less than a beat on either side of that piece's hits.
 - Of too many hits at once, the drummer keeps the snare, and then the crash, the toms from high to low, the ride and the hi-hat. The kick comes before the hat pedal.
 - When time is short, playing more hits comes before that order, so one snare may go to save two hi-hats. Among equals, a hit off the beat goes first. Toms on different steps are equals.
 - Above the top tempo, a hit that was one too many may stand in for another, if there's no time for that one or if it saves a third. So the number of silent hits needn't rise. The remark on the lost hit names the move that's too slow.

@@ -3,6 +3,7 @@
 // decides, so a mistake here can't break a rule.
 import ./body { Limb, Pair }
 import ./chords
+import ./drummer { Drummer }
 import ./effort
 import ./loss { Loss }
 import ./pattern { Hit, Step }
@@ -39,11 +40,36 @@ fn propose(take song: Song, pair: Pair) -> List<Stroke> {
   }
 
   if pair == :hands and cheapest_roll(song) is some(plan) { return plan.strokes }
-  best_plan(song, pair, _ => true).strokes
+  plan = best_plan(song, pair, _ => true)
+  if song.drummer.grip == :crossed { spare_stretches(song, plan).strokes } else { plan.strokes }
 }
 
 // The strokes of a finished route, and its price, seam and all.
 data Plan { strokes: List<Stroke>, loss: Loss, cost: Int }
+
+fn Plan.stretches(self, song: Song) -> List<Stroke> {
+  @strokes.filter(stroke => effort.is_stretch(song, stroke.limb, stroke.hit))
+}
+
+// A crossed grip counts an easy double in a roll as strain, and would stretch to avoid one. So if
+// it stretches for a piece where open hands don't, it plays as they do round that piece's hits.
+fn spare_stretches(song: Song, crossed: Plan) -> Plan {
+  if crossed.stretches(song).is_empty() { return crossed }
+  uncrossed = Song { ..song, drummer: Drummer { ..song.drummer, grip: :open_handed } }
+  open = best_plan(uncrossed, :hands, _ => true)
+  added = crossed.stretches(song).filter(stroke => not open.strokes.has(stroke))
+  if added.is_empty() { return crossed }
+
+  far_hits = song.pattern.hits.keys().filter(hit => added.any(it => it.hit.piece == hit.piece))
+  mixed = best_plan(song, :hands, stroke => {
+    is_near = far_hits.any(hit => song.is_within_a_beat(hit.step, stroke.hit.step))
+    open.strokes.has(stroke) or not (is_near or effort.is_stretch(song, stroke.limb, stroke.hit))
+  })
+
+  // When hits are left out, any of the searches may have missed a way to play more.
+  [crossed, mixed, open].min_by(plan => (plan.loss, plan.stretches(song).size))
+    else panic("there are three")
+}
 
 fn cheapest_roll(song: Song) -> Plan? {
   roll.stickings(song)

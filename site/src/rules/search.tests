@@ -125,6 +125,25 @@ test "with swing, it leaves the hi-hat to the other hand rather than make that s
   expect played(song, :hi_hat) == hat.replace("x", "L") and troubles(song) == []
 }
 
+test "it goes back to the hi-hat once it's clear of the ride" {
+  var song = Song { ..swung(crossed(bar_of(90, [])), 66), pattern: pattern.Pattern(:four_four, 2) }
+  song.pattern.write_row(:hi_hat, "x".repeat(16) + "x.".repeat(8))
+  song.pattern.write_row(:ride, "x...".repeat(4))
+  expect played(song, :ride).starts_with("R...".repeat(4))
+  expect played(song, :hi_hat).ends_with("R.".repeat(7) + "L.")
+  expect troubles(song) == troubles(with_grip(song, :open_handed))
+}
+
+// The least strain has two stretches, and Open-handed takes one of them and a rush.
+test "with no swing either, it takes no more stretches than Open-handed" {
+  var song = Song { ..bar_of(72, []), kit: Layout.left_handed.kit() }
+  song.pattern = song.pattern.with_meter(:seven_eight)
+  song.pattern.write_row(:ride, "...xxx")
+  song.pattern.write_row(:hi_hat, "......x")
+  song.drummer = with_speeds(with_speeds(song.drummer, :left_hand, 43, 43), :right_hand, 84, 84)
+  expect outcome(song, :crossed) == outcome(song, :open_handed) and check_effort(crossed(song))
+}
+
 test "with swing, it keeps the hi-hat over a backbeat" {
   song = swung(crossed(bar_of(90, [(:hi_hat, "x.".repeat(8)), (:snare, "....x.......x")])), 66)
   expect played(song, :hi_hat) == "R.".repeat(8) and played(song, :snare) == "....L.......L..."
@@ -181,10 +200,18 @@ fn busy_hi_hat(seed: Int) -> Song {
   song
 }
 
+fn with_grip(song: Song, grip: Grip) -> Song {
+  Song { ..song, drummer: Drummer { ..song.drummer, grip } }
+}
+
+fn stretches_in(song: Song, strokes: [Stroke]) -> List<Stroke> {
+  strokes.filter(it => model.is_stretched(song, it))
+}
+
 // What's played, and how many stretches that takes.
 fn outcome(song: Song, grip: Grip) -> ((Int, Int, Int, Int), Int) {
-  sticking = work_out(Song { ..song, drummer: Drummer { ..song.drummer, grip } })
-  stretches = strokes_of(sticking).count(it => model.is_stretched(song, it))
+  sticking = work_out(with_grip(song, grip))
+  stretches = stretches_in(song, strokes_of(sticking)).size
   (worth(song, model.attempted(song), sticking.limbs.keys()), stretches)
 }
 
@@ -321,8 +348,19 @@ fn check_effort(song: Song) -> Bool {
   })
 
   least = ways.map(strokes => model.effort(song, strokes)).min() else return false
-  expect model.effort(song, strokes_of(work_out(song))) == least
+  found = strokes_of(work_out(song))
+  expect model.effort(song, found) == least
+    or ways.any(it => model.effort(song, it) == least and spares_a_stretch(song, found, it))
   true
+}
+
+// Crossed may do more work to be rid of a stretch that Open-handed doesn't take.
+fn spares_a_stretch(song: Song, found: [Stroke], easiest: [Stroke]) -> Bool {
+  open = strokes_of(work_out(with_grip(song, :open_handed)))
+  song.drummer.grip == :crossed
+    and stretches_in(song, found).size < stretches_in(song, easiest).size
+    and stretches_in(song, found).all(it => open.has(it))
+    and not stretches_in(song, easiest).all(it => open.has(it))
 }
 
 test "no sticking that plays it all is less work" (tangle: Tangle) {

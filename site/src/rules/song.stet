@@ -71,7 +71,12 @@ pub fn Song.steps_between(self, from: Step, to: Step) -> Int {
   if from <= to { to - from } else { to + @pattern.length() - from }
 }
 
-// The time that those steps take, as they're swung.
+// Whether two steps are less than a beat apart, either way round.
+pub fn Song.is_within_a_beat(self, a: Step, b: Step) -> Bool {
+  min(@steps_between(a, b), @steps_between(b, a)) < @pattern.meter.steps_per_beat
+}
+
+// The time from one step to another, as it's swung.
 pub fn Song.slices_between(self, from: Step, to: Step) -> Int {
   @steps_between(from, to) * slices_per_step + @lateness(to) - @lateness(from)
 }
