@@ -1,4 +1,4 @@
-import test_tabs { css, open_tab }
+import test_tabs { BrowserTab, css, open_blank_tab, open_tab }
 import ./reading { row, enter_swing }
 
 with test_tabs
@@ -44,6 +44,55 @@ test "Escape calls off a drag of the slider, even if the mouse moves on" {
   expect tab.value("Beats per minute") == "104" and tab.value("Tempo") == "104"
   tab.press_in("Tempo", "right")
   expect tab.value("Beats per minute") == "105"
+}
+
+fn open_on_phone() -> BrowserTab {
+  tab = open_blank_tab()
+  tab.add_touch_screen()
+  tab.resize(390, 600)
+  tab.visit("/")
+  tab.focus("Tempo")
+  tab
+}
+
+// How far along the slider a tempo is. Its thumb is 18 pixels wide.
+fn place_for(tab: BrowserTab, tempo: Int) -> F64 {
+  9.0 + (tab.bounding_box("Tempo").width - 18.0) * F64(tempo - 40) / 260.0
+}
+
+fn slide(tab: BrowserTab, from: Int, to: Int) {
+  tab.finger_down("Tempo", place_for(tab, from), 16.0)
+  tab.finger_move("Tempo", place_for(tab, to), 16.0)
+  expect tab.value("Beats per minute") == "{to}"
+}
+
+fn scroll_from(tab: BrowserTab, tempo: Int) {
+  top = tab.bounding_box("Tempo").y
+  tab.finger_down("Tempo", place_for(tab, tempo), 16.0)
+  tab.finger_move("Tempo", place_for(tab, tempo), -100.0)
+  tab.finger_up()
+  expect tab.bounding_box("Tempo").y < top
+}
+
+test "a touch that's cancelled, or turns into a scroll, leaves the tempo as it was" {
+  tab = open_on_phone()
+  if each(true, false) {
+    slide(tab, 104, 190)
+    tab.cancel_touch()
+  } else {
+    scroll_from(tab, 280)
+  }
+
+  for _ in 0..2 {
+    expect tab.value("Beats per minute") == "104" and tab.value("Tempo") == "104"
+    expect tab.is_disabled("Undo")
+    tab.reload()
+  }
+
+  slide(tab, 104, 190)
+  tab.finger_up()
+  tab.reload()
+  expect tab.value("Beats per minute") == "190"
 }
 
 test "a swing is a whole percent from 50 to 75, and each change is a step for Undo" {
