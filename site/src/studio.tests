@@ -56,6 +56,19 @@ test "any drag that's called off leaves the page as it was, however it goes on" 
   }
 }
 
+test "whatever a touch is dragging when it's cancelled, the page shows what a reload does" {
+  set_time_limit(120s)
+  (target, x, y) =
+    each(("Ride 1.1", 10.0, 10.0), (css("#stage"), 58.0, -30.0), ("Tempo", 100.0, 16.0))
+  tab = open_tab("/")
+  tab.finger_down(target, x, y)
+  tab.finger_move(target, x + 40.0, y)
+  tab.cancel_touch()
+  shown = (tab.value("Beats per minute"), row(tab, "Ride"), place_of(tab, "Floor tom"))
+  tab.reload()
+  expect (tab.value("Beats per minute"), row(tab, "Ride"), place_of(tab, "Floor tom")) == shown
+}
+
 test "Space plays and stops, and leaves the square that was just clicked alone" {
   tab = open_tab("/")
   tab.click("Hat pedal 1.1")

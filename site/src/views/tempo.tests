@@ -1,4 +1,7 @@
+import random
 import test_tabs { BrowserTab, css, open_blank_tab, open_tab }
+import ../rules/helpers { bar_of, pick }
+import ../rules/song_code
 import ./reading { row, enter_swing }
 
 with test_tabs
@@ -93,6 +96,44 @@ test "a touch that's cancelled, or turns into a scroll, leaves the tempo as it w
   tab.finger_up()
   tab.reload()
   expect tab.value("Beats per minute") == "190"
+}
+
+type Touch = lifted | tapped | cancelled | scrolled
+
+test "after any touches, what shows is saved, and only the finished ones are steps for Undo" {
+  set_time_limit(120s)
+  var rng = random.new(each(0..2)), tempos: List<Int> = [104]
+  tab = open_on_phone()
+  tab.store(:local, "song", "\"{song_code.write(bar_of(104, []))}\"")
+  var touches = Touch.all[..] + Touch.all
+  rng.shuffle(edit touches)
+  for touch in touches {
+    now = tempos[tempos.size - 1]
+    to = pick(edit rng, [50, 110, 170, 230, 290].filter(it => (it - now).abs() > 50))
+    match touch {
+      :lifted | :cancelled => slide(tab, now, to)
+      :tapped => tab.finger_down("Tempo", place_for(tab, to), 16.0)
+      :scrolled => scroll_from(tab, to)
+    }
+
+    if touch is :lifted | :tapped {
+      tab.finger_up()
+      tempos.push(to)
+    } else if touch == :cancelled {
+      tab.cancel_touch()
+    }
+
+    expected = tempos[tempos.size - 1]
+    expect tab.value("Beats per minute") == "{expected}" and tab.value("Tempo") == "{expected}"
+    expect tab.stored(:local, "song") == "\"{song_code.write(bar_of(expected, []))}\""
+  }
+
+  for tempo in reverse tempos[..tempos.size - 1] {
+    tab.tap("Undo")
+    expect tab.value("Tempo") == "{tempo}"
+  }
+
+  expect tab.is_disabled("Undo")
 }
 
 test "a swing is a whole percent from 50 to 75, and each change is a step for Undo" {
