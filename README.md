@@ -47,6 +47,7 @@ The song is saved in the browser, and Copy link shares it. If a groove, Clear or
 - Each limb of My own has a run speed and a double speed, in whole bpm of sixteenths from 40 to 250, and recovers in exactly a sixteenth at its run speed. A run that's raised above its double takes the double with it, and any other bad entry is refused.
 - My own travels at the pace of one of the other three. When first chosen in a song, it copies the pace and the shown speeds of the one that was playing, and its figures then stay with the song.
 - The tempo is from 40 to 300 quarter notes a minute, and the loop is one or two bars.
+- A touch on the tempo slider that's cancelled, or that turns into a scroll, leaves the tempo as it was, and is no step for Undo.
 - Swing is the share of each eighth that its first sixteenth lasts, as a whole percent from 50 to 75. It starts at 50, and any other entry is refused. In 4/4 triplets the field is disabled and the steps are even, but the song keeps its figure. The playhead and the drummer follow the swing, and the grid's squares don't. On a narrow phone, the field is just below the tempo.
 - Every gap is measured as it's swung, and the top tempo is for the song's own swing. So in a run of swung sixteenths, each short gap can be a double's, and swing can raise the top tempo as well as lower it.
 - The drummer plays open-handed by default, with the left hand on the hi-hat.

@@ -42,6 +42,7 @@ pub view TempoSlider() {
         max={max_tempo}
         value={studio.current.tempo}
         on.pointerdown={@interruptions_at_press = studio.interruptions}
+        on.pointercancel={studio.revert()}
         on.input={slide_to(value)}
         on.change={studio.settle()}
       />
