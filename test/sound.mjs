@@ -2,23 +2,16 @@
 // Plays the built page in Chromium, and measures the audio that comes out. A page test can't, since
 // it hears only the calls of the Speaker port.
 import assert from "node:assert/strict"
-import { spawn } from "node:child_process"
-import { once } from "node:events"
-import { mkdtemp, readFile, rm } from "node:fs/promises"
-import { createServer } from "node:http"
-import { tmpdir } from "node:os"
-import { extname, join } from "node:path"
-import { json } from "node:stream/consumers"
+import { record, standardKit } from "./browser.mjs"
 
 const sampleRate = 44_100
 const samplesIn = ms => Math.round(ms * sampleRate / 1000)
 
-// This runs in the page. It presses Play, and reports the first second of audio and the grid's
+// This runs in the page. It presses Play, and returns the first second of audio and the grid's
 // letters. The audio is rendered offline, and both clocks move only with the timers, so a busy
 // machine can't make the loop wait.
 async function listen(sampleRate) {
   const pause = () => new Promise(resolve => setTimeout(resolve, 5))
-  const report = result => fetch("/report", { method: "POST", body: JSON.stringify(result) })
   let elapsedMs = 0, context
   performance.now = () => elapsedMs
   window.AudioContext = class extends OfflineAudioContext {
@@ -32,53 +25,9 @@ async function listen(sampleRate) {
   document.querySelector(".play").click()
   for (; elapsedMs < 1000; elapsedMs += 5) await pause()
   const audio = await context?.startRendering()
-  await report({
+  return {
     channels: [0, 1].map(channel => [...audio?.getChannelData(channel) ?? []]),
     letters: [...document.querySelectorAll(".cell")].map(cell => cell.textContent).join(""),
-  })
-}
-
-// Serves the site with `listen` added, opens a song's link, and returns the report.
-async function record(song) {
-  const types = { ".html": "text/html", ".js": "text/javascript", ".css": "text/css" }
-  const page = await readFile(join(process.env.SITE, "index.html"), "utf8")
-  const added = {
-    "/index.html": page.replace("<script", `<script src="/listen.js"></script><script`),
-    "/listen.js": `(${listen})(${sampleRate})`,
-  }
-
-  const server = createServer(async (request, response) => {
-    const path = new URL(request.url, "file:").pathname.replace(/\/$/, "/index.html")
-    if (path === "/report") server.emit("report", await json(request))
-    const body = added[path] ?? await readFile(join(process.env.SITE, path)).catch(() => null)
-    response.writeHead(body ? 200 : 404, { "content-type": types[extname(path)] ?? "text/plain" })
-    response.end(body)
-  }).listen(0, "127.0.0.1")
-  await once(server, "listening")
-
-  // Chromium's sandbox doesn't start as root, and only this page is opened.
-  const profile = await mkdtemp(join(tmpdir(), "drum-grid-"))
-  const browser = spawn(
-    process.env.CHROME || process.env.CHROME_PATH || "chromium",
-    [
-      "--headless",
-      "--no-sandbox",
-      "--disable-background-networking",
-      "--disable-dev-shm-usage",
-      `--user-data-dir=${profile}`,
-      `http://127.0.0.1:${server.address().port}/?song=${song}`,
-    ],
-    { stdio: "ignore" },
-  )
-  const exited = once(browser, "exit")
-
-  try {
-    return (await once(server, "report", { signal: AbortSignal.timeout(120_000) }))[0]
-  } finally {
-    browser.kill()
-    await exited
-    server.close()
-    await rm(profile, { recursive: true, force: true, maxRetries: 10 })
   }
 }
 
@@ -117,10 +66,9 @@ function pitchHz(wave, start) {
 
 // One bar of 4/4 at 200 bpm, with the snare on 1.1 and 1.1e, straight and then swung by 66.
 const rows = Array(9).fill(".".repeat(16)).with(5, "xx".padEnd(16, ".")).join("_")
-const standardKit = "-54.-84_66.-76_-62.-44_-17.-82_15.-85_-1.-45_58.-30_24.-55_-38.-45"
 for (const [timing, gapMs] of [["200", 75], ["200_66", 99]]) {
   const song = `${timing}~four_four~1~${rows}~${standardKit}~single~gigging`
-  const { channels, letters } = await record(song)
+  const { channels, letters } = await record(song, listen, sampleRate)
   assert.match(letters, /^(LR|RL)$/, "each hand should play one stroke")
 
   for (const wave of channels) {
