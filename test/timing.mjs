@@ -77,3 +77,30 @@ for (const [name, tempo, rows, swing] of [["Full", 120, fullGrid, 75], ["Octopus
   const lateMs = heard.findLast(tone => tone.share === 50).at - changedAt[0]
   assert(lateMs < 1000, `${name}: it was still straight ${lateMs.toFixed(0)} ms after the change`)
 }
+
+let seed = 1
+const below = limit => (seed = seed * 48_271 % 2_147_483_647) % limit
+const pick = choices => choices[below(choices.length)]
+const someChange = () => pick([
+  { swing: 50 + below(26) },
+  { click: `${pick(["Crash", "Hi-hat", "Snare", "Kick"])} ${pick([1, 2])}.${pick([1, 2, 3, 4])}e` },
+  { click: pick(["Standard", "Left-handed", "Stadium"]) },
+  { click: pick(["Beginner", "Gigging", "Virtuoso", "My own", "Open-handed", "Crossed"]) },
+])
+
+// A sparse beat can be slow to work out too, if it's fast and the hands are unequal. The last
+// changes go from a dense beat to an empty one and back.
+const unequal = "40.250_250.250_100.100_100.100_beginner~own"
+for (const [percent, tempo, drummer] of [
+  [15, 280, unequal],
+  [35, 200, "gigging"],
+  [70, 130, "crossed~gigging"],
+  [100, 300, "crossed~virtuoso"],
+]) {
+  // Times are counted from the first tone, so the first step is full.
+  const square = (_, step) => step === 0 || below(100) < percent ? "x" : "."
+  const rows = fullGrid.map(row => row.replace(/x/g, square))
+  const changes = [...Array.from({ length: 12 }, someChange), { click: "Clear" }, { click: "Undo" }]
+  const timed = changes.map((change, index) => ({ afterMs: index ? 50 + below(600) : 1000, ...change }))
+  await keepsTime(`${percent}% full`, { tempo, rows, drummer }, timed)
+}
