@@ -278,7 +278,9 @@ pub fn awkwardness(song: Song, strokes: [Stroke], stroke: Stroke) -> Text {
 
 // Whether these can all be played, with nothing amber.
 pub fn is_easy(song: Song, strokes: [Stroke]) -> Bool {
-  strokes.all(it => reaches(song, it.limb, it.hit.piece) and awkwardness(song, strokes, it) == "easy")
+  strokes.all(
+    it => reaches(song, it.limb, it.hit.piece) and awkwardness(song, strokes, it) == "easy"
+  )
 }
 
 // The stickings that the rules for a roll leave to the hands, or none if they don't apply.
@@ -293,9 +295,8 @@ pub fn roll_stickings(song: Song) -> List<List<Stroke>>? {
     if beyond_reach(song, other, first.piece) > 0 and is_easy(song, alone) { return [alone] }
   }
 
-  is_even = hits.size % 2 == 0 and hits.all(hit => {
-    (hit.step - first.step) * hits.size % length(song) == 0
-  })
+  is_even = hits.size % 2 == 0
+    and hits.all(hit => { (hit.step - first.step) * hits.size % length(song) == 0 })
 
   are_equal = song.drummer.player is not :own(_)
     or song.drummer.figures()?.speeds[0] == song.drummer.figures()?.speeds[1]

@@ -57,11 +57,7 @@ view LoopShape() {
   live written = studio.current.pattern
 
   <div class="cluster">
-    <select
-      aria-label="Meter"
-      value={@written.meter}
-      on.change={studio.set_meter(value)}
-    >
+    <select aria-label="Meter" value={@written.meter} on.change={studio.set_meter(value)}>
       for meter in Meter.all { <option value={meter.name}>{meter.label}</option> }
     </select>
     <select
