@@ -1,7 +1,7 @@
 // Works out the sticking. It goes through the loop a step at a time, and keeps the cheapest route
 // to each position that a pair of limbs can be in. The search only proposes, and `Sticking.offer`
 // decides, so a mistake here can't break a rule.
-import ./body { Limb, Pair }
+import ./body { Limb, Pair, Side }
 import ./chords
 import ./drummer { Drummer }
 import ./effort
@@ -9,7 +9,7 @@ import ./loss { Loss }
 import ./pattern { Hit, Step }
 import ./roll
 import ./song { Song, straight }
-import ./span { Spans }
+import ./span { Span, Spans }
 import ./sticking { Sticking, Stroke }
 
 // When hits have to be left out, there are too many routes to follow them all.
@@ -96,6 +96,8 @@ data Route {
 // No effort is worse than a greater loss.
 fn Route.price(self) -> (Loss, Int) { (@loss, @cost) }
 
+const highest_price = (Loss { hits: Int.max_value() }, 0)
+
 // One way to play a step. `cost` is the part that doesn't depend on where the limbs come from.
 data Way { strokes: List<Stroke>, loss: Loss, cost: Int }
 
@@ -118,17 +120,18 @@ fn cheapest_route(song: Song, pair: Pair, allows: fn(Stroke) -> Bool, may_skip: 
     ways = chords.ways_to_play(song, pair, hits)
       .filter(strokes => (may_skip or strokes.size == hits.size) and strokes.all(allows))
       .map(strokes => weigh(song, strokes, hits, attempted))
-    longer = follow(song, layers[layers.size - 1].routes, ways)
+    before = layers[layers.size - 1].routes
     routes = if may_skip {
-      most_promising(song, longer, step, longest_ns)
+      // Here all gaps that leave time for any trip count as alike.
+      most_promising(follow(song, before, ways, step, span.steps_for(song, longest_ns)))
     } else {
-      all_that_may_win(song, longer, step, longest_ns)
+      all_that_may_win(song, follow(song, before, ways, step, pattern.max_steps), step, longest_ns)
     }
 
     layers.push(Layer { ways, routes })
   }
 
-  var best: Plan? = none, least = (Loss { hits: Int.max_value() }, 0)
+  var best: Plan? = none, least = highest_price
   for route in layers[layers.size - 1].routes {
     if route.price() >= least { continue }
     strokes = trace_back(layers, route)
@@ -148,40 +151,73 @@ fn weigh(song: Song, strokes: [Stroke], hits: [Hit], attempted: [Hit]) -> Way {
   Way { strokes, loss: Loss.of(skipped, song.pattern.meter, attempted), cost }
 }
 
-// Continues each route in each way that it has time for.
-fn follow(song: Song, routes: [Route], ways: [Way]) -> List<Route> {
-  var longer = List<Route>()
+// Continues each route in each way that it has time for. Routes that end in the same position can
+// go on in the same ways, so only the cheapest is kept.
+fn follow(song: Song, routes: [Route], ways: [Way], step: Step, horizon: Int) -> List<Route> {
+  var moves = Map<Part, List<Move?>>()
+  for part in Set.of(ways.flat_map(way => [way.part(:left), way.part(:right)])) {
+    moves[part] = moves_for(song, routes, part, step, horizon)
+  }
+
+  var cheapest = Map<Int, Route>()
   for index, way in ways {
+    lefts = moves[way.part(:left)]
+    rights = moves[way.part(:right)]
     for parent, route in routes {
-      var next = Route {
-        spans: route.spans,
-        loss: route.loss.plus(way.loss),
-        cost: route.cost + way.cost,
-        parent,
-        way: index,
+      left = lefts[parent] else continue
+      right = rights[parent] else continue
+      key = span.joined(left.position, right.position)
+      (loss, cost) = (route.loss.plus(way.loss), route.cost + way.cost + left.cost + right.cost)
+      to_beat = cheapest.get(key)?.price() else highest_price
+      if (loss, cost) >= to_beat { continue }
+
+      var next = Route { spans: [left.span, right.span], loss, cost, parent, way: index }
+      if way.strokes.any(stroke => next.is_crossing(song, stroke.limb, stroke.hit)) {
+        next.cost += effort.crossing_cost
       }
 
-      if next.play(song, way.strokes) { longer.push(next) }
+      if next.price() < to_beat { cheapest[key] = next }
     }
   }
 
-  longer
+  cheapest.values()
 }
 
-// Adds one step's strokes. Returns false if a limb can't get there, or on to its first hit again.
-fn Route.play(edit self, song: Song, strokes: [Stroke]) -> Bool {
-  for stroke in strokes {
-    Stroke { hit, limb } = stroke
-    before = @spans[Int(limb.side)]?.latest
-    if not span.extend(edit @spans, song, stroke) { return false }
-    if before is some(from) { @cost += effort.cost_of_travel(song, limb, from, hit) }
+// What one side does on a step. It may rest.
+data Part { side: Side, stroke: Stroke? }
+
+fn Way.part(self, side: Side) -> Part {
+  Part { side, stroke: @strokes.first_where(stroke => stroke.limb.side == side) }
+}
+
+// Where a part leaves its limb, and what it costs to get there.
+data Move { span: Span?, position: Int, cost: Int }
+
+// The part's move after each route. Many routes leave its limb in the same position, and they
+// share the work.
+fn moves_for(song: Song, routes: [Route], part: Part, step: Step, horizon: Int) -> List<Move?> {
+  var known = Map<Int, Move?>(), moves = List<Move?>()
+  for route in routes {
+    key = span.position_of(route.spans[Int(part.side)], step, pattern.max_steps)
+    if not known.has(key) { known[key] = route.move_for(song, part, step, horizon) }
+    moves.push(known[key])
   }
 
-  if strokes.any(stroke => @is_crossing(song, stroke.limb, stroke.hit)) {
-    @cost += effort.crossing_cost
+  moves
+}
+
+// Returns none if the limb can't get there, or on to its first hit again.
+fn Route.move_for(self, song: Song, part: Part, step: Step, horizon: Int) -> Move? {
+  var spans = @spans, cost = 0
+  if part.stroke is some(stroke) {
+    if not span.extend(edit spans, song, stroke) { return none }
+    if @spans[Int(part.side)] is some(before) {
+      cost = effort.cost_of_travel(song, stroke.limb, before.latest, stroke.hit)
+    }
   }
 
-  true
+  after = spans[Int(part.side)]
+  Move { span: after, position: span.position_of(after, step + 1, horizon), cost }
 }
 
 fn Route.is_crossing(self, song: Song, limb: Limb, hit: Hit) -> Bool {
@@ -192,7 +228,7 @@ fn Route.is_crossing(self, song: Song, limb: Limb, hit: Hit) -> Bool {
 // The cost of getting from the end of a finished route back to its start.
 fn Route.cost_of_seam(self, song: Song, pair: Pair, strokes: [Stroke]) -> Int {
   var cost = 0
-  for side in body.Side.all {
+  for side in Side.all {
     limb = body.limb_on(pair, side)
     span = @spans[Int(side)] else continue
     cost += effort.cost_of_travel(song, limb, span.latest, span.first)
@@ -207,27 +243,20 @@ fn Route.cost_of_seam(self, song: Song, pair: Pair, strokes: [Stroke]) -> Int {
   cost
 }
 
-// Routes that are in the same position can go on in the same ways, so only the cheapest is needed.
-fn cheapest_of_each(take routes: List<Route>, step: Step, horizon: Int) -> List<Route> {
-  var cheapest = Map<Int, Route>()
-  for route in take routes {
-    key = route.position(step, horizon)
-    if cheapest.get(key) is some(rival) and rival.price() <= route.price() { continue }
-    cheapest[key] = route
-  }
-
-  cheapest.values()
-}
-
 fn Route.position(self, step: Step, horizon: Int) -> Int {
   span.position(@spans, step + 1, horizon)
 }
 
 // Routes that differ only in long gaps have the same costs ahead of them, except for hurrying.
 // So one can go if another is cheaper even after the most hurry that those gaps could cause.
-fn all_that_may_win(song: Song, take all: List<Route>, step: Step, longest_ns: Int) -> List<Route> {
+fn all_that_may_win(
+  song: Song,
+  take routes: List<Route>,
+  step: Step,
+  longest_ns: Int,
+) -> List<Route> {
   horizon = effort.steps_to_relax(song, longest_ns)
-  var routes = cheapest_of_each(all, step, pattern.max_steps), to_beat = Map<Int, Int>()
+  var to_beat = Map<Int, Int>()
   for route in routes {
     var at_worst = route.cost
     for held in route.spans {
@@ -247,11 +276,8 @@ fn all_that_may_win(song: Song, take all: List<Route>, step: Step, longest_ns: I
   routes
 }
 
-// Here all gaps that leave time for any trip count as alike, and a route that's already four hits
-// behind the best isn't likely to catch up.
-fn most_promising(song: Song, take all: List<Route>, step: Step, longest_ns: Int) -> List<Route> {
-  horizon = span.steps_for(song, longest_ns)
-  var routes = cheapest_of_each(all, step, horizon)
+// A route that's already four hits behind the best isn't likely to catch up.
+fn most_promising(take routes: List<Route>) -> List<Route> {
   routes.sort_by(route => route.price())
   routes.truncate(most_routes)
   fewest_silent = routes[0].loss.hits

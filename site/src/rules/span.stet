@@ -37,10 +37,13 @@ pub fn extend(edit spans: Spans, song: Song, stroke: Stroke) -> Bool {
 // Sums up the spans in a number, as they are when `step` comes. Gaps of `horizon` steps or more
 // are all alike.
 pub fn position(spans: Spans, step: Int, horizon: Int) -> Int {
-  position_of(spans[0], step, horizon) * 400_000 + position_of(spans[1], step, horizon)
+  joined(position_of(spans[0], step, horizon), position_of(spans[1], step, horizon))
 }
 
-fn position_of(span: Span?, step: Int, horizon: Int) -> Int {
+pub fn joined(left: Int, right: Int) -> Int { left * 400_000 + right }
+
+// The same, for one limb.
+pub fn position_of(span: Span?, step: Int, horizon: Int) -> Int {
   Span { first, latest, starts_quick, ends_quick } = span else return 0
   start = end_of_span(first.step + 1, first.piece, starts_quick, horizon)
   start * 600 + end_of_span(step - latest.step, latest.piece, ends_quick, horizon)
