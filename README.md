@@ -29,6 +29,7 @@ The song is saved in the browser, and Copy link shares it. If a groove, Clear or
 - Neither a roll on one piece nor the crossed grip takes a needless stretch.
 - A hit that has no limb is marked and silent, even at the moment that it's written.
 - Each tone is heard, at its time, with its side's pitch.
+- Changing the swing, the squares, the kit or the drummer during play never moves the beat.
 - Whatever the swing is, and however it changes during play, the beats and the "&"s sound when they would at 50, and the loop takes just as long. At 50, everything is as it was before there was swing.
 - A song that has been saved or shared can still be opened, and its drummer and swing come back exactly. One from before there was swing opens at 50. One from before there were doubles opens with its skill, open-handed, and its top tempo is no lower.
 - Trying other meters and coming back, with no other change between, gives the beat back exactly.
@@ -66,7 +67,9 @@ The song is saved in the browser, and Copy link shares it. If a groove, Clear or
 - A song that was saved or shared with overlapping pedals opens as it was written. A pedal that's then moved lands clear of the others.
 - If a change during play asks a limb to be somewhere too soon after its last stroke, the strokes that it can't get to aren't sounded until the next time round. They're marked for a second as they pass, and have no remark, since the loop itself is playable. The limb sets out from where it struck, even if that piece has been moved since, which adds travel to a double too, and goes at the new drummer's pace. The strokes on either side of a change can make a double, and then the one that would be a third is skipped.
 - Tones are sent 150 ms ahead and aren't taken back, so a change during play doesn't affect the steps that start within that time, even if it marks one of their hits silent. A swung step is sent when it would be at 50, so that much further ahead.
-- If the page stalls or the audio is interrupted, the loop waits and then goes on from where it was. If the audio hasn't started within a second of Play, the drummer goes on without it.
+- **On a dense beat, a change during play is heard up to a second late.** The loop goes on as it was while the new sticking is worked out in the background, and the grid, the remarks and the top tempo change together when that's done. Its tones are sent 300 ms ahead. The second was measured on a four-core computer, where one change takes at most about 0.8 s. A much slower device can take longer to catch up.
+- A beat is dense if it has over 80 hits, or if its sticking takes a long search, as a busy beat's can above its top tempo. Of the grooves at their own tempos, with a ready-made drummer and kit, only "Written for an octopus" is.
+- If something else stalls the page, or the audio is interrupted, the loop waits and then goes on from where it was. If the audio hasn't started within a second of Play, the drummer goes on without it.
 - While the loop is stopped, a hit that's clicked in is previewed if it has a limb. A preview isn't part of the performance, and needs no travel time. Nor does a limb's first stroke after Play.
 - Space always plays or stops, except in a field, a menu or the switch. Enter presses a button. Play starts from the top.
 - A groove replaces the beat and the tempo, sets the swing to 50, and keeps the kit and the drummer, with its figures, pace and grip. Clear keeps the swing. A new bar copies the first. A new meter moves each hit to the nearest step, and drops those beyond the bar's end.

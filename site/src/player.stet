@@ -6,7 +6,9 @@ import ./sound/speaker { Speaker }
 import ./studio
 
 // Tones are sent this far ahead, so that a busy moment on the page doesn't disturb the beat.
+// A dense beat takes longer to draw.
 const lookahead = 150ms
+const dense_lookahead = 300ms
 
 pub var is_playing = false
 pub var is_slow_motion = false
@@ -20,7 +22,7 @@ pub live struck = @just_heard.values().flat_map(tick => tick.strokes)
 pub live missed = Set.of(@just_heard.values().flat_map(tick => tick.missed))
 
 // In steps from the start of the loop. It's none while the drummer rests.
-pub live position = if @playhead is some(at) and at < F64(studio.current.pattern.length()) {
+pub live position = if @playhead is some(at) and at < F64(studio.shown.pattern.length()) {
   some(at)
 } else {
   none
@@ -89,7 +91,8 @@ fn play_loop() {
     await sleep(25ms)
     now = Clock.monotonic_micros()
     performance.wait_until(Speaker.reschedule(performance.next_at))
-    while performance.next_at < now + lookahead.micros() {
+    ahead = if studio.is_dense { dense_lookahead } else { lookahead }
+    while performance.next_at < now + ahead.micros() {
       tick = performer.play_step(edit performance, studio.sticking, @is_slow_motion)
       @recent_ticks.push(tick)
     }

@@ -251,23 +251,23 @@ test "each written hit is either marked and silent, or sounded by the limb that 
 test "through changes of kit and drummer, each hit under the playhead is either sounded or marked"
     with test_tabs, Speaker = FakeSpeaker {} {
   set_time_limit(120s)
-  seed = each(0..3)
+  (seed, (percent, steps_sent)) = (each(0..3), each((12, 1), (30, 2)))
   var rng = random.new(seed)
-  tab = open_song(scattered(seed, 30, 100))
+  tab = open_song(scattered(seed, percent, 100))
   tab.set_frame_rate(20)
   tab.click("Play")
   wait(225ms)
   for step in 1..50 {
-    is_changed = step % 3 == 1
-    if is_changed {
+    since_change = (step - 1) % (steps_sent + 2)
+    if since_change == 0 {
       tab.click(pick(edit rng, [
         "Standard", "Left-handed", "Stadium", "Gigging", "Virtuoso", "My own", "Crossed",
       ]))
     }
 
-    // The step that follows a change had already been sent.
+    // The step that follows a change had already been sent, and on a dense beat so had the next.
     wait(150ms)
-    if is_changed { continue }
+    if since_change < steps_sent { continue }
     due = Speaker.play.calls[0].args.at + step * 150_000
     heard = Speaker.play.calls.filter(call => call.args.at == due).map(call => call.args.tone.piece)
     shown = tab.texts(css(".now .cell")).map(text => text == "L" or text == "R")
@@ -373,4 +373,70 @@ test "the swing can change during play, and the loop keeps its place"
   wait(5s - after)
   expect times_from(0) == [0, 250, 500, 750, 4000, 4375, 4500, 4875]
   expect Speaker.hush.calls.size == 0
+}
+
+// Sixteenths on the kick, under a full grid for the hands if it's dense. A step is 150 ms.
+fn kick_run(is_dense: Bool) -> Song {
+  var song = bar_of(100, [(:kick, "x".repeat(16))])
+  for piece in Piece.all.filter(it => is_dense and it.pair() == :hands) {
+    song.pattern.write_row(piece, "x".repeat(16))
+  }
+
+  song
+}
+
+// The first tone comes 150 ms after Play. So the change is made 200 ms before the one at 300.
+test "a change is heard from 150 ms on, or on a dense beat from 300"
+    with test_tabs, Speaker = FakeSpeaker {} {
+  set_time_limit(120s)
+  (is_dense, heard) = each((false, "0 150 600 750"), (true, "0 150 300 600"))
+  tab = open_song(kick_run(is_dense))
+  tab.click("Play")
+  wait(250ms)
+  for square in ["Kick 1.1&", "Kick 1.1a"] { tab.click(square) }
+  wait(1s)
+  expect times_of(:kick)[..4].map(time => "{time}").join(" ") == heard
+  expect row(tab, "Kick") == "RR.." + "R".repeat(12)
+}
+
+type Meanwhile = more_changes | undo | stop | shorter_loop | clear
+
+// A page test's worker takes 10 ms.
+test "whatever is done while a dense beat is being worked out, the page ends up as a reload shows it"
+    with test_tabs, Speaker = FakeSpeaker {} {
+  set_time_limit(120s)
+  tab = open_song(kick_run(true))
+  tab.click("Play")
+  wait(250ms)
+  tab.click("Kick 1.4a")
+  wait(5ms)
+  expect row(tab, "Kick") == "R".repeat(16)
+  kicks = match each(Meanwhile.all) {
+    :more_changes => {
+      for name in ["Kick 1.1", "Left-handed"] { tab.click(name) }
+      "." + "L".repeat(14) + "."
+    }
+    :undo => {
+      tab.click("Undo")
+      "R".repeat(16)
+    }
+    :stop => {
+      tab.click("Stop")
+      "R".repeat(15) + "."
+    }
+    :shorter_loop => {
+      tab.type("Meter", "3/4")
+      "R".repeat(12)
+    }
+    :clear => {
+      tab.click("Clear")
+      ".".repeat(16)
+    }
+  }
+
+  wait(20ms)
+  before = (tab.texts(css(".cell")), tab.texts(css(".top, .notes, .workload")))
+  expect row(tab, "Kick") == kicks
+  tab.reload()
+  expect (tab.texts(css(".cell")), tab.texts(css(".top, .notes, .workload"))) == before
 }

@@ -2,8 +2,10 @@
 import json
 import router
 import storage
+import worker
 import extra/undo
 import widgets/toasts
+import ./player
 import ./rules/drummer { Drummer }
 import ./rules/earlier { Change }
 import ./rules/grooves { Groove }
@@ -13,10 +15,9 @@ import ./rules/pattern { Force, Hit, Meter, Pattern }
 import ./rules/placing
 import ./rules/point { Point }
 import ./rules/review
-import ./rules/search
 import ./rules/song { Song, Swing, Tempo, straight }
 import ./rules/song_code
-import ./rules/top_tempo
+import ./rules/verdict { Verdict }
 
 const first_song = Song {
   pattern: Groove.demo.pattern(),
@@ -48,10 +49,57 @@ var before_meters: Pattern? = none
 // A drag ends when this changes, since the song that it was changing has been put back.
 pub var interruptions = 0
 
-pub live sticking = search.work_out(@current)
-pub live findings = review.findings(@sticking)
-pub live awkward_steps = review.awkward_steps(@current, @findings)
-pub live top = top_tempo.find(@current)
+// Working out a dense beat would hold up the loop. So during play a worker does it, and until
+// that's done the last verdict is the one that's shown and played.
+live quick_verdict = verdict.of_ordinary(@current)
+pub live is_dense = @quick_verdict is none
+var last_verdict: Verdict? = none
+
+live shown_verdict = @quick_verdict else dense_verdict()
+
+fn dense_verdict() -> Verdict {
+  if @last_verdict is some(last) and (player.is_playing or last.sticking.song == @current) {
+    return last
+  }
+
+  verdict.of(@current)
+}
+
+task remember_verdict {
+  restart on @shown_verdict
+
+  @last_verdict = @shown_verdict
+}
+
+// Each verdict is finished, even if the song has changed again, or a long drag would go unheard.
+task work_out_dense_beat {
+  run while player.is_playing and @is_dense
+
+  loop {
+    await until @shown != @current
+    song = @current
+    found = await worker.run(() => verdict.of(song)) else verdict.of(song)
+
+    // The change may have been undone meanwhile.
+    if @shown != @current { @last_verdict = found }
+  }
+}
+
+// A worker's first job takes twice as long, so that's got out of the way.
+task warm_up_worker {
+  run while @is_dense
+
+  song = @current
+  _ = await worker.run(() => verdict.of(song))
+}
+
+pub live sticking = @shown_verdict.sticking
+pub live findings = @shown_verdict.findings
+pub live top = @shown_verdict.top
+pub live awkward_steps = review.awkward_steps(@shown, @findings)
+
+// The song that those are about.
+pub live shown = @sticking.song
 
 pub live can_undo = @history.can_undo() or @current != @settled.song
 pub live can_redo = @history.can_redo()

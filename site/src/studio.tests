@@ -64,9 +64,9 @@ test "whatever a touch is dragging when it's cancelled, the page shows what a re
   tab.finger_down(target, x, y)
   tab.finger_move(target, x + 40.0, y)
   tab.cancel_touch()
-  shown = (tab.value("Beats per minute"), row(tab, "Ride"), place_of(tab, "Floor tom"))
+  before = (tab.value("Beats per minute"), row(tab, "Ride"), place_of(tab, "Floor tom"))
   tab.reload()
-  expect (tab.value("Beats per minute"), row(tab, "Ride"), place_of(tab, "Floor tom")) == shown
+  expect (tab.value("Beats per minute"), row(tab, "Ride"), place_of(tab, "Floor tom")) == before
 }
 
 test "Space plays and stops, and leaves the square that was just clicked alone" {

@@ -21,16 +21,31 @@ pub fn work_out(song: Song) -> Sticking {
   // A hit is silent only if no limb could fit it in among its other hits.
   claim every hit, _ in song.pattern.hits { result.is_settled(hit) }
 
-  var sticking = Sticking(song)
-  for stroke in propose(song, :hands) + propose(song, :feet) {
-    sticking.offer(stroke.hit, stroke.limb)
+  work_out_within(song, Int.max_value()) else panic("no search takes that many tries")
+}
+
+// The same, but it gives up once it's tried to continue this many routes.
+pub fn work_out_within(song: Song, most_tries: Int) -> Sticking? {
+  claim if result is some(found) {
+    identical(found.song, song) and every hit, _ in song.pattern.hits { found.is_settled(hit) }
   }
 
+  var tries_left = most_tries
+  strokes = (
+    propose(song, :hands, edit tries_left) + propose(song, :feet, edit tries_left)
+  ) catch OutOfTries(_) {
+    return none
+  }
+
+  var sticking = Sticking(song)
+  for stroke in strokes { sticking.offer(stroke.hit, stroke.limb) }
   sticking.fill_gaps()
   sticking
 }
 
-fn propose(take song: Song, pair: Pair) -> List<Stroke> {
+type OutOfTries {}
+
+fn propose(take song: Song, pair: Pair, edit tries_left: Int) -> List<Stroke> {
   // The grip has no say in anything else, unless the hands do cross.
   if pair == :feet or not effort.can_cross(song) { song.drummer.grip = :open_handed }
 
@@ -39,9 +54,10 @@ fn propose(take song: Song, pair: Pair) -> List<Stroke> {
     song.swing = straight
   }
 
-  if pair == :hands and cheapest_roll(song) is some(plan) { return plan.strokes }
-  plan = best_plan(song, pair, _ => true)
-  if song.drummer.grip == :crossed { spare_stretches(song, plan).strokes } else { plan.strokes }
+  if pair == :hands and cheapest_roll(song, edit tries_left) is some(plan) { return plan.strokes }
+  plan = best_plan(song, pair, edit tries_left, _ => true)
+  if song.drummer.grip == :open_handed { return plan.strokes }
+  spare_stretches(song, plan, edit tries_left).strokes
 }
 
 // The strokes of a finished route, and its price, seam and all.
@@ -53,15 +69,15 @@ fn Plan.stretches(self, song: Song) -> List<Stroke> {
 
 // A crossed grip counts an easy double in a roll as strain, and would stretch to avoid one. So if
 // it stretches for a piece where open hands don't, it plays as they do round that piece's hits.
-fn spare_stretches(song: Song, crossed: Plan) -> Plan {
+fn spare_stretches(song: Song, crossed: Plan, edit tries_left: Int) -> Plan {
   if crossed.stretches(song).is_empty() { return crossed }
   uncrossed = Song { ..song, drummer: Drummer { ..song.drummer, grip: :open_handed } }
-  open = best_plan(uncrossed, :hands, _ => true)
+  open = best_plan(uncrossed, :hands, edit tries_left, _ => true)
   added = crossed.stretches(song).filter(stroke => not open.strokes.has(stroke))
   if added.is_empty() { return crossed }
 
   far_hits = song.pattern.hits.keys().filter(hit => added.any(it => it.hit.piece == hit.piece))
-  mixed = best_plan(song, :hands, stroke => {
+  mixed = best_plan(song, :hands, edit tries_left, stroke => {
     is_near = far_hits.any(hit => song.is_within_a_beat(hit.step, stroke.hit.step))
     open.strokes.has(stroke) or not (is_near or effort.is_stretch(song, stroke.limb, stroke.hit))
   })
@@ -71,15 +87,23 @@ fn spare_stretches(song: Song, crossed: Plan) -> Plan {
     else panic("there are three")
 }
 
-fn cheapest_roll(song: Song) -> Plan? {
+fn cheapest_roll(song: Song, edit tries_left: Int) -> Plan? {
   roll.stickings(song)
-    .filter_map(strokes => cheapest_route(song, :hands, it => strokes.has(it), may_skip: false))
+    .filter_map(
+      strokes => cheapest_route(
+        song,
+        :hands,
+        edit tries_left,
+        it => strokes.has(it),
+        may_skip: false,
+      )
+    )
     .min_by(plan => plan.cost)
 }
 
-fn best_plan(song: Song, pair: Pair, allows: fn(Stroke) -> Bool) -> Plan {
-  cheapest_route(song, pair, allows, may_skip: false)
-    else cheapest_route(song, pair, allows, may_skip: true)
+fn best_plan(song: Song, pair: Pair, edit tries_left: Int, allows: fn(Stroke) -> Bool) -> Plan {
+  cheapest_route(song, pair, edit tries_left, allows, may_skip: false)
+    else cheapest_route(song, pair, edit tries_left, allows, may_skip: true)
     else panic("a route can always rest")
 }
 
@@ -103,7 +127,13 @@ data Way { strokes: List<Stroke>, loss: Loss, cost: Int }
 
 data Layer { ways: List<Way>, routes: List<Route> }
 
-fn cheapest_route(song: Song, pair: Pair, allows: fn(Stroke) -> Bool, may_skip: Bool) -> Plan? {
+fn cheapest_route(
+  song: Song,
+  pair: Pair,
+  edit tries_left: Int,
+  allows: fn(Stroke) -> Bool,
+  may_skip: Bool,
+) -> Plan? {
   longest_ns = span.longest_trip_ns(song, pair)
   var layers: List<Layer> = [Layer { ways: [], routes: [Route {}] }]
   for step in 0..song.pattern.length() {
@@ -121,6 +151,8 @@ fn cheapest_route(song: Song, pair: Pair, allows: fn(Stroke) -> Bool, may_skip: 
       .filter(strokes => (may_skip or strokes.size == hits.size) and strokes.all(allows))
       .map(strokes => weigh(song, strokes, hits, attempted))
     before = layers[layers.size - 1].routes
+    tries_left -= before.size * ways.size
+    if tries_left < 0 { fail OutOfTries {} }
     routes = if may_skip {
       // Here all gaps that leave time for any trip count as alike.
       most_promising(follow(song, before, ways, step, span.steps_for(song, longest_ns)))

@@ -7,8 +7,8 @@ import ../rules/remarks
 import ../studio
 import ./painting { Square }
 
-live meter = studio.current.pattern.meter
-live length = studio.current.pattern.length()
+live meter = studio.shown.pattern.meter
+live length = studio.shown.pattern.length()
 live findings = Map.of(studio.findings, finding => (finding.hit, finding))
 
 pub view Grid() {
@@ -56,7 +56,7 @@ view Column(step: Step) {
 
 view Cell(hit: Hit) {
   live square = Square { step: hit.step, piece: hit.piece }
-  live force = studio.current.pattern.hits.get(hit)
+  live force = studio.shown.pattern.hits.get(hit)
   live limb = if player.missed.has(hit) { none } else { studio.sticking.limbs.get(hit) }
   live is_silent = @force is not none and @limb is none
   live reason = @findings.get(hit).map(finding => " {remarks.explain(finding)}") else ""

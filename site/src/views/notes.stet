@@ -7,7 +7,7 @@ import ../studio
 import ./painting { Square }
 
 live all_remarks = remarks.gather(studio.findings)
-live written = studio.current.pattern.hits.size
+live written = studio.shown.pattern.hits.size
 live silent = studio.findings.count(finding => finding.is_silent())
 live awkward = studio.findings.size - @silent
 
@@ -55,7 +55,7 @@ view Note(remark: Remark) {
     <p>{remark.text}</p>
     <div class="moments">
       for finding in remark.findings key finding.hit.step {
-        name = studio.current.pattern.meter.step_name(finding.hit.step)
+        name = studio.shown.pattern.meter.step_name(finding.hit.step)
         <button
           type="button"
           class="plain"

@@ -107,7 +107,7 @@ view Workload() {
         <li class="limb-{limb.name}">
           <div class="name">{limb.label}</div>
           <div class="bar">
-            <div style.width="{strokes * 100 / studio.current.pattern.length()}%"></div>
+            <div style.width="{strokes * 100 / studio.shown.pattern.length()}%"></div>
           </div>
           <div class="number">{strokes}</div>
         </li>

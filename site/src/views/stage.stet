@@ -24,7 +24,7 @@ var grip: Grip? = none
 var nudged: Piece? = none
 
 live setup = studio.current.kit
-live nod = player.position.map(at => motion.nod_at(studio.current, at)) else 0.0
+live nod = player.position.map(at => motion.nod_at(studio.shown, at)) else 0.0
 live is_sweating = player.step is some(step) and studio.awkward_steps.has(step)
 
 fn on_screen(event: PointerEvent) -> Point { Point { x: event.client_x, y: event.client_y } }
@@ -100,7 +100,7 @@ pub view Stage() {
         <drummer.UpperBody
           left={pose_of(:left_hand)}
           right={pose_of(:right_hand)}
-          on_top={studio.current.crossing_hand() else :right_hand}
+          on_top={studio.shown.crossing_hand() else :right_hand}
           nod={@nod}
           is_sweating={@is_sweating}
         />

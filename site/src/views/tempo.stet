@@ -90,7 +90,7 @@ pub view TopTempo() {
     aria-labelledby="top-title"
   >
     <h2 id="top-title">"Top playable tempo"</h2>
-    if studio.current.pattern.hits.size == @hopeless {
+    if studio.shown.pattern.hits.size == @hopeless {
       <p class="figure"><b>"–"</b></p>
       <p class="margin">"There's nothing to play."</p>
     } else if studio.top.tempo is some(limit) {
