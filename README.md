@@ -3,7 +3,7 @@
 A step sequencer that's performed by a drawn drummer with two hands and two feet. It works out which limb plays each hit, shows what can't be played and why, and finds the top playable tempo. It synthesizes its own sound. It's written in Stet, whose pages are experimental, and it has only been tried in Chromium.
 
     stet run --watch    # serves the page, and prints its address
-    stet test           # runs the tests, and with --scripts measures the audio too
+    stet test           # runs the tests, and with --scripts measures the audio and its timing too
     stet prove          # proves the claims
 
 ## Open questions
@@ -123,11 +123,11 @@ The song is saved in the browser, and Copy link shares it. If a groove, Clear or
 
 **Where the proofs stop:**
 
-- They don't say that the loop keeps going, or keeps time. It waits whenever the page is busy, and on a dense beat a change during play is enough, even one of swing (bug 2 in REVIEWS.md).
+- They don't say that the loop keeps going, or keeps time. It waits if the page is busy for longer than its tones were sent ahead. That a change during play doesn't make it wait is only tested.
 - They take the code's word for what a limb can reach, where it strikes, and how long a move or a double takes.
 - They end where a tone is handed to `Speaker.play`, with its time rounded down to a microsecond. Reading the clocks, waiting for the audio and calling Web Audio are only tested.
 - Travel time doesn't cover previews, or the gap from a Stop to the next Play.
-- They don't cover which limb is preferred, what's amber, the top tempo or what's drawn, or that the sticking that's heard is the one in the grid.
+- They don't cover which limb is preferred, what's amber, the top tempo or what's drawn, or that the sticking that's heard is the one in the grid. They trust the browser to bring a sticking back from the worker unchanged.
 - They don't rule out a panic. Indexes and ranges that the compiler can't prove are **checked at run time.**
 
 **Only tested,** against a slow model with its own copy of the rules (rules/model.tests), on generated songs, straight and swung, and dragged kits:
@@ -135,7 +135,8 @@ The song is saved in the browser, and Copy link shares it. If a groove, Clear or
 - Reach, full times and doubles' times, which are also checked against figures worked out by hand.
 - Which hits are set aside because no tempo can save them.
 - The top tempo is the highest at which all the other hits are played. The grip doesn't change it. Above it, each of those that's silent has a remark about time.
-- Up to the top tempo, no sticking of a small beat is less work than the search's, counting travel, hurry, crossed arms and stretches. With Crossed, none has less strain, or as little with more hi-hats in the crossing hand. That test misses bug 1 in REVIEWS.md.
+- Up to the top tempo, no sticking of a small beat is less work than the search's, counting travel, hurry, crossed arms and stretches. With Crossed, none has less strain, or as little with more hi-hats in the crossing hand, unless it takes a stretch that Open-handed doesn't. A roll is compared only with the stickings that its rules allow.
+- A roll on one piece follows those rules, and Crossed takes no more stretches than Open-handed.
 - Above it, the search plays as many of a small beat's hits as trying every sticking does, then as important ones, and then as many on the beat. There it may not find the least work, and on a long, dense beat it may leave out more than it has to, and so now and then a different number with each grip.
 - Which strokes are rushed, crossed or a stretch.
 
@@ -147,12 +148,17 @@ The song is saved in the browser, and Copy link shares it. If a groove, Clear or
 - The swing, and the drummer's figures, pace and grip, come back exactly from a reload, a link, another tab and Earlier songs. Older codes open at 50.
 - The Swing field refuses bad entries and fits a phone. The playhead, the sticks and the ripples keep with a swung sound, and a beat with no "e" or "a" has the same sticking at any swing.
 - A preview isn't heard while the loop plays.
+- Meters that are chosen in a row start from one beat, until another change ends that.
+- After a touch that's cancelled or scrolls, what shows is what's saved. Touches were emulated, and no real phone was tried.
+- A change is heard from 150 ms on, or 300 on a dense beat, and the page catches up with whatever is done while the worker is busy.
 - Awkward passages are amber, and the drawn limbs land where the sticking says, without jumping. The crossing arm is on top. Colors have only been checked by eye.
 - The page tells an edit from a replacement, lists the song before saving over it, and brings it back whole after a reload and in another tab. The browser has no lock on its storage, so if two tabs save within a few milliseconds, one change may be lost.
 - A piece goes where it's dragged if there's room, and the switch always finds a pedal a place close by.
 - Dragging, the keys, Undo, saving, links and second tabs, and that codes which have been shared keep their meaning.
 
 **Only tested, in the audio** that the built page renders in Chromium (test/sound.mjs): two snare strokes are both heard, at their times, straight and swung, and the left hand's is lower. That's rendered offline on a steady clock, so no test hears a real device, drifting clocks, a tone's pan or brightness, or what Stop cancels.
+
+**Only tested, in real time** in Chromium (test/timing.mjs): through changes of swing, squares, kit and drummer, on beats from sparse to full, every tone keeps to the beat within half a millisecond. A new swing on a full grid or the octopus is heard within a second. That depends on the machine, since an ordinary beat is still worked out, and any beat drawn, between two tones. A device that's several times slower could still make the loop wait.
 
 The speeds and distances are plausible guesses, and weren't measured on a real drummer.
 
@@ -162,7 +168,7 @@ The speeds and distances are plausible guesses, and weren't measured on a real d
 |-|-|
 | rules/ | Plain types and functions. Start with song.stet, drummer.stet, sticking.stet and search.stet |
 | sound/ | The synthesizer, each limb's tone, the performer that sends the tones, the audio's clock, and Web Audio behind a port |
-| studio.stet, player.stet | The song with its history and the earlier songs, and the playhead |
+| studio.stet, player.stet | The song with its history, its verdict and the earlier songs, and the playhead |
 | views/ | The grid, the stage and the panels, with their styles and page tests |
 
 It uses Stet's look, icons, menus, toasts, tooltips, shortcuts and undo. It leaves out extra/data_table and its grid, which are for records that people sort, filter and type into, where the drum grid is a fixed field of switches to paint on, and My own's speeds are eight fields of a form. It leaves out extra/gestures, which pans and zooms a whole picture, where here one piece moves. It leaves out widgets/relative_time, since "2 days ago" wouldn't tell one evening's songs apart.
