@@ -75,6 +75,7 @@ for (const [name, tempo, rows, swing] of [["Full", 120, fullGrid, 75], ["Octopus
   assert(longestGapMs < eighthMs + 0.5, `${name}: no gap should be over an eighth`)
   assert(heard.some(tone => tone.share === swing), `${name}: the swing should be heard`)
   const lateMs = heard.findLast(tone => tone.share === 50).at - changedAt[0]
+  console.log(`${name}: the last straight tone came ${lateMs.toFixed(0)} ms after the change`)
   assert(lateMs < 1000, `${name}: it was still straight ${lateMs.toFixed(0)} ms after the change`)
 }
 

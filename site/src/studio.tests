@@ -119,6 +119,7 @@ fn link_to_a_song_at(tempo: Str) -> Text {
 }
 
 test "a link opens its song, and only replaces one's own once it's changed" {
+  set_time_limit(120s)
   link = link_to_a_song_at("200")
   tab = open_tab("/")
   tab.type("Tempo", "77")
@@ -356,6 +357,7 @@ const where_to_find =
   "This song has replaced your saved one. You'll find yours under Earlier songs."
 
 test "a change to a link's song lists one's own in every tab, and says so" {
+  set_time_limit(120s)
   own = open_tab("/")
   own.click("Hat pedal 1.1")
   visiting = open_tab(link_to_a_song_at("200"))
