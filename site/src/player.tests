@@ -440,3 +440,19 @@ test "whatever is done while a dense beat is being worked out, the page ends up 
   tab.reload()
   expect (tab.texts(css(".cell")), tab.texts(css(".top, .notes, .workload"))) == before
 }
+
+// The first step that hasn't been sent is 1.2&, 1.2a or 1.4, and every limb struck on the one
+// before.
+test "a new swing on a full grid leaves no beat or & silent, wherever it lands"
+    with test_tabs, Speaker = FakeSpeaker {} {
+  set_time_limit(120s)
+  tab = open_song(scattered(0, 100, 120))
+  tab.click("Play")
+  after = each(540ms, 665ms, 1290ms)
+  wait(after)
+  enter_swing(tab, "75")
+  wait(2.2s - after)
+  times = times_from(0)
+  expect not times.has(1625)
+  for eighth in 0..=8 { expect times.has(250 * eighth) }
+}
