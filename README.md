@@ -67,7 +67,7 @@ The song is saved in the browser, and Copy link shares it. If a groove, Clear or
 - A song that was saved or shared with overlapping pedals opens as it was written. A pedal that's then moved lands clear of the others.
 - If a change during play asks a limb to be somewhere too soon after its last stroke, the strokes that it can't get to aren't sounded until the next time round. They're marked for a second as they pass, and have no remark, since the loop itself is playable. The limb sets out from where it struck, even if that piece has been moved since, which adds travel to a double too, and goes at the new drummer's pace. The strokes on either side of a change can make a double, and then the one that would be a third is skipped.
 - Tones are sent 150 ms ahead and aren't taken back, so a change during play doesn't affect the steps that start within that time, even if it marks one of their hits silent. A swung step is sent when it would be at 50, so that much further ahead.
-- **On a dense beat, a change during play is heard up to a second late.** The loop goes on as it was while the new sticking is worked out in the background, and the grid, the remarks and the top tempo change together when that's done. Its tones are sent 300 ms ahead. The second was measured on a four-core computer, where one change takes at most about 0.8 s. A much slower device can take longer to catch up.
+- **On a dense beat, a change during play is heard up to a second late.** The loop goes on as it was while the new sticking is worked out in the background, and the grid, the remarks and the top tempo change together when that's done. Its tones are sent 300 ms ahead, and a change waits one more step if it would otherwise cost every stroke of a beat or an "&". The second was measured on a four-core computer, where one change takes at most about 0.8 s. A much slower device can take longer to catch up.
 - A beat is dense if it has over 80 hits, or if its sticking takes a long search, as a busy beat's can above its top tempo. Of the grooves at their own tempos, with a ready-made drummer and kit, only "Written for an octopus" is.
 - If something else stalls the page, or the audio is interrupted, the loop waits and then goes on from where it was. If the audio hasn't started within a second of Play, the drummer goes on without it.
 - While the loop is stopped, a hit that's clicked in is previewed if it has a limb. A preview isn't part of the performance, and needs no travel time. Nor does a limb's first stroke after Play.
@@ -150,7 +150,7 @@ The song is saved in the browser, and Copy link shares it. If a groove, Clear or
 - A preview isn't heard while the loop plays.
 - Meters that are chosen in a row start from one beat, until another change ends that.
 - After a touch that's cancelled or scrolls, what shows is what's saved. Touches were emulated, and no real phone was tried.
-- A change is heard from 150 ms on, or 300 on a dense beat, and the page catches up with whatever is done while the worker is busy.
+- A change is heard from 150 ms on, or 300 on a dense beat, and the page catches up with whatever is done while the worker is busy. A new swing on a full grid or the octopus leaves no gap over an eighth, whichever step it lands on.
 - Awkward passages are amber, and the drawn limbs land where the sticking says, without jumping. The crossing arm is on top. Colors have only been checked by eye.
 - The page tells an edit from a replacement, lists the song before saving over it, and brings it back whole after a reload and in another tab. The browser has no lock on its storage, so if two tabs save within a few milliseconds, one change may be lost.
 - A piece goes where it's dragged if there's room, and the switch always finds a pedal a place close by.

@@ -87,13 +87,18 @@ fn play_loop() {
   claim before Transport.new(_) { not Transport.new called }
 
   var performance = Transport(Clock.monotonic_micros() + lookahead.micros())
+  var sticking = studio.sticking
   loop {
     await sleep(25ms)
     now = Clock.monotonic_micros()
     performance.wait_until(Speaker.reschedule(performance.next_at))
     ahead = if studio.is_dense { dense_lookahead } else { lookahead }
     while performance.next_at < now + ahead.micros() {
-      tick = performer.play_step(edit performance, studio.sticking, @is_slow_motion)
+      // On a dense beat every limb may have just struck, and then a change waits for a step.
+      waits = studio.is_dense
+        and performance.would_drop_beat(studio.sticking, is_slow_motion: @is_slow_motion)
+      if not waits { sticking = studio.sticking }
+      tick = performer.play_step(edit performance, sticking, @is_slow_motion)
       @recent_ticks.push(tick)
     }
 

@@ -190,6 +190,17 @@ pub fn Transport.advance(edit self, sticking: Sticking, is_slow_motion: Bool = f
   Tick { step, starts_at, lasts: ends_at - starts_at, strokes, missed }
 }
 
+// Whether going over to this sticking now would miss every stroke of a beat or an "&". It's never
+// so twice running.
+pub fn Transport.would_drop_beat(self, sticking: Sticking, is_slow_motion: Bool = false) -> Bool {
+  song = sticking.song
+  (step, starts_ns) = (@step_in(song), @next_ns(song, is_slow_motion))
+  due = sticking.strokes_at(step)
+  @next_step % 2 == 0
+    and not due.is_empty()
+    and not due.any(stroke => @is_in_time(Struck(song, stroke, starts_ns)))
+}
+
 fn slowdown(is_slow_motion: Bool) -> Int {
   if is_slow_motion { 3 } else { 1 }
 }
