@@ -43,7 +43,7 @@ The song is saved in the browser, and Copy link shares it. If a groove, Clear or
 - A double is two strokes in a row by one limb on one piece, where that limb's gaps just before and just after are both longer. It needs only a sixteenth at the limb's double speed. Hands and feet double at 120 and 95 bpm for Beginner, 180 and 150 for Gigging, and 230 and 190 for Virtuoso.
 - Equal hands take turns in an even roll wherever they can, even if that's rushed and doubles wouldn't be, and even if it's swung. A slow roll that's well to one side may be left to the nearer hand, and a fill may break its turns to keep the arms uncrossed.
 - When the hands have just one piece to play, and one of them reaches only its edge, the other plays it all if that leaves nothing amber. That's so for any rhythm, and for unequal hands too.
-- Otherwise, equal hands take strict turns on that piece or leave it all to one, if it's on every step, or on an even number of evenly spaced ones. They share it another way only where neither could play every hit.
+- Otherwise, equal hands take strict turns on that piece or leave it all to one, if it's on every step, or on an even number of evenly spaced ones. They share it another way only if some hit would otherwise be silent.
 - The sticking is the same each time round, which can lower the top tempo. So a bar with an odd number of hits may top out lower than the same bar written twice.
 - Each limb of My own has a run speed and a double speed, in whole bpm of sixteenths from 40 to 250, and recovers in exactly a sixteenth at its run speed. A run that's raised above its double takes the double with it, and any other bad entry is refused.
 - My own travels at the pace of one of the other three. When first chosen in a song, it copies the pace and the shown speeds of the one that was playing, and its figures then stay with the song.
@@ -128,6 +128,7 @@ The song is saved in the browser, and Copy link shares it. If a groove, Clear or
 - They end where a tone is handed to `Speaker.play`, with its time rounded down to a microsecond. Reading the clocks, waiting for the audio and calling Web Audio are only tested.
 - Travel time doesn't cover previews, or the gap from a Stop to the next Play.
 - They don't cover which limb is preferred, what's amber, the top tempo or what's drawn, or that the sticking that's heard is the one in the grid. They trust the browser to bring a sticking back from the worker unchanged.
+- For them, a change begins when the loop is handed the new sticking. How soon that happens is only tested.
 - They don't rule out a panic. Indexes and ranges that the compiler can't prove are **checked at run time.**
 
 **Only tested,** against a slow model with its own copy of the rules (rules/model.tests), on generated songs, straight and swung, and dragged kits:
