@@ -1,6 +1,7 @@
 import test_tabs { css, open_tab }
-import ../rules/helpers { bar_of, rock_beat }
+import ../rules/helpers { bar_of, rock_beat, swung }
 import ../rules/song_code
+import ./reading { row }
 
 with test_tabs
 
@@ -23,6 +24,17 @@ test "the rushed passage is amber until the tempo comes down" {
   tab.type("Tempo", each("104", "120"))
   expect tab.count(css(".awkward")) == 0 and tab.texts(css(".tally span")) == ["14 of 14 played"]
   expect tab.is_visible("That sits well. I could play it all night.")
+}
+
+test "a swung ride over a backbeat sits well, until the right hand would be rushed" {
+  song = swung(bar_of(96, [(:ride, "x".repeat(16)), (:snare, "....x.......x")]), 62)
+  tab = open_tab("/?song={song_code.write(song)}")
+  expect row(tab, "Ride") == "R".repeat(16) and row(tab, "Snare") == "....L.......L..."
+  expect tab.count(css(".awkward")) == 0 and tab.texts(css(".figure")) == ["136 bpm"]
+  expect tab.is_visible("That sits well. I could play it all night.")
+  tab.type("Tempo", "117")
+  expect row(tab, "Ride") == "LRLRRRLRLRLRRRLR"
+  expect tab.texts(css(".tally span")) == ["18 of 18 played", "8 awkward"]
 }
 
 test "the rock beat loses a kick at 151, where its double is too quick" {
