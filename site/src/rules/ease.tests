@@ -1,12 +1,13 @@
 import ./body { Skill }
 import ./drummer { Drummer, Grip }
-import ./helpers { at, bar_of, crossed, played, swung, troubles }
+import ./helpers { at, bar_of, crossed, far_timekeeping, played, strokes_of, swung, troubles }
 import ./kit { Piece }
 import ./layouts { Layout }
 import ./review
 import ./search
 import ./song { Song, Tempo }
 import ./top_tempo
+import ./model
 import ./pattern
 
 const sixteenths = "xxxxxxxxxxxxxxxx"
@@ -92,4 +93,19 @@ test "where there's no stretch, the hands take turns" {
   song = bar_of(100, [(:hi_hat, sixteenths), (:snare, "....x.......x...")])
   expect played(song, :hi_hat) == "RLRLLLRLRLRLLLRL"
   expect played(bar_of(120, [(:snare, sixteenths)]), :snare) == "RL".repeat(8)
+}
+
+test "if the hands could play a beat with nothing amber, they play it all with no stretch" {
+  set_time_limit(120s)
+  var compared = 0
+  for seed in 0..3000 {
+    song = far_timekeeping(seed, 6)
+    easy = model.easy_stickings(song).first() else continue
+    strokes = strokes_of(search.work_out(song)).filter(it => it.limb.pair == :hands)
+    expect Set.of(strokes.map(it => it.hit)) == Set.of(easy.map(it => it.hit))
+    expect strokes.all(it => not model.is_stretched(song, it))
+    compared += 1
+  }
+
+  expect compared > 600
 }

@@ -3,6 +3,7 @@ import ./body { Limb, Pair, Skill }
 import ./drummer { Drummer, Grip, Speeds }
 import ./kit { Kit, Piece, Spot }
 import ./layouts { Layout }
+import ./model
 import ./pattern { Bars, Force, Hit, Meter, Pattern, Step }
 import ./placing
 import ./point
@@ -116,6 +117,33 @@ pub fn phrase(seed: Int, pair: Pair, most_hits: Int) -> Song {
     drummer: some_drummer(edit rng),
     swing: some_swing(edit rng),
   }
+}
+
+// A busy row on a piece that's a stretch for one hand, with a few other hits for hands and feet.
+// The tempo is one at which the other hand can just about keep up, or not quite.
+pub fn far_timekeeping(seed: Int, most_others: Int) -> Song {
+  var rng = random.new(seed), song = phrase(seed, :hands, 1 + seed % most_others)
+  if rng.chance(0.5) { song.kit = pick(edit rng, Layout.all).kit() }
+  var rows = List<(Piece, Limb)>()
+  for piece in Piece.all.filter(it => it.pair() == :hands) {
+    for limb in [Limb.left_hand, :right_hand] {
+      far = Stroke { hit: at(0, piece), limb: limb.partner() }
+      if model.reaches(song, far.limb, piece) and model.is_stretched(song, far) {
+        rows.push((piece, limb))
+      }
+    }
+  }
+
+  if rows.is_empty() { return song }
+  (piece, hand) = pick(edit rng, rows)
+  song.tempo = (song.drummer.speeds(hand).run * (55 + rng.below(45)) / 100).clamp(40, 300)
+  chance = pick(edit rng, [0.5, 0.8, 1.0])
+  for step in 0..song.pattern.length() {
+    if rng.chance(chance) { song.pattern.set(at(step, piece), :normal) }
+    if rng.chance(0.2) { song.pattern.set(at(step, :kick), :normal) }
+  }
+
+  song
 }
 
 // Half of these are straight.

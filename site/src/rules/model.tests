@@ -283,6 +283,21 @@ pub fn is_easy(song: Song, strokes: [Stroke]) -> Bool {
   )
 }
 
+// Every way for the hands to play all that they attempt, with nothing amber.
+pub fn easy_stickings(song: Song) -> List<List<Stroke>> {
+  var found: List<List<Stroke>> = [[]]
+  for hit in attempted(song).filter(it => it.piece is not :kick | :hat_pedal) {
+    choices = [Limb.left_hand, :right_hand].map(limb => Stroke { hit, limb })
+      .filter(stroke => not is_stretched(song, stroke))
+    found = found.flat_map(strokes => {
+      choices.filter(next => strokes.all(it => it.limb != next.limb or it.hit.step != hit.step))
+        .map(next => strokes + [next])
+    })
+  }
+
+  found.filter(strokes => is_easy(song, strokes))
+}
+
 // The stickings that the rules for a roll leave to the hands, or none if they don't apply.
 pub fn roll_stickings(song: Song) -> List<List<Stroke>>? {
   hits = attempted(song).filter(hit => hit.piece is not :kick | :hat_pedal)
