@@ -1,7 +1,6 @@
 import ./body { Skill }
 import ./drummer { Drummer, Grip }
 import ./helpers { at, bar_of, crossed, far_timekeeping, played, strokes_of, swung, troubles }
-import ./kit { Piece }
 import ./layouts { Layout }
 import ./review
 import ./search

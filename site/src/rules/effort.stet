@@ -7,7 +7,7 @@ import ./pattern { Hit }
 import ./song { Song, ns_per_minute, slices_per_step }
 
 // A stroke is rushed if it uses more than this much of the time that there is.
-pub const comfortable_percent = 85
+const comfortable_percent = 85
 
 // The sticks can pass each other by this many centimeters before the arms cross.
 const crossing_margin = 20
@@ -15,10 +15,8 @@ const crossing_margin = 20
 // After this long, a hand has had time to get out of the other's way.
 const lingering_ms = 320
 
-// How much of the time between two of its strokes a limb needs. A double's share is rounded up, so
-// that it's rushed as soon as it's over the limit.
-pub fn percent_of_time(song: Song, limb: Limb, from: Hit, to: Hit, is_double: Bool) -> Int {
-  percent_of_gap(song, limb, from, to, is_double, gap_between(song, from, to))
+pub fn is_rushed(song: Song, limb: Limb, from: Hit, to: Hit, is_double: Bool) -> Bool {
+  percent_of_gap(song, limb, from, to, is_double, gap_between(song, from, to)) > comfortable_percent
 }
 
 fn gap_between(song: Song, from: Hit, to: Hit) -> Int {
@@ -29,6 +27,8 @@ fn gap_between(song: Song, from: Hit, to: Hit) -> Int {
   }
 }
 
+// How much of the time between two of its strokes a limb needs. A double's share is rounded up, so
+// that it's rushed as soon as it's over the limit.
 fn percent_of_gap(song: Song, limb: Limb, from: Hit, to: Hit, is_double: Bool, slices: Int) -> Int {
   if is_double {
     return percent_at_most(song, song.drummer.double_ns(limb), slices)
@@ -44,6 +44,9 @@ const one_percent_ns = ns_per_minute / 100
 pub fn percent_at_most(song: Song, trip_ns: Int, slices: Int) -> Int {
   (trip_ns * song.slices_per_minute()).ceil_div(slices * one_percent_ns)
 }
+
+// A time in which a trip this long isn't rushed.
+pub fn unrushed_ns(trip_ns: Int) -> Int { (trip_ns * 100).ceil_div(comfortable_percent) }
 
 // A number of steps that's enough for a trip this long, and for a hand to get out of the way.
 pub fn steps_to_relax(song: Song, trip_ns: Int) -> Int {

@@ -287,10 +287,12 @@ pub fn is_easy(song: Song, strokes: [Stroke]) -> Bool {
 pub fn easy_stickings(song: Song) -> List<List<Stroke>> {
   var found: List<List<Stroke>> = [[]]
   for hit in attempted(song).filter(it => it.piece is not :kick | :hat_pedal) {
-    choices = [Limb.left_hand, :right_hand].map(limb => Stroke { hit, limb })
+    choices = [Limb.left_hand, :right_hand]
+      .map(limb => Stroke { hit, limb })
       .filter(stroke => not is_stretched(song, stroke))
     found = found.flat_map(strokes => {
-      choices.filter(next => strokes.all(it => it.limb != next.limb or it.hit.step != hit.step))
+      choices
+        .filter(next => strokes.all(it => it.limb != next.limb or it.hit.step != hit.step))
         .map(next => strokes + [next])
     })
   }

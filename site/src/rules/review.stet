@@ -160,7 +160,7 @@ fn awkwardness(sticking: Sticking, hit: Hit, limb: Limb) -> Trouble? {
   is_double = from.piece == hit.piece
     and song.slices_between(before.step, from.step) > gap
     and song.slices_between(hit.step, after.step) > gap
-  if effort.percent_of_time(song, limb, from, hit, is_double) > effort.comfortable_percent {
+  if effort.is_rushed(song, limb, from, hit, is_double) {
     return :rushed(trip_between(song, limb, from, hit, is_double))
   }
 

@@ -24,7 +24,7 @@ pub fn work_out(song: Song) -> Sticking {
   work_out_within(song, Int.max_value()) else panic("no search takes that many tries")
 }
 
-// The same, but it gives up once it's tried to continue this many routes.
+// The same, but it gives up once it's tried to continue this many routes, apart from `easy_plan`'s.
 pub fn work_out_within(song: Song, most_tries: Int) -> Sticking? {
   claim if result is some(found) {
     identical(found.song, song) and every hit, _ in song.pattern.hits { found.is_settled(hit) }
@@ -54,10 +54,34 @@ fn propose(take song: Song, pair: Pair, edit tries_left: Int) -> List<Stroke> {
     song.swing = straight
   }
 
-  if pair == :hands and cheapest_roll(song, edit tries_left) is some(plan) { return plan.strokes }
+  plan = usual_plan(song, pair, edit tries_left)
+  if pair == :hands and plan.loss.hits == 0 and not plan.stretches(song).is_empty() {
+    return (easy_plan(song) else plan).strokes
+  }
+
+  plan.strokes
+}
+
+// This weighs a stretch against other work, so it may take one that isn't needed.
+fn usual_plan(song: Song, pair: Pair, edit tries_left: Int) -> Plan {
+  if pair == :hands and cheapest_roll(song, edit tries_left) is some(plan) { return plan }
   plan = best_plan(song, pair, edit tries_left, _ => true)
-  if song.drummer.grip == :open_handed { return plan.strokes }
-  spare_stretches(song, plan, edit tries_left).strokes
+  if song.drummer.grip == :open_handed { return plan }
+  spare_stretches(song, plan, edit tries_left)
+}
+
+// The cheapest way for the hands to play all their hits with nothing amber, if there is one. Most
+// routes end early, so this is short. Its tries aren't counted, since they could make an ordinary
+// beat dense, and then a change would be heard later.
+fn easy_plan(song: Song) -> Plan? {
+  var uncounted = Int.max_value()
+  cheapest_route(
+    song,
+    :hands,
+    edit uncounted,
+    it => not effort.is_stretch(song, it.limb, it.hit),
+    :ease,
+  )
 }
 
 // The strokes of a finished route, and its price, seam and all.
@@ -90,20 +114,14 @@ fn spare_stretches(song: Song, crossed: Plan, edit tries_left: Int) -> Plan {
 fn cheapest_roll(song: Song, edit tries_left: Int) -> Plan? {
   roll.stickings(song)
     .filter_map(
-      strokes => cheapest_route(
-        song,
-        :hands,
-        edit tries_left,
-        it => strokes.has(it),
-        may_skip: false,
-      )
+      strokes => cheapest_route(song, :hands, edit tries_left, it => strokes.has(it), :every_hit)
     )
     .min_by(plan => plan.cost)
 }
 
 fn best_plan(song: Song, pair: Pair, edit tries_left: Int, allows: fn(Stroke) -> Bool) -> Plan {
-  cheapest_route(song, pair, edit tries_left, allows, may_skip: false)
-    else cheapest_route(song, pair, edit tries_left, allows, may_skip: true)
+  cheapest_route(song, pair, edit tries_left, allows, :every_hit)
+    else cheapest_route(song, pair, edit tries_left, allows, :most_hits)
     else panic("a route can always rest")
 }
 
@@ -127,13 +145,17 @@ data Way { strokes: List<Stroke>, loss: Loss, cost: Int }
 
 data Layer { ways: List<Way>, routes: List<Route> }
 
+// What a route has to do. With `ease` it plays every hit, with nothing rushed and no crossed arms.
+type Goal = most_hits | every_hit | ease
+
 fn cheapest_route(
   song: Song,
   pair: Pair,
   edit tries_left: Int,
   allows: fn(Stroke) -> Bool,
-  may_skip: Bool,
+  goal: Goal,
 ) -> Plan? {
+  may_skip = goal == :most_hits
   longest_ns = span.longest_trip_ns(song, pair)
   var layers: List<Layer> = [Layer { ways: [], routes: [Route {}] }]
   for step in 0..song.pattern.length() {
@@ -155,9 +177,15 @@ fn cheapest_route(
     if tries_left < 0 { fail OutOfTries {} }
     routes = if may_skip {
       // Here all gaps that leave time for any trip count as alike.
-      most_promising(follow(song, before, ways, step, span.steps_for(song, longest_ns)))
+      most_promising(follow(song, before, ways, step, span.steps_for(song, longest_ns), goal))
     } else {
-      all_that_may_win(song, follow(song, before, ways, step, pattern.max_steps), step, longest_ns)
+      all_that_may_win(
+        song,
+        follow(song, before, ways, step, pattern.max_steps, goal),
+        step,
+        longest_ns,
+        goal,
+      )
     }
 
     layers.push(Layer { ways, routes })
@@ -167,6 +195,7 @@ fn cheapest_route(
   for route in layers[layers.size - 1].routes {
     if route.price() >= least { continue }
     strokes = trace_back(layers, route)
+    if goal == :ease and not route.closes_at_ease(song, pair, strokes) { continue }
     price = (route.loss, route.cost + route.cost_of_seam(song, pair, strokes))
     if price < least {
       (best, least) = (Plan { strokes, loss: price.0, cost: price.1 }, price)
@@ -185,10 +214,17 @@ fn weigh(song: Song, strokes: [Stroke], hits: [Hit], attempted: [Hit]) -> Way {
 
 // Continues each route in each way that it has time for. Routes that end in the same position can
 // go on in the same ways, so only the cheapest is kept.
-fn follow(song: Song, routes: [Route], ways: [Way], step: Step, horizon: Int) -> List<Route> {
+fn follow(
+  song: Song,
+  routes: [Route],
+  ways: [Way],
+  step: Step,
+  horizon: Int,
+  goal: Goal,
+) -> List<Route> {
   var moves = Map<Part, List<Move?>>()
   for part in Set.of(ways.flat_map(way => [way.part(:left), way.part(:right)])) {
-    moves[part] = moves_for(song, routes, part, step, horizon)
+    moves[part] = moves_for(song, routes, part, step, horizon, goal)
   }
 
   var cheapest = Map<Int, Route>()
@@ -205,6 +241,7 @@ fn follow(song: Song, routes: [Route], ways: [Way], step: Step, horizon: Int) ->
 
       var next = Route { spans: [left.span, right.span], loss, cost, parent, way: index }
       if way.strokes.any(stroke => next.is_crossing(song, stroke.limb, stroke.hit)) {
+        if goal == :ease { continue }
         next.cost += effort.crossing_cost
       }
 
@@ -227,11 +264,18 @@ data Move { span: Span?, position: Int, cost: Int }
 
 // The part's move after each route. Many routes leave its limb in the same position, and they
 // share the work.
-fn moves_for(song: Song, routes: [Route], part: Part, step: Step, horizon: Int) -> List<Move?> {
+fn moves_for(
+  song: Song,
+  routes: [Route],
+  part: Part,
+  step: Step,
+  horizon: Int,
+  goal: Goal,
+) -> List<Move?> {
   var known = Map<Int, Move?>(), moves = List<Move?>()
   for route in routes {
     key = span.position_of(route.spans[Int(part.side)], step, pattern.max_steps)
-    if not known.has(key) { known[key] = route.move_for(song, part, step, horizon) }
+    if not known.has(key) { known[key] = route.move_for(song, part, step, horizon, goal) }
     moves.push(known[key])
   }
 
@@ -239,10 +283,16 @@ fn moves_for(song: Song, routes: [Route], part: Part, step: Step, horizon: Int) 
 }
 
 // Returns none if the limb can't get there, or on to its first hit again.
-fn Route.move_for(self, song: Song, part: Part, step: Step, horizon: Int) -> Move? {
+fn Route.move_for(self, song: Song, part: Part, step: Step, horizon: Int, goal: Goal) -> Move? {
   var spans = @spans, cost = 0
   if part.stroke is some(stroke) {
-    if not span.extend(edit spans, song, stroke) { return none }
+    fits = if goal == :ease {
+      span.extend_at_ease(edit spans, song, stroke)
+    } else {
+      span.extend(edit spans, song, stroke)
+    }
+
+    if not fits { return none }
     if @spans[Int(part.side)] is some(before) {
       cost = effort.cost_of_travel(song, stroke.limb, before.latest, stroke.hit)
     }
@@ -264,15 +314,23 @@ fn Route.cost_of_seam(self, song: Song, pair: Pair, strokes: [Stroke]) -> Int {
     limb = body.limb_on(pair, side)
     span = @spans[Int(side)] else continue
     cost += effort.cost_of_travel(song, limb, span.latest, span.first)
-    other = @spans[Int(limb.partner().side)] else continue
-
-    // Until the other limb comes in, it's still where it ended the loop.
-    crossings =
-      strokes.count(it => it.hit.step < other.first.step and @is_crossing(song, limb, it.hit))
-    cost += crossings * effort.crossing_cost
   }
 
-  cost
+  cost + @crossings_after_seam(song, strokes) * effort.crossing_cost
+}
+
+// Until the other limb comes in, it's still where it ended the loop.
+fn Route.crossings_after_seam(self, song: Song, strokes: [Stroke]) -> Int {
+  strokes.count(stroke => {
+    other = @spans[Int(stroke.limb.partner().side)] else return false
+    stroke.hit.step < other.first.step and @is_crossing(song, stroke.limb, stroke.hit)
+  })
+}
+
+fn Route.closes_at_ease(self, song: Song, pair: Pair, strokes: [Stroke]) -> Bool {
+  @crossings_after_seam(song, strokes) == 0 and Side.all.all(side => {
+    @spans[Int(side)]?.closes_at_ease(song, body.limb_on(pair, side)) else true
+  })
 }
 
 fn Route.position(self, step: Step, horizon: Int) -> Int {
@@ -280,14 +338,17 @@ fn Route.position(self, step: Step, horizon: Int) -> Int {
 }
 
 // Routes that differ only in long gaps have the same costs ahead of them, except for hurrying.
-// So one can go if another is cheaper even after the most hurry that those gaps could cause.
+// So one can go if another is cheaper even after the most hurry that those gaps could cause. If the
+// goal is ease, a gap is long only if no trip could be rushed in it.
 fn all_that_may_win(
   song: Song,
   take routes: List<Route>,
   step: Step,
   longest_ns: Int,
+  goal: Goal,
 ) -> List<Route> {
-  horizon = effort.steps_to_relax(song, longest_ns)
+  enough_ns = if goal == :ease { effort.unrushed_ns(longest_ns) } else { longest_ns }
+  horizon = effort.steps_to_relax(song, enough_ns)
   var to_beat = Map<Int, Int>()
   for route in routes {
     var at_worst = route.cost

@@ -1,8 +1,8 @@
 import random
 import ./drummer { Drummer, Grip }
 import ./helpers {
-  Tangle, at, bar_of, crossed, phrase, played, rock_beat, scattered, strokes_of, swung, troubles,
-  with_speeds,
+  Tangle, at, bar_of, crossed, far_timekeeping, phrase, played, rock_beat, scattered, strokes_of,
+  swung, troubles, with_speeds,
 }
 import ./kit { Piece }
 import ./layouts { Layout }
@@ -342,17 +342,22 @@ test "it plays as many on kits that have been dragged about" {
 // Returns false if no sticking plays it all.
 fn check_effort(song: Song) -> Bool {
   rolls = model.roll_stickings(song)
-  ways = model.stickings(song, model.attempted(song)).filter(strokes => {
-    by_hand = strokes.filter(it => it.limb.pair == :hands)
-    rolls.map(allowed => allowed.has(by_hand)) else true
-  })
-
+  ways = model.stickings(song, model.attempted(song))
+    .filter(strokes => rolls.map(allowed => allowed.has(by_hand(strokes))) else true)
   least = ways.map(strokes => model.effort(song, strokes)).min() else return false
   found = strokes_of(work_out(song))
+  usual = ways.filter(it => model.effort(song, it) == least)
+  easy = ways.filter(it => model.is_easy(song, by_hand(it)))
+  is_easiest = model.is_easy(song, by_hand(found))
+    and model.effort(song, found) == easy.map(it => model.effort(song, it)).min()
+  expect easy.is_empty() or stretches_in(song, by_hand(found)).is_empty()
   expect model.effort(song, found) == least
-    or ways.any(it => model.effort(song, it) == least and spares_a_stretch(song, found, it))
+    or usual.any(it => spares_a_stretch(song, found, it))
+    or (is_easiest and usual.any(it => not stretches_in(song, by_hand(it)).is_empty()))
   true
 }
+
+fn by_hand(strokes: [Stroke]) -> List<Stroke> { strokes.filter(it => it.limb.pair == :hands) }
 
 // Crossed may do more work to be rid of a stretch that Open-handed doesn't take.
 fn spares_a_stretch(song: Song, found: [Stroke], easiest: [Stroke]) -> Bool {
@@ -399,6 +404,104 @@ test "each crossing after the seam counts, and not just the first" {
   song.kit.spots[Int(Piece.hi_hat)] = kit.Spot { x: 62, y: -44 }
   song.kit.spots[Int(Piece.mid_tom)] = kit.Spot { x: 37, y: -104 }
   expect check_effort(song)
+}
+
+// The grip that the search goes by.
+fn as_searched(song: Song) -> Song {
+  if effort.can_cross(song) { song } else { with_grip(song, :open_handed) }
+}
+
+test "a sticking changes only from one with a stretch, to the least work with nothing amber" {
+  set_time_limit(120s)
+  var changed = 0, unavoidable = 0
+  for seed in 0..3000 {
+    song = as_searched(far_timekeeping(seed, 6))
+    var tries_left = Int.max_value()
+    usual = usual_plan(song, :hands, edit tries_left)
+    (found, easy) = (by_hand(strokes_of(work_out(song))), model.easy_stickings(song))
+    has_stretch = not stretches_in(song, usual.strokes).is_empty()
+    if has_stretch and not easy.is_empty() {
+      expect is_least_of(song, found, easy)
+      changed += 1
+    } else {
+      expect usual.strokes.all(it => found.has(it))
+      if has_stretch { unavoidable += 1 }
+    }
+  }
+
+  expect changed > 200 and unavoidable > 200
+}
+
+fn is_least_of(song: Song, strokes: [Stroke], ways: [List<Stroke>]) -> Bool {
+  ways.any(it => Set.of(it) == Set.of(strokes))
+    and model.effort(song, strokes) == ways.map(it => model.effort(song, it)).min()
+}
+
+// Returns false if there's no sticking with nothing amber.
+fn check_easy_plan(song: Song) -> Bool {
+  (plan, easy) = (easy_plan(as_searched(song)), model.easy_stickings(song))
+  expect (plan is none) == easy.is_empty()
+  strokes = plan?.strokes else return false
+  expect is_least_of(song, strokes, easy)
+  true
+}
+
+// A figure whose notes are just far enough apart for a hand's run, or just too close. If the hand's
+// double is no faster, a gap can then suit a run and not a double, which is rushed a little sooner.
+fn borderline(seed: Int) -> Song {
+  var rng = random.new(seed), song = phrase(seed, :hands, seed % 3)
+  spacing = helpers.pick(edit rng, [1, 1, 2, 3, 5])
+  song.tempo = min(300, spacing * (60 + rng.below(100)))
+  song.swing = helpers.pick(edit rng, [50, 50, 51, song.swing])
+  for hand in [Limb.left_hand, :right_hand] {
+    speed =
+      song.steps_per_minute() * 250 / (spacing * helpers.pick(edit rng, [853, 853, 900, 1800]))
+    run = speed.clamp(40, 250)
+    song.drummer = with_speeds(song.drummer, hand, run, helpers.pick(edit rng, [run, run, 250]))
+  }
+
+  // A move between these takes no time, but it isn't a double.
+  song.kit.spots[Int(Piece.crash)] = song.kit.spot(:ride)
+  pieces = helpers.pick(edit rng, [[Piece.snare, :snare], [:ride, :ride], [:ride, :crash]])
+  start = rng.below(song.pattern.length())
+  for offset in 0..min(song.pattern.length(), 9 * spacing) by spacing {
+    hit = at((start + offset) % song.pattern.length(), helpers.pick(edit rng, pieces))
+    if rng.chance(0.7) { song.pattern.set(hit, :normal) }
+  }
+
+  song
+}
+
+test "the search for a sticking with nothing amber finds the least work, whenever there is one" {
+  set_time_limit(120s)
+  is_borderline = each(false, true)
+  var found = 0
+  for seed in 0..4000 {
+    song = if is_borderline { borderline(seed) } else { phrase(seed, :hands, 9) }
+    if check_easy_plan(song) { found += 1 }
+  }
+
+  expect 500 < found < 3500
+}
+
+// The gaps are 251.8 ms and 249.8, and the hand needs 214.3. That's over 85% of each, and under
+// 86%.
+test "the shorter of two such gaps is a double's, and so is rushed" {
+  (swing, is_easy) = each((50, true), (51, false))
+  var song = swung(bar_of(299, []), swing)
+  song.pattern = pattern.Pattern(:four_four, 2)
+  song.pattern.write_row(:ride, "x....x....x")
+  song.drummer = with_speeds(song.drummer, :right_hand, 70, 70)
+  expect check_easy_plan(song) == is_easy
+}
+
+test "it finds that for bunched hits too" (tangle: Tangle) { _ = check_easy_plan(tangle.song(8)) }
+
+test "sparing a stretch doesn't make an ordinary beat dense" {
+  song = swung(bar_of(96, [(:ride, "x".repeat(16)), (:snare, "....x.......x")]), 62)
+  var tries_left = 16_000
+  expect not usual_plan(song, :hands, edit tries_left).stretches(song).is_empty()
+  expect work_out_within(song, 16_000 - tries_left)?.limbs == work_out(song).limbs
 }
 
 test "the sticking doesn't depend on the order in which the hits were written" {

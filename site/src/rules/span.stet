@@ -1,13 +1,21 @@
 // What a pair of limbs has played so far in a loop, as far as it limits what they can play next.
-import ./body { Pair }
+import ./body { Limb, Pair }
+import ./ease { Gaps }
 import ./kit { Piece }
 import ./pattern { Hit, Step }
 import ./song { Song, ns_per_minute }
 import ./sticking { Stroke }
 
 // A limb's first and latest hits. The first matters since the loop has to lead back to it. A gap is
-// quick if it's less than the limb's full time, so that it has to be a double's.
-pub data Span { first: Hit, latest: Hit, starts_quick: Bool = false, ends_quick: Bool = false }
+// quick if it's less than the limb's full time, so that it has to be a double's. `gaps` is kept
+// only by `extend_at_ease`.
+pub data Span {
+  first: Hit,
+  latest: Hit,
+  starts_quick: Bool = false,
+  ends_quick: Bool = false,
+  gaps: Gaps = :empty,
+}
 
 // The left limb's, and then the right's.
 pub type Spans = [Span?; 2]
@@ -34,19 +42,37 @@ pub fn extend(edit spans: Spans, song: Song, stroke: Stroke) -> Bool {
   true
 }
 
+// The same, but it also returns false if that leaves one of the limb's strokes rushed.
+pub fn extend_at_ease(edit spans: Spans, song: Song, stroke: Stroke) -> Bool {
+  Stroke { hit, limb } = stroke
+  before = spans[Int(limb.side)] else return extend(edit spans, song, stroke)
+  gap = ease.gap(song, limb, before.latest, hit) else return false
+  gaps = before.gaps.followed_by(gap) else return false
+  if not extend(edit spans, song, stroke) { return false }
+  if edit spans[Int(limb.side)] is some(span) { span.gaps = gaps }
+  true
+}
+
+// Whether a limb that's been at ease so far can get back to its first hit with nothing rushed.
+pub fn Span.closes_at_ease(self, song: Song, limb: Limb) -> Bool {
+  seam = ease.gap(song, limb, @latest, @first) else return false
+  @gaps.can_close(seam)
+}
+
 // Sums up the spans in a number, as they are when `step` comes. Gaps of `horizon` steps or more
 // are all alike.
 pub fn position(spans: Spans, step: Int, horizon: Int) -> Int {
   joined(position_of(spans[0], step, horizon), position_of(spans[1], step, horizon))
 }
 
-pub fn joined(left: Int, right: Int) -> Int { left * 400_000 + right }
+pub fn joined(left: Int, right: Int) -> Int { left * 400_000 * ease.position_count + right }
 
 // The same, for one limb.
 pub fn position_of(span: Span?, step: Int, horizon: Int) -> Int {
-  Span { first, latest, starts_quick, ends_quick } = span else return 0
+  Span { first, latest, starts_quick, ends_quick, gaps } = span else return 0
   start = end_of_span(first.step + 1, first.piece, starts_quick, horizon)
-  start * 600 + end_of_span(step - latest.step, latest.piece, ends_quick, horizon)
+  end = end_of_span(step - latest.step, latest.piece, ends_quick, horizon)
+  (start * 600 + end) * ease.position_count + gaps.position()
 }
 
 // This is below 600.
