@@ -79,6 +79,15 @@ for (const [name, tempo, rows, swing] of [["Full", 120, fullGrid, 75], ["Octopus
   assert(lateMs < 1000, `${name}: it was still straight ${lateMs.toFixed(0)} ms after the change`)
 }
 
+// The usual sticking of this beat has a stretch at these swings, so each change searches twice.
+const rest = ".".repeat(32)
+const rideBeat = [rest, "x".repeat(32), rest, rest, rest, "....x...".repeat(4), rest, rest, rest]
+await keepsTime("Ride", { tempo: 96, rows: rideBeat }, [
+  { afterMs: 700, swing: 62 },
+  { afterMs: 400, click: "Crossed" },
+  { afterMs: 400, swing: 66 },
+])
+
 let seed = 1
 const below = limit => (seed = seed * 48_271 % 2_147_483_647) % limit
 const pick = choices => choices[below(choices.length)]
