@@ -6,10 +6,6 @@ A step sequencer that's performed by a drawn drummer with two hands and two feet
     stet test           # runs the tests, and with --scripts measures the audio and its timing too
     stet prove          # proves the claims
 
-## Open questions
-
-- Should a roll be spared a stretch when the hands have other hits too? The rule for a roll covers only hands with one piece to play. With more, the least work decides, as it always has. So with ride sixteenths at 110 bpm and a crash on 1.1, the left hand stretches over four times to ease the right, which wouldn't have been rushed.
-
 ## Using it
 
 - **Write a beat** by clicking or dragging in the grid, or start from one under Grooves. The arrow keys and Enter work too.
@@ -26,7 +22,9 @@ The song is saved in the browser, and Copy link shares it. If a groove, Clear or
 - Each sounded hit belongs to exactly one limb, and no limb strikes twice at once.
 - A limb gets less than its full time between two strokes only within a double, never less than the double's time, and never twice running. That holds across the loop's seam, and across any change during play.
 - The top tempo is the highest at which every hit that it counts is played. The grip never changes it.
-- Neither a roll on one piece nor the crossed grip takes a needless stretch.
+- If the hands could play all their hits with nothing amber, they take no stretch, and no other amber in its place. If they can't avoid all amber, they may take more stretches than they have to.
+- Sparing a stretch never silences a hit, changes the top tempo or moves the beat during play.
+- Crossed never takes more stretches than Open-handed, unless it plays more hits or more important ones for them.
 - A hit that has no limb is marked and silent, even at the moment that it's written.
 - Each tone is heard, at its time, with its side's pitch.
 - Changing the swing, the squares, the kit or the drummer during play never moves the beat.
@@ -41,9 +39,10 @@ The song is saved in the browser, and Copy link shares it. If a groove, Clear or
 
 - A limb's full time between two strokes is a fixed time to recover, and more for each centimeter that it travels.
 - A double is two strokes in a row by one limb on one piece, where that limb's gaps just before and just after are both longer. It needs only a sixteenth at the limb's double speed. Hands and feet double at 120 and 95 bpm for Beginner, 180 and 150 for Gigging, and 230 and 190 for Virtuoso.
+- The hands' usual sticking is the least work that the rules for rolls and the grip allow. If it has a stretch, they play the best of the stickings with nothing amber instead, and that comes before taking turns. What the feet play doesn't count, and nor do hits that no tempo can save, which are those out of reach or too many at once.
+- The usual sticking stands if it has no stretch, even if it's rushed or crossed. It also stands if the hands can't avoid all amber, or have no time for some hit, even if fewer stretches would do. So with ride sixteenths and a crash on 1.1, nothing is amber at 117 bpm, and at 118 there are six stretches and four rushed hits.
 - Equal hands take turns in an even roll wherever they can, even if that's rushed and doubles wouldn't be, and even if it's swung. A slow roll that's well to one side may be left to the nearer hand, and a fill may break its turns to keep the arms uncrossed.
-- When the hands have just one piece to play, and one of them reaches only its edge, the other plays it all if that leaves nothing amber. That's so for any rhythm, and for unequal hands too.
-- Otherwise, equal hands take strict turns on that piece or leave it all to one, if it's on every step, or on an even number of evenly spaced ones. They share it another way only if some hit would otherwise be silent.
+- When equal hands have just one piece to play, they take strict turns on it or leave it all to one, if it's on every step, or on an even number of evenly spaced ones. They share it another way only if some hit would otherwise be silent.
 - The sticking is the same each time round, which can lower the top tempo. So a bar with an odd number of hits may top out lower than the same bar written twice.
 - Each limb of My own has a run speed and a double speed, in whole bpm of sixteenths from 40 to 250, and recovers in exactly a sixteenth at its run speed. A run that's raised above its double takes the double with it, and any other bad entry is refused.
 - My own travels at the pace of one of the other three. When first chosen in a song, it copies the pace and the shown speeds of the one that was playing, and its figures then stay with the song.
@@ -53,7 +52,7 @@ The song is saved in the browser, and Copy link shares it. If a groove, Clear or
 - Every gap is measured as it's swung, and the top tempo is for the song's own swing. So in a run of swung sixteenths, each short gap can be a double's, and swing can raise the top tempo as well as lower it.
 - The drummer plays open-handed by default, with the left hand on the hi-hat.
 - With Crossed, the hand on the kick's side plays the hi-hat, unless that would mean another stretch for either hand, or another rushed or silent hit. A quick double within a roll counts as a rush here, so where that hand can't manage a roll on the hi-hat alone, the hands take turns. But if swing makes a double of two of its hi-hats, that's a rush only when it's amber. That hand on the hi-hat with the other on the snare isn't awkward, and its arm is drawn on top.
-- Crossed never takes more stretches than Open-handed, unless it plays more hits or more important ones for them. Where it would have stretched for a piece and Open-handed doesn't, it plays as Open-handed does for less than a beat on either side of that piece's hits.
+- Where Crossed would have stretched for a piece and Open-handed's usual sticking doesn't, it plays as that does for less than a beat on either side of that piece's hits. That's Crossed's usual sticking, and a stretch that's left in it is spared like any other, even if the crossing hand then has fewer hi-hats.
 - Of too many hits at once, the drummer keeps the snare, and then the crash, the toms from high to low, the ride and the hi-hat. The kick comes before the hat pedal.
 - When time is short, playing more hits comes before that order, so one snare may go to save two hi-hats. Among equals, a hit off the beat goes first. Toms on different steps are equals.
 - Above the top tempo, a hit that was one too many may stand in for another, if there's no time for that one or if it saves a third. So the number of silent hits needn't rise. The remark on the lost hit names the move that's too slow.
@@ -136,7 +135,8 @@ The song is saved in the browser, and Copy link shares it. If a groove, Clear or
 - Reach, full times and doubles' times, which are also checked against figures worked out by hand.
 - Which hits are set aside because no tempo can save them.
 - The top tempo is the highest at which all the other hits are played. The grip doesn't change it. Above it, each of those that's silent has a remark about time.
-- Up to the top tempo, no sticking of a small beat is less work than the search's, counting travel, hurry, crossed arms and stretches. With Crossed, none has less strain, or as little with more hi-hats in the crossing hand, unless it takes a stretch that Open-handed doesn't. A roll is compared only with the stickings that its rules allow.
+- Up to the top tempo, no sticking of a small beat is less work than the search's, counting travel, hurry, crossed arms and stretches. With Crossed, none has less strain, or as little with more hi-hats in the crossing hand, unless it takes a stretch that Open-handed doesn't. A roll is compared only with the stickings that its rules allow, and a beat that's spared a stretch only with those that have nothing amber.
+- If the hands could play a beat with nothing amber, they play it all with no stretch. Only a sticking with a stretch is changed for that, and only to the least work with nothing amber.
 - A roll on one piece follows those rules, and Crossed takes no more stretches than Open-handed.
 - Above it, the search plays as many of a small beat's hits as trying every sticking does, then as important ones, and then as many on the beat. There it may not find the least work, and on a long, dense beat it may leave out more than it has to, and so now and then a different number with each grip.
 - Which strokes are rushed, crossed or a stretch.
@@ -148,6 +148,7 @@ The song is saved in the browser, and Copy link shares it. If a groove, Clear or
 - Equal hands take turns in a roll, swung or not, and a remark tells a double from a third stroke in a row.
 - The swing, and the drummer's figures, pace and grip, come back exactly from a reload, a link, another tab and Earlier songs. Older codes open at 50.
 - The Swing field refuses bad entries and fits a phone. The playhead, the sticks and the ripples keep with a swung sound, and a beat with no "e" or "a" has the same sticking at any swing.
+- Sparing a stretch doesn't make a beat dense.
 - A preview isn't heard while the loop plays.
 - Meters that are chosen in a row start from one beat, until another change ends that.
 - After a touch that's cancelled or scrolls, what shows is what's saved. Touches were emulated, and no real phone was tried.
@@ -159,7 +160,7 @@ The song is saved in the browser, and Copy link shares it. If a groove, Clear or
 
 **Only tested, in the audio** that the built page renders in Chromium (test/sound.mjs): two snare strokes are both heard, at their times, straight and swung, and the left hand's is lower. That's rendered offline on a steady clock, so no test hears a real device, drifting clocks, a tone's pan or brightness, or what Stop cancels.
 
-**Only tested, in real time** in Chromium (test/timing.mjs): through changes of swing, squares, kit and drummer, on beats from sparse to full, every tone keeps to the beat within half a millisecond. A new swing on a full grid or the octopus is heard within a second. That depends on the machine, since an ordinary beat is still worked out, and any beat drawn, between two tones. A device that's several times slower could still make the loop wait.
+**Only tested, in real time** in Chromium (test/timing.mjs): through changes of swing, squares, kit and drummer, on beats from sparse to full and on one that's spared a stretch, every tone keeps to the beat within half a millisecond. A new swing on a full grid or the octopus is heard within a second. That depends on the machine, since an ordinary beat is still worked out, and any beat drawn, between two tones. A device that's several times slower could still make the loop wait. Sparing a stretch takes a second search, which added 15 to 30 ms to a change on the hardest ordinary beats that could be found. That was measured by hand.
 
 The speeds and distances are plausible guesses, and weren't measured on a real drummer.
 
