@@ -138,7 +138,7 @@ The song is saved in the browser, and Copy link shares it. If a groove, Clear or
 - Up to the top tempo, no sticking of a small beat is less work than the search's, counting travel, hurry, crossed arms and stretches. With Crossed, none has less strain, or as little with more hi-hats in the crossing hand, unless it takes a stretch that Open-handed doesn't. A roll is compared only with the stickings that its rules allow, and a beat that's spared a stretch only with those that have nothing amber.
 - If the hands could play a beat with nothing amber, they play it all with no stretch. Only a sticking with a stretch is changed for that, and only to the least work with nothing amber.
 - A roll on one piece follows those rules, and Crossed takes no more stretches than Open-handed.
-- Above it, the search plays as many of a small beat's hits as trying every sticking does, then as important ones, and then as many on the beat. There it may not find the least work, and on a long, dense beat it may leave out more than it has to, and so now and then a different number with each grip.
+- Above the top tempo, the search plays as many of a small beat's hits as trying every sticking does, then as important ones, and then as many on the beat. There it may not find the least work, and on a long, dense beat it may leave out more than it has to, and so now and then a different number with each grip.
 - Which strokes are rushed, crossed or a stretch.
 
 **Only tested,** mostly on the page:
