@@ -1,5 +1,5 @@
 import test_tabs { css, open_blank_tab, open_tab }
-import ./views/reading { enter_swing }
+import ./views/acting { enter }
 
 with test_tabs
 
@@ -41,7 +41,7 @@ test "the swing is next to the tempo, fits a phone, and leaves the squares where
 
   squares = ["Kick 1.1", "Kick 1.1e", "Kick 1.1&"]
   before = squares.map(square => tab.bounding_box(square).x)
-  enter_swing(tab, "75")
+  enter(tab, "Swing", "75")
   expect squares.map(square => tab.bounding_box(square).x) == before
 }
 

@@ -5,9 +5,9 @@ import ./rules/kit { Piece }
 import ./rules/model
 import ./rules/pattern { Meter }
 import ./rules/song { Song }
-import ./rules/song_code
 import ./sound/tone { Tone }
-import ./views/reading { choose_earlier_song, enter_swing, pick_groove, row }
+import ./views/acting { choose_earlier_song, enter, open_song, pick_groove, store_song }
+import ./views/reading { row }
 
 data FakeSpeaker {}
 
@@ -20,11 +20,18 @@ FakeSpeaker is Speaker {
   fn delay(self) -> Int { 0 }
 }
 
-// When a piece has sounded, in milliseconds from the first tone.
-fn times_of(piece: Piece) -> List<Int> {
-  calls = Speaker.play.calls
+// Frames make a test slow, and the sound doesn't need them.
+fn open_to_listen(song: Song) -> BrowserTab {
+  tab = open_song(song)
+  tab.set_frame_rate(1)
+  tab
+}
+
+// When the tones have sounded, or just one piece's, in milliseconds from the tone at `first`.
+fn times_heard(piece: Piece? = none, first: Int = 0) -> List<Int> {
+  calls = Speaker.play.calls[first..]
   calls
-    .filter(call => call.args.tone.piece == piece)
+    .filter(call => piece is none or call.args.tone.piece == piece)
     .map(call => (call.args.at - calls[0].args.at) / 1000)
 }
 
@@ -35,9 +42,10 @@ test "the loop sounds in time, without its marked hit" with test_tabs, Speaker =
   tab.type("Tempo", "100")
   tab.click("Play")
   wait(4.9s)
-  expect times_of(:crash) == [0, 1800, 4800]
-  expect times_of(:hi_hat) == [300, 600, 900, 1200, 1500, 2100, 2400, 2700, 3000, 3300, 3600]
-  expect times_of(:kick) == [0, 1050, 1200, 1500, 2400, 2700, 3300, 4800]
+  expect times_heard(piece: :crash) == [0, 1800, 4800]
+  expect times_heard(piece: :hi_hat)
+    == [300, 600, 900, 1200, 1500, 2100, 2400, 2700, 3000, 3300, 3600]
+  expect times_heard(piece: :kick) == [0, 1050, 1200, 1500, 2400, 2700, 3300, 4800]
   expect Speaker.play.calls.size == 31 + 2
 }
 
@@ -74,16 +82,16 @@ test "slow motion plays the same hits, even in a hidden tab"
   tab.click("Play")
   tab.hide()
   wait(3.2s)
-  expect times_of(:kick) == [0, 2100, 2400, 3000]
+  expect times_heard(piece: :kick) == [0, 2100, 2400, 3000]
 }
 
 test "the loop waits for as long as the speaker asks" with test_tabs, Speaker = FakeSpeaker {} {
-  tab = open_song(bar_of(100, [(:ride, "xxxxxxxxxxxxxxxx")]))
+  tab = open_to_listen(bar_of(100, [(:ride, "xxxxxxxxxxxxxxxx")]))
   tab.click("Play")
   wait(275ms)
   Speaker.reschedule.answer_next(Speaker.play.calls[0].args.at + 370_000)
   wait(300ms)
-  expect times_of(:ride) == [0, 150, 370, 520]
+  expect times_heard(piece: :ride) == [0, 150, 370, 520]
 }
 
 test "it plays through the browser's own audio" with test_tabs {
@@ -110,7 +118,7 @@ test "a new hit that's still waiting for the audio isn't heard over the loop"
   tab.click("Hat pedal 2.2")
   tab.click("Play")
   wait(500ms)
-  expect times_of(:crash) == [0] and times_of(:hat_pedal) == []
+  expect times_heard(piece: :crash) == [0] and times_heard(piece: :hat_pedal) == []
 }
 
 test "a hit that's written during play waits for its step"
@@ -123,31 +131,26 @@ test "a hit that's written during play waits for its step"
   tab.click("Hat pedal 1.2")
   tab.click("Ride 1.4")
   wait(2s)
-  expect times_of(:hat_pedal) == [600]
-  expect times_of(:ride) == [] and tab.texts("Ride 1.4") == ["✕"]
-}
-
-fn open_song(song: Song) -> BrowserTab {
-  tab = open_tab("/?song={song_code.write(song)}")
-  tab.set_frame_rate(1)
-  tab
+  expect times_heard(piece: :hat_pedal) == [600]
+  expect times_heard(piece: :ride) == [] and tab.texts("Ride 1.4") == ["✕"]
 }
 
 // A step is 150 ms. The hands trade pieces, so each has 72 cm to go, which takes 210 ms.
 test "the hands miss a stroke if the kit is mirrored as they play"
     with test_tabs, Speaker = FakeSpeaker {} {
-  tab = open_song(bar_of(100, [(:ride, "xxxxxxxxxxxxxxxx"), (:snare, "xxxxxxxxxxxxxxxx")]))
+  tab = open_to_listen(bar_of(100, [(:ride, "xxxxxxxxxxxxxxxx"), (:snare, "xxxxxxxxxxxxxxxx")]))
   tab.click("Play")
   wait(275ms)
-  expect times_of(:ride) == [0, 150]
+  expect times_heard(piece: :ride) == [0, 150]
   tab.click("Left-handed")
   wait(450ms)
-  expect times_of(:ride) == [0, 150, 450, 600] and times_of(:snare) == times_of(:ride)
+  expect times_heard(piece: :ride) == [0, 150, 450, 600]
+    and times_heard(piece: :snare) == times_heard(piece: :ride)
 }
 
 test "the strokes that they miss are marked, and make no ripples"
     with test_tabs, Speaker = FakeSpeaker {} {
-  tab = open_song(bar_of(100, [(:ride, "xxxxxxxxxxxxxxxx"), (:snare, "xxxxxxxxxxxxxxxx")]))
+  tab = open_to_listen(bar_of(100, [(:ride, "xxxxxxxxxxxxxxxx"), (:snare, "xxxxxxxxxxxxxxxx")]))
   tab.set_frame_rate(50)
   tab.click("Play")
   wait(275ms)
@@ -163,10 +166,10 @@ test "the strokes that they miss are marked, and make no ripples"
 }
 
 test "both strokes of a double are heard" with test_tabs, Speaker = FakeSpeaker {} {
-  tab = open_song(bar_of(170, [(:ride, "x.x.x.x.x.x.x.x."), (:snare, "....xx")]))
+  tab = open_to_listen(bar_of(170, [(:ride, "x.x.x.x.x.x.x.x."), (:snare, "....xx")]))
   tab.click("Play")
   wait(1s)
-  expect times_of(:snare) == [352, 441] and row(tab, "Snare") == "....LL.........."
+  expect times_heard(piece: :snare) == [352, 441] and row(tab, "Snare") == "....LL.........."
 }
 
 // A step is 107 ms, which is enough for a double but not for a run.
@@ -180,7 +183,7 @@ test "whenever another song is opened, its double doesn't run on from the last o
     (400ms, "0 1", "..RR"),
   )
   tab = open_blank_tab()
-  tab.store(:local, "song", "\"{song_code.write(bar_of(140, [(:kick, "..xx")]))}\"")
+  store_song(tab, bar_of(140, [(:kick, "..xx")]))
   tab.visit("/")
   tab.click("Clear")
   for step in ["1.1", "1.1e"] { tab.click("Kick {step}") }
@@ -198,7 +201,7 @@ test "whenever another song is opened, its double doesn't run on from the last o
 
 test "the end of the loop makes no ripples until it's been played"
     with test_tabs, Speaker = FakeSpeaker {} {
-  tab = open_song(bar_of(100, [(:snare, "...............x")]))
+  tab = open_to_listen(bar_of(100, [(:snare, "...............x")]))
   tab.set_frame_rate(50)
   tab.click("Play")
   wait(200ms)
@@ -231,7 +234,7 @@ test "each written hit is either marked and silent, or sounded by the limb that 
   song.pattern = song.pattern.with_meter(meter)
   for piece in Piece.all { song.pattern.set(Hit { step: 0, piece }, :normal) }
 
-  tab = open_song(song)
+  tab = open_to_listen(song)
   tab.click("Play")
   lap = 1m * song.pattern.length() / model.steps_per_minute(song)
   wait(lap * 2 + 50ms)
@@ -253,7 +256,7 @@ test "through changes of kit and drummer, each hit under the playhead is either 
   set_time_limit(120s)
   (seed, (percent, steps_sent)) = (each(0..3), each((12, 1), (30, 2)))
   var rng = random.new(seed)
-  tab = open_song(scattered(seed, percent, 100))
+  tab = open_to_listen(scattered(seed, percent, 100))
   tab.set_frame_rate(20)
   tab.click("Play")
   wait(225ms)
@@ -288,26 +291,20 @@ test "a ghost note is softer than a hit, and an accent louder"
   expect Speaker.play.calls.map(call => call.args.tone.volume) == [0.22, 0.62, 1.0]
 }
 
-// When each tone has sounded, in milliseconds from the one at `first`.
-fn times_from(first: Int) -> List<Int> {
-  calls = Speaker.play.calls[first..]
-  calls.map(call => (call.args.at - calls[0].args.at) / 1000)
-}
-
 test "swing makes each e and a late, and leaves the rest" with test_tabs, Speaker = FakeSpeaker {} {
   (swing, e, a) = each(("50", 250, 750), ("66", 330, 830), ("75", 375, 875))
-  tab = open_song(walk(50))
-  enter_swing(tab, swing)
+  tab = open_to_listen(walk(50))
+  enter(tab, "Swing", swing)
   tab.click("Play")
   wait(4.1s)
-  expect times_from(0) == [0, e, 500, a, 4000]
+  expect times_heard() == [0, e, 500, a, 4000]
 }
 
 // The first tone comes 150 ms after Play. A stick's tip has a radius of 1.5 only when it's down.
 test "the playhead and the drummer keep with a swung sound in slow motion"
     with test_tabs, Speaker = FakeSpeaker {} {
   set_time_limit(120s)
-  tab = open_song(walk(66))
+  tab = open_to_listen(walk(66))
   tab.set_frame_rate(100)
   tab.click("Slow motion")
   tab.click("Play")
@@ -325,21 +322,21 @@ test "the playhead and the drummer keep with a swung sound in slow motion"
   expect landings == [990]
   tab.set_frame_rate(1)
   wait(2s)
-  expect times_from(0) == [0, 990, 1500, 2490]
+  expect times_heard() == [0, 990, 1500, 2490]
 }
 
 test "a beat with no e and no a sounds the same at any swing"
     with test_tabs, Speaker = FakeSpeaker {} {
-  tab = open_song(walk(50))
+  tab = open_to_listen(walk(50))
   pick_groove(tab, "Plain backbeat")
   var heard = List<(List<Int>, List<Tone>)>()
   for swing in ["50", "75"] {
-    enter_swing(tab, swing)
+    enter(tab, "Swing", swing)
     first = Speaker.play.calls.size
     tab.click("Play")
     wait(4.4s)
     tab.click("Stop")
-    heard.push((times_from(first), Speaker.play.calls[first..].map(call => call.args.tone)))
+    heard.push((times_heard(first: first), Speaker.play.calls[first..].map(call => call.args.tone)))
   }
 
   expect heard[0].0.size == 26 + 2 and heard[0] == heard[1]
@@ -349,29 +346,29 @@ test "7/8 swings up to its last step, and triplets stay even"
     with test_tabs, Speaker = FakeSpeaker {} {
   (meter, snare, times) =
     each(("7/8", "1.4e", [0, 3330, 3500]), ("4/4 triplets", "1.1&", [0, 333, 4000]))
-  tab = open_song(bar_of(60, []))
-  enter_swing(tab, "66")
+  tab = open_to_listen(bar_of(60, []))
+  enter(tab, "Swing", "66")
   tab.type("Meter", meter)
   for square in ["Kick 1.1", "Snare {snare}"] { tab.click(square) }
   previews = Speaker.play.calls.size
   tab.click("Play")
   wait(4.1s)
-  expect times_from(previews) == times
+  expect times_heard(first: previews) == times
 }
 
 // The next step to be sent is an "e" the first time, and an "&" the second.
 test "the swing can change during play, and the loop keeps its place"
     with test_tabs, Speaker = FakeSpeaker {} {
-  tab = open_song(walk(50))
+  tab = open_to_listen(walk(50))
   tab.set_frame_rate(20)
   tab.click("Play")
   after = each(2200ms, 2350ms)
   wait(after)
   expect tab.texts(css(".now .count")) == ["3"]
-  enter_swing(tab, "75")
+  enter(tab, "Swing", "75")
   tab.set_frame_rate(1)
   wait(5s - after)
-  expect times_from(0) == [0, 250, 500, 750, 4000, 4375, 4500, 4875]
+  expect times_heard() == [0, 250, 500, 750, 4000, 4375, 4500, 4875]
   expect Speaker.hush.calls.size == 0
 }
 
@@ -390,12 +387,12 @@ test "a change is heard from 150 ms on, or on a dense beat from 300"
     with test_tabs, Speaker = FakeSpeaker {} {
   set_time_limit(120s)
   (is_dense, heard) = each((false, "0 150 600 750"), (true, "0 150 300 600"))
-  tab = open_song(kick_run(is_dense))
+  tab = open_to_listen(kick_run(is_dense))
   tab.click("Play")
   wait(250ms)
   for square in ["Kick 1.1&", "Kick 1.1a"] { tab.click(square) }
   wait(1s)
-  expect times_of(:kick)[..4].map(time => "{time}").join(" ") == heard
+  expect times_heard(piece: :kick)[..4].map(time => "{time}").join(" ") == heard
   expect row(tab, "Kick") == "RR.." + "R".repeat(12)
 }
 
@@ -405,7 +402,7 @@ type Meanwhile = more_changes | undo | stop | shorter_loop | clear
 test "whatever is done while a dense beat is being worked out, the page ends up as a reload shows it"
     with test_tabs, Speaker = FakeSpeaker {} {
   set_time_limit(120s)
-  tab = open_song(kick_run(true))
+  tab = open_to_listen(kick_run(true))
   tab.click("Play")
   wait(250ms)
   tab.click("Kick 1.4a")
@@ -446,13 +443,13 @@ test "whatever is done while a dense beat is being worked out, the page ends up 
 test "a new swing on a full grid leaves no beat or & silent, wherever it lands"
     with test_tabs, Speaker = FakeSpeaker {} {
   set_time_limit(120s)
-  tab = open_song(scattered(0, 100, 120))
+  tab = open_to_listen(scattered(0, 100, 120))
   tab.click("Play")
   after = each(540ms, 665ms, 1290ms)
   wait(after)
-  enter_swing(tab, "75")
+  enter(tab, "Swing", "75")
   wait(2.2s - after)
-  times = times_from(0)
+  times = times_heard()
   expect not times.has(1625)
   for eighth in 0..=8 { expect times.has(250 * eighth) }
 }

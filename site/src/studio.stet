@@ -25,8 +25,12 @@ const first_song = Song {
   tempo: Groove.demo.tempo,
 }
 
-live saved =
-  storage.slot<Text>("song", "", from_text: readable_code, on.outside_change: open_song())
+live saved = storage.slot<Text>(
+  "song",
+  "",
+  from_text: readable_code,
+  on.outside_change: open_linked_or_saved(),
+)
 
 live replaced = storage.slot("earlier-songs", earlier.Songs())
 pub live earlier_songs = @replaced.value.entries
@@ -230,7 +234,7 @@ fn say_replaced(is_listed: Bool) {
 
 // Looking at someone's song doesn't save it over one's own. Changing it does, so Undo has to lead
 // back to the saved one. Any older history goes, or Undo would erase another tab's work.
-fn open_song() {
+fn open_linked_or_saved() {
   @history.clear()
   @settled = Version { song: saved_song() }
   if linked_song() is some(shared) {
@@ -248,5 +252,5 @@ task open_link {
     toasts.show("That link is damaged, so its song couldn't be opened.", kind: :error)
   }
 
-  open_song()
+  open_linked_or_saved()
 }

@@ -2,9 +2,11 @@ import random
 import test_tabs { BrowserTab, css, open_blank_tab, open_tab }
 import ./rules/helpers { pick, rock_beat, scattered, walk }
 import ./rules/pattern { Meter }
+import ./views/acting {
+  choose_earlier_song, copy_link, drag_on_stage, enter, link_to, open_song, pick_groove, store_song,
+}
 import ./views/reading {
-  choose_earlier_song, drag_on_stage, earlier_songs, figures, pick_groove, place_of, row, set_speed,
-  enter_swing,
+  drummer_and_kit, earlier_songs, figures, place_of, row, shown_top_tempo, stored_song,
 }
 
 with test_tabs
@@ -113,9 +115,7 @@ test "two tabs build on each other's changes, and neither can undo the other's" 
 fn link_to_a_song_at(tempo: Str) -> Text {
   sender = open_tab("/", browser: "sender")
   sender.type("Tempo", tempo)
-  sender.click("Copy link")
-  link = sender.copied() else panic("nothing was copied")
-  "/?" + (link.cut('?').1 else panic("the link has no song"))
+  copy_link(sender)
 }
 
 test "a link opens its song, and only replaces one's own once it's changed" {
@@ -162,7 +162,7 @@ test "a tab that came from a damaged link doesn't save over another's work" {
 
 test "whatever two tabs have done, Undo brings back the song that a change saves over" {
   set_time_limit(480s)
-  link = "/?song={song_code.write(Song { ..first_song, tempo: 200 })}"
+  link = link_to(Song { ..first_song, tempo: 200 })
   tabs = [open_tab("/"), open_tab("/")]
   var rng = random.new(1), saved_tempo = 104
   for turn in 0..40 {
@@ -198,8 +198,6 @@ test "a saved song that can't be read is put aside before it's saved over" {
   expect tab.stored(:local, "song.unread") == `"104~five_four"`
 }
 
-fn drummer_and_kit(tab: BrowserTab) -> List<Text> { tab.texts(css(".setup [aria-pressed=true]")) }
-
 test "a song that a groove replaced comes back whole after a reload, as one step for Undo" {
   tab = open_tab("/")
   tab.click("Hat pedal 1.1")
@@ -223,11 +221,11 @@ test "a song that a groove replaced comes back whole after a reload, as one step
 
 test "my drummer comes back exactly from a reload, another tab, a link and Earlier songs" {
   set_time_limit(120s)
-  tab = open_tab("/?song={song_code.write(rock_beat(120))}")
+  tab = open_song(rock_beat(120))
   other = open_tab("/")
   tab.click("My own")
-  set_speed(tab, "Left hand run", "100")
-  set_speed(tab, "Left hand double", "120")
+  enter(tab, "Left hand run", "100")
+  enter(tab, "Left hand double", "120")
   tab.type("Travel pace", "Beginner")
   for choice in ["Crossed", "Virtuoso"] { tab.click(choice) }
   tab.reload()
@@ -236,16 +234,14 @@ test "my drummer comes back exactly from a reload, another tab, a link and Earli
   mine = "100/120 136/180 111/150 111/150 beginner"
   chosen: List<Text> = ["My own", "Crossed", "Standard"]
 
-  tab.click("Copy link")
-  query = tab.copied()?.cut('?').1 else panic("no link was copied")
-  for showing in [tab, other, open_tab("/?{query}", browser: "fresh")] {
+  for showing in [tab, other, open_tab(copy_link(tab), browser: "fresh")] {
     expect figures(showing) == mine and drummer_and_kit(showing) == chosen
   }
 
   pick_groove(tab, "Plain backbeat")
   tab.click("Clear")
   expect figures(tab) == mine and drummer_and_kit(tab) == chosen
-  set_speed(tab, "Left hand run", "90")
+  enter(tab, "Left hand run", "90")
   expect earlier_songs(tab) == ["120 bpm, 4/4, 14 hits"]
   choose_earlier_song(tab, 0)
   expect figures(tab) == mine and drummer_and_kit(tab) == chosen
@@ -253,12 +249,10 @@ test "my drummer comes back exactly from a reload, another tab, a link and Earli
 
 test "the swing comes back from a reload, another tab, a link and Earlier songs" {
   set_time_limit(120s)
-  (tab, other) = (open_tab("/?song={song_code.write(walk(50))}"), open_tab("/"))
-  enter_swing(tab, "66")
+  (tab, other) = (open_song(walk(50)), open_tab("/"))
+  enter(tab, "Swing", "66")
   tab.reload()
-  tab.click("Copy link")
-  query = tab.copied()?.cut('?').1 else panic("no link was copied")
-  for showing in [tab, other, open_tab("/?{query}", browser: "fresh")] {
+  for showing in [tab, other, open_tab(copy_link(tab), browser: "fresh")] {
     expect showing.value("Swing") == "66"
   }
 
@@ -286,7 +280,7 @@ test "a link from before there were doubles opens with its skill, open-handed an
   spots = "-54.-84_66.-76_-62.-44_-17.-82_15.-85_-1.-45_58.-30_24.-55_-38.-45"
   tab = open_tab("/?song=120~four_four~1~{rows.join("_")}~{spots}~single~gigging")
   expect drummer_and_kit(tab) == ["Gigging", "Open-handed", "Standard"]
-  expect tab.texts(css(".figure")) == ["150 bpm"] and tab.value("Swing") == "50"
+  expect shown_top_tempo(tab) == "150 bpm" and tab.value("Swing") == "50"
 }
 
 type Turn = write | set_tempo | set_up | groove | clear | earlier | link | undo_and_redo | reload
@@ -307,16 +301,12 @@ fn take_turn(tab: BrowserTab, turn: Turn, listed: Int, edit rng: random.Rng) {
     :groove => pick_groove(tab, pick(edit rng, Groove.all).label)
     :clear => if tab.is_enabled("Clear") { tab.click("Clear") }
     :earlier => if listed > 0 { choose_earlier_song(tab, rng.below(listed)) }
-    :link => tab.visit("/?song={song_code.write(shared_song)}")
+    :link => tab.visit(link_to(shared_song))
     :undo_and_redo => if tab.address() != "/" {
       for key in ["ctrl+z", "ctrl+shift+z"] { tab.press(key) }
     }
     :reload => tab.reload()
   }
-}
-
-fn stored_song(tab: BrowserTab) -> Song? {
-  song_code.parse(try json.try_decode<Text>(try tab.stored(:local, "song")))
 }
 
 fn summary(song: Song) -> Text {
@@ -473,7 +463,7 @@ test "meters that are chosen in a row all start from one beat, until anything el
   interlude = each(Interlude.all)
   var rng = random.new(Int(interlude)), song = scattered(Int(interlude), 10, 60)
   song.pattern = song.pattern.with_bars(1)
-  tab = open_tab("/?song={song_code.write(song)}")
+  tab = open_song(song)
   var start = song.pattern
   for _ in 0..2 {
     for meter in [Meter.triplets, pick(edit rng, [Meter.three_four, :seven_eight])] {
@@ -489,10 +479,7 @@ test "meters that are chosen in a row all start from one beat, until anything el
       :undo => tab.click("Undo")
       :undo_and_redo => for button in ["Undo", "Redo"] { tab.click(button) }
       :reload => tab.reload()
-      :other_tab => {
-        code = song_code.write(Song { ..song, pattern: saved_beat(tab), tempo })
-        tab.store(:local, "song", json.encode(code))
-      }
+      :other_tab => store_song(tab, Song { ..song, pattern: saved_beat(tab), tempo })
       :nothing => {}
       :escape => tab.press("escape")
       :same_drummer => tab.click("Gigging")

@@ -1,6 +1,7 @@
 import test_tabs { BrowserTab, css, open_blank_tab, open_tab, role, wait }
 import ../rules/grooves { Groove }
-import ./reading { earlier_songs, pick_groove }
+import ./acting { pick_groove }
+import ./reading { earlier_songs }
 
 with test_tabs
 

@@ -1,6 +1,6 @@
 import test_tabs { css, open_tab }
 import ../rules/helpers { bar_of }
-import ../rules/song_code
+import ./acting { open_song }
 import ./reading { row }
 
 with test_tabs
@@ -24,7 +24,7 @@ test "taking a hit out frees its hand, and putting it back takes the hand again"
 }
 
 test "an easy roll on the ride shows one hand, and no amber" {
-  tab = open_tab("/?song={song_code.write(bar_of(90, [(:ride, "x".repeat(16))]))}")
+  tab = open_song(bar_of(90, [(:ride, "x".repeat(16))]))
   expect row(tab, "Ride") == "R".repeat(16) and tab.count(css(".cell.awkward")) == 0
   tab.type("Tempo", "118")
   expect row(tab, "Ride") == "RL".repeat(8) and tab.count(css(".cell.awkward")) == 8

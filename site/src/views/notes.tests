@@ -1,7 +1,7 @@
 import test_tabs { css, open_tab }
 import ../rules/helpers { bar_of, rock_beat, swung }
-import ../rules/song_code
-import ./reading { row }
+import ./acting { open_song }
+import ./reading { row, shown_top_tempo }
 
 with test_tabs
 
@@ -18,7 +18,7 @@ test "the drummer explains the silent hit and the rushed ones" {
 }
 
 test "the rushed passage is amber until the tempo comes down" {
-  tab = open_tab("/?song={song_code.write(rock_beat(140))}")
+  tab = open_song(rock_beat(140))
   expect tab.texts(css(".step.awkward .count")) == ["a", "3"]
   expect tab.name_of(css(".cell.awkward")) == "Kick 1.3"
   tab.type("Tempo", each("104", "120"))
@@ -28,9 +28,9 @@ test "the rushed passage is amber until the tempo comes down" {
 
 test "a swung ride over a backbeat sits well, until the right hand would be rushed" {
   song = swung(bar_of(96, [(:ride, "x".repeat(16)), (:snare, "....x.......x")]), 62)
-  tab = open_tab("/?song={song_code.write(song)}")
+  tab = open_song(song)
   expect row(tab, "Ride") == "R".repeat(16) and row(tab, "Snare") == "....L.......L..."
-  expect tab.count(css(".awkward")) == 0 and tab.texts(css(".figure")) == ["136 bpm"]
+  expect tab.count(css(".awkward")) == 0 and shown_top_tempo(tab) == "136 bpm"
   expect tab.is_visible("That sits well. I could play it all night.")
   tab.type("Tempo", "117")
   expect row(tab, "Ride") == "LRLRRRLRLRLRRRLR"
@@ -38,8 +38,8 @@ test "a swung ride over a backbeat sits well, until the right hand would be rush
 }
 
 test "the rock beat loses a kick at 151, where its double is too quick" {
-  tab = open_tab("/?song={song_code.write(rock_beat(151))}")
-  expect tab.texts(css(".figure")) == ["150 bpm"]
+  tab = open_song(rock_beat(151))
+  expect shown_top_tempo(tab) == "150 bpm"
   expect tab.texts(css(".notes li")) == [
     "Kick silent My right foot needs 100 ms for a double, and has only 99. That's too quick. 1.2a",
   ]
@@ -57,9 +57,9 @@ test "a hit that's too close to the next time round is marked" {
 }
 
 test "a third kick spoils a double over the seam" {
-  tab = open_tab("/?song={song_code.write(bar_of(120, [(:kick, "x..............x")]))}")
-  expect tab.texts(css(".figure")) == ["150 bpm"] and tab.is_visible("2 of 2 played")
+  tab = open_song(bar_of(120, [(:kick, "x..............x")]))
+  expect shown_top_tempo(tab) == "150 bpm" and tab.is_visible("2 of 2 played")
   tab.click("Kick 1.1e")
-  expect tab.texts(css(".figure")) == ["111 bpm"] and tab.is_visible("2 of 3 played")
+  expect shown_top_tempo(tab) == "111 bpm" and tab.is_visible("2 of 3 played")
   expect tab.has_text(css(".notes li"), "That would be a third stroke in a row.")
 }

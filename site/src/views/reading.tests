@@ -1,5 +1,8 @@
-// Helpers with which the page tests read the page.
+// Helpers with which the page tests read the page. Those that act on it are in acting.tests.
+import json
 import test_tabs { BrowserTab, css }
+import ../rules/song { Song }
+import ../rules/song_code
 
 // A row of the grid as it shows, with a dot for each empty cell.
 pub fn row(tab: BrowserTab, piece: Str) -> Text {
@@ -9,29 +12,12 @@ pub fn row(tab: BrowserTab, piece: Str) -> Text {
 
 pub fn place_of(tab: BrowserTab, piece: Str) -> Text? { tab.attribute("Move {piece}", "transform") }
 
-// Presses at one point of the stage and moves to another, without letting go.
-pub fn drag_on_stage(tab: BrowserTab, from: (F64, F64), to: (F64, F64)) {
-  tab.point_at(css("#stage"), from.0, from.1)
-  tab.pointer_down()
-  tab.point_at(css("#stage"), to.0, to.1)
-}
-
 // What each entry under Earlier songs says of its song, from the top down.
 pub fn earlier_songs(tab: BrowserTab) -> List<Text> {
   tab.click("Earlier songs")
   summaries = tab.texts(css(".earlier-song b"))
   tab.press("escape")
   summaries
-}
-
-pub fn choose_earlier_song(tab: BrowserTab, index: Int) {
-  tab.click("Earlier songs")
-  tab.click(css(".earlier-song:nth-of-type({index + 1})"))
-}
-
-pub fn pick_groove(tab: BrowserTab, name: Str) {
-  tab.click("Grooves")
-  tab.click(name)
 }
 
 // The centimeters between the middles of the two closest pedals, as they're drawn.
@@ -52,17 +38,20 @@ fn middle_of(tab: BrowserTab, target: Str) -> (F64, F64)? {
   (try x.to_float(), try y?.to_float())
 }
 
-pub fn set_speed(tab: BrowserTab, field: Str, entry: Str) {
-  tab.type(field, entry)
-  tab.press("enter")
-}
-
-pub fn enter_swing(tab: BrowserTab, entry: Str) { set_speed(tab, "Swing", entry) }
-
 // My own's run and double for each limb, and then its pace.
 pub fn figures(tab: BrowserTab) -> Text {
   speeds = ["Left hand", "Right hand", "Left foot", "Right foot"].map(
     limb => "{tab.value("{limb} run")}/{tab.value("{limb} double")}"
   )
   "{speeds.join(" ")} {tab.value("Travel pace")}"
+}
+
+pub fn shown_top_tempo(tab: BrowserTab) -> Text { tab.texts(css(".figure")).join("") }
+
+pub fn drummer_and_kit(tab: BrowserTab) -> List<Text> {
+  tab.texts(css(".setup [aria-pressed=true]"))
+}
+
+pub fn stored_song(tab: BrowserTab) -> Song? {
+  song_code.parse(try json.try_decode<Text>(try tab.stored(:local, "song")))
 }

@@ -1,7 +1,7 @@
 import test_tabs { css, open_tab }
 import ../rules/helpers { bar_of, rock_beat }
-import ../rules/song_code
-import ./reading { drag_on_stage, least_pedal_gap, place_of, row }
+import ./acting { drag_on_stage, link_to, open_song }
+import ./reading { least_pedal_gap, place_of, row, shown_top_tempo }
 
 with test_tabs
 
@@ -10,7 +10,7 @@ with test_tabs
 test "a beginner's top tempo is lower" {
   tab = open_tab("/")
   tab.click("Beginner")
-  expect tab.texts(css(".figure")) == ["95 bpm"]
+  expect shown_top_tempo(tab) == "95 bpm"
   expect tab.is_visible("Plays sixteenths up to 93 bpm with one hand, and 71 with one foot.")
   expect tab.is_visible("Doubles go up to 120 and 95.")
 }
@@ -28,14 +28,14 @@ test "on a left-handed kit, the limbs trade parts" {
 test "with Crossed, the hand on the kick's side has the hi-hat, on top, and nothing is amber" {
   (layout, over, under, top_arm) =
     each(("Standard", "R", "L", "right"), ("Left-handed", "L", "R", "left"))
-  tab = open_tab("/?song={song_code.write(rock_beat(120))}")
+  tab = open_song(rock_beat(120))
   tab.click(layout)
   expect tab.attribute("Open-handed", "aria-pressed") == "true"
-  expect row(tab, "Hi-hat") == "{under}.".repeat(8) and tab.texts(css(".figure")) == ["150 bpm"]
+  expect row(tab, "Hi-hat") == "{under}.".repeat(8) and shown_top_tempo(tab) == "150 bpm"
   tab.click("Crossed")
   expect row(tab, "Hi-hat") == "{over}.".repeat(8)
   expect row(tab, "Snare") == "....{under}.......{under}..."
-  expect tab.count(css(".awkward")) == 0 and tab.texts(css(".figure")) == ["150 bpm"]
+  expect tab.count(css(".awkward")) == 0 and shown_top_tempo(tab) == "150 bpm"
   expect tab.count(css("g:has(> .arm) + g.limb-{top_arm}_hand > .arm")) == 1
   tab.click("Undo")
   expect row(tab, "Hi-hat") == "{under}.".repeat(8)
@@ -75,8 +75,7 @@ test "on a ready-made kit, it moves nothing" {
 }
 
 test "a song with overlapping pedals opens as it was written, from a link or a save" {
-  code = song_code.write(bar_of(100, [])).replace("-38.-45~single", "-24.-55~double")
-  tab = open_tab("/?song={code}")
+  tab = open_tab(link_to(bar_of(100, [])).replace("-38.-45~single", "-24.-55~double"))
   expect least_pedal_gap(tab) == 0.0
   tab.press_in("Move Ride", "right")
   tab.reload()

@@ -1,7 +1,7 @@
 import test_tabs { css, open_tab }
 import ../rules/helpers { bar_of }
-import ../rules/song_code
-import ./reading { drag_on_stage, least_pedal_gap, place_of, row }
+import ./acting { drag_on_stage, open_song }
+import ./reading { least_pedal_gap, place_of, row, shown_top_tempo }
 
 with test_tabs
 
@@ -51,14 +51,14 @@ test "a second finger doesn't disturb a drag" {
 // The left foot has an eighth note for each trip. 17 cm takes 237 ms, and 16 cm would allow 129.
 test "the hat pedal can't be put on the second kick pedal to raise the top tempo" {
   song = bar_of(100, [(:kick, "xxx.xxx.xxx.xxx."), (:hat_pedal, "...x...x...x...x")])
-  tab = open_tab("/?song={song_code.write(song)}")
+  tab = open_song(song)
   tab.click("Double kick pedal")
-  expect tab.texts(css(".figure")) == ["126 bpm"]
+  expect shown_top_tempo(tab) == "126 bpm"
   drag_on_stage(tab, (-38.0, -45.0), (-24.0, -55.0))
   tab.pointer_up()
   expect place_of(tab, "Hat pedal") != "translate(-38 -45)"
   expect least_pedal_gap(tab) >= 16.0
-  expect tab.texts(css(".figure")) == ["126 bpm"]
+  expect shown_top_tempo(tab) == "126 bpm"
 }
 
 test "the kick slides aside where its mirror would be on the hat pedal, or on itself" {

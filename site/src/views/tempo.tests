@@ -2,7 +2,8 @@ import random
 import test_tabs { BrowserTab, css, open_blank_tab, open_tab }
 import ../rules/helpers { bar_of, pick }
 import ../rules/song_code
-import ./reading { row, enter_swing }
+import ./acting { enter, store_song }
+import ./reading { row, shown_top_tempo }
 
 with test_tabs
 
@@ -21,8 +22,7 @@ test "the top tempo is the last at which no more hits fall silent" {
 
 test "a tempo can be typed, and one that's out of range changes nothing" {
   tab = open_tab("/")
-  tab.type("Beats per minute", "88")
-  tab.press("enter")
+  enter(tab, "Beats per minute", "88")
   expect tab.value("Tempo") == "88"
   tab.type("Beats per minute", each("0", "301", "fast", ""))
   tab.click("Ghost")
@@ -104,7 +104,7 @@ test "after any touches, what shows is saved, and only the finished ones are ste
   set_time_limit(120s)
   var rng = random.new(each(0..2)), tempos: List<Int> = [104]
   tab = open_on_phone()
-  tab.store(:local, "song", "\"{song_code.write(bar_of(104, []))}\"")
+  store_song(tab, bar_of(104, []))
   var touches = Touch.all[..] + Touch.all
   rng.shuffle(edit touches)
   for touch in touches {
@@ -139,8 +139,8 @@ test "after any touches, what shows is saved, and only the finished ones are ste
 test "a swing is a whole percent from 50 to 75, and each change is a step for Undo" {
   tab = open_tab("/")
   expect tab.value("Swing") == "50"
-  for entry in ["58", "66"] { enter_swing(tab, entry) }
-  enter_swing(tab, each("49", "76", "60.5", "lots", ""))
+  for entry in ["58", "66"] { enter(tab, "Swing", entry) }
+  enter(tab, "Swing", each("49", "76", "60.5", "lots", ""))
   expect tab.is_visible("Choose a swing from 50 to 75, as a whole percent.")
   expect tab.value("Swing") == "66"
   for swing in ["58", "50"] {
@@ -153,7 +153,7 @@ test "a swing is a whole percent from 50 to 75, and each change is a step for Un
 
 test "the swing is disabled in triplets, and keeps its figure" {
   tab = open_tab("/")
-  enter_swing(tab, "66")
+  enter(tab, "Swing", "66")
   for meter in ["4/4 triplets", "4/4", "3/4", "7/8"] {
     tab.type("Meter", meter)
     expect tab.is_disabled("Swing") == (meter == "4/4 triplets") and tab.value("Swing") == "66"
@@ -165,9 +165,9 @@ test "the marks, the remarks and the top tempo follow the swing" {
   tab = open_tab("/")
   tab.click("Clear")
   for square in ["Kick 1.1a", "Kick 1.2"] { tab.click(square) }
-  expect row(tab, "Kick").starts_with("...RR") and tab.texts(css(".figure")) == ["150 bpm"]
-  enter_swing(tab, "75")
-  expect row(tab, "Kick").starts_with("...✕R") and tab.texts(css(".figure")) == ["75 bpm"]
+  expect row(tab, "Kick").starts_with("...RR") and shown_top_tempo(tab) == "150 bpm"
+  enter(tab, "Swing", "75")
+  expect row(tab, "Kick").starts_with("...✕R") and shown_top_tempo(tab) == "75 bpm"
   expect tab.is_visible(
     "My right foot needs 100 ms for a double, and has only 72. That's too quick."
   )

@@ -1,5 +1,5 @@
 import test_tabs { css, open_tab }
-import ./reading { place_of, row }
+import ./reading { place_of, row, shown_top_tempo }
 
 with test_tabs
 
@@ -35,7 +35,7 @@ test "a groove brings its tempo and keeps the kit, and a double pedal rescues th
   expect row(tab, "Kick") == "RL".repeat(16)
 
   // The limit is now the seam, where the right hand has a beat for the 283 ms from ride to crash.
-  expect tab.texts(css(".figure")) == ["212 bpm"]
+  expect shown_top_tempo(tab) == "212 bpm"
 }
 
 // With the other hand on the crash, one hand has an eighth note to get from the snare to the floor
@@ -44,9 +44,9 @@ test "moving a drum further off lowers the top tempo" {
   tab = open_tab("/")
   tab.click("Clear")
   for square in ["Crash 1.1", "Snare 1.1", "Crash 1.1&", "Floor tom 1.1&"] { tab.click(square) }
-  expect tab.texts(css(".figure")) == ["154 bpm"]
+  expect shown_top_tempo(tab) == "154 bpm"
   for _ in 0..5 { tab.press_in("Move Floor tom", "right") }
-  expect tab.texts(css(".figure")) == ["135 bpm"]
+  expect shown_top_tempo(tab) == "135 bpm"
 }
 
 test "in the menu, Space picks a groove and doesn't start the loop" {
