@@ -7,7 +7,15 @@ import { tmpdir } from "node:os"
 import { extname, join } from "node:path"
 import { json } from "node:stream/consumers"
 
-export const standardKit = "-54.-84_66.-76_-62.-44_-17.-82_15.-85_-1.-45_58.-30_24.-55_-38.-45"
+const standardKit = "-54.-84_66.-76_-62.-44_-17.-82_15.-85_-1.-45_58.-30_24.-55_-38.-45"
+
+// The code of a song in 4/4 on the Standard kit, as song_code.stet writes it. `rows` has each
+// piece's drum tab, in the grid's order.
+function songCode({ tempo, swing = 50, rows, drummer = "gigging" }) {
+  const timing = swing === 50 ? tempo : `${tempo}_${swing}`
+  const bars = rows[0].length / 16
+  return [timing, "four_four", bars, rows.join("_"), standardKit, "single", drummer].join("~")
+}
 
 // Serves the site and opens a song's link. `listen` is called in the page, before the page's own
 // script runs, and this returns its result.
@@ -40,7 +48,7 @@ export async function record(song, listen, argument) {
       "--disable-dev-shm-usage",
       "--window-size=1280,900",
       `--user-data-dir=${profile}`,
-      `http://127.0.0.1:${server.address().port}/?song=${song}`,
+      `http://127.0.0.1:${server.address().port}/?song=${songCode(song)}`,
     ],
     { stdio: "ignore" },
   )

@@ -2,7 +2,7 @@
 // Plays the built page in Chromium, and measures the audio that comes out. A page test can't, since
 // it hears only the calls of the Speaker port.
 import assert from "node:assert/strict"
-import { record, standardKit } from "./browser.mjs"
+import { record } from "./browser.mjs"
 
 const sampleRate = 44_100
 const samplesIn = ms => Math.round(ms * sampleRate / 1000)
@@ -65,10 +65,9 @@ function pitchHz(wave, start) {
 }
 
 // One bar of 4/4 at 200 bpm, with the snare on 1.1 and 1.1e, straight and then swung by 66.
-const rows = Array(9).fill(".".repeat(16)).with(5, "xx".padEnd(16, ".")).join("_")
-for (const [timing, gapMs] of [["200", 75], ["200_66", 99]]) {
-  const song = `${timing}~four_four~1~${rows}~${standardKit}~single~gigging`
-  const { channels, letters } = await record(song, listen, sampleRate)
+const rows = Array(9).fill(".".repeat(16)).with(5, "xx".padEnd(16, "."))
+for (const [swing, gapMs] of [[50, 75], [66, 99]]) {
+  const { channels, letters } = await record({ tempo: 200, swing, rows }, listen, sampleRate)
   assert.match(letters, /^(LR|RL)$/, "each hand should play one stroke")
 
   for (const wave of channels) {

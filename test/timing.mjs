@@ -2,7 +2,7 @@
 // Changes the song as the built page plays it in Chromium, and checks that the beat doesn't move.
 // A page test can't, since its clock stands still while the page is working.
 import assert from "node:assert/strict"
-import { record, standardKit } from "./browser.mjs"
+import { record } from "./browser.mjs"
 
 // This runs in the page. It presses Play, makes each change after its pause, and returns when the
 // changes were made and when the tones were to start, in milliseconds. The audio's clock is the
@@ -39,10 +39,9 @@ async function listen(changes) {
 
 // Every tone has to be on a beat or an "&", or one of the swings' share of the way to the next.
 // Returns the time of each, and that share as a percentage.
-async function keepsTime(name, { tempo, rows, drummer = "gigging" }, changes) {
-  const song = `${tempo}~four_four~2~${rows.join("_")}~${standardKit}~single~${drummer}`
+async function keepsTime(name, song, changes) {
   const { tones, changedAt, endedAt } = await record(song, listen, changes)
-  const eighthMs = 30_000 / tempo, shares = [0, 50, ...changes.flatMap(it => it.swing ?? [])]
+  const eighthMs = 30_000 / song.tempo, shares = [0, 50, ...changes.flatMap(it => it.swing ?? [])]
   const heard = tones.map(at => {
     const into = (at - tones[0] + 0.5) % eighthMs - 0.5
     const share = shares.find(share => Math.abs(into - eighthMs * share / 100) < 0.5)
