@@ -490,3 +490,23 @@ test "meters that are chosen in a row all start from one beat, until anything el
     expect saved_beat(tab) == start.with_meter(:four_four)
   }
 }
+
+test "Copy link says that it has" {
+  tab = open_tab("/")
+  tab.click("Copy link")
+  expect tab.is_visible("Link copied. Send it to your drummer.")
+}
+
+test "if the song that a link's replaces isn't listed, the notice says that Undo brings it back" {
+  tab = open_tab("/")
+  pick_groove(tab, "Plain backbeat")
+  tab.visit(link_to(rock_beat(120)))
+  tab.click("Clear")
+  expect tab.is_visible(
+    "This song has replaced your saved one. Undo brings yours back until you leave the page."
+  )
+  tab.click("Undo")
+  expect tab.value("Tempo") == "120" and stored_song(tab) == rock_beat(120)
+  tab.click("Undo")
+  expect tab.value("Tempo") == "112" and saved_beat(tab) == Groove.backbeat.pattern()
+}

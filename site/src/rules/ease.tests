@@ -108,3 +108,14 @@ test "if the hands could play a beat with nothing amber, they play it all with n
 
   expect compared > 600
 }
+
+test "the right hand keeps the ride beside one snare in 7/8 and in triplets too" {
+  (meter, tempo, snare, top) =
+    each((pattern.Meter.seven_eight, 110, "........x", 136), (:triplets, 150, "......x", 181))
+  var song = Song { ..bar_of(tempo, []), pattern: pattern.Pattern(meter, 1) }
+  song.pattern.write_row(:ride, sixteenths)
+  song.pattern.write_row(:snare, snare)
+  expect played(song, :ride) == "R".repeat(meter.steps_per_bar)
+  expect played(song, :snare).starts_with(snare.replace("x", "L"))
+  expect troubles(song) == [] and top_tempo.find(song).tempo == top
+}

@@ -70,3 +70,10 @@ test "the pace changes the travel, and not the speeds" {
   tab.click("Undo")
   expect shown_top_tempo(tab) == "90 bpm"
 }
+
+test "a speed may have spaces round it" {
+  tab = open_kick_run()
+  enter(tab, "Left hand run", " 100 ")
+  enter(tab, "Left hand double", " 150 ")
+  expect figures(tab) == "100/150 136/180 111/150 111/150 gigging"
+}

@@ -63,3 +63,23 @@ test "a third kick spoils a double over the seam" {
   expect shown_top_tempo(tab) == "111 bpm" and tab.is_visible("2 of 3 played")
   expect tab.has_text(css(".notes li"), "That would be a third stroke in a row.")
 }
+
+test "a fill up the toms has just one remark, on the hand that crosses over" {
+  tab = open_song(bar_of(100, [(:floor_tom, "xx"), (:mid_tom, "..x"), (:high_tom, "...x")]))
+  expect ["Floor tom", "Mid tom", "High tom"].map(piece => row(tab, piece).replace(".", ""))
+    == ["RR", "L", "R"]
+  expect shown_top_tempo(tab) == "126 bpm"
+  expect tab.texts(css(".notes li"))
+    == ["High tom awkward My right hand has to cross over the other. 1.1a"]
+}
+
+test "the stretches of a swung ride are one remark, and its tight doubles another" {
+  tab = open_song(swung(bar_of(117, [(:ride, "x".repeat(16)), (:snare, "....x.......x")]), 62))
+  expect tab.texts(css(".notes li p")) == [
+    "My left hand only just reaches its edge.",
+    "My right hand needs 83 ms for a double, and has 97. That's tight.",
+  ]
+  expect tab.texts(css(".notes li:first-child button"))
+    == ["1.1", "1.1&", "1.2&", "1.3", "1.3&", "1.4&"]
+  expect tab.texts(css(".notes li:last-child button")) == ["1.2", "1.4"]
+}

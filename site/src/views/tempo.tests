@@ -1,8 +1,11 @@
 import random
 import test_tabs { BrowserTab, css, open_blank_tab, open_tab }
+import ../rules/drummer { Drummer }
 import ../rules/helpers { bar_of, pick }
+import ../rules/kit { Piece, Spot }
+import ../rules/song { Song }
 import ../rules/song_code
-import ./acting { enter, store_song }
+import ./acting { enter, open_song, store_song }
 import ./reading { row, shown_top_tempo }
 
 with test_tabs
@@ -171,4 +174,38 @@ test "the marks, the remarks and the top tempo follow the swing" {
   expect tab.is_visible(
     "My right foot needs 100 ms for a double, and has only 72. That's too quick."
   )
+}
+
+test "a tempo and a swing may have spaces round them, but a tempo has no fraction" {
+  tab = open_tab("/")
+  enter(tab, "Beats per minute", " 88 ")
+  enter(tab, "Swing", " 58 ")
+  expect tab.value("Beats per minute") == "88" and tab.value("Swing") == "58"
+  enter(tab, "Beats per minute", "90.5")
+  expect tab.is_visible("Choose a tempo from 40 to 300.") and tab.value("Beats per minute") == "88"
+}
+
+// The hat pedal is on the kick's side, so the right foot has them both.
+fn open_with_one_foot(song: Song) -> BrowserTab {
+  var moved = copy song
+  moved.kit.spots[Int(Piece.hat_pedal)] = Spot { x: 60, y: -30 }
+  open_song(moved)
+}
+
+test "if even the lowest tempo is too fast, there's none to go to" {
+  song = bar_of(90, [(:kick, "x"), (:hat_pedal, ".x")])
+  tab = open_with_one_foot(Song { ..song, drummer: Drummer(:beginner) })
+  expect tab.texts(css(".top p")) == ["<40 bpm", "Even the lowest tempo is too fast."]
+  expect tab.count(css(".top button")) == 0
+  expect tab.texts(css(".notes li")) == [
+    "Hat pedal silent My right foot needs 597 ms from kick to hat pedal, and has only 166. 1.1e",
+  ]
+}
+
+test "a second hit at once for one foot is silent, and isn't counted" {
+  tab = open_with_one_foot(bar_of(90, [(:kick, "x"), (:hat_pedal, "x")]))
+  expect tab.texts(css(".top p"))
+    == ["300+ bpm", "Any tempo will do.", "Not counting 1 hit that no tempo can save."]
+  expect tab.texts(css(".notes li"))
+    == ["Hat pedal silent Only my right foot can reach it, and that's busy. 1.1"]
 }
