@@ -453,3 +453,12 @@ test "a new swing on a full grid leaves no beat or & silent, wherever it lands"
   expect not times.has(1625)
   for eighth in 0..=8 { expect times.has(250 * eighth) }
 }
+
+test "Space plays and stops, and leaves the square that was just clicked alone" with test_tabs {
+  tab = open_tab("/")
+  tab.click("Hat pedal 1.1")
+  tab.press("space")
+  expect tab.is_visible("Stop") and tab.texts("Hat pedal 1.1") == ["L"]
+  tab.press_in("Stop", "space")
+  expect tab.is_visible("Play")
+}

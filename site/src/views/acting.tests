@@ -42,3 +42,10 @@ pub fn pick_groove(tab: BrowserTab, name: Str) {
   tab.click("Grooves")
   tab.click(name)
 }
+
+// A link that was copied in another browser, to the demo at this tempo.
+pub fn link_to_a_song_at(tempo: Str) -> Text {
+  sender = open_tab("/", browser: "sender")
+  sender.type("Tempo", tempo)
+  copy_link(sender)
+}

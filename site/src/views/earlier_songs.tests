@@ -1,7 +1,7 @@
 import test_tabs { BrowserTab, css, open_blank_tab, open_tab, role, wait }
 import ../rules/grooves { Groove }
-import ./acting { pick_groove }
-import ./reading { earlier_songs }
+import ./acting { choose_earlier_song, pick_groove }
+import ./reading { drummer_and_kit, earlier_songs, stored_song }
 
 with test_tabs
 
@@ -75,4 +75,50 @@ test "the list has the latest 20 songs, each once, and a tap on a phone gets to 
   expect not tab.overflows_horizontally(css("html"))
   tab.tap(css(".earlier-song", showing: "62 bpm"))
   expect tab.value("Tempo") == "62" and earlier_songs(tab) == ["70 bpm, 4/4, 0 hits"] + full
+}
+
+test "a song that a groove replaced comes back whole after a reload, as one step for Undo" {
+  tab = open_tab("/")
+  tab.click("Hat pedal 1.1")
+  tab.type("Tempo", "77")
+  for choice in ["Stadium", "Beginner"] { tab.click(choice) }
+  beat = tab.texts(css(".cell"))
+  pick_groove(tab, "Plain backbeat")
+  for choice in ["Standard", "Virtuoso"] { tab.click(choice) }
+  tab.reload()
+  expect earlier_songs(tab) == ["77 bpm, 4/4, 33 hits"]
+
+  choose_earlier_song(tab, 0)
+  expect tab.texts(css(".cell")) == beat and tab.value("Tempo") == "77"
+  expect drummer_and_kit(tab) == ["Beginner", "Open-handed", "Stadium"]
+  expect earlier_songs(tab) == ["112 bpm, 4/4, 26 hits", "77 bpm, 4/4, 33 hits"]
+
+  tab.click("Undo")
+  expect tab.is_visible("26 of 26 played") and tab.value("Tempo") == "112"
+  expect drummer_and_kit(tab) == ["Virtuoso", "Open-handed", "Standard"] and tab.is_disabled("Undo")
+}
+
+test "a song isn't saved over until there's room to list it" {
+  tab = open_tab("/")
+  tab.type("Length", "1 bar")
+  own = stored_song(tab)
+  tab.set_storage_full(true)
+  tab.click("Clear")
+  tab.type("Tempo", "90")
+  expect tab.has_text(css("body"), "Your changes couldn't be saved on this device.")
+  expect stored_song(tab) == own and tab.is_visible("0 of 0 played")
+  tab.set_storage_full(false)
+  tab.type("Tempo", "80")
+  tab.reload()
+  expect tab.value("Tempo") == "80" and earlier_songs(tab) == ["104 bpm, 4/4, 15 hits"]
+}
+
+test "a list that can't be read is put aside, and a new one begins" {
+  tab = open_blank_tab()
+  tab.store(:local, "earlier-songs", "nonsense")
+  tab.visit("/")
+  tab.type("Length", "1 bar")
+  tab.click("Clear")
+  expect earlier_songs(tab) == ["104 bpm, 4/4, 15 hits"]
+  expect tab.stored(:local, "earlier-songs.unread") == "nonsense"
 }

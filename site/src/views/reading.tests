@@ -1,6 +1,7 @@
 // Helpers with which the page tests read the page. Those that act on it are in acting.tests.
 import json
 import test_tabs { BrowserTab, css }
+import ../rules/pattern { Pattern }
 import ../rules/song { Song }
 import ../rules/song_code
 
@@ -54,4 +55,8 @@ pub fn drummer_and_kit(tab: BrowserTab) -> List<Text> {
 
 pub fn stored_song(tab: BrowserTab) -> Song? {
   song_code.parse(try json.try_decode<Text>(try tab.stored(:local, "song")))
+}
+
+pub fn saved_beat(tab: BrowserTab) -> Pattern {
+  stored_song(tab)?.pattern else panic("nothing is saved")
 }
