@@ -5,7 +5,7 @@ import ./body { Limb, Pair, Side }
 import ./chords
 import ./drummer { Drummer }
 import ./effort
-import ./loss { Loss }
+import ./price { Loss, Price, highest_price }
 import ./pattern { Hit, Step }
 import ./roll
 import ./song { Song, straight }
@@ -55,7 +55,7 @@ fn propose(take song: Song, pair: Pair, edit tries_left: Int) -> List<Stroke> {
   }
 
   plan = usual_plan(song, pair, edit tries_left)
-  if pair == :hands and plan.loss.hits == 0 and not plan.stretches(song).is_empty() {
+  if pair == :hands and plan.price.loss.hits == 0 and not plan.stretches(song).is_empty() {
     return (easy_plan(song) else plan).strokes
   }
 
@@ -85,7 +85,7 @@ fn easy_plan(song: Song) -> Plan? {
 }
 
 // The strokes of a finished route, and its price, seam and all.
-data Plan { strokes: List<Stroke>, loss: Loss, cost: Int }
+data Plan { strokes: List<Stroke>, price: Price }
 
 fn Plan.stretches(self, song: Song) -> List<Stroke> {
   @strokes.filter(stroke => effort.is_stretch(song, stroke.limb, stroke.hit))
@@ -107,7 +107,7 @@ fn spare_stretches(song: Song, crossed: Plan, edit tries_left: Int) -> Plan {
   })
 
   // When hits are left out, any of the searches may have missed a way to play more.
-  [crossed, mixed, open].min_by(plan => (plan.loss, plan.stretches(song).size))
+  [crossed, mixed, open].min_by(plan => (plan.price.loss, plan.stretches(song).size))
     else panic("there are three")
 }
 
@@ -116,7 +116,7 @@ fn cheapest_roll(song: Song, edit tries_left: Int) -> Plan? {
     .filter_map(
       strokes => cheapest_route(song, :hands, edit tries_left, it => strokes.has(it), :every_hit)
     )
-    .min_by(plan => plan.cost)
+    .min_by(plan => plan.price.cost)
 }
 
 fn best_plan(song: Song, pair: Pair, edit tries_left: Int, allows: fn(Stroke) -> Bool) -> Plan {
@@ -127,21 +127,10 @@ fn best_plan(song: Song, pair: Pair, edit tries_left: Int, allows: fn(Stroke) ->
 
 // A route is the one at `parent` in the step before, followed by the way at `way` of playing this
 // step.
-data Route {
-  spans: Spans = [none, none],
-  loss: Loss = Loss {},
-  cost: Int = 0,
-  parent: Int = 0,
-  way: Int = 0,
-}
+data Route { spans: Spans = [none, none], price: Price = Price {}, parent: Int = 0, way: Int = 0 }
 
-// No effort is worse than a greater loss.
-fn Route.price(self) -> (Loss, Int) { (@loss, @cost) }
-
-const highest_price = (Loss { hits: Int.max_value() }, 0)
-
-// One way to play a step. `cost` is the part that doesn't depend on where the limbs come from.
-data Way { strokes: List<Stroke>, loss: Loss, cost: Int }
+// One way to play a step. Its price is the part that doesn't depend on where the limbs come from.
+data Way { strokes: List<Stroke>, price: Price }
 
 data Layer { ways: List<Way>, routes: List<Route> }
 
@@ -193,13 +182,11 @@ fn cheapest_route(
 
   var best: Plan? = none, least = highest_price
   for route in layers[layers.size - 1].routes {
-    if route.price() >= least { continue }
+    if route.price >= least { continue }
     strokes = trace_back(layers, route)
     if goal == :ease and not route.closes_at_ease(song, pair, strokes) { continue }
-    price = (route.loss, route.cost + route.cost_of_seam(song, pair, strokes))
-    if price < least {
-      (best, least) = (Plan { strokes, loss: price.0, cost: price.1 }, price)
-    }
+    price = route.price.plus(Price { cost: route.cost_of_seam(song, pair, strokes) })
+    if price < least { (best, least) = (Plan { strokes, price }, price) }
   }
 
   best
@@ -209,7 +196,7 @@ fn weigh(song: Song, strokes: [Stroke], hits: [Hit], attempted: [Hit]) -> Way {
   skipped = hits.filter(hit => strokes.all(stroke => stroke.hit != hit))
   cost = skipped.sum(hit => effort.cost_of_silence(song, hit))
     + strokes.sum(stroke => effort.cost_of_stroke(song, stroke.limb, stroke.hit))
-  Way { strokes, loss: Loss.of(skipped, song.pattern.meter, attempted), cost }
+  Way { strokes, price: Price { loss: Loss.of(skipped, song.pattern.meter, attempted), cost } }
 }
 
 // Continues each route in each way that it has time for. Routes that end in the same position can
@@ -235,17 +222,18 @@ fn follow(
       left = lefts[parent] else continue
       right = rights[parent] else continue
       key = span.joined(left.position, right.position)
-      (loss, cost) = (route.loss.plus(way.loss), route.cost + way.cost + left.cost + right.cost)
-      to_beat = cheapest.get(key)?.price() else highest_price
-      if (loss, cost) >= to_beat { continue }
+      var price = route.price.plus(way.price)
+      price.cost += left.cost + right.cost
+      to_beat = cheapest.get(key)?.price else highest_price
+      if price >= to_beat { continue }
 
-      var next = Route { spans: [left.span, right.span], loss, cost, parent, way: index }
+      var next = Route { spans: [left.span, right.span], price, parent, way: index }
       if way.strokes.any(stroke => next.is_crossing(song, stroke.limb, stroke.hit)) {
         if goal == :ease { continue }
-        next.cost += effort.crossing_cost
+        next.price.cost += effort.crossing_cost
       }
 
-      if next.price() < to_beat { cheapest[key] = next }
+      if next.price < to_beat { cheapest[key] = next }
     }
   }
 
@@ -351,7 +339,7 @@ fn all_that_may_win(
   horizon = effort.steps_to_relax(song, enough_ns)
   var to_beat = Map<Int, Int>()
   for route in routes {
-    var at_worst = route.cost
+    var at_worst = route.price.cost
     for held in route.spans {
       span = held else continue
       for gap in [span.first.step + 1, step + 1 - span.latest.step] {
@@ -365,16 +353,16 @@ fn all_that_may_win(
     least = min(least, at_worst)
   }
 
-  routes.retain(route => route.cost <= to_beat[route.position(step, horizon)])
+  routes.retain(route => route.price.cost <= to_beat[route.position(step, horizon)])
   routes
 }
 
 // A route that's already four hits behind the best isn't likely to catch up.
 fn most_promising(take routes: List<Route>) -> List<Route> {
-  routes.sort_by(route => route.price())
+  routes.sort_by(route => route.price)
   routes.truncate(most_routes)
-  fewest_silent = routes[0].loss.hits
-  routes.retain(route => route.loss.hits < fewest_silent + 4)
+  fewest_silent = routes[0].price.loss.hits
+  routes.retain(route => route.price.loss.hits < fewest_silent + 4)
   routes
 }
 
