@@ -2,8 +2,8 @@ import ./body { Skill }
 import ./drummer { Drummer, Grip }
 import ./helpers { at, bar_of, crossed, far_timekeeping, played, strokes_of, swung, troubles }
 import ./layouts { Layout }
+import ./planner
 import ./review
-import ./search
 import ./song { Song, Tempo }
 import ./top_tempo
 import ./model
@@ -72,7 +72,7 @@ test "a hit that no tempo can save and a rushed foot don't cost the hands their 
     (:hi_hat, "........x"),
     (:kick, "xxx"),
   ])
-  found = review.findings(search.work_out(song))
+  found = review.findings(planner.work_out(song))
   expect played(song, :ride) == "R".repeat(16) and top_tempo.find(song).tempo == 111
   expect found.map(it => it.hit) == [at(1, :kick), at(2, :kick), at(8, :hi_hat)]
   expect found[..2].all(it => it.trouble is :rushed(_)) and found[2].is_silent()
@@ -100,7 +100,7 @@ test "if the hands could play a beat with nothing amber, they play it all with n
   for seed in 0..3000 {
     song = far_timekeeping(seed, 6)
     easy = model.easy_stickings(song).first() else continue
-    strokes = strokes_of(search.work_out(song)).filter(it => it.limb.pair == :hands)
+    strokes = strokes_of(planner.work_out(song)).filter(it => it.limb.pair == :hands)
     expect Set.of(strokes.map(it => it.hit)) == Set.of(easy.map(it => it.hit))
     expect strokes.all(it => not model.is_stretched(song, it))
     compared += 1

@@ -6,9 +6,9 @@ import ./layouts { Layout }
 import ./model
 import ./pattern { Bars, Force, Hit, Meter, Pattern, Step }
 import ./placing
+import ./planner
 import ./point
 import ./review
-import ./search
 import ./song { Song, Swing, Tempo }
 import ./sticking { Sticking, Stroke }
 
@@ -44,7 +44,7 @@ pub fn strokes_of(sticking: Sticking) -> List<Stroke> {
 
 // A row as the drummer plays it, with a "!" for each silent hit.
 pub fn played(song: Song, piece: Piece) -> Text {
-  sticking = search.work_out(song)
+  sticking = planner.work_out(song)
   var row = ""
   for step in 0..song.pattern.length() {
     unplayed = if song.pattern.hits.has(at(step, piece)) { "!" } else { "." }
@@ -56,7 +56,7 @@ pub fn played(song: Song, piece: Piece) -> Text {
 
 // What's amber or silent.
 pub fn troubles(song: Song) -> List<review.Trouble> {
-  review.findings(search.work_out(song)).map(finding => finding.trouble)
+  review.findings(planner.work_out(song)).map(finding => finding.trouble)
 }
 
 // A song whose hits are bunched, so that they compete for limbs. The bunch is on either side of the

@@ -1,11 +1,11 @@
 import ./helpers { Tangle, at, bar_of, swung }
 import ./pattern { Meter, Pattern, Step }
-import ./search
+import ./planner
 import ./song { Song, Tempo, max_tempo, min_tempo }
 
 test "a limb is down on its piece at each of its strokes, and at no other step" (tangle: Tangle) {
   song = tangle.song(12)
-  sticking = search.work_out(song)
+  sticking = planner.work_out(song)
   for hit, limb in sticking.limbs {
     pose = pose_at(sticking, limb, F64(hit.step))
     expect (pose.tip - point.at(song.kit.target(limb, hit.piece))).length() <= F64(hit.piece.radius)
@@ -17,7 +17,7 @@ test "a limb is down on its piece at each of its strokes, and at no other step" 
 }
 
 test "no limb jumps, on a step or at the seam" (tangle: Tangle, limb: Limb) {
-  sticking = search.work_out(tangle.song(12))
+  sticking = planner.work_out(tangle.song(12))
   length = sticking.song.pattern.length()
   for step in 1..=length {
     just_before = pose_at(sticking, limb, F64(step) - 0.001)
@@ -62,13 +62,13 @@ test "a stick bounces between the strokes of the quickest double" {
 }
 
 test "a crossed hand waits over the hi-hat" {
-  sticking = search.work_out(helpers.crossed(bar_of(60, [(:hi_hat, "x...x...x...x...")])))
+  sticking = planner.work_out(helpers.crossed(bar_of(60, [(:hi_hat, "x...x...x...x...")])))
   expect pose_at(sticking, :right_hand, 2.0).tip == pose_at(sticking, :right_hand, 0.0).tip
 }
 
 test "an accent is wound up higher than a ghost note" {
   lifts = ["X", "o"].map(
-    tab => pose_at(search.work_out(bar_of(100, [(:ride, tab)])), :right_hand, 15.5).lift
+    tab => pose_at(planner.work_out(bar_of(100, [(:ride, tab)])), :right_hand, 15.5).lift
   )
   expect lifts[0] > 0.9 and lifts[1] < 0.3
 }

@@ -3,8 +3,8 @@ import ./helpers { Tangle, at, bar_of, crossed, phrase, strokes_of, swung, troub
 import ./kit { Piece, Spot }
 import ./layouts { Layout }
 import ./model
+import ./planner
 import ./remarks
-import ./search
 
 test "a double on the kick is easy, then rushed, then impossible" {
   trip = Trip {
@@ -45,7 +45,7 @@ test "a third hit finds both hands busy" {
 }
 
 fn remarks_on_silence(song: Song) -> List<Text> {
-  remarks.gather(findings(search.work_out(song)))
+  remarks.gather(findings(planner.work_out(song)))
     .filter(remark => remark.is_silent)
     .map(remark => "{remark.piece.label}: {remark.text}")
 }
@@ -70,14 +70,14 @@ test "swing makes a double into the beat rushed and then too quick, and one out 
   )
   song = bar_of(100, [(:kick, each("...xx", "x..............x"))])
   expect troubles(swung(song, 60)) == []
-  said = findings(search.work_out(swung(song, swing))).map(remarks.explain)
+  said = findings(planner.work_out(swung(song, swing))).map(remarks.explain)
   expect said.map(it => it.replace(" as the loop comes round", "")) == [remark]
   expect troubles(swung(bar_of(151, [(:kick, "xx")]), swing)) == []
 }
 
 test "a third stroke makes the other two rushed, where a double wasn't" {
   expect troubles(bar_of(104, [(:kick, "xx")])) == []
-  expect findings(search.work_out(bar_of(104, [(:kick, "xxx")]))).map(remarks.explain)
+  expect findings(planner.work_out(bar_of(104, [(:kick, "xxx")]))).map(remarks.explain)
     == List.filled(
       2,
       "My right foot needs 135 ms between strokes, and has 144. That's tight for a third stroke in a row.",
@@ -119,11 +119,11 @@ test "a crossed grip is at ease over the snare, but only with its own hand on th
 
 test "an awkward passage can run over the seam" {
   song = bar_of(280, [(:kick, "x.............x.")])
-  expect awkward_steps(song, findings(search.work_out(song))) == Set<Step>.of([14, 15, 0])
+  expect awkward_steps(song, findings(planner.work_out(song))) == Set<Step>.of([14, 15, 0])
 }
 
 test "just the silent hits are called silent, and a lack of time is a real one" (tangle: Tangle) {
-  sticking = search.work_out(tangle.song(12))
+  sticking = planner.work_out(tangle.song(12))
   found = findings(sticking)
   expect found.count(finding => finding.is_silent()) == sticking.silent_hits().size
   for finding in found {
@@ -178,7 +178,7 @@ fn kind_of(trouble: Trouble?) -> Text {
 test "only the grooves that are meant to be unplayable have silent hits" {
   unplayable = Groove.all.filter(groove => {
     song = Song { ..bar_of(groove.tempo, []), pattern: groove.pattern() }
-    not search.work_out(song).silent_hits().is_empty()
+    not planner.work_out(song).silent_hits().is_empty()
   })
 
   expect unplayable == [:demo, :metal, :octopus]

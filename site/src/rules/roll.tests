@@ -8,7 +8,7 @@ import ./kit { Piece }
 import ./layouts { Layout }
 import ./model
 import ./pattern { Meter, Pattern }
-import ./search
+import ./planner
 import ./song { Song, Tempo }
 import ./top_tempo
 
@@ -79,7 +79,7 @@ test "any roll takes no needless stretch, and equal hands play an even one in tu
   for seed in 0..4000 {
     song = some_roll(seed)
     allowed = model.roll_stickings(song) else continue
-    strokes = strokes_of(search.work_out(song)).filter(it => it.limb.pair == :hands)
+    strokes = strokes_of(planner.work_out(song)).filter(it => it.limb.pair == :hands)
     expect allowed.has(strokes.sorted_by(it => it.hit.step))
     compared += 1
   }

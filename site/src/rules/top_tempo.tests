@@ -4,8 +4,8 @@ import ./helpers { Tangle, bar_of, phrase, rock_beat, scattered, swung, with_spe
 import ./kit { Piece, Spot }
 import ./layouts { Layout }
 import ./model
+import ./planner
 import ./review
-import ./search
 
 // A foot doubles at 150 bpm. It recovers in 135 ms, and 15,000 / 135 is 111.1.
 expect find(bar_of(90, [(:kick, "xx")])) == TopTempo { tempo: 150, hopeless: 0 }
@@ -109,7 +109,7 @@ fn check_against_search(song: Song) {
   attempted = model.attempted(song)
   limit = top.tempo else min_tempo - 1
   for tempo in tempos_to_try(song, limit) {
-    sticking = search.work_out(Song { ..song, tempo })
+    sticking = planner.work_out(Song { ..song, tempo })
     expect attempted.all(hit => sticking.limbs.has(hit)) == (tempo <= limit)
     if tempo <= limit { expect sticking.silent_hits().size == top.hopeless }
 
@@ -159,7 +159,7 @@ test "no silent hit of a long loop could be added by sharing out the others afre
   set_time_limit(120s)
   for seed in 0..60 {
     song = scattered(seed, 40, 60 + seed * 7 % 240)
-    sticking = search.work_out(song)
+    sticking = planner.work_out(song)
     for hit in sticking.silent_hits() {
       played = sticking.limbs.keys().filter(it => it.piece.pair() == hit.piece.pair())
       expect not can_share(song, hit.piece.pair(), [hit] + played)

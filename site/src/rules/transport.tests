@@ -8,14 +8,14 @@ import ./helpers {
 import ./kit { Piece, Spot }
 import ./model
 import ./pattern { Hit, Meter }
-import ./search
+import ./planner
 import ./song { Swing }
 import ./top_tempo
 
 test "each assigned hit sounds once in every loop, even at the top tempo" (tangle: Tangle) {
   var song = tangle.song(12)
   song.tempo = top_tempo.find(song).tempo else song.tempo
-  sticking = search.work_out(song)
+  sticking = planner.work_out(song)
   var transport = Transport(0), sounded = List<Stroke>()
   for _ in 0..3 * song.pattern.length() { sounded.append(transport.advance(sticking).strokes) }
   expect sounded.size == 3 * sticking.limbs.size
@@ -86,7 +86,7 @@ fn kicks_heard(steps: [(Int, Skill)]) -> Text {
   var transport = Transport(0), heard = ""
   for step, (tempo, skill) in steps {
     song = Song { ..bar_of(tempo, [(:kick, ".".repeat(step) + "x")]), drummer: Drummer(skill) }
-    heard.add(if transport.advance(search.work_out(song)).strokes.is_empty() { "." } else { "x" })
+    heard.add(if transport.advance(planner.work_out(song)).strokes.is_empty() { "." } else { "x" })
   }
 
   heard
@@ -120,12 +120,12 @@ test "through any changes, just the strokes that a limb has time for are sounded
   set_time_limit(120s)
   var sounded = 0, skipped = 0
   for seed in 0..60 {
-    var rng = random.new(seed), song = scattered(seed, 15, 120), sticking = search.work_out(song)
+    var rng = random.new(seed), song = scattered(seed, 15, 120), sticking = planner.work_out(song)
     var transport = Transport(0), now = 0, heard = List<model.Heard>()
     for _ in 0..60 {
       if rng.chance(0.3) {
         change_something(edit song, edit rng)
-        sticking = search.work_out(song)
+        sticking = planner.work_out(song)
       }
 
       if rng.chance(0.05) { now += rng.below(200_000) }
@@ -174,7 +174,7 @@ test "a stall delays the next step" {
 
 // When each stroke sounds, in milliseconds, up to the start of the second time round.
 fn times_in(song: Song, is_slow_motion: Bool = false) -> List<Int> {
-  sticking = search.work_out(song)
+  sticking = planner.work_out(song)
   var transport = Transport(0), times = List<Int>()
   for _ in 0..=song.pattern.length() {
     tick = transport.advance(sticking, is_slow_motion: is_slow_motion)
@@ -228,7 +228,7 @@ test "a change that waits rather than drop a beat leaves no gap over an eighth, 
   full = helpers.scattered(0, 100, 120)
   octopus = Song { ..full, pattern: grooves.Groove.octopus.pattern(), tempo: 140 }
   (song, swing) = each((full, 75), (octopus, 66))
-  (before, after) = (search.work_out(song), search.work_out(Song { ..song, swing }))
+  (before, after) = (planner.work_out(song), planner.work_out(Song { ..song, swing }))
   for first in 32..64 {
     var performance = Transport(0), last_heard = 0
     for step in 0..first + 8 {

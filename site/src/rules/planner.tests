@@ -1,5 +1,6 @@
 import random
-import ./drummer { Drummer, Grip }
+import ./body { Limb }
+import ./drummer { Grip }
 import ./helpers {
   Tangle, at, bar_of, crossed, far_timekeeping, phrase, played, rock_beat, scattered, strokes_of,
   swung, troubles, with_speeds,
@@ -7,6 +8,7 @@ import ./helpers {
 import ./kit { Piece }
 import ./layouts { Layout }
 import ./model
+import ./pattern { Hit }
 
 expect work_out(bar_of(120, [])).limbs.size == 0
 
@@ -406,25 +408,26 @@ test "each crossing after the seam counts, and not just the first" {
   expect check_effort(song)
 }
 
-// The grip that the search goes by.
-fn as_searched(song: Song) -> Song {
-  if effort.can_cross(song) { song } else { with_grip(song, :open_handed) }
+// The hands' sticking before any stretch is spared, and the tries that it takes.
+pub fn usual_sticking(song: Song) -> (List<Stroke>, Int) {
+  var planner = Planner { budget: Budget(Int.max_value()) }
+  plan = planner.usual_plan(as_searched(song, :hands))
+  (plan.strokes, Int.max_value() - planner.budget.tries_left)
 }
 
 test "a sticking changes only from one with a stretch, to the least work with nothing amber" {
   set_time_limit(120s)
   var changed = 0, unavoidable = 0
   for seed in 0..3000 {
-    song = as_searched(far_timekeeping(seed, 6))
-    var tries_left = Int.max_value()
-    usual = usual_plan(song, :hands, edit tries_left)
+    song = far_timekeeping(seed, 6)
+    (usual, _) = usual_sticking(song)
     (found, easy) = (by_hand(strokes_of(work_out(song))), model.easy_stickings(song))
-    has_stretch = not stretches_in(song, usual.strokes).is_empty()
+    has_stretch = not stretches_in(song, usual).is_empty()
     if has_stretch and not easy.is_empty() {
       expect is_least_of(song, found, easy)
       changed += 1
     } else {
-      expect usual.strokes.all(it => found.has(it))
+      expect usual.all(it => found.has(it))
       if has_stretch { unavoidable += 1 }
     }
   }
@@ -439,7 +442,9 @@ fn is_least_of(song: Song, strokes: [Stroke], ways: [List<Stroke>]) -> Bool {
 
 // Returns false if there's no sticking with nothing amber.
 fn check_easy_plan(song: Song) -> Bool {
-  (plan, easy) = (easy_plan(as_searched(song)), model.easy_stickings(song))
+  // The planner hands a search the crossed grip only if the hands do cross.
+  searched = if effort.can_cross(song) { copy song } else { with_grip(song, :open_handed) }
+  (plan, easy) = (search.with_nothing_amber(searched), model.easy_stickings(song))
   expect (plan is none) == easy.is_empty()
   strokes = plan?.strokes else return false
   expect is_least_of(song, strokes, easy)
@@ -499,9 +504,9 @@ test "it finds that for bunched hits too" (tangle: Tangle) { _ = check_easy_plan
 
 test "sparing a stretch doesn't make an ordinary beat dense" {
   song = swung(bar_of(96, [(:ride, "x".repeat(16)), (:snare, "....x.......x")]), 62)
-  var tries_left = 16_000
-  expect not usual_plan(song, :hands, edit tries_left).stretches(song).is_empty()
-  expect work_out_within(song, 16_000 - tries_left)?.limbs == work_out(song).limbs
+  (usual, tries) = usual_sticking(song)
+  expect tries <= 16_000 and not stretches_in(song, usual).is_empty()
+  expect work_out_within(song, tries)?.limbs == work_out(song).limbs
 }
 
 test "the sticking doesn't depend on the order in which the hits were written" {
