@@ -62,22 +62,39 @@ pub fn Gaps.can_close(self, seam: Gap) -> Bool {
     and (seam.beside(latest)?.is_easy_beside(first) else false)
 }
 
-pub const position_count = 17
+// What a gap asks of its missing neighbor. That can leave out its length. A gap that doesn't suit a
+// run needs long neighbors. One that does, and isn't long, takes between 85% and 86% of its time,
+// and only one gap to or from a step can.
+type Kind = long | double_only | either | run_only
 
-// Sums up what the gaps ask of their missing neighbors, in a number below `position_count`.
-pub fn Gaps.position(self) -> Int {
+const kind_count = Kind.all.size
+
+fn Gap.kind(self) -> Kind {
+  if self == long { return :long }
+  if not @suits_run { :double_only } else if @suits_double { :either } else { :run_only }
+}
+
+// There's a position for each pair of kinds, and after those, one for a lone gap.
+const lone_gap_position = kind_count * kind_count
+pub const position_count = lone_gap_position + 1
+pub type Position = Int where 0 <= it < position_count
+
+// Sums up what the gaps ask of their missing neighbors.
+pub fn Gaps.position(self) -> Position {
   match self {
-    :empty => 0
+    :empty => position_of_ends(:long, :long)
 
-    // Here one neighbor that's as short is enough, on either side.
-    :only(sole) if not sole.suits_double => 16
-    :only(sole) => 4 * sole.kind() + sole.kind()
-    :ends(first, latest) => 4 * first.kind() + latest.kind()
+    // This gap mustn't be a double, and one neighbor that's as short sees to that, on either side.
+    // Two such ends would need one each, so they aren't alike. This rests on reasoning alone: no
+    // drawn beat has failed without it.
+    :only(sole) if not sole.suits_double => lone_gap_position
+    :only(sole) => position_of_ends(sole.kind(), sole.kind())
+    :ends(first, latest) => position_of_ends(first.kind(), latest.kind())
   }
 }
 
-// This can leave out the length. A gap that doesn't suit a run needs long neighbors. One that does,
-// and isn't long, takes between 85% and 86% of its time, and only one gap to or from a step can.
-fn Gap.kind(self) -> Int {
-  if self == long { 0 } else if not @suits_run { 1 } else if @suits_double { 2 } else { 3 }
+fn position_of_ends(first: Kind, latest: Kind) -> Position {
+  claim result / kind_count == Int(first) and result % kind_count == Int(latest)
+
+  Int(first) * kind_count + Int(latest)
 }

@@ -95,7 +95,7 @@ fn Way.part(self, side: Side) -> Part {
 }
 
 // Where a part leaves its limb, and what it costs to get there.
-data Move { span: Span?, position: Int, cost: Int }
+data Move { span: Span?, position: span.LimbPosition, cost: Int }
 
 // The part's move after each route. Many routes leave its limb in the same position, and they
 // share the work.

@@ -151,7 +151,7 @@ fn all_that_may_win(
 
 // A route that's already four hits behind the best isn't likely to catch up.
 fn most_promising(take routes: List<Route>) -> List<Route> {
-  routes.sort_by(route => route.price)
+  routes.sort_with((a, b) => a.price < b.price)  // `sort_by` would copy each price.
   routes.truncate(most_routes)
   fewest_silent = routes[0].price.loss.hits
   routes.retain(route => route.price.loss.hits < fewest_silent + 4)

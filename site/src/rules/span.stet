@@ -59,26 +59,40 @@ pub fn Span.closes_at_ease(self, song: Song, limb: Limb) -> Bool {
   @gaps.can_close(seam)
 }
 
-// Sums up the spans in a number, as they are when `step` comes. Gaps of `horizon` steps or more
-// are all alike.
+// A position sums up spans in one number, which is the quickest key for a Map. It's made of digits,
+// each below its own count, so two positions get one number only if every digit agrees.
+const end_count = (pattern.max_steps + 1) * kit.piece_count * 2
+const limb_count = end_count * end_count * ease.position_count
+type EndPosition = Int where 0 <= it < end_count
+pub type LimbPosition = Int where 0 <= it < limb_count
+
+// The steps from one end of a span to that edge of what's been played.
+type Distance = Int where 0 <= it <= pattern.max_steps
+
+// The pair's position when `step` comes. Gaps of `horizon` steps or more are all alike.
 pub fn position(spans: Spans, step: Int, horizon: Int) -> Int {
   joined(position_of(spans[0], step, horizon), position_of(spans[1], step, horizon))
 }
 
-pub fn joined(left: Int, right: Int) -> Int { left * 400_000 * ease.position_count + right }
+pub fn joined(left: LimbPosition, right: LimbPosition) -> Int {
+  claim result / limb_count == left and result % limb_count == right
 
-// The same, for one limb.
-pub fn position_of(span: Span?, step: Int, horizon: Int) -> Int {
-  Span { first, latest, starts_quick, ends_quick, gaps } = span else return 0
-  start = end_of_span(first.step + 1, first.piece, starts_quick, horizon)
-  end = end_of_span(step - latest.step, latest.piece, ends_quick, horizon)
-  (start * 600 + end) * ease.position_count + gaps.position()
+  left * limb_count + right
 }
 
-// This is below 600.
-fn end_of_span(gap: Int, piece: Piece, is_quick: Bool, horizon: Int) -> Int {
-  (min(gap, horizon) * kit.piece_count + Int(piece)) * 2
-    + (if is_quick and gap < horizon { 1 } else { 0 })
+// One limb's position. It's 0 only if the limb hasn't played, since a span's start is at a distance
+// of 1 at least.
+pub fn position_of(span: Span?, step: Int, horizon: Int) -> LimbPosition {
+  Span { first, latest, starts_quick, ends_quick, gaps } = span else return 0
+  start = position_of_end(first.step + 1, first.piece, starts_quick, horizon)
+  end = position_of_end(step - latest.step, latest.piece, ends_quick, horizon)
+  (start * end_count + end) * ease.position_count + gaps.position()
+}
+
+fn position_of_end(distance: Int, piece: Piece, is_quick: Bool, horizon: Int) -> EndPosition {
+  counted: Distance = min(distance, horizon)
+  (counted * kit.piece_count + Int(piece)) * 2
+    + (if is_quick and distance < horizon { 1 } else { 0 })
 }
 
 // A time that's enough for any trip between the pieces that the pair plays.
