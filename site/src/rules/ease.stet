@@ -1,7 +1,7 @@
 // Follows a limb's part a stroke at a time, to tell whether any of it is rushed. That depends on
 // whether a gap is a double's, which isn't known until the gaps on both sides of it are.
+import ./amber
 import ./body { Limb }
-import ./effort
 import ./pattern { Hit }
 import ./song { Song }
 
@@ -14,8 +14,8 @@ const long = Gap { slices: Int.max_value(), suits_run: true, suits_double: true 
 
 // Returns none if the move is rushed whatever comes before and after it.
 pub fn gap(song: Song, limb: Limb, from: Hit, to: Hit) -> Gap? {
-  suits_run = not effort.is_rushed(song, limb, from, to, is_double: false)
-  suits_double = not effort.is_rushed(song, limb, from, to, is_double: true)
+  suits_run = not amber.is_rushed(song, limb, from, to, is_double: false)
+  suits_double = not amber.is_rushed(song, limb, from, to, is_double: true)
   if suits_run and suits_double { return long }
   if not (suits_run or suits_double) { return none }
   found = Gap { slices: song.slices_between(from.step, to.step), suits_run, suits_double }

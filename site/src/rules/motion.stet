@@ -1,6 +1,5 @@
 // Where each limb is at any moment of the loop, between its strokes as well as on them.
 import ./body { Limb }
-import ./effort
 import ./kit { Kit, Piece }
 import ./pattern { Force }
 import ./point { Point }
@@ -37,7 +36,7 @@ pub fn pose_at(sticking: Sticking, limb: Limb, position: F64) -> Pose {
   force = song.pattern.hits.get(after) else panic("only written hits are played")
 
   // A crossed hand stays over the hi-hat, however slow the time that it keeps.
-  stays = before.piece == after.piece and effort.is_keeping_time(song, limb, after)
+  stays = before.piece == after.piece and song.is_keeping_time(limb, after)
   tip = if stays { to } else { travel(limb, from, to, since_ms, gap_ms) }
   Pose { tip, lift: lift(force, since_ms, until_ms) }
 }

@@ -1,8 +1,8 @@
 // Works out the sticking, by choosing among the plans that search.stet finds. It only proposes, and
 // `Sticking.offer` decides, so a mistake here or in a search can't break a rule.
+import ./amber
 import ./body { Pair }
 import ./drummer { Drummer }
-import ./effort
 import ./roll
 import ./search { Budget, OutOfTries, Plan }
 import ./song { Song, straight }
@@ -44,7 +44,7 @@ fn Planner.propose(edit self, song: Song) -> List<Stroke> {
 // The song without what should have no say in how this pair plays.
 fn as_searched(take song: Song, pair: Pair) -> Song {
   // The grip has none, unless the hands do cross.
-  if pair == :feet or not effort.can_cross(song) { song.drummer.grip = :open_handed }
+  if pair == :feet or not can_cross(song) { song.drummer.grip = :open_handed }
 
   // Nor has a swing that moves none of the pair's hits, though it would change which routes merge.
   if song.pattern.hits.all((hit, _) => hit.piece.pair() != pair or song.lateness(hit.step) == 0) {
@@ -52,6 +52,12 @@ fn as_searched(take song: Song, pair: Pair) -> Song {
   }
 
   song
+}
+
+// Whether there's a hi-hat in the beat that a crossed grip can get to without a stretch.
+fn can_cross(song: Song) -> Bool {
+  hand = song.crossing_hand() else return false
+  song.pattern.hits.any((hit, _) => hit.piece == :hi_hat and not amber.is_stretch(song, hand, hit))
 }
 
 // The hands' usual sticking. It weighs a stretch against other work, so it may take one that isn't
@@ -87,7 +93,7 @@ fn Planner.uncross_near_stretches(edit self, song: Song, crossed: Plan) -> Plan 
   far_hits = song.pattern.hits.keys().filter(hit => added.any(it => it.hit.piece == hit.piece))
   mixed = @best_plan(song, :hands, stroke => {
     is_near = far_hits.any(hit => song.is_within_a_beat(hit.step, stroke.hit.step))
-    open.strokes.has(stroke) or not (is_near or effort.is_stretch(song, stroke.limb, stroke.hit))
+    open.strokes.has(stroke) or not (is_near or amber.is_stretch(song, stroke.limb, stroke.hit))
   })
 
   // When hits are left out, any of the searches may have missed a way to play more.
@@ -101,5 +107,5 @@ fn Planner.best_plan(edit self, song: Song, pair: Pair, allows: fn(Stroke) -> Bo
 }
 
 fn stretches(song: Song, plan: Plan) -> List<Stroke> {
-  plan.strokes.filter(stroke => effort.is_stretch(song, stroke.limb, stroke.hit))
+  plan.strokes.filter(stroke => amber.is_stretch(song, stroke.limb, stroke.hit))
 }

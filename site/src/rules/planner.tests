@@ -443,7 +443,7 @@ fn is_least_of(song: Song, strokes: [Stroke], ways: [List<Stroke>]) -> Bool {
 // Returns false if there's no sticking with nothing amber.
 fn check_easy_plan(song: Song) -> Bool {
   // The planner hands a search the crossed grip only if the hands do cross.
-  searched = if effort.can_cross(song) { copy song } else { with_grip(song, :open_handed) }
+  searched = if can_cross(song) { copy song } else { with_grip(song, :open_handed) }
   (plan, easy) = (search.with_nothing_amber(searched), model.easy_stickings(song))
   expect (plan is none) == easy.is_empty()
   strokes = plan?.strokes else return false

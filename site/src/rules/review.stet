@@ -1,10 +1,10 @@
 // Says why each silent hit is silent, and which of the played ones are awkward.
+import ./amber
 import ./body { Limb }
 import ./chords
 import ./drummer { ns_per_ms }
-import ./effort
 import ./pattern { Hit, Step }
-import ./song { Song }
+import ./song { Song, ms_per_minute }
 import ./sticking { Sticking, Stroke }
 
 // A limb's move from one hit to another.
@@ -147,7 +147,7 @@ fn trip_between(song: Song, limb: Limb, from: Hit, to: Hit, is_double: Bool) -> 
   }
 
   // Both times are rounded down, which mustn't hide that a limb is late.
-  has_ms = song.slices_between(from.step, to.step) * 60_000 / song.slices_per_minute()
+  has_ms = song.slices_between(from.step, to.step) * ms_per_minute / song.slices_per_minute()
   needs_ms = if is_in_time { needs_ns / ns_per_ms } else { max(needs_ns / ns_per_ms, has_ms + 1) }
   Trip { limb, from, to, is_double, needs_ms, has_ms }
 }
@@ -160,14 +160,14 @@ fn awkwardness(sticking: Sticking, hit: Hit, limb: Limb) -> Trouble? {
   is_double = from.piece == hit.piece
     and song.slices_between(before.step, from.step) > gap
     and song.slices_between(hit.step, after.step) > gap
-  if effort.is_rushed(song, limb, from, hit, is_double) {
+  if amber.is_rushed(song, limb, from, hit, is_double) {
     return :rushed(trip_between(song, limb, from, hit, is_double))
   }
 
   if sticking.latest_hit(limb.partner(), hit.step) is some(other)
-      and effort.is_crossing(song, limb, hit, other) {
+      and amber.is_crossing(song, limb, hit, other) {
     return :crossed(limb)
   }
 
-  if effort.is_stretch(song, limb, hit) { :stretched(limb) } else { none }
+  if amber.is_stretch(song, limb, hit) { :stretched(limb) } else { none }
 }

@@ -1,7 +1,7 @@
 // How the hands may share a roll, when its piece is all that they have to play. The least work
 // would often be a lopsided sticking, in which one hand reaches over now and then.
+import ./amber
 import ./body { Limb }
-import ./effort
 import ./pattern { Hit }
 import ./review
 import ./song { Song }
@@ -18,7 +18,7 @@ pub fn stickings(song: Song) -> List<List<Stroke>> {
 
   for hand in both_hands {
     alone = in_turns(hits, hand, hand)
-    if effort.is_stretch(song, hand.partner(), hits[0]) and review.is_easy(song, alone) {
+    if amber.is_stretch(song, hand.partner(), hits[0]) and review.is_easy(song, alone) {
       return [alone]
     }
   }

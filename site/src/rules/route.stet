@@ -1,7 +1,8 @@
 // A route is one way for a pair of limbs to have played the loop up to some step. This has what all
 // the searches do with routes: continue them by a step, close them over the seam, and trace them.
+import ./amber
 import ./body { Limb, Pair, Side }
-import ./effort
+import ./costs
 import ./pattern { Hit, Step }
 import ./price { Price, highest_price }
 import ./song { Song }
@@ -77,7 +78,7 @@ pub fn Trail.follow(
       var next = Route { spans: [left.span, right.span], price, parent, way: index }
       if way.strokes.any(stroke => next.is_crossing(song, stroke.limb, stroke.hit)) {
         if not may_cross_arms { continue }
-        next.price.cost += effort.crossing_cost
+        next.price.cost += costs.crossing_cost
       }
 
       if next.price < to_beat { cheapest[key] = next }
@@ -133,7 +134,7 @@ fn Route.move_for(
   if part.stroke is some(stroke) {
     if not extend(edit spans, song, stroke) { return none }
     if @spans[Int(part.side)] is some(before) {
-      cost = effort.cost_of_travel(song, stroke.limb, before.latest, stroke.hit)
+      cost = costs.of_travel(song, stroke.limb, before.latest, stroke.hit)
     }
   }
 
@@ -143,7 +144,7 @@ fn Route.move_for(
 
 fn Route.is_crossing(self, song: Song, limb: Limb, hit: Hit) -> Bool {
   other = @spans[Int(limb.partner().side)] else return false
-  effort.is_crossing(song, limb, hit, other.latest)
+  amber.is_crossing(song, limb, hit, other.latest)
 }
 
 // The cost of getting from the end of a finished route back to its start.
@@ -152,10 +153,10 @@ pub fn Route.cost_of_seam(self, song: Song, pair: Pair, strokes: [Stroke]) -> In
   for side in Side.all {
     limb = body.limb_on(pair, side)
     span = @spans[Int(side)] else continue
-    cost += effort.cost_of_travel(song, limb, span.latest, span.first)
+    cost += costs.of_travel(song, limb, span.latest, span.first)
   }
 
-  cost + @crossings_after_seam(song, strokes) * effort.crossing_cost
+  cost + @crossings_after_seam(song, strokes) * costs.crossing_cost
 }
 
 // Until the other limb comes in, it's still where it ended the loop.

@@ -1,9 +1,10 @@
 // The three searches for how a pair of limbs can play the loop. Each goes through it a step at a
 // time, and keeps the cheapest route to each position that the pair can be in. planner.stet chooses
 // among the plans that they find.
+import ./amber
 import ./body { Pair }
 import ./chords
-import ./effort
+import ./costs
 import ./pattern { Hit, Step }
 import ./price { Loss, Price, highest_price }
 import ./route { Route, Trail, Way }
@@ -36,7 +37,7 @@ pub fn with_every_hit(
   allows: fn(Stroke) -> Bool,
 ) -> Plan? {
   longest_ns = span.longest_trip_ns(song, pair)
-  horizon = effort.steps_to_relax(song, longest_ns)
+  horizon = amber.steps_to_relax(song, longest_ns)
   var trail = Trail()
   for step in 0..song.pattern.length() {
     attempted = chords.attempted_at(song, pair, step)
@@ -87,13 +88,13 @@ pub fn with_nothing_amber(song: Song) -> Plan? {
   // A gap that's just enough for a trip leaves it rushed, which here ends a route. So a gap is long
   // only if no trip could be rushed in it, or the one route that stays easy might give way to a
   // cheaper one that doesn't. This rests on reasoning alone: no drawn beat has failed without it.
-  horizon = effort.steps_to_relax(song, effort.unrushed_ns(longest_ns))
+  horizon = amber.steps_to_relax(song, amber.unrushed_ns(longest_ns))
   var trail = Trail()
   for step in 0..song.pattern.length() {
     attempted = chords.attempted_at(song, :hands, step)
     if attempted.is_empty() { continue }
     ways =
-      ways_to_play_all(song, :hands, attempted, it => not effort.is_stretch(song, it.limb, it.hit))
+      ways_to_play_all(song, :hands, attempted, it => not amber.is_stretch(song, it.limb, it.hit))
     routes = trail.follow(song, ways, step, span.extend_at_ease, may_cross_arms: false)
     trail.add(ways, all_that_may_win(song, routes, step, longest_ns, horizon))
   }
@@ -114,8 +115,8 @@ fn ways_to_play_all(song: Song, pair: Pair, hits: [Hit], allows: fn(Stroke) -> B
 
 fn weigh(song: Song, strokes: [Stroke], hits: [Hit], attempted: [Hit]) -> Way {
   skipped = hits.filter(hit => strokes.all(stroke => stroke.hit != hit))
-  cost = skipped.sum(hit => effort.cost_of_silence(song, hit))
-    + strokes.sum(stroke => effort.cost_of_stroke(song, stroke.limb, stroke.hit))
+  cost = skipped.sum(hit => costs.of_silence(song, hit))
+    + strokes.sum(stroke => costs.of_stroke(song, stroke.limb, stroke.hit))
   Way { strokes, price: Price { loss: Loss.of(skipped, song.pattern.meter, attempted), cost } }
 }
 
@@ -136,8 +137,8 @@ fn all_that_may_win(
       span = held else continue
       for gap in [span.first.step + 1, step + 1 - span.latest.step] {
         if gap < horizon { continue }
-        percent = effort.percent_at_most(song, longest_ns, song.least_slices(gap))
-        at_worst += effort.cost_of_hurry(song, percent)
+        percent = amber.percent_at_most(song, longest_ns, song.least_slices(gap))
+        at_worst += costs.of_hurry(song, percent)
       }
     }
 

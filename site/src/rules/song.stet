@@ -16,7 +16,7 @@ pub type Swing = Int where straight <= it <= max_swing
 // Swing moves a step by whole slices. Among sixteenths, each is one percent of an eighth.
 pub const slices_per_step = 50
 
-const ms_per_minute = 60_000
+pub const ms_per_minute = 60_000
 pub const ns_per_minute = ms_per_minute * ns_per_ms
 
 pub data Song {
@@ -50,6 +50,11 @@ pub fn Song.time_at(self, position: F64) -> F64 {
 // The hand that crosses over to the hi-hat, if the drummer plays that way.
 pub fn Song.crossing_hand(self) -> Limb? {
   if @drummer.grip == :crossed { body.limb_on(:hands, @kit.kick_side()) } else { none }
+}
+
+// Whether this is that hand on the hi-hat.
+pub fn Song.is_keeping_time(self, limb: Limb, hit: Hit) -> Bool {
+  hit.piece == :hi_hat and @crossing_hand() == limb
 }
 
 // The full time from a limb's stroke on one piece to its stroke on another, or on the same one.
