@@ -1,6 +1,7 @@
 // The work that the searches add up, to choose one sticking over another. None of it is shown.
 import ./amber { comfortable_percent, gap_between, is_stretch, percent_of_gap }
 import ./body { Limb }
+import ./doubles
 import ./pattern { Hit }
 import ./song { Song }
 
@@ -34,29 +35,11 @@ pub fn of_travel(song: Song, limb: Limb, from: Hit, to: Hit) -> Int {
 
   // Hands take turns in a swung roll too, so swing makes none of its pairs look easier to them.
   takes_turns = limb.pair == :hands and not song.is_keeping_time(limb, to)
-  is_double = is_lone_pair(song, from, to, swung_by < 0 and not takes_turns)
-  is_in_roll = takes_turns and from.piece == to.piece and not is_double
+  as_double = doubles.is_priced(song, from, to, swung_by < 0 and not takes_turns)
+  is_in_roll = takes_turns and from.piece == to.piece and not as_double
   slices = gap_between(song, from, to) - (if is_in_roll { max(swung_by, 0) } else { 0 })
-  hurry = of_hurry(song, percent_of_gap(song, limb, from, to, is_double, slices))
+  hurry = of_hurry(song, percent_of_gap(song, limb, from, to, as_double, slices))
   song.kit.target(limb, from.piece).distance_to(song.kit.target(limb, to.piece)) + hurry
-}
-
-// Whether these are on one piece, which has no other hit as close to them as they are to each
-// other. Only such a pair is costed as a double. One within a roll can be played as a double too,
-// but it costs its full time, so that the hands go on taking turns for as long as they can.
-fn is_lone_pair(song: Song, from: Hit, to: Hit, is_drawn_together: Bool) -> Bool {
-  if from.piece != to.piece or from == to { return false }
-  gap = song.steps_between(from.step, to.step)
-
-  // If swing has shortened this gap, it's lengthened those of as many steps on either side.
-  near = if is_drawn_together { gap - 1 } else { gap }
-  for offset in -near..=gap + near {
-    if offset == 0 or offset == gap { continue }
-    step = (from.step + offset).floor_mod(song.pattern.length())
-    if song.pattern.hits.has(Hit { ..from, step }) { return false }
-  }
-
-  true
 }
 
 // A limb would rather not reach across the body. Other things being equal, the side that has the
@@ -71,7 +54,7 @@ pub fn of_stroke(song: Song, limb: Limb, hit: Hit) -> Int {
   lead + across + helping + stretch + open
 }
 
-// A silent hit is a `Loss`, which is worse than any effort. This only favors an "&" over an "e" or
+// A silent hit is a `Loss`, which is worse than any work. This only favors an "&" over an "e" or
 // an "a".
 pub fn of_silence(song: Song, hit: Hit) -> Int {
   if hit.step % 2 == 0 and not song.pattern.meter.starts_beat(hit.step) {

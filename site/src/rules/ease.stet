@@ -1,7 +1,9 @@
 // Follows a limb's part a stroke at a time, to tell whether any of it is rushed. That depends on
-// whether a gap is a double's, which isn't known until the gaps on both sides of it are.
+// whether a gap is a double's. The rule is that of `doubles.is_double`, but here it can't be asked
+// until the gaps on both sides are known, so a gap keeps both answers until then.
 import ./amber
 import ./body { Limb }
+import ./doubles
 import ./pattern { Hit }
 import ./song { Song }
 
@@ -26,9 +28,9 @@ fn Gap.as_run(self) -> Gap? {
   if @suits_run { Gap { ..self, suits_double: true } } else { none }
 }
 
-// A double needs a longer gap on each side. Returns none if this one is then sure to be rushed.
+// Returns none if this neighbor rules out a double, and the gap is then sure to be rushed.
 fn Gap.beside(self, neighbor: Gap) -> Gap? {
-  if neighbor.slices > @slices { self } else { @as_run() }
+  if doubles.is_allowed_beside(@slices, neighbor.slices) { self } else { @as_run() }
 }
 
 // Whether it's comfortable, if it's already been put beside its other neighbor.

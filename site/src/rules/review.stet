@@ -2,6 +2,7 @@
 import ./amber
 import ./body { Limb }
 import ./chords
+import ./doubles { Passage }
 import ./drummer { ns_per_ms }
 import ./pattern { Hit, Step }
 import ./song { Song, ms_per_minute }
@@ -116,25 +117,11 @@ fn hardest_trip(sticking: Sticking, hit: Hit, limb: Limb) -> Trip? {
   // In the order of play, starting from this hit.
   part = [hit] + others.sorted_by(other => song.steps_between(hit.step, other.step))
   trips = [1, 0].map(index => {
-    [before, from, to, after] = around(part, index)
-
-    // Another quick stroke on the same piece leaves no double. One elsewhere is a harder move.
-    is_third = (before.piece == from.piece and not song.has_time(limb, before, from))
-      or (after.piece == to.piece and not song.has_time(limb, to, after))
-    trip_between(song, limb, from, to, from.piece == to.piece and not is_third)
+    passage = Passage(part, index)
+    trip_between(song, limb, passage.from, passage.to, doubles.is_blamed(song, limb, passage))
   })
 
   trips.max_by(trip => (shortfall(trip), trip.to == hit))
-}
-
-// The stroke at `index` of a limb's part, with the two before it and the one after.
-fn around(part: [Hit], index: Int) -> [Hit; 4] {
-  [
-    part[(index - 2).floor_mod(part.size)],
-    part[(index - 1).floor_mod(part.size)],
-    part[index],
-    part[(index + 1) % part.size],
-  ]
 }
 
 fn shortfall(trip: Trip) -> Int { trip.needs_ms - trip.has_ms }
@@ -155,13 +142,10 @@ fn trip_between(song: Song, limb: Limb, from: Hit, to: Hit, is_double: Bool) -> 
 fn awkwardness(sticking: Sticking, hit: Hit, limb: Limb) -> Trouble? {
   song = sticking.song
   part = sticking.part_of(limb)
-  [before, from, _, after] = around(part, part.find(hit) else panic("the limb plays this hit"))
-  gap = song.slices_between(from.step, hit.step)
-  is_double = from.piece == hit.piece
-    and song.slices_between(before.step, from.step) > gap
-    and song.slices_between(hit.step, after.step) > gap
-  if amber.is_rushed(song, limb, from, hit, is_double) {
-    return :rushed(trip_between(song, limb, from, hit, is_double))
+  passage = Passage(part, part.find(hit) else panic("the limb plays this hit"))
+  is_double = doubles.is_double(song, passage)
+  if amber.is_rushed(song, limb, passage.from, hit, is_double) {
+    return :rushed(trip_between(song, limb, passage.from, hit, is_double))
   }
 
   if sticking.latest_hit(limb.partner(), hit.step) is some(other)

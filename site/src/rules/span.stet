@@ -1,19 +1,20 @@
 // What a pair of limbs has played so far in a loop, as far as it limits what they can play next.
 import ./body { Limb, Pair }
+import ./doubles
 import ./ease { Gaps }
 import ./kit { Piece }
 import ./pattern { Hit, Step }
 import ./song { Song, ns_per_minute }
 import ./sticking { Stroke }
 
-// A limb's first and latest hits. The first matters since the loop has to lead back to it. A gap is
-// quick if it's less than the limb's full time, so that it has to be a double's. `gaps` is kept
-// only by `extend_at_ease`.
+// A limb's first and latest hits. The first matters since the loop has to lead back to it. The
+// flags say `doubles.is_needed` of its first gap and its latest, since two such gaps can't be
+// neighbors. `gaps` is kept only by `extend_at_ease`.
 pub data Span {
   first: Hit,
   latest: Hit,
-  starts_quick: Bool = false,
-  ends_quick: Bool = false,
+  start_needs_double: Bool = false,
+  end_needs_double: Bool = false,
   gaps: Gaps = :empty,
 }
 
@@ -26,14 +27,20 @@ pub fn extend(edit spans: Spans, song: Song, stroke: Stroke) -> Bool {
   var next = Span { first: hit, latest: hit }
   if spans[Int(limb.side)] is some(span) {
     next.first = span.first
-    next.ends_quick = not song.has_time(limb, span.latest, hit)
-    next.starts_quick = if span.first == span.latest { next.ends_quick } else { span.starts_quick }
-    if next.ends_quick and (span.ends_quick or not song.has_double_time(limb, span.latest, hit)) {
+    next.end_needs_double = doubles.is_needed(song, limb, span.latest, hit)
+    next.start_needs_double = if span.first == span.latest {
+      next.end_needs_double
+    } else {
+      span.start_needs_double
+    }
+
+    if next.end_needs_double
+        and (span.end_needs_double or not song.has_double_time(limb, span.latest, hit)) {
       return false
     }
 
-    if not song.has_time(limb, hit, span.first) {
-      if next.ends_quick or next.starts_quick { return false }
+    if doubles.is_needed(song, limb, hit, span.first) {
+      if next.end_needs_double or next.start_needs_double { return false }
       if not song.has_double_time(limb, hit, span.first) { return false }
     }
   }
@@ -83,16 +90,16 @@ pub fn joined(left: LimbPosition, right: LimbPosition) -> Int {
 // One limb's position. It's 0 only if the limb hasn't played, since a span's start is at a distance
 // of 1 at least.
 pub fn position_of(span: Span?, step: Int, horizon: Int) -> LimbPosition {
-  Span { first, latest, starts_quick, ends_quick, gaps } = span else return 0
-  start = position_of_end(first.step + 1, first.piece, starts_quick, horizon)
-  end = position_of_end(step - latest.step, latest.piece, ends_quick, horizon)
+  Span { first, latest, start_needs_double, end_needs_double, gaps } = span else return 0
+  start = position_of_end(first.step + 1, first.piece, start_needs_double, horizon)
+  end = position_of_end(step - latest.step, latest.piece, end_needs_double, horizon)
   (start * end_count + end) * ease.position_count + gaps.position()
 }
 
-fn position_of_end(distance: Int, piece: Piece, is_quick: Bool, horizon: Int) -> EndPosition {
+fn position_of_end(distance: Int, piece: Piece, needs_double: Bool, horizon: Int) -> EndPosition {
   counted: Distance = min(distance, horizon)
   (counted * kit.piece_count + Int(piece)) * 2
-    + (if is_quick and distance < horizon { 1 } else { 0 })
+    + (if needs_double and distance < horizon { 1 } else { 0 })
 }
 
 // A time that's enough for any trip between the pieces that the pair plays.
