@@ -1,13 +1,20 @@
+// Sparing a stretch, and the search for a sticking with nothing amber.
+import random
 import ./body { Skill }
 import ./drummer { Drummer, Grip }
-import ./helpers { at, bar_of, crossed, far_timekeeping, played, strokes_of, swung, troubles }
+import ./helpers {
+  Tangle, at, bar_of, by_hand, far_timekeeping, phrase, played, stretches_in, strokes_of, swung,
+  troubles, with_grip, with_speeds,
+}
+import ./kit { Piece }
 import ./layouts { Layout }
+import ./model
+import ./pattern
 import ./planner
 import ./review
 import ./song { Song, Tempo }
+import ./sticking { Stroke }
 import ./top_tempo
-import ./model
-import ./pattern
 
 const sixteenths = "xxxxxxxxxxxxxxxx"
 
@@ -53,7 +60,7 @@ test "the left hand keeps the Stadium kit's hi-hat, with either grip" {
     kit: Layout.stadium.kit(),
   }
 
-  for song in [crossed(open), open] {
+  for song in [with_grip(open, :crossed), open] {
     expect played(song, :hi_hat) == "L".repeat(16) and troubles(song) == []
   }
 }
@@ -100,7 +107,7 @@ test "if the hands could play a beat with nothing amber, they play it all with n
   for seed in 0..3000 {
     song = far_timekeeping(seed, 6)
     easy = model.easy_stickings(song).first() else continue
-    strokes = strokes_of(planner.work_out(song)).filter(it => it.limb.pair == :hands)
+    strokes = by_hand(strokes_of(planner.work_out(song)))
     expect Set.of(strokes.map(it => it.hit)) == Set.of(easy.map(it => it.hit))
     expect strokes.all(it => not model.is_stretched(song, it))
     compared += 1
@@ -118,4 +125,98 @@ test "the right hand keeps the ride beside one snare in 7/8 and in triplets too"
   expect played(song, :ride) == "R".repeat(meter.steps_per_bar)
   expect played(song, :snare).starts_with(snare.replace("x", "L"))
   expect troubles(song) == [] and top_tempo.find(song).tempo == top
+}
+
+test "a sticking changes only from one with a stretch, to the least work with nothing amber" {
+  set_time_limit(120s)
+  var changed = 0, unavoidable = 0
+  for seed in 0..3000 {
+    song = far_timekeeping(seed, 6)
+    (usual, _) = planner.usual_sticking(song)
+    (found, easy) = (by_hand(strokes_of(planner.work_out(song))), model.easy_stickings(song))
+    has_stretch = not stretches_in(song, usual).is_empty()
+    if has_stretch and not easy.is_empty() {
+      expect is_least_of(song, found, easy)
+      changed += 1
+    } else {
+      expect usual.all(it => found.has(it))
+      if has_stretch { unavoidable += 1 }
+    }
+  }
+
+  expect changed > 200 and unavoidable > 200
+}
+
+fn is_least_of(song: Song, strokes: [Stroke], ways: [List<Stroke>]) -> Bool {
+  ways.any(it => Set.of(it) == Set.of(strokes))
+    and model.effort(song, strokes) == ways.map(it => model.effort(song, it)).min()
+}
+
+// Returns false if there's no sticking with nothing amber.
+fn check_easy_sticking(song: Song) -> Bool {
+  (found, easy) = (planner.easy_sticking(song), model.easy_stickings(song))
+  expect (found is none) == easy.is_empty()
+  strokes = found else return false
+  expect is_least_of(song, strokes, easy)
+  true
+}
+
+// A figure whose notes are just far enough apart for a hand's run, or just too close. If the hand's
+// double is no faster, a gap can then suit a run and not a double, which is rushed a little sooner.
+fn borderline(seed: Int) -> Song {
+  var rng = random.new(seed), song = phrase(seed, :hands, seed % 3)
+  spacing = helpers.pick(edit rng, [1, 1, 2, 3, 5])
+  song.tempo = min(300, spacing * (60 + rng.below(100)))
+  song.swing = helpers.pick(edit rng, [50, 50, 51, song.swing])
+  for hand in [Limb.left_hand, :right_hand] {
+    speed =
+      song.steps_per_minute() * 250 / (spacing * helpers.pick(edit rng, [853, 853, 900, 1800]))
+    run = speed.clamp(40, 250)
+    song.drummer = with_speeds(song.drummer, hand, run, helpers.pick(edit rng, [run, run, 250]))
+  }
+
+  // A move between these takes no time, but it isn't a double.
+  song.kit.spots[Int(Piece.crash)] = song.kit.spot(:ride)
+  pieces = helpers.pick(edit rng, [[Piece.snare, :snare], [:ride, :ride], [:ride, :crash]])
+  start = rng.below(song.pattern.length())
+  for offset in 0..min(song.pattern.length(), 9 * spacing) by spacing {
+    hit = at((start + offset) % song.pattern.length(), helpers.pick(edit rng, pieces))
+    if rng.chance(0.7) { song.pattern.set(hit, :normal) }
+  }
+
+  song
+}
+
+test "the search for a sticking with nothing amber finds the least work, whenever there is one" {
+  set_time_limit(120s)
+  is_borderline = each(false, true)
+  var found = 0
+  for seed in 0..4000 {
+    song = if is_borderline { borderline(seed) } else { phrase(seed, :hands, 9) }
+    if check_easy_sticking(song) { found += 1 }
+  }
+
+  expect 500 < found < 3500
+}
+
+// The gaps are 251.8 ms and 249.8, and the hand needs 214.3. That's over 85% of each, and under
+// 86%.
+test "the shorter of two such gaps is a double's, and so is rushed" {
+  (swing, is_easy) = each((50, true), (51, false))
+  var song = swung(bar_of(299, []), swing)
+  song.pattern = pattern.Pattern(:four_four, 2)
+  song.pattern.write_row(:ride, "x....x....x")
+  song.drummer = with_speeds(song.drummer, :right_hand, 70, 70)
+  expect check_easy_sticking(song) == is_easy
+}
+
+test "it finds that for bunched hits too" (tangle: Tangle) {
+  _ = check_easy_sticking(tangle.song(8))
+}
+
+test "sparing a stretch doesn't make an ordinary beat dense" {
+  song = swung(bar_of(96, [(:ride, "x".repeat(16)), (:snare, "....x.......x")]), 62)
+  (usual, tries) = planner.usual_sticking(song)
+  expect tries <= 16_000 and not stretches_in(song, usual).is_empty()
+  expect planner.work_out_within(song, tries)?.limbs == planner.work_out(song).limbs
 }

@@ -32,14 +32,28 @@ pub fn walk(swing: Swing) -> Song {
   swung(bar_of(60, [(:kick, "x"), (:snare, ".x"), (:hi_hat, "..x"), (:hat_pedal, "...x")]), swing)
 }
 
-pub fn crossed(song: Song) -> Song {
-  Song { ..song, drummer: Drummer { ..song.drummer, grip: :crossed } }
+pub fn with_grip(song: Song, grip: Grip) -> Song {
+  Song { ..song, drummer: Drummer { ..song.drummer, grip } }
 }
 
 pub fn at(step: Step, piece: Piece) -> Hit { Hit { step, piece } }
 
 pub fn strokes_of(sticking: Sticking) -> List<Stroke> {
   sticking.limbs.map((hit, limb) => Stroke { hit, limb })
+}
+
+pub fn by_hand(strokes: [Stroke]) -> List<Stroke> { strokes.filter(it => it.limb.pair == :hands) }
+
+pub fn stretches_in(song: Song, strokes: [Stroke]) -> List<Stroke> {
+  strokes.filter(it => model.is_stretched(song, it))
+}
+
+// More hits come first, then more important ones, then those on the beat, and then those that
+// aren't standing in for another.
+pub fn worth(song: Song, attempted: [Hit], hits: [Hit]) -> (Int, Int, Int, Int) {
+  meter = song.pattern.meter
+  on_beat = hits.count(hit => hit.step % meter.steps_per_bar % meter.steps_per_beat == 0)
+  (hits.size, hits.sum(hit => hit.piece.importance), on_beat, hits.count(hit => attempted.has(hit)))
 }
 
 // A row as the drummer plays it, with a "!" for each silent hit.

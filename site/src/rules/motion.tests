@@ -62,7 +62,8 @@ test "a stick bounces between the strokes of the quickest double" {
 }
 
 test "a crossed hand waits over the hi-hat" {
-  sticking = planner.work_out(helpers.crossed(bar_of(60, [(:hi_hat, "x...x...x...x...")])))
+  sticking =
+    planner.work_out(helpers.with_grip(bar_of(60, [(:hi_hat, "x...x...x...x...")]), :crossed))
   expect pose_at(sticking, :right_hand, 2.0).tip == pose_at(sticking, :right_hand, 0.0).tip
 }
 

@@ -1,5 +1,5 @@
 import ./grooves { Groove }
-import ./helpers { Tangle, at, bar_of, crossed, phrase, strokes_of, swung, troubles }
+import ./helpers { Tangle, at, bar_of, phrase, strokes_of, swung, troubles, with_grip }
 import ./kit { Piece, Spot }
 import ./layouts { Layout }
 import ./model
@@ -109,7 +109,7 @@ test "a crossed grip is at ease over the snare, but only with its own hand on th
     each((Layout.standard, Piece.snare, 0), (:standard, :mid_tom, 2), (:left_handed, :snare, 0))
   song = Song { ..bar_of(90, [(:hi_hat, "x"), (under, "x")]), kit: layout.kit() }
   hand = if layout == :standard { Limb.right_hand } else { :left_hand }
-  for (gripped, expected) in [(crossed(song), crossings), (copy song, 2)] {
+  for (gripped, expected) in [(with_grip(song, :crossed), crossings), (copy song, 2)] {
     var sticking = Sticking(gripped)
     sticking.offer(at(0, :hi_hat), hand)
     sticking.offer(at(0, under), hand.partner())

@@ -2,7 +2,8 @@ import random
 import ./body { Limb, Skill }
 import ./drummer { Drummer }
 import ./helpers {
-  at, bar_of, dragged_kit, pick, played, some_drummer, some_swing, strokes_of, troubles,
+  at, bar_of, by_hand, dragged_kit, pick, played, some_drummer, some_swing, strokes_of, swung,
+  troubles, with_speeds,
 }
 import ./kit { Piece }
 import ./layouts { Layout }
@@ -79,10 +80,47 @@ test "any roll takes no needless stretch, and equal hands play an even one in tu
   for seed in 0..4000 {
     song = some_roll(seed)
     allowed = model.roll_stickings(song) else continue
-    strokes = strokes_of(planner.work_out(song)).filter(it => it.limb.pair == :hands)
+    strokes = by_hand(strokes_of(planner.work_out(song)))
     expect allowed.has(strokes.sorted_by(it => it.hit.step))
     compared += 1
   }
 
   expect compared > 1500
+}
+
+test "the hands take turns in a roll, led by the kick's side" {
+  roll = bar_of(120, [(:snare, "xxxxxxxxxxxxxxxx")])
+  expect played(roll, :snare) == "RLRLRLRLRLRLRLRL"
+  expect played(Song { ..roll, kit: Layout.left_handed.kit() }, :snare) == "LRLRLRLRLRLRLRLR"
+}
+
+test "equal hands take turns in any even roll that they can, whatever their doubles and the swing" {
+  set_time_limit(120s)
+  (run, double) = each((40, 250), (60, 60), (100, 180), (136, 180), (176, 230), (250, 250))
+  var song = swung(bar_of(120, []), each(50, 51, 66, 75))
+  for hand in [Limb.left_hand, :right_hand] {
+    song.drummer = with_speeds(song.drummer, hand, run, double)
+  }
+
+  for tab in ["xxx", "xxxx", ".xxxxx", "xxxxxxxx", "x".repeat(16), "x.".repeat(8)] {
+    song.pattern.write_row(:snare, tab.pad_end(16, fill: '.'))
+    for tempo in 40..=min(2 * run, 300) by 5 {
+      hands = played(Song { ..song, tempo }, :snare).replace(".", "")
+      is_slow_eighths = tab.has('.') and tab.size == 16 and tempo < run
+      expect is_slow_eighths or not (hands.contains("RR") or hands.contains("LL") or hands.has('!'))
+    }
+  }
+}
+
+test "a weak hand takes every third stroke of a roll" {
+  var song = bar_of(180, [(:snare, "x".repeat(16))])
+  song.pattern = song.pattern.with_meter(:three_four)
+  song.drummer = with_speeds(song.drummer, :left_hand, 60, 60)
+  expect played(song, :snare) == "RRLRRLRRLRRL"
+}
+
+// A step is 115 ms at 130 bpm, so three strokes by one hand would be rushed.
+test "the hands take turns through the seam" {
+  row = played(bar_of(130, [(:floor_tom, "xx.............x")]), :floor_tom)
+  expect row == "LR.............R"
 }

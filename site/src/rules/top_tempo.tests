@@ -1,6 +1,6 @@
 import random
 import ./drummer { Drummer }
-import ./helpers { Tangle, bar_of, phrase, rock_beat, scattered, swung, with_speeds }
+import ./helpers { Tangle, bar_of, phrase, rock_beat, scattered, swung, with_grip, with_speeds }
 import ./kit { Piece, Spot }
 import ./layouts { Layout }
 import ./model
@@ -56,8 +56,7 @@ test "an endless run goes at exactly My own's run speed" {
 
 test "the grip doesn't change it" (tangle: Tangle) {
   song = tangle.song(12)
-  expect find(Song { ..song, drummer: Drummer { player: song.drummer.player } })
-    == find(helpers.crossed(song))
+  expect find(with_grip(song, :open_handed)) == find(with_grip(song, :crossed))
 }
 
 test "a third hit at once is counted apart" {
