@@ -1,9 +1,9 @@
 // Plays the loop, and keeps the playhead that the grid and the stage follow.
 import ./rules/pattern { Hit, Step }
 import ./rules/transport { Tick, Transport }
+import ./shown
 import ./sound/performer
 import ./sound/speaker { Speaker }
-import ./studio
 
 // Tones are sent this far ahead, so that a busy moment on the page doesn't disturb the beat.
 // A dense beat takes longer to draw.
@@ -22,7 +22,7 @@ pub live struck = @just_heard.values().flat_map(tick => tick.strokes)
 pub live missed = Set.of(@just_heard.values().flat_map(tick => tick.missed))
 
 // In steps from the start of the loop. It's none while the drummer rests.
-pub live position = if @playhead is some(at) and at < F64(studio.shown.pattern.length()) {
+pub live position = if @playhead is some(at) and at < F64(shown.song.pattern.length()) {
   some(at)
 } else {
   none
@@ -63,7 +63,7 @@ pub action audition(hit: Hit) {
 
   // Play may have been pressed meanwhile, and then the limbs are taken.
   if @is_playing { return }
-  performer.preview(studio.sticking, hit, Speaker.reschedule(Clock.monotonic_micros()))
+  performer.preview(shown.sticking, hit, Speaker.reschedule(Clock.monotonic_micros()))
 }
 
 // Audio takes a moment to start. If it hasn't within a second, the drummer goes on without it.
@@ -87,17 +87,17 @@ fn play_loop() {
   claim before Transport.new(_) { not Transport.new called }
 
   var performance = Transport(Clock.monotonic_micros() + lookahead.micros())
-  var sticking = studio.sticking
+  var sticking = shown.sticking
   loop {
     await sleep(25ms)
     now = Clock.monotonic_micros()
     performance.wait_until(Speaker.reschedule(performance.next_at))
-    ahead = if studio.is_dense { dense_lookahead } else { lookahead }
+    ahead = if shown.is_dense { dense_lookahead } else { lookahead }
     while performance.next_at < now + ahead.micros() {
       // On a dense beat every limb may have just struck, and then a change waits for a step.
-      waits = studio.is_dense
-        and performance.would_drop_beat(studio.sticking, is_slow_motion: @is_slow_motion)
-      if not waits { sticking = studio.sticking }
+      waits = shown.is_dense
+        and performance.would_drop_beat(shown.sticking, is_slow_motion: @is_slow_motion)
+      if not waits { sticking = shown.sticking }
       tick = performer.play_step(edit performance, sticking, @is_slow_motion)
       @recent_ticks.push(tick)
     }

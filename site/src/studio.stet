@@ -1,11 +1,9 @@
-// The song that's being worked on, and all that follows from it.
+// The song that's being worked on, and each way of changing it.
 import json
 import router
 import storage
-import worker
 import extra/undo
 import widgets/toasts
-import ./player
 import ./rules/drummer { Drummer }
 import ./rules/earlier { Change }
 import ./rules/grooves { Groove }
@@ -14,10 +12,8 @@ import ./rules/layouts { Layout }
 import ./rules/pattern { Force, Hit, Meter, Pattern }
 import ./rules/placing
 import ./rules/point { Point }
-import ./rules/review
 import ./rules/song { Song, Swing, Tempo, straight }
 import ./rules/song_code
-import ./rules/verdict { Verdict }
 
 const first_song = Song {
   pattern: Groove.demo.pattern(),
@@ -35,6 +31,8 @@ live saved = storage.slot<Text>(
 live replaced = storage.slot("earlier-songs", earlier.Songs())
 pub live earlier_songs = @replaced.value.entries
 
+// Every edit starts from this, and the controls that set a part of the song show it. Whatever is
+// drawn beside a limb, a remark or the playhead reads `shown.song` instead, as shown.stet explains.
 pub var current = saved_song()
 
 // Redo needs to know how a song was made, since it may replace the saved one again.
@@ -52,58 +50,6 @@ var before_meters: Pattern? = none
 
 // A drag ends when this changes, since the song that it was changing has been put back.
 pub var interruptions = 0
-
-// Working out a dense beat would hold up the loop. So during play a worker does it, and until
-// that's done the last verdict is the one that's shown and played.
-live quick_verdict = verdict.of_ordinary(@current)
-pub live is_dense = @quick_verdict is none
-var last_verdict: Verdict? = none
-
-live shown_verdict = @quick_verdict else dense_verdict()
-
-fn dense_verdict() -> Verdict {
-  if @last_verdict is some(last) and (player.is_playing or last.sticking.song == @current) {
-    return last
-  }
-
-  verdict.of(@current)
-}
-
-task remember_verdict {
-  restart on @shown_verdict
-
-  @last_verdict = @shown_verdict
-}
-
-// Each verdict is finished, even if the song has changed again, or a long drag would go unheard.
-task work_out_dense_beat {
-  run while player.is_playing and @is_dense
-
-  loop {
-    await until @shown != @current
-    song = @current
-    found = await worker.run(() => verdict.of(song)) else verdict.of(song)
-
-    // The change may have been undone meanwhile.
-    if @shown != @current { @last_verdict = found }
-  }
-}
-
-// A worker's first job takes twice as long, so that's got out of the way.
-task warm_up_worker {
-  run while @is_dense
-
-  song = @current
-  _ = await worker.run(() => verdict.of(song))
-}
-
-pub live sticking = @shown_verdict.sticking
-pub live findings = @shown_verdict.findings
-pub live top = @shown_verdict.top
-pub live awkward_steps = review.awkward_steps(@shown, @findings)
-
-// The song that those are about.
-pub live shown = @sticking.song
 
 pub live can_undo = @history.can_undo() or @current != @settled.song
 pub live can_redo = @history.can_redo()

@@ -4,12 +4,12 @@ import ../player
 import ../rules/kit { Piece }
 import ../rules/pattern { Hit, Step }
 import ../rules/remarks
-import ../studio
+import ../shown
 import ./painting { Square }
 
-live meter = studio.shown.pattern.meter
-live length = studio.shown.pattern.length()
-live findings = Map.of(studio.findings, finding => (finding.hit, finding))
+live meter = shown.song.pattern.meter
+live length = shown.song.pattern.length()
+live findings = Map.of(shown.findings, finding => (finding.hit, finding))
 
 pub view Grid() {
   <div class="frame">
@@ -34,7 +34,7 @@ view Column(step: Step) {
   <div
     class="step"
     class.now={player.step == step}
-    class.awkward={studio.awkward_steps.has(step)}
+    class.awkward={shown.awkward_steps.has(step)}
     class.on-beat={@meter.starts_beat(step)}
     class.new-bar={step > 0 and step % @meter.steps_per_bar == 0}
   >
@@ -56,8 +56,8 @@ view Column(step: Step) {
 
 view Cell(hit: Hit) {
   live square = Square { step: hit.step, piece: hit.piece }
-  live force = studio.shown.pattern.hits.get(hit)
-  live limb = if player.missed.has(hit) { none } else { studio.sticking.limbs.get(hit) }
+  live force = shown.song.pattern.hits.get(hit)
+  live limb = if player.missed.has(hit) { none } else { shown.sticking.limbs.get(hit) }
   live is_silent = @force is not none and @limb is none
   live reason = @findings.get(hit).map(finding => " {remarks.explain(finding)}") else ""
   live description = @force.map(force => "{force.label}, {@limb?.label else "silent"}.{@reason}")

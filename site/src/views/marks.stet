@@ -6,7 +6,7 @@ import ../rules/pattern { Hit }
 import ../rules/point { heading, svg }
 import ../rules/review { Finding, Trip }
 import ../rules/sticking { Stroke }
-import ../studio
+import ../shown
 
 const ripple_ms = 260.0
 const trouble_ms = 600.0
@@ -14,7 +14,7 @@ const trouble_ms = 600.0
 // How far a hit's mark is through its life, from 0 to 1. While the loop is stopped, only the step
 // that's being looked at has marks.
 fn age_of(hit: Hit, life_ms: F64) -> F64? {
-  song = studio.shown
+  song = shown.song
   length = song.pattern.length()
   if hit.step >= length { return none }  // The loop has been shortened since.
   steps = (song.time_at(try player.position) - song.time_at(F64(hit.step))).floor_mod(F64(length))
@@ -28,7 +28,7 @@ pub view Ripples() {
   live strokes = if player.is_playing {
     player.struck
   } else {
-    player.step.map(step => studio.sticking.strokes_at(step)) else []
+    player.step.map(step => shown.sticking.strokes_at(step)) else []
   }
 
   for stroke in @strokes key key_of(stroke.hit) {
@@ -36,7 +36,7 @@ pub view Ripples() {
     age = age_of(hit, ripple_ms) else continue
     <circle
       class="ripple limb-{limb.name}"
-      transform="translate({svg(motion.strike_point(studio.shown.kit, limb, hit.piece))})"
+      transform="translate({svg(motion.strike_point(shown.song.kit, limb, hit.piece))})"
       r={(if limb.pair == :feet { 11.0 } else { 6.0 }) + 10.0 * age}
       opacity={1.0 - age}
     />
@@ -44,7 +44,7 @@ pub view Ripples() {
 }
 
 pub view Troubles() {
-  for index, finding in studio.findings key index {
+  for index, finding in shown.findings key index {
     age = age_of(finding.hit, trouble_ms) else continue
     <g
       class={if finding.is_silent() { "mark-silent" } else { "mark-awkward" }}
@@ -62,9 +62,9 @@ pub view Troubles() {
 
 view Trouble(hit: Hit, is_silent: Bool) {
   live piece = hit.piece
-  live limb = studio.sticking.limbs.get(hit)
+  live limb = shown.sticking.limbs.get(hit)
   live spot =
-    @limb.map(limb => studio.shown.kit.target(limb, @piece)) else studio.shown.kit.spot(@piece)
+    @limb.map(limb => shown.song.kit.target(limb, @piece)) else shown.song.kit.spot(@piece)
 
   <g class="place" transform="translate({@spot.x} {@spot.y})">
     <circle class="ring" r={max(@piece.radius, 13) + 1}/>
@@ -76,8 +76,8 @@ view Trouble(hit: Hit, is_silent: Bool) {
 }
 
 view Arrow(trip: Trip) {
-  live from = point.at(studio.shown.kit.target(trip.limb, trip.from.piece))
-  live to = point.at(studio.shown.kit.target(trip.limb, trip.to.piece))
+  live from = point.at(shown.song.kit.target(trip.limb, trip.from.piece))
+  live to = point.at(shown.song.kit.target(trip.limb, trip.to.piece))
   live shape = "M 0 -8 V {8.0 - (@to - @from).length()} m -3.5 5 l 3.5 -5 l 3.5 5"
 
   <g class="arrow" transform="translate({svg(@from)}) rotate({heading(@to - @from).to_fixed(0)})">

@@ -3,13 +3,13 @@ import icons { Icon }
 import ../player
 import ../rules/pattern { Hit }
 import ../rules/remarks { Remark }
-import ../studio
+import ../shown
 import ./painting { Square }
 
-live all_remarks = remarks.gather(studio.findings)
-live written = studio.shown.pattern.hits.size
-live silent = studio.findings.count(finding => finding.is_silent())
-live awkward = studio.findings.size - @silent
+live all_remarks = remarks.gather(shown.findings)
+live written = shown.song.pattern.hits.size
+live silent = shown.findings.count(finding => finding.is_silent())
+live awkward = shown.findings.size - @silent
 
 // On a small screen, the square and the stage may both be out of sight.
 fn show(hit: Hit) {
@@ -22,7 +22,7 @@ pub view Notes() {
   <section class="panel notes" aria-labelledby="notes-title">
     <h2 id="notes-title">"The drummer says"</h2>
     <p class="tally" role="status">
-      <span>"{studio.sticking.limbs.size} of {@written} played"</span>
+      <span>"{shown.sticking.limbs.size} of {@written} played"</span>
       if @silent > 0 { <span class="is-silent">"{@silent} silent"</span> }
       if @awkward > 0 { <span class="is-awkward">"{@awkward} awkward"</span> }
     </p>
@@ -55,7 +55,7 @@ view Note(remark: Remark) {
     <p>{remark.text}</p>
     <div class="moments">
       for finding in remark.findings key finding.hit.step {
-        name = studio.shown.pattern.meter.step_name(finding.hit.step)
+        name = shown.song.pattern.meter.step_name(finding.hit.step)
         <button
           type="button"
           class="plain"

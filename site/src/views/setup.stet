@@ -5,6 +5,7 @@ import ../rules/kit { Kit }
 import ../rules/layouts { Layout }
 import ../rules/placing
 import ../rules/song { Song }
+import ../shown
 import ../studio
 import ./figures { OwnFigures }
 
@@ -103,11 +104,11 @@ view Workload() {
     <h2>"Strokes per loop"</h2>
     <ul class="workload">
       for limb in Limb.all {
-        strokes = studio.sticking.part_of(limb).size
+        strokes = shown.sticking.part_of(limb).size
         <li class="limb-{limb.name}">
           <div class="name">{limb.label}</div>
           <div class="bar">
-            <div style.width="{strokes * 100 / studio.shown.pattern.length()}%"></div>
+            <div style.width="{strokes * 100 / shown.song.pattern.length()}%"></div>
           </div>
           <div class="number">{strokes}</div>
         </li>

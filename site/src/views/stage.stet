@@ -4,6 +4,7 @@ import ../rules/body { Limb }
 import ../rules/kit { Build, Piece }
 import ../rules/motion { Pose }
 import ../rules/point { Point }
+import ../shown
 import ../studio
 import ./arrows
 import ./drummer
@@ -24,8 +25,8 @@ var grip: Grip? = none
 var nudged: Piece? = none
 
 live setup = studio.current.kit
-live nod = player.position.map(at => motion.nod_at(studio.shown, at)) else 0.0
-live is_sweating = player.step is some(step) and studio.awkward_steps.has(step)
+live nod = player.position.map(at => motion.nod_at(shown.song, at)) else 0.0
+live is_sweating = player.step is some(step) and shown.awkward_steps.has(step)
 
 fn on_screen(event: PointerEvent) -> Point { Point { x: event.client_x, y: event.client_y } }
 
@@ -71,7 +72,7 @@ fn nudge(piece: Piece, event: KeyEvent) {
 
 fn pose_of(limb: Limb) -> Pose {
   position = player.position else return motion.resting_pose(@setup, limb)
-  motion.pose_at(studio.sticking, limb, position)
+  motion.pose_at(shown.sticking, limb, position)
 }
 
 pub view Stage() {
@@ -100,7 +101,7 @@ pub view Stage() {
         <drummer.UpperBody
           left={pose_of(:left_hand)}
           right={pose_of(:right_hand)}
-          on_top={studio.shown.crossing_hand() else :right_hand}
+          on_top={shown.song.crossing_hand() else :right_hand}
           nod={@nod}
           is_sweating={@is_sweating}
         />

@@ -1,11 +1,12 @@
 // The controls for the tempo and the swing, and the top playable tempo.
 import widgets/toasts
 import ../rules/song { Swing, Tempo, max_swing, max_tempo, min_tempo, straight }
+import ../shown
 import ../studio
 
 // The slider's track turns red from here on.
 live playable_percent =
-  ((studio.top.tempo else min_tempo) - min_tempo) * 100 / (max_tempo - min_tempo)
+  ((shown.top.tempo else min_tempo) - min_tempo) * 100 / (max_tempo - min_tempo)
 
 // The browser goes on with a slider's drag after it's been called off, so the rest is ignored.
 var interruptions_at_press: Int? = none
@@ -82,18 +83,18 @@ pub view SwingField() {
 }
 
 pub view TopTempo() {
-  live hopeless = studio.top.hopeless
+  live hopeless = shown.top.hopeless
 
   <section
     class="top"
-    class.over={studio.current.tempo > (studio.top.tempo else 0)}
+    class.over={studio.current.tempo > (shown.top.tempo else 0)}
     aria-labelledby="top-title"
   >
     <h2 id="top-title">"Top playable tempo"</h2>
-    if studio.shown.pattern.hits.size == @hopeless {
+    if shown.song.pattern.hits.size == @hopeless {
       <p class="figure"><b>"–"</b></p>
       <p class="margin">"There's nothing to play."</p>
-    } else if studio.top.tempo is some(limit) {
+    } else if shown.top.tempo is some(limit) {
       <p class="figure"><b>"{limit}{if limit == max_tempo { "+" } else { "" }}"</b>" bpm"</p>
       <p class="margin">{describe_margin(studio.current.tempo, limit)}</p>
       <button type="button" class="small" on.click={studio.set_tempo(limit)}>
