@@ -1,49 +1,25 @@
 // The song that's being worked on, and each way of changing it.
-import json
-import router
-import storage
 import extra/undo
-import widgets/toasts
 import ./rules/drummer { Drummer }
 import ./rules/earlier { Change }
 import ./rules/grooves { Groove }
 import ./rules/kit { Piece }
-import ./rules/layouts { Layout }
 import ./rules/pattern { Force, Hit, Meter, Pattern }
 import ./rules/placing
 import ./rules/point { Point }
 import ./rules/song { Song, Swing, Tempo, straight }
-import ./rules/song_code
-
-const first_song = Song {
-  pattern: Groove.demo.pattern(),
-  kit: Layout.standard.kit(),
-  tempo: Groove.demo.tempo,
-}
-
-live saved = storage.slot<Text>(
-  "song",
-  "",
-  from_text: readable_code,
-  on.outside_change: open_linked_or_saved(),
-)
-
-live replaced = storage.slot("earlier-songs", earlier.Songs())
-pub live earlier_songs = @replaced.value.entries
+import ./saving
 
 // Every edit starts from this, and the controls that set a part of the song show it. Whatever is
 // drawn beside a limb, a remark or the playhead reads `shown.song` instead, as shown.stet explains.
-pub var current = saved_song()
+pub var current = saving.saved_song()
 
 // Redo needs to know how a song was made, since it may replace the saved one again.
 data Version { song: Song, made_by: Change = :ordinary }
 
 // The song as it was before the gesture that's under way.
-var settled = Version { song: saved_song() }
+var settled = Version { song: saving.saved_song() }
 var history = undo.History<Version>.new(max_steps: 200)
-
-// A change that shows but hasn't been saved, such as opening a link. The next edit completes it.
-var unsaved = Change.ordinary
 
 // A new meter moves and drops hits, so meters that are chosen in a row all start from this beat.
 var before_meters: Pattern? = none
@@ -70,7 +46,7 @@ fn settle_as(change: Change) {
   @history.record(@settled)
   @settled = Version { song: @current, made_by: change }
   @before_meters = none
-  save(change)
+  saving.save(@current, change)
 }
 
 // Takes back whatever hasn't been settled.
@@ -124,79 +100,25 @@ pub fn undo_change() {
   settle()
   if not @history.undo(edit @settled) { return }
   show_settled()
-  save(:ordinary)
+  saving.save(@current, :ordinary)
 }
 
 pub fn redo_change() {
   settle()
   if not @history.redo(edit @settled) { return }
   show_settled()
-  save(@settled.made_by)
+  saving.save(@current, @settled.made_by)
 }
 
-// The slot keeps a copy of whatever this refuses, before it saves over it.
-fn readable_code(stored: Str) -> Text? {
-  code = try json.try_decode<Text>(stored)
-  if song_code.parse(code) is none { none } else { code }
-}
-
-fn saved_song() -> Song { song_code.parse(@saved.value) else first_song }
-
-fn linked_song() -> Song? { song_code.parse(try router.query("song")) }
-
-fn save(latest: Change) {
-  is_from_link = latest == :linked_song or linked_song() is not none
-  if latest != :ordinary { @unsaved = latest }
-  code = song_code.write(@settled.song)
-  if song_code.parse(@saved.value) is some(own) and own != @settled.song {
-    is_listed = earlier.is_listed(own, @settled.song, @unsaved)
-    if is_listed {
-      entry = earlier.Entry { code: @saved.value, listed_at: Clock.now() }
-      @replaced.change(it => it.add(entry, code))
-
-      // The saved song is then the only copy. The slot tells the person that saving has failed.
-      if @replaced.has_failed { return }
-    }
-
-    if is_from_link { say_replaced(is_listed) }
-  }
-
-  @saved.set(code)
-  @unsaved = :ordinary
-
-  // Otherwise a reload would open the link's song again.
-  if router.query("song") is not none { router.replace("/") }
-}
-
-fn say_replaced(is_listed: Bool) {
-  way_back = if is_listed {
-    "You'll find yours under Earlier songs."
-  } else {
-    "Undo brings yours back until you leave the page."
-  }
-
-  toasts.show("This song has replaced your saved one. {way_back}", kind: :warning, duration: 15s)
-}
-
-// Looking at someone's song doesn't save it over one's own. Changing it does, so Undo has to lead
-// back to the saved one. Any older history goes, or Undo would erase another tab's work.
-fn open_linked_or_saved() {
+// Shows the link's song if there is one, and Undo then leads back to the saved one. Any older
+// history goes, or Undo would erase another tab's work.
+pub fn start_over(saved: Song, linked: Song?) {
   @history.clear()
-  @settled = Version { song: saved_song() }
-  if linked_song() is some(shared) {
+  @settled = Version { song: saved }
+  if linked is some(song) {
     @history.record(@settled)
-    @settled = Version { song: shared, made_by: :linked_song }
+    @settled = Version { song, made_by: :linked_song }
   }
 
-  @unsaved = @settled.made_by
   show_settled()
-}
-
-task open_link {
-  if router.query("song") is none { return }
-  if linked_song() is none {
-    toasts.show("That link is damaged, so its song couldn't be opened.", kind: :error)
-  }
-
-  open_linked_or_saved()
 }

@@ -3,12 +3,13 @@ import icons { Icon }
 import locale
 import widgets/menus
 import ../rules/song_code
+import ../saving
 import ../studio
 
 pub view EarlierSongs() {
   <menus.Menu>
     view label() { <Icon name={icons.history}/>"Earlier songs" }
-    if studio.earlier_songs.is_empty() {
+    if saving.earlier_songs.is_empty() {
       // As an item, this takes the focus, and so is read out.
       <menus.MenuItem on.click={} on.keydown.space={event.stop_propagation()}>
         <span class="purpose">
@@ -16,7 +17,7 @@ pub view EarlierSongs() {
         </span>
       </menus.MenuItem>
     }
-    for entry in studio.earlier_songs {
+    for entry in saving.earlier_songs {
       song = song_code.parse(entry.code) else continue
       hits = song.pattern.hits.size.with_noun("hit", "hits")
       <menus.MenuItem

@@ -4,7 +4,7 @@ import icons { Icon }
 import widgets/menus
 import widgets/toasts
 import ../rules/grooves { Groove }
-import ../rules/song_code
+import ../saving
 import ../studio
 import ./earlier_songs { EarlierSongs }
 
@@ -12,7 +12,7 @@ action copy_link() {
   skip if running
 
   page_address = window.location.origin + window.location.pathname
-  if await Clipboard.write("{page_address}?song={song_code.write(studio.current)}") {
+  if await Clipboard.write(page_address + saving.link_query(studio.current)) {
     toasts.show("Link copied. Send it to your drummer.", kind: :success)
   } else {
     toasts.show("This browser wouldn't copy the link.", kind: :error)
