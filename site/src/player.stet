@@ -1,14 +1,10 @@
 // Plays the loop, and keeps the playhead that the grid and the stage follow.
+import ./rules/handover
 import ./rules/pattern { Hit, Step }
 import ./rules/transport { Tick, Transport }
 import ./shown
 import ./sound/performer
 import ./sound/speaker { Speaker }
-
-// Tones are sent this far ahead, so that a busy moment on the page doesn't disturb the beat.
-// A dense beat takes longer to draw.
-const lookahead = 150ms
-const dense_lookahead = 300ms
 
 pub var is_playing = false
 pub var is_slow_motion = false
@@ -86,18 +82,14 @@ fn play_loop() {
   // A second transport wouldn't know where the limbs are.
   claim before Transport.new(_) { not Transport.new called }
 
-  var performance = Transport(Clock.monotonic_micros() + lookahead.micros())
-  var sticking = shown.sticking
+  var performance = Transport(Clock.monotonic_micros() + handover.lookahead().micros())
+  var sticking = copy shown.sticking
   loop {
     await sleep(25ms)
     now = Clock.monotonic_micros()
     performance.wait_until(Speaker.reschedule(performance.next_at))
-    ahead = if shown.is_dense { dense_lookahead } else { lookahead }
-    while performance.next_at < now + ahead.micros() {
-      // On a dense beat every limb may have just struck, and then a change waits for a step.
-      waits = shown.is_dense
-        and performance.would_drop_beat(shown.sticking, is_slow_motion: @is_slow_motion)
-      if not waits { sticking = shown.sticking }
+    while performance.next_at < now + handover.lookahead(is_dense: shown.is_dense).micros() {
+      handover.take_up(edit sticking, shown.sticking, performance, shown.is_dense, @is_slow_motion)
       tick = performer.play_step(edit performance, sticking, @is_slow_motion)
       @recent_ticks.push(tick)
     }

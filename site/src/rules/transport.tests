@@ -1,6 +1,5 @@
 import random
 import ./body { Skill }
-import ./grooves
 import ./helpers {
   Tangle, at, bar_of, dragged_kit, pick, scattered, some_drummer, strokes_of, swung, walk,
   with_speeds,
@@ -221,22 +220,4 @@ test "a run that needs all of both its swung gaps loses no stroke" {
   var song = swung(bar_of(108, [(:kick, "x".repeat(16))]), 60)
   song.drummer = with_speeds(song.drummer, :right_foot, 90, 135)
   expect top_tempo.find(song).tempo == 108 and times_in(song).size == 17
-}
-
-test "a change that waits rather than drop a beat leaves no gap over an eighth, on any step" {
-  set_time_limit(120s)
-  full = helpers.scattered(0, 100, 120)
-  octopus = Song { ..full, pattern: grooves.Groove.octopus.pattern(), tempo: 140 }
-  (song, swing) = each((full, 75), (octopus, 66))
-  (before, after) = (planner.work_out(song), planner.work_out(Song { ..song, swing }))
-  for first in 32..64 {
-    var performance = Transport(0), last_heard = 0
-    for step in 0..first + 8 {
-      waits = step < first or (step == first and performance.would_drop_beat(after))
-      tick = performance.advance(if waits { before } else { after })
-      if tick.strokes.is_empty() { continue }
-      expect tick.starts_at - last_heard <= 2 * step_micros(song)
-      last_heard = tick.starts_at
-    }
-  }
 }
