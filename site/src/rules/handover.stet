@@ -2,8 +2,8 @@
 import ./sticking { Sticking }
 import ./transport { Transport }
 
-// Tones are sent this far ahead, so that a busy moment on the page doesn't disturb the beat. A dense
-// beat takes longer to draw.
+// Tones are sent this far ahead, so that a busy moment on the page doesn't disturb the beat. A
+// dense beat takes longer to draw.
 pub fn lookahead(is_dense: Bool = false) -> Duration {
   if is_dense { 300ms } else { 150ms }
 }

@@ -1,28 +1,23 @@
 // My own's speeds and pace, and how to measure them.
-import widgets/toasts
 import ../rules/body { Limb, Skill }
 import ../rules/drummer { Speeds, max_speed, min_speed }
 import ../studio
+import ./typed
 
 live player = studio.current.drummer
 
 fn set_run(limb: Limb, text: Str) {
-  if text.trim().to_int() is some(bpm) and @player.speeds(limb).with_run(bpm) is some(next) {
-    studio.set_drummer(@player.with_speeds(limb, next))
-  } else {
-    toasts.show("Choose a run speed from {min_speed} to {max_speed}.")
-  }
+  speeds = @player.speeds(limb)
+  advice = "Choose a run speed from {min_speed} to {max_speed}."
+  next = typed.number(text, advice, bpm => speeds.with_run(bpm)) else return
+  studio.set_drummer(@player.with_speeds(limb, next))
 }
 
 fn set_double(limb: Limb, text: Str) {
   speeds = @player.speeds(limb)
-  if text.trim().to_int() is some(bpm) and speeds.with_double(bpm) is some(next) {
-    studio.set_drummer(@player.with_speeds(limb, next))
-  } else {
-    toasts.show(
-      "Choose a double speed from {speeds.run} to {max_speed}. It can't be below the run."
-    )
-  }
+  advice = "Choose a double speed from {speeds.run} to {max_speed}. It can't be below the run."
+  next = typed.number(text, advice, bpm => speeds.with_double(bpm)) else return
+  studio.set_drummer(@player.with_speeds(limb, next))
 }
 
 pub view OwnFigures() {

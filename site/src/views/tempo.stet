@@ -1,8 +1,8 @@
 // The controls for the tempo and the swing, and the top playable tempo.
-import widgets/toasts
 import ../rules/song { Swing, Tempo, max_swing, max_tempo, min_tempo, straight }
 import ../shown
 import ../studio
+import ./typed
 
 // The slider's track turns red from here on.
 live playable_percent =
@@ -23,12 +23,10 @@ fn slide_to(tempo: Tempo) {
   studio.slide_tempo(tempo)
 }
 
-fn use_typed(text: Str) {
-  if text.trim().to_int() is some(number) and Tempo.of(number) is some(typed) {
-    studio.set_tempo(typed)
-  } else {
-    toasts.show("Choose a tempo from {min_tempo} to {max_tempo}.")
-  }
+fn use_typed_tempo(text: Str) {
+  advice = "Choose a tempo from {min_tempo} to {max_tempo}."
+  tempo = typed.number(text, advice, bpm => Tempo.of(bpm)) else return
+  studio.set_tempo(tempo)
 }
 
 pub view TempoSlider() {
@@ -53,18 +51,16 @@ pub view TempoSlider() {
       inputmode="numeric"
       aria-label="Beats per minute"
       value="{studio.current.tempo}"
-      on.change={use_typed(value)}
+      on.change={use_typed_tempo(value)}
     />
     <span>"bpm"</span>
   </div>
 }
 
 fn use_typed_swing(text: Str) {
-  if text.trim().to_int() is some(number) and Swing.of(number) is some(typed) {
-    studio.set_swing(typed)
-  } else {
-    toasts.show("Choose a swing from {straight} to {max_swing}, as a whole percent.")
-  }
+  advice = "Choose a swing from {straight} to {max_swing}, as a whole percent."
+  swing = typed.number(text, advice, percent => Swing.of(percent)) else return
+  studio.set_swing(swing)
 }
 
 pub view SwingField() {
