@@ -4,13 +4,14 @@ import ../rules/kit { Piece }
 import ../rules/pattern { Force, Hit, Step }
 import ../studio
 import ./arrows
+import ./dragging
 
 pub var brush = Force.normal
 
 // A drag does to every square what a click would have done to its first.
-data Drag { start: Hit, force: Force? }
+data Paint { start: Hit, force: Force? }
 
-var drag: Drag? = none
+live drag = dragging.drag<Paint>()
 var has_dragged = false
 
 // One with no piece is the count at the top of its step.
@@ -44,12 +45,12 @@ pub fn click(hit: Hit, event: PointerEvent) {
 pub fn press(hit: Hit, event: PointerEvent) {
   @has_dragged = false
   if event.button == 0 and not event.touch {
-    @drag = Drag { start: hit, force: force_after_click(hit) }
+    @drag.begin(Paint { start: hit, force: force_after_click(hit) })
   }
 }
 
 pub fn enter(hit: Hit) {
-  Drag { start, force } = @drag else return
+  Paint { start, force } = @drag.active else return
   if hit == start { return }
   @has_dragged = true
 
@@ -65,17 +66,11 @@ pub fn enter(hit: Hit) {
 }
 
 task finish_drag {
-  run while @drag is not none
+  run while @drag.active is not none
 
-  await Window.wait_for(["pointerup", "pointercancel", "blur", "contextmenu"])
-  @drag = none
+  await dragging.release()
+  @drag.end()
   studio.settle()
-}
-
-task abandon_drag {
-  restart on studio.interruptions
-
-  @drag = none
 }
 
 pub fn note_focus(square: Square) { @last_focused = square }

@@ -7,6 +7,7 @@ import ../rules/point { Point }
 import ../shown
 import ../studio
 import ./arrows
+import ./dragging
 import ./drummer
 import ./drums
 import ./marks
@@ -17,9 +18,9 @@ const nudge_cm = 4.0
 const fine_nudge_cm = 1.0
 
 // `start` is where the piece was when it was picked up, and `press` is where the pointer was.
-data Grip { piece: Piece, pointer: Int, start: Point, press: Point }
+data Carried { piece: Piece, pointer: Int, start: Point, press: Point }
 
-var grip: Grip? = none
+live drag = dragging.drag<Carried>()
 
 // The piece that the keys have moved, for as long as it has the focus.
 var nudged: Piece? = none
@@ -31,17 +32,13 @@ live is_sweating = player.step is some(step) and shown.awkward_steps.has(step)
 fn on_screen(event: PointerEvent) -> Point { Point { x: event.client_x, y: event.client_y } }
 
 fn pick_up(piece: Piece, event: PointerEvent) {
-  if event.button != 0 or @grip is not none { return }
-  @grip = Grip {
-    piece,
-    pointer: event.id,
-    start: point.at(@setup.spot(piece)),
-    press: on_screen(event),
-  }
+  if event.button != 0 or @drag.active is not none { return }
+  start = point.at(@setup.spot(piece))
+  @drag.begin(Carried { piece, pointer: event.id, start, press: on_screen(event) })
 }
 
-fn drag(event: PointerEvent) {
-  held = @grip else return
+fn carry(event: PointerEvent) {
+  held = @drag.active else return
   if event.id != held.pointer { return }
 
   // The drawing is scaled to fit inside its element, which may have another shape.
@@ -50,15 +47,9 @@ fn drag(event: PointerEvent) {
 }
 
 fn put_down(event: PointerEvent) {
-  if @grip?.pointer != event.id { return }
-  @grip = none
+  if @drag.active?.pointer != event.id { return }
+  @drag.end()
   studio.settle()
-}
-
-task let_go {
-  restart on studio.interruptions
-
-  @grip = none
 }
 
 fn nudge(piece: Piece, event: KeyEvent) {
@@ -80,13 +71,13 @@ pub view Stage() {
     <svg
       id="stage"
       viewBox="-150 -144 {width} {height}"
-      on.pointermove={drag(event)}
+      on.pointermove={carry(event)}
       on.pointerup={put_down(event)}
       on.pointercancel={put_down(event)}
     >
       <drums.Paints/>
       <Floor/>
-      if (@grip?.piece else @nudged) is some(moving) { <Reach piece={moving}/> }
+      if (@drag.active?.piece else @nudged) is some(moving) { <Reach piece={moving}/> }
       if @setup.has_double_pedal { <SecondPedal/> }
       <Pieces build={:pedal}/>
       <g class="drummer" aria-hidden="true">
@@ -143,13 +134,16 @@ view Pieces(build: Build) {
   for piece in Piece.all.filter(piece => piece.build == build) { <Movable piece={piece}/> }
 }
 
+// An element that has both `on.pointerdown` and `on.pointermove` keeps the pointer until it's let
+// go, even off the stage. That's all that the empty handler is for, since the moves bubble to
+// `carry`.
 view Movable(piece: Piece) {
   live spot = @setup.spot(piece)
   live is_too_far = not Limb.all.any(limb => @setup.can_reach(limb, piece))
 
   <g
     class="piece"
-    class.held={@grip?.piece == piece}
+    class.held={@drag.active?.piece == piece}
     role="button"
     tabindex="0"
     aria-label="Move {piece.label}"

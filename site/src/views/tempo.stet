@@ -2,25 +2,25 @@
 import ../rules/song { Swing, Tempo, max_swing, max_tempo, min_tempo, straight }
 import ../shown
 import ../studio
+import ./dragging
 import ./typed
 
 // The slider's track turns red from here on.
 live playable_percent =
   ((shown.top.tempo else min_tempo) - min_tempo) * 100 / (max_tempo - min_tempo)
 
-// The browser goes on with a slider's drag after it's been called off, so the rest is ignored.
-var interruptions_at_press: Int? = none
+live sliding = dragging.drag<()>()
 
 task finish_drag {
-  run while @interruptions_at_press is not none
+  run while @sliding.has_begun
 
-  await Window.wait_for(["pointerup", "pointercancel", "blur", "contextmenu"])
-  @interruptions_at_press = none
+  await dragging.release()
+  @sliding.end()
 }
 
+// The browser goes on with a slider's drag after it's been called off, so the rest is ignored.
 fn slide_to(tempo: Tempo) {
-  if @interruptions_at_press is some(count) and count != studio.interruptions { return }
-  studio.slide_tempo(tempo)
+  if not @sliding.is_called_off { studio.slide_tempo(tempo) }
 }
 
 fn use_typed_tempo(text: Str) {
@@ -40,7 +40,7 @@ pub view TempoSlider() {
         min={min_tempo}
         max={max_tempo}
         value={studio.current.tempo}
-        on.pointerdown={@interruptions_at_press = studio.interruptions}
+        on.pointerdown={@sliding.begin(())}
         on.pointercancel={studio.revert()}
         on.input={slide_to(value)}
         on.change={studio.settle()}
