@@ -12,7 +12,7 @@ import ./views/masthead { Masthead }
 import ./views/notes { Notes }
 import ./views/setup { Setup }
 import ./views/stage { Stage }
-import ./views/tempo { TopTempo }
+import ./views/tempo { TopTempoPanel }
 import ./views/tools { Tools }
 
 with Speaker = WebAudio {}
@@ -55,7 +55,7 @@ view Page() {
     <section class="panel loop" aria-label="Loop">
       <Tools/>
       <Grid/>
-      <TopTempo/>
+      <TopTempoPanel/>
     </section>
     <Notes/>
     <toasts.ToastList/>

@@ -12,32 +12,32 @@ pub data Speeds { run: Speed, double: Speed } where run <= double
 pub data Figures { speeds: [Speeds; 4], pace: Skill }
 
 // `kept` has My own's figures, once it's been chosen in the song.
-pub type Player = ready_made(skill: Skill, kept: Figures?) | own(Figures)
+pub type Profile = ready_made(skill: Skill, kept: Figures?) | own(Figures)
 
 pub table Grip | label: Str {
   open_handed  | "Open-handed"
   crossed      | "Crossed"
 }
 
-pub data Drummer { player: Player, grip: Grip = :open_handed }
+pub data Drummer { profile: Profile, grip: Grip = :open_handed }
 
-pub fn Drummer.new(skill: Skill) -> Drummer { Drummer { player: :ready_made(skill, none) } }
+pub fn Drummer.new(skill: Skill) -> Drummer { Drummer { profile: :ready_made(skill, none) } }
 
 // This is none while My own is playing.
 pub fn Drummer.skill(self) -> Skill? {
-  if @player is :ready_made(skill, _) { skill } else { none }
+  if @profile is :ready_made(skill, _) { skill } else { none }
 }
 
 // My own's figures, whoever is playing.
 pub fn Drummer.figures(self) -> Figures? {
-  match @player {
+  match @profile {
     :ready_made(_, kept) => kept
     :own(figures) => figures
   }
 }
 
 pub fn Drummer.pace(self) -> Skill {
-  match @player {
+  match @profile {
     :ready_made(skill, _) => skill
     :own(figures) => figures.pace
   }
@@ -45,7 +45,7 @@ pub fn Drummer.pace(self) -> Skill {
 
 // The speeds that are shown. A ready-made drummer's run is rounded down.
 pub fn Drummer.speeds(self, limb: Limb) -> Speeds {
-  match @player {
+  match @profile {
     :ready_made(skill, _) => Speeds {
       run: 15_000 / body.recovery_ms(skill, limb.pair),
       double: body.double_bpm(skill, limb.pair),
@@ -57,7 +57,7 @@ pub fn Drummer.speeds(self, limb: Limb) -> Speeds {
 pub fn Drummer.with_skill(self, skill: Skill) -> Drummer {
   claim result.skill() == skill and result.figures() == @figures() and result.grip == @grip
 
-  Drummer { ..self, player: :ready_made(skill, @figures()) }
+  Drummer { ..self, profile: :ready_made(skill, @figures()) }
 }
 
 pub fn Drummer.as_own(self) -> Drummer {
@@ -68,7 +68,7 @@ pub fn Drummer.as_own(self) -> Drummer {
     result.pace() == @pace() and every limb: Limb { result.speeds(limb) == @speeds(limb) }
   }
 
-  Drummer { ..self, player: :own(@own_figures()) }
+  Drummer { ..self, profile: :own(@own_figures()) }
 }
 
 pub fn Drummer.with_speeds(self, limb: Limb, speeds: Speeds) -> Drummer {
@@ -79,14 +79,14 @@ pub fn Drummer.with_speeds(self, limb: Limb, speeds: Speeds) -> Drummer {
 
   var figures = @own_figures()
   figures.speeds[Int(limb)] = speeds
-  Drummer { ..self, player: :own(figures) }
+  Drummer { ..self, profile: :own(figures) }
 }
 
 pub fn Drummer.with_pace(self, pace: Skill) -> Drummer {
   claim result.pace() == pace and result.grip == @grip
   claim every limb: Limb { result.speeds(limb) == @as_own().speeds(limb) }
 
-  Drummer { ..self, player: :own(Figures { ..@own_figures(), pace }) }
+  Drummer { ..self, profile: :own(Figures { ..@own_figures(), pace }) }
 }
 
 // Until it's been chosen, My own is a copy of whoever is playing.
@@ -119,7 +119,7 @@ pub const ns_per_ms = 1_000_000
 pub fn Drummer.recovery_ns(self, limb: Limb) -> Int {
   claim if @skill() is none { result == 15_000_000_000 / @speeds(limb).run }
 
-  match @player {
+  match @profile {
     :ready_made(skill, _) => body.recovery_ms(skill, limb.pair) * ns_per_ms
     :own(figures) => sixteenth_ns(figures.speeds[Int(limb)].run)
   }

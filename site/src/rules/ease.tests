@@ -34,8 +34,8 @@ test "one hand keeps a swung ride, and the other the backbeat" {
     (96, :gigging, :open_handed, :left_handed, "L", "R"),
     (66, :beginner, :open_handed, :standard, "R", "L"),
   )
-  player = Drummer { ..Drummer(skill), grip }
-  song = Song { ..ride_and_backbeat(tempo), kit: layout.kit(), drummer: player }
+  drummer = Drummer { ..Drummer(skill), grip }
+  song = Song { ..ride_and_backbeat(tempo), kit: layout.kit(), drummer }
   expect played(song, :ride) == on_ride.repeat(16)
   expect played(song, :snare) == "....{on_snare}...".repeat(2) and troubles(song) == []
   if skill == :gigging { expect top_tempo.find(song).tempo == 136 }

@@ -65,8 +65,8 @@ table double_speed(skill: Skill, is_a_hand: Bool) -> Int {
 
 fn sixteenth(bpm: Int) -> Time { Time { ms: 15_000, per: bpm } }
 
-pub fn trip(player: Drummer, limb: Limb, from: Spot, to: Spot, is_double: Bool = false) -> Time {
-  (skill, run, double) = match player.player {
+pub fn trip(drummer: Drummer, limb: Limb, from: Spot, to: Spot, is_double: Bool = false) -> Time {
+  (skill, run, double) = match drummer.profile {
     :ready_made(skill, _) => (
       skill,
       Time { ms: pace(skill, is_hand(limb)).0, per: 1 },
@@ -315,7 +315,7 @@ pub fn roll_stickings(song: Song) -> List<List<Stroke>>? {
   is_even = hits.size % 2 == 0
     and hits.all(hit => { (hit.step - first.step) * hits.size % length(song) == 0 })
 
-  are_equal = song.drummer.player is not :own(_)
+  are_equal = song.drummer.profile is not :own(_)
     or song.drummer.figures()?.speeds[0] == song.drummer.figures()?.speeds[1]
   if not (is_even and are_equal) { return none }
   playable = [[left, left], [right, right], [left, right], [right, left]]
@@ -331,7 +331,11 @@ pub fn effort(song: Song, strokes: [Stroke]) -> (Int, Int, Int) {
   if song.drummer.grip == :open_handed
       or song.pattern.hits.all((hit, _) => hit.piece != :hi_hat)
       or beyond_reach(song, leader, :hi_hat) > 0 {
-    return (0, 0, work(Song { ..song, drummer: Drummer { player: song.drummer.player } }, strokes))
+    return (
+      0,
+      0,
+      work(Song { ..song, drummer: Drummer { profile: song.drummer.profile } }, strokes),
+    )
   }
 
   strain = strokes.filter(it => is_hand(it.limb)).sum(it => {

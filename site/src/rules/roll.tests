@@ -60,16 +60,16 @@ fn some_roll(seed: Int) -> Song {
     if rng.chance(0.2) { written.set(at(step, :kick), :normal) }
   }
 
-  var player = some_drummer(edit rng)
-  if player.skill() is none and rng.chance(0.5) {
-    player = player.with_speeds(:left_hand, player.speeds(:right_hand))
+  var drummer = some_drummer(edit rng)
+  if drummer.skill() is none and rng.chance(0.5) {
+    drummer = drummer.with_speeds(:left_hand, drummer.speeds(:right_hand))
   }
 
   Song {
     pattern: written,
     kit: dragged_kit(edit rng),
     tempo: 40 + rng.below(pick(edit rng, [100, 261])),
-    drummer: player,
+    drummer,
     swing: some_swing(edit rng),
   }
 }

@@ -63,11 +63,11 @@ pub fn Song.travel_ns(self, limb: Limb, from: Piece, to: Piece) -> Int {
 }
 
 // The same, between two places on the floor. A double shortens the recovery, but not the move.
-pub fn trip_ns(player: Drummer, limb: Limb, from: Spot, to: Spot, is_double: Bool = false) -> Int {
+pub fn trip_ns(drummer: Drummer, limb: Limb, from: Spot, to: Spot, is_double: Bool = false) -> Int {
   claim result >= 60_000_000
 
-  moving_ms = from.distance_to(to) * body.ms_per_meter(player.pace(), limb.pair) / 100
-  (if is_double { player.double_ns(limb) } else { player.recovery_ns(limb) })
+  moving_ms = from.distance_to(to) * body.ms_per_meter(drummer.pace(), limb.pair) / 100
+  (if is_double { drummer.double_ns(limb) } else { drummer.recovery_ns(limb) })
     + moving_ms * ns_per_ms
 }
 

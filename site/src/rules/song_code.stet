@@ -16,15 +16,15 @@ pub fn write(song: Song) -> Text {
 }
 
 // The name of the one who's playing comes last, so a code that's been cut short is never whole.
-fn write_drummer(player: Drummer) -> Text {
+fn write_drummer(drummer: Drummer) -> Text {
   var words = List<Text>()
-  if player.figures() is some(figures) {
+  if drummer.figures() is some(figures) {
     speeds = figures.speeds.map(it => "{it.run}.{it.double}").join("_")
     words.push("{speeds}_{figures.pace.name}")
   }
 
-  if player.grip == :crossed { words.push("crossed") }
-  words.push(player.skill()?.name else "own")
+  if drummer.grip == :crossed { words.push("crossed") }
+  words.push(drummer.skill()?.name else "own")
   words.join("~")
 }
 
@@ -65,8 +65,8 @@ fn parse_drummer(words: [Str]) -> Drummer? {
   name = try words.last()
   figures = parse_figures(words[0])
   grip = if words.has("crossed") { Grip.crossed } else { :open_handed }
-  if name == "own" { return Drummer { player: :own(try figures), grip } }
-  Drummer { player: :ready_made(try Skill.from_name(name), figures), grip }
+  if name == "own" { return Drummer { profile: :own(try figures), grip } }
+  Drummer { profile: :ready_made(try Skill.from_name(name), figures), grip }
 }
 
 fn parse_figures(word: Str) -> Figures? {

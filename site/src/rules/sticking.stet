@@ -22,8 +22,8 @@ pub type Sticking { pub readonly song: Song, pub readonly limbs: Map<Hit, Limb> 
 // The limb has its full time, or else a double's time, and its full time on either side. A gap that
 // has its full time is longer than one on a single piece that hasn't, so that is a double.
 pub spec fn leaves_time(song: Song, limbs: Map<Hit, Limb>, limb: Limb, from: Hit, to: Hit) -> Bool {
-  stands_apart = song.has_time(limb, to, from) and every third, player in limbs {
-    player != limb
+  stands_apart = song.has_time(limb, to, from) and every third, owner in limbs {
+    owner != limb
       or third == from
       or third == to
       or (song.has_time(limb, third, from) and song.has_time(limb, to, third))
@@ -39,14 +39,14 @@ pub fn Sticking.new(take song: Song) -> Sticking { Sticking { song, limbs: Map()
 // Whether a limb could play this hit as well as all that it already has.
 pub fn Sticking.has_room(self, hit: Hit, limb: Limb) -> Bool {
   // Only reach and time can refuse a hit.
-  claim result or not @song.kit.can_reach(limb, hit.piece) or any other, player in @limbs {
-    player == limb
+  claim result or not @song.kit.can_reach(limb, hit.piece) or any other, owner in @limbs {
+    owner == limb
       and not (leaves_time(@song, @limbs, limb, hit, other)
         and leaves_time(@song, @limbs, limb, other, hit))
   }
 
-  @song.kit.can_reach(limb, hit.piece) and @limbs.all((other, player) => {
-    player != limb
+  @song.kit.can_reach(limb, hit.piece) and @limbs.all((other, owner) => {
+    owner != limb
       or @song.can_play_both(limb, hit, other)
       or @can_double(limb, hit, other)
       or @can_double(limb, other, hit)
@@ -55,8 +55,8 @@ pub fn Sticking.has_room(self, hit: Hit, limb: Limb) -> Bool {
 
 fn Sticking.can_double(self, limb: Limb, from: Hit, to: Hit) -> Bool {
   if not (@song.has_double_time(limb, from, to) and @song.has_time(limb, to, from)) { return false }
-  @limbs.all((third, player) => {
-    player != limb
+  @limbs.all((third, owner) => {
+    owner != limb
       or third == from
       or third == to
       or (@song.has_time(limb, third, from) and @song.has_time(limb, to, third))
@@ -66,7 +66,7 @@ fn Sticking.can_double(self, limb: Limb, from: Hit, to: Hit) -> Bool {
 // Gives a silent hit to a limb, if the rules allow that.
 pub fn Sticking.offer(edit self, hit: Hit, limb: Limb) {
   claim identical(@song, old @song)
-  claim every other, player in old @limbs { @limbs.get(other) == player }
+  claim every other, owner in old @limbs { @limbs.get(other) == owner }
 
   if @song.pattern.hits.has(hit) and not @limbs.has(hit) and @has_room(hit, limb) {
     @limbs[hit] = limb
@@ -181,8 +181,8 @@ spec fn start_of(song: Song, step: Step) -> Int {
 // no other stroke until over `gap` after the second, or in the last `gap`.
 spec fn is_double_of(sticking: Sticking, limb: Limb, from: Hit, to: Hit, gap: Int) -> Bool {
   (song, lap) = (sticking.song, sticking.song.pattern.length() * 50)
-  from.piece == to.piece and 2 * gap < lap and every third, player in sticking.limbs {
+  from.piece == to.piece and 2 * gap < lap and every third, owner in sticking.limbs {
     later = (start_of(song, third.step) - start_of(song, from.step)).floor_mod(lap)
-    player != limb or third == from or third == to or 2 * gap < later < lap - gap
+    owner != limb or third == from or third == to or 2 * gap < later < lap - gap
   }
 }

@@ -294,7 +294,7 @@ spec fn can_join(sticking: Sticking, limb: Limb, recent: Recent, lead: Int, step
   opaque
   (song, latest) = (sticking.song, recent.latest)
   (is_rested, has_doubled) = how_it_arrived(recent, song.drummer.recovery_ns(limb))
-  (is_rested or has_doubled) and every hit, player in sticking.limbs {
+  (is_rested or has_doubled) and every hit, owner in sticking.limbs {
     time = lead + ns_until(song, step, hit.step)
     target = song.kit.target(limb, hit.piece)
     can_double = is_rested
@@ -302,7 +302,7 @@ spec fn can_join(sticking: Sticking, limb: Limb, recent: Recent, lead: Int, step
       and target == latest.spot
       and time >= song.drummer.double_ns(limb)
       and has_time_after(sticking, limb, hit)
-    player != limb or time >= trip_ns(song.drummer, limb, latest.spot, target) or can_double
+    owner != limb or time >= trip_ns(song.drummer, limb, latest.spot, target) or can_double
   }
 }
 
@@ -320,8 +320,8 @@ spec fn how_it_arrived(recent: Recent, recovery_ns: Int) -> (Bool, Bool) {
 }
 
 spec fn has_time_after(sticking: Sticking, limb: Limb, hit: Hit) -> Bool {
-  every next, player in sticking.limbs {
-    player != limb or next == hit or sticking.song.has_time(limb, hit, next)
+  every next, owner in sticking.limbs {
+    owner != limb or next == hit or sticking.song.has_time(limb, hit, next)
   }
 }
 

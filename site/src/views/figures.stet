@@ -4,20 +4,20 @@ import ../rules/drummer { Speeds, max_speed, min_speed }
 import ../studio
 import ./typed
 
-live player = studio.current.drummer
+live chosen = studio.current.drummer
 
 fn set_run(limb: Limb, text: Str) {
-  speeds = @player.speeds(limb)
+  speeds = @chosen.speeds(limb)
   advice = "Choose a run speed from {min_speed} to {max_speed}."
   next = typed.number(text, advice, bpm => speeds.with_run(bpm)) else return
-  studio.set_drummer(@player.with_speeds(limb, next))
+  studio.set_drummer(@chosen.with_speeds(limb, next))
 }
 
 fn set_double(limb: Limb, text: Str) {
-  speeds = @player.speeds(limb)
+  speeds = @chosen.speeds(limb)
   advice = "Choose a double speed from {speeds.run} to {max_speed}. It can't be below the run."
   next = typed.number(text, advice, bpm => speeds.with_double(bpm)) else return
-  studio.set_drummer(@player.with_speeds(limb, next))
+  studio.set_drummer(@chosen.with_speeds(limb, next))
 }
 
 pub view OwnFigures() {
@@ -26,7 +26,7 @@ pub view OwnFigures() {
     <span class="heading">"Run"</span>
     <span class="heading">"Double"</span>
     for limb in Limb.all {
-      Speeds { run, double } = @player.speeds(limb)
+      Speeds { run, double } = @chosen.speeds(limb)
       name = limb.label[..1].upper_ascii() + limb.label[1..]
       <span class="name limb-{limb.name}">{name}</span>
       <input
@@ -45,8 +45,8 @@ pub view OwnFigures() {
     <label for="pace">"Travel pace"</label>
     <select
       id="pace"
-      value={@player.pace()}
-      on.change={studio.set_drummer(@player.with_pace(value))}
+      value={@chosen.pace()}
+      on.change={studio.set_drummer(@chosen.with_pace(value))}
     >
       for skill in Skill.all { <option value={skill.name}>{skill.label}</option> }
     </select>

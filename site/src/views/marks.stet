@@ -50,17 +50,17 @@ pub view Troubles() {
       class={if finding.is_silent() { "mark-silent" } else { "mark-awkward" }}
       opacity={1.0 - age * age}
     >
-      <Trouble hit={finding.hit} is_silent={finding.is_silent()}/>
+      <Mark hit={finding.hit} is_silent={finding.is_silent()}/>
       if finding.trip() is some(trip) and trip.from.piece != trip.to.piece { <Arrow trip={trip}/> }
     </g>
   }
   for hit in player.missed key key_of(hit) {
     age = age_of(hit, trouble_ms) else continue
-    <g class="mark-silent" opacity={1.0 - age * age}><Trouble hit={hit} is_silent={true}/></g>
+    <g class="mark-silent" opacity={1.0 - age * age}><Mark hit={hit} is_silent={true}/></g>
   }
 }
 
-view Trouble(hit: Hit, is_silent: Bool) {
+view Mark(hit: Hit, is_silent: Bool) {
   live piece = hit.piece
   live limb = shown.sticking.limbs.get(hit)
   live spot =

@@ -78,7 +78,7 @@ pub view SwingField() {
   </div>
 }
 
-pub view TopTempo() {
+pub view TopTempoPanel() {
   live hopeless = shown.top.hopeless
 
   <section

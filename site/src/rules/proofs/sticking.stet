@@ -27,8 +27,8 @@ proof fn short_gap_is_double(sticking: Sticking, limb: Limb, from: Hit, to: Hit)
   spec (gap, lap) = (song.slices_between(from.step, to.step), song.pattern.length() * 50)
   prove leaves_time(song, sticking.limbs, limb, from, to)
   full_gaps_are_longer(song, limb, from, to)
-  prove every third, player in sticking.limbs {
-    if player == limb and third != from and third != to {
+  prove every third, owner in sticking.limbs {
+    if owner == limb and third != from and third != to {
       2 * gap < (start_of(song, third.step) - start_of(song, from.step)).floor_mod(lap) < lap - gap
     }
   } by {
@@ -42,7 +42,7 @@ proof fn short_gap_is_double(sticking: Sticking, limb: Limb, from: Hit, to: Hit)
 
 proof fn room_only_shrinks(before: Sticking, after: Sticking, hit: Hit) {
   require identical(before.song, after.song)
-  require every other, player in before.limbs { after.limbs.get(other) == player }
+  require every other, owner in before.limbs { after.limbs.get(other) == owner }
 
   claim if before.is_settled(hit) { after.is_settled(hit) }
 

@@ -143,9 +143,9 @@ proof fn joins_after_striking(
 
   claim can_join(sticking, limb, recent, lead, next)
 
-  prove every to, player in sticking.limbs {
+  prove every to, owner in sticking.limbs {
     time = lead + ns_until(song, next, to.step)
-    if player == limb {
+    if owner == limb {
       time >= song.travel_ns(limb, from.piece, to.piece)
         or (is_rested
           and to.piece == from.piece
