@@ -1,7 +1,23 @@
 import test_tabs { css, open_blank_tab, open_tab }
 import ./views/acting { enter }
+import ./views/reading { row, shown_top_tempo }
 
 with test_tabs
+
+test "the example in README.md runs as it's shown" {
+  tab = open_tab("/")
+  tab.click("Clear")
+  enter(tab, "Beats per minute", "120")
+  for step in ["1.1", "1.1e", "1.1&"] { tab.click("Kick {step}") }
+  expect row(tab, "Kick").starts_with("R✕R.") and shown_top_tempo(tab) == "111 bpm"
+  expect tab.is_visible(
+    "My right foot needs 135 ms between strokes, and has only 125."
+      + " That would be a third stroke in a row."
+  )
+  tab.click("Double kick pedal")
+  expect row(tab, "Kick").starts_with("RLR.")
+  expect tab.is_visible("That sits well. I could play it all night.")
+}
 
 test "it fits a phone, where a tap writes a hit and a remark brings its square into sight" {
   tab = open_blank_tab()
