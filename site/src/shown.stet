@@ -3,7 +3,8 @@
 // That song is `studio.current`, except while a dense beat plays. Working one out would hold up the
 // loop, so a worker does it, and until that's done the last verdict stands. So read `shown.song`
 // for anything that has to agree with the sticking, the findings, the top tempo or the playhead,
-// such as the grid's squares. Read `studio.current` to make a change, or to show what was entered.
+// such as the grid's squares. Read `studio.current` to make a change, or to show what was entered,
+// as the fields and the kit's movable pieces do.
 import worker
 import ./player
 import ./rules/review
